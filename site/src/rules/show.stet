@@ -1,0 +1,98 @@
+// All that the stylist has told the page: the models, the running order and the verdicts.
+import json { Json }
+import ./limits { Limits }
+import ./wardrobe { Look, LookId, Model, ModelId, Pairing }
+
+pub type JobMinutes = Int where 1 <= it <= 6000, "Give whole minutes, from 1 to 6000."
+pub data Alteration { work: Text, minutes: JobMinutes, is_sewn: Bool = false }
+pub type Verdict = fits | alter(Alteration) | no
+
+// The sewing that has yet to be done before the look can be worn.
+pub fn Verdict.minutes_to_sew(self) -> Int {
+  if self is :alter(alteration) and not alteration.is_sewn { alteration.minutes } else { 0 }
+}
+
+pub fn Verdict.is_sewn(self) -> Bool { self is :alter(alteration) and alteration.is_sewn }
+
+// `looks` is in running order, and `verdicts` is in the order of the fittings.
+pub type Show {
+  pub title: Text,
+  pub limits: Limits = Limits {},
+  pub models: List<Model> = [],
+  pub looks: List<Look> = [],
+  pub readonly verdicts: Map<Pairing, Verdict> = Map(),
+  last_id: Int = 0,
+}
+  // Nothing but undoing it takes back a no.
+  claim every method except [undo_verdict] { keeps_rejections(old @verdicts, @verdicts) }
+
+pub Show is Json
+
+spec fn keeps_rejections(before: Map<Pairing, Verdict>, after: Map<Pairing, Verdict>) -> Bool {
+  every pairing: Pairing {
+    if before.get(pairing) == some(:no) { after.get(pairing) == some(:no) }
+  }
+}
+
+pub fn Show.new(title: Str) -> Show { Show { title } }
+
+// An id is never used twice, so a newcomer can't inherit the verdicts of one who was removed.
+pub fn Show.new_id(edit self) -> Int {
+  @last_id += 1
+  @last_id
+}
+
+pub fn Show.model(self, id: ModelId) -> Model? { @models.first_where(model => model.id == id) }
+
+pub fn Show.position_of(self, id: LookId) -> Size? { @looks.find_where(look => look.id == id) }
+
+pub fn Show.verdict(self, look: LookId, model: ModelId) -> Verdict? {
+  @verdicts.get(Pairing { look, model })
+}
+
+// A pairing is judged once. To judge it again, its verdict has to be undone first.
+pub fn Show.record(edit self, pairing: Pairing, verdict: Verdict) {
+  claim @verdicts.get(pairing) == some((old @verdicts).get(pairing) else verdict)
+  claim every other: Pairing {
+    other == pairing or @verdicts.get(other) == (old @verdicts).get(other)
+  }
+
+  if not @verdicts.has(pairing) { @verdicts[pairing] = verdict }
+}
+
+pub fn Show.undo_verdict(edit self, pairing: Pairing) {
+  claim not @verdicts.has(pairing)
+  claim every other: Pairing {
+    other == pairing or @verdicts.get(other) == (old @verdicts).get(other)
+  }
+
+  @verdicts.retain((other, _) => other != pairing)
+}
+
+// Changes an alteration that has been recorded. Any other verdict stays as it is.
+pub fn Show.revise(edit self, pairing: Pairing, alteration: Alteration) {
+  if @verdicts.get(pairing) is some(:alter(_)) { @verdicts[pairing] = :alter(alteration) }
+}
+
+// The only model who may wear a look, if it has been sewn to her body or is reserved for her.
+pub fn Show.keeper(self, look: Look) -> ModelId? {
+  sewn_for = @models.first_where(model => @verdict(look.id, model.id)?.is_sewn() else false)
+  if sewn_for is some(model) { model.id } else { look.reserved_for }
+}
+
+// Her verdicts stay, since those fittings have been used up.
+pub fn Show.remove_model(edit self, id: ModelId) {
+  @models.retain(model => model.id != id)
+  for edit look in @looks {
+    if look.reserved_for == id { look.reserved_for = none }
+  }
+}
+
+// The seconds that it takes to change into a look.
+pub fn Show.time_to_change(self, look: Look) -> Int { @limits.change + look.extra_seconds }
+
+// Whether one model has time to wear the looks at both positions, which may come in either order.
+pub fn Show.can_wear_both(self, a: Size, b: Size) -> Bool {
+  (earlier, later) = (min(a, b), max(a, b))
+  @limits.time_backstage(earlier, later) >= @time_to_change(@looks[later])
+}

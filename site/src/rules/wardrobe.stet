@@ -1,0 +1,73 @@
+// The people and the clothes.
+import json { Json }
+
+// The lower limit catches a measurement that was taken in inches.
+pub type Cm = Int where 45 <= it <= 250, "Give whole centimeters, from 45 to 250."
+pub type Seconds = Int where 0 <= it <= 3600, "Give whole seconds, from 0 to 3600."
+
+pub type ModelId = distinct Int
+pub type LookId = distinct Int
+
+pub data Measurements { height: Cm, bust: Cm, waist: Cm, hips: Cm }
+
+pub table Measure | label: Str {
+  height          | "Height"
+  bust            | "Bust"
+  waist           | "Waist"
+  hips            | "Hips"
+}
+
+pub fn Measurements.at(self, measure: Measure) -> Cm {
+  match measure {
+    :height => @height
+    :bust => @bust
+    :waist => @waist
+    :hips => @hips
+  }
+}
+
+// A model who `is_away` has stepped out of the fitting room, and still walks in the show.
+pub data Model { key id: ModelId, name: Text, body: Measurements, is_away: Bool = false }
+
+pub table Shape | label: Str {
+  column        | "Column"
+  gown          | "Gown"
+  dress         | "Dress"
+  suit          | "Suit"
+  jumpsuit      | "Jumpsuit"
+  coat          | "Coat"
+  cape          | "Cape"
+}
+
+pub table Color | label: Str | css: Literal {
+  black         | "Black"    | "#2b292e"
+  gray          | "Gray"     | "#97979e"
+  ivory         | "Ivory"    | "#eee0c2"
+  camel         | "Camel"    | "#bd8f5b"
+  gold          | "Gold"     | "#dcab35"
+  orange        | "Orange"   | "#db7136"
+  red           | "Red"      | "#c32836"
+  wine          | "Wine"     | "#73223c"
+  pink          | "Pink"     | "#eba3ad"
+  violet        | "Violet"   | "#8468ad"
+  navy          | "Navy"     | "#293c6b"
+  blue          | "Blue"     | "#84aed3"
+  green         | "Green"    | "#33725a"
+}
+
+// `extra_seconds` is added to the changing time, as for a corset that has to be laced.
+pub data Look {
+  key id: LookId,
+  name: Text,
+  cut_for: Measurements,
+  shape: Shape = :dress,
+  color: Color = :black,
+  extra_seconds: Seconds = 0,
+  reserved_for: ModelId? = none,
+}
+
+pub data Pairing { look: LookId, model: ModelId }
+
+pub Model is Json
+pub Look is Json
+pub Pairing is Json
