@@ -1,0 +1,134 @@
+// Who wears what, and who sews what. The page draws only a Plan, so it can't show an assignment
+// that breaks the claims here, whatever the search proposes and whatever was saved.
+import json { Json }
+import ./limits { Minutes }
+import ./show { Show }
+import ./wardrobe { ModelId, Pairing }
+
+// A stretch of one tailor's time, in minutes from now.
+pub data Booking { tailor: Size, start: Minutes, end: Minutes }
+
+// A model in the look at one position. If it isn't cast, it's only penciled in.
+pub data Role { position: Size, model: ModelId, is_cast: Bool, booking: Booking? }
+
+// A role that's being asked for. It names its look, so that it outlasts a new running order.
+pub data Proposal { pairing: Pairing, booking: Booking? = none }
+pub Proposal is Json
+
+pub type Plan { pub readonly show: Show, pub readonly roles: List<Role> }
+  claim every role in @roles { role.position < @show.looks.size }
+  // A model is never given two looks closer together than the changing time allows.
+  claim every first in @roles {
+    every second in @roles { leaves_time_to_change(@show, first, second) }
+  }
+  // A rejected pairing is neither cast nor penciled in.
+  claim every role in @roles {
+    @show.verdict(@show.looks[role.position].id, role.model) != some(:no)
+  }
+  // A look counts as cast only after it has been tried on that model.
+  claim every role in @roles {
+    role.is_cast
+      == (@show.verdict(@show.looks[role.position].id, role.model) is some(:fits | :alter(_)))
+  }
+  // Each alteration that the cast needs is booked with a tailor, within the hours left.
+  claim every role in @roles { is_sewn_in_time(@show, role) }
+  // No look has two wearers, and no tailor has two jobs at once.
+  claim every later in 0..@roles.size {
+    every earlier in 0..later { are_separate(@roles[earlier], @roles[later]) }
+  }
+
+pub spec fn leaves_time_to_change(show: Show, first: Role, second: Role) -> Bool {
+  if first.model == second.model and first.position < second.position {
+    comes_off = first.position * show.limits.pace + show.limits.walk
+    is_dressed = comes_off + show.limits.change + show.looks[second.position].extra_seconds
+    is_dressed <= second.position * show.limits.pace
+  } else {
+    true
+  }
+}
+
+spec fn is_sewn_in_time(show: Show, role: Role) -> Bool {
+  verdict = show.verdict(show.looks[role.position].id, role.model)
+  if verdict is some(:alter(alteration)) and not alteration.is_sewn {
+    role.booking is some(booking)
+      and booking.tailor < show.limits.tailors
+      and booking.start + alteration.minutes == booking.end
+      and booking.end <= show.limits.sewing_minutes
+  } else {
+    role.booking is none
+  }
+}
+
+spec fn are_separate(a: Role, b: Role) -> Bool {
+  if a.position == b.position { return false }
+  (some(one), some(other)) = (a.booking, b.booking) else return true
+  one.tailor != other.tailor or one.end <= other.start or other.end <= one.start
+}
+
+// Takes each proposal in turn, and leaves out those that would break a rule.
+pub fn Plan.new(take show: Show, proposals: [Proposal]) -> Plan {
+  claim identical(result.show, show)
+
+  var plan = Plan { show, roles: [] }
+  for proposal in proposals {
+    role = role_for(plan.show, proposal) else continue
+    if plan.roles.all(other => not clash(plan.show, role, other)) { plan.roles.push(role) }
+  }
+
+  plan
+}
+
+fn role_for(show: Show, proposal: Proposal) -> Role? {
+  Pairing { look, model } = proposal.pairing
+  position = try show.position_of(look)
+  if show.model(model) is none { return none }
+  if show.keeper(show.looks[position]) is some(keeper) and keeper != model { return none }
+
+  verdict = show.verdict(look, model)
+    else return Role { position, model, is_cast: false, booking: none }
+  if verdict == :no { return none }
+  if verdict.minutes_to_sew() == 0 {
+    return Role { position, model, is_cast: true, booking: none }
+  }
+
+  booking = try proposal.booking
+  if booking.end - booking.start != verdict.minutes_to_sew() { return none }
+  if booking.tailor >= show.limits.tailors or booking.end > show.limits.sewing_minutes {
+    return none
+  }
+
+  Role { position, model, is_cast: true, booking }
+}
+
+fn clash(show: Show, a: Role, b: Role) -> Bool {
+  if a.position == b.position { return true }
+  if a.model == b.model and not show.can_wear_both(a.position, b.position) { return true }
+  (some(one), some(other)) = (a.booking, b.booking) else return false
+  one.tailor == other.tailor and one.start < other.end and other.start < one.end
+}
+
+pub fn Plan.role_at(self, position: Size) -> Role? {
+  @roles.first_where(role => role.position == position)
+}
+
+// A model's looks, in the order in which she wears them.
+pub fn Plan.roles_of(self, model: ModelId) -> List<Role> {
+  claim is_permutation(result, @roles.filter(role => role.model == model))
+  claim every i in 1..result.size { result[i - 1].position <= result[i].position }
+
+  @roles.filter(role => role.model == model).sorted_by(role => role.position)
+}
+
+pub fn Plan.pairing_of(self, role: Role) -> Pairing {
+  Pairing { look: @show.looks[role.position].id, model: role.model }
+}
+
+pub fn Plan.is_cast(self, position: Size) -> Bool { @role_at(position)?.is_cast else false }
+
+pub fn Plan.cast_count(self) -> Size { @roles.count(role => role.is_cast) }
+
+// The other looks that a model is cast in, and would have to give up to wear this one.
+pub fn Plan.in_the_way(self, position: Size, model: ModelId) -> List<Size> {
+  cast = @roles_of(model).filter(role => role.is_cast).map(role => role.position)
+  cast.filter(other => other != position and not @show.can_wear_both(other, position))
+}
