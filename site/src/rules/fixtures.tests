@@ -1,5 +1,7 @@
 // Small shows for the tests. Look n has the id n, which is also its position, and so has model n.
 import ./limits { Limits }
+import ./plan { Plan }
+import ./planner { replan }
 import ./show { Alteration, JobMinutes, Show, Verdict }
 import ./wardrobe { Look, LookId, Measurements, Model, ModelId, Pairing }
 
@@ -23,3 +25,5 @@ pub fn pair(look: Int, model: Int) -> Pairing {
 pub fn hem(minutes: JobMinutes, is_sewn: Bool = false) -> Verdict {
   :alter(Alteration { work: "Hem", minutes, is_sewn })
 }
+
+pub fn planned(show: Show) -> Plan { replan(Plan(show, []), show) }

@@ -123,6 +123,10 @@ pub fn Plan.pairing_of(self, role: Role) -> Pairing {
   Pairing { look: @show.looks[role.position].id, model: role.model }
 }
 
+pub fn Plan.proposals(self) -> List<Proposal> {
+  @roles.map(role => Proposal { pairing: @pairing_of(role), booking: role.booking })
+}
+
 pub fn Plan.is_cast(self, position: Size) -> Bool { @role_at(position)?.is_cast else false }
 
 pub fn Plan.cast_count(self) -> Size { @roles.count(role => role.is_cast) }

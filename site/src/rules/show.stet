@@ -44,6 +44,10 @@ pub fn Show.new_id(edit self) -> Int {
 
 pub fn Show.model(self, id: ModelId) -> Model? { @models.first_where(model => model.id == id) }
 
+pub fn Show.positions(self) -> List<Size> {
+  List.filled_by(@looks.size, position => Size(position))
+}
+
 pub fn Show.position_of(self, id: LookId) -> Size? { @looks.find_where(look => look.id == id) }
 
 pub fn Show.verdict(self, look: LookId, model: ModelId) -> Verdict? {
@@ -78,6 +82,14 @@ pub fn Show.revise(edit self, pairing: Pairing, alteration: Alteration) {
 pub fn Show.keeper(self, look: Look) -> ModelId? {
   sewn_for = @models.first_where(model => @verdict(look.id, model.id)?.is_sewn() else false)
   if sewn_for is some(model) { model.id } else { look.reserved_for }
+}
+
+// The models who haven't been ruled out for a look.
+pub fn Show.candidates(self, look: Look) -> List<Model> {
+  keeper = @keeper(look)
+  @models.filter(
+    model => (keeper is none or keeper == model.id) and @verdict(look.id, model.id) != some(:no)
+  )
 }
 
 // Her verdicts stay, since those fittings have been used up.
