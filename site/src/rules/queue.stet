@@ -1,0 +1,112 @@
+// Chooses which model tries which look next.
+import ./plan { Plan, Role }
+import ./tape { Chance }
+import ./wardrobe { Model, Pairing }
+
+// - `penciled`: a yes casts the look. `understudies` other free models have a fair chance in it.
+// - `nobody_free`: everyone who's left is cast too close to it, and she has least to give up.
+// - `makes_room`: this look is cast, but moving it could make room for the one at that position.
+pub type Reason = penciled(understudies: Size) | nobody_free | makes_room(position: Size)
+
+pub data Suggestion {
+  pairing: Pairing,
+  position: Size,
+  chance: Chance,
+  reason: Reason,
+  usefulness: Int = 0,
+}
+
+spec fn is_untried(plan: Plan, fitting: Suggestion) -> Bool {
+  not plan.show.verdicts.has(fitting.pairing)
+}
+
+// The fittings that are worth doing, with the most useful first.
+pub fn fitting_queue(plan: Plan) -> List<Suggestion> {
+  // A pairing that has a verdict, such as a no, is never proposed again.
+  claim every suggestion in result { is_untried(plan, suggestion) }
+
+  var queue = List<Suggestion>()
+  for position in plan.show.positions() {
+    suggestion = suggestion_for(plan, position) else continue
+    if queue.all(other => other.pairing != suggestion.pairing) { queue.push(suggestion) }
+  }
+
+  queue.sorted_by(suggestion => -suggestion.usefulness)
+}
+
+fn suggestion_for(plan: Plan, position: Size) -> Suggestion? {
+  claim if result is some(fitting) { is_untried(plan, fitting) }
+
+  role = plan.role_at(position) else return easiest(
+    plan,
+    ways_to_make_room(plan, position) + fittings_of(plan, position, :nobody_free),
+  )
+  if role.is_cast { return none }
+
+  penciled = try penciled_fitting(plan, role)
+  if tape.outlook(penciled.chance) != :long_shot { return penciled }
+  easiest(plan, [penciled] + ways_to_make_room(plan, position))
+}
+
+// A fitting's usefulness is the share of its look's hopes that rest on this model. So the looks
+// with nobody to fall back on are tried first, while there's still room to reshuffle after a no.
+fn penciled_fitting(plan: Plan, role: Role) -> Suggestion? {
+  claim if result is some(fitting) { is_untried(plan, fitting) }
+
+  look = plan.show.looks[role.position]
+  free = untried(plan, role.position)
+    .filter(model => plan.in_the_way(role.position, model.id).is_empty())
+  fallbacks = free.filter(model => model.id != role.model).map(model => tape.chance(look, model))
+  understudies = fallbacks.count(chance => tape.outlook(chance) != :long_shot)
+
+  fittings = fittings_of(plan, role.position, :penciled(understudies))
+  hers = try fittings.first_where(fitting => fitting.pairing.model == role.model)
+  hopes = hers.chance + fallbacks.sum(chance => Int(chance))
+  Suggestion { ..hers, usefulness: 1000 * hers.chance / hopes }
+}
+
+// A look that has had a yes may be kept out by its model's other looks, or by others' sewing.
+fn ways_to_make_room(plan: Plan, position: Size) -> List<Suggestion> {
+  claim every fitting in result { is_untried(plan, fitting) }
+
+  look = plan.show.looks[position]
+  var ways = List<Suggestion>()
+  for model in plan.show.candidates(look) {
+    verdict = plan.show.verdict(look.id, model.id) else continue
+    if verdict.minutes_to_sew() > plan.show.limits.sewing_minutes { continue }
+    for other in blockers(plan, position, model) {
+      is_near = not plan.show.can_wear_both(other, position)
+      fittings = fittings_of(plan, other, :makes_room(position))
+      ways += fittings.filter(fitting => not (is_near and fitting.pairing.model == model.id))
+    }
+  }
+
+  ways
+}
+
+fn blockers(plan: Plan, position: Size, model: Model) -> List<Size> {
+  nearby = plan.in_the_way(position, model.id)
+  if not nearby.is_empty() { return nearby }
+  plan.roles.filter(role => role.booking is not none).map(role => role.position)
+}
+
+// The fitting whose model has the fewest looks to give up, and then the best chance.
+fn easiest(plan: Plan, fittings: [Suggestion]) -> Suggestion? {
+  fittings.min_by(it => (plan.in_the_way(it.position, it.pairing.model).size, -it.chance))
+}
+
+fn untried(plan: Plan, position: Size) -> List<Model> {
+  look = plan.show.looks[position]
+  plan.show.candidates(look).filter(model => plan.show.verdict(look.id, model.id) is none)
+}
+
+// Every fitting of this look that could be done now.
+fn fittings_of(plan: Plan, position: Size, reason: Reason) -> List<Suggestion> {
+  claim every fitting in result { is_untried(plan, fitting) }
+
+  look = plan.show.looks[position]
+  untried(plan, position).filter(model => not model.is_away).map(model => {
+    pairing = Pairing { look: look.id, model: model.id }
+    Suggestion { pairing, position, chance: tape.chance(look, model), reason }
+  })
+}

@@ -1,0 +1,54 @@
+import ./fixtures { hem, pair, planned, small_show }
+import ./show { Show }
+
+fn queued(show: Show) -> List<(Pairing, Reason)> {
+  fitting_queue(planned(show)).map(it => (it.pairing, it.reason))
+}
+
+test "the look that only one model is likely to fit comes first" {
+  var show = small_show(2, 3)
+  show.looks[1].cut_for.waist = 52
+  show.models[2].body.waist = 53
+  expect queued(show) == [(pair(1, 2), :penciled(0)), (pair(0, 0), :penciled(2))]
+}
+
+test "a cast look leaves the queue, and its model is no understudy for the looks near it" {
+  var show = small_show(2, 3)
+  show.record(pair(0, 0), :fits)
+  expect queued(show) == [(pair(1, 1), :penciled(1))]
+}
+
+test "a model's fittings wait while she's away" {
+  var show = small_show(2, 2)
+  show.models[0].is_away = true
+  expect queued(show) == [(pair(1, 1), :penciled(1))]
+}
+
+test "a look that every free model has failed is tried on one who's cast nearby" {
+  var show = small_show(2, 2)
+  show.record(pair(0, 0), :fits)
+  show.record(pair(1, 1), :no)
+  expect queued(show) == [(pair(1, 0), :nobody_free)]
+}
+
+test "a cast look is tried on someone else, to free its model for a look that needs her" {
+  var show = small_show(4, 3)
+  for (look, model) in [(0, 0), (3, 0), (1, 0), (2, 1)] { show.record(pair(look, model), :fits) }
+  for model in [1, 2] { show.record(pair(1, model), :no) }
+  expect queued(show) == [(pair(0, 2), :makes_room(1))]
+}
+
+test "an altered look is tried on someone else, to free the tailor for a look that needs her" {
+  var show = small_show(3, 4)
+  show.record(pair(0, 0), hem(20))
+  show.record(pair(1, 1), hem(20))
+  show.record(pair(2, 2), hem(50))
+  for model in [0, 1, 3] { show.record(pair(2, model), :no) }
+  expect queued(show) == [(pair(0, 3), :makes_room(2))]
+}
+
+test "nothing is proposed for a look that everyone has failed" {
+  var show = small_show(1, 1)
+  show.record(pair(0, 0), :no)
+  expect queued(show) == []
+}
