@@ -1,5 +1,6 @@
 // The people and the clothes.
 import json { Json }
+import unicode
 
 // The lower limit catches a measurement that was taken in inches.
 pub type Cm = Int where 45 <= it <= 250, "Give whole centimeters, from 45 to 250."
@@ -71,3 +72,5 @@ pub data Pairing { look: LookId, model: ModelId }
 pub Model is Json
 pub Look is Json
 pub Pairing is Json
+
+pub fn is_same_name(a: Str, b: Str) -> Bool { unicode.name_key(a) == unicode.name_key(b) }

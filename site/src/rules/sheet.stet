@@ -1,0 +1,95 @@
+// Reads models or looks from rows that were copied out of a spreadsheet.
+import csv
+import unicode
+import ./show { Show }
+import ./wardrobe {
+  Cm, Color, Look, LookId, Measure, Measurements, Model, ModelId, Shape, is_same_name,
+}
+
+// `words` has all the words of the row, in lower case.
+pub data Row { name: Text, size: Measurements, words: List<Text> }
+pub data Problem { message: Text }
+
+// The first column has the names. The measurements follow in their usual order, unless the first
+// row has their headings.
+pub fn read_rows(text: Str) -> List<Row> {
+  separator = csv.guess_separator(text)
+  repaired = csv.repair(text, separator, csv.Leniency { quotes: :allow_bare })
+  lines = csv.rows(repaired, separator) catch e {
+    fail Problem { message: "Row {e.line} can't be read. Check its quotation marks." }
+  }
+
+  headed = columns_of(lines.first() else [])
+  var rows = List<Row>()
+  for index, cells in lines {
+    if (index == 0 and headed is not none) or cells.all(cell => cell.is_blank()) { continue }
+    row = read_row(cells, headed else [1, 2, 3, 4], index + 1)
+    if rows.any(other => is_same_name(other.name, row.name)) {
+      fail Problem { message: "{row.name} comes twice. Give each row its own name." }
+    }
+
+    rows.push(row)
+  }
+
+  rows
+}
+
+fn columns_of(headings: [Text]) -> List<Size>? {
+  var columns = List<Size>()
+  for measure in Measure.all {
+    columns.push(
+      try headings.find_where(heading => heading.trim().lower_ascii().starts_with(measure.name))
+    )
+  }
+
+  columns
+}
+
+fn read_row(cells: [Text], columns: [Size], number: Int) -> Row {
+  name = unicode.trim(cells[0])
+  if name.is_empty() { fail Problem { message: "Row {number} has no name." } }
+
+  sizes = Measure.all.map(measure => {
+    read_cm(cells.get(columns[Int(measure)]) else "") else fail Problem {
+      message: "Row {number}, {name}: give the {measure.name} in centimeters, from 45 to 250.",
+    }
+  })
+
+  size = Measurements { height: sizes[0], bust: sizes[1], waist: sizes[2], hips: sizes[3] }
+  var words = List<Text>()
+  all_text = cells.join(" ").lower_ascii()
+  for word in all_text.split(' ') { words.push(word) }
+  Row { name, size, words }
+}
+
+// Reads "61", "60.5" or "60,5 cm", to the nearest centimeter.
+fn read_cm(cell: Str) -> Cm? {
+  number = try unicode.trim(cell.replace("cm", "").replace(",", ".")).to_float()
+  Cm.of(try number.round().to_int())
+}
+
+// A name that's there already gets the new measurements, and keeps its verdicts.
+pub fn add_models(edit show: Show, rows: [Row]) {
+  for row in rows {
+    if show.models.find_where(model => is_same_name(model.name, row.name)) is some(index) {
+      show.models[index].body = row.size
+    } else {
+      id = ModelId(show.new_id())
+      show.models.push(Model { id, name: row.name, body: row.size })
+    }
+  }
+}
+
+// The same goes for looks. A new one is sketched from its words, as "Red silk gown" would be.
+pub fn add_looks(edit show: Show, rows: [Row]) {
+  for row in rows {
+    if show.looks.find_where(look => is_same_name(look.name, row.name)) is some(position) {
+      show.looks[position].cut_for = row.size
+    } else {
+      shape = row.words.filter_map(word => Shape.from_name(word)).last() else :dress
+      color = row.words.filter_map(word => Color.from_name(word)).first() else :black
+      id = LookId(show.new_id())
+      show.looks.push(Look { id, name: row.name, cut_for: row.size, shape, color })
+    }
+  }
+}

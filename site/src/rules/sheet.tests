@@ -1,0 +1,46 @@
+import ./fixtures { pair, sample_size, small_show }
+
+test "rows are read whatever their separators, headings and decimal marks" {
+  text = each(
+    "Inès,178,82,61,89",
+    " Inès \t178 cm\t82\t60,5\t89.2\r\n\t\t\t\t\r\n",
+    "Model;Bust;Waist (cm);Hips;Agency;Height\nInès;82;61;89;Viva;178\n",
+  )
+  expect read_rows(text).map(row => (row.name, row.size)) == [("Inès", sample_size)]
+}
+
+fn problem_in(text: Str) -> Text {
+  _ = read_rows(text) catch problem { return problem.message }
+  ""
+}
+
+test "a bad row is named" {
+  expect problem_in("Ana,178,82,61,89\nBo,178,34,24,35")
+    == "Row 2, Bo: give the bust in centimeters, from 45 to 250."
+  expect problem_in("Ana,178,82,61") == "Row 1, Ana: give the hips in centimeters, from 45 to 250."
+  expect problem_in(",178,82,61,89") == "Row 1 has no name."
+  expect problem_in("Ana,178,82,61,89\nANA,178,82,61,89")
+    == "ANA comes twice. Give each row its own name."
+}
+
+test "no text makes it panic" (text: Text) { _ = problem_in(text) }
+
+test "pasting a sheet again doesn't bring back a rejected pairing" {
+  var show = small_show(1, 1)
+  show.record(pair(0, 0), :no)
+  add_models(edit show, read_rows("m0,180,82,61,89"))
+  add_looks(edit show, read_rows("l0,181,82,61,89"))
+  expect show.models.map(model => model.body.height) == [180]
+  expect show.looks.map(look => look.cut_for.height) == [181]
+  expect show.candidates(show.looks[0]).is_empty()
+}
+
+test "a look is sketched from its words" {
+  var show = Show("Test")
+  add_looks(
+    edit show,
+    read_rows("Red silk gown,178,82,61,89\nOdile,178,82,61,89,Coat,Navy\nIris,178,82,61,89"),
+  )
+  expect show.looks.map(look => "{look.color.name} {look.shape.name}")
+    == ["red gown", "navy coat", "black dress"]
+}
