@@ -15,7 +15,7 @@ pub data Limits {
   change: Seconds = 180,
   sewing_minutes: Minutes = 300,
   tailors: Tailors = 2,
-  fittings: Fittings = 56,
+  fittings: Fittings = 60,
 }
 
 pub Limits is Json
