@@ -86,7 +86,7 @@ fn role_for(show: Show, proposal: Proposal) -> Role? {
 
   verdict = show.verdict(look, model)
     else return Role { position, model, is_cast: false, booking: none }
-  if verdict == :no { return none }
+  if verdict is :no { return none }
   if verdict.minutes_to_sew() == 0 {
     return Role { position, model, is_cast: true, booking: none }
   }

@@ -84,11 +84,12 @@ pub fn Show.keeper(self, look: Look) -> ModelId? {
   if sewn_for is some(model) { model.id } else { look.reserved_for }
 }
 
-// The models who haven't been ruled out for a look.
+// The models who haven't been ruled out for a look. The verdict is tested with a pattern, since in
+// Stet 56 a page gets `!= some(:no)` wrong here.
 pub fn Show.candidates(self, look: Look) -> List<Model> {
   keeper = @keeper(look)
   @models.filter(
-    model => (keeper is none or keeper == model.id) and @verdict(look.id, model.id) != some(:no)
+    model => (keeper is none or keeper == model.id) and @verdict(look.id, model.id) is not some(:no)
   )
 }
 

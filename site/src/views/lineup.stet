@@ -1,0 +1,41 @@
+// The whole collection in running order, which fills with color as it's cast.
+import ../rules/plan { Plan }
+import ./sketch { Finish, Sketch }
+import ./words
+
+pub fn finish_at(plan: Plan, position: Size) -> Finish {
+  role = plan.role_at(position) else return :open
+  if role.is_cast { :cast } else { :penciled }
+}
+
+pub view Lineup(plan: Plan) {
+  <section class="stack" aria-label="The lineup">
+    <header class="section-head">
+      <h2>"The lineup"</h2>
+      <ul class="legend">
+        for finish in Finish.all {
+          count = plan.show.positions().count(position => finish_at(plan, position) == finish)
+          <li class="{finish.name}">"{finish.label}: {count}"</li>
+        }
+      </ul>
+    </header>
+    <ol class="lineup">
+      for position, look in plan.show.looks {
+        finish = finish_at(plan, position)
+        <li>
+          <div class="figure {finish.name}">
+            <Sketch shape={look.shape} color={look.color} finish={finish}/>
+            <b>"{position + 1}"</b>
+            <span class="wearer">{caption(plan, position)}</span>
+          </div>
+        </li>
+      }
+    </ol>
+  </section>
+}
+
+fn caption(plan: Plan, position: Size) -> Text {
+  role = plan.role_at(position) else return "Nobody"
+  name = words.short_name(plan.show, role.model)
+  if role.is_cast { name } else { "{name}?" }
+}
