@@ -10,7 +10,7 @@
   --font-heading: Didot, "Bodoni 72", "Bodoni MT", "Playfair Display", Georgia, "Liberation Serif", serif;
 }
 
-h1, h2, h3 { font-weight: 400 }
+h1, h2, h3 { font-family: var(--font-heading); font-weight: 400 }
 h2 { font-size: 1.5rem }
 
 .page { display: grid; grid-template-columns: minmax(0, 1fr); gap: 1rem; max-width: 84rem; margin: auto; padding: 1.25rem clamp(1rem, 3vw, 2.5rem) 4rem }
@@ -20,3 +20,4 @@ h2 { font-size: 1.5rem }
 .masthead em { color: var(--primary-text) }
 
 .section-head { display: flex; flex-wrap: wrap; align-items: center; justify-content: space-between; gap: 0.5rem 1.5rem }
+.eyebrow { color: var(--primary-text); font-size: 0.72rem; font-weight: 600; letter-spacing: 0.12em; text-transform: uppercase }

@@ -1,6 +1,6 @@
 // A fitting queue for a fashion show.
 import ./evening
-import ./views/lineup { Lineup }
+import ./views/room { FittingRoom }
 
 view Page() {
   <div class="page">
@@ -10,6 +10,6 @@ view Page() {
         <p>{evening.current.show.title}</p>
       </hgroup>
     </header>
-    <main><Lineup plan={evening.current}/></main>
+    <main><FittingRoom/></main>
   </div>
 }

@@ -1,6 +1,6 @@
 // How the page names things.
 import ../rules/show { Show }
-import ../rules/wardrobe { ModelId }
+import ../rules/wardrobe { ModelId, Pairing }
 
 pub fn name_of(show: Show, id: ModelId) -> Text { show.model(id)?.name else "a model who has left" }
 
@@ -10,3 +10,27 @@ pub fn short_name(show: Show, id: ModelId) -> Text {
   first = name.cut(' ').0
   if show.models.count(model => model.name.cut(' ').0 == first) == 1 { first } else { name }
 }
+
+// Such as "look 4 on Awa Diallo".
+pub fn pairing(show: Show, pair: Pairing) -> Text {
+  look = show.position_of(pair.look).map(position => looks([position])) else "a look that was cut"
+  "{look} on {name_of(show, pair.model)}"
+}
+
+// Such as "look 4" or "looks 4, 9 and 12".
+pub fn looks(positions: [Size]) -> Text {
+  numbers = positions.map(position => "{position + 1}")
+  if numbers.size == 1 { "look {numbers[0]}" } else { "looks {listed(numbers)}" }
+}
+
+pub fn listed(items: [Text]) -> Text {
+  if items.size < 2 { return items.join("") }
+  "{items[..items.size - 1].join(", ")} and {items[items.size - 1]}"
+}
+
+pub fn capitalized(text: Str) -> Text {
+  if text.is_empty() or text[0] is not 'a'..='z' { return text }
+  "{text[..1].upper_ascii()}{text[1..]}"
+}
+
+expect looks([0]) == "look 1" and looks([0, 4, 8]) == "looks 1, 5 and 9"

@@ -1,0 +1,29 @@
+// Where a pairing stands in the plan, and if it isn't in it, why not.
+import ./plan { Plan }
+import ./wardrobe { ModelId }
+
+// A model who's `free` could wear the look, but it has gone to someone else.
+pub type Standing =
+  | cast
+  | penciled
+  | rejected
+  | kept_for(ModelId)
+  | too_close(List<Size>)
+  | no_time_to_sew
+  | free
+
+pub fn standing_of(plan: Plan, position: Size, model: ModelId) -> Standing {
+  look = plan.show.looks[position]
+  verdict = plan.show.verdict(look.id, model)
+  if verdict is some(:no) { return :rejected }
+  if plan.role_at(position) is some(role) and role.model == model {
+    return if role.is_cast { :cast } else { :penciled }
+  }
+
+  if plan.show.keeper(look) is some(keeper) and keeper != model { return :kept_for(keeper) }
+
+  nearby = plan.in_the_way(position, model)
+  if not nearby.is_empty() { return :too_close(nearby) }
+  needs_sewing = (verdict?.minutes_to_sew() else 0) > 0
+  if needs_sewing and not plan.is_cast(position) { :no_time_to_sew } else { :free }
+}

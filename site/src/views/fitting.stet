@@ -1,0 +1,105 @@
+// The card for the fitting that's waiting for its verdict.
+import icons { Icon }
+import ../evening
+import ../rules/plan { Plan }
+import ../rules/queue { Reason }
+import ../rules/tape { Chance }
+import ../rules/wardrobe { Look, Measure, Model, Pairing }
+import ./alteration { AlterationDialog }
+import ./sketch { Sketch }
+import ./words
+
+pub view FittingCard(pairing: Pairing) {
+  var altering: Pairing? = none
+
+  plan = evening.current
+  position = plan.show.position_of(pairing.look) else return
+  model = plan.show.model(pairing.model) else return
+  look = plan.show.looks[position]
+  reason = evening.suggestions.first_where(it => it.pairing == pairing)?.reason
+
+  <section class="card fitting" aria-label="This fitting">
+    <div aria-live="polite">
+      <hgroup class="arriving" key={pairing}>
+        <p class="eyebrow">"Fitting {plan.show.verdicts.size + 1}"</p>
+        <h2>"{model.name} " <em>"tries"</em> " look {position + 1}"</h2>
+        <p>{look.name}</p>
+      </hgroup>
+    </div>
+    <div class="croquis arriving" key={pairing}>
+      <Sketch shape={look.shape} color={look.color}/>
+      <div class="notes">
+        <dl class="tape">
+          for measure in Measure.all {
+            <TapeLine look={look} model={model} measure={measure}/>
+          }
+        </dl>
+        <OutlookBadge chance={tape.chance(look, model)}/>
+        <p class="why">"{why(reason)}{drawback(plan, position, model)}"</p>
+      </div>
+    </div>
+    <div class="answers">
+      <button class="yes" on.click={evening.answer(pairing, :fits)}>
+        <Icon name={icons.check}/>"Fits"
+      </button>
+      <button class="maybe" on.click={@altering = pairing}>
+        <Icon name={icons.scissors}/>"Fits with alteration"
+      </button>
+      <button class="no" on.click={evening.answer(pairing, :no)}><Icon name={icons.x}/>"No"</button>
+    </div>
+    if @altering == pairing {
+      <AlterationDialog
+        pairing={pairing}
+        draft={tape.guess_alteration(look, model)}
+        on.save={
+          @altering = none
+          evening.answer(pairing, :alter(value))
+        }
+        on.close={@altering = none}
+      />
+    }
+  </section>
+}
+
+view TapeLine(look: Look, model: Model, measure: Measure) {
+  <div class.off={tape.excess(look, model, measure) > 0}>
+    <dt>{measure.label}</dt>
+    <dd class="muted">"{look.cut_for.at(measure)} on {model.body.at(measure)}"</dd>
+    <dd class="ease">{describe_ease(measure, tape.ease(look, model, measure))}</dd>
+  </div>
+}
+
+fn describe_ease(measure: Measure, ease: Int) -> Text {
+  if ease == 0 { return "exact" }
+  (more, less) = if measure == :height { ("long", "short") } else { ("loose", "tight") }
+  "{ease.abs()} cm {if ease > 0 { more } else { less }}"
+}
+
+pub view OutlookBadge(chance: Chance) {
+  outlook = tape.outlook(chance)
+
+  <span
+    class="badge outlook"
+    class.success={outlook == :likely}
+    class.warning={outlook == :possible}
+  >
+    {outlook.label}
+  </span>
+}
+
+fn why(reason: Reason?) -> Text {
+  match reason {
+    none => "You chose this fitting."
+    some(:penciled(0)) =>
+      "No other free model has a fair chance in this look, so it's best to know now."
+    some(:penciled(others)) => "If she doesn't fit, it has a fair chance on {others.with_noun("other free model", "other free models")}."
+    some(:nobody_free) => "Nobody who's free is left to try this look."
+    some(:makes_room(position)) =>
+      "This look is cast, but a second wearer could make room for look {position + 1}."
+  }
+}
+
+fn drawback(plan: Plan, position: Size, model: Model) -> Text {
+  nearby = plan.in_the_way(position, model.id)
+  if nearby.is_empty() { "" } else { " To wear it, she'd have to give up {words.looks(nearby)}." }
+}
