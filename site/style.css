@@ -15,9 +15,5 @@ h2 { font-size: 1.5rem }
 
 .page { display: grid; grid-template-columns: minmax(0, 1fr); gap: 1rem; max-width: 84rem; margin: auto; padding: 1.25rem clamp(1rem, 3vw, 2.5rem) 4rem }
 
-.masthead { display: flex; flex-wrap: wrap; align-items: center; justify-content: space-between; gap: 0.75rem 2rem }
-.masthead h1 { font-size: 2rem; line-height: 1.1 }
-.masthead em { color: var(--primary-text) }
-
 .section-head { display: flex; flex-wrap: wrap; align-items: center; justify-content: space-between; gap: 0.5rem 1.5rem }
 .eyebrow { color: var(--primary-text); font-size: 0.72rem; font-weight: 600; letter-spacing: 0.12em; text-transform: uppercase }

@@ -2,12 +2,15 @@
 // it only through these functions.
 import json { Json }
 import storage
+import extra/undo
 import ./rules/plan { Plan, Proposal }
 import ./rules/planner { replan }
 import ./rules/queue { fitting_queue }
 import ./rules/sample { sample_evening }
 import ./rules/show { Show, Verdict }
-import ./rules/wardrobe { Pairing }
+import ./rules/wardrobe { ModelId, Pairing }
+
+const double_click_time = 600ms
 
 // The plan is saved as proposals, so it's held to the rules again whenever it's read.
 pub data Saved { show: Show, proposals: List<Proposal>, is_sample: Bool = false }
@@ -17,19 +20,45 @@ pub fn Saved.of(planned: Plan, is_sample: Bool = false) -> Saved {
   Saved { show: planned.show, proposals: planned.proposals(), is_sample }
 }
 
-live store = storage.slot("evening", Saved.of(sample_evening(), is_sample: true), area: :unsent)
+// The latest verdict, and the positions of the looks whose models changed because of it.
+pub data News { pairing: Pairing, moved: List<Size> }
+
+live store = storage.slot(
+  "evening",
+  Saved.of(sample_evening(), is_sample: true),
+  area: :unsent,
+  on.outside_change: forget_history(),
+)
+
+var history = undo.History<Saved>.new(max_steps: 200)
+var chosen: Pairing? = none
+pub var news: News? = none
 
 pub live current = Plan(@store.value.show, @store.value.proposals)
 pub live suggestions = fitting_queue(@current)
+pub live can_undo = @history.can_undo()
+pub live can_redo = @history.can_redo()
 
-// The fitting that's waiting for its verdict.
-pub live fitting: Pairing? = @suggestions.first()?.pairing
+// The fitting that's waiting for its verdict. One that the stylist chose goes ahead of the queue.
+pub live fitting: Pairing? = if @chosen is some(pairing) and @current.show.can_try(pairing) {
+  @chosen
+} else {
+  @suggestions.first()?.pairing
+}
+
+pub fn choose(pairing: Pairing) { @chosen = pairing }
 
 // Changes the show, and reshuffles the plan to suit.
 pub fn change(make_change: fn(edit Show)) {
   var changed = copy @current.show
   make_change(edit changed)
-  @store.set(Saved.of(replan(@current, changed), @store.value.is_sample))
+  @history.record(@store.value)
+  save(Saved.of(replan(@current, changed), @store.value.is_sample))
+}
+
+fn save(saved: Saved) {
+  @news = none
+  @store.set(saved)
 }
 
 // The next fitting takes this one's place at once. So answers are ignored for a moment, or a double
@@ -37,6 +66,41 @@ pub fn change(make_change: fn(edit Show)) {
 pub action answer(pairing: Pairing, verdict: Verdict) {
   skip if running
 
+  before = copy @current
   change(it => it.record(pairing, verdict))
-  await sleep(600ms)
+  @chosen = none
+  @news = News { pairing, moved: @current.moved_since(before) }
+  await sleep(double_click_time)
+}
+
+// Likewise, a double click mustn't undo the verdict that moves up to take this one's row.
+pub action undo_verdict(pairing: Pairing) {
+  skip if running
+
+  change(it => it.undo_verdict(pairing))
+  await sleep(double_click_time)
+}
+
+pub fn set_away(id: ModelId, is_away: Bool) {
+  change(it => {
+    for edit model in it.models {
+      if model.id == id { model.is_away = is_away }
+    }
+  })
+}
+
+pub fn step_back() {
+  var saved = copy @store.value
+  if @history.undo(edit saved) { save(saved) }
+}
+
+pub fn step_forward() {
+  var saved = copy @store.value
+  if @history.redo(edit saved) { save(saved) }
+}
+
+// Once another tab has saved, stepping back here would erase its verdicts.
+fn forget_history() {
+  @history.clear()
+  @news = none
 }

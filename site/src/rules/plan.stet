@@ -131,8 +131,17 @@ pub fn Plan.is_cast(self, position: Size) -> Bool { @role_at(position)?.is_cast 
 
 pub fn Plan.cast_count(self) -> Size { @roles.count(role => role.is_cast) }
 
+// The positions that have another model than they had in an earlier plan.
+pub fn Plan.moved_since(self, before: Plan) -> List<Size> {
+  @show.positions().filter(position => @role_at(position)?.model != before.role_at(position)?.model)
+}
+
 // The other looks that a model is cast in, and would have to give up to wear this one.
 pub fn Plan.in_the_way(self, position: Size, model: ModelId) -> List<Size> {
   cast = @roles_of(model).filter(role => role.is_cast).map(role => role.position)
   cast.filter(other => other != position and not @show.can_wear_both(other, position))
+}
+
+pub fn Plan.minutes_booked(self) -> Int {
+  @roles.filter_map(role => role.booking).sum(booking => booking.end - booking.start)
 }

@@ -93,6 +93,18 @@ pub fn Show.candidates(self, look: Look) -> List<Model> {
   )
 }
 
+// Whether a fitting could be done now, and would tell us something.
+pub fn Show.can_try(self, pairing: Pairing) -> Bool {
+  claim if result { not @verdicts.has(pairing) }
+
+  position = @position_of(pairing.look) else return false
+  is_at_hand =
+    @candidates(@looks[position]).any(model => model.id == pairing.model and not model.is_away)
+  is_at_hand and not @verdicts.has(pairing)
+}
+
+pub fn Show.fittings_left(self) -> Int { max(0, @limits.fittings - @verdicts.size) }
+
 // Her verdicts stay, since those fittings have been used up.
 pub fn Show.remove_model(edit self, id: ModelId) {
   @models.retain(model => model.id != id)

@@ -5,7 +5,7 @@ h2 em { color: var(--muted-foreground) }
 .croquis { --sketch-height: 19.5rem; display: flex }
 .notes { flex: 1; min-width: 0 }
 .notes > :not(.tape) { margin-inline-start: 1.75rem }
-.why { margin-top: 0.5rem }
+.why { margin-block: 0.5rem }
 
 /* Each line is level with its place on the sketch, which is 256 units high. */
 .tape { --unit: calc(var(--sketch-height) / 256); display: block; margin: 0 0 1.25rem; font-variant-numeric: tabular-nums }

@@ -9,16 +9,20 @@ import ./alteration { AlterationDialog }
 import ./sketch { Sketch }
 import ./words
 
-pub view FittingCard(pairing: Pairing) {
-  var altering: Pairing? = none
+var altering: Pairing? = none
 
+pub fn ask_for_alteration(pairing: Pairing) {
+  if not evening.answer.running { @altering = pairing }
+}
+
+pub view FittingCard(pairing: Pairing) {
   plan = evening.current
   position = plan.show.position_of(pairing.look) else return
   model = plan.show.model(pairing.model) else return
   look = plan.show.looks[position]
   reason = evening.suggestions.first_where(it => it.pairing == pairing)?.reason
 
-  <section class="card fitting" aria-label="This fitting">
+  <section class="card fitting" id="fitting" aria-label="This fitting">
     <div aria-live="polite">
       <hgroup class="arriving" key={pairing}>
         <p class="eyebrow">"Fitting {plan.show.verdicts.size + 1}"</p>
@@ -36,16 +40,34 @@ pub view FittingCard(pairing: Pairing) {
         </dl>
         <OutlookBadge chance={tape.chance(look, model)}/>
         <p class="why">"{why(reason)}{drawback(plan, position, model)}"</p>
+        <button class="link" on.click={evening.set_away(model.id, true)}>"She's not here"</button>
       </div>
     </div>
     <div class="answers">
-      <button class="yes" on.click={evening.answer(pairing, :fits)}>
+      <button
+        class="yes"
+        data-tip="Or press"
+        data-tip-keys="F"
+        on.click={evening.answer(pairing, :fits)}
+      >
         <Icon name={icons.check}/>"Fits"
       </button>
-      <button class="maybe" on.click={@altering = pairing}>
+      <button
+        class="maybe"
+        data-tip="Or press"
+        data-tip-keys="A"
+        on.click={ask_for_alteration(pairing)}
+      >
         <Icon name={icons.scissors}/>"Fits with alteration"
       </button>
-      <button class="no" on.click={evening.answer(pairing, :no)}><Icon name={icons.x}/>"No"</button>
+      <button
+        class="no"
+        data-tip="Or press"
+        data-tip-keys="N"
+        on.click={evening.answer(pairing, :no)}
+      >
+        <Icon name={icons.x}/>"No"
+      </button>
     </div>
     if @altering == pairing {
       <AlterationDialog
@@ -85,6 +107,11 @@ pub view OutlookBadge(chance: Chance) {
   >
     {outlook.label}
   </span>
+}
+
+pub fn call_up(pairing: Pairing) {
+  evening.choose(pairing)
+  Window.scroll_into_view("fitting")
 }
 
 fn why(reason: Reason?) -> Text {

@@ -27,3 +27,6 @@
 }
 .legend .cast::before { background: var(--foreground) }
 .legend .open::before { border: 1px dashed var(--destructive) }
+
+.on-now { border-radius: var(--radius); box-shadow: inset 0 0 0 1px var(--primary-text) }
+.moved .wearer { background: var(--warning-soft); color: var(--warning); font-weight: 600 }

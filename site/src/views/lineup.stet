@@ -1,4 +1,5 @@
 // The whole collection in running order, which fills with color as it's cast.
+import ../evening
 import ../rules/plan { Plan }
 import ./sketch { Finish, Sketch }
 import ./words
@@ -23,7 +24,11 @@ pub view Lineup(plan: Plan) {
       for position, look in plan.show.looks {
         finish = finish_at(plan, position)
         <li>
-          <div class="figure {finish.name}">
+          <div
+            class="figure {finish.name}"
+            class.on-now={evening.fitting?.look == look.id}
+            class.moved={evening.news?.moved.has(position) else false}
+          >
             <Sketch shape={look.shape} color={look.color} finish={finish}/>
             <b>"{position + 1}"</b>
             <span class="wearer">{caption(plan, position)}</span>

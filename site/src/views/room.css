@@ -3,3 +3,6 @@
 @media (min-width: 56rem) {
   .room { grid-template-columns: 29rem minmax(0, 1fr) }
 }
+
+.idle { padding: 3rem 2rem; text-align: center }
+.idle h2 { font-size: 2.1rem; line-height: 1.15 }

@@ -1,11 +1,63 @@
 // The fitting room: who tries what now, beside the cast so far.
 import ../evening
+import ../rules/plan { Plan }
 import ./fitting { FittingCard }
 import ./lineup { Lineup }
+import ./notebook { Reshuffle, UpNext, Verdicts }
+import ./words
 
-pub view FittingRoom() {
+pub view FittingRoom(plan: Plan) {
   <div class="room">
-    if evening.fitting is some(pairing) { <FittingCard pairing={pairing}/> }
-    <Lineup plan={evening.current}/>
+    <div class="stack">
+      if evening.fitting is some(pairing) {
+        <FittingCard pairing={pairing}/>
+      } else {
+        <NothingToTry plan={plan}/>
+      }
+      <div role="status">
+        if evening.news is some(news) { <Reshuffle plan={plan} news={news}/> }
+      </div>
+      <Warnings plan={plan}/>
+    </div>
+    <Lineup plan={plan}/>
+    <UpNext plan={plan}/>
+    <Verdicts plan={plan}/>
+  </div>
+}
+
+view NothingToTry(plan: Plan) {
+  uncast = plan.show.positions().filter(position => not plan.is_cast(position))
+
+  <section class="card stack idle">
+    if uncast.is_empty() {
+      <h2>"The cast is complete."</h2>
+      <p>"Every look has been tried on its model, and every model has time to change."</p>
+    } else if plan.show.models.any(model => model.is_away) {
+      <h2>"Nothing to try for now."</h2>
+      <p>"No fitting is worth doing with the models who are here. Say when the others are back."</p>
+    } else {
+      <h2>"No fitting is left for {words.looks(uncast)}."</h2>
+      <p>
+        "You could add a model, change the running order, find more time to sew, or undo a verdict."
+      </p>
+    }
+  </section>
+}
+
+view Warnings(plan: Plan) {
+  to_cast = plan.show.looks.size - plan.cast_count()
+  left = plan.show.fittings_left()
+
+  if to_cast > left {
+    <p class="alert warning">
+      "There's time for {left.with_noun("more fitting", "more fittings")}, with {to_cast.with_noun("look", "looks")} still to cast."
+    </p>
+  }
+  <div class="row">
+    for model in plan.show.models if model.is_away {
+      <button class="small" on.click={evening.set_away(model.id, false)}>
+        "{model.name} is back"
+      </button>
+    }
   </div>
 }

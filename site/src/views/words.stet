@@ -1,5 +1,6 @@
 // How the page names things.
-import ../rules/show { Show }
+import ../rules/show { Show, Verdict }
+import ../rules/standing { Standing }
 import ../rules/wardrobe { ModelId, Pairing }
 
 pub fn name_of(show: Show, id: ModelId) -> Text { show.model(id)?.name else "a model who has left" }
@@ -21,6 +22,35 @@ pub fn pairing(show: Show, pair: Pairing) -> Text {
 pub fn looks(positions: [Size]) -> Text {
   numbers = positions.map(position => "{position + 1}")
   if numbers.size == 1 { "look {numbers[0]}" } else { "looks {listed(numbers)}" }
+}
+
+pub fn verdict(given: Verdict) -> Text {
+  match given {
+    :fits => "Fits"
+    :alter(alteration) => if alteration.is_sewn {
+      "Altered"
+    } else {
+      "Alter, {hours(alteration.minutes)}"
+    }
+    :no => "No"
+  }
+}
+
+pub fn stands(show: Show, place: Standing) -> Text {
+  match place {
+    :cast => "cast"
+    :penciled => "penciled in"
+    :rejected => "ruled out"
+    :kept_for(model) => "kept for {name_of(show, model)}"
+    :too_close(positions) => "too close to her {looks(positions)}"
+    :no_time_to_sew => "no time to sew it"
+    :free => "free to wear it"
+  }
+}
+
+pub fn hours(minutes: Int) -> Text {
+  if minutes < 60 { return "{minutes} min" }
+  if minutes % 60 == 0 { "{minutes / 60} h" } else { "{minutes / 60} h {minutes % 60} min" }
 }
 
 pub fn listed(items: [Text]) -> Text {

@@ -1,0 +1,53 @@
+// The top of the page, with the evening's three figures.
+import icons { Icon }
+import ../evening
+import ../rules/plan { Plan }
+import ./words
+
+pub view Masthead(plan: Plan) {
+  limits = plan.show.limits
+
+  <header class="masthead">
+    <hgroup>
+      <h1>"Does This Look " <em>"Fit"</em></h1>
+      <p>{plan.show.title}</p>
+    </hgroup>
+    <dl class="figures">
+      <div>
+        <dt>"Looks cast"</dt>
+        <dd>"{plan.cast_count()} " <small>"of {plan.show.looks.size}"</small></dd>
+      </div>
+      <div>
+        <dt>"Fittings left"</dt>
+        <dd>"{plan.show.fittings_left()} " <small>"of {limits.fittings}"</small></dd>
+      </div>
+      <div>
+        <dt>"To sew"</dt>
+        <dd>
+          "{words.hours(plan.minutes_booked())} "
+          <small>"of {words.hours(limits.tailors * limits.sewing_minutes)}"</small>
+        </dd>
+      </div>
+    </dl>
+    <div class="row tools screen-only">
+      <button
+        class="ghost icon"
+        aria-label="Undo"
+        data-tip="Undo"
+        disabled={not evening.can_undo}
+        on.click={evening.step_back()}
+      >
+        <Icon name={icons.undo_2}/>
+      </button>
+      <button
+        class="ghost icon"
+        aria-label="Redo"
+        data-tip="Redo"
+        disabled={not evening.can_redo}
+        on.click={evening.step_forward()}
+      >
+        <Icon name={icons.redo_2}/>
+      </button>
+    </div>
+  </header>
+}

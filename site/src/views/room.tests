@@ -1,0 +1,72 @@
+import test_tabs { css, open_tab, wait }
+import ../rules/fixtures { small_show }
+import ./opening { open_show, say_that }
+
+with test_tabs
+
+test "a no says who was reshuffled, and comes back only when it's undone" {
+  tab = open_show(small_show(2, 2))
+  say_that(tab, "No")
+  expect tab.texts(css(".news"))
+    == ["Look 1 on M0: ruled out. Look 1 is now penciled on M1. Look 2 is now penciled on M0."]
+  say_that(tab, "No")
+  say_that(tab, "Fits")
+  expect tab.is_visible("No fitting is left for look 1.")
+  expect tab.texts(css(".verdicts .pairing")) == ["Look 2 on M0", "Look 1 on M1", "Look 1 on M0"]
+  expect tab.texts(css(".figures dd")) == ["1 of 2", "57 of 60", "0 min of 1 h"]
+  tab.double_click("Undo look 1 on M1")
+  expect tab.texts(css(".verdicts .badge")) == ["Fits", "No"]
+  expect tab.texts(css(".fitting h2")) == ["M1 tries look 1"]
+}
+
+test "the keys answer, undo and redo, and a held key answers once" {
+  tab = open_show(small_show(2, 2))
+  tab.key_down("f")
+  wait(1s)
+  tab.key_repeat("f")
+  tab.key_up("f")
+  expect tab.texts(css(".wearer")) == ["M0", "M1?"]
+  tab.press("ctrl+z")
+  expect tab.texts(css(".wearer")) == ["M0?", "M1?"]
+  tab.click("Redo")
+  tab.press("f")
+  expect tab.is_visible("The cast is complete.")
+}
+
+test "a later fitting can be called up, and the verdict goes to it" {
+  tab = open_show(small_show(3, 3))
+  expect tab.texts(css(".up-next small")) == ["2. L1", "3. L2"]
+  tab.click("Try now: look 3 on M2")
+  say_that(tab, "Fits")
+  expect tab.texts(css(".wearer")) == ["M0?", "M1?", "M2"]
+  expect tab.texts(css(".news")) == ["Look 3 on M2: cast."]
+}
+
+test "a model who's not here is skipped, with no verdict, until she's back" {
+  tab = open_show(small_show(2, 2))
+  tab.click("She's not here")
+  say_that(tab, "Fits")
+  expect tab.is_visible("Nothing to try for now.")
+  tab.click("M0 is back")
+  expect tab.texts(css(".fitting h2")) == ["M0 tries look 1"]
+}
+
+test "it warns once there are more looks to cast than fittings left" {
+  var show = small_show(2, 3)
+  show.limits.fittings = 2
+  tab = open_show(show)
+  expect tab.count(css(".room .alert")) == 0
+  say_that(tab, "No")
+  expect tab.texts(css(".room .alert"))
+    == ["There's time for 1 more fitting, with 2 looks still to cast."]
+}
+
+test "two tabs share their verdicts, and Undo in one can't erase the other's" {
+  first = open_show(small_show(3, 3))
+  second = open_tab("/")
+  say_that(first, "Fits")
+  first.click("Fits with alteration")
+  say_that(second, "No")
+  expect first.count(css("dialog")) == 0 and first.is_disabled("Undo")
+  expect first.texts(css(".verdicts .badge")) == ["No", "Fits"]
+}
