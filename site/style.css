@@ -17,3 +17,9 @@ h2 { font-size: 1.5rem }
 
 .section-head { display: flex; flex-wrap: wrap; align-items: center; justify-content: space-between; gap: 0.5rem 1.5rem }
 .eyebrow { color: var(--primary-text); font-size: 0.72rem; font-weight: 600; letter-spacing: 0.12em; text-transform: uppercase }
+
+@media print {
+  :root { --background: white; --card: white }
+  .page { display: block; padding: 0 }
+  .screen-only { display: none }
+}

@@ -1,7 +1,10 @@
 // A fitting queue for a fashion show.
 import widgets/shortcuts { Command }
+import widgets/tabs
 import widgets/tooltips
 import ./evening
+import ./screens { Screen }
+import ./views/board { DressingBoard }
 import ./views/fitting { ask_for_alteration }
 import ./views/masthead { Masthead }
 import ./views/room { FittingRoom }
@@ -19,7 +22,8 @@ const commands: List<Command<Shortcut>> = [
 var listener = shortcuts.Listener()
 
 fn run(shortcut: Shortcut) {
-  match (shortcut, evening.fitting) {
+  in_view = if screens.showing == :room { evening.fitting } else { none }
+  match (shortcut, in_view) {
     (:undo, _) => evening.step_back()
     (:redo, _) => evening.step_forward()
     (:fits, some(pairing)) => evening.answer(pairing, :fits)
@@ -40,7 +44,24 @@ view Page() {
     }
   >
     <Masthead plan={plan}/>
-    <main><FittingRoom plan={plan}/></main>
+    <tabs.Tabs
+      id="screens"
+      class="screen-only"
+      aria-label="Screens"
+      items={Screen.all}
+      selected={screens.showing}
+      on.select={screens.open(value)}
+    >
+      view label(screen) { {screen.label} }
+    </tabs.Tabs>
+    <main>
+      <tabs.Panel id="screens">
+        match screens.showing {
+          :room => <FittingRoom plan={plan}/>
+          :board => <DressingBoard plan={plan}/>
+        }
+      </tabs.Panel>
+    </main>
     <tooltips.Tooltips/>
   </div>
 }

@@ -1,6 +1,7 @@
 // The fitting room: who tries what now, beside the cast so far.
 import ../evening
 import ../rules/plan { Plan }
+import ../screens
 import ./fitting { FittingCard }
 import ./lineup { Lineup }
 import ./notebook { Reshuffle, UpNext, Verdicts }
@@ -32,6 +33,7 @@ view NothingToTry(plan: Plan) {
     if uncast.is_empty() {
       <h2>"The cast is complete."</h2>
       <p>"Every look has been tried on its model, and every model has time to change."</p>
+      <button class="primary" on.click={screens.open(:board)}>"See the dressing board"</button>
     } else if plan.show.models.any(model => model.is_away) {
       <h2>"Nothing to try for now."</h2>
       <p>"No fitting is worth doing with the models who are here. Say when the others are back."</p>

@@ -1,0 +1,36 @@
+// What a model's dresser needs to know.
+import ./plan { Plan, Role }
+import ./wardrobe { ModelId }
+
+// A change is quick if it has fewer than this many seconds to spare.
+pub const quick_margin = 30
+
+// Both are in seconds.
+pub data Change { available: Int, needed: Int }
+
+pub fn Change.is_quick(self) -> Bool { @available - @needed < quick_margin }
+
+// `goes_out` is in seconds from the start of the show. A model's first look has no change.
+pub data Cue { role: Role, goes_out: Int, change: Change? }
+
+pub fn cues_for(plan: Plan, model: ModelId) -> List<Cue> {
+  // No dresser is handed a change that can't be made.
+  claim every cue in result {
+    if cue.change is some(change) { change.needed <= change.available }
+  }
+
+  show = plan.show
+  roles = plan.roles_of(model)
+  var cues = List<Cue>()
+  for role in roles {
+    previous = roles.last_where(other => other.position < role.position)
+    change = previous.map(it => Change {
+      available: show.limits.time_backstage(it.position, role.position),
+      needed: show.time_to_change(show.looks[role.position]),
+    })
+
+    cues.push(Cue { role, goes_out: role.position * show.limits.pace, change })
+  }
+
+  cues
+}

@@ -1,0 +1,10 @@
+// Which part of the page is open.
+
+pub table Screen | label: Str {
+  room           | "Fitting room"
+  board          | "Dressing board"
+}
+
+pub var showing = Screen.room
+
+pub fn open(screen: Screen) { @showing = screen }

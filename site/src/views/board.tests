@@ -1,0 +1,32 @@
+import test_tabs { css }
+import ../rules/fixtures { hem, pair, small_show }
+import ./opening { open_show }
+
+with test_tabs
+
+test "a model's card has her looks in order, with the time for each change" {
+  var show = small_show(9, 1)
+  show.looks[8].extra_seconds = 45
+  show.record(pair(3, 0), hem(20))
+  show.record(pair(0, 0), :fits)
+  for look in [6, 7] { show.record(pair(look, 0), :no) }
+  show.limits.walk = 15
+  tab = open_show(show)
+  tab.click("Dressing board")
+  expect tab.texts(css(".hanger b")) == ["1. L0", "4. L3", "9. L8"]
+  expect tab.texts(css(".hanger :is(small, .badge)"))
+    == ["Out at 0:00", "Out at 1:30", "To sew: Hem", "Out at 4:00", "Not tried on yet"]
+  expect tab.texts(css(".change"))
+    == ["Quick change: has 1:15, needs 1:00", "Change: has 2:15, needs 1:45"]
+  expect tab.is_visible("Nobody wears looks 2, 3, 5, 6, 7 and 8.")
+  expect tab.attribute(css(".timeline"), "viewBox") == "0 0 255 10"
+  expect tab.attribute(css(".changing.quick"), "x") == "15"
+  expect tab.attribute(css(".walking.untried"), "x") == "240"
+}
+
+test "a model with no look is named, and the verdict keys do nothing here" {
+  tab = open_show(small_show(1, 2))
+  tab.click("Dressing board")
+  tab.press("f")
+  expect tab.is_visible("Not walking: M1.") and tab.is_visible("Not tried on yet")
+}
