@@ -8,6 +8,7 @@ import ./views/board { DressingBoard }
 import ./views/fitting { ask_for_alteration }
 import ./views/masthead { Masthead }
 import ./views/room { FittingRoom }
+import ./views/workbench { SewingList }
 
 type Shortcut = fits | alter | no | undo | redo
 
@@ -59,6 +60,7 @@ view Page() {
         match screens.showing {
           :room => <FittingRoom plan={plan}/>
           :board => <DressingBoard plan={plan}/>
+          :sewing => <SewingList plan={plan}/>
         }
       </tabs.Panel>
     </main>

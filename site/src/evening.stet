@@ -7,7 +7,7 @@ import ./rules/plan { Plan, Proposal }
 import ./rules/planner { replan }
 import ./rules/queue { fitting_queue }
 import ./rules/sample { sample_evening }
-import ./rules/show { Show, Verdict }
+import ./rules/show { Alteration, Show, Verdict }
 import ./rules/wardrobe { ModelId, Pairing }
 
 const double_click_time = 600ms
@@ -78,6 +78,14 @@ pub action undo_verdict(pairing: Pairing) {
   skip if running
 
   change(it => it.undo_verdict(pairing))
+  await sleep(double_click_time)
+}
+
+// Nor may it tick off a second job.
+pub action revise(pairing: Pairing, alteration: Alteration) {
+  skip if running
+
+  change(it => it.revise(pairing, alteration))
   await sleep(double_click_time)
 }
 

@@ -3,6 +3,7 @@
 pub table Screen | label: Str {
   room           | "Fitting room"
   board          | "Dressing board"
+  sewing         | "Sewing list"
 }
 
 pub var showing = Screen.room

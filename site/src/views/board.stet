@@ -100,7 +100,7 @@ view Hanger(show: Show, cue: Cue) {
       if not cue.role.is_cast { <span class="badge">"Not tried on yet"</span> }
       if show.verdict(look.id, cue.role.model) is some(:alter(alteration)) {
         <small class="work">
-          "{if alteration.is_sewn { "Sewn" } else { "To sew" }}: {alteration.work}"
+          "{if alteration.is_sewn { "Sewn" } else { "To sew" }}: {words.capitalized(alteration.work)}"
         </small>
       }
     </div>

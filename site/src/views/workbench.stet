@@ -1,0 +1,161 @@
+// The sewing list, with a bench for each tailor.
+import icons { Icon }
+import ../evening
+import ../rules/limits { Minutes, Tailors }
+import ../rules/plan { Plan }
+import ../rules/sewing { Ticket, tickets_of }
+import ../rules/show { Alteration }
+import ../rules/standing { standing_of }
+import ./alteration { AlterationDialog }
+import ./sketch { Sketch }
+import ./words
+
+type Hours = F64 where 0.0 <= it <= 100.0, "Give from 0 to 100 hours."
+
+fn in_hours(minutes: Minutes) -> Hours { (F64(minutes) / 60.0 * 100.0).round() / 100.0 }
+
+fn set_hours(hours: Hours) {
+  minutes = (hours * 60.0).round().to_int() else panic("hours are finite")
+  evening.change(it => it.limits.sewing_minutes = minutes)
+}
+
+fn set_tailors(count: Tailors) { evening.change(it => it.limits.tailors = count) }
+
+pub view SewingList(plan: Plan) {
+  tickets = tickets_of(plan)
+  hours: Hours = in_hours(plan.show.limits.sewing_minutes)
+
+  <div class="stack">
+    <header class="section-head">
+      <hgroup>
+        <h2>"What to sew tonight"</h2>
+        <p>
+          "Times count from now. Tick off what's sewn, and lower the hours as the night goes on."
+        </p>
+      </hgroup>
+      <div class="row controls screen-only">
+        <label>
+          "Hours left" <input inputmode="decimal" value={hours} on.change={set_hours(value)}/>
+        </label>
+        <label>
+          "Tailors"
+          <input
+            inputmode="numeric"
+            value={plan.show.limits.tailors}
+            on.change={set_tailors(value)}
+          />
+        </label>
+        <button on.click={Window.print()}><Icon name={icons.printer}/>"Print"</button>
+      </div>
+    </header>
+    <div class="benches">
+      for tailor in 0..plan.show.limits.tailors {
+        <Bench
+          plan={plan}
+          number={tailor + 1}
+          tickets={tickets.filter(it => it.booking is some(booking) and booking.tailor == tailor)}
+        />
+      }
+      <Pile
+        plan={plan}
+        title="Not booked"
+        class="unbooked"
+        tickets={tickets.filter(it => it.booking is none and not it.alteration.is_sewn)}
+      />
+      <Pile
+        plan={plan}
+        title="Sewn"
+        class="sewn"
+        tickets={tickets.filter(it => it.alteration.is_sewn)}
+      />
+    </div>
+  </div>
+}
+
+view Bench(plan: Plan, number: Int, tickets: [Ticket]) {
+  booked = tickets.sum(ticket => Int(ticket.alteration.minutes))
+  limit = plan.show.limits.sewing_minutes
+
+  <section class="card bench">
+    <header class="section-head">
+      <h3>"Tailor {number}"</h3>
+      <p class="muted">"{words.hours(booked)} booked, {words.hours(limit - booked)} free"</p>
+    </header>
+    <div class="measuring-tape" aria-hidden="true">
+      for ticket in tickets {
+        <span style.width="{100.0 * F64(ticket.alteration.minutes) / F64(limit)}%">
+          "{ticket.position + 1}"
+        </span>
+      }
+    </div>
+    if tickets.is_empty() { <p class="muted">"Nothing to sew."</p> }
+    <ol class="list">
+      for ticket in tickets { <TicketRow plan={plan} ticket={ticket}/> }
+    </ol>
+  </section>
+}
+
+view Pile(plan: Plan, title: Str, tickets: [Ticket], ...section) {
+  if tickets.is_empty() { return }
+
+  <section class="card" ...>
+    <h3>{title}</h3>
+    <ul class="list">
+      for ticket in tickets { <TicketRow plan={plan} ticket={ticket}/> }
+    </ul>
+  </section>
+}
+
+view TicketRow(plan: Plan, ticket: Ticket) {
+  var is_editing = false
+
+  look = plan.show.looks[ticket.position]
+  name = words.pairing(plan.show, ticket.pairing)
+
+  <li>
+    <input
+      type="checkbox"
+      aria-label="Sewn: {name}"
+      checked={ticket.alteration.is_sewn}
+      on.change={evening.revise(ticket.pairing, Alteration {
+        ..ticket.alteration,
+        is_sewn: checked,
+      })}
+    />
+    <Sketch shape={look.shape} color={look.color}/>
+    <div class="job">
+      <b>
+        "{ticket.position + 1}. {look.name}, for {words.name_of(plan.show, ticket.pairing.model)}"
+      </b>
+      <span>{words.capitalized(ticket.alteration.work)}</span>
+      <small>"{words.hours(ticket.alteration.minutes)}, {status(plan, ticket)}"</small>
+    </div>
+    if not ticket.alteration.is_sewn {
+      <button class="ghost icon screen-only" aria-label="Edit {name}" on.click={@is_editing = true}>
+        <Icon name={icons.pencil}/>
+      </button>
+    }
+    if @is_editing {
+      <AlterationDialog
+        pairing={ticket.pairing}
+        draft={ticket.alteration}
+        on.save={
+          @is_editing = false
+          evening.change(it => it.revise(ticket.pairing, value))
+        }
+        on.close={@is_editing = false}
+      />
+    }
+  </li>
+}
+
+fn status(plan: Plan, ticket: Ticket) -> Text {
+  if ticket.booking is some(booking) { return "ready in {words.hours(booking.end)}" }
+  if plan.role_at(ticket.position) is some(role)
+      and role.is_cast
+      and role.model != ticket.pairing.model {
+    return "not needed while {words.name_of(plan.show, role.model)} wears it"
+  }
+
+  words.stands(plan.show, standing_of(plan, ticket.position, ticket.pairing.model))
+}

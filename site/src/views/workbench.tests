@@ -1,0 +1,60 @@
+import test_tabs { BrowserTab, css, wait }
+import ../rules/fixtures { hem, pair, small_show }
+import ./opening { open_show }
+
+with test_tabs
+
+fn open_sewing() -> BrowserTab {
+  var show = small_show(3, 3)
+  show.limits.sewing_minutes = 90
+  show.record(pair(2, 2), hem(25))
+  show.record(pair(0, 0), hem(40))
+  show.record(pair(1, 1), hem(50))
+  tab = open_show(show)
+  tab.click("Sewing list")
+  tab
+}
+
+fn enter(tab: BrowserTab, field: Str, text: Str) {
+  tab.type(field, text)
+  tab.press("enter")
+}
+
+test "the list has what fits into the hours left, in the order it was pinned" {
+  tab = open_sewing()
+  expect tab.texts(css(".bench b")) == ["3. L2, for M2", "1. L0, for M0"]
+  expect tab.texts(css(".bench small")) == ["25 min, ready in 25 min", "40 min, ready in 1 h 5 min"]
+  expect tab.texts(css(".bench header p")) == ["1 h 5 min booked, 25 min free"]
+  expect tab.texts(css(".unbooked small")) == ["50 min, no time to sew it"]
+  expect tab.texts(css(".figures dd")) == ["2 of 3", "57 of 60", "1 h 5 min of 1 h 30 min"]
+}
+
+test "another tailor takes on more, and fewer hours drop what can't be finished" {
+  tab = open_sewing()
+  enter(tab, "Tailors", "2")
+  expect tab.texts(css(".bench header p"))
+    == ["1 h 5 min booked, 25 min free", "50 min booked, 40 min free"]
+  enter(tab, "Hours left", "0.75")
+  expect tab.texts(css(".figures dd")) == ["2 of 3", "57 of 60", "1 h 5 min of 1 h 30 min"]
+  enter(tab, "Hours left", "-1")
+  expect tab.texts(css(".unbooked b")) == ["2. L1, for M1"]
+}
+
+test "a job that's ticked off frees its time, even by a double click" {
+  tab = open_sewing()
+  tab.double_click("Sewn: look 3 on M2")
+  wait(1s)
+  expect tab.texts(css(".sewn b")) == ["3. L2, for M2"]
+  expect tab.texts(css(".bench small"))
+    == ["40 min, ready in 40 min", "50 min, ready in 1 h 30 min"]
+  expect not tab.is_checked("Sewn: look 1 on M0")
+}
+
+test "a job's length can be corrected" {
+  tab = open_sewing()
+  tab.click("Edit look 2 on M1")
+  tab.type("Minutes of work", "30")
+  expect tab.is_visible("This would take look 1 out of the cast.")
+  enter(tab, "Minutes of work", "25")
+  expect tab.texts(css(".bench header p")) == ["1 h 30 min booked, 0 min free"]
+}
