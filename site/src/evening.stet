@@ -73,20 +73,10 @@ pub action answer(pairing: Pairing, verdict: Verdict) {
   await sleep(double_click_time)
 }
 
-// Likewise, a double click mustn't undo the verdict that moves up to take this one's row.
-pub action undo_verdict(pairing: Pairing) {
-  skip if running
+pub fn undo_verdict(pairing: Pairing) { change(it => it.undo_verdict(pairing)) }
 
-  change(it => it.undo_verdict(pairing))
-  await sleep(double_click_time)
-}
-
-// Nor may it tick off a second job.
-pub action revise(pairing: Pairing, alteration: Alteration) {
-  skip if running
-
+pub fn revise(pairing: Pairing, alteration: Alteration) {
   change(it => it.revise(pairing, alteration))
-  await sleep(double_click_time)
 }
 
 pub fn set_away(id: ModelId, is_away: Bool) {

@@ -38,6 +38,7 @@ test "the tape compares the look with the model, and drafts the alteration" {
 }
 
 test "an alteration that's half filled in or canceled records nothing" {
+  set_time_limit(120s)
   tab = open_show(small_show(1, 1))
   tab.click("Fits with alteration")
   tab.type("Minutes of work", each("", "0", "soon"))

@@ -141,7 +141,7 @@ view TicketRow(plan: Plan, ticket: Ticket) {
         draft={ticket.alteration}
         on.save={
           @is_editing = false
-          evening.change(it => it.revise(ticket.pairing, value))
+          evening.revise(ticket.pairing, value)
         }
         on.close={@is_editing = false}
       />
