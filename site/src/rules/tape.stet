@@ -7,8 +7,8 @@ import ./wardrobe { Look, Measure, Model, Shape }
 pub type Chance = Int where 1 <= it <= 100
 
 pub table Outlook | label: Str {
-  likely          | "Likely"
-  possible        | "Possible"
+  likely          | "Likely to fit"
+  possible        | "May fit"
   long_shot       | "Long shot"
 }
 

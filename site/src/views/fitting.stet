@@ -97,11 +97,12 @@ fn describe_ease(measure: Measure, ease: Int) -> Text {
   "{ease.abs()} cm {if ease > 0 { more } else { less }}"
 }
 
+// A guess is drawn as a dot and a word, so that it isn't taken for a verdict.
 pub view OutlookBadge(chance: Chance) {
   outlook = tape.outlook(chance)
 
   <span
-    class="badge outlook"
+    class="status outlook"
     class.success={outlook == :likely}
     class.warning={outlook == :possible}
   >

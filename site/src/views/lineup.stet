@@ -1,6 +1,8 @@
 // The whole collection in running order, which fills with color as it's cast.
 import ../evening
 import ../rules/plan { Plan }
+import ../rules/wardrobe { LookId }
+import ./casting { CastingSheet }
 import ./sketch { Finish, Sketch }
 import ./words
 
@@ -10,6 +12,8 @@ pub fn finish_at(plan: Plan, position: Size) -> Finish {
 }
 
 pub view Lineup(plan: Plan) {
+  var opened: LookId? = none
+
   <section class="stack" aria-label="The lineup">
     <header class="section-head">
       <h2>"The lineup"</h2>
@@ -24,18 +28,24 @@ pub view Lineup(plan: Plan) {
       for position, look in plan.show.looks {
         finish = finish_at(plan, position)
         <li>
-          <div
-            class="figure {finish.name}"
+          <button
+            aria-label="Look {position + 1}, {look.name}. {finish.label}: {caption(plan, position)}"
+            data-tip={look.name}
+            on.click={@opened = look.id}
+            class="plain figure {finish.name}"
             class.on-now={evening.fitting?.look == look.id}
             class.moved={evening.news?.moved.has(position) else false}
           >
             <Sketch shape={look.shape} color={look.color} finish={finish}/>
             <b>"{position + 1}"</b>
             <span class="wearer">{caption(plan, position)}</span>
-          </div>
+          </button>
         </li>
       }
     </ol>
+    if @opened is some(id) {
+      <CastingSheet plan={plan} id={id} on.close={@opened = none}/>
+    }
   </section>
 }
 
