@@ -16,6 +16,7 @@ h2 { font-size: 1.5rem }
 .page { display: grid; grid-template-columns: minmax(0, 1fr); gap: 1rem; max-width: 84rem; margin: auto; padding: 1.25rem clamp(1rem, 3vw, 2.5rem) 4rem }
 
 .section-head { display: flex; flex-wrap: wrap; align-items: center; justify-content: space-between; gap: 0.5rem 1.5rem }
+.fields { display: grid; grid-template-columns: repeat(auto-fit, minmax(5rem, 1fr)); align-items: end; gap: 0.75rem }
 .eyebrow { color: var(--primary-text); font-size: 0.72rem; font-weight: 600; letter-spacing: 0.12em; text-transform: uppercase }
 
 @media print {

@@ -1,12 +1,14 @@
 // A fitting queue for a fashion show.
 import widgets/shortcuts { Command }
 import widgets/tabs
+import widgets/toasts
 import widgets/tooltips
 import ./evening
 import ./screens { Screen }
 import ./views/board { DressingBoard }
 import ./views/fitting { ask_for_alteration }
 import ./views/masthead { Masthead }
+import ./views/models { Models }
 import ./views/room { FittingRoom }
 import ./views/workbench { SewingList }
 
@@ -61,9 +63,11 @@ view Page() {
           :room => <FittingRoom plan={plan}/>
           :board => <DressingBoard plan={plan}/>
           :sewing => <SewingList plan={plan}/>
+          :models => <Models plan={plan}/>
         }
       </tabs.Panel>
     </main>
+    <toasts.ToastList/>
     <tooltips.Tooltips/>
   </div>
 }

@@ -10,6 +10,7 @@ pub const sample_size = Measurements { height: 178, bust: 82, waist: 61, hips: 8
 // A model's looks have to be three places apart, and one tailor has an hour.
 pub fn small_show(looks: Size, models: Size) -> Show {
   var show = Show("Test")
+  for _ in 0..max(looks, models) { _ = show.new_id() }  // Newcomers must get other ids.
   show.limits = Limits { pace: 30, walk: 30, change: 60, sewing_minutes: 60, tailors: 1 }
   show.looks =
     List.filled_by(looks, n => Look { id: LookId(n), name: "L{n}", cut_for: sample_size })

@@ -105,8 +105,21 @@ pub fn Show.can_try(self, pairing: Pairing) -> Bool {
 
 pub fn Show.fittings_left(self) -> Int { max(0, @limits.fittings - @verdicts.size) }
 
-// Her verdicts stay, since those fittings have been used up.
+pub fn Show.put_model(edit self, model: Model) {
+  if @models.find_where(other => other.id == model.id) is some(index) {
+    @models[index] = model
+  } else {
+    @models.push(model)
+  }
+}
+
+// Her verdicts stay, since those fittings have been used up. But a look that has been sewn to her
+// body may no longer fit the others who had a yes, so they have to try it again.
 pub fn Show.remove_model(edit self, id: ModelId) {
+  sewn = @looks.map(look => look.id).filter(look => @verdict(look, id)?.is_sewn() else false)
+  @verdicts.retain(
+    (pairing, verdict) => verdict is :no or pairing.model == id or not sewn.has(pairing.look)
+  )
   @models.retain(model => model.id != id)
   for edit look in @looks {
     if look.reserved_for == id { look.reserved_for = none }

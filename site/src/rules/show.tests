@@ -35,3 +35,13 @@ test "a look is kept for the model it was sewn for, or else the one it's reserve
   show.remove_model(ModelId(0))
   expect show.keeper(show.looks[0]) is none
 }
+
+test "once a model leaves, a look that was sewn for her has to be tried again" {
+  var show = small_show(2, 3)
+  show.record(pair(0, 0), :fits)
+  show.record(pair(0, 1), :no)
+  show.record(pair(1, 0), :fits)
+  show.record(pair(0, 2), hem(20, is_sewn: true))
+  show.remove_model(ModelId(2))
+  expect show.verdicts.keys() == [pair(0, 1), pair(1, 0), pair(0, 2)]
+}

@@ -1,4 +1,5 @@
 // The people and the clothes.
+import fields
 import json { Json }
 import unicode
 
@@ -69,7 +70,7 @@ pub data Look {
 
 pub data Pairing { look: LookId, model: ModelId }
 
-pub Model is Json
+pub Model is Json, fields.Fields
 pub Look is Json
 pub Pairing is Json
 

@@ -17,3 +17,10 @@ pub fn say_that(tab: BrowserTab, answer: Str) {
   tab.click(answer)
   wait(1s)
 }
+
+pub fn fill_in(tab: BrowserTab, name: Str, sizes: [Int]) {
+  tab.type("Name", name)
+  for index, field in ["Height", "Bust", "Waist", "Hips"] {
+    tab.type("{field}, cm", "{sizes[index]}")
+  }
+}

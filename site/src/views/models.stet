@@ -1,0 +1,115 @@
+// The models and their measurements.
+import extra/data_table
+import widgets/toasts
+import ../evening
+import ../rules/plan { Plan }
+import ../rules/sheet
+import ../rules/wardrobe { Measure, Model, ModelId }
+import ./entry { Entry, EntryDialog, PasteButton }
+
+pub view Models(plan: Plan) {
+  var is_adding = false
+  var editing: ModelId? = none
+
+  <div class="stack">
+    <header class="section-head">
+      <hgroup>
+        <h2>{plan.show.models.size.with_noun("model", "models")}</h2>
+        <p>"A model who isn't here keeps her looks, and her fittings wait until she's back."</p>
+      </hgroup>
+      <div class="row screen-only">
+        <PasteButton
+          example="Awa Diallo, 181, 81, 60, 89"
+          on.add={evening.change(it => sheet.add_models(edit it, value))}
+        />
+        <button class="primary" on.click={@is_adding = true}>"Add a model"</button>
+      </div>
+    </header>
+    <Roster plan={plan} on.edit={@editing = value}/>
+    if @is_adding {
+      <ModelDialog plan={plan} model={none} on.close={@is_adding = false}/>
+    }
+    if @editing is some(id) and plan.show.model(id) is some(model) {
+      <ModelDialog plan={plan} model={model} on.close={@editing = none}/>
+    }
+  </div>
+}
+
+fn columns() -> List<data_table.Column> {
+  var all: List<data_table.Column> = [data_table.column("name", "Model")]
+  all += Measure.all.map(measure => data_table.column("body.{measure.name}", measure.label))
+  all.push(data_table.column("looks", "Looks", has_data: false))
+  all.push(data_table.column("is_away", "Here"))
+  all.push(data_table.actions_column("Actions", width: 80))
+  all
+}
+
+view Roster(plan: Plan, on.edit: ModelId) {
+  live roster =
+    data_table.table(plan.show.models, model => "{Int(model.id)}", columns(), default_sort: "name")
+
+  <data_table.Table
+    table={@roster}
+    label="Measurements"
+    empty="Add your models, or paste them from a spreadsheet."
+  >
+    view cell(model, field) {
+      match field {
+        "looks" => "{looks_of(plan, model)}"
+        "is_away" => <input
+          type="checkbox"
+          role="switch"
+          aria-label="{model.name} is here"
+          checked={not model.is_away}
+          on.change={evening.set_away(model.id, not checked)}
+        />
+        "actions" => <button
+          class="small"
+          aria-label="Edit {model.name}"
+          on.click={on.edit(model.id)}
+        >
+          "Edit"
+        </button>
+        else => "{@roster.cell_text(model, field)}"
+      }
+    }
+  </data_table.Table>
+  if @roster.page_count > 1 { <data_table.Footer table={@roster}/> }
+}
+
+// As in the lineup, a question mark means that she's only penciled in.
+fn looks_of(plan: Plan, model: Model) -> Text {
+  numbers = plan.roles_of(model.id).map(role => {
+    if role.is_cast { "{role.position + 1}" } else { "{role.position + 1}?" }
+  })
+
+  numbers.join(", ")
+}
+
+view ModelDialog(plan: Plan, model: Model?, on.close) {
+  <EntryDialog
+    title={if model is none { "New model" } else { "Edit model" }}
+    saved={model.map(it => Entry { name: it.name, size: it.body })}
+    taken={plan.show.models.filter(other => model?.id != other.id).map(other => other.name)}
+    on.save={save(model, value)}
+    on.remove={if model is some(leaving) { remove(leaving) }}
+    on.close={on.close()}
+  />
+}
+
+fn save(model: Model?, entry: Entry) {
+  evening.change(show => {
+    id = model?.id else ModelId(show.new_id())
+    show.put_model(Model {
+      id,
+      name: entry.name,
+      body: entry.size,
+      is_away: model?.is_away else false,
+    })
+  })
+}
+
+fn remove(model: Model) {
+  evening.change(show => show.remove_model(model.id))
+  toasts.show("{model.name} has left the show. Undo brings her back.")
+}
