@@ -9,6 +9,7 @@ import ./views/board { DressingBoard }
 import ./views/fitting { ask_for_alteration }
 import ./views/masthead { Masthead }
 import ./views/models { Models }
+import ./views/order { RunningOrder }
 import ./views/room { FittingRoom }
 import ./views/workbench { SewingList }
 
@@ -63,6 +64,7 @@ view Page() {
           :room => <FittingRoom plan={plan}/>
           :board => <DressingBoard plan={plan}/>
           :sewing => <SewingList plan={plan}/>
+          :order => <RunningOrder plan={plan}/>
           :models => <Models plan={plan}/>
         }
       </tabs.Panel>

@@ -4,6 +4,7 @@ pub table Screen | label: Str {
   room           | "Fitting room"
   board          | "Dressing board"
   sewing         | "Sewing list"
+  order          | "Running order"
   models         | "Models"
 }
 

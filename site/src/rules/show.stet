@@ -105,6 +105,10 @@ pub fn Show.can_try(self, pairing: Pairing) -> Bool {
 
 pub fn Show.fittings_left(self) -> Int { max(0, @limits.fittings - @verdicts.size) }
 
+pub fn Show.put_look(edit self, look: Look) {
+  if @position_of(look.id) is some(position) { @looks[position] = look } else { @looks.push(look) }
+}
+
 pub fn Show.put_model(edit self, model: Model) {
   if @models.find_where(other => other.id == model.id) is some(index) {
     @models[index] = model

@@ -1,0 +1,132 @@
+// The running order, with each look's measurements.
+import extra/sortable { Sortable }
+import widgets/toasts
+import ../evening
+import ../rules/plan { Plan }
+import ../rules/sheet
+import ../rules/wardrobe { Color, Look, LookId, Seconds, Shape }
+import ./entry { Entry, EntryDialog, PasteButton }
+import ./sketch { Sketch }
+import ./words
+
+pub view RunningOrder(plan: Plan) {
+  var is_adding = false
+  var editing: LookId? = none
+
+  <div class="stack order">
+    <header class="section-head">
+      <hgroup>
+        <h2>{plan.show.looks.size.with_noun("look", "looks")}</h2>
+        <p>
+          "Drag a look to move it. If its model then has no time to change, the cast is reshuffled."
+        </p>
+      </hgroup>
+      <div class="row screen-only">
+        <PasteButton
+          example="Red silk gown, 178, 82, 60, 90"
+          on.add={evening.change(it => sheet.add_looks(edit it, value))}
+        />
+        <button class="primary" on.click={@is_adding = true}>"Add a look"</button>
+      </div>
+    </header>
+    if plan.show.looks.is_empty() {
+      <p class="empty">"Add your looks in running order, or paste them from a spreadsheet."</p>
+    }
+    <Sortable
+      class="looks"
+      label="Looks"
+      flow={:across}
+      items={plan.show.looks}
+      id={look => look.id}
+      name={look => look.name}
+      on.move={evening.change(it => value.apply(edit it.looks, look => look.id))}
+    >
+      view row(look) {
+        if plan.show.position_of(look.id) is some(position) {
+          <LookCard look={look} position={position} on.edit={@editing = look.id}/>
+        }
+      }
+    </Sortable>
+    if @is_adding {
+      <LookDialog key="new" plan={plan} look={none} on.close={@is_adding = false}/>
+    }
+    if @editing is some(id) and plan.show.position_of(id) is some(position) {
+      <LookDialog key={id} plan={plan} look={plan.show.looks[position]} on.close={@editing = none}/>
+    }
+  </div>
+}
+
+view LookCard(look: Look, position: Size, on.edit) {
+  size = look.cut_for
+
+  <div class="look">
+    <Sketch shape={look.shape} color={look.color}/>
+    <div>
+      <b>"{position + 1}. {look.name}"</b>
+      <small>"{size.height} cm, {size.bust}–{size.waist}–{size.hips}"</small>
+      if look.extra_seconds > 0 {
+        <small>"{words.clock(look.extra_seconds)} longer to put on"</small>
+      }
+      <button class="link screen-only" aria-label="Edit {look.name}" on.click={on.edit()}>
+        "Edit"
+      </button>
+    </div>
+  </div>
+}
+
+view LookDialog(plan: Plan, look: Look?, on.close) {
+  var shape = look?.shape else Shape.dress
+  var color = look?.color else Color.black
+  var extra_seconds: Seconds? = look?.extra_seconds else 0
+
+  fn save(entry: Entry) {
+    evening.change(show => {
+      id = look?.id else LookId(show.new_id())
+      show.put_look(Look {
+        id,
+        name: entry.name,
+        cut_for: entry.size,
+        shape: @shape,
+        color: @color,
+        extra_seconds: @extra_seconds else 0,
+        reserved_for: look?.reserved_for,
+      })
+    })
+  }
+
+  <EntryDialog
+    title={if look is none { "New look" } else { "Edit look" }}
+    saved={look.map(it => Entry { name: it.name, size: it.cut_for })}
+    taken={plan.show.looks.filter(other => look?.id != other.id).map(other => other.name)}
+    on.save={save(value)}
+    on.remove={if look is some(leaving) { remove(leaving) }}
+    on.close={on.close()}
+  >
+    <small>"Give the measurements of the body that it was cut for."</small>
+    <div class="styling">
+      <div class="fields">
+        <label>
+          "Shape"
+          <select value={edit @shape}>
+            for it in Shape.all { <option value={it.name}>{it.label}</option> }
+          </select>
+        </label>
+        <label>
+          "Color"
+          <select value={edit @color}>
+            for it in Color.all { <option value={it.name}>{it.label}</option> }
+          </select>
+        </label>
+      </div>
+      <label>
+        "Extra seconds to put on" <input inputmode="numeric" value={edit @extra_seconds}/>
+      </label>
+      <div class="preview"><Sketch shape={@shape} color={@color}/></div>
+    </div>
+  </EntryDialog>
+}
+
+fn remove(look: Look) {
+  evening.change(show => show.looks.retain(other => other.id != look.id))
+  toasts.show("{look.name} has been cut from the show. Undo brings it back.")
+}

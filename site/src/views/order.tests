@@ -1,0 +1,37 @@
+import test_tabs { css }
+import ../rules/fixtures { pair, small_show }
+import ./opening { fill_in, open_show }
+
+with test_tabs
+
+test "moving a model's two looks together takes one from her, unless the move is canceled" {
+  var show = small_show(4, 1)
+  for look in [0, 3] { show.record(pair(look, 0), :fits) }
+  tab = open_show(show)
+  tab.click("Running order")
+  tab.focus(css(".looks > li:last-of-type button:not(.link)"))
+  for key in ["space", "left", "escape"] { tab.press(key) }
+  expect tab.texts(css(".figures dd"))[0] == "2 of 4"
+  for key in ["space", "left", "space"] { tab.press(key) }
+  expect tab.texts(css(".look b")) == ["1. L0", "2. L1", "3. L3", "4. L2"]
+  tab.click("Fitting room")
+  expect tab.texts(css(".wearer")) == ["M0", "Nobody", "Nobody", "M0?"]
+  expect tab.texts(css(".verdicts small")) == ["L3: too close to her look 1", "L0: cast"]
+}
+
+test "a look can be added, edited and cut" {
+  tab = open_show(small_show(1, 1))
+  tab.click("Running order")
+  tab.click("Add a look")
+  fill_in(tab, "Odile", [180, 84, 62, 91])
+  tab.type("Color", "Red")
+  tab.click("Save")
+  tab.click("Edit Odile")
+  tab.type("Extra seconds to put on", "90")
+  tab.click("Save")
+  tab.click("Edit L0")
+  tab.click("Remove")
+  expect tab.texts(css(".look :is(b, small)"))
+    == ["1. Odile", "180 cm, 84–62–91", "1:30 longer to put on"]
+  expect tab.count(css(".look .dyed-red")) == 1
+}
