@@ -24,3 +24,6 @@ pub Limits is Json
 pub fn Limits.time_backstage(self, earlier: Size, later: Size) -> Int {
   (later - earlier) * @pace - @walk
 }
+
+// How many places apart a model's looks have to be, if neither takes extra time.
+pub fn Limits.least_gap(self) -> Int { max(1, (@walk + @change).ceil_div(@pace)) }

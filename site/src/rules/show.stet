@@ -138,3 +138,17 @@ pub fn Show.can_wear_both(self, a: Size, b: Size) -> Bool {
   (earlier, later) = (min(a, b), max(a, b))
   @limits.time_backstage(earlier, later) >= @time_to_change(@looks[later])
 }
+
+// The longest run of looks in which no two can share a model.
+pub fn Show.fewest_models(self) -> Int {
+  var start = 0, longest = 0
+  for last in 0..@looks.size {
+    for earlier in 0..last {
+      if @can_wear_both(earlier, last) { start = max(start, earlier + 1) }
+    }
+
+    longest = max(longest, last + 1 - start)
+  }
+
+  longest
+}

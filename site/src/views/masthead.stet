@@ -2,9 +2,12 @@
 import icons { Icon }
 import ../evening
 import ../rules/plan { Plan }
+import ./settings { SettingsDialog }
 import ./words
 
 pub view Masthead(plan: Plan) {
+  var is_timing = false
+
   limits = plan.show.limits
 
   <header class="masthead">
@@ -48,6 +51,10 @@ pub view Masthead(plan: Plan) {
       >
         <Icon name={icons.redo_2}/>
       </button>
+      <button on.click={@is_timing = true}><Icon name={icons.timer}/>"Timing"</button>
     </div>
+    if @is_timing {
+      <SettingsDialog key="timing" show={plan.show} on.close={@is_timing = false}/>
+    }
   </header>
 }

@@ -49,7 +49,13 @@ view NothingToTry(plan: Plan) {
 view Warnings(plan: Plan) {
   to_cast = plan.show.looks.size - plan.cast_count()
   left = plan.show.fittings_left()
+  needed = plan.show.fewest_models()
 
+  if needed > plan.show.models.size {
+    <p class="alert danger">
+      "With this changing time, the running order needs at least {needed.with_noun("model", "models")}. You have {plan.show.models.size}."
+    </p>
+  }
   if to_cast > left {
     <p class="alert warning">
       "There's time for {left.with_noun("more fitting", "more fittings")}, with {to_cast.with_noun("look", "looks")} still to cast."
