@@ -8,7 +8,7 @@ import ./rules/planner { replan }
 import ./rules/queue { fitting_queue }
 import ./rules/sample { sample_evening }
 import ./rules/show { Alteration, Show, Verdict }
-import ./rules/wardrobe { ModelId, Pairing }
+import ./rules/wardrobe { Measurements, ModelId, Pairing }
 
 const double_click_time = 600ms
 
@@ -20,12 +20,22 @@ pub fn Saved.of(planned: Plan, is_sample: Bool = false) -> Saved {
   Saved { show: planned.show, proposals: planned.proposals(), is_sample }
 }
 
+pub fn Saved.sample() -> Saved { Saved.of(sample_evening(), is_sample: true) }
+
+pub fn Saved.empty() -> Saved { Saved { show: Show("Tomorrow's show"), proposals: [] } }
+
+pub fn Saved.read(text: Str) -> Saved? {
+  saved = try json.try_decode<Saved>(text)
+  if saved.show.has_sound_ids() { saved } else { none }
+}
+
 // The latest verdict, and the positions of the looks whose models changed because of it.
 pub data News { pairing: Pairing, moved: List<Size> }
 
 live store = storage.slot(
   "evening",
-  Saved.of(sample_evening(), is_sample: true),
+  Saved.sample(),
+  from_text: text => Saved.read(text),
   area: :unsent,
   on.outside_change: forget_history(),
 )
@@ -36,6 +46,8 @@ pub var news: News? = none
 
 pub live current = Plan(@store.value.show, @store.value.proposals)
 pub live suggestions = fitting_queue(@current)
+pub live is_sample = @store.value.is_sample
+pub live is_unreadable = @store.is_unreadable
 pub live can_undo = @history.can_undo()
 pub live can_redo = @history.can_redo()
 
@@ -52,12 +64,26 @@ pub fn choose(pairing: Pairing) { @chosen = pairing }
 pub fn change(make_change: fn(edit Show)) {
   var changed = copy @current.show
   make_change(edit changed)
-  @history.record(@store.value)
-  save(Saved.of(replan(@current, changed), @store.value.is_sample))
+
+  // Once its models or looks have been edited, the sample is the stylist's own show.
+  is_untouched = entries_of(changed) == entries_of(@current.show)
+  replace_with(Saved.of(replan(@current, changed), @is_sample and is_untouched))
 }
 
+fn entries_of(show: Show) -> List<(Text, Measurements)> {
+  show.looks.map(look => (look.name, look.cut_for))
+    + show.models.map(model => (model.name, model.body))
+}
+
+pub fn replace_with(saved: Saved) {
+  @history.record(@store.value)
+  save(saved)
+}
+
+pub fn as_text() -> Text { json.encode(@store.value) }
+
 fn save(saved: Saved) {
-  @news = none
+  (@chosen, @news) = (none, none)
   @store.set(saved)
 }
 
@@ -68,7 +94,6 @@ pub action answer(pairing: Pairing, verdict: Verdict) {
 
   before = copy @current
   change(it => it.record(pairing, verdict))
-  @chosen = none
   @news = News { pairing, moved: @current.moved_since(before) }
   await sleep(double_click_time)
 }

@@ -152,3 +152,12 @@ pub fn Show.fewest_models(self) -> Int {
 
   longest
 }
+
+// A file that was edited by hand may have ids that would let two people share their verdicts.
+pub fn Show.has_sound_ids(self) -> Bool {
+  looks = @looks.map(look => Int(look.id))
+  models = @models.map(model => Int(model.id))
+  judged = @verdicts.keys().map(pairing => max(Int(pairing.look), Int(pairing.model)))
+  are_unique = Set.of(looks).size == looks.size and Set.of(models).size == models.size
+  are_unique and (looks + models + judged).all(id => id <= @last_id)
+}

@@ -1,7 +1,7 @@
 .masthead { display: grid; grid-template-columns: minmax(0, 1fr) auto auto; align-items: center; gap: 0.75rem 2.5rem }
 h1 { font-size: clamp(1.35rem, 5vw, 2rem); line-height: 1.1 }
 h1 em { color: var(--primary-text) }
-.tools { --gap: 0.15rem }
+.tools { --gap: 0.3rem }
 
 .figures { display: flex; flex-wrap: wrap; gap: 0.25rem clamp(1rem, 3vw, 2.25rem); margin: 0 }
 .figures > div { display: block }

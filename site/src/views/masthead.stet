@@ -3,10 +3,12 @@ import icons { Icon }
 import ../evening
 import ../rules/plan { Plan }
 import ./settings { SettingsDialog }
+import ./shows { ShowsDialog }
 import ./words
 
 pub view Masthead(plan: Plan) {
   var is_timing = false
+  var is_filing = false
 
   limits = plan.show.limits
 
@@ -51,8 +53,10 @@ pub view Masthead(plan: Plan) {
       >
         <Icon name={icons.redo_2}/>
       </button>
-      <button on.click={@is_timing = true}><Icon name={icons.timer}/>"Timing"</button>
+      <button on.click={@is_timing = true}>"Timing"</button>
+      <button on.click={@is_filing = true}>"File"</button>
     </div>
+    if @is_filing { <ShowsDialog on.close={@is_filing = false}/> }
     if @is_timing {
       <SettingsDialog key="timing" show={plan.show} on.close={@is_timing = false}/>
     }

@@ -6,4 +6,5 @@
 
 .idle { padding: 3rem 2rem; text-align: center }
 .idle button { align-self: center; justify-self: center }
+.idle .row { justify-content: center }
 .idle h2 { font-size: 2.1rem; line-height: 1.15 }

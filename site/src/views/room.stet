@@ -5,9 +5,36 @@ import ../screens
 import ./fitting { FittingCard }
 import ./lineup { Lineup }
 import ./notebook { Reshuffle, UpNext, Verdicts }
+import ./shows { Welcome }
 import ./words
 
 pub view FittingRoom(plan: Plan) {
+  <div class="stack">
+    <Welcome/>
+    if plan.show.looks.is_empty() or plan.show.models.is_empty() {
+      <FirstSteps plan={plan}/>
+    } else {
+      <Fittings plan={plan}/>
+    }
+  </div>
+}
+
+view FirstSteps(plan: Plan) {
+  <section class="card stack idle">
+    <h2>"Who's walking, and in what?"</h2>
+    <p>"Once the page has your models and your looks, it will propose the first fitting."</p>
+    <div class="row">
+      <button class.primary={plan.show.models.is_empty()} on.click={screens.open(:models)}>
+        "Add the models"
+      </button>
+      <button class.primary={not plan.show.models.is_empty()} on.click={screens.open(:order)}>
+        "Add the looks"
+      </button>
+    </div>
+  </section>
+}
+
+view Fittings(plan: Plan) {
   <div class="room">
     <div class="stack">
       if evening.fitting is some(pairing) {

@@ -1,0 +1,59 @@
+import json
+import test_tabs { css, open_tab }
+import ../rules/fixtures { pair, small_show }
+import ../rules/plan { Proposal }
+import ./opening { open_show, say_that }
+
+with test_tabs
+
+fn open_file(tab: test_tabs.BrowserTab, text: Str) {
+  tab.add_file("show.json", "application/json", text.bytes)
+  tab.click("File")
+  tab.type("Open a file", "show.json")
+}
+
+test "a stylist starts her own show, pastes it in, and gets a first fitting" {
+  tab = open_tab("/")
+  tab.click("Start your own show")
+  for (button, rows) in [
+    ("Add the models", "Ana,180,84,62,91"),
+    ("Add the looks", "Red gown,180,84,62,91"),
+  ] {
+    tab.click(button)
+    tab.click("Paste from a spreadsheet")
+    tab.type("Rows", rows)
+    tab.click("Add rows")
+    tab.click("Fitting room")
+  }
+
+  expect tab.texts(css(".fitting h2")) == ["Ana tries look 1"]
+}
+
+test "a show is only replaced if she agrees, and comes back from its file" {
+  tab = open_show(small_show(2, 2))
+  say_that(tab, "Fits")
+  for target in ["File", "Save to a file", "Start an empty show", "Cancel"] { tab.click(target) }
+  expect tab.texts(css(".wearer")) == ["M0", "M1?"]
+  for target in ["Start an empty show", "Replace"] { tab.click(target) }
+  expect tab.is_visible("Add the models")
+  open_file(tab, tab.downloads()[0].text())
+  expect tab.texts(css(".wearer")) == ["M0", "M1?"]
+}
+
+test "a file that isn't a sound show changes nothing" {
+  var twins = small_show(1, 2)
+  twins.models[1].id = twins.models[0].id
+  tab = open_show(small_show(2, 2))
+  open_file(tab, each("Hello", json.encode(Saved { show: twins, proposals: [] })))
+  expect tab.is_visible("That file isn't a show that was saved here.")
+  expect tab.texts(css(".wearer")) == ["M0?", "M1?"]
+}
+
+test "a file's plan is held to the rules" {
+  var show = small_show(3, 2)
+  show.record(pair(2, 1), :no)
+  proposals = [pair(0, 0), pair(1, 0), pair(2, 1)].map(pairing => Proposal { pairing })
+  tab = open_show(small_show(0, 0))
+  open_file(tab, json.encode(Saved { show, proposals }))
+  expect tab.texts(css(".wearer")) == ["M0?", "Nobody", "Nobody"]
+}
