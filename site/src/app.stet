@@ -1,4 +1,5 @@
 // A fitting queue for a fashion show.
+import site
 import widgets/dialog
 import widgets/shortcuts { Command }
 import widgets/tabs
@@ -13,6 +14,8 @@ import ./views/models { Models }
 import ./views/order { RunningOrder }
 import ./views/room { FittingRoom }
 import ./views/workbench { SewingList }
+
+const config = site.Config { base: "./" }
 
 type Shortcut = fits | alter | no | undo | redo
 

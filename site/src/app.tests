@@ -20,3 +20,13 @@ test "the page comes to the same plan as the rules do" {
 
   expect open_tab("/").texts(css(".lineup .wearer")) == expected
 }
+
+test "every screen fits a phone" {
+  set_time_limit(120s)
+  tab = open_tab("/")
+  tab.resize(360, 760)
+  for screen in Screen.all {
+    tab.click(screen.label)
+    expect not tab.overflows_horizontally(css("html"))
+  }
+}

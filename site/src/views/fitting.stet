@@ -120,7 +120,7 @@ fn why(reason: Reason?) -> Text {
     none => "You chose this fitting."
     some(:penciled(0)) =>
       "No other free model has a fair chance in this look, so it's best to know now."
-    some(:penciled(others)) => "If she doesn't fit, it has a fair chance on {others.with_noun("other free model", "other free models")}."
+    some(:penciled(others)) => "She has time to change into it. After her, it has a fair chance on {others.with_noun("other free model", "other free models")}."
     some(:nobody_free) => "Nobody who's free is left to try this look."
     some(:makes_room(position)) =>
       "This look is cast, but a second wearer could make room for look {position + 1}."

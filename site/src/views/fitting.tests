@@ -8,7 +8,7 @@ test "a yes casts the look, a no reshuffles the rest, and both outlast a reload"
   tab = open_show(small_show(3, 3))
   expect tab.texts(css(".fitting h2")) == ["M0 tries look 1"]
   expect tab.texts(css(".why"))
-    == ["If she doesn't fit, it has a fair chance on 2 other free models."]
+    == ["She has time to change into it. After her, it has a fair chance on 2 other free models."]
   say_that(tab, "Fits")
   expect tab.texts(css(".wearer")) == ["M0", "M1?", "M2?"]
   say_that(tab, "No")

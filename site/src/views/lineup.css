@@ -1,3 +1,5 @@
+section { --gap: 0.25rem }
+
 .lineup {
   --sketch-height: 6.4rem;
   display: grid;

@@ -16,7 +16,10 @@ pub view Lineup(plan: Plan) {
 
   <section class="stack" aria-label="The lineup">
     <header class="section-head">
-      <h2>"The lineup"</h2>
+      <hgroup>
+        <h2>"The lineup"</h2>
+        <p>"The hardest looks to cast are tried first. Pick one to see more."</p>
+      </hgroup>
       <ul class="legend">
         for finish in Finish.all {
           count = plan.show.positions().count(position => finish_at(plan, position) == finish)

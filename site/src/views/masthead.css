@@ -13,3 +13,12 @@ dd { margin: 0; font-family: var(--font-heading); font-size: 1.5rem; line-height
   .figures { grid-area: 2 / span 2 }
   dd { font-size: 1.2rem }
 }
+
+@media (max-width: 30rem) {
+  hgroup { display: contents }
+  hgroup p { grid-area: 2 / span 2; margin-top: -0.6rem }
+  h1 { font-size: 1.25rem }
+  .tools { --gap: 0.15rem }
+  .tools button:not(.icon) { padding-inline: 0.5rem }
+  .figures { grid-row: 3 }
+}

@@ -19,7 +19,7 @@ pub view Reshuffle(plan: Plan, news: News) {
 
 fn fate(plan: Plan, position: Size) -> Text {
   role = plan.role_at(position) else return "has no wearer"
-  "is now {if role.is_cast { "cast" } else { "penciled" }} on {words.short_name(plan.show, role.model)}"
+  "is now {if role.is_cast { "cast on" } else { "penciled in for" }} {words.short_name(plan.show, role.model)}"
 }
 
 const rows_shown = 5

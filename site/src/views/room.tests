@@ -7,8 +7,9 @@ with test_tabs
 test "a no says who was reshuffled, and comes back only when it's undone" {
   tab = open_show(small_show(2, 2))
   say_that(tab, "No")
-  expect tab.texts(css(".news"))
-    == ["Look 1 on M0: ruled out. Look 1 is now penciled on M1. Look 2 is now penciled on M0."]
+  expect tab.texts(css(".news")) == [
+    "Look 1 on M0: ruled out. Look 1 is now penciled in for M1. Look 2 is now penciled in for M0.",
+  ]
   say_that(tab, "No")
   say_that(tab, "Fits")
   expect tab.is_visible("No fitting is left for look 1.")

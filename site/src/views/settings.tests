@@ -13,7 +13,7 @@ test "a longer changing time takes away a look that's now too close, once it's s
   tab.click("Save")
   tab.type("Seconds to change", "61")
   expect tab.texts(css("dialog .alert")) == [
-    "A model who opens the show can next wear look 5. This running order needs at least 4 models.",
+    "A model who opens the show can't be back before look 5. This running order needs at least 4 models.",
   ]
   expect tab.texts(css(".wearer")) == ["M0", "M1", "M2", "M0"]
   tab.click("Save")

@@ -48,7 +48,7 @@ pub view ShowsDialog(on.close) {
   }
 
   <dialog.Dialog aria-label="Shows" on.close={on.close()}>
-    <div class="stack">
+    <div class="stack choices">
       <h2>"Save, open or start over"</h2>
       <p>
         "This browser keeps your show as you work. To take it to another device, save it to a file."

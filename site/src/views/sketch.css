@@ -1,6 +1,7 @@
 .sketch {
   --line: light-dark(#3a3230, #cfc6bc);
   --skin: light-dark(#f1e9dd, #4a4440);
+  --wash: 12%;
   display: block;
   flex: none;
   height: var(--sketch-height, 3.5rem);
@@ -20,7 +21,11 @@
 :is(.dyed-black, .dyed-navy, .dyed-wine).cast .seams { stroke: #fff6 }
 
 .penciled, .open { --line: light-dark(#9c938b, #857d76); --skin: var(--card); stroke-width: 1.4 }
-.penciled .cloth { fill: color-mix(in srgb, currentColor 12%, var(--card)) }
+.penciled .cloth { fill: color-mix(in srgb, currentColor var(--wash), var(--card)) }
 .penciled .seams { stroke: var(--line) }
 .open .cloth { fill: var(--card); stroke: var(--destructive); stroke-width: 2.5; stroke-dasharray: 5 6 }
 .open .seams { display: none }
+
+@media (prefers-color-scheme: dark) {
+  .sketch { --wash: 0% }
+}
