@@ -1,5 +1,10 @@
 import test_tabs { css, open_tab }
+import ./rules/fixtures { hem }
+import ./rules/planner { replan }
+import ./rules/queue { fitting_queue }
 import ./rules/sample { sample_evening }
+import ./rules/show { Verdict }
+import ./views/opening { say_that }
 
 with test_tabs
 
@@ -10,15 +15,43 @@ test "a first visit shows the sample, part way through its evening" {
   expect tab.count(css(".lineup .sketch.penciled")) == 27
 }
 
+fn give(tab: test_tabs.BrowserTab, verdict: Verdict) {
+  match verdict {
+    :fits => say_that(tab, "Fits")
+    :no => say_that(tab, css(".answers .no"))
+    :alter(alteration) => {
+      tab.click("Fits with alteration")
+      tab.type("Minutes of work", "{alteration.minutes}")
+      say_that(tab, "Save alteration")
+    }
+  }
+}
+
 // The page runs as JavaScript, and the rules' own tests run natively.
-test "the page comes to the same plan as the rules do" {
-  plan = sample_evening()
+test "over a whole evening, the page comes to the same cast as the rules do" {
+  set_time_limit(180s)
+  tab = open_tab("/")
+  var plan = sample_evening()
+  while fitting_queue(plan).first() is some(next) {
+    var show = copy plan.show
+    verdict: Verdict = match show.verdicts.size % 6 {
+      0 => :no
+      1 => hem(40)
+      else => :fits
+    }
+
+    give(tab, verdict)
+    show.record(next.pairing, verdict)
+    plan = replan(plan, show)
+  }
+
   expected = plan.roles.map(role => {
     model = plan.show.model(role.model) else panic("she's in the sample")
     "{model.name.cut(' ').0}{if role.is_cast { "" } else { "?" }}"
   })
 
-  expect open_tab("/").texts(css(".lineup .wearer")) == expected
+  expect tab.texts(css(".lineup .wearer")) == expected
+  expect tab.is_visible("The cast is complete.")
 }
 
 test "every screen fits a phone" {
@@ -29,4 +62,9 @@ test "every screen fits a phone" {
     tab.click(screen.label)
     expect not tab.overflows_horizontally(css("html"))
   }
+}
+
+test "clicking and typing at random breaks nothing" {
+  set_time_limit(180s)
+  open_tab("/").run_random_steps(80)
 }

@@ -100,12 +100,19 @@ pub action answer(pairing: Pairing, verdict: Verdict) {
 
 pub fn undo_verdict(pairing: Pairing) { change(it => it.undo_verdict(pairing)) }
 
+// A model may be half dressed while the stylist sees to something else, so her fitting stays up.
+fn change_in_passing(make_change: fn(edit Show)) {
+  under_way = copy @fitting
+  change(make_change)
+  @chosen = under_way
+}
+
 pub fn revise(pairing: Pairing, alteration: Alteration) {
-  change(it => it.revise(pairing, alteration))
+  change_in_passing(it => it.revise(pairing, alteration))
 }
 
 pub fn set_away(id: ModelId, is_away: Bool) {
-  change(it => {
+  change_in_passing(it => {
     for edit model in it.models {
       if model.id == id { model.is_away = is_away }
     }

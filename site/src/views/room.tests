@@ -71,3 +71,10 @@ test "two tabs share their verdicts, and Undo in one can't erase the other's" {
   expect first.count(css("dialog")) == 0 and first.is_disabled("Undo")
   expect first.texts(css(".verdicts .badge")) == ["No", "Fits"]
 }
+
+test "a model who comes back doesn't push in on the fitting that's under way" {
+  tab = open_show(small_show(2, 2))
+  tab.click("She's not here")
+  tab.click("M0 is back")
+  expect tab.texts(css(".fitting h2")) == ["M1 tries look 2"]
+}
