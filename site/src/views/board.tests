@@ -21,6 +21,7 @@ test "a model's card has her looks in order, with the time for each change" {
   expect tab.is_visible("Nobody wears looks 2, 3, 5, 6, 7 and 8.")
   expect tab.attribute(css(".timeline"), "viewBox") == "0 0 255 10"
   expect tab.attribute(css(".changing.quick"), "x") == "15"
+  expect tab.attribute(css(".changing.quick"), "width") == "60"
   expect tab.attribute(css(".walking.untried"), "x") == "240"
 }
 

@@ -17,6 +17,14 @@ test "a yes casts the look, a no reshuffles the rest, and both outlast a reload"
   expect tab.texts(css(".fitting h2")) == ["M2 tries look 2"]
 }
 
+test "the card says when a fit is a long shot, and the lineup marks its look" {
+  var show = small_show(2, 1)
+  show.models[0].body.waist = 75
+  tab = open_show(show)
+  expect tab.texts(css(".fitting .outlook")) == ["Long shot"]
+  expect tab.texts(css(".on-now b")) == ["1"]
+}
+
 test "a double click doesn't pass the next look untried" {
   tab = open_show(small_show(3, 3))
   tab.double_click("Fits")

@@ -19,6 +19,14 @@ test "moving a model's two looks together takes one from her, unless the move is
   expect tab.texts(css(".verdicts small")) == ["L3: too close to her look 1", "L0: cast"]
 }
 
+test "editing a look keeps it reserved" {
+  var show = small_show(1, 2)
+  show.looks[0].reserved_for = show.models[1].id
+  tab = open_show(show)
+  for target in ["Running order", "Edit L0", "Save", "Fitting room", "No"] { tab.click(target) }
+  expect tab.texts(css(".wearer")) == ["Nobody"]
+}
+
 test "a look can be added, edited and cut" {
   tab = open_show(small_show(1, 1))
   tab.click("Running order")

@@ -29,6 +29,14 @@ test "the list has what fits into the hours left, in the order it was pinned" {
   expect tab.texts(css(".figures dd")) == ["2 of 3", "57 of 60", "1 h 5 min of 1 h 30 min"]
 }
 
+test "each job covers its share of the tailor's tape" {
+  tab = open_sewing()
+  whole = tab.bounding_box(css(".measuring-tape")).width
+  minutes =
+    tab.bounding_boxes(css(".measuring-tape span")).map(box => (90.0 * box.width / whole).round())
+  expect minutes == [25.0, 40.0]
+}
+
 test "another tailor takes on more, and fewer hours drop what can't be finished" {
   tab = open_sewing()
   enter(tab, "Tailors", "2")
