@@ -51,6 +51,9 @@ pub fn Show.positions(self) -> List<Size> {
 pub fn Show.position_of(self, id: LookId) -> Size? { @looks.find_where(look => look.id == id) }
 
 pub fn Show.verdict(self, look: LookId, model: ModelId) -> Verdict? {
+  // The plan's claims rest on this lookup.
+  claim result == @verdicts.get(Pairing { look, model })
+
   @verdicts.get(Pairing { look, model })
 }
 
