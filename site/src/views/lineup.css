@@ -1,4 +1,4 @@
-section { --gap: 0.25rem }
+section { --gap: 0.6rem }
 
 .lineup {
   --sketch-height: 6.4rem;

@@ -22,3 +22,7 @@ dd { margin: 0; font-family: var(--font-heading); font-size: 1.5rem; line-height
   .tools button:not(.icon) { padding-inline: 0.5rem }
   .figures { grid-row: 3 }
 }
+
+@media print {
+  .masthead { margin-bottom: 1.5rem }
+}

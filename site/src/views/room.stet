@@ -67,7 +67,7 @@ view NothingToTry(plan: Plan) {
     } else {
       <h2>"No fitting is left for {words.looks(uncast)}."</h2>
       <p>
-        "You could add a model, change the running order, find more time to sew, or undo a verdict."
+        "You could add a model, change the running order, find more time to sew, lift a reservation or undo a verdict."
       </p>
     }
   </section>
