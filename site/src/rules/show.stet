@@ -51,15 +51,13 @@ pub fn Show.positions(self) -> List<Size> {
 pub fn Show.position_of(self, id: LookId) -> Size? { @looks.find_where(look => look.id == id) }
 
 pub fn Show.verdict(self, look: LookId, model: ModelId) -> Verdict? {
-  // The plan's claims rest on this lookup.
-  claim result == @verdicts.get(Pairing { look, model })
-
   @verdicts.get(Pairing { look, model })
 }
 
 // A pairing is judged once. To judge it again, its verdict has to be undone first.
 pub fn Show.record(edit self, pairing: Pairing, verdict: Verdict) {
-  claim @verdicts.get(pairing) == some((old @verdicts).get(pairing) else verdict)
+  // This goes through `verdict`, since the plan's claims rest on that lookup.
+  claim @verdict(pairing.look, pairing.model) == some((old @verdicts).get(pairing) else verdict)
   claim every other: Pairing {
     other == pairing or @verdicts.get(other) == (old @verdicts).get(other)
   }
