@@ -58,7 +58,7 @@ fn best_possible(show: Show, given: [Int], minutes: Int) -> (Int, Int) {
   for model in 0..show.models.size {
     verdict = show.verdicts.get(pair(look, model))
     total = minutes + if verdict is some(:alter(it)) { it.minutes } else { 0 }
-    if verdict == some(:no) or total > 60 or given[max(0, look - 2)..].has(model) { continue }
+    if verdict is some(:no) or total > 60 or given[max(0, look - 2)..].has(model) { continue }
     (cast, penciled) = best_possible(show, given + [Int(model)], total)
     found = if verdict is none { (cast, penciled + 1) } else { (cast + 1, penciled) }
     if found > best { best = found }
