@@ -108,7 +108,11 @@ fn change_in_passing(make_change: fn(edit Show)) {
 }
 
 pub fn revise(pairing: Pairing, alteration: Alteration) {
-  change_in_passing(it => it.revise(pairing, alteration))
+  change_in_passing(it => it.revise(pairing, alteration.work, alteration.minutes))
+}
+
+pub fn set_sewn(pairing: Pairing, is_sewn: Bool) {
+  change_in_passing(it => it.set_sewn(pairing, is_sewn))
 }
 
 pub fn set_away(id: ModelId, is_away: Bool) {

@@ -82,7 +82,7 @@ fn role_for(show: Show, proposal: Proposal) -> Role? {
   Pairing { look, model } = proposal.pairing
   position = try show.position_of(look)
   if show.model(model) is none { return none }
-  if show.keeper(show.looks[position]) is some(keeper) and keeper != model { return none }
+  if show.keepers(show.looks[position]).any(keeper => keeper != model) { return none }
 
   verdict = show.verdict(look, model)
     else return Role { position, model, is_cast: false, booking: none }

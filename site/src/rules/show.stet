@@ -54,44 +54,84 @@ pub fn Show.verdict(self, look: LookId, model: ModelId) -> Verdict? {
   @verdicts.get(Pairing { look, model })
 }
 
-// A pairing is judged once. To judge it again, its verdict has to be undone first.
+// A pairing is judged once. To judge it again, its verdict has to be undone first. A look that's
+// sewn for one model isn't tried on another, so all the others' verdicts are from before it was
+// sewn.
 pub fn Show.record(edit self, pairing: Pairing, verdict: Verdict) {
   // This goes through `verdict`, since the plan's claims rest on that lookup.
-  claim @verdict(pairing.look, pairing.model) == some((old @verdicts).get(pairing) else verdict)
+  claim if not (old self).is_sewn_for_another(pairing) {
+    @verdict(pairing.look, pairing.model) == some((old @verdicts).get(pairing) else verdict)
+  }
+
+  claim if (old self).is_sewn_for_another(pairing) { identical(self, old self) }
   claim every other: Pairing {
     other == pairing or @verdicts.get(other) == (old @verdicts).get(other)
   }
 
-  if not @verdicts.has(pairing) { @verdicts[pairing] = verdict }
+  if not @verdicts.has(pairing) and not @is_sewn_for_another(pairing) {
+    @verdicts[pairing] = verdict
+  }
 }
 
+// Undoing a verdict doesn't unpick its seams. So if the look was sewn for her, the others who had a
+// yes in it have to try it again.
 pub fn Show.undo_verdict(edit self, pairing: Pairing) {
   claim not @verdicts.has(pairing)
   claim every other: Pairing {
-    other == pairing or @verdicts.get(other) == (old @verdicts).get(other)
+    was = (old @verdicts).get(other)
+    lapses = other.look == pairing.look and (old self).is_sewn_for(pairing) and was is not some(:no)
+    other == pairing or @verdicts.get(other) == if lapses { none } else { was }
   }
 
-  @verdicts.retain((other, _) => other != pairing)
+  was_sewn = @is_sewn_for(pairing)
+  @verdicts.retain((other, verdict) => {
+    other != pairing and (verdict is :no or other.look != pairing.look or not was_sewn)
+  })
 }
 
-// Changes an alteration that has been recorded. Any other verdict stays as it is.
-pub fn Show.revise(edit self, pairing: Pairing, alteration: Alteration) {
-  if @verdicts.get(pairing) is some(:alter(_)) { @verdicts[pairing] = :alter(alteration) }
+// Corrects an alteration that has been recorded. Any other verdict stays as it is.
+pub fn Show.revise(edit self, pairing: Pairing, work: Str, minutes: JobMinutes) {
+  if @verdicts.get(pairing) is some(:alter(alteration)) {
+    @verdicts[pairing] = :alter(Alteration { ..alteration, work, minutes })
+  }
 }
 
-// The only model who may wear a look, if it has been sewn to her body or is reserved for her.
-pub fn Show.keeper(self, look: Look) -> ModelId? {
-  sewn_for = @models.first_where(model => @verdict(look.id, model.id)?.is_sewn() else false)
-  if sewn_for is some(model) { model.id } else { look.reserved_for }
+// Ticks an alteration off, unless its look is sewn for someone else. Taking the tick back says that
+// it wasn't sewn after all.
+pub fn Show.set_sewn(edit self, pairing: Pairing, is_sewn: Bool) {
+  if is_sewn and @is_sewn_for_another(pairing) { return }
+  if @verdicts.get(pairing) is some(:alter(alteration)) {
+    @verdicts[pairing] = :alter(Alteration { ..alteration, is_sewn })
+  }
+}
+
+// A model who has left the show has no hold on a look.
+pub fn Show.is_sewn_for(self, pairing: Pairing) -> Bool {
+  @sewn_for(pairing.look).has(pairing.model)
+}
+
+pub fn Show.is_sewn_for_another(self, pairing: Pairing) -> Bool {
+  @sewn_for(pairing.look).any(model => model != pairing.model)
+}
+
+fn Show.sewn_for(self, look: LookId) -> List<ModelId> {
+  @models.filter(model => @verdict(look, model.id)?.is_sewn() else false).map(model => model.id)
+}
+
+// The model whom a look is sewn for, or else reserved for. Nobody but its keeper may wear it. An
+// older page let a look be ticked off for two, and then neither may until a tick is taken back.
+pub fn Show.keepers(self, look: Look) -> List<ModelId> {
+  sewn = @sewn_for(look.id)
+  if sewn.is_empty() and look.reserved_for is some(model) { [model] } else { sewn }
 }
 
 // The models who haven't been ruled out for a look. The verdict is tested with a pattern, since in
 // Stet 56 a page gets `!= some(:no)` wrong here.
 pub fn Show.candidates(self, look: Look) -> List<Model> {
-  keeper = @keeper(look)
-  @models.filter(
-    model => (keeper is none or keeper == model.id) and @verdict(look.id, model.id) is not some(:no)
-  )
+  keepers = @keepers(look)
+  @models.filter(model => {
+    keepers.all(keeper => keeper == model.id) and @verdict(look.id, model.id) is not some(:no)
+  })
 }
 
 // Whether a fitting could be done now, and would tell us something.

@@ -4,7 +4,8 @@ test "a verdict stands until it's undone" {
   var show = small_show(1, 1)
   show.record(pair(0, 0), :no)
   show.record(pair(0, 0), :fits)
-  show.revise(pair(0, 0), Alteration { work: "Hem", minutes: 5 })
+  show.revise(pair(0, 0), "Hem", 5)
+  show.set_sewn(pair(0, 0), true)
   expect show.verdicts.values() == [:no]
   show.undo_verdict(pair(0, 0))
   show.record(pair(0, 0), :fits)
@@ -28,12 +29,12 @@ test "a look is kept for the model it was sewn for, or else the one it's reserve
   var show = small_show(1, 2)
   show.looks[0].reserved_for = ModelId(0)
   show.record(pair(0, 1), hem(20))
-  expect show.keeper(show.looks[0]) == ModelId(0)
-  show.revise(pair(0, 1), Alteration { work: "Hem", minutes: 20, is_sewn: true })
-  expect show.keeper(show.looks[0]) == ModelId(1)
+  expect show.keepers(show.looks[0]) == [ModelId(0)]
+  show.set_sewn(pair(0, 1), true)
+  expect show.keepers(show.looks[0]) == [ModelId(1)]
   show.remove_model(ModelId(1))
   show.remove_model(ModelId(0))
-  expect show.keeper(show.looks[0]) is none
+  expect show.keepers(show.looks[0]).is_empty()
 }
 
 test "once a model leaves, a look that was sewn for her has to be tried again" {
@@ -44,4 +45,36 @@ test "once a model leaves, a look that was sewn for her has to be tried again" {
   show.record(pair(0, 2), hem(20, is_sewn: true))
   show.remove_model(ModelId(2))
   expect show.verdicts.keys() == [pair(0, 1), pair(1, 0), pair(0, 2)]
+}
+
+test "a look that's sewn for one model isn't tried on another, or sewn for her, until it's unticked" {
+  var show = small_show(1, 3)
+  for model in [0, 1] { show.record(pair(0, model), hem(20)) }
+  for model in [0, 1] { show.set_sewn(pair(0, model), true) }
+  show.record(pair(0, 2), :fits)
+  show.revise(pair(0, 0), "Hem", 25)
+  expect show.verdicts.values() == [hem(25, is_sewn: true), hem(20)]
+  show.set_sewn(pair(0, 0), false)
+  show.set_sewn(pair(0, 1), true)
+  expect show.verdicts.values() == [hem(25), hem(20, is_sewn: true)]
+}
+
+test "once a sewn alteration is undone, the others who had a yes have to try the look again" {
+  is_sewn = each(false, true)
+  var show = small_show(2, 3)
+  show.record(pair(0, 0), :fits)
+  show.record(pair(0, 1), :no)
+  show.record(pair(1, 0), :fits)
+  show.record(pair(0, 2), hem(20, is_sewn: is_sewn))
+  show.undo_verdict(pair(0, 2))
+  expect show.verdicts.keys() == [pair(0, 0), pair(0, 1), pair(1, 0)][if is_sewn { 1 } else { 0 }..]
+}
+
+test "a yes that's given after the look's model has left outlasts the undoing of her verdict" {
+  var show = small_show(1, 2)
+  show.record(pair(0, 0), hem(20, is_sewn: true))
+  show.remove_model(ModelId(0))
+  show.record(pair(0, 1), :fits)
+  show.undo_verdict(pair(0, 0))
+  expect show.verdicts.keys() == [pair(0, 1)]
 }

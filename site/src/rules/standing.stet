@@ -20,7 +20,9 @@ pub fn standing_of(plan: Plan, position: Size, model: ModelId) -> Standing {
     return if role.is_cast { :cast } else { :penciled }
   }
 
-  if plan.show.keeper(look) is some(keeper) and keeper != model { return :kept_for(keeper) }
+  if plan.show.keepers(look).first_where(it => it != model) is some(keeper) {
+    return :kept_for(keeper)
+  }
 
   nearby = plan.in_the_way(position, model)
   if not nearby.is_empty() { return :too_close(nearby) }

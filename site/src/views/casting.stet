@@ -8,7 +8,7 @@ import ../rules/standing { Standing, standing_of }
 import ../rules/tape { Chance }
 import ../rules/wardrobe { LookId, ModelId, Pairing }
 import ./fitting { OutlookBadge, call_up }
-import ./notebook { VerdictBadge }
+import ./notebook { UndoVerdictButton, VerdictBadge }
 import ./sketch { Sketch }
 import ./words
 
@@ -107,13 +107,7 @@ view Candidates(plan: Plan, position: Size, on.choose: Pairing) {
         ("name", _) => <div class="candidate">{row.name}<small>{row.status}</small></div>
         ("chance", some(verdict)) => <VerdictBadge verdict={verdict}/>
         ("chance", none) => <OutlookBadge chance={row.chance}/>
-        (_, some(_)) => <button
-          class="small"
-          aria-label="Undo {name}"
-          on.click={evening.undo_verdict(pairing)}
-        >
-          "Undo"
-        </button>
+        (_, some(_)) => <UndoVerdictButton show={plan.show} pairing={pairing}/>
         (_, none) => <button
           class="small"
           aria-label="Try {name}"

@@ -1,8 +1,10 @@
 // The fittings to come, and the verdicts so far.
+import widgets/toasts
 import ../evening { News }
 import ../rules/plan { Plan }
-import ../rules/show { Verdict }
+import ../rules/show { Show, Verdict }
 import ../rules/standing { standing_of }
+import ../rules/wardrobe { Pairing }
 import ./fitting { OutlookBadge, call_up }
 import ./sketch { Sketch }
 import ./words
@@ -78,9 +80,7 @@ pub view Verdicts(plan: Plan) {
             }
           </div>
           <VerdictBadge verdict={verdict}/>
-          <button class="small" aria-label="Undo {name}" on.click={evening.undo_verdict(pairing)}>
-            "Undo"
-          </button>
+          <UndoVerdictButton show={plan.show} pairing={pairing}/>
         </li>
       }
     </ol>
@@ -90,6 +90,33 @@ pub view Verdicts(plan: Plan) {
       </button>
     }
   </section>
+}
+
+pub view UndoVerdictButton(show: Show, pairing: Pairing) {
+  <button
+    class="small"
+    aria-label="Undo {words.pairing(show, pairing)}"
+    on.click={
+      evening.undo_verdict(pairing)
+      tell_of_lapses(show, evening.current.show, pairing)
+    }
+  >
+    "Undo"
+  </button>
+}
+
+fn tell_of_lapses(before: Show, after: Show, undone: Pairing) {
+  position = after.position_of(undone.look) else return
+  lapsed = after.models.filter(model => {
+    model.id != undone.model
+      and before.verdict(undone.look, model.id) is not none
+      and after.verdict(undone.look, model.id) is none
+  })
+
+  if lapsed.is_empty() { return }
+  names = words.listed(lapsed.map(model => model.name))
+  verb = if lapsed.size == 1 { "has" } else { "have" }
+  toasts.show("Look {position + 1} has been altered, so {names} {verb} to try it again.")
 }
 
 pub view VerdictBadge(verdict: Verdict) {

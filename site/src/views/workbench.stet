@@ -4,7 +4,6 @@ import ../evening
 import ../rules/limits { Minutes, Tailors }
 import ../rules/plan { Plan }
 import ../rules/sewing { Ticket, tickets_of }
-import ../rules/show { Alteration }
 import ../rules/standing { standing_of }
 import ./alteration { AlterationDialog }
 import ./sketch { Sketch }
@@ -117,10 +116,8 @@ view TicketRow(plan: Plan, ticket: Ticket) {
       type="checkbox"
       aria-label="Sewn: {name}"
       checked={ticket.alteration.is_sewn}
-      on.change={evening.revise(ticket.pairing, Alteration {
-        ..ticket.alteration,
-        is_sewn: checked,
-      })}
+      disabled={not ticket.alteration.is_sewn and plan.show.is_sewn_for_another(ticket.pairing)}
+      on.change={evening.set_sewn(ticket.pairing, checked)}
     />
     <Sketch shape={look.shape} color={look.color}/>
     <div class="job">

@@ -1,5 +1,7 @@
+import json
 import test_tabs { BrowserTab, css, wait }
 import ../rules/fixtures { hem, pair, small_show }
+import ../rules/show { Show, Verdict }
 import ./opening { open_show }
 
 with test_tabs
@@ -65,4 +67,52 @@ test "a job's length can be corrected" {
   expect tab.is_visible("This would take look 1 out of the cast.")
   enter(tab, "Minutes of work", "25")
   expect tab.texts(css(".bench header p")) == ["1 h 30 min booked, 0 min free"]
+}
+
+// One gown, with an alteration for M0 and this verdict for M1.
+fn shared_gown(second: Verdict) -> Show {
+  var show = small_show(1, 2)
+  show.record(pair(0, 0), hem(20))
+  show.record(pair(0, 1), second)
+  show
+}
+
+fn tick(tab: BrowserTab, model: Str) {
+  tab.click("Sewing list")
+  tab.click("Sewn: look 1 on {model}")
+  wait(1s)
+}
+
+fn wearer(tab: BrowserTab) -> Text {
+  tab.click("Fitting room")
+  tab.texts(css(".wearer"))[0]
+}
+
+test "a gown can't be ticked off for a second model until the first tick is taken back" {
+  tab = open_show(shared_gown(hem(30)))
+  tick(tab, "M0")
+  expect tab.is_disabled("Sewn: look 1 on M1")
+  expect wearer(tab) == "M0"
+  for model in ["M0", "M1"] { tick(tab, model) }
+  expect tab.is_disabled("Sewn: look 1 on M0")
+  expect wearer(tab) == "M1"
+}
+
+test "undoing a sewn alteration doesn't cast the gown on a model who tried it before" {
+  tab = open_show(shared_gown(:fits))
+  tick(tab, "M0")
+  expect wearer(tab) == "M0"
+  tab.click("Undo look 1 on M0")
+  expect tab.texts(css(".legend li")) == ["Cast: 0", "Penciled in: 1", "No wearer: 0"]
+  expect tab.is_visible("Look 1 has been altered, so M1 has to try it again.")
+}
+
+test "a gown that an older page ticked off for two goes to neither, until a tick is taken back" {
+  text = json.encode(shared_gown(hem(30))).replace(`"is_sewn":false`, `"is_sewn":true`)
+  tab = open_show(json.decode<Show>(text))
+  expect wearer(tab) == "Nobody"
+  tab.click("Sewing list")
+  expect tab.texts(css(".sewn small")) == ["20 min, kept for M1", "30 min, kept for M0"]
+  tick(tab, "M0")
+  expect wearer(tab) == "M1"
 }
