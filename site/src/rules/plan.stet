@@ -3,7 +3,7 @@
 import json { Json }
 import ./limits { Minutes }
 import ./show { Show }
-import ./wardrobe { ModelId, Pairing }
+import ./wardrobe { Look, LookId, ModelId, Pairing }
 
 // A stretch of one tailor's time, in minutes from now.
 pub data Booking { tailor: Size, start: Minutes, end: Minutes }
@@ -30,6 +30,18 @@ pub type Plan { pub readonly show: Show, pub readonly roles: List<Role> }
     role.is_cast
       == (@show.verdict(@show.looks[role.position].id, role.model) is some(:fits | :alter(_)))
   }
+  // A wearer is one of the show's models.
+  claim every role in @roles {
+    any model in @show.models { model.id == role.model }
+  }
+  // Once a look is sewn for a model, nobody else is given it.
+  claim every role in @roles {
+    not takes_a_sewn_look(@show, @show.looks[role.position].id, role.model)
+  }
+  // A reserved look goes to nobody else, unless it has been sewn for her.
+  claim every role in @roles {
+    keeps_reservation(@show, @show.looks[role.position], role.model)
+  }
   // Each alteration that the cast needs is booked with a tailor, within the hours left.
   claim every role in @roles { is_sewn_in_time(@show, role) }
   // No look has two wearers, and no tailor has two jobs at once.
@@ -45,6 +57,18 @@ pub spec fn leaves_time_to_change(show: Show, first: Role, second: Role) -> Bool
   } else {
     true
   }
+}
+
+spec fn is_sewn_on(show: Show, look: LookId, model: ModelId) -> Bool {
+  show.verdicts.get(Pairing { look, model }) is some(:alter(alteration)) and alteration.is_sewn
+}
+
+pub spec fn takes_a_sewn_look(show: Show, look: LookId, wearer: ModelId) -> Bool {
+  any model in show.models { model.id != wearer and is_sewn_on(show, look, model.id) }
+}
+
+pub spec fn keeps_reservation(show: Show, look: Look, wearer: ModelId) -> Bool {
+  look.reserved_for is none or look.reserved_for == wearer or is_sewn_on(show, look.id, wearer)
 }
 
 spec fn is_sewn_in_time(show: Show, role: Role) -> Bool {
@@ -108,6 +132,11 @@ fn clash(show: Show, a: Role, b: Role) -> Bool {
 }
 
 pub fn Plan.role_at(self, position: Size) -> Role? {
+  claim if result is some(role) { @roles.has(role) and role.position == position }
+  claim if result is none {
+    every role in @roles { role.position != position }
+  }
+
   @roles.first_where(role => role.position == position)
 }
 

@@ -1,5 +1,5 @@
 // Chooses which model tries which look next.
-import ./plan { Plan, Role }
+import ./plan { Plan, Role, keeps_reservation, takes_a_sewn_look }
 import ./tape { Chance }
 import ./wardrobe { Model, Pairing }
 
@@ -16,14 +16,22 @@ pub data Suggestion {
   usefulness: Int = 0,
 }
 
-spec fn is_untried(plan: Plan, fitting: Suggestion) -> Bool {
-  not plan.show.verdicts.has(fitting.pairing)
+// The pairing has no verdict, its model is here, and its look isn't kept for someone else.
+spec fn is_open(plan: Plan, fitting: Suggestion) -> Bool {
+  look = plan.show.looks.get(fitting.position) else return false
+  wearer = fitting.pairing.model
+  look.id == fitting.pairing.look
+    and not plan.show.verdicts.has(fitting.pairing)
+    and not takes_a_sewn_look(plan.show, look.id, wearer)
+    and keeps_reservation(plan.show, look, wearer)
+    and any model in plan.show.models { model.id == wearer and not model.is_away }
 }
 
 // The fittings that are worth doing, with the most useful first.
 pub fn fitting_queue(plan: Plan) -> List<Suggestion> {
-  // A pairing that has a verdict, such as a no, is never proposed again.
-  claim every suggestion in result { is_untried(plan, suggestion) }
+  // A pairing that has a verdict, such as a no, is never proposed again, and nor is one that
+  // couldn't be worn.
+  claim every suggestion in result { is_open(plan, suggestion) }
 
   var queue = List<Suggestion>()
   for position in plan.show.positions() {
@@ -35,7 +43,7 @@ pub fn fitting_queue(plan: Plan) -> List<Suggestion> {
 }
 
 fn suggestion_for(plan: Plan, position: Size) -> Suggestion? {
-  claim if result is some(fitting) { is_untried(plan, fitting) }
+  claim if result is some(fitting) { is_open(plan, fitting) }
 
   role = plan.role_at(position) else return easiest(
     plan,
@@ -51,7 +59,7 @@ fn suggestion_for(plan: Plan, position: Size) -> Suggestion? {
 // A fitting's usefulness is the share of its look's hopes that rest on this model. So the looks
 // with nobody to fall back on are tried first, while there's still room to reshuffle after a no.
 fn penciled_fitting(plan: Plan, role: Role) -> Suggestion? {
-  claim if result is some(fitting) { is_untried(plan, fitting) }
+  claim if result is some(fitting) { is_open(plan, fitting) }
 
   look = plan.show.looks[role.position]
   free = untried(plan, role.position)
@@ -67,7 +75,7 @@ fn penciled_fitting(plan: Plan, role: Role) -> Suggestion? {
 
 // A look that has had a yes may be kept out by its model's other looks, or by others' sewing.
 fn ways_to_make_room(plan: Plan, position: Size) -> List<Suggestion> {
-  claim every fitting in result { is_untried(plan, fitting) }
+  claim every fitting in result { is_open(plan, fitting) }
 
   look = plan.show.looks[position]
   var ways = List<Suggestion>()
@@ -102,7 +110,7 @@ fn untried(plan: Plan, position: Size) -> List<Model> {
 
 // Every fitting of this look that could be done now.
 fn fittings_of(plan: Plan, position: Size, reason: Reason) -> List<Suggestion> {
-  claim every fitting in result { is_untried(plan, fitting) }
+  claim every fitting in result { is_open(plan, fitting) }
 
   look = plan.show.looks[position]
   untried(plan, position).filter(model => not model.is_away).map(model => {
