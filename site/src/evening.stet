@@ -24,21 +24,13 @@ pub fn Saved.sample() -> Saved { Saved.of(sample_evening(), is_sample: true) }
 
 pub fn Saved.empty() -> Saved { Saved { show: Show("Tomorrow's show"), proposals: [] } }
 
-pub fn Saved.read(text: Str) -> Saved? {
-  saved = try json.try_decode<Saved>(text)
-  if saved.show.has_sound_ids() { saved } else { none }
-}
+pub fn Saved.read(text: Str) -> Saved? { json.try_decode<Saved>(text) }
 
 // The latest verdict, and the positions of the looks whose models changed because of it.
 pub data News { pairing: Pairing, moved: List<Size> }
 
-live store = storage.slot(
-  "evening",
-  Saved.sample(),
-  from_text: text => Saved.read(text),
-  area: :unsent,
-  on.outside_change: forget_history(),
-)
+live store =
+  storage.slot("evening", Saved.sample(), area: :unsent, on.outside_change: forget_history())
 
 var history = undo.History<Saved>.new(max_steps: 200)
 var chosen: Pairing? = none
@@ -115,13 +107,7 @@ pub fn set_sewn(pairing: Pairing, is_sewn: Bool) {
   change_in_passing(it => it.set_sewn(pairing, is_sewn))
 }
 
-pub fn set_away(id: ModelId, is_away: Bool) {
-  change_in_passing(it => {
-    for edit model in it.models {
-      if model.id == id { model.is_away = is_away }
-    }
-  })
-}
+pub fn set_away(id: ModelId, is_away: Bool) { change_in_passing(it => it.set_away(id, is_away)) }
 
 pub fn step_back() {
   var saved = copy @store.value

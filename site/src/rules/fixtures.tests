@@ -1,22 +1,41 @@
 // Small shows for the tests. Look n has the id n, which is also its position, and so has model n.
+import json { Json }
 import ./limits { Limits }
 import ./plan { Plan }
 import ./planner { replan }
 import ./show { Alteration, JobMinutes, Show, Verdict }
-import ./wardrobe { Look, LookId, Measurements, Model, ModelId, Pairing }
+import ./wardrobe { Design, Look, LookId, Measurements, Model, ModelId, Pairing }
 
 pub const sample_size = Measurements { height: 178, bust: 82, waist: 61, hips: 89 }
 
 // A model's looks have to be three places apart, and one tailor has an hour.
 pub fn small_show(looks: Size, models: Size) -> Show {
-  var show = Show("Test")
-  for _ in 0..max(looks, models) { _ = show.new_id() }  // Newcomers must get other ids.
-  show.limits = Limits { pace: 30, walk: 30, change: 60, sewing_minutes: 60, tailors: 1 }
-  show.looks =
-    List.filled_by(looks, n => Look { id: LookId(n), name: "L{n}", cut_for: sample_size })
-  show.models =
-    List.filled_by(models, n => Model { id: ModelId(n), name: "M{n}", body: sample_size })
-  show
+  // A show's own methods would never give a look and a model the same number, so it's read as a
+  // file.
+  text = json.encode(Outline {
+    title: "Test",
+    limits: Limits { pace: 30, walk: 30, change: 60, sewing_minutes: 60, tailors: 1 },
+    looks: List.filled_by(looks, n => Look { id: LookId(n), name: "L{n}", cut_for: sample_size }),
+    models: List.filled_by(models, n => Model { id: ModelId(n), name: "M{n}", body: sample_size }),
+    last_id: max(looks, models),
+  })
+
+  json.try_decode<Show>(text) else panic("its ids are sound")
+}
+
+data Outline { title: Text, limits: Limits, looks: List<Look>, models: List<Model>, last_id: Int }
+Outline is Json
+
+pub fn redesign(edit show: Show, look: Size, change: fn(edit Design)) {
+  var design = show.looks[look].design()
+  change(edit design)
+  show.describe_look(LookId(look), design)
+}
+
+pub fn remeasure(edit show: Show, model: Size, change: fn(edit Measurements)) {
+  var body = copy show.models[model].body
+  change(edit body)
+  show.describe_model(ModelId(model), "M{model}", body)
 }
 
 pub fn pair(look: Int, model: Int) -> Pairing {

@@ -40,7 +40,7 @@ test "an alteration needs a free tailor for its whole length, within the hours l
 
 test "a look isn't given to a stranger, to two models, or away from its keeper" {
   var show = small_show(2, 3)
-  show.looks[1].reserved_for = ModelId(2)
+  show.reserve(show.looks[1].id, ModelId(2))
   plan = Plan(show, [ask(9, 0), ask(0, 9), ask(0, 0), ask(0, 1), ask(1, 1), ask(1, 2)])
   expect plan.roles.map(role => plan.pairing_of(role)) == [pair(0, 0), pair(1, 2)]
 }

@@ -1,5 +1,5 @@
 import random
-import ./fixtures { hem, pair, planned, small_show }
+import ./fixtures { hem, pair, planned, redesign, remeasure, small_show }
 import ./show { Verdict }
 
 // Each look's model, with a question mark if she's only penciled in.
@@ -27,8 +27,8 @@ test "looks are penciled in until the models run out" {
 
 test "a look goes to the model that the tape favors" {
   var show = small_show(2, 2)
-  show.looks[1].cut_for.waist = 70
-  show.models[0].body.waist = 70
+  redesign(edit show, 1, it => it.cut_for.waist = 70)
+  remeasure(edit show, 0, it => it.waist = 70)
   expect wearers(planned(show)) == "1? 0?"
 }
 

@@ -1,4 +1,4 @@
-import ./fixtures { hem, pair, planned, small_show }
+import ./fixtures { hem, pair, planned, redesign, remeasure, small_show }
 import ./show { Show }
 
 fn queued(show: Show) -> List<(Pairing, Reason)> {
@@ -7,8 +7,8 @@ fn queued(show: Show) -> List<(Pairing, Reason)> {
 
 test "the look that only one model is likely to fit comes first" {
   var show = small_show(2, 3)
-  show.looks[1].cut_for.waist = 52
-  show.models[2].body.waist = 53
+  redesign(edit show, 1, it => it.cut_for.waist = 52)
+  remeasure(edit show, 2, it => it.waist = 53)
   expect queued(show) == [(pair(1, 2), :penciled(0)), (pair(0, 0), :penciled(2))]
 }
 
@@ -20,7 +20,7 @@ test "a cast look leaves the queue, and its model is no understudy for the looks
 
 test "a model's fittings wait while she's away" {
   var show = small_show(2, 2)
-  show.models[0].is_away = true
+  show.set_away(show.models[0].id, true)
   expect queued(show) == [(pair(1, 1), :penciled(1))]
 }
 

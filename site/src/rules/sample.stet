@@ -5,6 +5,7 @@ import ./queue { fitting_queue }
 import ./sheet
 import ./show { Show, Verdict }
 import ./tape
+import ./wardrobe { Design }
 
 const models = """
   Awa Diallo,181,81,60,89
@@ -75,7 +76,10 @@ pub fn sample_show() -> Show {
   var show = Show("Maison Aubépine, Autumn–Winter")
   sheet.add_models(edit show, rows_of(models))
   sheet.add_looks(edit show, rows_of(looks))
-  for edit look in show.looks[show.looks.size - 2..] { look.extra_seconds = 120 }
+  for look in copy show.looks[show.looks.size - 2..] {
+    show.describe_look(look.id, Design { ..look.design(), extra_seconds: 120 })
+  }
+
   show
 }
 

@@ -2,9 +2,7 @@
 import csv
 import unicode
 import ./show { Show }
-import ./wardrobe {
-  Cm, Color, Look, LookId, Measure, Measurements, Model, ModelId, Shape, is_same_name,
-}
+import ./wardrobe { Cm, Color, Design, Measure, Measurements, Shape, is_same_name }
 
 // `words` has all the words of the row, in lower case.
 pub data Row { name: Text, size: Measurements, words: List<Text> }
@@ -71,11 +69,10 @@ fn read_cm(cell: Str) -> Cm? {
 // A name that's there already gets the new measurements, and keeps its verdicts.
 pub fn add_models(edit show: Show, rows: [Row]) {
   for row in rows {
-    if show.models.find_where(model => is_same_name(model.name, row.name)) is some(index) {
-      show.models[index].body = row.size
+    if show.models.first_where(model => is_same_name(model.name, row.name)) is some(known) {
+      show.describe_model(known.id, known.name, row.size)
     } else {
-      id = ModelId(show.new_id())
-      show.models.push(Model { id, name: row.name, body: row.size })
+      show.add_model(row.name, row.size)
     }
   }
 }
@@ -83,13 +80,12 @@ pub fn add_models(edit show: Show, rows: [Row]) {
 // The same goes for looks. A new one is sketched from its words, as "Red silk gown" would be.
 pub fn add_looks(edit show: Show, rows: [Row]) {
   for row in rows {
-    if show.looks.find_where(look => is_same_name(look.name, row.name)) is some(position) {
-      show.looks[position].cut_for = row.size
+    if show.looks.first_where(look => is_same_name(look.name, row.name)) is some(known) {
+      show.describe_look(known.id, Design { ..known.design(), cut_for: row.size })
     } else {
       shape = row.words.filter_map(word => Shape.from_name(word)).last() else :dress
       color = row.words.filter_map(word => Color.from_name(word)).first() else :black
-      id = LookId(show.new_id())
-      show.looks.push(Look { id, name: row.name, cut_for: row.size, shape, color })
+      show.add_look(Design { name: row.name, cut_for: row.size, shape, color })
     }
   }
 }

@@ -1,7 +1,8 @@
 // All that the stylist has told the page: the models, the running order and the verdicts.
 import json { Json }
+import extra/sortable/moves { Move }
 import ./limits { Limits }
-import ./wardrobe { Look, LookId, Model, ModelId, Pairing }
+import ./wardrobe { Design, Look, LookId, Measurements, Model, ModelId, Pairing }
 
 pub type JobMinutes = Int where 1 <= it <= 6000, "Give whole minutes, from 1 to 6000."
 pub data Alteration { work: Text, minutes: JobMinutes, is_sewn: Bool = false }
@@ -18,15 +19,72 @@ pub fn Verdict.is_sewn(self) -> Bool { self is :alter(alteration) and alteration
 pub type Show {
   pub title: Text,
   pub limits: Limits = Limits {},
-  pub models: List<Model> = [],
-  pub looks: List<Look> = [],
+  pub readonly models: List<Model> = [],
+  pub readonly looks: List<Look> = [],
   pub readonly verdicts: Map<Pairing, Verdict> = Map(),
   last_id: Int = 0,
 }
+  // Verdicts go by ids, so no two models share one, and no two looks. A file that breaks one of
+  // these claims can't be read.
+  // allow(slow-guard): a show is small, and planning it compares every two looks anyway.
+  claim every later in 0..@models.size {
+    every earlier in 0..later { @models[earlier].id != @models[later].id }
+  }
+  // allow(slow-guard): as above.
+  claim every later in 0..@looks.size {
+    every earlier in 0..later { @looks[earlier].id != @looks[later].id }
+  }
+  // The ids above `last_id` have never been used.
+  claim every model in @models { Int(model.id) <= @last_id }
+  claim every look in @looks { Int(look.id) <= @last_id }
+  claim every pairing, _ in @verdicts {
+    Int(pairing.look) <= @last_id and Int(pairing.model) <= @last_id
+  }
+  // An id is never used twice, so a newcomer can't inherit the verdicts of one who was removed.
+  claim every method { @last_id >= old @last_id }
+  claim every method {
+    every now in @models {
+      Int(now.id) > old @last_id or any was in old @models { was.id == now.id }
+    }
+  }
+  claim every method {
+    every now in @looks {
+      Int(now.id) > old @last_id or any was in old @looks { was.id == now.id }
+    }
+  }
+  // An id stays with its model or its look. Only editing that one changes what it stands for.
+  claim every method except [describe_model] { keeps_models(old @models, @models) }
+  claim every method except [describe_look] { keeps_designs(old @looks, @looks) }
+  // A reservation lasts until it's changed, or its model leaves.
+  claim every method except [reserve, remove_model] { keeps_reservations(old @looks, @looks) }
   // Nothing but undoing it takes back a no.
   claim every method except [undo_verdict] { keeps_rejections(old @verdicts, @verdicts) }
 
 pub Show is Json
+
+spec fn keeps_models(before: [Model], after: [Model]) -> Bool {
+  every was in before {
+    every now in after {
+      if now.id == was.id { now.name == was.name and now.body == was.body }
+    }
+  }
+}
+
+spec fn keeps_designs(before: [Look], after: [Look]) -> Bool {
+  every was in before {
+    every now in after {
+      if now.id == was.id { now.design() == was.design() }
+    }
+  }
+}
+
+spec fn keeps_reservations(before: [Look], after: [Look]) -> Bool {
+  every was in before {
+    every now in after {
+      if now.id == was.id { now.reserved_for == was.reserved_for }
+    }
+  }
+}
 
 spec fn keeps_rejections(before: Map<Pairing, Verdict>, after: Map<Pairing, Verdict>) -> Bool {
   every pairing: Pairing {
@@ -35,12 +93,6 @@ spec fn keeps_rejections(before: Map<Pairing, Verdict>, after: Map<Pairing, Verd
 }
 
 pub fn Show.new(title: Str) -> Show { Show { title } }
-
-// An id is never used twice, so a newcomer can't inherit the verdicts of one who was removed.
-pub fn Show.new_id(edit self) -> Int {
-  @last_id += 1
-  @last_id
-}
 
 pub fn Show.model(self, id: ModelId) -> Model? { @models.first_where(model => model.id == id) }
 
@@ -54,23 +106,29 @@ pub fn Show.verdict(self, look: LookId, model: ModelId) -> Verdict? {
   @verdicts.get(Pairing { look, model })
 }
 
-// A pairing is judged once. To judge it again, its verdict has to be undone first. A look that's
-// sewn for one model isn't tried on another, so all the others' verdicts are from before it was
-// sewn.
+// A pairing is judged once. To judge it again, its verdict has to be undone first.
 pub fn Show.record(edit self, pairing: Pairing, verdict: Verdict) {
+  spec is_possible = (old self).can_judge(pairing)
+
   // This goes through `verdict`, since the plan's claims rest on that lookup.
-  claim if not (old self).is_sewn_for_another(pairing) {
+  claim if is_possible {
     @verdict(pairing.look, pairing.model) == some((old @verdicts).get(pairing) else verdict)
   }
 
-  claim if (old self).is_sewn_for_another(pairing) { identical(self, old self) }
+  claim if not is_possible { identical(self, old self) }
   claim every other: Pairing {
     other == pairing or @verdicts.get(other) == (old @verdicts).get(other)
   }
 
-  if not @verdicts.has(pairing) and not @is_sewn_for_another(pairing) {
-    @verdicts[pairing] = verdict
-  }
+  if @can_judge(pairing) and not @verdicts.has(pairing) { @verdicts[pairing] = verdict }
+}
+
+// A look that's sewn for one model isn't tried on another, so all the others' verdicts are from
+// before it was sewn.
+pub fn Show.can_judge(self, pairing: Pairing) -> Bool {
+  @position_of(pairing.look) is not none
+    and @model(pairing.model) is not none
+    and not @is_sewn_for_another(pairing)
 }
 
 // Undoing a verdict doesn't unpick its seams. So if the look was sewn for her, the others who had a
@@ -146,21 +204,75 @@ pub fn Show.can_try(self, pairing: Pairing) -> Bool {
 
 pub fn Show.fittings_left(self) -> Int { max(0, @limits.fittings - @verdicts.size) }
 
-pub fn Show.put_look(edit self, look: Look) {
-  if @position_of(look.id) is some(position) { @looks[position] = look } else { @looks.push(look) }
+pub fn Show.add_look(edit self, design: Design) {
+  claim @looks == old @looks + [design.as_look(LookId(@last_id), none)]
+  claim every pairing, _ in @verdicts { pairing.look != LookId(@last_id) }
+
+  @last_id += 1
+  @looks.push(design.as_look(LookId(@last_id), none))
 }
 
-pub fn Show.put_model(edit self, model: Model) {
-  if @models.find_where(other => other.id == model.id) is some(index) {
-    @models[index] = model
-  } else {
-    @models.push(model)
-  }
+pub fn Show.describe_look(edit self, id: LookId, design: Design) {
+  claim @looks == (old @looks).map(look => {
+    if look.id == id { design.as_look(id, look.reserved_for) } else { look }
+  })
+
+  position = @position_of(id) else return
+  @looks[position] = design.as_look(id, @looks[position].reserved_for)
+}
+
+pub fn Show.reserve(edit self, id: LookId, model: ModelId?) {
+  claim @looks == (old @looks).map(look => {
+    if look.id == id { Look { ..look, reserved_for: model } } else { look }
+  })
+
+  position = @position_of(id) else return
+  @looks[position].reserved_for = model
+}
+
+pub fn Show.move_look(edit self, move: Move<LookId>) {
+  claim is_permutation(@looks, old @looks)
+
+  move.apply(edit @looks, look => look.id)
+}
+
+// Its verdicts stay, since those fittings have been used up.
+pub fn Show.cut_look(edit self, id: LookId) {
+  claim @looks == (old @looks).filter(look => look.id != id)
+
+  @looks.retain(look => look.id != id)
+}
+
+pub fn Show.add_model(edit self, name: Str, body: Measurements) {
+  claim @models == old @models + [Model { id: ModelId(@last_id), name, body }]
+  claim every pairing, _ in @verdicts { pairing.model != ModelId(@last_id) }
+
+  @last_id += 1
+  @models.push(Model { id: ModelId(@last_id), name, body })
+}
+
+pub fn Show.describe_model(edit self, id: ModelId, name: Str, body: Measurements) {
+  claim @models == (old @models).map(model => {
+    if model.id == id { Model { ..model, name, body } } else { model }
+  })
+
+  index = @models.find_where(model => model.id == id) else return
+  @models[index] = Model { ..@models[index], name, body }
+}
+
+pub fn Show.set_away(edit self, id: ModelId, is_away: Bool) {
+  index = @models.find_where(model => model.id == id) else return
+  @models[index].is_away = is_away
 }
 
 // Her verdicts stay, since those fittings have been used up. But a look that has been sewn to her
 // body may no longer fit the others who had a yes, so they have to try it again.
 pub fn Show.remove_model(edit self, id: ModelId) {
+  claim @models == (old @models).filter(model => model.id != id)
+  claim @looks == (old @looks).map(look => {
+    if look.reserved_for == id { Look { ..look, reserved_for: none } } else { look }
+  })
+
   sewn = @looks.map(look => look.id).filter(look => @verdict(look, id)?.is_sewn() else false)
   @verdicts.retain(
     (pairing, verdict) => verdict is :no or pairing.model == id or not sewn.has(pairing.look)
@@ -192,13 +304,4 @@ pub fn Show.fewest_models(self) -> Int {
   }
 
   longest
-}
-
-// A file that was edited by hand may have ids that would let two people share their verdicts.
-pub fn Show.has_sound_ids(self) -> Bool {
-  looks = @looks.map(look => Int(look.id))
-  models = @models.map(model => Int(model.id))
-  judged = @verdicts.keys().map(pairing => max(Int(pairing.look), Int(pairing.model)))
-  are_unique = Set.of(looks).size == looks.size and Set.of(models).size == models.size
-  are_unique and (looks + models + judged).all(id => id <= @last_id)
 }

@@ -1,4 +1,5 @@
-import ./fixtures { hem, pair, small_show }
+import json
+import ./fixtures { hem, pair, redesign, sample_size, small_show }
 
 test "a verdict stands until it's undone" {
   var show = small_show(1, 1)
@@ -21,13 +22,13 @@ test "a change may take all the time backstage, and not a second more" {
 
 test "a look's extra time counts when changing into it" {
   var show = small_show(7, 1)
-  show.looks[3].extra_seconds = 1
+  redesign(edit show, 3, it => it.extra_seconds = 1)
   expect not show.can_wear_both(3, 0) and show.can_wear_both(3, 6)
 }
 
 test "a look is kept for the model it was sewn for, or else the one it's reserved for" {
   var show = small_show(1, 2)
-  show.looks[0].reserved_for = ModelId(0)
+  show.reserve(show.looks[0].id, ModelId(0))
   show.record(pair(0, 1), hem(20))
   expect show.keepers(show.looks[0]) == [ModelId(0)]
   show.set_sewn(pair(0, 1), true)
@@ -77,4 +78,41 @@ test "a yes that's given after the look's model has left outlasts the undoing of
   show.record(pair(0, 1), :fits)
   show.undo_verdict(pair(0, 0))
   expect show.verdicts.keys() == [pair(0, 1)]
+}
+
+test "a model and a look that are removed and added again start with no verdicts" {
+  var show = Show("Test")
+  for _ in 0..2 {
+    show.add_look(Design { name: "Gown", cut_for: sample_size })
+    show.add_model("Ann", sample_size)
+    pairing = Pairing { look: show.looks[0].id, model: show.models[0].id }
+    expect show.can_try(pairing)
+    show.record(pairing, :fits)
+    show.cut_look(pairing.look)
+    show.remove_model(pairing.model)
+  }
+
+  expect show.verdicts.keys() == [pair(1, 2), pair(3, 4)]
+}
+
+test "a verdict on a stranger isn't kept for whoever gets that id" {
+  var show = small_show(1, 1)
+  show.record(each(pair(0, 2), pair(2, 0)), :fits)
+  expect show.verdicts.is_empty()
+}
+
+test "a file can't be read if its ids are shared, or have yet to be given out" {
+  var show = small_show(2, 2)
+  show.record(pair(1, 1), :fits)
+  text = json.encode(show)
+  expect json.try_decode<Show>(text) is not none
+  (sound, unsound) = each(
+    (`"id":1,"name":"L1"`, `"id":0,"name":"L1"`),
+    (`"id":1,"name":"M1"`, `"id":0,"name":"M1"`),
+    (`"id":1,"name":"L1"`, `"id":3,"name":"L1"`),
+    (`"id":1,"name":"M1"`, `"id":3,"name":"M1"`),
+    (`"look":1`, `"look":3`),
+    (`"model":1`, `"model":3`),
+  )
+  expect json.try_decode<Show>(text.replace(sound, unsound)) is none
 }

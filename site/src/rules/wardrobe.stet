@@ -68,6 +68,32 @@ pub data Look {
   reserved_for: ModelId? = none,
 }
 
+// What the stylist says about a look when she adds or edits it.
+pub data Design {
+  name: Text,
+  cut_for: Measurements,
+  shape: Shape = :dress,
+  color: Color = :black,
+  extra_seconds: Seconds = 0,
+}
+
+pub fn Look.design(self) -> Design {
+  Design {
+    name: @name,
+    cut_for: @cut_for,
+    shape: @shape,
+    color: @color,
+    extra_seconds: @extra_seconds,
+  }
+}
+
+pub fn Design.as_look(self, id: LookId, reserved_for: ModelId?) -> Look {
+  claim result.id == id and result.reserved_for == reserved_for and result.design() == self
+
+  Design { name, cut_for, shape, color, extra_seconds } = self
+  Look { id, name, cut_for, shape, color, extra_seconds, reserved_for }
+}
+
 pub data Pairing { look: LookId, model: ModelId }
 
 pub Model is Json, fields.Fields

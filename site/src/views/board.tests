@@ -1,12 +1,12 @@
 import test_tabs { css }
-import ../rules/fixtures { hem, pair, small_show }
+import ../rules/fixtures { hem, pair, redesign, small_show }
 import ./opening { open_show }
 
 with test_tabs
 
 test "a model's card has her looks in order, with the time for each change" {
   var show = small_show(9, 1)
-  show.looks[8].extra_seconds = 45
+  redesign(edit show, 8, it => it.extra_seconds = 45)
   show.record(pair(3, 0), hem(20))
   show.record(pair(0, 0), :fits)
   for look in [6, 7] { show.record(pair(look, 0), :no) }

@@ -38,11 +38,7 @@ fn candidates_at(plan: Plan, position: Size) -> List<Candidate> {
 }
 
 fn reserve(id: LookId, model: Int?) {
-  evening.change(show => {
-    if show.position_of(id) is some(position) {
-      show.looks[position].reserved_for = model.map(it => ModelId(it))
-    }
-  })
+  evening.change(show => show.reserve(id, model.map(it => ModelId(it))))
 }
 
 pub view CastingSheet(plan: Plan, id: LookId, on.close) {

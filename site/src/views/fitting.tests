@@ -1,5 +1,5 @@
 import test_tabs { css, wait }
-import ../rules/fixtures { small_show }
+import ../rules/fixtures { remeasure, small_show }
 import ./opening { open_show, say_that }
 
 with test_tabs
@@ -19,7 +19,7 @@ test "a yes casts the look, a no reshuffles the rest, and both outlast a reload"
 
 test "the card says when a fit is a long shot, and the lineup marks its look" {
   var show = small_show(2, 1)
-  show.models[0].body.waist = 75
+  remeasure(edit show, 0, it => it.waist = 75)
   tab = open_show(show)
   expect tab.texts(css(".fitting .outlook")) == ["Long shot"]
   expect tab.texts(css(".on-now b")) == ["1"]
@@ -34,7 +34,13 @@ test "a double click doesn't pass the next look untried" {
 
 test "the tape compares the look with the model, and drafts the alteration" {
   var show = small_show(1, 1)
-  show.models[0].body = wardrobe.Measurements { height: 174, bust: 82, waist: 64, hips: 88 }
+  remeasure(edit show, 0, it => it = wardrobe.Measurements {
+    height: 174,
+    bust: 82,
+    waist: 64,
+    hips: 88,
+  })
+
   tab = open_show(show)
   expect tab.texts(css(".tape .muted")) == ["178 on 174", "82 on 82", "61 on 64", "89 on 88"]
   expect tab.texts(css(".ease")) == ["4 cm long", "exact", "3 cm tight", "1 cm loose"]

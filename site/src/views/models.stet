@@ -98,14 +98,9 @@ view ModelDialog(plan: Plan, model: Model?, on.close) {
 }
 
 fn save(model: Model?, entry: Entry) {
-  evening.change(show => {
-    id = model?.id else ModelId(show.new_id())
-    show.put_model(Model {
-      id,
-      name: entry.name,
-      body: entry.size,
-      is_away: model?.is_away else false,
-    })
+  evening.change(show => match model {
+    some(known) => show.describe_model(known.id, entry.name, entry.size)
+    none => show.add_model(entry.name, entry.size)
   })
 }
 

@@ -4,7 +4,7 @@ import widgets/toasts
 import ../evening
 import ../rules/plan { Plan }
 import ../rules/sheet
-import ../rules/wardrobe { Color, Look, LookId, Seconds, Shape }
+import ../rules/wardrobe { Color, Design, Look, LookId, Seconds, Shape }
 import ./entry { Entry, EntryDialog, PasteButton }
 import ./sketch { Sketch }
 import ./words
@@ -39,7 +39,7 @@ pub view RunningOrder(plan: Plan) {
       items={plan.show.looks}
       id={look => look.id}
       name={look => look.name}
-      on.move={evening.change(it => value.apply(edit it.looks, look => look.id))}
+      on.move={evening.change(it => it.move_look(value))}
     >
       view row(look) {
         if plan.show.position_of(look.id) is some(position) {
@@ -80,17 +80,17 @@ view LookDialog(plan: Plan, look: Look?, on.close) {
   var extra_seconds: Seconds? = look?.extra_seconds else 0
 
   fn save(entry: Entry) {
-    evening.change(show => {
-      id = look?.id else LookId(show.new_id())
-      show.put_look(Look {
-        id,
-        name: entry.name,
-        cut_for: entry.size,
-        shape: @shape,
-        color: @color,
-        extra_seconds: @extra_seconds else 0,
-        reserved_for: look?.reserved_for,
-      })
+    design = Design {
+      name: entry.name,
+      cut_for: entry.size,
+      shape: @shape,
+      color: @color,
+      extra_seconds: @extra_seconds else 0,
+    }
+
+    evening.change(show => match look {
+      some(known) => show.describe_look(known.id, design)
+      none => show.add_look(design)
     })
   }
 
@@ -127,6 +127,6 @@ view LookDialog(plan: Plan, look: Look?, on.close) {
 }
 
 fn remove(look: Look) {
-  evening.change(show => show.looks.retain(other => other.id != look.id))
+  evening.change(show => show.cut_look(look.id))
   toasts.show("{look.name} has been cut from the show. Undo brings it back.")
 }

@@ -21,7 +21,7 @@ test "moving a model's two looks together takes one from her, unless the move is
 
 test "editing a look keeps it reserved" {
   var show = small_show(1, 2)
-  show.looks[0].reserved_for = show.models[1].id
+  show.reserve(show.looks[0].id, show.models[1].id)
   tab = open_show(show)
   for target in ["Running order", "Edit L0", "Save", "Fitting room", "No"] { tab.click(target) }
   expect tab.texts(css(".wearer")) == ["Nobody"]

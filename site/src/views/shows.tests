@@ -41,10 +41,9 @@ test "a show is only replaced if she agrees, and comes back from its file" {
 }
 
 test "a file that isn't a sound show changes nothing" {
-  var twins = small_show(1, 2)
-  twins.models[1].id = twins.models[0].id
+  twins = json.encode(Saved { show: small_show(1, 2), proposals: [] }).replace(`"id":1`, `"id":0`)
   tab = open_show(small_show(2, 2))
-  open_file(tab, each("Hello", json.encode(Saved { show: twins, proposals: [] })))
+  open_file(tab, each("Hello", twins))
   expect tab.is_visible("That file isn't a show that was saved here.")
   expect tab.texts(css(".wearer")) == ["M0?", "M1?"]
 }
