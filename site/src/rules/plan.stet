@@ -2,6 +2,7 @@
 // that breaks the claims here, whatever the search proposes and whatever was saved.
 import json { Json }
 import ./limits { Minutes }
+import ./promises { is_sewn_on }
 import ./show { Show }
 import ./wardrobe { Look, LookId, ModelId, Pairing }
 
@@ -59,16 +60,16 @@ pub spec fn leaves_time_to_change(show: Show, first: Role, second: Role) -> Bool
   }
 }
 
-spec fn is_sewn_on(show: Show, look: LookId, model: ModelId) -> Bool {
-  show.verdicts.get(Pairing { look, model }) is some(:alter(alteration)) and alteration.is_sewn
-}
-
 pub spec fn takes_a_sewn_look(show: Show, look: LookId, wearer: ModelId) -> Bool {
-  any model in show.models { model.id != wearer and is_sewn_on(show, look, model.id) }
+  any model in show.models {
+    model.id != wearer and is_sewn_on(show.verdicts, look, model.id)
+  }
 }
 
 pub spec fn keeps_reservation(show: Show, look: Look, wearer: ModelId) -> Bool {
-  look.reserved_for is none or look.reserved_for == wearer or is_sewn_on(show, look.id, wearer)
+  look.reserved_for is none
+    or look.reserved_for == wearer
+    or is_sewn_on(show.verdicts, look.id, wearer)
 }
 
 spec fn is_sewn_in_time(show: Show, role: Role) -> Bool {

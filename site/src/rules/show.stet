@@ -2,6 +2,10 @@
 import json { Json }
 import extra/sortable/moves { Move }
 import ./limits { Limits }
+import ./promises {
+  gains_nothing, has_yes, is_sewn_on, keeps_designs, keeps_models, keeps_rejections,
+  keeps_reservations, makes_up_no_verdict,
+}
 import ./wardrobe { Design, Look, LookId, Measurements, Model, ModelId, Pairing }
 
 pub type JobMinutes = Int where 1 <= it <= 6000, "Give whole minutes, from 1 to 6000."
@@ -59,38 +63,37 @@ pub type Show {
   claim every method except [reserve, remove_model] { keeps_reservations(old @looks, @looks) }
   // Nothing but undoing it takes back a no.
   claim every method except [undo_verdict] { keeps_rejections(old @verdicts, @verdicts) }
+  // Nothing but recording it makes a verdict, or turns one kind into another.
+  claim every method except [record] { makes_up_no_verdict(old @verdicts, @verdicts) }
+  // A look stays sewn for its model until the tick is taken back, or else none of the others has a
+  // yes in it, since they tried it as it was before.
+  claim every method except [set_sewn] {
+    every look in @looks {
+      every keeper in old @models {
+        if is_sewn_on(old @verdicts, look.id, keeper.id) {
+          (any model in @models { model.id == keeper.id }
+              and is_sewn_on(@verdicts, look.id, keeper.id))
+            or every model in @models {
+              model.id == keeper.id or not has_yes(@verdicts, look.id, model.id)
+            }
+        }
+      }
+    }
+  }
+  // While it's sewn for her, nobody else gets a yes in it, or has it sewn.
+  claim every method {
+    every look: LookId {
+      every keeper in old @models {
+        every other: ModelId {
+          if is_sewn_on(old @verdicts, look, keeper.id) and other != keeper.id {
+            gains_nothing(old @verdicts, @verdicts, look, other)
+          }
+        }
+      }
+    }
+  }
 
 pub Show is Json
-
-spec fn keeps_models(before: [Model], after: [Model]) -> Bool {
-  every was in before {
-    every now in after {
-      if now.id == was.id { now.name == was.name and now.body == was.body }
-    }
-  }
-}
-
-spec fn keeps_designs(before: [Look], after: [Look]) -> Bool {
-  every was in before {
-    every now in after {
-      if now.id == was.id { now.design() == was.design() }
-    }
-  }
-}
-
-spec fn keeps_reservations(before: [Look], after: [Look]) -> Bool {
-  every was in before {
-    every now in after {
-      if now.id == was.id { now.reserved_for == was.reserved_for }
-    }
-  }
-}
-
-spec fn keeps_rejections(before: Map<Pairing, Verdict>, after: Map<Pairing, Verdict>) -> Bool {
-  every pairing: Pairing {
-    if before.get(pairing) == some(:no) { after.get(pairing) == some(:no) }
-  }
-}
 
 pub fn Show.new(title: Str) -> Show { Show { title } }
 
@@ -149,6 +152,12 @@ pub fn Show.undo_verdict(edit self, pairing: Pairing) {
 
 // Corrects an alteration that has been recorded. Any other verdict stays as it is.
 pub fn Show.revise(edit self, pairing: Pairing, work: Str, minutes: JobMinutes) {
+  claim every look: LookId {
+    every model: ModelId {
+      is_sewn_on(@verdicts, look, model) == is_sewn_on(old @verdicts, look, model)
+    }
+  }
+
   if @verdicts.get(pairing) is some(:alter(alteration)) {
     @verdicts[pairing] = :alter(Alteration { ..alteration, work, minutes })
   }
@@ -157,6 +166,15 @@ pub fn Show.revise(edit self, pairing: Pairing, work: Str, minutes: JobMinutes) 
 // Ticks an alteration off, unless its look is sewn for someone else. Taking the tick back says that
 // it wasn't sewn after all.
 pub fn Show.set_sewn(edit self, pairing: Pairing, is_sewn: Bool) {
+  claim if (old @verdicts).get(pairing) is some(:alter(_))
+      and not (old self).is_sewn_for_another(pairing) {
+    is_sewn_on(@verdicts, pairing.look, pairing.model) == is_sewn
+  }
+
+  claim every other: Pairing {
+    other == pairing or @verdicts.get(other) == (old @verdicts).get(other)
+  }
+
   if is_sewn and @is_sewn_for_another(pairing) { return }
   if @verdicts.get(pairing) is some(:alter(alteration)) {
     @verdicts[pairing] = :alter(Alteration { ..alteration, is_sewn })
