@@ -3,12 +3,13 @@
 import json { Json }
 import storage
 import extra/undo
+import ./rules/edits { Edit, edited }
 import ./rules/plan { Plan, Proposal }
 import ./rules/planner { replan }
 import ./rules/queue { fitting_queue }
 import ./rules/sample { sample_evening }
-import ./rules/show { Alteration, Show, Verdict }
-import ./rules/wardrobe { Measurements, ModelId, Pairing }
+import ./rules/show { Show, Verdict }
+import ./rules/wardrobe { Measurements, Pairing }
 
 const double_click_time = 600ms
 
@@ -52,14 +53,13 @@ pub live fitting: Pairing? = if @chosen is some(pairing) and @current.show.can_t
 
 pub fn choose(pairing: Pairing) { @chosen = pairing }
 
-// Changes the show, and reshuffles the plan to suit.
-pub fn change(make_change: fn(edit Show)) {
-  var changed = copy @current.show
-  make_change(edit changed)
+pub fn change(what: Edit) { reshuffle(edited(@current.show, what)) }
 
+// Saves a changed show, with a plan to suit it.
+fn reshuffle(changed: Show) {
   // Once its models or looks have been edited, the sample is the stylist's own show.
   is_untouched = entries_of(changed) == entries_of(@current.show)
-  replace_with(Saved.of(replan(@current, changed), @is_sample and is_untouched))
+  add_step(Saved.of(replan(@current, changed), @is_sample and is_untouched))
 }
 
 fn entries_of(show: Show) -> List<(Text, Measurements)> {
@@ -67,7 +67,9 @@ fn entries_of(show: Show) -> List<(Text, Measurements)> {
     + show.models.map(model => (model.name, model.body))
 }
 
-pub fn replace_with(saved: Saved) {
+pub fn replace_with(saved: Saved) { add_step(saved) }
+
+fn add_step(saved: Saved) {
   @history.record(@store.value)
   save(saved)
 }
@@ -85,29 +87,25 @@ pub action answer(pairing: Pairing, verdict: Verdict) {
   skip if running
 
   before = copy @current
-  change(it => it.record(pairing, verdict))
+  var show = copy before.show
+  show.record(pairing, verdict)
+  reshuffle(show)
   @news = News { pairing, moved: @current.moved_since(before) }
   await sleep(double_click_time)
 }
 
-pub fn undo_verdict(pairing: Pairing) { change(it => it.undo_verdict(pairing)) }
+pub fn undo_verdict(pairing: Pairing) {
+  var show = copy @current.show
+  show.undo_verdict(pairing)
+  reshuffle(show)
+}
 
 // A model may be half dressed while the stylist sees to something else, so her fitting stays up.
-fn change_in_passing(make_change: fn(edit Show)) {
+pub fn change_in_passing(what: Edit) {
   under_way = copy @fitting
-  change(make_change)
+  change(what)
   @chosen = under_way
 }
-
-pub fn revise(pairing: Pairing, alteration: Alteration) {
-  change_in_passing(it => it.revise(pairing, alteration.work, alteration.minutes))
-}
-
-pub fn set_sewn(pairing: Pairing, is_sewn: Bool) {
-  change_in_passing(it => it.set_sewn(pairing, is_sewn))
-}
-
-pub fn set_away(id: ModelId, is_away: Bool) { change_in_passing(it => it.set_away(id, is_away)) }
 
 pub fn step_back() {
   var saved = copy @store.value

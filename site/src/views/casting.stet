@@ -37,9 +37,7 @@ fn candidates_at(plan: Plan, position: Size) -> List<Candidate> {
   rows.sorted_by(row => (row.rank, -row.chance))
 }
 
-fn reserve(id: LookId, model: Int?) {
-  evening.change(show => show.reserve(id, model.map(it => ModelId(it))))
-}
+fn reserve(id: LookId, model: Int?) { evening.change(:reserve(id, model.map(it => ModelId(it)))) }
 
 pub view CastingSheet(plan: Plan, id: LookId, on.close) {
   position = plan.show.position_of(id) else return

@@ -40,7 +40,9 @@ pub view FittingCard(pairing: Pairing) {
         </dl>
         <OutlookBadge chance={tape.chance(look, model)}/>
         <p class="why">"{why(reason)}{drawback(plan, position, model)}"</p>
-        <button class="link" on.click={evening.set_away(model.id, true)}>"She's not here"</button>
+        <button class="link" on.click={evening.change_in_passing(:set_away(model.id, true))}>
+          "She's not here"
+        </button>
       </div>
     </div>
     <div class="answers">

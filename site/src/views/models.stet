@@ -3,7 +3,6 @@ import extra/data_table
 import widgets/toasts
 import ../evening
 import ../rules/plan { Plan }
-import ../rules/sheet
 import ../rules/wardrobe { Measure, Model, ModelId }
 import ./entry { Entry, EntryDialog, PasteButton }
 
@@ -20,7 +19,7 @@ pub view Models(plan: Plan) {
       <div class="row screen-only">
         <PasteButton
           example="Awa Diallo, 181, 81, 60, 89"
-          on.add={evening.change(it => sheet.add_models(edit it, value))}
+          on.add={evening.change(:paste_models(value))}
         />
         <button class="primary" on.click={@is_adding = true}>"Add a model"</button>
       </div>
@@ -61,7 +60,7 @@ view Roster(plan: Plan, on.edit: ModelId) {
           role="switch"
           aria-label="{model.name} is here"
           checked={not model.is_away}
-          on.change={evening.set_away(model.id, not checked)}
+          on.change={evening.change_in_passing(:set_away(model.id, not checked))}
         />
         "actions" => <button
           class="small"
@@ -98,13 +97,13 @@ view ModelDialog(plan: Plan, model: Model?, on.close) {
 }
 
 fn save(model: Model?, entry: Entry) {
-  evening.change(show => match model {
-    some(known) => show.describe_model(known.id, entry.name, entry.size)
-    none => show.add_model(entry.name, entry.size)
+  evening.change(match model {
+    some(known) => :describe_model(known.id, entry.name, entry.size)
+    none => :add_model(entry.name, entry.size)
   })
 }
 
 fn remove(model: Model) {
-  evening.change(show => show.remove_model(model.id))
+  evening.change(:remove_model(model.id))
   toasts.show("{model.name} has left the show. Undo brings her back.")
 }

@@ -3,7 +3,6 @@ import extra/sortable { Sortable }
 import widgets/toasts
 import ../evening
 import ../rules/plan { Plan }
-import ../rules/sheet
 import ../rules/wardrobe { Color, Design, Look, LookId, Seconds, Shape }
 import ./entry { Entry, EntryDialog, PasteButton }
 import ./sketch { Sketch }
@@ -24,7 +23,7 @@ pub view RunningOrder(plan: Plan) {
       <div class="row screen-only">
         <PasteButton
           example="Red silk gown, 178, 82, 60, 90"
-          on.add={evening.change(it => sheet.add_looks(edit it, value))}
+          on.add={evening.change(:paste_looks(value))}
         />
         <button class="primary" on.click={@is_adding = true}>"Add a look"</button>
       </div>
@@ -39,7 +38,7 @@ pub view RunningOrder(plan: Plan) {
       items={plan.show.looks}
       id={look => look.id}
       name={look => look.name}
-      on.move={evening.change(it => it.move_look(value))}
+      on.move={evening.change(:move_look(value))}
     >
       view row(look) {
         if plan.show.position_of(look.id) is some(position) {
@@ -88,9 +87,9 @@ view LookDialog(plan: Plan, look: Look?, on.close) {
       extra_seconds: @extra_seconds else 0,
     }
 
-    evening.change(show => match look {
-      some(known) => show.describe_look(known.id, design)
-      none => show.add_look(design)
+    evening.change(match look {
+      some(known) => :describe_look(known.id, design)
+      none => :add_look(design)
     })
   }
 
@@ -127,6 +126,6 @@ view LookDialog(plan: Plan, look: Look?, on.close) {
 }
 
 fn remove(look: Look) {
-  evening.change(show => show.cut_look(look.id))
+  evening.change(:cut_look(look.id))
   toasts.show("{look.name} has been cut from the show. Undo brings it back.")
 }

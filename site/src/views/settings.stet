@@ -16,7 +16,7 @@ pub view SettingsDialog(show: Show, on.close) {
 
   fn save() {
     timed = @draft else return
-    evening.change(it => (it.title, it.limits) = (@title.trim(), timed.limits))
+    evening.change(:set_timing(@title.trim(), timed.limits))
     on.close()
   }
 

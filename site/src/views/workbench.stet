@@ -15,10 +15,10 @@ fn in_hours(minutes: Minutes) -> Hours { (F64(minutes) / 60.0 * 100.0).round() /
 
 fn set_hours(hours: Hours) {
   minutes = (hours * 60.0).round().to_int() else panic("hours are finite")
-  evening.change(it => it.limits.sewing_minutes = minutes)
+  evening.change(:set_sewing_time(minutes))
 }
 
-fn set_tailors(count: Tailors) { evening.change(it => it.limits.tailors = count) }
+fn set_tailors(count: Tailors) { evening.change(:set_tailors(count)) }
 
 pub view SewingList(plan: Plan) {
   tickets = tickets_of(plan)
@@ -117,7 +117,7 @@ view TicketRow(plan: Plan, ticket: Ticket) {
       aria-label="Sewn: {name}"
       checked={ticket.alteration.is_sewn}
       disabled={not ticket.alteration.is_sewn and plan.show.is_sewn_for_another(ticket.pairing)}
-      on.change={evening.set_sewn(ticket.pairing, checked)}
+      on.change={evening.change_in_passing(:set_sewn(ticket.pairing, checked))}
     />
     <Sketch shape={look.shape} color={look.color}/>
     <div class="job">
@@ -138,7 +138,7 @@ view TicketRow(plan: Plan, ticket: Ticket) {
         draft={ticket.alteration}
         on.save={
           @is_editing = false
-          evening.revise(ticket.pairing, value)
+          evening.change_in_passing(:revise(ticket.pairing, value.work, value.minutes))
         }
         on.close={@is_editing = false}
       />

@@ -1,0 +1,56 @@
+// Everything that the stylist can do to a show, apart from giving a verdict or undoing one. The
+// views describe an edit and never hold the show, so the claims here cover every form and button.
+import extra/sortable/moves { Move }
+import ./limits { Limits, Minutes, Tailors }
+import ./promises { keeps_rejections, makes_up_no_verdict }
+import ./sheet { Row }
+import ./show { JobMinutes, Show }
+import ./wardrobe { Design, LookId, Measurements, ModelId, Pairing }
+
+pub type Edit =
+  | set_timing(title: Text, limits: Limits)
+  | set_sewing_time(Minutes)
+  | set_tailors(Tailors)
+  | add_model(name: Text, body: Measurements)
+  | paste_models(List<Row>)
+  | describe_model(id: ModelId, name: Text, body: Measurements)
+  | set_away(id: ModelId, is_away: Bool)
+  | remove_model(ModelId)
+  | add_look(Design)
+  | paste_looks(List<Row>)
+  | describe_look(id: LookId, design: Design)
+  | reserve(id: LookId, model: ModelId?)
+  | move_look(Move<LookId>)
+  | cut_look(LookId)
+  | revise(pairing: Pairing, work: Text, minutes: JobMinutes)
+  | set_sewn(pairing: Pairing, is_sewn: Bool)
+
+pub fn edited(before: Show, change: Edit) -> Show {
+  // An edit can't make up a yes, or take back a no.
+  claim makes_up_no_verdict(before.verdicts, result.verdicts)
+  claim keeps_rejections(before.verdicts, result.verdicts)
+  claim change is :remove_model(_) | :revise(..) | :set_sewn(..)
+    or identical(result.verdicts, before.verdicts)
+
+  var show = copy before
+  match change {
+    :set_timing(title, limits) => (show.title, show.limits) = (title, limits)
+    :set_sewing_time(minutes) => show.limits.sewing_minutes = minutes
+    :set_tailors(count) => show.limits.tailors = count
+    :add_model(name, body) => show.add_model(name, body)
+    :paste_models(rows) => sheet.add_models(edit show, rows)
+    :describe_model(id, name, body) => show.describe_model(id, name, body)
+    :set_away(id, is_away) => show.set_away(id, is_away)
+    :remove_model(id) => show.remove_model(id)
+    :add_look(design) => show.add_look(design)
+    :paste_looks(rows) => sheet.add_looks(edit show, rows)
+    :describe_look(id, design) => show.describe_look(id, design)
+    :reserve(id, model) => show.reserve(id, model)
+    :move_look(move) => show.move_look(move)
+    :cut_look(id) => show.cut_look(id)
+    :revise(pairing, work, minutes) => show.revise(pairing, work, minutes)
+    :set_sewn(pairing, is_sewn) => show.set_sewn(pairing, is_sewn)
+  }
+
+  show
+}
