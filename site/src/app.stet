@@ -6,16 +6,45 @@ import widgets/tabs
 import widgets/toasts
 import widgets/tooltips
 import ./evening
+import ./rules/sample { sample_evening }
+import ./rules/show { Show }
 import ./screens { Screen }
+import ./views/alteration
 import ./views/board { DressingBoard }
 import ./views/fitting { ask_for_alteration }
 import ./views/masthead { Masthead }
 import ./views/models { Models }
+import ./views/notebook
 import ./views/order { RunningOrder }
 import ./views/room { FittingRoom }
+import ./views/shows
 import ./views/workbench { SewingList }
 
 const config = site.Config { base: "./" }
+
+// Only the stylist's answer records a verdict, and only the fitting's card and the keys give one.
+// The sample comes with its verdicts, and the alteration's warning tries one on a copy.
+claim never uses Show.record except [evening.answer, sample_evening, alteration.warning_for]
+claim never uses evening.answer except [fitting.AnswerButtons, fitting.answer_with_alteration, run]
+claim never uses fitting.answer_with_alteration except [fitting.FittingCard]
+
+// A no is taken back by its own Undo button, by stepping through the history, or with the whole
+// show, and by no other control.
+claim never uses Show.undo_verdict except [evening.undo_verdict]
+claim never uses evening.undo_verdict except [notebook.UndoVerdictButton]
+claim never uses evening.step_back except [masthead.HistoryButtons, run]
+claim never uses evening.step_forward except [masthead.HistoryButtons, run]
+claim never uses evening.replace_with except [shows.switch_to]
+
+// Nothing else is saved.
+claim never uses Storage.set except [
+  evening.change,
+  evening.answer,
+  evening.undo_verdict,
+  evening.step_back,
+  evening.step_forward,
+  evening.replace_with,
+]
 
 type Shortcut = fits | alter | no | undo | redo
 
@@ -30,6 +59,10 @@ const commands: List<Command<Shortcut>> = [
 var listener = shortcuts.Listener()
 
 fn run(shortcut: Shortcut) {
+  claim before evening.answer(_, verdict) { (shortcut, verdict) is (:fits, :fits) | (:no, :no) }
+  claim before evening.step_back() { shortcut is :undo }
+  claim before evening.step_forward() { shortcut is :redo }
+
   in_view = if screens.showing == :room { evening.fitting } else { none }
   match (shortcut, in_view) {
     (:undo, _) => evening.step_back()

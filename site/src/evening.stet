@@ -53,7 +53,11 @@ pub live fitting: Pairing? = if @chosen is some(pairing) and @current.show.can_t
 
 pub fn choose(pairing: Pairing) { @chosen = pairing }
 
-pub fn change(what: Edit) { reshuffle(edited(@current.show, what)) }
+pub fn change(what: Edit) {
+  claim before save(saved) { last edited returned show and identical(saved.show, show) }
+
+  reshuffle(edited(@current.show, what))
+}
 
 // Saves a changed show, with a plan to suit it.
 fn reshuffle(changed: Show) {
@@ -86,6 +90,11 @@ fn save(saved: Saved) {
 pub action answer(pairing: Pairing, verdict: Verdict) {
   skip if running
 
+  claim before Show.record(_, judged, given) { judged == pairing and given == verdict }
+  claim before save(saved) {
+    any Show.record(show, _, _) returned _ { identical(saved.show, show) }
+  }
+
   before = copy @current
   var show = copy before.show
   show.record(pairing, verdict)
@@ -95,6 +104,11 @@ pub action answer(pairing: Pairing, verdict: Verdict) {
 }
 
 pub fn undo_verdict(pairing: Pairing) {
+  claim before Show.undo_verdict(_, undone) { undone == pairing }
+  claim before save(saved) {
+    any Show.undo_verdict(show, _) returned _ { identical(saved.show, show) }
+  }
+
   var show = copy @current.show
   show.undo_verdict(pairing)
   reshuffle(show)

@@ -46,8 +46,12 @@ pub view AlterationDialog(pairing: Pairing, draft: Alteration, on.save: Alterati
 fn warning_for(plan: Plan, pairing: Pairing, minutes: JobMinutes) -> Text? {
   position = try plan.show.position_of(pairing.look)
   var show = copy plan.show
-  show.undo_verdict(pairing)
-  show.record(pairing, :alter(Alteration { work: "", minutes }))
+  if show.verdicts.has(pairing) {
+    show.revise(pairing, "", minutes)
+  } else {
+    show.record(pairing, :alter(Alteration { work: "", minutes }))
+  }
+
   trial = replan(plan, show)
   if standing_of(trial, position, pairing.model) is :no_time_to_sew {
     return "The tailors can't fit this into the hours left, so the look wouldn't be cast."

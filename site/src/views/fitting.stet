@@ -3,6 +3,7 @@ import icons { Icon }
 import ../evening
 import ../rules/plan { Plan }
 import ../rules/queue { Reason }
+import ../rules/show { Alteration }
 import ../rules/tape { Chance }
 import ../rules/wardrobe { Look, Measure, Model, Pairing }
 import ./alteration { AlterationDialog }
@@ -13,6 +14,11 @@ var altering: Pairing? = none
 
 pub fn ask_for_alteration(pairing: Pairing) {
   if not evening.answer.running { @altering = pairing }
+}
+
+fn answer_with_alteration(pairing: Pairing, alteration: Alteration) {
+  @altering = none
+  evening.answer(pairing, :alter(alteration))
 }
 
 pub view FittingCard(pairing: Pairing) {
@@ -45,44 +51,48 @@ pub view FittingCard(pairing: Pairing) {
         </button>
       </div>
     </div>
-    <div class="answers">
-      <button
-        class="yes"
-        data-tip="Or press"
-        data-tip-keys="F"
-        on.click={evening.answer(pairing, :fits)}
-      >
-        <Icon name={icons.check}/>"Fits"
-      </button>
-      <button
-        class="maybe"
-        data-tip="Or press"
-        data-tip-keys="A"
-        on.click={ask_for_alteration(pairing)}
-      >
-        <Icon name={icons.scissors}/>"Fits with alteration"
-      </button>
-      <button
-        class="no"
-        data-tip="Or press"
-        data-tip-keys="N"
-        on.click={evening.answer(pairing, :no)}
-      >
-        <Icon name={icons.x}/>"No"
-      </button>
-    </div>
+    <AnswerButtons pairing={pairing}/>
     if @altering == pairing {
       <AlterationDialog
         pairing={pairing}
         draft={tape.guess_alteration(look, model)}
-        on.save={
-          @altering = none
-          evening.answer(pairing, :alter(value))
-        }
+        on.save={answer_with_alteration(pairing, value)}
         on.close={@altering = none}
       />
     }
   </section>
+}
+
+view AnswerButtons(pairing: Pairing) {
+  // An answer goes to the fitting that the card shows.
+  claim before evening.answer(judged, _) { judged == pairing }
+
+  <div class="answers">
+    <button
+      class="yes"
+      data-tip="Or press"
+      data-tip-keys="F"
+      on.click={evening.answer(pairing, :fits)}
+    >
+      <Icon name={icons.check}/>"Fits"
+    </button>
+    <button
+      class="maybe"
+      data-tip="Or press"
+      data-tip-keys="A"
+      on.click={ask_for_alteration(pairing)}
+    >
+      <Icon name={icons.scissors}/>"Fits with alteration"
+    </button>
+    <button
+      class="no"
+      data-tip="Or press"
+      data-tip-keys="N"
+      on.click={evening.answer(pairing, :no)}
+    >
+      <Icon name={icons.x}/>"No"
+    </button>
+  </div>
 }
 
 view TapeLine(look: Look, model: Model, measure: Measure) {

@@ -35,24 +35,7 @@ pub view Masthead(plan: Plan) {
       </div>
     </dl>
     <div class="row tools screen-only">
-      <button
-        class="ghost icon"
-        aria-label="Undo"
-        data-tip="Undo"
-        disabled={not evening.can_undo}
-        on.click={evening.step_back()}
-      >
-        <Icon name={icons.undo_2}/>
-      </button>
-      <button
-        class="ghost icon"
-        aria-label="Redo"
-        data-tip="Redo"
-        disabled={not evening.can_redo}
-        on.click={evening.step_forward()}
-      >
-        <Icon name={icons.redo_2}/>
-      </button>
+      <HistoryButtons/>
       <button on.click={@is_timing = true}>"Timing"</button>
       <button on.click={@is_filing = true}>"File"</button>
     </div>
@@ -61,4 +44,25 @@ pub view Masthead(plan: Plan) {
       <SettingsDialog key="timing" show={plan.show} on.close={@is_timing = false}/>
     }
   </header>
+}
+
+view HistoryButtons() {
+  <button
+    class="ghost icon"
+    aria-label="Undo"
+    data-tip="Undo"
+    disabled={not evening.can_undo}
+    on.click={evening.step_back()}
+  >
+    <Icon name={icons.undo_2}/>
+  </button>
+  <button
+    class="ghost icon"
+    aria-label="Redo"
+    data-tip="Redo"
+    disabled={not evening.can_redo}
+    on.click={evening.step_forward()}
+  >
+    <Icon name={icons.redo_2}/>
+  </button>
 }

@@ -93,6 +93,8 @@ pub view Verdicts(plan: Plan) {
 }
 
 pub view UndoVerdictButton(show: Show, pairing: Pairing) {
+  claim before evening.undo_verdict(undone) { undone == pairing }
+
   <button
     class="small"
     aria-label="Undo {words.pairing(show, pairing)}"
