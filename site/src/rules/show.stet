@@ -181,9 +181,9 @@ pub fn Show.set_sewn(edit self, pairing: Pairing, is_sewn: Bool) {
   }
 }
 
-// A model who has left the show has no hold on a look.
+// A model who has left the show has no hold on a look, and nobody has on one that's been cut.
 pub fn Show.is_sewn_for(self, pairing: Pairing) -> Bool {
-  @sewn_for(pairing.look).has(pairing.model)
+  @position_of(pairing.look) is not none and @sewn_for(pairing.look).has(pairing.model)
 }
 
 pub fn Show.is_sewn_for_another(self, pairing: Pairing) -> Bool {

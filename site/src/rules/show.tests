@@ -80,6 +80,15 @@ test "a yes that's given after the look's model has left outlasts the undoing of
   expect show.verdicts.keys() == [pair(0, 1)]
 }
 
+test "undoing a sewn alteration in a look that's been cut leaves its other verdicts alone" {
+  var show = small_show(1, 2)
+  show.record(pair(0, 0), :fits)
+  show.record(pair(0, 1), hem(20, is_sewn: true))
+  show.cut_look(LookId(0))
+  show.undo_verdict(pair(0, 1))
+  expect show.verdicts.keys() == [pair(0, 0)]
+}
+
 test "a model and a look that are removed and added again start with no verdicts" {
   var show = Show("Test")
   for _ in 0..2 {

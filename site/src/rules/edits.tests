@@ -1,0 +1,78 @@
+// Whole random evenings, beside a plain model. These also run as JavaScript, where no claim is
+// tested, so they check the proved rules again.
+import json
+import ./fixtures { planned, small_show }
+import ./ledger { Fitting, Ledger }
+import ./plan { Plan }
+import ./planner { replan }
+import ./queue { fitting_queue }
+import ./steps { after_step, random_steps }
+
+// Calls `check` after every step of an evening.
+fn play(seed: u32, check: fn(Plan, Ledger)) {
+  var start = small_show(4 + seed % 3, 2 + seed % 2)
+  start.limits.tailors = 1 + seed / 6 % 3
+  var plan = planned(start), ledger = Ledger(start)
+  for step in random_steps(start, seed, 30) {
+    plan = replan(plan, after_step(plan.show, step))
+    ledger.note(step)
+    check(plan, ledger)
+  }
+}
+
+test "a show has the same looks, models and verdicts as a plain ledger" (seed: u32) {
+  play(seed, (plan, ledger) => {
+    show = plan.show
+    expect show.models.map(model => model.id) == ledger.models
+    expect show.looks.map(look => (look.id, look.reserved_for))
+      == ledger.garments.map(it => (it.id, it.reserved_for))
+    expect ledger.fittings == show.verdicts.map((pairing, verdict) => Fitting {
+      pairing,
+      is_yes: verdict is not :no,
+      minutes: if verdict is :alter(alteration) { alteration.minutes } else { 0 },
+    })
+  })
+}
+
+test "the ledger allows every wearer, and every fitting that's proposed" (seed: u32) {
+  play(seed, (plan, ledger) => {
+    wearers = plan.show.positions().map(position => plan.role_at(position)?.model)
+    for role in plan.roles {
+      expect ledger.may_wear_next(wearers[..role.position], role.model)
+      expect role.is_cast
+        == (ledger.fitting(ledger.garments[role.position].id, role.model) is not none)
+      expect (role.booking.map(it => it.end - it.start) else 0)
+        == ledger.minutes_to_sew(role.position, role.model)
+    }
+
+    for tailor in 0..20 {
+      jobs = plan.roles
+        .filter_map(role => role.booking)
+        .filter(it => it.tailor == tailor)
+        .sorted_by(it => it.start)
+      for index, job in jobs {
+        expect tailor < ledger.limits.tailors and job.end <= ledger.limits.sewing_minutes
+        expect index == 0 or jobs[index - 1].end <= job.start
+      }
+    }
+
+    for next in fitting_queue(plan) {
+      expect ledger.fitting(next.pairing.look, next.pairing.model) is none
+      expect ledger.may_wear_next(List.filled_by(next.position, _ => none), next.pairing.model)
+    }
+  })
+}
+
+test "a plan that's saved and read again has the same roles" (seed: u32) {
+  play(seed, (plan, _) => {
+    show = json.decode<Show>(json.encode(plan.show)) catch e { panic("{e}") }
+    expect Plan(show, plan.proposals()).roles == plan.roles
+  })
+}
+
+test "after any edit, the plan is as full as any could be" (seed: u32) {
+  play(seed, (plan, ledger) => {
+    cast = Int(plan.cast_count())
+    expect (cast, plan.roles.size - cast) == ledger.best_possible()
+  })
+}

@@ -1,0 +1,153 @@
+// A plain model of an evening, written from README.md. It calls none of the rules' code.
+import ./limits { Limits }
+import ./show { Show }
+import ./steps { Step }
+import ./wardrobe { LookId, ModelId, Pairing }
+
+// `sewn_for` is the model whose shape it has now.
+pub data Garment {
+  id: LookId,
+  extra_seconds: Int = 0,
+  reserved_for: ModelId? = none,
+  sewn_for: ModelId? = none,
+}
+
+// A plain "Fits" is a yes with no minutes.
+pub data Fitting { pairing: Pairing, is_yes: Bool, minutes: Int }
+
+pub data Ledger {
+  limits: Limits,
+  garments: List<Garment>,
+  models: List<ModelId>,
+  fittings: List<Fitting> = [],
+  ids_given: Int,
+}
+
+// The show has to be a new `small_show`.
+pub fn Ledger.new(show: Show) -> Ledger {
+  Ledger {
+    limits: show.limits,
+    garments: show.looks.map(look => Garment { id: look.id }),
+    models: show.models.map(model => model.id),
+    ids_given: max(show.looks.size, show.models.size),
+  }
+}
+
+pub fn Ledger.fitting(self, look: LookId, model: ModelId) -> Fitting? {
+  @fittings.first_where(it => it.pairing.look == look and it.pairing.model == model)
+}
+
+fn Ledger.sewn_for(self, look: LookId) -> ModelId? {
+  @garments.first_where(it => it.id == look)?.sewn_for
+}
+
+fn Ledger.change_garment(edit self, look: LookId, change: fn(edit Garment)) {
+  if edit @garments.first_where(it => it.id == look) is some(garment) { change(edit garment) }
+}
+
+// The garment keeps her shape, so what the others saw in the mirror no longer counts.
+fn Ledger.release(edit self, look: LookId, model: ModelId) {
+  if @sewn_for(look) != model { return }
+  @fittings.retain(it => it.pairing.look != look or it.pairing.model == model or not it.is_yes)
+  @change_garment(look, it => it.sewn_for = none)
+}
+
+pub fn Ledger.note(edit self, step: Step) {
+  match step {
+    :answer(pairing, verdict) => {
+      is_hers = (@sewn_for(pairing.look) else pairing.model) == pairing.model
+      if is_hers and @fitting(pairing.look, pairing.model) is none {
+        minutes = if verdict is :alter(alteration) { alteration.minutes } else { 0 }
+        @fittings.push(Fitting { pairing, is_yes: verdict is not :no, minutes })
+      }
+    }
+    :undo(pairing) => {
+      @release(pairing.look, pairing.model)
+      @fittings.retain(it => it.pairing != pairing)
+    }
+    :change(:set_sewn(pairing, true)) => if @sewn_for(pairing.look) is none
+        and @models.has(pairing.model) {
+      @change_garment(pairing.look, it => it.sewn_for = pairing.model)
+    }
+    :change(:set_sewn(pairing, false)) => @change_garment(pairing.look, it => it.sewn_for = none)
+    :change(:revise(pairing, _, minutes)) => for edit fitting in @fittings {
+      if fitting.pairing == pairing { fitting.minutes = minutes }
+    }
+    :change(:reserve(look, model)) => @change_garment(look, it => it.reserved_for = model)
+    :change(:describe_look(look, design)) =>
+      @change_garment(look, it => it.extra_seconds = design.extra_seconds)
+    :change(:move_look(move)) => @garments.swap(move.from.index, move.to.index)
+    :change(:cut_look(look)) => @garments.retain(it => it.id != look)
+    :change(:add_look(_)) => {
+      @ids_given += 1
+      @garments.push(Garment { id: LookId(@ids_given) })
+    }
+    :change(:add_model(_, _)) => {
+      @ids_given += 1
+      @models.push(ModelId(@ids_given))
+    }
+    :change(:remove_model(model)) => {
+      for garment in copy @garments {
+        @release(garment.id, model)
+        if garment.reserved_for == model {
+          @change_garment(garment.id, it => it.reserved_for = none)
+        }
+      }
+
+      @models.retain(it => it != model)
+    }
+    :change(:set_tailors(count)) => @limits.tailors = count
+    :change(:set_sewing_time(minutes)) => @limits.sewing_minutes = minutes
+    :change(:set_timing(_, limits)) => @limits = limits
+    :change(_) => {}
+  }
+}
+
+// Whether she may wear the look that comes after those that `wearers` have.
+pub fn Ledger.may_wear_next(self, wearers: [ModelId?], model: ModelId) -> Bool {
+  garment = @garments[wearers.size]
+  is_hers = (garment.sewn_for else garment.reserved_for else model) == model
+  is_rejected = @fitting(garment.id, model) is some(fitting) and not fitting.is_yes
+  is_dressed = if wearers.find_last_where(it => it == model) is some(last) {
+    last * @limits.pace + @limits.walk + @limits.change + garment.extra_seconds
+      <= wearers.size * @limits.pace
+  } else {
+    true
+  }
+
+  @models.has(model) and is_hers and not is_rejected and is_dressed
+}
+
+pub fn Ledger.minutes_to_sew(self, position: Size, model: ModelId) -> Int {
+  garment = @garments[position]
+  if garment.sewn_for == model { 0 } else { @fitting(garment.id, model)?.minutes else 0 }
+}
+
+// The most looks that can be cast, and then the most that can be penciled in beside them, by trying
+// every model in every look and every tailor for every job.
+pub fn Ledger.best_possible(self) -> (Int, Int) { @best_after([], List.filled(@limits.tailors, 0)) }
+
+fn Ledger.best_after(self, wearers: [ModelId?], loads: [Int]) -> (Int, Int) {
+  garment = @garments.get(wearers.size) else return (0, 0)
+  var best = @best_after(wearers + [none], loads)
+  for model in @models {
+    if not @may_wear_next(wearers, model) { continue }
+    minutes = @minutes_to_sew(wearers.size, model)
+    for tailor in 0..if minutes == 0 { 1 } else { loads.size } {
+      var busier: List<Int> = copy loads
+      busier[tailor] += minutes
+      if busier[tailor] > @limits.sewing_minutes { continue }
+      (cast, penciled) = @best_after(wearers + [some(model)], busier)
+      best = max(
+        best,
+        if @fitting(garment.id, model) is none {
+          (cast, penciled + 1)
+        } else {
+          (cast + 1, penciled)
+        },
+      )
+    }
+  }
+
+  best
+}
