@@ -4,7 +4,7 @@ import ./rules/planner { replan }
 import ./rules/queue { fitting_queue }
 import ./rules/sample { sample_evening }
 import ./rules/show { Verdict }
-import ./views/opening { say_that }
+import ./views/opening { give }
 
 with test_tabs
 
@@ -13,18 +13,6 @@ test "a first visit shows the sample, part way through its evening" {
   expect tab.texts(css(".legend li")) == ["Cast: 13", "Penciled in: 27", "No wearer: 0"]
   expect tab.count(css(".lineup .sketch.cast")) == 13
   expect tab.count(css(".lineup .sketch.penciled")) == 27
-}
-
-fn give(tab: test_tabs.BrowserTab, verdict: Verdict) {
-  match verdict {
-    :fits => say_that(tab, "Fits")
-    :no => say_that(tab, css(".answers .no"))
-    :alter(alteration) => {
-      tab.click("Fits with alteration")
-      tab.type("Minutes of work", "{alteration.minutes}")
-      say_that(tab, "Save alteration")
-    }
-  }
 }
 
 // The page runs as JavaScript, and the rules' own tests run natively.

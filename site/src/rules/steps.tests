@@ -5,7 +5,7 @@ import ./edits { Edit, edited }
 import ./fixtures { hem, sample_size }
 import ./limits { Limits }
 import ./show { Show, Verdict }
-import ./wardrobe { Design, Look, Pairing }
+import ./wardrobe { Design, Look, LookId, Pairing }
 
 pub type Step = answer(Pairing, Verdict) | undo(Pairing) | change(Edit)
 
@@ -74,7 +74,7 @@ fn draw(edit rng: random.Rng, show: Show, name: Str) -> Step? {
   }
 }
 
-fn move_earlier(looks: [Look], position: Size) -> Move<wardrobe.LookId>? {
+pub fn move_earlier(looks: [Look], position: Size) -> Move<LookId>? {
   if position == 0 { return none }
   Move {
     id: looks[position].id,

@@ -1,9 +1,9 @@
 // Opens the page on a show of the test's own.
 import json
-import test_tabs { BrowserTab, open_tab, wait }
+import test_tabs { BrowserTab, css, open_tab, wait }
 import ../evening { Saved }
 import ../rules/fixtures { planned }
-import ../rules/show { Show }
+import ../rules/show { Show, Verdict }
 
 pub fn open_show(show: Show) -> BrowserTab {
   tab = open_tab("/")
@@ -16,6 +16,19 @@ pub fn open_show(show: Show) -> BrowserTab {
 pub fn say_that(tab: BrowserTab, answer: Str) {
   tab.click(answer)
   wait(1s)
+}
+
+pub fn give(tab: BrowserTab, verdict: Verdict) {
+  match verdict {
+    :fits => say_that(tab, "Fits")
+    :no => say_that(tab, css(".answers .no"))
+    :alter(alteration) => {
+      tab.click("Fits with alteration")
+      tab.type("What to sew", alteration.work)
+      tab.type("Minutes of work", "{alteration.minutes}")
+      say_that(tab, "Save alteration")
+    }
+  }
 }
 
 pub fn fill_in(tab: BrowserTab, name: Str, sizes: [Int]) {

@@ -1,0 +1,183 @@
+// Takes the same steps by the page's controls and on the rules, which run natively here. No claim
+// says that a control names the right look or model, or that the page draws the plan that it has.
+import json
+import test_tabs { BrowserTab, css, wait }
+import ./rules/fixtures { hem, pair, planned, sample_size, small_show }
+import ./rules/limits { Limits }
+import ./rules/steps { Step, after_step, move_earlier, random_steps }
+import ./rules/wardrobe { Design, LookId, ModelId }
+import ./views/opening { fill_in, give, open_show }
+import ./views/words
+
+with test_tabs
+
+fn click_through(tab: BrowserTab, targets: [Str]) {
+  for target in targets { tab.click(target) }
+}
+
+fn enter(tab: BrowserTab, field: Str, text: Str) {
+  tab.type(field, text)
+  tab.press("enter")
+}
+
+fn open_look(tab: BrowserTab, show: Show, id: LookId) {
+  position = show.position_of(id) else panic("it's in the show")
+  tab.click(css(".lineup li:nth-child({position + 1}) .figure"))
+}
+
+fn look_name(show: Show, id: LookId) -> Text {
+  show.looks.first_where(look => look.id == id)?.name else panic("it's in the show")
+}
+
+// Whether the page has a control of its own for the step.
+fn is_offered(show: Show, step: Step) -> Bool {
+  match step {
+    :answer(pairing, _) => show.can_try(pairing)
+    :undo(pairing) => show.verdicts.has(pairing) and is_listed(show, pairing)
+    :change(:set_sewn(pairing, is_sewn)) =>
+      is_pinned(show, pairing, not is_sewn) and show.can_judge(pairing)
+    :change(:revise(pairing, _, _)) => is_pinned(show, pairing, false) and is_listed(show, pairing)
+    :change(_) => true
+  }
+}
+
+fn is_listed(show: Show, pairing: Pairing) -> Bool {
+  show.position_of(pairing.look) is not none and show.model(pairing.model) is not none
+}
+
+fn is_pinned(show: Show, pairing: Pairing, is_sewn: Bool) -> Bool {
+  show.verdicts.get(pairing) is some(:alter(alteration)) and alteration.is_sewn == is_sewn
+}
+
+fn perform(tab: BrowserTab, show: Show, step: Step) {
+  match step {
+    :answer(pairing, verdict) => {
+      open_look(tab, show, pairing.look)
+      tab.click("Try {words.pairing(show, pairing)}")
+      give(tab, verdict)
+    }
+    :undo(pairing) => {
+      open_look(tab, show, pairing.look)
+      tab.click(css(".casting [aria-label='Undo {words.pairing(show, pairing)}']"))
+      tab.click("Close")
+    }
+    :change(what) => make_edit(tab, show, what)
+  }
+
+  wait(1s)
+  tab.click("Fitting room")
+}
+
+fn make_edit(tab: BrowserTab, show: Show, what: Edit) {
+  match what {
+    :set_timing(title, limits) => {
+      tab.click("Timing")
+      tab.type("Title", title)
+      enter(tab, "Seconds to change", "{limits.change}")
+    }
+    :set_sewing_time(minutes) => {
+      tab.click("Sewing list")
+      enter(tab, "Hours left", "{F64(minutes) / 60.0}")
+    }
+    :set_tailors(count) => {
+      tab.click("Sewing list")
+      enter(tab, "Tailors", "{count}")
+    }
+    :add_model(name, _) => {
+      click_through(tab, ["Models", "Add a model"])
+      fill_in(tab, name, [178, 82, 61, 89])
+      tab.click("Save")
+    }
+    :describe_model(id, name, _) => {
+      click_through(tab, ["Models", "Edit {words.name_of(show, id)}"])
+      enter(tab, "Name", name)
+    }
+    :set_away(id, _) => click_through(tab, ["Models", "{words.name_of(show, id)} is here"])
+    :remove_model(id) => click_through(tab, ["Models", "Edit {words.name_of(show, id)}", "Remove"])
+    :add_look(design) => {
+      click_through(tab, ["Running order", "Add a look"])
+      fill_in(tab, design.name, [178, 82, 61, 89])
+      tab.click("Save")
+    }
+    :describe_look(id, design) => {
+      click_through(tab, ["Running order", "Edit {look_name(show, id)}"])
+      enter(tab, "Extra seconds to put on", "{design.extra_seconds}")
+    }
+    :reserve(id, model) => {
+      open_look(tab, show, id)
+      tab.type("Reserved for", model.map(it => words.name_of(show, it)) else "Whoever it fits")
+      tab.click("Close")
+    }
+    :move_look(move) => {
+      tab.click("Running order")
+      tab.focus(css(".looks > li:nth-of-type({move.from.index + 1}) button:not(.link)"))
+      for key in ["space", "left", "space"] { tab.press(key) }
+    }
+    :cut_look(id) => click_through(tab, ["Running order", "Edit {look_name(show, id)}", "Remove"])
+    :revise(pairing, _, minutes) => {
+      click_through(tab, ["Sewing list", "Edit {words.pairing(show, pairing)}"])
+      tab.type("What to sew", "Hem")
+      enter(tab, "Minutes of work", "{minutes}")
+    }
+    :set_sewn(pairing, _) =>
+      click_through(tab, ["Sewing list", "Sewn: {words.pairing(show, pairing)}"])
+    :paste_models(_) | :paste_looks(_) => panic("models.tests and shows.tests do the pasting")
+  }
+}
+
+// Returns how many of the steps the page offered.
+fn play(start: Show, steps: [Step]) -> Int {
+  tab = open_show(start)
+  var plan = planned(start), taken = 0
+  for step in steps {
+    if not is_offered(plan.show, step) { continue }
+    taken += 1
+    perform(tab, plan.show, step)
+    plan = replan(plan, after_step(plan.show, step))
+
+    saved = Saved.read(tab.stored(:unsent, "evening") else "") else panic("it can't be read")
+    expect json.encode(saved) == json.encode(Saved.of(plan))
+    expect tab.texts(css(".lineup .wearer")) == plan.show.positions().map(position => {
+      role = plan.role_at(position) else return "Nobody"
+      "{words.short_name(plan.show, role.model)}{if role.is_cast { "" } else { "?" }}"
+    })
+  }
+
+  taken
+}
+
+test "each control does to the show what the rules do" {
+  set_time_limit(180s)
+  start = small_show(4, 3)
+  steps: List<Step> = [
+    :answer(pair(1, 2), :fits),
+    :answer(pair(1, 1), hem(40)),
+    :answer(pair(2, 0), hem(30)),
+    :answer(pair(3, 1), :no),
+    :change(:revise(pair(1, 1), "Hem", 35)),
+    :change(:set_timing("Paris", Limits { ..start.limits, change: 30 })),
+    :change(:reserve(LookId(1), ModelId(1))),
+    :change(:set_tailors(2)),
+    :change(:set_sewing_time(30)),
+    :change(:set_sewn(pair(1, 1), true)),
+    :change(:set_sewn(pair(2, 0), true)),
+    :change(:set_sewn(pair(2, 0), false)),
+    :change(:describe_look(LookId(1), Design { ..start.looks[1].design(), extra_seconds: 31 })),
+    :change(:set_away(ModelId(1), true)),
+    :change(:describe_model(ModelId(1), "Bea", sample_size)),
+    :change(:move_look(move_earlier(start.looks, 3) else panic("it isn't first"))),
+    :undo(pair(3, 1)),
+    :change(:remove_model(ModelId(1))),
+    :change(:add_model("Bea", sample_size)),
+    :change(:cut_look(LookId(2))),
+    :change(:add_look(Design { name: "L2", cut_for: sample_size })),
+  ]
+
+  expect play(start, steps) == steps.size
+}
+
+test "over a random evening, the page saves and shows what the rules come to" {
+  set_time_limit(180s)
+  start = small_show(4, 2)
+  expect play(start, random_steps(start, each(1, 2), 30)) >= 15
+}
