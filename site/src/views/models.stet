@@ -29,7 +29,9 @@ pub view Models(plan: Plan) {
       <ModelDialog plan={plan} model={none} on.close={@is_adding = false}/>
     }
     if @editing is some(id) and plan.show.model(id) is some(model) {
-      <ModelDialog plan={plan} model={model} on.close={@editing = none}/>
+      // If another show is opened, the id may be someone else's, so a new name starts the form
+      // over.
+      <ModelDialog key={(id, model.name)} plan={plan} model={model} on.close={@editing = none}/>
     }
   </div>
 }

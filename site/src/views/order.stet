@@ -50,7 +50,10 @@ pub view RunningOrder(plan: Plan) {
       <LookDialog key="new" plan={plan} look={none} on.close={@is_adding = false}/>
     }
     if @editing is some(id) and plan.show.position_of(id) is some(position) {
-      <LookDialog key={id} plan={plan} look={plan.show.looks[position]} on.close={@editing = none}/>
+      // If another show is opened, the id may be another look's, so a new name starts the form
+      // over.
+      look = plan.show.looks[position]
+      <LookDialog key={(id, look.name)} plan={plan} look={look} on.close={@editing = none}/>
     }
   </div>
 }

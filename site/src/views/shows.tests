@@ -1,6 +1,6 @@
 import json
 import test_tabs { css, open_tab }
-import ../rules/fixtures { pair, small_show }
+import ../rules/fixtures { pair, redesign, sample_size, small_show }
 import ../rules/plan { Proposal }
 import ./opening { open_show, say_that }
 
@@ -55,4 +55,20 @@ test "a file's plan is held to the rules" {
   tab = open_show(small_show(0, 0))
   open_file(tab, json.encode(Saved { show, proposals }))
   expect tab.texts(css(".wearer")) == ["M0?", "Nobody", "Nobody"]
+}
+
+// Ids are only unique within a show, so the form's id may now be someone else's.
+test "a form that's open when another tab opens a file doesn't rename that show's model or look" {
+  (screen, button, name) = each(("Models", "Edit M0", "Zoe"), ("Running order", "Edit L0", "Cape"))
+  var other = small_show(1, 1)
+  other.describe_model(other.models[0].id, "Zoe", sample_size)
+  redesign(edit other, 0, it => it.name = "Cape")
+  other.record(pair(0, 0), :fits)
+
+  first = open_show(small_show(1, 1))
+  for target in [screen, button] { first.click(target) }
+  second = open_tab("/")
+  open_file(second, json.encode(Saved { show: other, proposals: [] }))
+  second.click("Replace")
+  expect first.value("Name") == name
 }
