@@ -37,7 +37,9 @@ claim never uses evening.step_forward except [masthead.HistoryButtons, run]
 claim never uses evening.replace_with except [shows.switch_to]
 
 // Nothing else is saved.
-claim never uses Storage.set except [
+claim never uses Storage.set except [evening.save]
+
+claim never uses evening.save except [
   evening.change,
   evening.answer,
   evening.undo_verdict,

@@ -129,6 +129,10 @@ pub fn Show.record(edit self, pairing: Pairing, verdict: Verdict) {
 // A look that's sewn for one model isn't tried on another, so all the others' verdicts are from
 // before it was sewn.
 pub fn Show.can_judge(self, pairing: Pairing) -> Bool {
+  spec has_look = any look in @looks { look.id == pairing.look }
+  spec has_model = any model in @models { model.id == pairing.model }
+  claim result == (has_look and has_model and not @is_sewn_for_another(pairing))
+
   @position_of(pairing.look) is not none
     and @model(pairing.model) is not none
     and not @is_sewn_for_another(pairing)
@@ -183,10 +187,18 @@ pub fn Show.set_sewn(edit self, pairing: Pairing, is_sewn: Bool) {
 
 // A model who has left the show has no hold on a look, and nobody has on one that's been cut.
 pub fn Show.is_sewn_for(self, pairing: Pairing) -> Bool {
+  spec has_look = any look in @looks { look.id == pairing.look }
+  spec has_model = any model in @models { model.id == pairing.model }
+  claim result == (has_look and has_model and is_sewn_on(@verdicts, pairing.look, pairing.model))
+
   @position_of(pairing.look) is not none and @sewn_for(pairing.look).has(pairing.model)
 }
 
 pub fn Show.is_sewn_for_another(self, pairing: Pairing) -> Bool {
+  claim result == any model in @models {
+    model.id != pairing.model and is_sewn_on(@verdicts, pairing.look, model.id)
+  }
+
   @sewn_for(pairing.look).any(model => model != pairing.model)
 }
 
