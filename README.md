@@ -5,7 +5,7 @@ A fitting queue for the night before a fashion show. It chooses which model trie
 It's written in Stet, whose pages are experimental. It has only been tried in Chromium.
 
     stet run --watch    # serves it on port 8080, and needs Node 22.15 or later
-    stet prove && stet test
+    stet prove && stet test --scripts
     stet release        # writes the site to site/dist
 
 ## Using it
@@ -21,20 +21,55 @@ The page pencils in a model for every look that it can. It then proposes the fit
 
 ## The rules, and what's proved
 
+### Of every plan
+
 The page takes every assignment from a `Plan` (site/src/rules/plan.stet). These are proved of every Plan, including one that's read from a file:
 
 - **A model is never given two looks closer together than the changing time allows,** whether they're cast or only penciled in. The time runs from when she leaves the runway until her next look goes out.
-- **A rejected pairing is neither cast nor penciled in.** It's also proved that the queue never proposes a pairing that has a verdict, and that no edit to a show takes back a no, except undoing that verdict. The Undo arrow and opening a file replace the whole show, verdicts and all, and are only tested.
-- **A look is cast only on a model who has tried it,** and got a yes.
-- Each alteration that the cast needs is booked with one tailor, and ends within the hours left. No tailor has two jobs at once, and no look has two wearers.
+- **A rejected pairing is neither cast nor penciled in.**
+- **A look is cast only on a model who has a yes on record in it.**
+- A wearer is one of the show's models, and no look has two.
+- A look that's ticked off as sewn for one of the show's models goes to nobody else.
+- A reserved look goes to nobody else, unless it has been sewn for her.
+- Each alteration that the cast needs is booked with one tailor, and ends within the hours left. No tailor has two jobs at once.
+
+The queue never proposes a pairing that has a verdict, a model who's away, or a look that's kept for someone else.
+
+### Of every change to a show
+
+These are proved in rules/show.stet and rules/edits.stet:
+
+- **No edit makes up a yes or takes back a no.** An edit is any change but giving a verdict, undoing one, or replacing the whole show.
+- Giving a verdict changes no other, and can't overwrite one. Undoing one takes back no other no.
+- **No two models share an id, nor do two looks, and a show never gives one out twice,** so a newcomer has no verdicts. Only editing a model or a look changes the name and measurements that go with its id.
+- **While a look is sewn for a model, nobody else gets a yes in it or has it ticked off.** If she's removed or her verdict is undone, no other model is left with a yes in it.
+- A reservation lasts until it's changed, or its model or its look is removed.
+
+### Of the page's controls
+
+app.stet lists who may call what, and the compiler holds every handler to that, including one that's added later. With the claims in evening.stet:
+
+- **Only the stylist's answer puts a verdict on record:** the buttons and the alteration form on the fitting's card, or the F and N keys. What's recorded is the pairing and the verdict that were sent. The sample comes with verdicts of its own.
+- **Only these can take back a no:** that verdict's own Undo button, the Undo and Redo arrows and their keys, and starting or opening another show.
+- Apart from those, the page saves nothing but the result of an edit.
+
+These rest on Stet's model of a page, which is experimental.
+
+### Where the proofs stop
+
+- The arrows, a file and another tab's save each replace the whole show, verdicts and ids and all, so the rules about changes don't cover them. They're only tested.
+- A file's verdicts are taken on trust. Its ids are checked as it's read, and it's refused if they're shared or were never given out.
+- No claim says what a view draws, that a button's label matches what it sends, or that a change starts from the show that's open.
+- The proofs are about the Stet code, and not the JavaScript that's made from it.
 
 ## What's only tested
 
 An empty plan would keep those rules, so that the plan is a good one is only tested.
 
-- On random shows of six looks and three models, the search fills as many looks as trying every assignment does. Its steps are limited, so on a large, tight show it may miss a fuller cast.
+- Random evenings of up to six looks, four models and three tailors are played beside a plain ledger (rules/edits.tests). They have extra changing time, reservations, sewn looks, undone verdicts, moved looks and newcomers. After each step, the search fills as many looks as trying every assignment does. Its steps are limited, so on a large, tight show it may miss a fuller cast.
 - Over twelve simulated evenings of the sample, the queue's order takes fewer fittings in all than going down the running order does.
-- Page tests read back the lineup, the figures, the board and the sewing list, and try the forms, the keys, files and a second tab.
+- All the rules' tests run natively, and again as JavaScript (site/test/rules-as-javascript.sh).
+- Page tests take each kind of step by its controls, and compare what's saved and the lineup with the natively run rules (evening.tests). Others read back the figures, the board and the sewing list, and try pasting, the keys, files and a second tab.
 
 How likely a fit is, and how long an alteration takes, are rules of thumb (rules/tape.stet). They haven't been checked against real fittings.
 
@@ -42,13 +77,18 @@ How likely a fit is, and how long an alteration takes, are rules of thumb (rules
 
 - The hours left don't count down by themselves, so the cast never changes while nobody is looking. Lower them as the night goes on.
 - A look whose alteration can't be finished in time isn't cast. Its verdict is kept, in case time is found.
-- Once a look is sewn for a model, nobody else is given it. If she's removed, anyone else who had a yes in it has to try it again.
+- Once a look is sewn for a model, nobody else is given it, and it can't be ticked off for anyone else. If she's removed or her verdict is undone, anyone else who had a yes in it has to try it again, and that fitting no longer counts as used.
+- Taking a tick back says that the look wasn't sewn after all, so the others' verdicts stand.
+- A look that an older version saved with two ticks goes to neither model, until one is taken back.
+- Sewing outranks a reservation, since the look now has that model's shape.
 - Running out of fittings brings a warning, and doesn't stop you.
 - Verdicts outlast new names and measurements. A model or a look that's removed and typed in again is a new one, with no verdicts.
 - A second answer within 0.6 seconds is ignored, so that a double click can't pass a look untried.
 
 ## The code
 
-In site/src, rules/ has the types, the search and the queue, with no vars or views. evening.stet has the saved state, and views/ draws it.
+In site/src, rules/ has the types, the search and the queue, with no vars or views. evening.stet has the saved state, and views/ draws it. To give the stylist a new way to change a show, add a case to `Edit`.
+
+In Stet 56, a page's JavaScript gets `verdict == some(:no)` wrong, and the same goes for `:fits` and `!=`. In code that runs, write `verdict is some(:no)`.
 
 The tables, dragging, tabs, dialogs, toasts, tooltips, shortcuts and undo history are Stet's own parts. Two that might fit were left out. The data table's `grid` edits cells in place, but models and looks share one form here, which also keeps their names apart. File opens a dialog and not a menu, since it has to explain itself and report a bad file.
