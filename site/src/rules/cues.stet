@@ -1,5 +1,5 @@
 // What a model's dresser needs to know.
-import ./plan { Plan, Role }
+import ./plan { Plan, Role, leaves_time_to_change }
 import ./wardrobe { ModelId }
 
 // A change is quick if it has fewer than this many seconds to spare.
@@ -24,6 +24,11 @@ pub fn cues_for(plan: Plan, model: ModelId) -> List<Cue> {
   var cues = List<Cue>()
   for role in roles {
     previous = roles.last_where(other => other.position < role.position)
+
+    // The plan's claim about changing time applies to these two roles.
+    prove plan.roles.has(role)
+    prove if previous is some(it) { plan.roles.has(it) and leaves_time_to_change(show, it, role) }
+    prove if previous is some(it) { it.model == role.model }
     change = previous.map(it => Change {
       available: show.limits.time_backstage(it.position, role.position),
       needed: show.time_to_change(show.looks[role.position]),
