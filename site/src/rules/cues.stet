@@ -28,7 +28,6 @@ pub fn cues_for(plan: Plan, model: ModelId) -> List<Cue> {
     // The plan's claim about changing time applies to these two roles.
     prove plan.roles.has(role)
     prove if previous is some(it) { plan.roles.has(it) and leaves_time_to_change(show, it, role) }
-    prove if previous is some(it) { it.model == role.model }
     change = previous.map(it => Change {
       available: show.limits.time_backstage(it.position, role.position),
       needed: show.time_to_change(show.looks[role.position]),
