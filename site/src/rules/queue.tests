@@ -52,3 +52,35 @@ test "nothing is proposed for a look that everyone has failed" {
   show.record(pair(0, 0), :no)
   expect queued(show) == []
 }
+
+// Only M0 can wear look 1. She could pass look 2 to M1, if M2 took over both of M1's looks.
+fn two_moves_from_complete(looks: Size) -> Show {
+  var show = small_show(looks, 3)
+  for (look, model) in [(0, 1), (3, 1), (2, 0), (2, 1)] { show.record(pair(look, model), :fits) }
+  show.record(pair(1, 0), hem(10))
+  for (look, model) in [(1, 1), (1, 2), (2, 2)] { show.record(pair(look, model), :no) }
+  show
+}
+
+test "a look isn't given up while fittings further off could make room for it" {
+  var show = two_moves_from_complete(4)
+  expect planned(show).cast_count() == 3
+  for look in [0, 3] {
+    expect queued(show).map(it => it.0) == [pair(look, 2)]
+    show.record(pair(look, 2), :fits)
+  }
+
+  expect planned(show).cast_count() == 4
+}
+
+test "a fitting that could fill a look comes before one that couldn't" {
+  var show = two_moves_from_complete(8)
+  for look in [4, 5] {
+    for model in 0..3 { show.record(pair(look, model), :no) }
+  }
+
+  // These two can't both be worn, whatever is tried.
+  for look in [6, 7] { show.reserve(show.looks[look].id, show.models[0].id) }
+  show.record(pair(6, 0), :fits)
+  expect queued(show).map(it => it.0) == [pair(0, 2), pair(7, 0)]
+}
