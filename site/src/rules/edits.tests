@@ -1,12 +1,13 @@
 // Whole random evenings, beside a plain model. These also run as JavaScript, where no claim is
 // tested, so they check the proved rules again.
 import json
+import random
 import ./fixtures { planned, small_show }
 import ./ledger { Fitting, Ledger }
 import ./plan { Plan }
 import ./planner { replan }
 import ./queue { fitting_queue }
-import ./steps { after_step, random_steps }
+import ./steps { Step, after_step, random_steps }
 
 // Calls `check` after every step of an evening.
 fn play(seed: u32, check: fn(Plan, Ledger)) {
@@ -74,5 +75,19 @@ test "after any edit, the plan is as full as any could be" (seed: u32) {
   play(seed, (plan, ledger) => {
     cast = Int(plan.cast_count())
     expect (cast, plan.roles.size - cast) == ledger.best_possible()
+  })
+}
+
+test "the queue only runs out when no answers could cast another look" (seed: u32) {
+  play(seed, (now, noted) => {
+    // From wherever the evening has got to, the stylist does all that the queue proposes.
+    var plan = copy now, ledger = copy noted, rng = random.new(seed)
+    while fitting_queue(plan).first() is some(next) {
+      step = Step.answer(next.pairing, if rng.below(3) == 0 { :no } else { :fits })
+      plan = replan(plan, after_step(plan.show, step))
+      ledger.note(step)
+    }
+
+    expect plan.cast_count() == ledger.most_if_the_rest_fit()
   })
 }

@@ -127,6 +127,16 @@ pub fn Ledger.minutes_to_sew(self, position: Size, model: ModelId) -> Int {
 // every model in every look and every tailor for every job.
 pub fn Ledger.best_possible(self) -> (Int, Int) { @best_after([], List.filled(@limits.tailors, 0)) }
 
+// The most looks that could be cast, if every pairing that's left were tried and fitted.
+pub fn Ledger.most_if_the_rest_fit(self) -> Int {
+  var lucky = copy self
+  for garment in @garments {
+    for model in @models { lucky.note(:answer(Pairing { look: garment.id, model }, :fits)) }
+  }
+
+  lucky.best_possible().0
+}
+
 fn Ledger.best_after(self, wearers: [ModelId?], loads: [Int]) -> (Int, Int) {
   garment = @garments.get(wearers.size) else return (0, 0)
   var best = @best_after(wearers + [none], loads)
