@@ -131,7 +131,9 @@ pub fn Ledger.best_possible(self) -> (Int, Int) { @best_after([], List.filled(@l
 pub fn Ledger.most_if_the_rest_fit(self) -> Int {
   var lucky = copy self
   for garment in @garments {
-    for model in @models { lucky.note(:answer(Pairing { look: garment.id, model }, :fits)) }
+    for model in @models {
+      lucky.note(:answer(Pairing { look: garment.id, model }, :fits))
+    }
   }
 
   lucky.best_possible().0

@@ -4,7 +4,7 @@ import ./plan { Plan, Proposal }
 import ./search { Choice, Search, Slot }
 import ./show { Show }
 import ./tape
-import ./wardrobe { Pairing }
+import ./wardrobe { Model, ModelId, Pairing }
 import ./workroom { Job }
 
 // Casting a look matters most, and then having someone to try it on. Less sewing and likelier
@@ -15,11 +15,9 @@ const worth_of_penciled = 20_000
 pub fn replan(before: Plan, show: Show) -> Plan {
   claim identical(result.show, show)
 
-  earlier = before.proposals()
-  kept = Plan(show, earlier)
-  var search =
-    Search(show.positions().map(position => slot_at(kept, position, earlier)), show.limits)
-  polish(edit search)
+  search = search_from(before, show, (position, model) => {
+    worth_of_penciled + tape.chance(show.looks[position], model)
+  })
 
   bookings = search.bookings() else panic("the search only keeps casts that can be sewn")
   proposals = show.positions().filter_map(position => {
@@ -33,9 +31,36 @@ pub fn replan(before: Plan, show: Show) -> Plan {
   Plan(show, proposals)
 }
 
-fn slot_at(plan: Plan, position: Size, earlier: [Proposal]) -> Slot {
+// Who would wear each look if every fitting that's left ended in a yes.
+pub fn hoped_for_wearers(plan: Plan) -> List<ModelId?> {
+  search = search_from(plan, plan.show, (position, model) => worth_of_hope(plan, position, model))
+  search.slots.map(slot => slot.pick?.model)
+}
+
+// A yes that's only hoped for is worth less than the longest alteration that has been pinned. Few
+// and likely fittings are best, and then those on models who have nothing to give up.
+fn worth_of_hope(plan: Plan, position: Size, model: Model) -> Int {
+  doubt = 100 - tape.chance(plan.show.looks[position], model)
+  worth_of_cast - 7_000 - 1_000 * doubt - 100 * plan.in_the_way(position, model.id).size
+}
+
+fn search_from(before: Plan, show: Show, worth_of_untried: fn(Size, Model) -> Int) -> Search {
+  earlier = before.proposals()
+  kept = Plan(show, earlier)
+  slots = show.positions().map(position => slot_at(kept, position, earlier, worth_of_untried))
+  var search = Search(slots, show.limits)
+  polish(edit search)
+  search
+}
+
+fn slot_at(
+  plan: Plan,
+  position: Size,
+  earlier: [Proposal],
+  worth_of_untried: fn(Size, Model) -> Int,
+) -> Slot {
   show = plan.show
-  choices = choices_at(show, position, earlier).sorted_by(choice => -choice.worth)
+  choices = choices_at(show, position, earlier, worth_of_untried).sorted_by(choice => -choice.worth)
   wearer = plan.role_at(position)?.model
   Slot {
     pick: choices.first_where(choice => wearer == choice.model),
@@ -45,12 +70,17 @@ fn slot_at(plan: Plan, position: Size, earlier: [Proposal]) -> Slot {
   }
 }
 
-fn choices_at(show: Show, position: Size, earlier: [Proposal]) -> List<Choice> {
+fn choices_at(
+  show: Show,
+  position: Size,
+  earlier: [Proposal],
+  worth_of_untried: fn(Size, Model) -> Int,
+) -> List<Choice> {
   look = show.looks[position]
   show.candidates(look).filter_map(model => {
     pairing = Pairing { look: look.id, model: model.id }
     verdict = show.verdicts.get(pairing)
-      else return Choice { model: model.id, worth: worth_of_penciled + tape.chance(look, model) }
+      else return Choice { model: model.id, worth: worth_of_untried(position, model) }
 
     minutes = verdict.minutes_to_sew()
     if minutes > show.limits.sewing_minutes { return none }

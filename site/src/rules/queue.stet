@@ -1,12 +1,13 @@
 // Chooses which model tries which look next.
 import ./plan { Plan, Role, keeps_reservation, takes_a_sewn_look }
+import ./planner { hoped_for_wearers }
 import ./tape { Chance }
 import ./wardrobe { Model, Pairing }
 
 // - `penciled`: a yes casts the look. `understudies` other free models have a fair chance in it.
 // - `nobody_free`: everyone who's left is cast too close to it, and she has least to give up.
-// - `makes_room`: this look is cast, but moving it could make room for the one at that position.
-pub type Reason = penciled(understudies: Size) | nobody_free | makes_room(position: Size)
+// - `makes_room`: this look is cast, but moving it could make room for those at the positions.
+pub type Reason = penciled(understudies: Size) | nobody_free | makes_room(positions: List<Size>)
 
 pub data Suggestion {
   pairing: Pairing,
@@ -39,7 +40,37 @@ pub fn fitting_queue(plan: Plan) -> List<Suggestion> {
     if queue.all(other => other.pairing != suggestion.pairing) { queue.push(suggestion) }
   }
 
+  // The penciled looks are settled first, since each yes to one of those adds to the cast.
+  if queue.all(it => it.reason is not :penciled(_)) and way_round(plan) is some(way) {
+    return [way] + queue.filter(other => other.pairing != way.pairing)
+  }
+
   queue.sorted_by(suggestion => -suggestion.usefulness)
+}
+
+// A stuck look may need a yes in several fittings, some of them far off in the running order. This
+// is the least likely of them, so that few are wasted if it comes to nothing.
+fn way_round(plan: Plan) -> Suggestion? {
+  claim if result is some(fitting) { is_open(plan, fitting) }
+
+  stuck = plan.show.positions().filter(position => plan.role_at(position) is none)
+  if stuck.is_empty() { return none }
+  wearers = hoped_for_wearers(plan)
+  freed = stuck.filter(position => wearers[position] is not none)
+  if freed.is_empty() { return none }
+
+  var needed = List<Suggestion>()
+  for position in freed + plan.show.positions().filter(it => plan.is_cast(it)) {
+    invariant every fitting in needed { is_open(plan, fitting) }
+
+    reason: Reason = if plan.is_cast(position) { :makes_room(copy freed) } else { :nobody_free }
+    fittings = fittings_of(plan, position, reason)
+    if fittings.first_where(it => wearers[position] == it.pairing.model) is some(hers) {
+      needed.push(hers)
+    }
+  }
+
+  needed.min_by(fitting => fitting.chance)
 }
 
 fn suggestion_for(plan: Plan, position: Size) -> Suggestion? {
@@ -84,7 +115,7 @@ fn ways_to_make_room(plan: Plan, position: Size) -> List<Suggestion> {
     if verdict.minutes_to_sew() > plan.show.limits.sewing_minutes { continue }
     for other in blockers(plan, position, model) {
       is_near = not plan.show.can_wear_both(other, position)
-      fittings = fittings_of(plan, other, :makes_room(position))
+      fittings = fittings_of(plan, other, :makes_room([position]))
       ways += fittings.filter(fitting => not (is_near and fitting.pairing.model == model.id))
     }
   }

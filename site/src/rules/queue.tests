@@ -35,7 +35,7 @@ test "a cast look is tried on someone else, to free its model for a look that ne
   var show = small_show(4, 3)
   for (look, model) in [(0, 0), (3, 0), (1, 0), (2, 1)] { show.record(pair(look, model), :fits) }
   for model in [1, 2] { show.record(pair(1, model), :no) }
-  expect queued(show) == [(pair(0, 2), :makes_room(1))]
+  expect queued(show) == [(pair(0, 2), :makes_room([1]))]
 }
 
 test "an altered look is tried on someone else, to free the tailor for a look that needs her" {
@@ -44,7 +44,7 @@ test "an altered look is tried on someone else, to free the tailor for a look th
   show.record(pair(1, 1), hem(20))
   show.record(pair(2, 2), hem(50))
   for model in [0, 1, 3] { show.record(pair(2, model), :no) }
-  expect queued(show) == [(pair(0, 3), :makes_room(2))]
+  expect queued(show) == [(pair(0, 3), :makes_room([2]))]
 }
 
 test "nothing is proposed for a look that everyone has failed" {

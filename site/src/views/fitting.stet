@@ -134,8 +134,8 @@ fn why(reason: Reason?) -> Text {
       "No other free model has a fair chance in this look, so it's best to know now."
     some(:penciled(others)) => "She has time to change into it. After her, it has a fair chance on {others.with_noun("other free model", "other free models")}."
     some(:nobody_free) => "Nobody who's free is left to try this look."
-    some(:makes_room(position)) =>
-      "This look is cast, but a second wearer could make room for look {position + 1}."
+    some(:makes_room(positions)) =>
+      "This look is cast, but a second wearer could make room for {words.looks(positions)}."
   }
 }
 
