@@ -1,5 +1,5 @@
 import test_tabs { css, open_tab, wait }
-import ../rules/fixtures { small_show }
+import ../rules/fixtures { hem, pair, small_show }
 import ./opening { open_show, say_that }
 
 with test_tabs
@@ -77,4 +77,27 @@ test "a model who comes back doesn't push in on the fitting that's under way" {
   tab.click("She's not here")
   tab.click("M0 is back")
   expect tab.texts(css(".fitting h2")) == ["M1 tries look 2"]
+}
+
+test "lowering the hours doesn't send an answer to a look that nobody has on" {
+  var show = small_show(3, 3)
+  show.record(pair(0, 0), hem(50))
+  tab = open_show(show)
+  expect tab.texts(css(".fitting h2")) == ["M1 tries look 2"]
+  tab.click("Sewing list")
+  tab.type("Hours left", "0.5")
+  tab.click("Fitting room")
+  tab.press("f")
+  expect tab.texts(css(".verdicts .pairing")) == ["Look 2 on M1", "Look 1 on M0"]
+}
+
+test "once the sewing list completes the cast, no fitting is asked for" {
+  var show = small_show(2, 3)
+  for look in 0..2 { show.record(pair(look, look), hem(40)) }
+  tab = open_show(show)
+  expect tab.count(css(".fitting")) == 1
+  tab.click("Sewing list")
+  if each(false, true) { tab.click("Sewn: look 1 on M0") } else { tab.type("Tailors", "2") }
+  tab.click("Fitting room")
+  expect tab.is_visible("The cast is complete.")
 }
