@@ -25,6 +25,32 @@ fn open_look(tab: BrowserTab, show: Show, id: LookId) {
   tab.click(css(".lineup li:nth-child({position + 1}) .figure"))
 }
 
+fn pick(tab: BrowserTab, show: Show, pairing: Pairing) {
+  open_look(tab, show, pairing.look)
+  tab.click("Try {words.pairing(show, pairing)}")
+}
+
+fn is_on_card(tab: BrowserTab, show: Show, pairing: Pairing) -> Bool {
+  position = show.position_of(pairing.look) else panic("it's in the show")
+  tab.texts(css(".fitting h2"))
+    == ["{words.name_of(show, pairing.model)} tries look {position + 1}"]
+}
+
+// Returns the fitting that has to outlast an edit. For the sewing list and for a model who comes or
+// goes, that's whichever is up. For the others it's one that the stylist has picked.
+fn begin_fitting(tab: BrowserTab, show: Show, what: Edit) -> Pairing? {
+  untried = show.looks
+    .flat_map(look => show.models.map(model => Pairing { look: look.id, model: model.id }))
+    .filter(pairing => show.can_try(pairing))
+  if what is :set_sewing_time(_) | :set_tailors(_) | :set_sewn(..) | :revise(..) | :set_away(..) {
+    return untried.first_where(pairing => is_on_card(tab, show, pairing))
+  }
+
+  picked = try untried.last()
+  pick(tab, show, picked)
+  picked
+}
+
 fn look_name(show: Show, id: LookId) -> Text {
   show.looks.first_where(look => look.id == id)?.name else panic("it's in the show")
 }
@@ -52,8 +78,7 @@ fn is_pinned(show: Show, pairing: Pairing, is_sewn: Bool) -> Bool {
 fn perform(tab: BrowserTab, show: Show, step: Step) {
   match step {
     :answer(pairing, verdict) => {
-      open_look(tab, show, pairing.look)
-      tab.click("Try {words.pairing(show, pairing)}")
+      pick(tab, show, pairing)
       give(tab, verdict)
     }
     :undo(pairing) => {
@@ -132,8 +157,13 @@ fn play(start: Show, steps: [Step]) -> Int {
   for step in steps {
     if not is_offered(plan.show, step) { continue }
     taken += 1
+    under_way = if step is :change(what) { begin_fitting(tab, plan.show, what) } else { none }
     perform(tab, plan.show, step)
     plan = replan(plan, after_step(plan.show, step))
+
+    if under_way is some(pairing) and plan.show.can_try(pairing) {
+      expect is_on_card(tab, plan.show, pairing) or plan.cast_count() == plan.show.looks.size
+    }
 
     saved = Saved.read(tab.stored(:unsent, "evening") else "") else panic("it can't be read")
     expect json.encode(saved) == json.encode(Saved.of(plan))
