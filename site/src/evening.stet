@@ -3,7 +3,7 @@
 import json { Json }
 import storage
 import extra/undo
-import ./rules/edits { Edit, edited }
+import ./rules/edits { Edit, edited, is_in_passing }
 import ./rules/plan { Plan, Proposal }
 import ./rules/planner { replan }
 import ./rules/queue { fitting_queue }
@@ -53,10 +53,16 @@ pub live fitting: Pairing? = if @chosen is some(pairing) and @current.show.can_t
 
 pub fn choose(pairing: Pairing) { @chosen = pairing }
 
+// The fitting that's under way stays up, or its answer would go to a look that nobody has on. It's
+// only called off if it can't be tried any more, or the edit completes the cast.
 pub fn change(what: Edit) {
   claim before save(saved) { last edited returned show and identical(saved.show, show) }
 
+  under_way = if is_in_passing(what) { copy @fitting } else { copy @chosen }
+  was_complete = @current.is_complete()
   reshuffle(edited(@current.show, what))
+  if @current.is_complete() and not was_complete { return }
+  if under_way is some(pairing) and @current.show.can_try(pairing) { choose(pairing) }
 }
 
 // Saves a changed show, with a plan to suit it.
@@ -112,13 +118,6 @@ pub fn undo_verdict(pairing: Pairing) {
   var show = copy @current.show
   show.undo_verdict(pairing)
   reshuffle(show)
-}
-
-// A model may be half dressed while the stylist sees to something else, so her fitting stays up.
-pub fn change_in_passing(what: Edit) {
-  under_way = copy @fitting
-  change(what)
-  @chosen = under_way
 }
 
 pub fn step_back() {

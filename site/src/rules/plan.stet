@@ -161,6 +161,8 @@ pub fn Plan.is_cast(self, position: Size) -> Bool { @role_at(position)?.is_cast 
 
 pub fn Plan.cast_count(self) -> Size { @roles.count(role => role.is_cast) }
 
+pub fn Plan.is_complete(self) -> Bool { @cast_count() == @show.looks.size }
+
 // The positions that have another model than they had in an earlier plan.
 pub fn Plan.moved_since(self, before: Plan) -> List<Size> {
   @show.positions().filter(position => @role_at(position)?.model != before.role_at(position)?.model)

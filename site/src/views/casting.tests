@@ -15,7 +15,7 @@ test "a look that fits isn't cast on a model who has no time to change into it" 
   expect not tab.is_visible("Try look 2 on M1")
   tab.click("Try look 2 on M0")
   expect tab.texts(css(".why"))
-    == ["You chose this fitting. To wear it, she'd have to give up look 1."]
+    == ["This fitting goes ahead of the queue. To wear it, she'd have to give up look 1."]
   say_that(tab, "Fits")
   expect tab.texts(css(".wearer")) == ["M0", "M2?"]
   expect tab.texts(css(".news")) == ["Look 2 on M0: too close to her look 1."]

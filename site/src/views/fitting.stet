@@ -46,7 +46,7 @@ pub view FittingCard(pairing: Pairing) {
         </dl>
         <OutlookBadge chance={tape.chance(look, model)}/>
         <p class="why">"{why(reason)}{drawback(plan, position, model)}"</p>
-        <button class="link" on.click={evening.change_in_passing(:set_away(model.id, true))}>
+        <button class="link" on.click={evening.change(:set_away(model.id, true))}>
           "She's not here"
         </button>
       </div>
@@ -129,7 +129,7 @@ pub fn call_up(pairing: Pairing) {
 
 fn why(reason: Reason?) -> Text {
   match reason {
-    none => "You chose this fitting."
+    none => "This fitting goes ahead of the queue."
     some(:penciled(0)) =>
       "No other free model has a fair chance in this look, so it's best to know now."
     some(:penciled(others)) => "She has time to change into it. After her, it has a fair chance on {others.with_noun("other free model", "other free models")}."

@@ -62,7 +62,7 @@ view Roster(plan: Plan, on.edit: ModelId) {
           role="switch"
           aria-label="{model.name} is here"
           checked={not model.is_away}
-          on.change={evening.change_in_passing(:set_away(model.id, not checked))}
+          on.change={evening.change(:set_away(model.id, not checked))}
         />
         "actions" => <button
           class="small"

@@ -90,7 +90,7 @@ view Warnings(plan: Plan) {
   }
   <div class="row">
     for model in plan.show.models if model.is_away {
-      <button class="small" on.click={evening.change_in_passing(:set_away(model.id, false))}>
+      <button class="small" on.click={evening.change(:set_away(model.id, false))}>
         "{model.name} is back"
       </button>
     }

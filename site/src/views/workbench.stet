@@ -117,7 +117,7 @@ view TicketRow(plan: Plan, ticket: Ticket) {
       aria-label="Sewn: {name}"
       checked={ticket.alteration.is_sewn}
       disabled={not ticket.alteration.is_sewn and plan.show.is_sewn_for_another(ticket.pairing)}
-      on.change={evening.change_in_passing(:set_sewn(ticket.pairing, checked))}
+      on.change={evening.change(:set_sewn(ticket.pairing, checked))}
     />
     <Sketch shape={look.shape} color={look.color}/>
     <div class="job">
@@ -138,7 +138,7 @@ view TicketRow(plan: Plan, ticket: Ticket) {
         draft={ticket.alteration}
         on.save={
           @is_editing = false
-          evening.change_in_passing(:revise(ticket.pairing, value.work, value.minutes))
+          evening.change(:revise(ticket.pairing, value.work, value.minutes))
         }
         on.close={@is_editing = false}
       />
