@@ -2,8 +2,11 @@
 import json
 import test_tabs { BrowserTab, css, open_tab }
 import ../evening { Saved }
+import ../rules/edits { Edit, edited }
 import ../rules/fixtures { hem, pair, planned, sample_size, small_show }
+import ../rules/limits { Limits }
 import ../rules/show { Show }
+import ../rules/wardrobe { Design, Measurements }
 import ./opening { open_show }
 
 with test_tabs
@@ -43,4 +46,79 @@ test "an alteration that's being typed can't give a yes to a model in another sh
   save_elsewhere(tab, other)
   tab.press("enter")
   expect tab.texts(css(".wearer")) == ["Zoe?"]
+}
+
+// The way to each form that's filled in from the show, and its fields.
+fn forms() -> List<(List<Text>, List<Text>)> {
+  entry: List<Text> = ["Name", "Height, cm", "Bust, cm", "Waist, cm", "Hips, cm"]
+  [
+    (["Timing"], ["Title", "Seconds to change", "Fittings there's time for, in all"]),
+    (["Models", css("tbody button")], entry),
+    (["Running order", css(".look button")], entry + ["Color", "Extra seconds to put on"]),
+    (["Sewing list", css(".benches button")], ["What to sew", "Minutes of work"]),
+  ]
+}
+
+fn contents(tab: BrowserTab, fields: [Text]) -> List<Text> {
+  tab.texts(css("dialog h2")) + fields.map(field => tab.value(field))
+}
+
+test "a form starts over if another tab changes what it shows, and otherwise keeps its typing" {
+  set_time_limit(120s)
+  (way, fields) = forms()[each(0..forms().size)]
+  var show = small_show(1, 1)
+  show.record(pair(0, 0), hem(20))
+  (look, model) = (copy show.looks[0], copy show.models[0])
+  taller = Measurements { ..sample_size, height: 184 }
+  changes: List<Edit> = [
+    :set_timing("Paris", show.limits),
+    :set_timing("Paris", Limits { ..show.limits, change: 90 }),
+    :set_timing("Paris", Limits { ..show.limits, change: 90, fittings: 9 }),
+    :set_sewing_time(0),
+    :set_away(model.id, true),
+    :describe_model(model.id, model.name, taller),
+    :describe_model(model.id, "Zoe", taller),
+    :reserve(look.id, model.id),
+    :describe_look(look.id, Design { ..look.design(), color: :red }),
+    :describe_look(look.id, Design { name: "Cape", cut_for: taller, extra_seconds: 30 }),
+    :revise(pair(0, 0), "Hem", 25),
+  ]
+
+  (tab, fresh) = (open_show(show), open_tab("/"))
+  for target in way { tab.click(target) }
+  var was = contents(tab, fields)
+  for change in changes {
+    tab.type(fields[0], "Half typed")
+    typed = contents(tab, fields)
+    show = edited(show, change)
+    save_elsewhere(tab, show)
+
+    fresh.reload()
+    for target in way { fresh.click(target) }
+    now = contents(fresh, fields)
+    expect contents(tab, fields) == if now == was { typed } else { now }
+    was = now
+  }
+}
+
+test "a new alteration's form lasts as long as its fitting does, and doesn't come back" {
+  show = small_show(2, 2)
+  (look, model) = (show.looks[0], show.models[0])
+  changes: List<(Edit, Bool)> = [
+    (:reserve(show.looks[1].id, model.id), true),
+    (:describe_model(model.id, model.name, Measurements { ..sample_size, waist: 75 }), true),
+    (:set_away(model.id, true), false),
+    (:describe_model(model.id, "Zoe", sample_size), false),
+    (:describe_look(look.id, Design { ..look.design(), name: "Cape" }), false),
+  ]
+  (change, lasts) = changes[each(0..changes.size)]
+
+  tab = open_show(show)
+  tab.click("Fits with alteration")
+  tab.type("What to sew", "Half typed")
+  for saved in [edited(show, change), show] {
+    save_elsewhere(tab, saved)
+    expect tab.count(css("dialog")) == if lasts { 1 } else { 0 }
+    if lasts { expect tab.value("What to sew") == "Half typed" }
+  }
 }
