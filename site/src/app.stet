@@ -11,7 +11,7 @@ import ./rules/show { Show }
 import ./screens { Screen }
 import ./views/alteration
 import ./views/board { DressingBoard }
-import ./views/fitting { ask_for_alteration }
+import ./views/fitting
 import ./views/masthead { Masthead }
 import ./views/models { Models }
 import ./views/notebook
@@ -70,7 +70,7 @@ fn run(shortcut: Shortcut) {
     (:undo, _) => evening.step_back()
     (:redo, _) => evening.step_forward()
     (:fits, some(pairing)) => evening.answer(pairing, :fits)
-    (:alter, some(pairing)) => ask_for_alteration(pairing)
+    (:alter, some(pairing)) => evening.start_altering(pairing)
     (:no, some(pairing)) => evening.answer(pairing, :no)
     (_, none) => {}
   }

@@ -30,11 +30,15 @@ pub fn Saved.read(text: Str) -> Saved? { json.try_decode<Saved>(text) }
 // The latest verdict, and the positions of the looks whose models changed because of it.
 pub data News { pairing: Pairing, moved: List<Size> }
 
+// A fitting that goes ahead of the queue. Ids are only unique within a show, so it has the look's
+// and the model's names too.
+data Chosen { pairing: Pairing, names: (Text, Text), is_altering: Bool = false }
+
 live store =
-  storage.slot("evening", Saved.sample(), area: :unsent, on.outside_change: forget_history())
+  storage.slot("evening", Saved.sample(), area: :unsent, on.outside_change: follow_other_tab())
 
 var history = undo.History<Saved>.new(max_steps: 200)
-var chosen: Pairing? = none
+var chosen: Chosen? = none
 pub var news: News? = none
 
 pub live current = Plan(@store.value.show, @store.value.proposals)
@@ -44,25 +48,40 @@ pub live is_unreadable = @store.is_unreadable
 pub live can_undo = @history.can_undo()
 pub live can_redo = @history.can_redo()
 
-// The fitting that's waiting for its verdict. One that the stylist chose goes ahead of the queue.
-pub live fitting: Pairing? = if @chosen is some(pairing) and @current.show.can_try(pairing) {
-  @chosen
+// The fitting that's waiting for its verdict, and whether its alteration is being written down.
+pub live fitting: Pairing? = if @chosen is some(it) and @current.show.can_try(it.pairing) {
+  it.pairing
 } else {
   @suggestions.first()?.pairing
 }
+pub live is_altering = @chosen is some(it) and it.is_altering and @fitting == it.pairing
 
-pub fn choose(pairing: Pairing) { @chosen = pairing }
+// This is none if the pairing can't be tried.
+fn as_chosen(show: Show, pairing: Pairing) -> Chosen? {
+  if not show.can_try(pairing) { return none }
+  look = show.looks[try show.position_of(pairing.look)]
+  Chosen { pairing, names: (look.name, (try show.model(pairing.model)).name) }
+}
+
+pub fn choose(pairing: Pairing) { @chosen = as_chosen(@current.show, pairing) }
+
+pub fn start_altering(pairing: Pairing) {
+  if answer.running { return }
+  @chosen = as_chosen(@current.show, pairing).map(it => Chosen { ..it, is_altering: true })
+}
+
+pub fn stop_altering() { @chosen = @chosen.map(it => Chosen { ..it, is_altering: false }) }
 
 // The fitting that's under way stays up, or its answer would go to a look that nobody has on. It's
 // only called off if it can't be tried any more, or the edit completes the cast.
 pub fn change(what: Edit) {
   claim before save(saved) { last edited returned show and identical(saved.show, show) }
 
-  under_way = if is_in_passing(what) { copy @fitting } else { copy @chosen }
+  under_way = if is_in_passing(what) { copy @fitting } else { @chosen?.pairing }
   was_complete = @current.is_complete()
   reshuffle(edited(@current.show, what))
   if @current.is_complete() and not was_complete { return }
-  if under_way is some(pairing) and @current.show.can_try(pairing) { choose(pairing) }
+  if under_way is some(pairing) { choose(pairing) }
 }
 
 // Saves a changed show, with a plan to suit it.
@@ -130,8 +149,13 @@ pub fn step_forward() {
   if @history.redo(edit saved) { save(saved) }
 }
 
-// Once another tab has saved, stepping back here would erase its verdicts.
-fn forget_history() {
+fn follow_other_tab() {
+  // Stepping back here would erase that tab's verdicts.
   @history.clear()
   @news = none
+
+  // It may have answered this fitting, or opened a show in which the ids are someone else's.
+  if @chosen is some(it) and as_chosen(@current.show, it.pairing)?.names != it.names {
+    @chosen = none
+  }
 }

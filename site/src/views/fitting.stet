@@ -10,14 +10,7 @@ import ./alteration { AlterationDialog }
 import ./sketch { Sketch }
 import ./words
 
-var altering: Pairing? = none
-
-pub fn ask_for_alteration(pairing: Pairing) {
-  if not evening.answer.running { @altering = pairing }
-}
-
 fn answer_with_alteration(pairing: Pairing, alteration: Alteration) {
-  @altering = none
   evening.answer(pairing, :alter(alteration))
 }
 
@@ -52,12 +45,12 @@ pub view FittingCard(pairing: Pairing) {
       </div>
     </div>
     <AnswerButtons pairing={pairing}/>
-    if @altering == pairing {
+    if evening.is_altering {
       <AlterationDialog
         pairing={pairing}
         draft={tape.guess_alteration(look, model)}
         on.save={answer_with_alteration(pairing, value)}
-        on.close={@altering = none}
+        on.close={evening.stop_altering()}
       />
     }
   </section>
@@ -80,7 +73,7 @@ view AnswerButtons(pairing: Pairing) {
       class="maybe"
       data-tip="Or press"
       data-tip-keys="A"
-      on.click={ask_for_alteration(pairing)}
+      on.click={evening.start_altering(pairing)}
     >
       <Icon name={icons.scissors}/>"Fits with alteration"
     </button>

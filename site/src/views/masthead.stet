@@ -41,7 +41,13 @@ pub view Masthead(plan: Plan) {
     </div>
     if @is_filing { <ShowsDialog on.close={@is_filing = false}/> }
     if @is_timing {
-      <SettingsDialog key="timing" show={plan.show} on.close={@is_timing = false}/>
+      // If another tab changes what the form shows, it starts over, so as not to save the old
+      // values.
+      <SettingsDialog
+        key={(plan.show.title, limits.pace, limits.walk, limits.change, limits.fittings)}
+        show={plan.show}
+        on.close={@is_timing = false}
+      />
     }
   </header>
 }

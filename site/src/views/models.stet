@@ -29,9 +29,14 @@ pub view Models(plan: Plan) {
       <ModelDialog plan={plan} model={none} on.close={@is_adding = false}/>
     }
     if @editing is some(id) and plan.show.model(id) is some(model) {
-      // If another show is opened, the id may be someone else's, so a new name starts the form
-      // over.
-      <ModelDialog key={(id, model.name)} plan={plan} model={model} on.close={@editing = none}/>
+      // Another tab may change her, or open a show in which the id is someone else's. Either starts
+      // the form over.
+      <ModelDialog
+        key={(id, model.name, model.body)}
+        plan={plan}
+        model={model}
+        on.close={@editing = none}
+      />
     }
   </div>
 }

@@ -50,10 +50,10 @@ pub view RunningOrder(plan: Plan) {
       <LookDialog key="new" plan={plan} look={none} on.close={@is_adding = false}/>
     }
     if @editing is some(id) and plan.show.position_of(id) is some(position) {
-      // If another show is opened, the id may be another look's, so a new name starts the form
-      // over.
+      // Another tab may change it, or open a show in which the id is another look's. Either starts
+      // the form over.
       look = plan.show.looks[position]
-      <LookDialog key={(id, look.name)} plan={plan} look={look} on.close={@editing = none}/>
+      <LookDialog key={(id, look.design())} plan={plan} look={look} on.close={@editing = none}/>
     }
   </div>
 }

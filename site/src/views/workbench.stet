@@ -5,6 +5,7 @@ import ../rules/limits { Minutes, Tailors }
 import ../rules/plan { Plan }
 import ../rules/sewing { Ticket, tickets_of }
 import ../rules/standing { standing_of }
+import ../rules/wardrobe { Pairing }
 import ./alteration { AlterationDialog }
 import ./sketch { Sketch }
 import ./words
@@ -21,6 +22,9 @@ fn set_hours(hours: Hours) {
 fn set_tailors(count: Tailors) { evening.change(:set_tailors(count)) }
 
 pub view SewingList(plan: Plan) {
+  // The form is drawn here, so that it stays open if another tab moves its job to another bench.
+  var editing: Pairing? = none
+
   tickets = tickets_of(plan)
   hours: Hours = in_hours(plan.show.limits.sewing_minutes)
 
@@ -53,6 +57,7 @@ pub view SewingList(plan: Plan) {
           plan={plan}
           number={tailor + 1}
           tickets={tickets.filter(it => it.booking is some(booking) and booking.tailor == tailor)}
+          on.edit={@editing = value}
         />
       }
       <Pile
@@ -60,18 +65,39 @@ pub view SewingList(plan: Plan) {
         title="Not booked"
         class="unbooked"
         tickets={tickets.filter(it => it.booking is none and not it.alteration.is_sewn)}
+        on.edit={@editing = value}
       />
       <Pile
         plan={plan}
         title="Sewn"
         class="sewn"
         tickets={tickets.filter(it => it.alteration.is_sewn)}
+        on.edit={@editing = value}
       />
     </div>
+    if tickets.first_where(it => @editing == it.pairing) is some(ticket) {
+      // It starts over if another tab changes the job, or whom it's for.
+      <AlterationDialog
+        key={
+          (
+            words.pairing(plan.show, ticket.pairing),
+            ticket.alteration.work,
+            ticket.alteration.minutes,
+          )
+        }
+        pairing={ticket.pairing}
+        draft={ticket.alteration}
+        on.save={
+          @editing = none
+          evening.change(:revise(ticket.pairing, value.work, value.minutes))
+        }
+        on.close={@editing = none}
+      />
+    }
   </div>
 }
 
-view Bench(plan: Plan, number: Int, tickets: [Ticket]) {
+view Bench(plan: Plan, number: Int, tickets: [Ticket], on.edit: Pairing) {
   booked = tickets.sum(ticket => Int(ticket.alteration.minutes))
   limit = plan.show.limits.sewing_minutes
 
@@ -89,25 +115,27 @@ view Bench(plan: Plan, number: Int, tickets: [Ticket]) {
     </div>
     if tickets.is_empty() { <p class="muted">"Nothing to sew."</p> }
     <ol class="list">
-      for ticket in tickets { <TicketRow plan={plan} ticket={ticket}/> }
+      for ticket in tickets {
+        <TicketRow plan={plan} ticket={ticket} on.edit={on.edit(ticket.pairing)}/>
+      }
     </ol>
   </section>
 }
 
-view Pile(plan: Plan, title: Str, tickets: [Ticket], ...section) {
+view Pile(plan: Plan, title: Str, tickets: [Ticket], on.edit: Pairing, ...section) {
   if tickets.is_empty() { return }
 
   <section class="card" ...>
     <h3>{title}</h3>
     <ul class="list">
-      for ticket in tickets { <TicketRow plan={plan} ticket={ticket}/> }
+      for ticket in tickets {
+        <TicketRow plan={plan} ticket={ticket} on.edit={on.edit(ticket.pairing)}/>
+      }
     </ul>
   </section>
 }
 
-view TicketRow(plan: Plan, ticket: Ticket) {
-  var is_editing = false
-
+view TicketRow(plan: Plan, ticket: Ticket, on.edit) {
   look = plan.show.looks[ticket.position]
   name = words.pairing(plan.show, ticket.pairing)
 
@@ -128,20 +156,9 @@ view TicketRow(plan: Plan, ticket: Ticket) {
       <small>"{words.hours(ticket.alteration.minutes)}, {status(plan, ticket)}"</small>
     </div>
     if not ticket.alteration.is_sewn {
-      <button class="ghost icon screen-only" aria-label="Edit {name}" on.click={@is_editing = true}>
+      <button class="ghost icon screen-only" aria-label="Edit {name}" on.click={on.edit()}>
         <Icon name={icons.pencil}/>
       </button>
-    }
-    if @is_editing {
-      <AlterationDialog
-        pairing={ticket.pairing}
-        draft={ticket.alteration}
-        on.save={
-          @is_editing = false
-          evening.change(:revise(ticket.pairing, value.work, value.minutes))
-        }
-        on.close={@is_editing = false}
-      />
     }
   </li>
 }
