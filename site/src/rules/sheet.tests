@@ -44,3 +44,8 @@ test "a look is sketched from its words" {
   expect show.looks.map(look => "{look.color.name} {look.shape.name}")
     == ["red gown", "navy coat", "black dress"]
 }
+
+test "a column isn't taken for a measurement just because its heading begins the same way" {
+  text = "Name,Height (in),Height (cm),Bust,Waist to floor,Waist,Hips\nInès,70,178,82,110,61,89"
+  expect read_rows(text).map(row => row.size) == [sample_size]
+}
