@@ -1,3 +1,4 @@
+import random
 import ./fixtures { pair, sample_size, small_show }
 
 test "rows are read whatever their separators, headings and decimal marks" {
@@ -48,4 +49,27 @@ test "a look is sketched from its words" {
 test "a column isn't taken for a measurement just because its heading begins the same way" {
   text = "Name,Height (in),Height (cm),Bust,Waist to floor,Waist,Hips\nInès,70,178,82,110,61,89"
   expect read_rows(text).map(row => row.size) == [sample_size]
+}
+
+test "each measurement comes from its own column, whatever others a sheet has" (seed: u32) {
+  var rng = random.new(seed), columns = List<(Text, Int)>(), is_clear = true
+  for measure in Measure.all {
+    (ending, is_plain) =
+      [("", true), (" (cm)", true), (" in cm", true), (" size", false)][rng.below(4)]
+    columns.push(("{measure.label}{ending}", sample_size.at(measure)))
+    for other in [" (in)", " to floor"] {
+      if rng.below(3) > 0 { continue }
+      columns.push(("{measure.label}{other}", 70))
+      is_clear = is_clear and is_plain
+    }
+  }
+
+  rng.shuffle(edit columns)
+  headings = columns.map(it => it.0).join("\t")
+  text = "Name\t{headings}\nInès\t{columns.map(it => "{it.1}").join("\t")}"
+  if is_clear {
+    expect read_rows(text).map(row => row.size) == [sample_size]
+  } else {
+    expect problem_in(text).starts_with("Several columns could be the ")
+  }
 }
