@@ -32,15 +32,31 @@ pub fn read_rows(text: Str) -> List<Row> {
   rows
 }
 
-fn columns_of(headings: [Text]) -> List<Size>? {
-  var columns = List<Size>()
-  for measure in Measure.all {
-    columns.push(
-      try headings.find_where(heading => heading.trim().lower_ascii().starts_with(measure.name))
-    )
+// Returns none if the cells aren't a row of headings.
+fn columns_of(cells: [Text]) -> List<Size>? {
+  headings = cells.map(cell => cell.trim().lower_ascii())
+  if not Measure.all.all(measure => headings.any(it => it.starts_with(measure.name))) {
+    return none
   }
 
-  columns
+  Measure.all.map(measure => column_of(measure, headings))
+}
+
+// "Waist size" will do by itself, but beside "Waist to floor" only a plain heading is sure.
+fn column_of(measure: Measure, headings: [Text]) -> Size {
+  var columns = List<Size>(), plain = List<Size>()
+  for column, heading in headings {
+    rest = heading.strip_prefix(measure.name) else continue
+    columns.push(column)
+    if rest.trim() is "" | "cm" | ", cm" | "(cm)" | "in cm" { plain.push(column) }
+  }
+
+  best = if plain.is_empty() { columns } else { plain }
+  [only] = best else fail Problem {
+    message: "Several columns could be the {measure.name}. Head just one of them “{measure.label}”.",
+  }
+
+  only
 }
 
 fn read_row(cells: [Text], columns: [Size], number: Int) -> Row {
