@@ -61,6 +61,8 @@ const commands: List<Command<Shortcut>> = [
 var listener = shortcuts.Listener()
 
 fn run(shortcut: Shortcut) {
+  // A key answers the fitting that's on the card, and only while the card is in view.
+  claim before evening.answer(judged, _) { screens.showing == :room and evening.fitting == judged }
   claim before evening.answer(_, verdict) { (shortcut, verdict) is (:fits, :fits) | (:no, :no) }
   claim before evening.step_back() { shortcut is :undo }
   claim before evening.step_forward() { shortcut is :redo }

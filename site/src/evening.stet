@@ -54,6 +54,7 @@ pub live fitting: Pairing? = if @chosen is some(it) and @current.show.can_try(it
 } else {
   @suggestions.first()?.pairing
 }
+
 pub live is_altering = @chosen is some(it) and it.is_altering and @fitting == it.pairing
 
 // This is none if the pairing can't be tried.
@@ -70,7 +71,9 @@ pub fn start_altering(pairing: Pairing) {
   @chosen = as_chosen(@current.show, pairing).map(it => Chosen { ..it, is_altering: true })
 }
 
-pub fn stop_altering() { @chosen = @chosen.map(it => Chosen { ..it, is_altering: false }) }
+pub fn stop_altering() {
+  @chosen = @chosen.map(it => Chosen { ..it, is_altering: false })
+}
 
 // The fitting that's under way stays up, or its answer would go to a look that nobody has on. It's
 // only called off if it can't be tried any more, or the edit completes the cast.
