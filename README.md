@@ -17,7 +17,7 @@ It opens on a sample show, part way through its fittings. For your own, press **
 - **Sewing list.** Each tailor has her jobs, within the hours left. Tick them off as they're sewn.
 - **File** saves the show for another device.
 
-The page pencils in a model for every look that it can. It then proposes the fitting on which most of a look's hopes rest, so that the hard looks are settled while there's still room to reshuffle. If a look is stuck, it proposes a fitting that could make room for it.
+The page pencils in a model for every look that it can. It then proposes the fitting on which most of a look's hopes rest, so that the hard looks are settled while there's still room to reshuffle. If a look is stuck, it works out which yeses would make room for it, and asks for the least likely of them first.
 
 ## The rules, and what's proved
 
@@ -47,9 +47,9 @@ These are proved in rules/show.stet and rules/edits.stet:
 
 ### Of the page's controls
 
-app.stet lists who may call what, and the compiler holds every handler to that, including one that's added later. With the claims in evening.stet:
+app.stet lists which views and functions may call what, and the compiler holds the rest of the page to that, including code that's added later. With the claims in evening.stet:
 
-- **Only the stylist's answer puts a verdict on record:** the buttons and the alteration form on the fitting's card, or the F and N keys. What's recorded is the pairing and the verdict that were sent. The sample comes with verdicts of its own.
+- **Only the stylist's answer puts a verdict on record:** the buttons and the alteration form on the fitting's card, or the F and N keys. What's recorded is the pairing and the verdict that were sent, and the Fits and No buttons and keys send the pairing that's on the card. The sample comes with verdicts of its own.
 - **Only these can take back a no:** that verdict's own Undo button, the Undo and Redo arrows and their keys, and starting or opening another show.
 - Apart from those, the page saves nothing but the result of an edit.
 
@@ -58,18 +58,19 @@ These rest on Stet's model of a page, which is experimental.
 ### Where the proofs stop
 
 - The arrows, a file and another tab's save each replace the whole show, verdicts and ids and all, so the rules about changes don't cover them. They're only tested.
-- A file's verdicts are taken on trust. Its ids are checked as it's read, and it's refused if they're shared or were never given out.
+- A file's verdicts and reservations are taken on trust. It's refused if its models or its looks share an id, or if a model, a look or a verdict has one that was never given out.
+- The claims about controls name views and functions, and not events. A new button inside one of those, or one that calls the keys' `run`, could give or undo a verdict.
 - No claim says what a view draws, that a button's label matches what it sends, or that a change starts from the show that's open.
 - The proofs are about the Stet code, and not the JavaScript that's made from it.
 
 ## What's only tested
 
-An empty plan would keep those rules, so that the plan is a good one is only tested.
+An empty plan and an empty queue would keep those rules, so that they're good ones is only tested.
 
-- Random evenings of up to six looks, four models and three tailors are played beside a plain ledger (rules/edits.tests). They have extra changing time, reservations, sewn looks, undone verdicts, moved looks and newcomers. After each step, the search fills as many looks as trying every assignment does. Its steps are limited, so on a large, tight show it may miss a fuller cast.
+- Random evenings of up to six looks, four models and three tailors are played beside a plain ledger (rules/edits.tests). They have extra changing time, reservations, sewn looks, undone verdicts, moved looks and newcomers. After each step, the search fills as many looks as trying every assignment does. The queue only runs out when no answers could cast another look. The search's steps are limited, so at 40 looks it now and then misses a fuller cast, or the fittings that would lead to one.
 - Over twelve simulated evenings of the sample, the queue's order takes fewer fittings in all than going down the running order does.
 - All the rules' tests run natively, and again as JavaScript (site/test/rules-as-javascript.sh).
-- Page tests take each kind of step by its controls, and compare what's saved and the lineup with the natively run rules (evening.tests). Others read back the figures, the board and the sewing list, and try pasting, the keys, files and a second tab.
+- Page tests take each kind of step by its controls, and compare what's saved and the lineup with the natively run rules (evening.tests). They also check that the fitting under way stays on the card. Others read back the figures, the board and the sewing list, and try pasting, the keys, files, and a second tab that saves while a form is open.
 
 How likely a fit is, and how long an alteration takes, are rules of thumb (rules/tape.stet). They haven't been checked against real fittings.
 
@@ -83,11 +84,15 @@ How likely a fit is, and how long an alteration takes, are rules of thumb (rules
 - Sewing outranks a reservation, since the look now has that model's shape.
 - Running out of fittings brings a warning, and doesn't stop you.
 - Verdicts outlast new names and measurements. A model or a look that's removed and typed in again is a new one, with no verdicts.
+- A fitting that you picked stays on the card through any edit. One that the queue proposed stays through changes on the sewing list, and while other models come and go. After any other edit, or another tab's save, the queue is asked again. An edit that completes the cast calls either off.
+- A look that's penciled in for a model who's away waits for her, even if another is free to try it.
+- An open form starts over if another tab changes what it shows.
+- A pasted sheet's first column has the names. If several headings begin with "Waist", the plain one is used, and with no plain one the paste is refused.
 - A second answer within 0.6 seconds is ignored, so that a double click can't pass a look untried.
 
 ## The code
 
-In site/src, rules/ has the types, the search and the queue, with no vars or views. evening.stet has the saved state, and views/ draws it. To give the stylist a new way to change a show, add a case to `Edit`.
+In site/src, rules/ has the types, the search and the queue, with no vars or views. evening.stet has the saved state, and views/ draws it. To give the stylist a new way to change a show, add a case to `Edit`, and say in `is_in_passing` whether it leaves the queue's fitting up.
 
 In Stet 56, a page's JavaScript gets `verdict == some(:no)` wrong, and the same goes for `:fits` and `!=`. In code that runs, write `verdict is some(:no)`.
 
