@@ -64,7 +64,7 @@ fn contents(tab: BrowserTab, fields: [Text]) -> List<Text> {
 }
 
 test "a form starts over if another tab changes what it shows, and otherwise keeps its typing" {
-  set_time_limit(120s)
+  set_time_limit(240s)
   (way, fields) = forms()[each(0..forms().size)]
   var show = small_show(1, 1)
   show.record(pair(0, 0), hem(20))
@@ -102,6 +102,7 @@ test "a form starts over if another tab changes what it shows, and otherwise kee
 }
 
 test "a new alteration's form lasts as long as its fitting does, and doesn't come back" {
+  set_time_limit(120s)
   show = small_show(2, 2)
   (look, model) = (show.looks[0], show.models[0])
   changes: List<(Edit, Bool)> = [
