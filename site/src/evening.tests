@@ -6,14 +6,10 @@ import ./rules/fixtures { hem, pair, planned, sample_size, small_show }
 import ./rules/limits { Limits }
 import ./rules/steps { Step, after_step, move_earlier, random_steps }
 import ./rules/wardrobe { Design, LookId, ModelId }
-import ./views/opening { fill_in, give, open_show }
+import ./views/opening { click_through, fill_in, give, open_show }
 import ./views/words
 
 with test_tabs
-
-fn click_through(tab: BrowserTab, targets: [Str]) {
-  for target in targets { tab.click(target) }
-}
 
 fn enter(tab: BrowserTab, field: Str, text: Str) {
   tab.type(field, text)

@@ -12,6 +12,33 @@ pub fn open_show(show: Show) -> BrowserTab {
   tab
 }
 
+table sizes_of(name: Str) -> Str {
+  "Bea" or "Blue suit" => "180,85,63,92"
+  "Cleo"               => "176,81,59,88"
+  else                 => "178,83,61,90"
+}
+
+// Pastes these names in on one screen, and stays there.
+pub fn paste(tab: BrowserTab, screen: Str, names: [Str]) {
+  click_through(tab, [screen, "Paste from a spreadsheet"])
+  tab.type("Rows", names.map(name => "{name},{sizes_of(name)}").join("\n"))
+  tab.click("Add rows")
+}
+
+// Starts an empty show as a stylist would, and ends in the fitting room.
+pub fn start_show(models: [Str], looks: [Str]) -> BrowserTab {
+  tab = open_tab("/")
+  tab.click("Start your own show")
+  paste(tab, "Models", models)
+  paste(tab, "Running order", looks)
+  tab.click("Fitting room")
+  tab
+}
+
+pub fn click_through(tab: BrowserTab, targets: [Str]) {
+  for target in targets { tab.click(target) }
+}
+
 // Gives a verdict, and waits for the next model to dress.
 pub fn say_that(tab: BrowserTab, answer: Str) {
   tab.click(answer)
