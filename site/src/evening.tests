@@ -109,7 +109,7 @@ fn make_edit(tab: BrowserTab, show: Show, what: Edit) {
       fill_in(tab, name, [178, 82, 61, 89])
       tab.click("Save")
     }
-    :describe_model(id, name, _) => {
+    :describe_model(id, name, _, _) => {
       click_through(tab, ["Models", "Edit {words.name_of(show, id)}"])
       enter(tab, "Name", name)
     }
@@ -120,7 +120,7 @@ fn make_edit(tab: BrowserTab, show: Show, what: Edit) {
       fill_in(tab, design.name, [178, 82, 61, 89])
       tab.click("Save")
     }
-    :describe_look(id, design) => {
+    :describe_look(id, design, _) => {
       click_through(tab, ["Running order", "Edit {look_name(show, id)}"])
       enter(tab, "Extra seconds to put on", "{design.extra_seconds}")
     }
@@ -188,9 +188,11 @@ test "each control does to the show what the rules do" {
     :change(:set_sewn(pair(1, 1), true)),
     :change(:set_sewn(pair(2, 0), true)),
     :change(:set_sewn(pair(2, 0), false)),
-    :change(:describe_look(LookId(1), Design { ..start.looks[1].design(), extra_seconds: 31 })),
+    :change(
+      :describe_look(LookId(1), Design { ..start.looks[1].design(), extra_seconds: 31 }, :unasked)
+    ),
     :change(:set_away(ModelId(1), true)),
-    :change(:describe_model(ModelId(1), "Bea", sample_size)),
+    :change(:describe_model(ModelId(1), "Bea", sample_size, :correction)),
     :change(:move_look(move_earlier(start.looks, 3) else panic("it isn't first"))),
     :undo(pair(3, 1)),
     :change(:remove_model(ModelId(1))),

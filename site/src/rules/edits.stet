@@ -2,10 +2,13 @@
 // views describe an edit and never hold the show, so the claims here cover every form and button.
 import extra/sortable/moves { Move }
 import ./limits { Limits, Minutes, Tailors }
-import ./promises { keeps_rejections, makes_up_no_verdict }
+import ./promises { keeps_names_on_verdicts, keeps_rejections, makes_up_no_verdict }
 import ./sheet { Row }
 import ./show { JobMinutes, Show }
 import ./wardrobe { Design, LookId, Measurements, ModelId, Pairing }
+
+// What the stylist has said of a new name. A correction is the same model or look as before.
+pub type Renaming = unasked | correction | replacement
 
 pub type Edit =
   | set_timing(title: Text, limits: Limits)
@@ -13,12 +16,12 @@ pub type Edit =
   | set_tailors(Tailors)
   | add_model(name: Text, body: Measurements)
   | paste_models(List<Row>)
-  | describe_model(id: ModelId, name: Text, body: Measurements)
+  | describe_model(id: ModelId, name: Text, body: Measurements, renaming: Renaming)
   | set_away(id: ModelId, is_away: Bool)
   | remove_model(ModelId)
   | add_look(Design)
   | paste_looks(List<Row>)
-  | describe_look(id: LookId, design: Design)
+  | describe_look(id: LookId, design: Design, renaming: Renaming)
   | reserve(id: LookId, model: ModelId?)
   | move_look(Move<LookId>)
   | cut_look(LookId)
@@ -41,6 +44,10 @@ pub fn edited(before: Show, change: Edit) -> Show {
   claim change is :remove_model(_) | :revise(..) | :set_sewn(..)
     or identical(result.verdicts, before.verdicts)
 
+  // A verdict never passes to another name, unless the stylist says that it's a correction.
+  claim change is :describe_model(_, _, _, :correction) | :describe_look(_, _, :correction)
+    or keeps_names_on_verdicts(before, result)
+
   var show = copy before
   match change {
     :set_timing(title, limits) => (show.title, show.limits) = (title, limits)
@@ -48,12 +55,12 @@ pub fn edited(before: Show, change: Edit) -> Show {
     :set_tailors(count) => show.limits.tailors = count
     :add_model(name, body) => show.add_model(name, body)
     :paste_models(rows) => sheet.add_models(edit show, rows)
-    :describe_model(id, name, body) => show.describe_model(id, name, body)
+    :describe_model(id, name, body, _) => show.describe_model(id, name, body)
     :set_away(id, is_away) => show.set_away(id, is_away)
     :remove_model(id) => show.remove_model(id)
     :add_look(design) => show.add_look(design)
     :paste_looks(rows) => sheet.add_looks(edit show, rows)
-    :describe_look(id, design) => show.describe_look(id, design)
+    :describe_look(id, design, _) => show.describe_look(id, design)
     :reserve(id, model) => show.reserve(id, model)
     :move_look(move) => show.move_look(move)
     :cut_look(id) => show.cut_look(id)

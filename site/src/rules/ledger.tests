@@ -74,7 +74,7 @@ pub fn Ledger.note(edit self, step: Step) {
       if fitting.pairing == pairing { fitting.minutes = minutes }
     }
     :change(:reserve(look, model)) => @change_garment(look, it => it.reserved_for = model)
-    :change(:describe_look(look, design)) =>
+    :change(:describe_look(look, design, _)) =>
       @change_garment(look, it => it.extra_seconds = design.extra_seconds)
     :change(:move_look(move)) => @garments.swap(move.from.index, move.to.index)
     :change(:cut_look(look)) => @garments.retain(it => it.id != look)

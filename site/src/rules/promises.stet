@@ -1,6 +1,6 @@
 // The words in which the claims about a show are written. None of this runs, and the code that it
 // judges shares none of it.
-import ./show { Verdict }
+import ./show { Show, Verdict }
 import ./wardrobe { Look, LookId, Model, ModelId, Pairing }
 
 pub spec fn keeps_models(before: [Model], after: [Model]) -> Bool {
@@ -24,6 +24,19 @@ pub spec fn keeps_reservations(before: [Look], after: [Look]) -> Bool {
     every now in after {
       if now.id == was.id { now.reserved_for == was.reserved_for }
     }
+  }
+}
+
+pub spec fn keeps_names_on_verdicts(before: Show, after: Show) -> Bool {
+  every pairing, _ in before.verdicts {
+    (every now in after.models {
+      now.id != pairing.model
+        or any was in before.models { was.id == now.id and was.name == now.name }
+    })
+      and every now in after.looks {
+        now.id != pairing.look
+          or any was in before.looks { was.id == now.id and was.name == now.name }
+      }
   }
 }
 

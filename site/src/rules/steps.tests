@@ -54,11 +54,14 @@ fn draw(edit rng: random.Rng, show: Show, name: Str) -> Step? {
     30 => :change(:revise(try one_of(edit rng, alterations), "Hem", 5 + 5 * rng.below(12)))
     31 => :change(:reserve(look.id, model.id))
     32 => :change(:reserve(look.id, none))
-    33 | 34 => :change(:describe_look(look.id, Design {
-      ..look.design(),
-      extra_seconds: try one_of(edit rng, [0, 1, 30, 31]),
-    }))
-    35 => :change(:describe_model(model.id, name, model.body))
+    33 | 34 => :change(
+      :describe_look(
+        look.id,
+        Design { ..look.design(), extra_seconds: try one_of(edit rng, [0, 1, 30, 31]) },
+        :unasked,
+      )
+    )
+    35 => :change(:describe_model(model.id, name, model.body, :correction))
     36 => :change(:set_tailors(1 + rng.below(3)))
     37 => :change(:set_sewing_time(30 * rng.below(4)))
     38 => :change(:set_timing(name, Limits {

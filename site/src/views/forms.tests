@@ -76,11 +76,15 @@ test "a form starts over if another tab changes what it shows, and otherwise kee
     :set_timing("Paris", Limits { ..show.limits, change: 90, fittings: 9 }),
     :set_sewing_time(0),
     :set_away(model.id, true),
-    :describe_model(model.id, model.name, taller),
-    :describe_model(model.id, "Zoe", taller),
+    :describe_model(model.id, model.name, taller, :unasked),
+    :describe_model(model.id, "Zoe", taller, :correction),
     :reserve(look.id, model.id),
-    :describe_look(look.id, Design { ..look.design(), color: :red }),
-    :describe_look(look.id, Design { name: "Cape", cut_for: taller, extra_seconds: 30 }),
+    :describe_look(look.id, Design { ..look.design(), color: :red }, :unasked),
+    :describe_look(
+      look.id,
+      Design { name: "Cape", cut_for: taller, extra_seconds: 30 },
+      :correction,
+    ),
     :revise(pair(0, 0), "Hem", 25),
   ]
 
@@ -107,10 +111,13 @@ test "a new alteration's form lasts as long as its fitting does, and doesn't com
   (look, model) = (show.looks[0], show.models[0])
   changes: List<(Edit, Bool)> = [
     (:reserve(show.looks[1].id, model.id), true),
-    (:describe_model(model.id, model.name, Measurements { ..sample_size, waist: 75 }), true),
+    (
+      :describe_model(model.id, model.name, Measurements { ..sample_size, waist: 75 }, :unasked),
+      true,
+    ),
     (:set_away(model.id, true), false),
-    (:describe_model(model.id, "Zoe", sample_size), false),
-    (:describe_look(look.id, Design { ..look.design(), name: "Cape" }), false),
+    (:describe_model(model.id, "Zoe", sample_size, :unasked), false),
+    (:describe_look(look.id, Design { ..look.design(), name: "Cape" }, :unasked), false),
   ]
   (change, lasts) = changes[each(0..changes.size)]
 

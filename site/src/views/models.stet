@@ -105,7 +105,7 @@ view ModelDialog(plan: Plan, model: Model?, on.close) {
 
 fn save(model: Model?, entry: Entry) {
   evening.change(match model {
-    some(known) => :describe_model(known.id, entry.name, entry.size)
+    some(known) => :describe_model(known.id, entry.name, entry.size, :unasked)
     none => :add_model(entry.name, entry.size)
   })
 }

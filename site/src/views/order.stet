@@ -91,7 +91,7 @@ view LookDialog(plan: Plan, look: Look?, on.close) {
     }
 
     evening.change(match look {
-      some(known) => :describe_look(known.id, design)
+      some(known) => :describe_look(known.id, design, :unasked)
       none => :add_look(design)
     })
   }
