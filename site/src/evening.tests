@@ -2,6 +2,7 @@
 // says that a control names the right look or model, or that the page draws the plan that it has.
 import json
 import test_tabs { BrowserTab, css, wait }
+import ./rules/edits { Renaming }
 import ./rules/fixtures { hem, pair, planned, sample_size, small_show }
 import ./rules/limits { Limits }
 import ./rules/steps { Step, after_step, move_earlier, random_steps }
@@ -59,8 +60,17 @@ fn is_offered(show: Show, step: Step) -> Bool {
     :change(:set_sewn(pairing, is_sewn)) =>
       is_pinned(show, pairing, not is_sewn) and show.can_judge(pairing)
     :change(:revise(pairing, _, _)) => is_pinned(show, pairing, false) and is_listed(show, pairing)
+    :change(:describe_model(id, name, _, renaming)) => (renaming != :unasked)
+      == (name != words.name_of(show, id) and show.verdicts.any((it, _) => it.model == id))
+    :change(:describe_look(id, design, renaming)) => (renaming != :unasked)
+      == (design.name != look_name(show, id) and show.verdicts.any((it, _) => it.look == id))
     :change(_) => true
   }
+}
+
+fn save_as(tab: BrowserTab, name: Str, renaming: Renaming) {
+  enter(tab, "Name", name)
+  if renaming != :unasked { tab.click(words.capitalized(renaming.name)) }
 }
 
 fn is_listed(show: Show, pairing: Pairing) -> Bool {
@@ -109,9 +119,9 @@ fn make_edit(tab: BrowserTab, show: Show, what: Edit) {
       fill_in(tab, name, [178, 82, 61, 89])
       tab.click("Save")
     }
-    :describe_model(id, name, _, _) => {
+    :describe_model(id, name, _, renaming) => {
       click_through(tab, ["Models", "Edit {words.name_of(show, id)}"])
-      enter(tab, "Name", name)
+      save_as(tab, name, renaming)
     }
     :set_away(id, _) => click_through(tab, ["Models", "{words.name_of(show, id)} is here"])
     :remove_model(id) => click_through(tab, ["Models", "Edit {words.name_of(show, id)}", "Remove"])
@@ -120,9 +130,10 @@ fn make_edit(tab: BrowserTab, show: Show, what: Edit) {
       fill_in(tab, design.name, [178, 82, 61, 89])
       tab.click("Save")
     }
-    :describe_look(id, design, _) => {
+    :describe_look(id, design, renaming) => {
       click_through(tab, ["Running order", "Edit {look_name(show, id)}"])
-      enter(tab, "Extra seconds to put on", "{design.extra_seconds}")
+      tab.type("Extra seconds to put on", "{design.extra_seconds}")
+      save_as(tab, design.name, renaming)
     }
     :reserve(id, model) => {
       open_look(tab, show, id)
@@ -146,13 +157,11 @@ fn make_edit(tab: BrowserTab, show: Show, what: Edit) {
   }
 }
 
-// Returns how many of the steps the page offered.
-fn play(start: Show, steps: [Step]) -> Int {
+fn play(start: Show, steps: [Step]) {
   tab = open_show(start)
-  var plan = planned(start), taken = 0
+  var plan = planned(start)
   for step in steps {
-    if not is_offered(plan.show, step) { continue }
-    taken += 1
+    expect is_offered(plan.show, step)
     under_way = if step is :change(what) { begin_fitting(tab, plan.show, what) } else { none }
     perform(tab, plan.show, step)
     plan = replan(plan, after_step(plan.show, step))
@@ -168,8 +177,6 @@ fn play(start: Show, steps: [Step]) -> Int {
       "{words.short_name(plan.show, role.model)}{if role.is_cast { "" } else { "?" }}"
     })
   }
-
-  taken
 }
 
 test "each control does to the show what the rules do" {
@@ -199,13 +206,15 @@ test "each control does to the show what the rules do" {
     :change(:add_model("Bea", sample_size)),
     :change(:cut_look(LookId(2))),
     :change(:add_look(Design { name: "L2", cut_for: sample_size })),
+    :change(:describe_look(LookId(1), Design { name: "Cape", cut_for: sample_size }, :replacement)),
+    :change(:describe_model(ModelId(0), "Cleo", sample_size, :replacement)),
   ]
 
-  expect play(start, steps) == steps.size
+  play(start, steps)
 }
 
 test "over a random evening, the page saves and shows what the rules come to" {
   set_time_limit(180s)
   start = small_show(4, 2)
-  expect play(start, random_steps(start, each(1, 2), 30)) >= 15
+  play(start, random_steps(start, each(1, 2), 24, is_offered))
 }

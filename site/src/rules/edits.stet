@@ -41,7 +41,7 @@ pub fn edited(before: Show, change: Edit) -> Show {
   // An edit can't make up a yes, or take back a no.
   claim makes_up_no_verdict(before.verdicts, result.verdicts)
   claim keeps_rejections(before.verdicts, result.verdicts)
-  claim change is :remove_model(_) | :revise(..) | :set_sewn(..)
+  claim change is :remove_model(_) | :describe_model(..) | :revise(..) | :set_sewn(..)
     or identical(result.verdicts, before.verdicts)
 
   // A verdict never passes to another name, unless the stylist says that it's a correction.
@@ -55,12 +55,12 @@ pub fn edited(before: Show, change: Edit) -> Show {
     :set_tailors(count) => show.limits.tailors = count
     :add_model(name, body) => show.add_model(name, body)
     :paste_models(rows) => sheet.add_models(edit show, rows)
-    :describe_model(id, name, body, _) => show.describe_model(id, name, body)
+    :describe_model(id, name, body, renaming) => describe_model(edit show, id, name, body, renaming)
     :set_away(id, is_away) => show.set_away(id, is_away)
     :remove_model(id) => show.remove_model(id)
     :add_look(design) => show.add_look(design)
     :paste_looks(rows) => sheet.add_looks(edit show, rows)
-    :describe_look(id, design, _) => show.describe_look(id, design)
+    :describe_look(id, design, renaming) => describe_look(edit show, id, design, renaming)
     :reserve(id, model) => show.reserve(id, model)
     :move_look(move) => show.move_look(move)
     :cut_look(id) => show.cut_look(id)
@@ -69,4 +69,31 @@ pub fn edited(before: Show, change: Edit) -> Show {
   }
 
   show
+}
+
+// A new name on one who has verdicts is someone else's, until the stylist says otherwise.
+table is_replaced(renaming: Renaming, is_new_name: Bool, has_verdicts: Bool) -> Bool {
+  :replacement | _    | _    => true
+  :unasked     | true | true => true
+  _            | _    | _    => false
+}
+
+fn describe_model(edit show: Show, id: ModelId, name: Str, body: Measurements, renaming: Renaming) {
+  known = show.model(id) else return
+  if is_replaced(renaming, name != known.name, show.model_has_verdicts(id)) {
+    show.remove_model(id)
+    show.add_model(name, body)
+  } else {
+    show.describe_model(id, name, body)
+  }
+}
+
+fn describe_look(edit show: Show, id: LookId, design: Design, renaming: Renaming) {
+  position = show.position_of(id) else return
+  if is_replaced(renaming, design.name != show.looks[position].name, show.look_has_verdicts(id)) {
+    show.cut_look(id)
+    show.insert_look(position, design)
+  } else {
+    show.describe_look(id, design)
+  }
 }

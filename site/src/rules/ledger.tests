@@ -7,6 +7,7 @@ import ./wardrobe { LookId, ModelId, Pairing }
 // `sewn_for` is the model whose shape it has now.
 pub data Garment {
   id: LookId,
+  name: Text,
   extra_seconds: Int = 0,
   reserved_for: ModelId? = none,
   sewn_for: ModelId? = none,
@@ -27,7 +28,7 @@ pub data Ledger {
 pub fn Ledger.new(show: Show) -> Ledger {
   Ledger {
     limits: show.limits,
-    garments: show.looks.map(look => Garment { id: look.id }),
+    garments: show.looks.map(look => Garment { id: look.id, name: look.name }),
     models: show.models.map(model => model.id),
     ids_given: max(show.looks.size, show.models.size),
   }
@@ -74,13 +75,35 @@ pub fn Ledger.note(edit self, step: Step) {
       if fitting.pairing == pairing { fitting.minutes = minutes }
     }
     :change(:reserve(look, model)) => @change_garment(look, it => it.reserved_for = model)
-    :change(:describe_look(look, design, _)) =>
-      @change_garment(look, it => it.extra_seconds = design.extra_seconds)
+    :change(:describe_look(look, design, renaming)) => {
+      position = @garments.find_where(it => it.id == look) else panic("it's in the show")
+      is_in_doubt =
+        @garments[position].name != design.name and @fittings.any(it => it.pairing.look == look)
+      if renaming == :replacement or (renaming == :unasked and is_in_doubt) {
+        @note(:change(:cut_look(look)))
+        @note(:change(:add_look(design)))
+        @garments.insert(position, @garments.pop() else panic("it was just added"))
+      } else {
+        @garments[position].name = design.name
+        @garments[position].extra_seconds = design.extra_seconds
+      }
+    }
+    :change(:describe_model(model, name, body, renaming)) => {
+      is_in_doubt = @fittings.any(it => it.pairing.model == model)
+      if renaming == :replacement or (renaming == :unasked and is_in_doubt) {
+        @note(:change(:remove_model(model)))
+        @note(:change(:add_model(name, body)))
+      }
+    }
     :change(:move_look(move)) => @garments.swap(move.from.index, move.to.index)
     :change(:cut_look(look)) => @garments.retain(it => it.id != look)
-    :change(:add_look(_)) => {
+    :change(:add_look(design)) => {
       @ids_given += 1
-      @garments.push(Garment { id: LookId(@ids_given) })
+      @garments.push(Garment {
+        id: LookId(@ids_given),
+        name: design.name,
+        extra_seconds: design.extra_seconds,
+      })
     }
     :change(:add_model(_, _)) => {
       @ids_given += 1

@@ -232,14 +232,28 @@ pub fn Show.can_try(self, pairing: Pairing) -> Bool {
   is_at_hand and not @verdicts.has(pairing)
 }
 
+pub fn Show.model_has_verdicts(self, id: ModelId) -> Bool {
+  @verdicts.any((pairing, _) => pairing.model == id)
+}
+
+pub fn Show.look_has_verdicts(self, id: LookId) -> Bool {
+  @verdicts.any((pairing, _) => pairing.look == id)
+}
+
 pub fn Show.fittings_left(self) -> Int { max(0, @limits.fittings - @verdicts.size) }
 
-pub fn Show.add_look(edit self, design: Design) {
-  claim @looks == old @looks + [design.as_look(LookId(@last_id), none)]
+pub fn Show.add_look(edit self, design: Design) { @insert_look(@looks.size, design) }
+
+pub fn Show.insert_look(edit self, position: Size, design: Design) {
+  require position <= @looks.size
+  claim @looks
+    == (old @looks)[..position]
+      + [design.as_look(LookId(@last_id), none)]
+      + (old @looks)[position..]
   claim every pairing, _ in @verdicts { pairing.look != LookId(@last_id) }
 
   @last_id += 1
-  @looks.push(design.as_look(LookId(@last_id), none))
+  @looks.insert(position, design.as_look(LookId(@last_id), none))
 }
 
 pub fn Show.describe_look(edit self, id: LookId, design: Design) {

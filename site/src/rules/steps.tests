@@ -1,7 +1,7 @@
 // Random things for a stylist to do to a small show.
 import random
 import extra/sortable/moves { Move, Place }
-import ./edits { Edit, edited }
+import ./edits { Edit, Renaming, edited }
 import ./fixtures { hem, sample_size }
 import ./limits { Limits }
 import ./show { Show, Verdict }
@@ -20,11 +20,17 @@ pub fn after_step(take show: Show, step: Step) -> Show {
 }
 
 // Each step is drawn for the show that the steps before it leave, so that most of them do
-// something.
-pub fn random_steps(start: Show, seed: u32, count: Size) -> List<Step> {
+// something. Those that aren't wanted are drawn again.
+pub fn random_steps(
+  start: Show,
+  seed: u32,
+  count: Size,
+  is_wanted: fn(Show, Step) -> Bool,
+) -> List<Step> {
   var rng = random.new(seed), show = copy start, steps = List<Step>()
   while steps.size < count {
     step = draw(edit rng, show, "New {steps.size}") else continue
+    if not is_wanted(show, step) { continue }
     show = after_step(show, step)
     steps.push(step)
   }
@@ -44,8 +50,9 @@ fn draw(edit rng: random.Rng, show: Show, name: Str) -> Step? {
   alterations = show.verdicts.keys().filter(it => show.verdicts.get(it) is some(:alter(_)))
   sewn = alterations.filter(it => show.is_sewn_for(it))
   verdicts: List<Verdict> = [:fits, :fits, :no, :no, hem(10), hem(25), hem(35), hem(45), hem(70)]
+  renaming = try one_of(edit rng, Renaming.all)
 
-  match rng.below(44) {
+  match rng.below(47) {
     0..=21 => :answer(pairing, try one_of(edit rng, verdicts))
     22 | 23 => :undo(try one_of(edit rng, show.verdicts.keys()))
     24 => :undo(try one_of(edit rng, sewn))
@@ -61,7 +68,7 @@ fn draw(edit rng: random.Rng, show: Show, name: Str) -> Step? {
         :unasked,
       )
     )
-    35 => :change(:describe_model(model.id, name, model.body, :correction))
+    35 | 44 => :change(:describe_model(model.id, name, model.body, renaming))
     36 => :change(:set_tailors(1 + rng.below(3)))
     37 => :change(:set_sewing_time(30 * rng.below(4)))
     38 => :change(:set_timing(name, Limits {
@@ -73,6 +80,7 @@ fn draw(edit rng: random.Rng, show: Show, name: Str) -> Step? {
     41 if show.looks.size < 6 => :change(:add_look(Design { name, cut_for: sample_size }))
     42 if show.models.size > 1 => :change(:remove_model(model.id))
     43 if show.models.size < 4 => :change(:add_model(name, sample_size))
+    45 | 46 => :change(:describe_look(look.id, Design { ..look.design(), name }, renaming))
     else => none
   }
 }

@@ -1,15 +1,17 @@
 // The two ways to enter measurements, which models and looks share.
 import unicode
 import widgets/dialog
+import ../rules/edits { Renaming }
 import ../rules/sheet { Row, read_rows }
 import ../rules/wardrobe { Cm, Measurements, is_same_name }
 
-pub data Entry { name: Text, size: Measurements }
+pub data Entry { name: Text, size: Measurements, renaming: Renaming = :unasked }
 
 // `saved` is none for a newcomer. `taken` has the others' names, and `children` any further fields.
 pub view EntryDialog(
   title: Str,
   saved: Entry?,
+  has_verdicts: Bool,
   taken: [Text],
   children: view(),
   on.save: Entry,
@@ -22,18 +24,25 @@ pub view EntryDialog(
   var waist: Cm? = saved?.size.waist
   var hips: Cm? = saved?.size.hips
 
+  var in_question: Entry? = none
+
   live is_taken = taken.any(other => is_same_name(other, @name))
 
-  fn save() {
+  fn submit() {
     (some(tall), some(top), some(middle), some(bottom)) =
       (@height, @bust, @waist, @hips) else return
     size = Measurements { height: tall, bust: top, waist: middle, hips: bottom }
-    on.save(Entry { name: unicode.trim(@name), size })
+    entry = Entry { name: unicode.trim(@name), size }
+    if has_verdicts and saved?.name != entry.name { @in_question = entry } else { save(entry) }
+  }
+
+  fn save(entry: Entry) {
+    on.save(entry)
     on.close()
   }
 
   <dialog.AlertDialog aria-label={title} on.close={on.close()}>
-    <form on.submit={save()}>
+    <form on.submit={submit()}>
       <h2>{title}</h2>
       <label>"Name" <input required value={edit @name}/></label>
       if @is_taken { <p class="danger" role="alert">"That name is in use."</p> }
@@ -63,6 +72,28 @@ pub view EntryDialog(
         </button>
       </footer>
     </form>
+  </dialog.AlertDialog>
+  if @in_question is some(entry) and saved is some(known) {
+    <RenamingDialog
+      name={known.name}
+      new_name={entry.name}
+      on.answer={save(Entry { ..entry, renaming: value })}
+      on.close={@in_question = none}
+    />
+  }
+}
+
+// Cancel has the focus, so that a second Enter can't answer.
+view RenamingDialog(name: Str, new_name: Str, on.answer: Renaming, on.close) {
+  <dialog.AlertDialog class="renaming" aria-label="Correction or replacement" on.close={on.close()}>
+    <h2>"Is this a correction or a replacement?"</h2>
+    <p>"A correction only changes the name from {name} to {new_name}, and keeps every verdict."</p>
+    <p>"A replacement removes {name} and adds {new_name}, with fittings still to do."</p>
+    <footer>
+      <button autofocus on.click={on.close()}>"Cancel"</button>
+      <button on.click={on.answer(:correction)}>"Correction"</button>
+      <button on.click={on.answer(:replacement)}>"Replacement"</button>
+    </footer>
   </dialog.AlertDialog>
 }
 

@@ -96,6 +96,7 @@ view ModelDialog(plan: Plan, model: Model?, on.close) {
   <EntryDialog
     title={if model is none { "New model" } else { "Edit model" }}
     saved={model.map(it => Entry { name: it.name, size: it.body })}
+    has_verdicts={model is some(known) and plan.show.model_has_verdicts(known.id)}
     taken={plan.show.models.filter(other => model?.id != other.id).map(other => other.name)}
     on.save={save(model, value)}
     on.remove={if model is some(leaving) { remove(leaving) }}
@@ -105,7 +106,7 @@ view ModelDialog(plan: Plan, model: Model?, on.close) {
 
 fn save(model: Model?, entry: Entry) {
   evening.change(match model {
-    some(known) => :describe_model(known.id, entry.name, entry.size, :unasked)
+    some(known) => :describe_model(known.id, entry.name, entry.size, entry.renaming)
     none => :add_model(entry.name, entry.size)
   })
 }

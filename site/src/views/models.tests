@@ -25,7 +25,7 @@ test "editing a model doesn't bring back a look that she failed" {
   tab.click("Models")
   tab.click("Edit M0")
   fill_in(tab, "Mia", [179, 82, 61, 89])
-  tab.click("Save")
+  for target in ["Save", "Correction"] { tab.click(target) }
   expect tab.texts(css("tbody td"))[..6] == ["Mia", "179", "82", "61", "89", ""]
 }
 

@@ -91,7 +91,7 @@ view LookDialog(plan: Plan, look: Look?, on.close) {
     }
 
     evening.change(match look {
-      some(known) => :describe_look(known.id, design, :unasked)
+      some(known) => :describe_look(known.id, design, entry.renaming)
       none => :add_look(design)
     })
   }
@@ -99,6 +99,7 @@ view LookDialog(plan: Plan, look: Look?, on.close) {
   <EntryDialog
     title={if look is none { "New look" } else { "Edit look" }}
     saved={look.map(it => Entry { name: it.name, size: it.cut_for })}
+    has_verdicts={look is some(known) and plan.show.look_has_verdicts(known.id)}
     taken={plan.show.looks.filter(other => look?.id != other.id).map(other => other.name)}
     on.save={save(value)}
     on.remove={if look is some(leaving) { remove(leaving) }}
