@@ -1,5 +1,5 @@
 import test_tabs { BrowserTab, css }
-import ./opening { click_through, say_that, start_show }
+import ./opening { click_through, fill_in, open_file, paste, say_that, start_show }
 
 with test_tabs
 
@@ -51,4 +51,73 @@ test "a look that replaces another takes its place uncast, unless the question i
   tab.click("Replacement")
   expect tab.texts(css(".look b")) == ["1. Green coat", "2. Blue suit"]
   expect wearers(tab) == ["Ann?", "Bea"]
+}
+
+// Ann gives this answer in the red gown, and then both are removed.
+fn after_both_left(answer: Str) -> BrowserTab {
+  tab = start_show(["Ann", "Bea"], ["Red gown"])
+  say_that(tab, answer)
+  click_through(tab, ["Models", "Edit Ann", "Remove", "Running order", "Edit Red gown", "Remove"])
+  tab.reload()
+  tab
+}
+
+test "a model and a look that are pasted in again get their no back, until it's undone" {
+  tab = after_both_left("No")
+  paste(tab, "Models", ["Ann"])
+  paste(tab, "Running order", ["Red gown"])
+  expect wearers(tab) == ["Bea?"] and tab.texts(css(".fitting h2")) == ["Bea tries look 1"]
+  expect tab.texts(css(".verdicts :is(.pairing, .badge)")) == ["Look 1 on Ann", "No"]
+  expect tab.texts(css(".figures dd"))[1] == "59 of 60"
+  click_through(tab, ["Undo look 1 on Ann", css(".figure"), "Try look 1 on Ann"])
+  expect tab.texts(css(".fitting h2")) == ["Ann tries look 1"]
+  expect tab.texts(css(".figures dd"))[1] == "60 of 60"
+}
+
+test "a yes doesn't come back with them, and its fitting stays used" {
+  tab = after_both_left("Fits")
+  paste(tab, "Models", ["Ann"])
+  paste(tab, "Running order", ["Red gown"])
+  expect wearers(tab) == ["Ann?"] and tab.texts(css(".figures dd"))[..2] == ["0 of 1", "59 of 60"]
+}
+
+test "a no waits in a file, and comes back to names that are typed another way" {
+  tab = after_both_left("No")
+  click_through(tab, ["File", "Save to a file", "Start an empty show", "Replace"])
+  open_file(tab, tab.downloads()[0].text())
+  for (screen, button, name) in [
+    ("Running order", "Add a look", " RED gown"),
+    ("Models", "Add a model", "ann"),
+  ] {
+    click_through(tab, [screen, button])
+    fill_in(tab, name, [178, 83, 61, 90])
+    tab.click("Save")
+  }
+
+  expect wearers(tab) == ["Bea?"] and tab.texts(css(".verdicts .pairing")) == ["Look 1 on ann"]
+}
+
+test "a removed name that has a no can replace another, but can't be a correction" {
+  set_time_limit(120s)
+  (screen, gone, other, waiting) = each(
+    ("Models", "Ann", "Bea", "Look 1 on Ann (removed)"),
+    ("Running order", "Red gown", "Blue suit", "Red gown (removed) on Ann"),
+  )
+  tab = start_show(["Ann", "Bea"], ["Red gown", "Blue suit"])
+  say_that(tab, "No")
+  click_through(tab, [screen, "Edit {gone}", "Remove", "Fitting room"])
+  expect tab.texts(css(".verdicts .pairing")) == [waiting]
+
+  // With no verdict of its own, the other is renamed without a question.
+  has_verdict = each(false, true)
+  if has_verdict { say_that(tab, "Fits") }
+  rename(tab, screen, other, gone)
+  if has_verdict {
+    expect tab.is_disabled("Correction")
+    tab.click("Replacement")
+  }
+
+  tab.click("Fitting room")
+  expect tab.texts(css(".verdicts .pairing")).last() == "Look 1 on Ann"
+  expect tab.texts(css(".figures dd"))[0].starts_with("0 of")
 }

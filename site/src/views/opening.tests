@@ -35,6 +35,12 @@ pub fn start_show(models: [Str], looks: [Str]) -> BrowserTab {
   tab
 }
 
+pub fn open_file(tab: BrowserTab, text: Str) {
+  tab.add_file("show.json", "application/json", text.bytes)
+  tab.click("File")
+  tab.type("Open a file", "show.json")
+}
+
 pub fn click_through(tab: BrowserTab, targets: [Str]) {
   for target in targets { tab.click(target) }
 }

@@ -2,15 +2,9 @@ import json
 import test_tabs { css, open_tab }
 import ../rules/fixtures { pair, redesign, sample_size, small_show }
 import ../rules/plan { Proposal }
-import ./opening { open_show, say_that }
+import ./opening { open_file, open_show, say_that }
 
 with test_tabs
-
-fn open_file(tab: test_tabs.BrowserTab, text: Str) {
-  tab.add_file("show.json", "application/json", text.bytes)
-  tab.click("File")
-  tab.type("Open a file", "show.json")
-}
 
 test "a stylist starts her own show, pastes it in, and gets a first fitting" {
   tab = open_tab("/")
