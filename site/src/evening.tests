@@ -7,7 +7,7 @@ import ./rules/fixtures { hem, pair, planned, sample_size, small_show }
 import ./rules/limits { Limits }
 import ./rules/steps { Step, after_step, move_earlier, random_steps }
 import ./rules/wardrobe { Design, LookId, ModelId }
-import ./views/opening { click_through, fill_in, give, open_show }
+import ./views/opening { click_through, fill_in, give, open_show, paste_rows }
 import ./views/words
 
 with test_tabs
@@ -153,7 +153,8 @@ fn make_edit(tab: BrowserTab, show: Show, what: Edit) {
     }
     :set_sewn(pairing, _) =>
       click_through(tab, ["Sewing list", "Sewn: {words.pairing(show, pairing)}"])
-    :paste_models(_) | :paste_looks(_) => panic("models.tests and shows.tests do the pasting")
+    :paste_models(rows) => paste_rows(tab, "Models", "{rows[0].name},178,82,61,89")
+    :paste_looks(rows) => paste_rows(tab, "Running order", "{rows[0].name},178,82,61,89")
   }
 }
 

@@ -14,7 +14,7 @@ fn play(seed: u32, check: fn(Plan, Ledger)) {
   var start = small_show(4 + seed % 3, 2 + seed % 2)
   start.limits.tailors = 1 + seed / 6 % 3
   var plan = planned(start), ledger = Ledger(start)
-  for step in random_steps(start, seed, 30, (_, _) => true) {
+  for step in random_steps(start, seed, 36, (_, _) => true) {
     plan = replan(plan, after_step(plan.show, step))
     ledger.note(step)
     check(plan, ledger)
@@ -27,6 +27,8 @@ test "a show has the same looks, models and verdicts as a plain ledger" (seed: u
     expect show.models.map(model => model.id) == ledger.models
     expect show.looks.map(look => (look.id, look.reserved_for))
       == ledger.garments.map(it => (it.id, it.reserved_for))
+    expect show.models.all(model => model.name == ledger.model_names[model.id])
+    expect show.looks.all(look => look.name == ledger.look_names[look.id])
     expect ledger.fittings == show.verdicts.map((pairing, verdict) => Fitting {
       pairing,
       is_yes: verdict is not :no,

@@ -1,13 +1,13 @@
 // A plain model of an evening, written from README.md. It calls none of the rules' code.
+import ./edits { Renaming }
 import ./limits { Limits }
 import ./show { Show }
 import ./steps { Step }
-import ./wardrobe { LookId, ModelId, Pairing }
+import ./wardrobe { Design, LookId, ModelId, Pairing }
 
 // `sewn_for` is the model whose shape it has now.
 pub data Garment {
   id: LookId,
-  name: Text,
   extra_seconds: Int = 0,
   reserved_for: ModelId? = none,
   sewn_for: ModelId? = none,
@@ -16,10 +16,13 @@ pub data Garment {
 // A plain "Fits" is a yes with no minutes.
 pub data Fitting { pairing: Pairing, is_yes: Bool, minutes: Int }
 
+// It never forgets a name.
 pub data Ledger {
   limits: Limits,
   garments: List<Garment>,
   models: List<ModelId>,
+  look_names: Map<LookId, Text>,
+  model_names: Map<ModelId, Text>,
   fittings: List<Fitting> = [],
   ids_given: Int,
 }
@@ -28,8 +31,10 @@ pub data Ledger {
 pub fn Ledger.new(show: Show) -> Ledger {
   Ledger {
     limits: show.limits,
-    garments: show.looks.map(look => Garment { id: look.id, name: look.name }),
+    garments: show.looks.map(look => Garment { id: look.id }),
     models: show.models.map(model => model.id),
+    look_names: Map.of(show.looks, look => (look.id, look.name)),
+    model_names: Map.of(show.models, model => (model.id, model.name)),
     ids_given: max(show.looks.size, show.models.size),
   }
 }
@@ -51,6 +56,61 @@ fn Ledger.release(edit self, look: LookId, model: ModelId) {
   if @sewn_for(look) != model { return }
   @fittings.retain(it => it.pairing.look != look or it.pairing.model == model or not it.is_yes)
   @change_garment(look, it => it.sewn_for = none)
+}
+
+// The pairings that were rejected under this name, by whoever had it.
+fn Ledger.noes_of_look(self, name: Str) -> List<Pairing> {
+  noes = @fittings.filter(it => not it.is_yes).map(it => it.pairing)
+  noes.filter(it => @look_names[it.look].equals_no_case_ascii(name))
+}
+
+fn Ledger.noes_of_model(self, name: Str) -> List<Pairing> {
+  noes = @fittings.filter(it => not it.is_yes).map(it => it.pairing)
+  noes.filter(it => @model_names[it.model].equals_no_case_ascii(name))
+}
+
+fn Ledger.add_look(edit self, position: Size, name: Str, extra_seconds: Int) {
+  @ids_given += 1
+  (id, noes) = (LookId(@ids_given), @noes_of_look(name))
+  @garments.insert(position, Garment { id, extra_seconds })
+  @look_names[id] = name
+  for edit fitting in @fittings {
+    if noes.has(fitting.pairing) { fitting.pairing.look = id }
+  }
+}
+
+fn Ledger.add_model(edit self, name: Str) {
+  @ids_given += 1
+  (id, noes) = (ModelId(@ids_given), @noes_of_model(name))
+  @models.push(id)
+  @model_names[id] = name
+  for edit fitting in @fittings {
+    if noes.has(fitting.pairing) { fitting.pairing.model = id }
+  }
+}
+
+fn Ledger.describe_look(edit self, look: LookId, design: Design, renaming: Renaming) {
+  position = @garments.find_where(it => it.id == look) else panic("it's in the show")
+  is_anothers = @noes_of_look(design.name).any(it => it.look != look)
+  is_in_doubt = @look_names[look] != design.name and @fittings.any(it => it.pairing.look == look)
+  if renaming == :replacement or (renaming == :unasked and (is_in_doubt or is_anothers)) {
+    @garments.remove(position)
+    @add_look(position, design.name, design.extra_seconds)
+  } else if not is_anothers {
+    @look_names[look] = design.name
+    @garments[position].extra_seconds = design.extra_seconds
+  }
+}
+
+fn Ledger.describe_model(edit self, model: ModelId, name: Str, renaming: Renaming) {
+  is_anothers = @noes_of_model(name).any(it => it.model != model)
+  is_in_doubt = @model_names[model] != name and @fittings.any(it => it.pairing.model == model)
+  if renaming == :replacement or (renaming == :unasked and (is_in_doubt or is_anothers)) {
+    @note(:change(:remove_model(model)))
+    @add_model(name)
+  } else if not is_anothers {
+    @model_names[model] = name
+  }
 }
 
 pub fn Ledger.note(edit self, step: Step) {
@@ -75,39 +135,19 @@ pub fn Ledger.note(edit self, step: Step) {
       if fitting.pairing == pairing { fitting.minutes = minutes }
     }
     :change(:reserve(look, model)) => @change_garment(look, it => it.reserved_for = model)
-    :change(:describe_look(look, design, renaming)) => {
-      position = @garments.find_where(it => it.id == look) else panic("it's in the show")
-      is_in_doubt =
-        @garments[position].name != design.name and @fittings.any(it => it.pairing.look == look)
-      if renaming == :replacement or (renaming == :unasked and is_in_doubt) {
-        @note(:change(:cut_look(look)))
-        @note(:change(:add_look(design)))
-        @garments.insert(position, @garments.pop() else panic("it was just added"))
-      } else {
-        @garments[position].name = design.name
-        @garments[position].extra_seconds = design.extra_seconds
-      }
-    }
-    :change(:describe_model(model, name, body, renaming)) => {
-      is_in_doubt = @fittings.any(it => it.pairing.model == model)
-      if renaming == :replacement or (renaming == :unasked and is_in_doubt) {
-        @note(:change(:remove_model(model)))
-        @note(:change(:add_model(name, body)))
-      }
-    }
+    :change(:describe_look(look, design, renaming)) => @describe_look(look, design, renaming)
+    :change(:describe_model(model, name, _, renaming)) => @describe_model(model, name, renaming)
     :change(:move_look(move)) => @garments.swap(move.from.index, move.to.index)
     :change(:cut_look(look)) => @garments.retain(it => it.id != look)
-    :change(:add_look(design)) => {
-      @ids_given += 1
-      @garments.push(Garment {
-        id: LookId(@ids_given),
-        name: design.name,
-        extra_seconds: design.extra_seconds,
-      })
+    :change(:add_look(design)) => @add_look(@garments.size, design.name, design.extra_seconds)
+    :change(:add_model(name, _)) => @add_model(name)
+    :change(:paste_looks(rows)) => for row in rows {
+      is_known = @garments.any(it => @look_names[it.id].equals_no_case_ascii(row.name))
+      if not is_known { @add_look(@garments.size, row.name, 0) }
     }
-    :change(:add_model(_, _)) => {
-      @ids_given += 1
-      @models.push(ModelId(@ids_given))
+    :change(:paste_models(rows)) => for row in rows {
+      is_known = @models.any(it => @model_names[it].equals_no_case_ascii(row.name))
+      if not is_known { @add_model(row.name) }
     }
     :change(:remove_model(model)) => {
       for garment in copy @garments {

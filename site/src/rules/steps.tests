@@ -4,6 +4,7 @@ import extra/sortable/moves { Move, Place }
 import ./edits { Edit, Renaming, edited }
 import ./fixtures { hem, sample_size }
 import ./limits { Limits }
+import ./sheet { Row }
 import ./show { Show, Verdict }
 import ./wardrobe { Design, Look, LookId, Pairing }
 
@@ -29,7 +30,7 @@ pub fn random_steps(
 ) -> List<Step> {
   var rng = random.new(seed), show = copy start, steps = List<Step>()
   while steps.size < count {
-    step = draw(edit rng, show, "New {steps.size}") else continue
+    step = draw(edit rng, show) else continue
     if not is_wanted(show, step) { continue }
     show = after_step(show, step)
     steps.push(step)
@@ -42,8 +43,16 @@ fn one_of<T: Copy>(edit rng: random.Rng, items: [T]) -> T? {
   if items.is_empty() { none } else { items[rng.below(items.size)] }
 }
 
+// There are few names, in either case, so that those who leave often come back.
+fn draw_name(edit rng: random.Rng, initial: Str, count: Int) -> Text {
+  name = "{initial}{rng.below(count)}"
+  if rng.below(2) == 0 { name } else { name.lower_ascii() }
+}
+
+fn row_for(name: Str) -> List<Row> { [Row { name, size: sample_size, words: [] }] }
+
 // The show keeps from 1 to 6 looks and from 1 to 4 models, so every assignment can be tried.
-fn draw(edit rng: random.Rng, show: Show, name: Str) -> Step? {
+fn draw(edit rng: random.Rng, show: Show) -> Step? {
   look = try one_of(edit rng, show.looks)
   model = try one_of(edit rng, show.models)
   pairing = Pairing { look: look.id, model: model.id }
@@ -52,7 +61,12 @@ fn draw(edit rng: random.Rng, show: Show, name: Str) -> Step? {
   verdicts: List<Verdict> = [:fits, :fits, :no, :no, hem(10), hem(25), hem(35), hem(45), hem(70)]
   renaming = try one_of(edit rng, Renaming.all)
 
-  match rng.below(47) {
+  // The forms refuse a name that's in use, and pasting doesn't.
+  (look_name, model_name) = (draw_name(edit rng, "L", 7), draw_name(edit rng, "M", 5))
+  is_new_look = not show.looks.any(it => it.name.equals_no_case_ascii(look_name))
+  is_new_model = not show.models.any(it => it.name.equals_no_case_ascii(model_name))
+
+  match rng.below(54) {
     0..=21 => :answer(pairing, try one_of(edit rng, verdicts))
     22 | 23 => :undo(try one_of(edit rng, show.verdicts.keys()))
     24 => :undo(try one_of(edit rng, sewn))
@@ -68,19 +82,21 @@ fn draw(edit rng: random.Rng, show: Show, name: Str) -> Step? {
         :unasked,
       )
     )
-    35 | 44 => :change(:describe_model(model.id, name, model.body, renaming))
+    35 | 44 | 47 if is_new_model => :change(:describe_model(model.id, model_name, model.body, renaming))
     36 => :change(:set_tailors(1 + rng.below(3)))
     37 => :change(:set_sewing_time(30 * rng.below(4)))
-    38 => :change(:set_timing(name, Limits {
+    38 => :change(:set_timing(look_name, Limits {
       ..show.limits,
       change: try one_of(edit rng, [0, 30, 60, 61]),
     }))
     39 => :change(:move_look(try move_earlier(show.looks, rng.below(show.looks.size))))
-    40 if show.looks.size > 1 => :change(:cut_look(look.id))
-    41 if show.looks.size < 6 => :change(:add_look(Design { name, cut_for: sample_size }))
-    42 if show.models.size > 1 => :change(:remove_model(model.id))
-    43 if show.models.size < 4 => :change(:add_model(name, sample_size))
-    45 | 46 => :change(:describe_look(look.id, Design { ..look.design(), name }, renaming))
+    40 | 48 if show.looks.size > 1 => :change(:cut_look(look.id))
+    41 | 50 if show.looks.size < 6 and is_new_look => :change(:add_look(Design { name: look_name, cut_for: sample_size }))
+    42 | 49 if show.models.size > 1 => :change(:remove_model(model.id))
+    43 | 51 if show.models.size < 4 and is_new_model => :change(:add_model(model_name, sample_size))
+    45 | 46 if is_new_look => :change(:describe_look(look.id, Design { ..look.design(), name: look_name }, renaming))
+    52 if show.looks.size < 6 => :change(:paste_looks(row_for(look_name)))
+    53 if show.models.size < 4 => :change(:paste_models(row_for(model_name)))
     else => none
   }
 }

@@ -18,10 +18,13 @@ table sizes_of(name: Str) -> Str {
   else                 => "178,83,61,90"
 }
 
-// Pastes these names in on one screen, and stays there.
 pub fn paste(tab: BrowserTab, screen: Str, names: [Str]) {
+  paste_rows(tab, screen, names.map(name => "{name},{sizes_of(name)}").join("\n"))
+}
+
+pub fn paste_rows(tab: BrowserTab, screen: Str, rows: Str) {
   click_through(tab, [screen, "Paste from a spreadsheet"])
-  tab.type("Rows", names.map(name => "{name},{sizes_of(name)}").join("\n"))
+  tab.type("Rows", rows)
   tab.click("Add rows")
 }
 
