@@ -60,6 +60,8 @@ fn is_offered(show: Show, step: Step) -> Bool {
     :change(:set_sewn(pairing, is_sewn)) =>
       is_pinned(show, pairing, not is_sewn) and show.can_judge(pairing)
     :change(:revise(pairing, _, _)) => is_pinned(show, pairing, false) and is_listed(show, pairing)
+    :change(:describe_model(_, name, _, :correction)) if show.model_left_noes(name) => false
+    :change(:describe_look(_, design, :correction)) if show.look_left_noes(design.name) => false
     :change(:describe_model(id, name, _, renaming)) => (renaming != :unasked)
       == (name != words.name_of(show, id) and show.verdicts.any((it, _) => it.model == id))
     :change(:describe_look(id, design, renaming)) => (renaming != :unasked)

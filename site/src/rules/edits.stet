@@ -2,7 +2,10 @@
 // views describe an edit and never hold the show, so the claims here cover every form and button.
 import extra/sortable/moves { Move }
 import ./limits { Limits, Minutes, Tailors }
-import ./promises { keeps_names_on_verdicts, keeps_rejections, makes_up_no_verdict }
+import ./promises {
+  has_handed_back_noes, has_no_namesakes, keeps_names_on_verdicts, keeps_rejections,
+  makes_up_no_verdict, rejects_the_same_names,
+}
 import ./sheet { Row }
 import ./show { JobMinutes, Show }
 import ./wardrobe { Design, LookId, Measurements, ModelId, Pairing }
@@ -38,15 +41,28 @@ pub table is_in_passing(change: Edit) -> Bool {
 }
 
 pub fn edited(before: Show, change: Edit) -> Show {
+  spec is_correction =
+    change is :describe_model(_, _, _, :correction) | :describe_look(_, _, :correction)
+
   // An edit can't make up a yes, or take back a no.
-  claim makes_up_no_verdict(before.verdicts, result.verdicts)
-  claim keeps_rejections(before.verdicts, result.verdicts)
-  claim change is :remove_model(_) | :describe_model(..) | :revise(..) | :set_sewn(..)
+  claim makes_up_no_verdict(before.verdicts, result.verdicts, before.last_id)
+  claim keeps_rejections(
+    before.verdicts, result.verdicts, result.former_looks, result.former_models,
+  )
+  claim change is :add_model(..) | :paste_models(_) | :describe_model(..) | :remove_model(_)
+    or change is :add_look(_) | :paste_looks(_) | :describe_look(..) | :revise(..) | :set_sewn(..)
     or identical(result.verdicts, before.verdicts)
 
-  // A verdict never passes to another name, unless the stylist says that it's a correction.
-  claim change is :describe_model(_, _, _, :correction) | :describe_look(_, _, :correction)
-    or keeps_names_on_verdicts(before, result)
+  // A correction keeps every verdict. No other edit passes one to another name, or parts a no from
+  // its names.
+  claim if is_correction { identical(result.verdicts, before.verdicts) }
+  claim is_correction or keeps_names_on_verdicts(before, result)
+  claim is_correction or rejects_the_same_names(before, result)
+
+  // Whoever comes back gets her noes, by any edit. The forms don't let two share a name.
+  claim if has_handed_back_noes(before) and has_no_namesakes(before) {
+    has_handed_back_noes(result)
+  }
 
   var show = copy before
   match change {
@@ -71,8 +87,9 @@ pub fn edited(before: Show, change: Edit) -> Show {
   show
 }
 
-// A new name on one who has verdicts is someone else's, until the stylist says otherwise.
-table is_replaced(renaming: Renaming, is_new_name: Bool, has_verdicts: Bool) -> Bool {
+// Unless the stylist has been asked, a new name is someone else's if any verdict is at stake: under
+// the old name, or waiting for the new one.
+table is_replaced(renaming: Renaming, is_new_name: Bool, is_at_stake: Bool) -> Bool {
   :replacement | _    | _    => true
   :unasked     | true | true => true
   _            | _    | _    => false
@@ -80,7 +97,8 @@ table is_replaced(renaming: Renaming, is_new_name: Bool, has_verdicts: Bool) -> 
 
 fn describe_model(edit show: Show, id: ModelId, name: Str, body: Measurements, renaming: Renaming) {
   known = show.model(id) else return
-  if is_replaced(renaming, name != known.name, show.model_has_verdicts(id)) {
+  is_at_stake = show.model_has_verdicts(id) or show.model_left_noes(name)
+  if is_replaced(renaming, name != known.name, is_at_stake) {
     show.remove_model(id)
     show.add_model(name, body)
   } else {
@@ -90,7 +108,8 @@ fn describe_model(edit show: Show, id: ModelId, name: Str, body: Measurements, r
 
 fn describe_look(edit show: Show, id: LookId, design: Design, renaming: Renaming) {
   position = show.position_of(id) else return
-  if is_replaced(renaming, design.name != show.looks[position].name, show.look_has_verdicts(id)) {
+  is_at_stake = show.look_has_verdicts(id) or show.look_left_noes(design.name)
+  if is_replaced(renaming, design.name != show.looks[position].name, is_at_stake) {
     show.cut_look(id)
     show.insert_look(position, design)
   } else {

@@ -1,5 +1,6 @@
 // The words in which the claims about a show are written. None of this runs, and the code that it
 // judges shares none of it.
+import unicode { name_key }
 import ./show { Show, Verdict }
 import ./wardrobe { Look, LookId, Model, ModelId, Pairing }
 
@@ -58,20 +59,94 @@ pub spec fn gains_nothing(
     and (is_sewn_on(before, look, model) or not is_sewn_on(after, look, model))
 }
 
+// The only new verdicts are noes that have come back, to an id that's been given out since
+// `last_id`.
 pub spec fn makes_up_no_verdict(
   before: Map<Pairing, Verdict>,
   after: Map<Pairing, Verdict>,
+  last_id: Int,
 ) -> Bool {
   every pairing: Pairing {
-    (before.get(pairing), after.get(pairing)) is (_, none)
-      | (some(:fits), some(:fits))
-      | (some(:alter(_)), some(:alter(_)))
-      | (some(:no), some(:no))
+    match (before.get(pairing), after.get(pairing)) {
+      (_, none) | (some(:fits), some(:fits)) | (some(:alter(_)), some(:alter(_))) => true
+      (some(:no), some(:no)) => true
+      (none, some(:no)) => Int(pairing.look) > last_id or Int(pairing.model) > last_id
+      else => false
+    }
   }
 }
 
-pub spec fn keeps_rejections(before: Map<Pairing, Verdict>, after: Map<Pairing, Verdict>) -> Bool {
+// A no stays with its ids, unless its look or its model has been removed.
+pub spec fn keeps_rejections(
+  before: Map<Pairing, Verdict>,
+  after: Map<Pairing, Verdict>,
+  former_looks: Map<LookId, Text>,
+  former_models: Map<ModelId, Text>,
+) -> Bool {
   every pairing: Pairing {
-    if before.get(pairing) == some(:no) { after.get(pairing) == some(:no) }
+    if before.get(pairing) == some(:no) {
+      after.get(pairing) == some(:no)
+        or former_looks.has(pairing.look)
+        or former_models.has(pairing.model)
+    }
   }
+}
+
+// Names are compared by their keys, and may be those of a look or a model that has been removed.
+pub spec fn rejects_the_same_names(before: Show, after: Show) -> Bool {
+  every look_key: Text {
+    every model_key: Text {
+      rejects(before, look_key, model_key) == rejects(after, look_key, model_key)
+    }
+  }
+}
+
+// No verdict of no is left waiting for a name that's in the show, where the plan wouldn't see it.
+pub spec fn has_handed_back_noes(show: Show) -> Bool {
+  every pairing, verdict in show.verdicts {
+    verdict is not :no
+      or ((every look in show.looks {
+        show.former_looks.get(pairing.look).map(name_key) != name_key(look.name)
+      })
+        and every model in show.models {
+          show.former_models.get(pairing.model).map(name_key) != name_key(model.name)
+        })
+  }
+}
+
+pub spec fn has_no_namesakes(show: Show) -> Bool {
+  (every a in show.looks {
+    every b in show.looks { a.id == b.id or name_key(a.name) != name_key(b.name) }
+  })
+    and every a in show.models {
+      every b in show.models { a.id == b.id or name_key(a.name) != name_key(b.name) }
+    }
+}
+
+// This holds of adding a look or a model, and so of pasting any number.
+pub spec fn only_hands_back_noes(before: Show, after: Show) -> Bool {
+  after.last_id >= before.last_id
+    and makes_up_no_verdict(before.verdicts, after.verdicts, before.last_id)
+    and keeps_rejections(before.verdicts, after.verdicts, after.former_looks, after.former_models)
+    and keeps_names_on_verdicts(before, after)
+    and rejects_the_same_names(before, after)
+    and (has_handed_back_noes(after) or not has_handed_back_noes(before))
+}
+
+spec fn rejects(show: Show, look_key: Text, model_key: Text) -> Bool {
+  any pairing, verdict in show.verdicts {
+    verdict is :no
+      and look_goes_by(show, pairing.look, look_key)
+      and model_goes_by(show, pairing.model, model_key)
+  }
+}
+
+spec fn look_goes_by(show: Show, id: LookId, key: Text) -> Bool {
+  (show.former_looks.get(id) is some(name) and name_key(name) == key)
+    or any look in show.looks { look.id == id and name_key(look.name) == key }
+}
+
+spec fn model_goes_by(show: Show, id: ModelId, key: Text) -> Bool {
+  (show.former_models.get(id) is some(name) and name_key(name) == key)
+    or any model in show.models { model.id == id and name_key(model.name) == key }
 }

@@ -1,6 +1,7 @@
 // Reads models or looks from rows that were copied out of a spreadsheet.
 import csv
 import unicode
+import ./promises { only_hands_back_noes }
 import ./show { Show }
 import ./wardrobe { Cm, Color, Design, Measure, Measurements, Shape, is_same_name }
 
@@ -84,7 +85,11 @@ fn read_cm(cell: Str) -> Cm? {
 
 // A name that's there already gets the new measurements, and keeps its verdicts.
 pub fn add_models(edit show: Show, rows: [Row]) {
+  claim only_hands_back_noes(old show, show)
+
   for row in rows {
+    invariant only_hands_back_noes(old show, show)
+
     if show.models.first_where(model => is_same_name(model.name, row.name)) is some(known) {
       show.describe_model(known.id, known.name, row.size)
     } else {
@@ -95,7 +100,11 @@ pub fn add_models(edit show: Show, rows: [Row]) {
 
 // The same goes for looks. A new one is sketched from its words, as "Red silk gown" would be.
 pub fn add_looks(edit show: Show, rows: [Row]) {
+  claim only_hands_back_noes(old show, show)
+
   for row in rows {
+    invariant only_hands_back_noes(old show, show)
+
     if show.looks.first_where(look => is_same_name(look.name, row.name)) is some(known) {
       show.describe_look(known.id, Design { ..known.design(), cut_for: row.size })
     } else {

@@ -3,10 +3,11 @@ import json { Json }
 import extra/sortable/moves { Move }
 import ./limits { Limits }
 import ./promises {
-  gains_nothing, has_yes, is_sewn_on, keeps_designs, keeps_models, keeps_rejections,
+  gains_nothing, only_hands_back_noes, has_handed_back_noes, has_no_namesakes,
+  rejects_the_same_names, has_yes, is_sewn_on, keeps_designs, keeps_models, keeps_rejections,
   keeps_reservations, makes_up_no_verdict,
 }
-import ./wardrobe { Design, Look, LookId, Measurements, Model, ModelId, Pairing }
+import ./wardrobe { Design, Look, LookId, Measurements, Model, ModelId, Pairing, is_same_name }
 
 pub type JobMinutes = Int where 1 <= it <= 6000, "Give whole minutes, from 1 to 6000."
 pub data Alteration { work: Text, minutes: JobMinutes, is_sewn: Bool = false }
@@ -19,14 +20,17 @@ pub fn Verdict.minutes_to_sew(self) -> Int {
 
 pub fn Verdict.is_sewn(self) -> Bool { self is :alter(alteration) and alteration.is_sewn }
 
-// `looks` is in running order, and `verdicts` is in the order of the fittings.
+// `looks` is in running order, and `verdicts` is in the order of the fittings. Those who were
+// removed with verdicts leave their names in `former_models` and `former_looks`.
 pub type Show {
   pub title: Text,
   pub limits: Limits = Limits {},
   pub readonly models: List<Model> = [],
   pub readonly looks: List<Look> = [],
   pub readonly verdicts: Map<Pairing, Verdict> = Map(),
-  last_id: Int = 0,
+  pub readonly former_models: Map<ModelId, Text> = Map(),
+  pub readonly former_looks: Map<LookId, Text> = Map(),
+  pub readonly last_id: Int = 0,
 }
   // Verdicts go by ids, so no two models share one, and no two looks. A file that breaks one of
   // these claims can't be read.
@@ -44,7 +48,11 @@ pub type Show {
   claim every pairing, _ in @verdicts {
     Int(pairing.look) <= @last_id and Int(pairing.model) <= @last_id
   }
-  // An id is never used twice, so a newcomer can't inherit the verdicts of one who was removed.
+  claim every id, _ in @former_models { Int(id) <= @last_id }
+  claim every id, _ in @former_looks { Int(id) <= @last_id }
+  claim every model in @models { not @former_models.has(model.id) }
+  claim every look in @looks { not @former_looks.has(look.id) }
+  // An id is never used twice, so a newcomer can't inherit the yeses of one who was removed.
   claim every method { @last_id >= old @last_id }
   claim every method {
     every now in @models {
@@ -61,10 +69,12 @@ pub type Show {
   claim every method except [describe_look] { keeps_designs(old @looks, @looks) }
   // A reservation lasts until it's changed, or its model leaves.
   claim every method except [reserve, remove_model] { keeps_reservations(old @looks, @looks) }
-  // Nothing but undoing it takes back a no.
-  claim every method except [undo_verdict] { keeps_rejections(old @verdicts, @verdicts) }
+  // Nothing but undoing it takes back a no, though one who comes back takes hers to a new id.
+  claim every method except [undo_verdict] {
+    keeps_rejections(old @verdicts, @verdicts, @former_looks, @former_models)
+  }
   // Nothing but recording it makes a verdict, or turns one kind into another.
-  claim every method except [record] { makes_up_no_verdict(old @verdicts, @verdicts) }
+  claim every method except [record] { makes_up_no_verdict(old @verdicts, @verdicts, old @last_id) }
   // A look stays sewn for its model until the tick is taken back, or else none of the others has a
   // yes in it, since they tried it as it was before.
   claim every method except [set_sewn] {
@@ -240,28 +250,81 @@ pub fn Show.look_has_verdicts(self, id: LookId) -> Bool {
   @verdicts.any((pairing, _) => pairing.look == id)
 }
 
+// Whether a model of this name was removed, and has noes to come back to.
+pub fn Show.model_left_noes(self, name: Str) -> Bool {
+  @verdicts.any(
+    (pairing, verdict) => verdict is :no and was_named(@former_models, pairing.model, name)
+  )
+}
+
+pub fn Show.look_left_noes(self, name: Str) -> Bool {
+  @verdicts.any(
+    (pairing, verdict) => verdict is :no and was_named(@former_looks, pairing.look, name)
+  )
+}
+
+fn was_named<Id: Key>(former: Map<Id, Text>, id: Id, name: Str) -> Bool {
+  former.get(id) is some(was) and is_same_name(was, name)
+}
+
+// Each no keeps its place in the order of the fittings.
+fn with_noes_moved(
+  verdicts: Map<Pairing, Verdict>,
+  heir: fn(Pairing) -> Pairing,
+) -> Map<Pairing, Verdict> {
+  Map.of_pairs(
+    verdicts.map(
+      (pairing, verdict) => (if verdict is :no { heir(pairing) } else { pairing }, verdict)
+    )
+  )
+}
+
 pub fn Show.fittings_left(self) -> Int { max(0, @limits.fittings - @verdicts.size) }
 
-pub fn Show.add_look(edit self, design: Design) { @insert_look(@looks.size, design) }
+pub fn Show.add_look(edit self, design: Design) {
+  claim @looks == old @looks + [design.as_look(LookId(@last_id), none)]
+  claim only_hands_back_noes(old self, self)
 
+  @insert_look(@looks.size, design)
+}
+
+// A look that comes back under its name gets its noes back, and nothing else.
 pub fn Show.insert_look(edit self, position: Size, design: Design) {
   require position <= @looks.size
   claim @looks
     == (old @looks)[..position]
       + [design.as_look(LookId(@last_id), none)]
       + (old @looks)[position..]
-  claim every pairing, _ in @verdicts { pairing.look != LookId(@last_id) }
+  claim every pairing, verdict in @verdicts { pairing.look != LookId(@last_id) or verdict is :no }
+  claim only_hands_back_noes(old self, self)
 
   @last_id += 1
-  @looks.insert(position, design.as_look(LookId(@last_id), none))
+  id = LookId(@last_id)
+  @looks.insert(position, design.as_look(id, none))
+  @verdicts = with_noes_moved(@verdicts, it => {
+    if was_named(@former_looks, it.look, design.name) { Pairing { ..it, look: id } } else { it }
+  })
 }
 
+// It can't take the name of a look that was cut with noes.
 pub fn Show.describe_look(edit self, id: LookId, design: Design) {
+  spec is_free = not (old self).look_left_noes(design.name)
   claim @looks == (old @looks).map(look => {
-    if look.id == id { design.as_look(id, look.reserved_for) } else { look }
+    if look.id == id and (look.name == design.name or is_free) {
+      design.as_look(id, look.reserved_for)
+    } else {
+      look
+    }
   })
 
+  claim if every look in old @looks { look.id != id or look.name == design.name } {
+    rejects_the_same_names(old self, self)
+  }
+
+  claim if has_handed_back_noes(old self) { has_handed_back_noes(self) }
+
   position = @position_of(id) else return
+  if design.name != @looks[position].name and @look_left_noes(design.name) { return }
   @looks[position] = design.as_look(id, @looks[position].reserved_for)
 }
 
@@ -283,24 +346,49 @@ pub fn Show.move_look(edit self, move: Move<LookId>) {
 // Its verdicts stay, since those fittings have been used up.
 pub fn Show.cut_look(edit self, id: LookId) {
   claim @looks == (old @looks).filter(look => look.id != id)
+  claim rejects_the_same_names(old self, self)
+  claim if has_handed_back_noes(old self) and has_no_namesakes(old self) {
+    has_handed_back_noes(self)
+  }
 
+  position = @position_of(id) else return
+  if @look_has_verdicts(id) { @former_looks[id] = @looks[position].name }
   @looks.retain(look => look.id != id)
 }
 
+// A model who comes back under her name gets her noes back, and nothing else.
 pub fn Show.add_model(edit self, name: Str, body: Measurements) {
   claim @models == old @models + [Model { id: ModelId(@last_id), name, body }]
-  claim every pairing, _ in @verdicts { pairing.model != ModelId(@last_id) }
+  claim every pairing, verdict in @verdicts { pairing.model != ModelId(@last_id) or verdict is :no }
+  claim only_hands_back_noes(old self, self)
 
   @last_id += 1
-  @models.push(Model { id: ModelId(@last_id), name, body })
+  id = ModelId(@last_id)
+  @models.push(Model { id, name, body })
+  @verdicts = with_noes_moved(@verdicts, it => {
+    if was_named(@former_models, it.model, name) { Pairing { ..it, model: id } } else { it }
+  })
 }
 
+// She can't take the name of a model who left with noes.
 pub fn Show.describe_model(edit self, id: ModelId, name: Str, body: Measurements) {
+  spec is_free = not (old self).model_left_noes(name)
   claim @models == (old @models).map(model => {
-    if model.id == id { Model { ..model, name, body } } else { model }
+    if model.id == id and (model.name == name or is_free) {
+      Model { ..model, name, body }
+    } else {
+      model
+    }
   })
 
+  claim if every model in old @models { model.id != id or model.name == name } {
+    rejects_the_same_names(old self, self)
+  }
+
+  claim if has_handed_back_noes(old self) { has_handed_back_noes(self) }
+
   index = @models.find_where(model => model.id == id) else return
+  if name != @models[index].name and @model_left_noes(name) { return }
   @models[index] = Model { ..@models[index], name, body }
 }
 
@@ -313,6 +401,11 @@ pub fn Show.set_away(edit self, id: ModelId, is_away: Bool) {
 // body may no longer fit the others who had a yes, so they have to try it again.
 pub fn Show.remove_model(edit self, id: ModelId) {
   claim @models == (old @models).filter(model => model.id != id)
+  claim rejects_the_same_names(old self, self)
+  claim if has_handed_back_noes(old self) and has_no_namesakes(old self) {
+    has_handed_back_noes(self)
+  }
+
   claim @looks == (old @looks).map(look => {
     if look.reserved_for == id { Look { ..look, reserved_for: none } } else { look }
   })
@@ -321,6 +414,7 @@ pub fn Show.remove_model(edit self, id: ModelId) {
   @verdicts.retain(
     (pairing, verdict) => verdict is :no or pairing.model == id or not sewn.has(pairing.look)
   )
+  if @model(id) is some(model) and @model_has_verdicts(id) { @former_models[id] = model.name }
   @models.retain(model => model.id != id)
   for edit look in @looks {
     if look.reserved_for == id { look.reserved_for = none }

@@ -89,7 +89,7 @@ test "undoing a sewn alteration in a look that's been cut leaves its other verdi
   expect show.verdicts.keys() == [pair(0, 0)]
 }
 
-test "a model and a look that are removed and added again start with no verdicts" {
+test "a model and a look that are removed and added again start with no yeses" {
   var show = Show("Test")
   for _ in 0..2 {
     show.add_look(Design { name: "Gown", cut_for: sample_size })
@@ -122,6 +122,19 @@ test "a file can't be read if its ids are shared, or have yet to be given out" {
     (`"id":1,"name":"M1"`, `"id":3,"name":"M1"`),
     (`"look":1`, `"look":3`),
     (`"model":1`, `"model":3`),
+    (`"former_models":[]`, `"former_models":[[1,"Ann"]]`),
+    (`"former_models":[]`, `"former_models":[[3,"Ann"]]`),
+    (`"former_looks":[]`, `"former_looks":[[1,"Gown"]]`),
+    (`"former_looks":[]`, `"former_looks":[[3,"Gown"]]`),
   )
   expect json.try_decode<Show>(text.replace(sound, unsound)) is none
+}
+
+test "an older save opens, and a name that it has lost stays lost" {
+  var show = json.decode<Show>("""
+    \{"title":"Old","last_id":2,"models":[],"verdicts":[[\{"look":2,"model":1},"no"]],
+    "looks":[\{"id":2,"name":"Gown","cut_for":\{"height":178,"bust":83,"waist":61,"hips":90}}]}
+    """)
+  show.add_model("Ann", sample_size)
+  expect show.can_try(pair(2, 3)) and show.fittings_left() == 59
 }

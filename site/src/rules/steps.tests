@@ -82,7 +82,8 @@ fn draw(edit rng: random.Rng, show: Show) -> Step? {
         :unasked,
       )
     )
-    35 | 44 | 47 if is_new_model => :change(:describe_model(model.id, model_name, model.body, renaming))
+    35 | 44 | 47 if is_new_model =>
+      :change(:describe_model(model.id, model_name, model.body, renaming))
     36 => :change(:set_tailors(1 + rng.below(3)))
     37 => :change(:set_sewing_time(30 * rng.below(4)))
     38 => :change(:set_timing(look_name, Limits {
@@ -91,10 +92,12 @@ fn draw(edit rng: random.Rng, show: Show) -> Step? {
     }))
     39 => :change(:move_look(try move_earlier(show.looks, rng.below(show.looks.size))))
     40 | 48 if show.looks.size > 1 => :change(:cut_look(look.id))
-    41 | 50 if show.looks.size < 6 and is_new_look => :change(:add_look(Design { name: look_name, cut_for: sample_size }))
+    41 | 50 if show.looks.size < 6 and is_new_look =>
+      :change(:add_look(Design { name: look_name, cut_for: sample_size }))
     42 | 49 if show.models.size > 1 => :change(:remove_model(model.id))
     43 | 51 if show.models.size < 4 and is_new_model => :change(:add_model(model_name, sample_size))
-    45 | 46 if is_new_look => :change(:describe_look(look.id, Design { ..look.design(), name: look_name }, renaming))
+    45 | 46 if is_new_look =>
+      :change(:describe_look(look.id, Design { ..look.design(), name: look_name }, renaming))
     52 if show.looks.size < 6 => :change(:paste_looks(row_for(look_name)))
     53 if show.models.size < 4 => :change(:paste_models(row_for(model_name)))
     else => none

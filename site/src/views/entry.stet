@@ -8,11 +8,13 @@ import ../rules/wardrobe { Cm, Measurements, is_same_name }
 pub data Entry { name: Text, size: Measurements, renaming: Renaming = :unasked }
 
 // `saved` is none for a newcomer. `taken` has the others' names, and `children` any further fields.
+// `left_noes` says whether a name is that of one who was removed with noes.
 pub view EntryDialog(
   title: Str,
   saved: Entry?,
   has_verdicts: Bool,
   taken: [Text],
+  left_noes: fn(Str) -> Bool,
   children: view(),
   on.save: Entry,
   on.remove,
@@ -77,6 +79,7 @@ pub view EntryDialog(
     <RenamingDialog
       name={known.name}
       new_name={entry.name}
+      is_returning={left_noes(entry.name)}
       on.answer={save(Entry { ..entry, renaming: value })}
       on.close={@in_question = none}
     />
@@ -84,14 +87,19 @@ pub view EntryDialog(
 }
 
 // Cancel has the focus, so that a second Enter can't answer.
-view RenamingDialog(name: Str, new_name: Str, on.answer: Renaming, on.close) {
+view RenamingDialog(name: Str, new_name: Str, is_returning: Bool, on.answer: Renaming, on.close) {
   <dialog.AlertDialog class="renaming" aria-label="Correction or replacement" on.close={on.close()}>
     <h2>"Is this a correction or a replacement?"</h2>
     <p>"A correction only changes the name from {name} to {new_name}, and keeps every verdict."</p>
     <p>"A replacement removes {name} and adds {new_name}, with fittings still to do."</p>
+    if is_returning {
+      <p class="alert warning" role="alert">
+        "This can't be a correction, since {new_name} was removed with a No on record. A replacement gets it back."
+      </p>
+    }
     <footer>
       <button autofocus on.click={on.close()}>"Cancel"</button>
-      <button on.click={on.answer(:correction)}>"Correction"</button>
+      <button disabled={is_returning} on.click={on.answer(:correction)}>"Correction"</button>
       <button on.click={on.answer(:replacement)}>"Replacement"</button>
     </footer>
   </dialog.AlertDialog>

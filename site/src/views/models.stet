@@ -98,6 +98,7 @@ view ModelDialog(plan: Plan, model: Model?, on.close) {
     saved={model.map(it => Entry { name: it.name, size: it.body })}
     has_verdicts={model is some(known) and plan.show.model_has_verdicts(known.id)}
     taken={plan.show.models.filter(other => model?.id != other.id).map(other => other.name)}
+    left_noes={name => plan.show.model_left_noes(name)}
     on.save={save(model, value)}
     on.remove={if model is some(leaving) { remove(leaving) }}
     on.close={on.close()}

@@ -101,6 +101,7 @@ view LookDialog(plan: Plan, look: Look?, on.close) {
     saved={look.map(it => Entry { name: it.name, size: it.cut_for })}
     has_verdicts={look is some(known) and plan.show.look_has_verdicts(known.id)}
     taken={plan.show.looks.filter(other => look?.id != other.id).map(other => other.name)}
+    left_noes={name => plan.show.look_left_noes(name)}
     on.save={save(value)}
     on.remove={if look is some(leaving) { remove(leaving) }}
     on.close={on.close()}

@@ -1,7 +1,7 @@
 // How the page names things.
 import ../rules/show { Show, Verdict }
 import ../rules/standing { Standing }
-import ../rules/wardrobe { ModelId, Pairing }
+import ../rules/wardrobe { LookId, ModelId, Pairing }
 
 pub fn name_of(show: Show, id: ModelId) -> Text { show.model(id)?.name else "a model who has left" }
 
@@ -12,10 +12,20 @@ pub fn short_name(show: Show, id: ModelId) -> Text {
   if show.models.count(model => model.name.cut(' ').0 == first) == 1 { first } else { name }
 }
 
-// Such as "look 4 on Awa Diallo".
+// Such as "look 4 on Awa Diallo". A no that's waiting for its look or its model keeps their names.
 pub fn pairing(show: Show, pair: Pairing) -> Text {
-  look = show.position_of(pair.look).map(position => looks([position])) else "a look that was cut"
-  "{look} on {name_of(show, pair.model)}"
+  if show.verdicts.get(pair) is some(:no) { return pairing_by_name(show, pair) }
+  "{look_of(show, pair.look)} on {name_of(show, pair.model)}"
+}
+
+fn pairing_by_name(show: Show, pair: Pairing) -> Text {
+  look = show.former_looks.get(pair.look).map(name => "{name} (removed)")
+  model = show.former_models.get(pair.model).map(name => "{name} (removed)")
+  "{look else look_of(show, pair.look)} on {model else name_of(show, pair.model)}"
+}
+
+fn look_of(show: Show, id: LookId) -> Text {
+  show.position_of(id).map(position => looks([position])) else "a look that was cut"
 }
 
 // Such as "look 4" or "looks 4, 9 and 12".
