@@ -1,6 +1,6 @@
-import test_tabs { css, wait }
+import test_tabs { BrowserTab, css, open_tab, wait }
 import ../rules/fixtures { remeasure, small_show }
-import ./opening { open_show, say_that }
+import ./opening { click_through, open_file, open_show, paste, say_that, start_show }
 
 with test_tabs
 
@@ -70,4 +70,61 @@ test "an alteration that takes too long gets a warning, and doesn't cast its loo
   expect tab.has_text(css("dialog .alert"), "can't fit this into the hours left")
   tab.click("Save alteration")
   expect tab.texts(css(".wearer")) == ["M1?"]
+}
+
+fn card(tab: BrowserTab) -> List<Text> { tab.texts(css(".fitting h2")) }
+
+// Once Cleo has come, the queue would rather have Bea try look 2.
+fn with_ann_dressing() -> BrowserTab {
+  tab = start_show(["Ann", "Bea"], ["Red gown", "Blue suit"])
+  expect card(tab) == ["Ann tries look 1"]
+  paste(tab, "Models", ["Cleo"])
+  tab.click("Fitting room")
+  tab
+}
+
+test "the card keeps its fitting through an edit and a reload, and the answer goes to it" {
+  tab = with_ann_dressing()
+  expect card(tab) == ["Ann tries look 1"]
+  expect tab.texts(css(".up-next li div"))[0] == "Bea2. Blue suit"
+  tab.reload()
+  expect card(tab) == ["Ann tries look 1"]
+  tab.press("f")
+  expect tab.texts(css(".wearer")) == ["Ann", "Bea?"]
+}
+
+test "a new tab opens on the fitting that's under way, and then each keeps its own" {
+  first = with_ann_dressing()
+  second = open_tab("/")
+  expect card(second) == ["Ann tries look 1"]
+  click_through(second, [css(".lineup li:last-child .figure"), "Try look 2 on Cleo"])
+  for tab in [first, second] { tab.reload() }
+  expect card(first) == ["Ann tries look 1"] and card(second) == ["Cleo tries look 2"]
+  say_that(second, "No")
+  expect card(first) == ["Ann tries look 1"]
+}
+
+test "undoing, redoing and opening a show ask the queue afresh" {
+  set_time_limit(120s)
+  tab = with_ann_dressing()
+  tab.press("ctrl+z")
+  expect card(tab) == ["Ann tries look 1"]
+  tab.click("Redo")
+  expect card(tab) == ["Bea tries look 2"]
+
+  click_through(tab, ["Try now: look 1 on Ann", "File", "Save to a file"])
+  other = open_tab("/")
+  open_file(other, tab.downloads()[0].text())
+  other.click("Replace")
+  expect card(tab) == ["Bea tries look 2"] and card(other) == ["Bea tries look 2"]
+}
+
+test "a fitting isn't kept until the card has shown it, or once it has been called off" {
+  tab = open_tab("/")
+  tab.click("Start your own show")
+  paste(tab, "Running order", ["Red gown", "Blue suit"])
+  for name in ["Ann", "Bea", "Cleo"] { paste(tab, "Models", [name]) }
+  click_through(tab, ["Fitting room", "Try now: look 1 on Ann"])
+  click_through(tab, ["Models", "Ann is here", "Ann is here", "Fitting room"])
+  expect card(tab) == ["Bea tries look 2"]
 }
