@@ -1,7 +1,7 @@
 // Takes the same steps by the page's controls and on the rules, which run natively here. No claim
 // says that a control names the right look or model, or that the page draws the plan that it has.
 import json
-import test_tabs { BrowserTab, css, wait }
+import test_tabs { BrowserTab, css, open_tab, wait }
 import ./rules/edits { Renaming }
 import ./rules/fixtures { hem, pair, planned, sample_size, small_show }
 import ./rules/limits { Limits }
@@ -27,25 +27,27 @@ fn pick(tab: BrowserTab, show: Show, pairing: Pairing) {
   tab.click("Try {words.pairing(show, pairing)}")
 }
 
-fn is_on_card(tab: BrowserTab, show: Show, pairing: Pairing) -> Bool {
-  position = show.position_of(pairing.look) else panic("it's in the show")
-  tab.texts(css(".fitting h2"))
-    == ["{words.name_of(show, pairing.model)} tries look {position + 1}"]
-}
-
-// Returns the fitting that has to outlast an edit. For the sewing list and for a model who comes or
-// goes, that's whichever is up. For the others it's one that the stylist has picked.
-fn begin_fitting(tab: BrowserTab, show: Show, what: Edit) -> Pairing? {
-  untried = show.looks
+fn untried(show: Show) -> List<Pairing> {
+  show.looks
     .flat_map(look => show.models.map(model => Pairing { look: look.id, model: model.id }))
     .filter(pairing => show.can_try(pairing))
-  if what is :set_sewing_time(_) | :set_tailors(_) | :set_sewn(..) | :revise(..) | :set_away(..) {
-    return untried.first_where(pairing => is_on_card(tab, show, pairing))
-  }
+}
 
-  picked = try untried.last()
-  pick(tab, show, picked)
-  picked
+fn on_card(tab: BrowserTab, show: Show) -> Pairing? {
+  heading = try tab.texts(css(".fitting h2")).first()
+  shown = untried(show).first_where(pairing => {
+    position = show.position_of(pairing.look) else panic("it's in the show")
+    heading == "{words.name_of(show, pairing.model)} tries look {position + 1}"
+  })
+
+  shown else panic("the card has a fitting that can't be tried")
+}
+
+// The card keeps the fitting that it had, for as long as that's wanted. Then it asks the queue.
+fn due_on_card(shown: Pairing?, before: Plan, after: Plan) -> Pairing? {
+  completes = after.is_complete() and not before.is_complete()
+  if shown is some(pairing) and after.show.can_try(pairing) and not completes { return pairing }
+  fitting_queue(after).first()?.pairing
 }
 
 fn look_name(show: Show, id: LookId) -> Text {
@@ -160,18 +162,23 @@ fn make_edit(tab: BrowserTab, show: Show, what: Edit) {
   }
 }
 
+// The steps are taken in one tab, while another stays in the fitting room.
 fn play(start: Show, steps: [Step]) {
-  tab = open_show(start)
+  (tab, other) = (open_show(start), open_tab("/"))
   var plan = planned(start)
-  for step in steps {
+  for index, step in steps {
     expect is_offered(plan.show, step)
-    under_way = if step is :change(what) { begin_fitting(tab, plan.show, what) } else { none }
+    if index % 3 == 2 and untried(plan.show).last() is some(it) { pick(tab, plan.show, it) }
+    under_way = if step is :change(_) { on_card(tab, plan.show) } else { none }
+    elsewhere = on_card(other, plan.show)
+    before = copy plan
     perform(tab, plan.show, step)
     plan = replan(plan, after_step(plan.show, step))
 
-    if under_way is some(pairing) and plan.show.can_try(pairing) {
-      expect is_on_card(tab, plan.show, pairing) or plan.cast_count() == plan.show.looks.size
-    }
+    if index % 4 == 0 { tab.reload() }
+    if index % 4 == 2 { other.reload() }
+    expect on_card(tab, plan.show) == due_on_card(under_way, before, plan)
+    expect on_card(other, plan.show) == due_on_card(elsewhere, before, plan)
 
     saved = Saved.read(tab.stored(:unsent, "evening") else "") else panic("it can't be read")
     expect json.encode(saved) == json.encode(Saved.of(plan))
@@ -183,7 +190,7 @@ fn play(start: Show, steps: [Step]) {
 }
 
 test "each control does to the show what the rules do" {
-  set_time_limit(180s)
+  set_time_limit(300s)
   start = small_show(4, 3)
   steps: List<Step> = [
     :answer(pair(1, 2), :fits),
@@ -217,7 +224,7 @@ test "each control does to the show what the rules do" {
 }
 
 test "over a random evening, the page saves and shows what the rules come to" {
-  set_time_limit(180s)
+  set_time_limit(300s)
   start = small_show(4, 2)
   play(start, random_steps(start, each(1, 2), 24, is_offered))
 }
