@@ -51,7 +51,7 @@ app.stet lists which views and functions may call what, and the compiler holds t
 
 - **Only the stylist's answer puts a verdict on record:** the buttons and the alteration form on the fitting's card, or the F and N keys. What's recorded is the pairing and the verdict that were sent, and the Fits and No buttons and keys send the pairing that's on the card. The sample comes with verdicts of its own.
 - **Only these can take back a no:** that verdict's own Undo button, the Undo and Redo arrows and their keys, and starting or opening another show.
-- Apart from those, the page saves nothing but the result of an edit.
+- Apart from those, the page saves nothing but the result of an edit, and which fitting is on the card.
 
 These rest on Stet's model of a page, which is experimental.
 
@@ -84,7 +84,8 @@ How likely a fit is, and how long an alteration takes, are rules of thumb (rules
 - Sewing outranks a reservation, since the look now has that model's shape.
 - Running out of fittings brings a warning, and doesn't stop you.
 - Verdicts outlast new names and measurements. A model or a look that's removed and typed in again is a new one, with no verdicts.
-- A fitting that you picked stays on the card through any edit. One that the queue proposed stays through changes on the sewing list, and while other models come and go. After any other edit, or another tab's save, the queue is asked again. An edit that completes the cast calls either off.
+- Once the card has shown a fitting, it stays through every edit, a reload and another tab's save. It goes when it's answered, you pick another, it can't be tried any more, or the cast is completed. Undoing, redoing and opening a show ask the queue afresh.
+- Each tab keeps its own card, and a new tab starts with the one that was shown last. Another tab's Undo counts as a save, and a show that it opens calls the fitting off.
 - A look that's penciled in for a model who's away waits for her, even if another is free to try it.
 - An open form starts over if another tab changes what it shows.
 - A pasted sheet's first column has the names. If several headings begin with "Waist", the plain one is used, and with no plain one the paste is refused.
@@ -92,7 +93,7 @@ How likely a fit is, and how long an alteration takes, are rules of thumb (rules
 
 ## The code
 
-In site/src, rules/ has the types, the search and the queue, with no vars or views. evening.stet has the saved state, and views/ draws it. To give the stylist a new way to change a show, add a case to `Edit`, and say in `is_in_passing` whether it leaves the queue's fitting up.
+In site/src, rules/ has the types, the search and the queue, with no vars or views. evening.stet has the saved state, and views/ draws it. To give the stylist a new way to change a show, add a case to `Edit`.
 
 In Stet 56, a page's JavaScript gets `verdict == some(:no)` wrong, and the same goes for `:fits` and `!=`. In code that runs, write `verdict is some(:no)`.
 

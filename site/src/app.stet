@@ -36,8 +36,8 @@ claim never uses evening.step_back except [masthead.HistoryButtons, run]
 claim never uses evening.step_forward except [masthead.HistoryButtons, run]
 claim never uses evening.replace_with except [shows.switch_to]
 
-// Nothing else is saved.
-claim never uses Storage.set except [evening.save]
+// Nothing else is saved, but for which fitting is on the card.
+claim never uses Storage.set except [evening.save, evening.hold]
 
 claim never uses evening.save except [
   evening.change,

@@ -3,7 +3,7 @@
 import json { Json }
 import storage
 import extra/undo
-import ./rules/edits { Edit, edited, is_in_passing }
+import ./rules/edits { Edit, edited }
 import ./rules/plan { Plan, Proposal }
 import ./rules/planner { replan }
 import ./rules/queue { fitting_queue }
@@ -13,8 +13,9 @@ import ./rules/wardrobe { Measurements, Pairing }
 
 const double_click_time = 600ms
 
-// The plan is saved as proposals, so it's held to the rules again whenever it's read.
-pub data Saved { show: Show, proposals: List<Proposal>, is_sample: Bool = false }
+// The plan is saved as proposals, so it's held to the rules again whenever it's read. `opening`
+// counts the shows that this browser has started or opened, since ids are only unique within one.
+pub data Saved { show: Show, proposals: List<Proposal>, is_sample: Bool = false, opening: Int = 0 }
 pub Saved is Json
 
 pub fn Saved.of(planned: Plan, is_sample: Bool = false) -> Saved {
@@ -30,15 +31,22 @@ pub fn Saved.read(text: Str) -> Saved? { json.try_decode<Saved>(text) }
 // The latest verdict, and the positions of the looks whose models changed because of it.
 pub data News { pairing: Pairing, moved: List<Size> }
 
-// A fitting that goes ahead of the queue. Ids are only unique within a show, so it has the look's
-// and the model's names too.
-data Chosen { pairing: Pairing, names: (Text, Text), is_altering: Bool = false }
+// A fitting that the card has shown, and whether the cast was complete when it was last looked at.
+data Card { pairing: Pairing, opening: Int, was_complete: Bool }
+Card is Json
+
+// The fitting whose alteration is being written down, with its look's and its model's names.
+data Altering { pairing: Pairing, names: (Text, Text) }
 
 live store =
   storage.slot("evening", Saved.sample(), area: :unsent, on.outside_change: follow_other_tab())
 
+// Each tab has a card of its own, and a new tab starts with the one that was shown last.
+live own_card = storage.slot<Card?>("card", none, area: :session, shows_notice: false)
+live latest_card = storage.slot<Card?>("card", none, shows_notice: false)
+
 var history = undo.History<Saved>.new(max_steps: 200)
-var chosen: Chosen? = none
+var altering: Altering? = none
 pub var news: News? = none
 
 pub live current = Plan(@store.value.show, @store.value.proposals)
@@ -48,50 +56,60 @@ pub live is_unreadable = @store.is_unreadable
 pub live can_undo = @history.can_undo()
 pub live can_redo = @history.can_redo()
 
-// The fitting that's waiting for its verdict, and whether its alteration is being written down.
-pub live fitting: Pairing? = if @chosen is some(it) and @current.show.can_try(it.pairing) {
-  it.pairing
-} else {
-  @suggestions.first()?.pairing
+// The card's fitting stays up, or its answer would go to a look that nobody has on. It's called off
+// if it can't be tried any more, the cast has been completed, or another show has been opened.
+live held: Pairing? = {
+  card = try (@own_card.found else @latest_card.value)
+  is_completed = @current.is_complete() and not card.was_complete
+  is_wanted = @current.show.can_try(card.pairing) and not is_completed
+  if is_wanted and card.opening == @store.value.opening { card.pairing } else { none }
 }
 
-pub live is_altering = @chosen is some(it) and it.is_altering and @fitting == it.pairing
+// The fitting that's waiting for its verdict, and whether its alteration is being written down.
+pub live fitting: Pairing? = if @held is some(it) { it } else { @suggestions.first()?.pairing }
+pub live is_held = @held is not none
+pub live is_altering = @altering is some(it) and @fitting == it.pairing
+
+// Keeps a fitting on the card. With none, the queue is asked afresh.
+pub fn hold(pairing: Pairing?) {
+  card = pairing.map(it => {
+    Card { pairing: it, opening: @store.value.opening, was_complete: @current.is_complete() }
+  })
+
+  if @own_card.found is some(own) and own == card { return }
+  @own_card.set(card)
+  @latest_card.set(card)
+}
 
 // This is none if the pairing can't be tried.
-fn as_chosen(show: Show, pairing: Pairing) -> Chosen? {
+fn as_altering(show: Show, pairing: Pairing) -> Altering? {
   if not show.can_try(pairing) { return none }
   look = show.looks[try show.position_of(pairing.look)]
-  Chosen { pairing, names: (look.name, (try show.model(pairing.model)).name) }
+  Altering { pairing, names: (look.name, (try show.model(pairing.model)).name) }
 }
-
-pub fn choose(pairing: Pairing) { @chosen = as_chosen(@current.show, pairing) }
 
 pub fn start_altering(pairing: Pairing) {
   if answer.running { return }
-  @chosen = as_chosen(@current.show, pairing).map(it => Chosen { ..it, is_altering: true })
+  @altering = as_altering(@current.show, pairing)
 }
 
-pub fn stop_altering() {
-  @chosen = @chosen.map(it => Chosen { ..it, is_altering: false })
-}
+pub fn stop_altering() { @altering = none }
 
-// The fitting that's under way stays up, or its answer would go to a look that nobody has on. It's
-// only called off if it can't be tried any more, or the edit completes the cast.
 pub fn change(what: Edit) {
   claim before save(saved) { last edited returned show and identical(saved.show, show) }
 
-  under_way = if is_in_passing(what) { copy @fitting } else { @chosen?.pairing }
-  was_complete = @current.is_complete()
   reshuffle(edited(@current.show, what))
-  if @current.is_complete() and not was_complete { return }
-  if under_way is some(pairing) { choose(pairing) }
+
+  // A fitting that this has called off mustn't come back.
+  hold(@held)
 }
 
 // Saves a changed show, with a plan to suit it.
 fn reshuffle(changed: Show) {
   // Once its models or looks have been edited, the sample is the stylist's own show.
   is_untouched = entries_of(changed) == entries_of(@current.show)
-  add_step(Saved.of(replan(@current, changed), @is_sample and is_untouched))
+  saved = Saved.of(replan(@current, changed), @is_sample and is_untouched)
+  add_step(Saved { ..saved, opening: @store.value.opening })
 }
 
 fn entries_of(show: Show) -> List<(Text, Measurements)> {
@@ -99,7 +117,10 @@ fn entries_of(show: Show) -> List<(Text, Measurements)> {
     + show.models.map(model => (model.name, model.body))
 }
 
-pub fn replace_with(saved: Saved) { add_step(saved) }
+pub fn replace_with(saved: Saved) {
+  add_step(Saved { ..saved, opening: @store.value.opening + 1 })
+  hold(none)
+}
 
 fn add_step(saved: Saved) {
   @history.record(@store.value)
@@ -109,7 +130,7 @@ fn add_step(saved: Saved) {
 pub fn as_text() -> Text { json.encode(@store.value) }
 
 fn save(saved: Saved) {
-  (@chosen, @news) = (none, none)
+  (@altering, @news) = (none, none)
   @store.set(saved)
 }
 
@@ -127,6 +148,7 @@ pub action answer(pairing: Pairing, verdict: Verdict) {
   var show = copy before.show
   show.record(pairing, verdict)
   reshuffle(show)
+  hold(none)
   @news = News { pairing, moved: @current.moved_since(before) }
   await sleep(double_click_time)
 }
@@ -140,16 +162,21 @@ pub fn undo_verdict(pairing: Pairing) {
   var show = copy @current.show
   show.undo_verdict(pairing)
   reshuffle(show)
+  hold(none)
 }
 
 pub fn step_back() {
   var saved = copy @store.value
-  if @history.undo(edit saved) { save(saved) }
+  if not @history.undo(edit saved) { return }
+  save(saved)
+  hold(none)
 }
 
 pub fn step_forward() {
   var saved = copy @store.value
-  if @history.redo(edit saved) { save(saved) }
+  if not @history.redo(edit saved) { return }
+  save(saved)
+  hold(none)
 }
 
 fn follow_other_tab() {
@@ -157,8 +184,10 @@ fn follow_other_tab() {
   @history.clear()
   @news = none
 
-  // It may have answered this fitting, or opened a show in which the ids are someone else's.
-  if @chosen is some(it) and as_chosen(@current.show, it.pairing)?.names != it.names {
-    @chosen = none
+  // A fitting that it has called off mustn't come back, and nor must that fitting's form.
+  hold(@held)
+  if @altering is some(it)
+      and (@held != it.pairing or as_altering(@current.show, it.pairing) != it) {
+    @altering = none
   }
 }

@@ -31,15 +31,6 @@ pub type Edit =
   | revise(pairing: Pairing, work: Text, minutes: JobMinutes)
   | set_sewn(pairing: Pairing, is_sewn: Bool)
 
-// Whether it's seen to in the midst of the fittings, when a model may be half dressed. The other
-// edits change what there is to cast, so the queue is asked again.
-pub table is_in_passing(change: Edit) -> Bool {
-  :set_sewing_time(_) or :set_tailors(_) or :revise(..) or :set_sewn(..) or :set_away(..) => true
-  :add_model(..) or :paste_models(_) or :describe_model(..) or :remove_model(_)           => false
-  :add_look(_) or :paste_looks(_) or :describe_look(..) or :cut_look(_)                   => false
-  :set_timing(..) or :reserve(..) or :move_look(_)                                        => false
-}
-
 pub fn edited(before: Show, change: Edit) -> Show {
   spec is_correction =
     change is :describe_model(_, _, _, :correction) | :describe_look(_, _, :correction)

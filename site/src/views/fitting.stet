@@ -15,6 +15,13 @@ fn answer_with_alteration(pairing: Pairing, alteration: Alteration) {
 }
 
 pub view FittingCard(pairing: Pairing) {
+  // Once a fitting has been shown, its model may be dressing.
+  task keep_up {
+    restart on pairing, evening.is_held
+
+    evening.hold(evening.fitting)
+  }
+
   plan = evening.current
   position = plan.show.position_of(pairing.look) else return
   model = plan.show.model(pairing.model) else return
@@ -116,7 +123,7 @@ pub view OutlookBadge(chance: Chance) {
 }
 
 pub fn call_up(pairing: Pairing) {
-  evening.choose(pairing)
+  evening.hold(pairing)
   Window.scroll_into_view("fitting")
 }
 

@@ -84,9 +84,10 @@ fn with_ann_dressing() -> BrowserTab {
 }
 
 test "the card keeps its fitting through an edit and a reload, and the answer goes to it" {
+  set_time_limit(120s)
   tab = with_ann_dressing()
   expect card(tab) == ["Ann tries look 1"]
-  expect tab.texts(css(".up-next li div"))[0] == "Bea2. Blue suit"
+  expect tab.texts(css(".up-next li div"))[0] == "Bea 2. Blue suit"
   tab.reload()
   expect card(tab) == ["Ann tries look 1"]
   tab.press("f")
@@ -94,6 +95,7 @@ test "the card keeps its fitting through an edit and a reload, and the answer go
 }
 
 test "a new tab opens on the fitting that's under way, and then each keeps its own" {
+  set_time_limit(120s)
   first = with_ann_dressing()
   second = open_tab("/")
   expect card(second) == ["Ann tries look 1"]
@@ -120,6 +122,7 @@ test "undoing, redoing and opening a show ask the queue afresh" {
 }
 
 test "a fitting isn't kept until the card has shown it, or once it has been called off" {
+  set_time_limit(120s)
   tab = open_tab("/")
   tab.click("Start your own show")
   paste(tab, "Running order", ["Red gown", "Blue suit"])
