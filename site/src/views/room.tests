@@ -1,6 +1,6 @@
 import test_tabs { css, open_tab, wait }
 import ../rules/fixtures { hem, pair, small_show }
-import ./opening { open_show, say_that }
+import ./opening { click_through, open_show, say_that, start_show }
 
 with test_tabs
 
@@ -100,4 +100,29 @@ test "once the sewing list completes the cast, no fitting is asked for" {
   if each(false, true) { tab.click("Sewn: look 1 on M0") } else { tab.type("Tailors", "2") }
   tab.click("Fitting room")
   expect tab.is_visible("The cast is complete.")
+}
+
+test "a look that's penciled in for a model who's away goes to one who's idle, unless it's reserved" {
+  set_time_limit(120s)
+  is_reserved = each(false, true)
+  tab = start_show(["Ann", "Bea", "Cleo"], ["Red gown", "Blue suit"])
+  if is_reserved {
+    tab.click(css(".lineup li:first-child .figure"))
+    tab.type("Reserved for", "Ann")
+    tab.click("Close")
+  }
+
+  click_through(tab, ["Models", "Ann is here", "Fitting room"])
+  expect tab.texts(css(".fitting h2")) == ["Bea tries look 2"]
+  say_that(tab, "Fits")
+  if is_reserved {
+    expect tab.is_visible("Nothing to try for now.")
+  } else {
+    expect tab.texts(css(".fitting h2")) == ["Cleo tries look 1"]
+    expect tab.texts(css(".why")) == [
+      "Ann is away, and this look is penciled in for her. There's nothing else to try meanwhile.",
+    ]
+    say_that(tab, "Fits")
+    expect tab.is_visible("The cast is complete.")
+  }
 }
