@@ -61,6 +61,7 @@ test "the ledger allows every wearer, and every fitting that's proposed" (seed: 
 
     for next in fitting_queue(plan) {
       expect ledger.fitting(next.pairing.look, next.pairing.model) is none
+      expect not ledger.away.has(next.pairing.model)
       expect ledger.may_wear_next(List.filled_by(next.position, _ => none), next.pairing.model)
     }
   })
@@ -80,16 +81,42 @@ test "after any edit, the plan is as full as any could be" (seed: u32) {
   })
 }
 
-test "the queue only runs out when no answers could cast another look" (seed: u32) {
+// From wherever the evening has got to, the stylist does all that the queue proposes.
+fn empty_the_queue(edit plan: Plan, edit ledger: Ledger, edit rng: random.Rng) {
+  while fitting_queue(plan).first() is some(next) {
+    step = Step.answer(next.pairing, if rng.below(3) == 0 { :no } else { :fits })
+    plan = replan(plan, after_step(plan.show, step))
+    ledger.note(step)
+  }
+}
+
+test "with everyone here, the queue only runs out when no answers could cast another look" (
+  seed: u32,
+) {
   play(seed, (now, noted) => {
-    // From wherever the evening has got to, the stylist does all that the queue proposes.
     var plan = copy now, ledger = copy noted, rng = random.new(seed)
-    while fitting_queue(plan).first() is some(next) {
-      step = Step.answer(next.pairing, if rng.below(3) == 0 { :no } else { :fits })
+    for model in noted.away {
+      step = Step.change(:set_away(model, false))
       plan = replan(plan, after_step(plan.show, step))
       ledger.note(step)
     }
 
+    empty_the_queue(edit plan, edit ledger, edit rng)
     expect plan.cast_count() == ledger.most_if_the_rest_fit()
+  })
+}
+
+test "whoever is away, the queue doesn't run out while an idle model could try an uncast look" (
+  seed: u32,
+) {
+  play(seed, (now, noted) => {
+    var plan = copy now, ledger = copy noted, rng = random.new(seed)
+    empty_the_queue(edit plan, edit ledger, edit rng)
+    cast =
+      plan.show.positions().map(at => if plan.is_cast(at) { plan.role_at(at)?.model } else { none })
+    for position, wearer in cast {
+      expect wearer is not none
+        or not ledger.models.any(it => ledger.is_idle_for(position, it, cast))
+    }
   })
 }

@@ -23,6 +23,7 @@ pub data Ledger {
   models: List<ModelId>,
   look_names: Map<LookId, Text>,
   model_names: Map<ModelId, Text>,
+  away: List<ModelId> = [],
   fittings: List<Fitting> = [],
   ids_given: Int,
 }
@@ -159,6 +160,8 @@ pub fn Ledger.note(edit self, step: Step) {
 
       @models.retain(it => it != model)
     }
+    :change(:set_away(model, true)) => @away.push(model)
+    :change(:set_away(model, false)) => @away.retain(it => it != model)
     :change(:set_tailors(count)) => @limits.tailors = count
     :change(:set_sewing_time(minutes)) => @limits.sewing_minutes = minutes
     :change(:set_timing(_, limits)) => @limits = limits
@@ -179,6 +182,15 @@ pub fn Ledger.may_wear_next(self, wearers: [ModelId?], model: ModelId) -> Bool {
   }
 
   @models.has(model) and is_hers and not is_rejected and is_dressed
+}
+
+// Whether she's here, hasn't tried the look, and could wear it as well as those she's cast in.
+pub fn Ledger.is_idle_for(self, position: Size, model: ModelId, cast: [ModelId?]) -> Bool {
+  var wearers: List<ModelId?> = copy cast
+  wearers[position] = model
+  @fitting(@garments[position].id, model) is none
+    and not @away.has(model)
+    and every at in 0..wearers.size { wearers[at] != model or @may_wear_next(wearers[..at], model) }
 }
 
 pub fn Ledger.minutes_to_sew(self, position: Size, model: ModelId) -> Int {

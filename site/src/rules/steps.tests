@@ -66,7 +66,7 @@ fn draw(edit rng: random.Rng, show: Show) -> Step? {
   is_new_look = not show.looks.any(it => it.name.equals_no_case_ascii(look_name))
   is_new_model = not show.models.any(it => it.name.equals_no_case_ascii(model_name))
 
-  match rng.below(54) {
+  match rng.below(57) {
     0..=21 => :answer(pairing, try one_of(edit rng, verdicts))
     22 | 23 => :undo(try one_of(edit rng, show.verdicts.keys()))
     24 => :undo(try one_of(edit rng, sewn))
@@ -100,6 +100,7 @@ fn draw(edit rng: random.Rng, show: Show) -> Step? {
       :change(:describe_look(look.id, Design { ..look.design(), name: look_name }, renaming))
     52 if show.looks.size < 6 => :change(:paste_looks(row_for(look_name)))
     53 if show.models.size < 4 => :change(:paste_models(row_for(model_name)))
+    54..=56 => :change(:set_away(model.id, not model.is_away))
     else => none
   }
 }
