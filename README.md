@@ -86,7 +86,7 @@ How likely a fit is, and how long an alteration takes, are rules of thumb (rules
 - Verdicts outlast new names and measurements. A model or a look that's removed and typed in again is a new one, with no verdicts.
 - Once the card has shown a fitting, it stays through every edit, a reload and another tab's save. It goes when it's answered, you pick another, it can't be tried any more, or the cast is completed. Undoing, redoing and opening a show ask the queue afresh.
 - Each tab keeps its own card, and a new tab starts with the one that was shown last. Another tab's Undo counts as a save, and a show that it opens calls the fitting off.
-- A look that's penciled in for a model who's away waits for her, even if another is free to try it.
+- A look that's penciled in for a model who's away waits for her while there's anything else to try. Then it's offered to those who are here, may wear it, haven't tried it and have no cast look too close to it, with the likeliest fit first. One that's reserved or sewn for her still waits.
 - An open form starts over if another tab changes what it shows.
 - A pasted sheet's first column has the names. If several headings begin with "Waist", the plain one is used, and with no plain one the paste is refused.
 - A second answer within 0.6 seconds is ignored, so that a double click can't pass a look untried.

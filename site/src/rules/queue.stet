@@ -7,7 +7,12 @@ import ./wardrobe { Model, Pairing }
 // - `penciled`: a yes casts the look. `understudies` other free models have a fair chance in it.
 // - `nobody_free`: everyone who's left is cast too close to it, and she has least to give up.
 // - `makes_room`: this look is cast, but moving it could make room for those at the positions.
-pub type Reason = penciled(understudies: Size) | nobody_free | makes_room(positions: List<Size>)
+// - `stands_in`: it's penciled in for a model who's away, and there's nothing else to try.
+pub type Reason =
+  | penciled(understudies: Size)
+  | nobody_free
+  | makes_room(positions: List<Size>)
+  | stands_in
 
 pub data Suggestion {
   pairing: Pairing,
@@ -45,7 +50,26 @@ pub fn fitting_queue(plan: Plan) -> List<Suggestion> {
     return [way] + queue.filter(other => other.pairing != way.pairing)
   }
 
+  if queue.is_empty() { return stand_ins(plan) }
   queue.sorted_by(suggestion => -suggestion.usefulness)
+}
+
+// The model who's penciled in for a look, if she's away.
+pub fn absentee(plan: Plan, position: Size) -> Model? {
+  role = try plan.role_at(position)
+  model = try plan.show.model(role.model)
+  if model.is_away and not role.is_cast { model } else { none }
+}
+
+// Those who could take over an absentee's look and give up nothing, with the likeliest fit first.
+fn stand_ins(plan: Plan) -> List<Suggestion> {
+  claim every fitting in result { is_open(plan, fitting) }
+
+  plan.show.positions()
+    .filter(position => absentee(plan, position) is not none)
+    .flat_map(position => fittings_of(plan, position, :stands_in))
+    .filter(it => plan.in_the_way(it.position, it.pairing.model).is_empty())
+    .sorted_by(it => -it.chance)
 }
 
 // A stuck look may need a yes in several fittings, some of them far off in the running order. This

@@ -1,5 +1,6 @@
 import ./fixtures { hem, pair, planned, redesign, remeasure, small_show }
 import ./show { Show }
+import ./wardrobe { LookId, ModelId }
 
 fn queued(show: Show) -> List<(Pairing, Reason)> {
   fitting_queue(planned(show)).map(it => (it.pairing, it.reason))
@@ -22,6 +23,32 @@ test "a model's fittings wait while she's away" {
   var show = small_show(2, 2)
   show.set_away(show.models[0].id, true)
   expect queued(show) == [(pair(1, 1), :penciled(1))]
+}
+
+// Look 1 is penciled in for M0, who's away. M1 is cast next to it, and M2 has failed it.
+fn waiting_for_one() -> Show {
+  var show = small_show(2, 5)
+  remeasure(edit show, 3, it => it.waist = 68)
+  remeasure(edit show, 4, it => it.waist = 64)
+  show.record(pair(1, 1), :fits)
+  show.record(pair(0, 2), :no)
+  show.set_away(ModelId(0), true)
+  show
+}
+
+test "with nothing else to try, her look is offered to those who are free, the likeliest first" {
+  expect queued(waiting_for_one()) == [(pair(0, 4), :stands_in), (pair(0, 3), :stands_in)]
+}
+
+test "a look that's reserved or sewn for her still waits" {
+  var show = waiting_for_one()
+  if each(false, true) {
+    show.reserve(LookId(0), ModelId(0))
+  } else {
+    show.record(pair(0, 0), hem(20, is_sewn: true))
+  }
+
+  expect queued(show) == []
 }
 
 test "a look that every free model has failed is tried on one who's cast nearby" {

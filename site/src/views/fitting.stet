@@ -2,7 +2,7 @@
 import icons { Icon }
 import ../evening
 import ../rules/plan { Plan }
-import ../rules/queue { Reason }
+import ../rules/queue { Reason, absentee }
 import ../rules/show { Alteration }
 import ../rules/tape { Chance }
 import ../rules/wardrobe { Look, Measure, Model, Pairing }
@@ -45,7 +45,7 @@ pub view FittingCard(pairing: Pairing) {
           }
         </dl>
         <OutlookBadge chance={tape.chance(look, model)}/>
-        <p class="why">"{why(reason)}{drawback(plan, position, model)}"</p>
+        <p class="why">"{absence(plan, position)}{why(reason)}{drawback(plan, position, model)}"</p>
         <button class="link" on.click={evening.change(:set_away(model.id, true))}>
           "She's not here"
         </button>
@@ -136,7 +136,13 @@ fn why(reason: Reason?) -> Text {
     some(:nobody_free) => "Nobody who's free is left to try this look."
     some(:makes_room(positions)) =>
       "This look is cast, but a second wearer could make room for {words.looks(positions)}."
+    some(:stands_in) => "There's nothing else to try meanwhile."
   }
+}
+
+fn absence(plan: Plan, position: Size) -> Text {
+  model = absentee(plan, position) else return ""
+  "{model.name} is away, and this look is penciled in for her. "
 }
 
 fn drawback(plan: Plan, position: Size, model: Model) -> Text {

@@ -14,7 +14,9 @@ pub view Models(plan: Plan) {
     <header class="section-head">
       <hgroup>
         <h2>{plan.show.models.size.with_noun("model", "models")}</h2>
-        <p>"A model who isn't here keeps her looks, and her fittings wait until she's back."</p>
+        <p>
+          "A model who isn't here keeps her looks. If there's nothing else to try, those that are only penciled in are offered to the others."
+        </p>
       </hgroup>
       <div class="row screen-only">
         <PasteButton
