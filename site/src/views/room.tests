@@ -1,6 +1,6 @@
 import test_tabs { css, open_tab, wait }
 import ../rules/fixtures { hem, pair, small_show }
-import ./opening { click_through, open_show, say_that, start_show }
+import ./opening { click_through, give, open_show, say_that, start_show }
 
 with test_tabs
 
@@ -125,4 +125,21 @@ test "a look that's penciled in for a model who's away goes to one who's idle, u
     say_that(tab, "Fits")
     expect tab.is_visible("The cast is complete.")
   }
+}
+
+test "on any screen, Undo and Redo say which verdict or tick they changed" {
+  set_time_limit(120s)
+  tab = start_show(["Ann", "Bea"], ["Red gown"])
+  say_that(tab, "No")
+  tab.click("Dressing board")
+  tab.press("ctrl+z")
+  expect tab.is_visible("The No for look 1 on Ann was taken back.")
+  tab.click("Redo")
+  expect tab.is_visible("The No for look 1 on Ann has been put back.")
+
+  tab.click("Fitting room")
+  give(tab, hem(30))
+  click_through(tab, ["Sewing list", "Sewn: look 1 on Bea"])
+  tab.press("ctrl+z")
+  expect tab.is_visible("Look 1 is no longer ticked off as sewn for Bea.")
 }
