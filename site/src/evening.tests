@@ -7,6 +7,7 @@ import ./rules/fixtures { hem, pair, planned, sample_size, small_show }
 import ./rules/limits { Limits }
 import ./rules/steps { Step, after_step, move_earlier, random_steps }
 import ./rules/wardrobe { Design, LookId, ModelId }
+import ./screens { Screen }
 import ./views/opening { click_through, fill_in, give, open_show, paste_rows }
 import ./views/words
 
@@ -189,10 +190,9 @@ fn play(start: Show, steps: [Step]) {
   }
 }
 
-test "each control does to the show what the rules do" {
-  set_time_limit(300s)
-  start = small_show(4, 3)
-  steps: List<Step> = [
+// A step of every kind, for a `small_show(4, 3)`.
+fn each_control(start: Show) -> List<Step> {
+  [
     :answer(pair(1, 2), :fits),
     :answer(pair(1, 1), hem(40)),
     :answer(pair(2, 0), hem(30)),
@@ -219,12 +219,68 @@ test "each control does to the show what the rules do" {
     :change(:describe_look(LookId(1), Design { name: "Cape", cut_for: sample_size }, :replacement)),
     :change(:describe_model(ModelId(0), "Cleo", sample_size, :replacement)),
   ]
+}
 
-  play(start, steps)
+test "each control does to the show what the rules do" {
+  set_time_limit(300s)
+  start = small_show(4, 3)
+  play(start, each_control(start))
 }
 
 test "over a random evening, the page saves and shows what the rules come to" {
   set_time_limit(300s)
   start = small_show(4, 2)
   play(start, random_steps(start, each(1, 2), 24, is_offered))
+}
+
+// What has to be said of each verdict or tick that differs, where its look and its model are in
+// both.
+fn words_due(from: Show, to: Show) -> List<Text> {
+  pairings = (from.verdicts.keys() + to.verdicts.keys()).filter(
+    it => is_listed(from, it) and is_listed(to, it)
+  )
+  pairings.filter_map(pairing => {
+    position = from.position_of(pairing.look) else panic("it's listed")
+    (look, model) = ("ook {position + 1}", words.name_of(from, pairing.model))
+    match (from.verdicts.get(pairing), to.verdicts.get(pairing)) {
+      (some(_), none) => "{look} on {model} was taken back"
+      (none, some(_)) => "{look} on {model} has been put back"
+      (some(was), some(now)) if was.is_sewn() != now.is_sewn() =>
+        "{look} is {if now.is_sewn() { "" } else { "no longer " }}ticked off as sewn for {model}"
+      (was, now) if was != now => "{look} on {model}"
+      else => none
+    }
+  })
+}
+
+// Steps through the history from one show to the next, by key or by arrow, on one of the screens.
+fn expect_told(tab: BrowserTab, arrow: Str, turn: Size, from: Show, to: Show) {
+  tab.click(Screen.all[turn % Screen.all.size].label)
+  wait(6s)
+  key = if arrow == "Undo" { "ctrl+z" } else { "ctrl+shift+z" }
+  if turn % 2 == 0 { tab.click(arrow) } else { tab.press(key) }
+  [message] = tab.texts(css("[data-kind=info]")) else panic("there should be one message")
+  for due in words_due(from, to) { expect message.contains(due) }
+}
+
+test "Undo and Redo say what they changed, whatever the step and the screen" {
+  set_time_limit(400s)
+  start = small_show(4, 3)
+  steps = if each(true, false) {
+    each_control(start)
+  } else {
+    random_steps(start, 3, 12, is_offered)
+  }
+
+  tab = open_show(start)
+  var shows: List<Show> = [start]
+  for index, step in steps {
+    perform(tab, shows[index], step)
+    shows.push(after_step(shows[index], step))
+  }
+
+  for turn in reverse 0..steps.size { expect_told(tab, "Undo", turn, shows[turn + 1], shows[turn]) }
+  for turn in 0..steps.size {
+    expect_told(tab, "Redo", turn + 1, shows[turn], shows[turn + 1])
+  }
 }
