@@ -87,6 +87,7 @@ How likely a fit is, and how long an alteration takes, are rules of thumb (rules
 - Once the card has shown a fitting, it stays through every edit, a reload and another tab's save. It goes when it's answered, you pick another, it can't be tried any more, or the cast is completed. Undoing, redoing and opening a show ask the queue afresh.
 - Each tab keeps its own card, and a new tab starts with the one that was shown last. Another tab's Undo counts as a save, and a show that it opens calls the fitting off.
 - A look that's penciled in for a model who's away waits for her while there's anything else to try. Then it's offered to those who are here, may wear it, haven't tried it and have no cast look too close to it, with the likeliest fit first. One that's reserved or sewn for her still waits.
+- Undo and Redo say what they changed, in a message that shows on every screen. It names the look and the model of each verdict or tick.
 - An open form starts over if another tab changes what it shows.
 - A pasted sheet's first column has the names. If several headings begin with "Waist", the plain one is used, and with no plain one the paste is refused.
 - A second answer within 0.6 seconds is ignored, so that a double click can't pass a look untried.

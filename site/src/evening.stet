@@ -3,6 +3,8 @@
 import json { Json }
 import storage
 import extra/undo
+import widgets/toasts
+import ./recap { Recap }
 import ./rules/edits { Edit, edited }
 import ./rules/plan { Plan, Proposal }
 import ./rules/planner { replan }
@@ -38,6 +40,9 @@ Card is Json
 // The fitting whose alteration is being written down, with its look's and its model's names.
 data Altering { pairing: Pairing, names: (Text, Text) }
 
+// The show at one point in its history, and the step that led to it.
+data Version { saved: Saved, reached_by: Recap? }
+
 live store =
   storage.slot("evening", Saved.sample(), area: :unsent, on.outside_change: follow_other_tab())
 
@@ -45,7 +50,8 @@ live store =
 live own_card = storage.slot<Card?>("card", none, area: :session, shows_notice: false)
 live latest_card = storage.slot<Card?>("card", none, shows_notice: false)
 
-var history = undo.History<Saved>.new(max_steps: 200)
+var history = undo.History<Version>.new(max_steps: 200)
+var last_step: Recap? = none
 var altering: Altering? = none
 pub var news: News? = none
 
@@ -96,20 +102,21 @@ pub fn start_altering(pairing: Pairing) {
 pub fn stop_altering() { @altering = none }
 
 pub fn change(what: Edit) {
-  claim before save(saved) { last edited returned show and identical(saved.show, show) }
+  claim before save(saved) { last edited returned made and identical(saved.show, made) }
 
-  reshuffle(edited(@current.show, what))
+  show = edited(@current.show, what)
+  reshuffle(show, recap.of_edit(@current.show, what, show))
 
   // A fitting that this has called off mustn't come back.
   hold(@held)
 }
 
 // Saves a changed show, with a plan to suit it.
-fn reshuffle(changed: Show) {
+fn reshuffle(changed: Show, step: Recap) {
   // Once its models or looks have been edited, the sample is the stylist's own show.
   is_untouched = entries_of(changed) == entries_of(@current.show)
   saved = Saved.of(replan(@current, changed), @is_sample and is_untouched)
-  add_step(Saved { ..saved, opening: @store.value.opening })
+  add_step(Saved { ..saved, opening: @store.value.opening }, step)
 }
 
 fn entries_of(show: Show) -> List<(Text, Measurements)> {
@@ -118,12 +125,15 @@ fn entries_of(show: Show) -> List<(Text, Measurements)> {
 }
 
 pub fn replace_with(saved: Saved) {
-  add_step(Saved { ..saved, opening: @store.value.opening + 1 })
+  add_step(Saved { ..saved, opening: @store.value.opening + 1 }, recap.of_switch())
   hold(none)
 }
 
-fn add_step(saved: Saved) {
-  @history.record(@store.value)
+fn this_version() -> Version { Version { saved: @store.value, reached_by: @last_step } }
+
+fn add_step(saved: Saved, step: Recap) {
+  @history.record(this_version())
+  @last_step = step
   save(saved)
 }
 
@@ -147,7 +157,7 @@ pub action answer(pairing: Pairing, verdict: Verdict) {
   before = copy @current
   var show = copy before.show
   show.record(pairing, verdict)
-  reshuffle(show)
+  reshuffle(show, recap.of_verdicts(@current.show, show))
   hold(none)
   @news = News { pairing, moved: @current.moved_since(before) }
   await sleep(double_click_time)
@@ -161,21 +171,25 @@ pub fn undo_verdict(pairing: Pairing) {
 
   var show = copy @current.show
   show.undo_verdict(pairing)
-  reshuffle(show)
+  reshuffle(show, recap.of_verdicts(@current.show, show))
   hold(none)
 }
 
 pub fn step_back() {
-  var saved = copy @store.value
-  if not @history.undo(edit saved) { return }
-  save(saved)
+  var version = this_version()
+  if not @history.undo(edit version) { return }
+  toasts.show(@last_step?.undone else panic("a step led here"))
+  @last_step = version.reached_by
+  save(version.saved)
   hold(none)
 }
 
 pub fn step_forward() {
-  var saved = copy @store.value
-  if not @history.redo(edit saved) { return }
-  save(saved)
+  var version = this_version()
+  if not @history.redo(edit version) { return }
+  @last_step = version.reached_by
+  toasts.show(@last_step?.redone else panic("a step led here"))
+  save(version.saved)
   hold(none)
 }
 

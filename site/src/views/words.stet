@@ -18,13 +18,13 @@ pub fn pairing(show: Show, pair: Pairing) -> Text {
   "{look_of(show, pair.look)} on {name_of(show, pair.model)}"
 }
 
-fn pairing_by_name(show: Show, pair: Pairing) -> Text {
+pub fn pairing_by_name(show: Show, pair: Pairing) -> Text {
   look = show.former_looks.get(pair.look).map(name => "{name} (removed)")
   model = show.former_models.get(pair.model).map(name => "{name} (removed)")
   "{look else look_of(show, pair.look)} on {model else name_of(show, pair.model)}"
 }
 
-fn look_of(show: Show, id: LookId) -> Text {
+pub fn look_of(show: Show, id: LookId) -> Text {
   show.position_of(id).map(position => looks([position])) else "a look that was cut"
 }
 
