@@ -2,7 +2,7 @@ import json
 import test_tabs { css, open_tab }
 import ../rules/fixtures { pair, redesign, sample_size, small_show }
 import ../rules/plan { Proposal }
-import ./opening { open_file, open_show, say_that }
+import ./opening { click_through, open_file, open_show, say_that }
 
 with test_tabs
 
@@ -65,4 +65,18 @@ test "a form that's open when another tab opens a file doesn't rename that show'
   open_file(second, json.encode(Saved { show: other, proposals: [] }))
   second.click("Replace")
   expect first.value("Name") == name
+}
+
+test "a saved show that can't be read is offered beside the warning, and later under File" {
+  set_time_limit(120s)
+  tab = open_show(small_show(2, 2))
+  whole = tab.stored(:unsent, "evening") else panic("it was saved")
+  cut = whole[..whole.size - 20]
+  tab.store(:unsent, "evening", cut)
+  tab.reload()
+  tab.click(css(".alert button", text: "Download the unreadable show"))
+  say_that(tab, "Fits")
+  tab.reload()
+  click_through(tab, ["File", "Download the unreadable show"])
+  expect tab.downloads().map(file => file.text()) == [cut, cut]
 }
