@@ -1,5 +1,5 @@
 import json
-import test_tabs { css, open_tab }
+import test_tabs { BrowserTab, css, open_tab }
 import ../rules/fixtures { pair, redesign, sample_size, small_show }
 import ../rules/plan { Proposal }
 import ./opening { click_through, open_file, open_show, say_that }
@@ -79,4 +79,35 @@ test "a saved show that can't be read is offered beside the warning, and later u
   tab.reload()
   click_through(tab, ["File", "Download the unreadable show"])
   expect tab.downloads().map(file => file.text()) == [cut, cut]
+}
+
+test "every text that couldn't be read stays on offer, exactly as it was stored" {
+  set_time_limit(240s)
+  whole = json.encode(Saved { show: small_show(1, 2), proposals: [] })
+  damaged: List<Text> = [
+    whole[1..],
+    whole.replace(`"id":1`, `"id":0`),
+    "\u{feff} Aubépine, 秋冬 \r\n\t",
+    "[]",
+  ]
+
+  (tab, other) = (open_tab("/"), open_tab("/"))
+  for index, text in damaged {
+    // It's found on a reload, or while the page is open, and either tab may save over it.
+    other.store(:unsent, "evening", text)
+    if index % 2 == 0 { tab.reload() }
+    tab.click(css(".alert button"))
+    expect tab.downloads().last()?.text() == text
+    expect offered_under_file(tab) == damaged[..=index]
+    say_that(if index < 2 { tab } else { other }, "Fits")
+    expect tab.count(css(".alert button")) == 0 and offered_under_file(tab) == damaged[..=index]
+  }
+}
+
+fn offered_under_file(tab: BrowserTab) -> List<Text> {
+  earlier = tab.downloads().size
+  tab.click("File")
+  for label in tab.texts(css("dialog button", text: "unreadable")) { tab.click(label) }
+  tab.click("Close")
+  tab.downloads()[earlier..].map(file => file.text())
 }
