@@ -15,7 +15,7 @@ It opens on a sample show, part way through its fittings. For your own, press **
 - **Fitting room.** Answer *Fits*, *Fits with alteration* or *No*, or press F, A or N. The lineup is drawn in pencil, and each look gets its color when it's cast. Pick a look to try it on someone else, or to reserve it for her. Any verdict can be undone.
 - **Dressing board.** Each model has a card to print, with her looks and the time for each change.
 - **Sewing list.** Each tailor has her jobs, within the hours left. Tick them off as they're sewn.
-- **File** saves the show for another device.
+- **File** saves the show for another device. If the browser's own copy can't be read, it's offered as a download, exactly as it was stored: beside the warning, and under File for as long as the browser keeps it.
 
 The page pencils in a model for every look that it can. It then proposes the fitting on which most of a look's hopes rest, so that the hard looks are settled while there's still room to reshuffle. If a look is stuck, it works out which yeses would make room for it, and asks for the least likely of them first.
 

@@ -139,6 +139,15 @@ fn add_step(saved: Saved, step: Recap) {
 
 pub fn as_text() -> Text { json.encode(@store.value) }
 
+// The stored texts that couldn't be read, with the latest last. When the slot saves over one, it
+// moves it to "evening.unread", and those that follow to "evening.unread.2" and so on.
+pub fn unreadable_texts() -> List<Text> {
+  var keys = Storage.keys(:unsent).filter(key => key.starts_with("evening.unread"))
+  keys.sort_by(key => key.size)
+  if @is_unreadable { keys.push("evening") }
+  keys.filter_map(key => Storage.get(:unsent, key))
+}
+
 fn save(saved: Saved) {
   (@altering, @news) = (none, none)
   @store.set(saved)

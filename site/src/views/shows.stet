@@ -27,8 +27,11 @@ fn switch_to(saved: Saved) -> Bool {
   true
 }
 
+fn download_unreadable(text: Str) { Files.download(File([text], "unreadable-fittings.json")) }
+
 pub view ShowsDialog(on.close) {
   var problem: Text? = none
+  var unreadable = evening.unreadable_texts()
 
   action start(saved: Saved) {
     skip if running
@@ -56,6 +59,16 @@ pub view ShowsDialog(on.close) {
       <button on.click={Files.download(File([evening.as_text()], "fittings.json"))}>
         <Icon name={icons.download}/>"Save to a file"
       </button>
+      for index, text in @unreadable key index {
+        <button on.click={download_unreadable(text)}>
+          <Icon name={icons.download}/>
+          if @unreadable.size == 1 {
+            "Download the unreadable show"
+          } else {
+            "Download unreadable show {index + 1}"
+          }
+        </button>
+      }
       <uploads.FileButton
         accept=".json"
         multiple={false}
@@ -76,7 +89,13 @@ pub view ShowsDialog(on.close) {
 pub view Welcome() {
   if evening.is_unreadable {
     <p class="alert danger">
-      "The show that this browser had saved can't be read, so this is the sample."
+      "The show that this browser had saved can't be read, so this is the sample. "
+      <button
+        class="link"
+        on.click={if evening.unreadable_texts().last() is some(text) { download_unreadable(text) }}
+      >
+        "Download the unreadable show"
+      </button>
     </p>
   }
   if evening.is_sample {

@@ -1,8 +1,8 @@
 import json
-import test_tabs { BrowserTab, css, open_tab }
+import test_tabs { BrowserTab, becomes_true, css, open_tab }
 import ../rules/fixtures { pair, redesign, sample_size, small_show }
 import ../rules/plan { Proposal }
-import ./opening { click_through, open_file, open_show, say_that }
+import ./opening { open_file, open_show, say_that }
 
 with test_tabs
 
@@ -74,11 +74,10 @@ test "a saved show that can't be read is offered beside the warning, and later u
   cut = whole[..whole.size - 20]
   tab.store(:unsent, "evening", cut)
   tab.reload()
-  tab.click(css(".alert button", text: "Download the unreadable show"))
+  expect download(tab, css(".alert button", text: "Download the unreadable show")) == cut
   say_that(tab, "Fits")
   tab.reload()
-  click_through(tab, ["File", "Download the unreadable show"])
-  expect tab.downloads().map(file => file.text()) == [cut, cut]
+  expect offered_under_file(tab) == [cut]
 }
 
 test "every text that couldn't be read stays on offer, exactly as it was stored" {
@@ -96,18 +95,24 @@ test "every text that couldn't be read stays on offer, exactly as it was stored"
     // It's found on a reload, or while the page is open, and either tab may save over it.
     other.store(:unsent, "evening", text)
     if index % 2 == 0 { tab.reload() }
-    tab.click(css(".alert button"))
-    expect tab.downloads().last()?.text() == text
+    expect download(tab, css(".alert button")) == text
     expect offered_under_file(tab) == damaged[..=index]
     say_that(if index < 2 { tab } else { other }, "Fits")
     expect tab.count(css(".alert button")) == 0 and offered_under_file(tab) == damaged[..=index]
   }
 }
 
-fn offered_under_file(tab: BrowserTab) -> List<Text> {
+fn download(tab: BrowserTab, target: Str) -> Text {
   earlier = tab.downloads().size
+  tab.click(target)
+  expect becomes_true(10s, () => tab.downloads().size == earlier + 1)
+  tab.downloads()[earlier].text()
+}
+
+fn offered_under_file(tab: BrowserTab) -> List<Text> {
   tab.click("File")
-  for label in tab.texts(css("dialog button", text: "unreadable")) { tab.click(label) }
+  labels = tab.texts(css("dialog button", showing: "unreadable"))
+  texts = labels.map(label => download(tab, css("dialog button", text: label)))
   tab.click("Close")
-  tab.downloads()[earlier..].map(file => file.text())
+  texts
 }
