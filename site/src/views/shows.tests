@@ -2,7 +2,7 @@ import json
 import test_tabs { BrowserTab, becomes_true, css, open_tab }
 import ../rules/fixtures { pair, redesign, sample_size, small_show }
 import ../rules/plan { Proposal }
-import ./opening { open_file, open_show, say_that }
+import ./opening { open_file, open_show, say_that, start_show }
 
 with test_tabs
 
@@ -49,6 +49,25 @@ test "a file's plan is held to the rules" {
   tab = open_show(small_show(0, 0))
   open_file(tab, json.encode(Saved { show, proposals }))
   expect tab.texts(css(".wearer")) == ["M0?", "Nobody", "Nobody"]
+}
+
+test "a file may only reserve a look for one of its own models" {
+  set_time_limit(120s)
+  tab = start_show(["Ann", "Bea"], ["Red gown"])
+  tab.click("File")
+  text = download(tab, "Save to a file")
+  tab.click("Close")
+  reserving = `"name":"Red gown","reserved_for":ID`
+  stranger = each("4", "3", "0")
+  open_file(tab, text.replace(`"name":"Red gown"`, reserving.replace("ID", stranger)))
+  expect tab.is_visible("That file isn't a show that was saved here.")
+  expect tab.stored(:unsent, "evening") == text
+
+  tab.click("Close")
+  open_file(tab, text.replace(`"name":"Red gown"`, reserving.replace("ID", "2")))
+  tab.click("Replace")
+  tab.click(css(".lineup .figure"))
+  expect tab.value("Reserved for") == "2" and tab.texts(css(".wearer")) == ["Bea?"]
 }
 
 // Ids are only unique within a show, so the form's id may now be someone else's.
