@@ -58,7 +58,7 @@ These rest on Stet's model of a page, which is experimental.
 ### Where the proofs stop
 
 - The arrows, a file and another tab's save each replace the whole show, verdicts and ids and all, so the rules about changes don't cover them. They're only tested.
-- A file's verdicts and reservations are taken on trust. It's refused if its models or its looks share an id, or if a model, a look or a verdict has one that was never given out.
+- A file's verdicts are taken on trust. It's refused if its models or its looks share an id, if a model, a look or a verdict has one that was never given out, or if it reserves a look for anyone outside its models.
 - The claims about controls name views and functions, and not events. A new button inside one of those, or one that calls the keys' `run`, could give or undo a verdict.
 - No claim says what a view draws, that a button's label matches what it sends, or that a change starts from the show that's open.
 - The proofs are about the Stet code, and not the JavaScript that's made from it.
@@ -88,6 +88,7 @@ How likely a fit is, and how long an alteration takes, are rules of thumb (rules
 - Each tab keeps its own card, and a new tab starts with the one that was shown last. Another tab's Undo counts as a save, and a show that it opens calls the fitting off.
 - A look that's penciled in for a model who's away waits for her while there's anything else to try. Then it's offered to those who are here, may wear it, haven't tried it and have no cast look too close to it, with the likeliest fit first. One that's reserved or sewn for her still waits.
 - Undo and Redo say what they changed, in a message that shows on every screen. It names the look and the model of each verdict or tick.
+- If an older version stored a show with a look reserved for someone outside it, that show opens with the reservation lifted.
 - An open form starts over if another tab changes what it shows.
 - A pasted sheet's first column has the names. If several headings begin with "Waist", the plain one is used, and with no plain one the paste is refused.
 - A second answer within 0.6 seconds is ignored, so that a double click can't pass a look untried.

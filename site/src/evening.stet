@@ -30,6 +30,25 @@ pub fn Saved.empty() -> Saved { Saved { show: Show("Tomorrow's show"), proposals
 
 pub fn Saved.read(text: Str) -> Saved? { json.try_decode<Saved>(text) }
 
+// An older page opened and stored files that reserved a look for someone outside the show. What it
+// stored still opens, with those reservations lifted.
+fn read_stored(text: Str) -> Saved? {
+  if Saved.read(text) is some(saved) { return saved }
+  var tree = try json.Tree.read_json(text)
+  ids = (try tree.get("show")?.list_at("models")).map(model => model.get("id")?.as_int())
+  _ = tree.edit_at(["show", "looks"], looks => {
+    if edit looks is :list(items) {
+      for edit look in items {
+        if look.get("reserved_for")?.as_int() is some(id) and not ids.has(id) {
+          _ = look.remove("reserved_for")
+        }
+      }
+    }
+  })
+
+  Saved.read(tree.json())
+}
+
 // The latest verdict, and the positions of the looks whose models changed because of it.
 pub data News { pairing: Pairing, moved: List<Size> }
 
@@ -43,8 +62,13 @@ data Altering { pairing: Pairing, names: (Text, Text) }
 // The show at one point in its history, and the step that led to it.
 data Version { saved: Saved, reached_by: Recap? }
 
-live store =
-  storage.slot("evening", Saved.sample(), area: :unsent, on.outside_change: follow_other_tab())
+live store = storage.slot(
+  "evening",
+  Saved.sample(),
+  from_text: read_stored,
+  area: :unsent,
+  on.outside_change: follow_other_tab(),
+)
 
 // Each tab has a card of its own, and a new tab starts with the one that was shown last.
 live own_card = storage.slot<Card?>("card", none, area: :session, shows_notice: false)

@@ -52,6 +52,11 @@ pub type Show {
   claim every id, _ in @former_looks { Int(id) <= @last_id }
   claim every model in @models { not @former_models.has(model.id) }
   claim every look in @looks { not @former_looks.has(look.id) }
+  // A look is only reserved for one of the models, so a newcomer can't inherit it.
+  // allow(slow-guard): as above.
+  claim every look in @looks {
+    look.reserved_for is none or any model in @models { look.reserved_for == model.id }
+  }
   // An id is never used twice, so a newcomer can't inherit the yeses of one who was removed.
   claim every method { @last_id >= old @last_id }
   claim every method {
@@ -329,10 +334,12 @@ pub fn Show.describe_look(edit self, id: LookId, design: Design) {
 }
 
 pub fn Show.reserve(edit self, id: LookId, model: ModelId?) {
+  spec is_possible = model is none or any known in old @models { model == known.id }
   claim @looks == (old @looks).map(look => {
-    if look.id == id { Look { ..look, reserved_for: model } } else { look }
+    if look.id == id and is_possible { Look { ..look, reserved_for: model } } else { look }
   })
 
+  if model is some(wearer) and @model(wearer) is none { return }
   position = @position_of(id) else return
   @looks[position].reserved_for = model
 }

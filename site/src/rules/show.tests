@@ -110,6 +110,12 @@ test "a verdict on a stranger isn't kept for whoever gets that id" {
   expect show.verdicts.is_empty()
 }
 
+test "nor is a reservation" {
+  var show = small_show(1, 1)
+  show.reserve(LookId(0), ModelId(2))
+  expect show.looks[0].reserved_for is none
+}
+
 test "a file can't be read if its ids are shared, or have yet to be given out" {
   var show = small_show(2, 2)
   show.record(pair(1, 1), :fits)
@@ -120,6 +126,8 @@ test "a file can't be read if its ids are shared, or have yet to be given out" {
     (`"id":1,"name":"M1"`, `"id":0,"name":"M1"`),
     (`"id":1,"name":"L1"`, `"id":3,"name":"L1"`),
     (`"id":1,"name":"M1"`, `"id":3,"name":"M1"`),
+    (`"name":"L1"`, `"name":"L1","reserved_for":2`),
+    (`"name":"L1"`, `"name":"L1","reserved_for":3`),
     (`"look":1`, `"look":3`),
     (`"model":1`, `"model":3`),
     (`"former_models":[]`, `"former_models":[[1,"Ann"]]`),

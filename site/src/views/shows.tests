@@ -2,7 +2,7 @@ import json
 import test_tabs { BrowserTab, becomes_true, css, open_tab }
 import ../rules/fixtures { pair, redesign, sample_size, small_show }
 import ../rules/plan { Proposal }
-import ./opening { open_file, open_show, say_that, start_show }
+import ./opening { open_file, open_show, paste, say_that, start_show }
 
 with test_tabs
 
@@ -67,7 +67,20 @@ test "a file may only reserve a look for one of its own models" {
   open_file(tab, text.replace(`"name":"Red gown"`, reserving.replace("ID", "2")))
   tab.click("Replace")
   tab.click(css(".lineup .figure"))
-  expect tab.value("Reserved for") == "2" and tab.texts(css(".wearer")) == ["Bea?"]
+  expect tab.value("Reserved for") == "2"
+  expect tab.texts(css(".fitting h2")) == ["Bea tries look 1"]
+}
+
+test "a show that an older page stored with a stranger's reservation opens without it" {
+  var show = small_show(2, 2)
+  show.reserve(show.looks[0].id, show.models[1].id)
+  text = json.encode(Saved { show, proposals: [] })
+  tab = open_tab("/")
+  tab.store(:unsent, "evening", text.replace(`"name":"L1"`, `"name":"L1","reserved_for":3`))
+  tab.reload()
+  paste(tab, "Models", ["Cleo"])
+  saved = Saved.read(tab.stored(:unsent, "evening") else "") else panic("it can't be read")
+  expect saved.show.looks == show.looks
 }
 
 // Ids are only unique within a show, so the form's id may now be someone else's.
