@@ -51,6 +51,7 @@ app.stet lists which views and functions may call what, and the compiler holds t
 
 - **Only the stylist's answer puts a verdict on record:** the buttons and the alteration form on the fitting's card, or the F and N keys. What's recorded is the pairing and the verdict that were sent, and the Fits and No buttons and keys send the pairing that's on the card. The sample comes with verdicts of its own.
 - **Only these can take back a no:** that verdict's own Undo button, the Undo and Redo arrows and their keys, and starting or opening another show.
+- The keys' `run` is only called for the shortcut whose key was pressed, so no button can borrow it.
 - Apart from those, the page saves nothing but the result of an edit, and which fitting is on the card.
 
 These rest on Stet's model of a page, which is experimental.
@@ -59,7 +60,7 @@ These rest on Stet's model of a page, which is experimental.
 
 - The arrows, a file and another tab's save each replace the whole show, verdicts and ids and all, so the rules about changes don't cover them. They're only tested.
 - A file's verdicts are taken on trust. It's refused if its models or its looks share an id, if a model, a look or a verdict has one that was never given out, or if it reserves a look for anyone outside its models.
-- The claims about controls name views and functions, and not events. A new button inside one of those, or one that calls the keys' `run`, could give or undo a verdict.
+- The claims about controls name views and functions, and not events. A new button inside one of those views could give or undo a verdict.
 - No claim says what a view draws, that a button's label matches what it sends, or that a change starts from the show that's open.
 - The proofs are about the Stet code, and not the JavaScript that's made from it.
 

@@ -36,6 +36,11 @@ claim never uses evening.step_back except [masthead.HistoryButtons, run]
 claim never uses evening.step_forward except [masthead.HistoryButtons, run]
 claim never uses evening.replace_with except [shows.switch_to]
 
+// `run` may answer and undo, so it's only called for a key that has been pressed.
+claim before run(shortcut) {
+  any shortcuts.Listener.press<Shortcut>(_, _, _) returned pressed { pressed == shortcut }
+}
+
 // Nothing else is saved, but for which fitting is on the card.
 claim never uses Storage.set except [evening.save, evening.hold]
 
