@@ -40,10 +40,13 @@ The queue never proposes a pairing that has a verdict, a model who's away, or a 
 These are proved in rules/show.stet and rules/edits.stet:
 
 - **No edit makes up a yes or takes back a no.** An edit is any change but giving a verdict, undoing one, or replacing the whole show.
+- **No edit passes a verdict to another name, unless you call it a correction.** A correction keeps every verdict.
+- **Apart from a correction, no edit changes which pairs of names have been rejected,** counting the models and looks that have been removed.
+- **A model or a look that returns under its name gets its noes back,** by any edit. This supposes that no two in the show share a name, and that no verdict of no was already waiting for one who's in it. That the forms and pasting keep names apart is only tested.
 - Giving a verdict changes no other, and can't overwrite one. Undoing one takes back no other no.
-- **No two models share an id, nor do two looks, and a show never gives one out twice,** so a newcomer has no verdicts. Only editing a model or a look changes the name and measurements that go with its id.
+- **No two models share an id, nor do two looks, and a show never gives one out twice,** so a newcomer has no yeses. Only editing a model or a look changes the name and measurements that go with its id.
 - **While a look is sewn for a model, nobody else gets a yes in it or has it ticked off.** If she's removed or her verdict is undone, no other model is left with a yes in it.
-- A reservation lasts until it's changed, or its model or its look is removed.
+- A look is only reserved for one of the show's models. The reservation lasts until it's changed, or its model or its look is removed.
 
 ### Of the page's controls
 
@@ -61,6 +64,7 @@ These rest on Stet's model of a page, which is experimental.
 - The arrows, a file and another tab's save each replace the whole show, verdicts and ids and all, so the rules about changes don't cover them. They're only tested.
 - A file's verdicts are taken on trust. It's refused if its models or its looks share an id, if a model, a look or a verdict has one that was never given out, or if it reserves a look for anyone outside its models.
 - The claims about controls name views and functions, and not events. A new button inside one of those views could give or undo a verdict.
+- That the form asks about a new name, that the card keeps its fitting, and what Undo and Redo say are only tested.
 - No claim says what a view draws, that a button's label matches what it sends, or that a change starts from the show that's open.
 - The proofs are about the Stet code, and not the JavaScript that's made from it.
 
@@ -68,10 +72,10 @@ These rest on Stet's model of a page, which is experimental.
 
 An empty plan and an empty queue would keep those rules, so that they're good ones is only tested.
 
-- Random evenings of up to six looks, four models and three tailors are played beside a plain ledger (rules/edits.tests). They have extra changing time, reservations, sewn looks, undone verdicts, moved looks and newcomers. After each step, the search fills as many looks as trying every assignment does. The queue only runs out when no answers could cast another look. The search's steps are limited, so at 40 looks it now and then misses a fuller cast, or the fittings that would lead to one.
+- Random evenings of up to six looks, four models and three tailors are played beside a plain ledger (rules/edits.tests). They have extra changing time, reservations, sewn looks, undone verdicts, moved looks, new names, and models and looks that leave and return. After each step, the search fills as many looks as trying every assignment does. With everyone here, the queue only runs out when no answers could cast another look. Whoever is away, it doesn't run out while an idle model could try an uncast look. The search's steps are limited, so at 40 looks it now and then misses a fuller cast, or the fittings that would lead to one.
 - Over twelve simulated evenings of the sample, the queue's order takes fewer fittings in all than going down the running order does.
 - All the rules' tests run natively, and again as JavaScript (site/test/rules-as-javascript.sh).
-- Page tests take each kind of step by its controls, and compare what's saved and the lineup with the natively run rules (evening.tests). They also check that the fitting under way stays on the card. Others read back the figures, the board and the sewing list, and try pasting, the keys, files, and a second tab that saves while a form is open.
+- Page tests take each kind of step by its controls, and compare what's saved and the lineup with the natively run rules (evening.tests). They also check the card after each step, through reloads and in a second tab, and what Undo and Redo say of it. Others read back the figures, the board and the sewing list, and try renaming, pasting, the keys, files, saves that can't be read, and a second tab that saves while a form is open.
 
 How likely a fit is, and how long an alteration takes, are rules of thumb (rules/tape.stet). They haven't been checked against real fittings.
 
@@ -84,7 +88,9 @@ How likely a fit is, and how long an alteration takes, are rules of thumb (rules
 - A look that an older version saved with two ticks goes to neither model, until one is taken back.
 - Sewing outranks a reservation, since the look now has that model's shape.
 - Running out of fittings brings a warning, and doesn't stop you.
-- Verdicts outlast new names and measurements. A model or a look that's removed and typed in again is a new one, with no verdicts.
+- Verdicts outlast new measurements. If a model or a look has any verdict, a change to its name, even of a capital letter, asks whether that's a correction or a replacement. A correction keeps everything. A replacement removes the old one and adds the new in one step of Undo, and a look keeps its place in the running order.
+- A model or a look that returns under its name, matched as pasting matches names, gets its noes back. Meanwhile they're listed by name, and can be undone. Yeses and reservations don't return, and the fittings that gave those yeses stay used. Names that an older version's save has lost stay lost.
+- A correction can't take the name of one who was removed with noes. Giving that name to one who has no verdicts asks nothing, and is a replacement.
 - Once the card has shown a fitting, it stays through every edit, a reload and another tab's save. It goes when it's answered, you pick another, it can't be tried any more, or the cast is completed. Undoing, redoing and opening a show ask the queue afresh.
 - Each tab keeps its own card, and a new tab starts with the one that was shown last. Another tab's Undo counts as a save, and a show that it opens calls the fitting off.
 - A look that's penciled in for a model who's away waits for her while there's anything else to try. Then it's offered to those who are here, may wear it, haven't tried it and have no cast look too close to it, with the likeliest fit first. One that's reserved or sewn for her still waits.
