@@ -90,8 +90,12 @@ pub view EntryDialog(
 view RenamingDialog(name: Str, new_name: Str, is_returning: Bool, on.answer: Renaming, on.close) {
   <dialog.AlertDialog class="renaming" aria-label="Correction or replacement" on.close={on.close()}>
     <h2>"Is this a correction or a replacement?"</h2>
-    <p>"A correction only changes the name from {name} to {new_name}, and keeps every verdict."</p>
-    <p>"A replacement removes {name} and adds {new_name}, with fittings still to do."</p>
+    <div class="stack">
+      <p>
+        "A correction only changes the name from {name} to {new_name}, and keeps every verdict."
+      </p>
+      <p>"A replacement removes {name} and adds {new_name}, with fittings still to do."</p>
+    </div>
     if is_returning {
       <p class="alert warning" role="alert">
         "This can't be a correction, since {new_name} was removed with a No on record. A replacement gets it back."
