@@ -13,11 +13,23 @@ It's written in Stet, whose pages are experimental. It has only been tried in Ch
 It opens on a sample show, part way through its fittings. For your own, press **Start your own show**, type or paste the models and the looks, and set the **Timing**.
 
 - **Fitting room.** Answer *Fits*, *Fits with alteration* or *No*, or press F, A or N. The lineup is drawn in pencil, and each look gets its color when it's cast. Pick a look to try it on someone else, or to reserve it for her. Any verdict can be undone.
+- **Call sheet.** Each model has a line to print, by call time and then by name: where she is, the looks to have on the rail, and those that she's cast in.
 - **Dressing board.** Each model has a card to print, with her looks and the time for each change.
 - **Sewing list.** Each tailor has her jobs, within the hours left. Tick them off as they're sewn.
 - **File** saves the show for another device. If the browser's own copy can't be read, it's offered as a download, exactly as it was stored: beside the warning, and under File for as long as the browser keeps it.
 
 The page pencils in a model for every look that it can. It then proposes the fitting on which most of a look's hopes rest, so that the hard looks are settled while there's still room to reshuffle. If a look is stuck, it works out which yeses would make room for it, and asks for the least likely of them first.
+
+## Who's here, and who can go
+
+- **A model is Expected, Here or Gone home.** Change that under Models or in the Fitting room. A newcomer is Here, or Expected if she comes with a call time. "She's not here" makes her Expected, as is one who was away in an older save. The clock changes nothing.
+- **Call times** are optional. Type one in her form, or paste a column headed "Call", as 19:30, 19h30 or 19h, from 0:00 to 23:59. A blank cell clears the time, and a paste without the column keeps it. Pasting never changes where a known model is. Times before 6:00 sort after midnight.
+- **The queue stays with her.** While the model of the latest verdict is Here, the looks that are penciled in for her go first, in the usual order.
+- **It waits for her.** A look that's penciled in for an Expected model with a call time isn't offered to a stand-in who's a long shot. With nothing to try, the page says who's expected, soonest first.
+- **She's free to go** if she has no penciled looks and isn't on the card. Otherwise, sending her home asks first, and lists those looks to try now.
+- **Once she has gone home,** she still walks, and her yeses count as before. Nothing is penciled in for her, she's asked to try nothing, and no fitting is proposed that only helps if she tries something. A look that's reserved for her and untried has no wearer.
+- **For a look with no wearer, the page names a model to call back:** one who has gone home, may wear it, hasn't tried it and has no cast look too close. The likeliest fit wins, and then the first by name.
+- Changing where a model is, or her call time, changes no verdict, and never lowers the number of looks cast.
 
 ## The rules, and what's proved
 
