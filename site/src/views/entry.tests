@@ -53,6 +53,17 @@ test "a look that replaces another takes its place uncast, unless the question i
   expect wearers(tab) == ["Ann?", "Bea"]
 }
 
+test "a removed model's yes is listed under her name, unless the save has lost it" {
+  tab = start_show(["Ann", "Bea"], ["Red gown"])
+  say_that(tab, "Fits")
+  click_through(tab, ["Models", "Edit Ann", "Remove", "Fitting room"])
+  expect tab.texts(css(".verdicts .pairing")) == ["Look 1 on Ann (removed)"]
+
+  saved = tab.stored(:unsent, "evening") else panic("it was saved")
+  tab.store(:unsent, "evening", saved.replace(`[[1,"Ann"]]`, "[]"))
+  expect tab.texts(css(".verdicts .pairing")) == ["Look 1 on a model who was removed"]
+}
+
 // Ann gives this answer in the red gown, and then both are removed.
 fn after_both_left(answer: Str) -> BrowserTab {
   tab = start_show(["Ann", "Bea"], ["Red gown"])

@@ -3,7 +3,11 @@ import ../rules/show { Show, Verdict }
 import ../rules/standing { Standing }
 import ../rules/wardrobe { LookId, ModelId, Pairing }
 
-pub fn name_of(show: Show, id: ModelId) -> Text { show.model(id)?.name else "a model who has left" }
+// An older version's save may have lost the name of one who was removed.
+pub fn name_of(show: Show, id: ModelId) -> Text {
+  if show.model(id) is some(model) { return model.name }
+  show.former_models.get(id).map(name => "{name} (removed)") else "a model who was removed"
+}
 
 // Her first name, unless another model has it too.
 pub fn short_name(show: Show, id: ModelId) -> Text {
@@ -12,7 +16,7 @@ pub fn short_name(show: Show, id: ModelId) -> Text {
   if show.models.count(model => model.name.cut(' ').0 == first) == 1 { first } else { name }
 }
 
-// Such as "look 4 on Awa Diallo". A no that's waiting for its look or its model keeps their names.
+// Such as "look 4 on Awa Diallo". A no that's waiting for its look keeps that look's name.
 pub fn pairing(show: Show, pair: Pairing) -> Text {
   if show.verdicts.get(pair) is some(:no) { return pairing_by_name(show, pair) }
   "{look_of(show, pair.look)} on {name_of(show, pair.model)}"
@@ -20,8 +24,7 @@ pub fn pairing(show: Show, pair: Pairing) -> Text {
 
 pub fn pairing_by_name(show: Show, pair: Pairing) -> Text {
   look = show.former_looks.get(pair.look).map(name => "{name} (removed)")
-  model = show.former_models.get(pair.model).map(name => "{name} (removed)")
-  "{look else look_of(show, pair.look)} on {model else name_of(show, pair.model)}"
+  "{look else look_of(show, pair.look)} on {name_of(show, pair.model)}"
 }
 
 pub fn look_of(show: Show, id: LookId) -> Text {
