@@ -18,7 +18,7 @@ const double_click_time = 600ms
 // The plan is saved as proposals, so it's held to the rules again whenever it's read. `opening`
 // counts the shows that this browser has started or opened, since ids are only unique within one.
 pub data Saved { show: Show, proposals: List<Proposal>, is_sample: Bool = false, opening: Int = 0 }
-pub Saved is Json
+pub Saved is Json { is_saved = true }
 
 pub fn Saved.of(planned: Plan, is_sample: Bool = false) -> Saved {
   Saved { show: planned.show, proposals: planned.proposals(), is_sample }

@@ -128,7 +128,8 @@ fn make_edit(tab: BrowserTab, show: Show, what: Edit) {
       click_through(tab, ["Models", "Edit {words.name_of(show, id)}"])
       save_as(tab, name, renaming)
     }
-    :set_away(id, _) => click_through(tab, ["Models", "{words.name_of(show, id)} is here"])
+    :set_whereabouts(id, place) =>
+      click_through(tab, ["Models", "{words.name_of(show, id)} {words.is_now(place)}"])
     :remove_model(id) => click_through(tab, ["Models", "Edit {words.name_of(show, id)}", "Remove"])
     :add_look(design) => {
       click_through(tab, ["Running order", "Add a look"])
@@ -208,7 +209,8 @@ fn each_control(start: Show) -> List<Step> {
     :change(
       :describe_look(LookId(1), Design { ..start.looks[1].design(), extra_seconds: 31 }, :unasked)
     ),
-    :change(:set_away(ModelId(1), true)),
+    :change(:set_whereabouts(ModelId(1), :expected)),
+    :change(:set_whereabouts(ModelId(0), :gone_home)),
     :change(:describe_model(ModelId(1), "Bea", sample_size, :correction)),
     :change(:move_look(move_earlier(start.looks, 3) else panic("it isn't first"))),
     :undo(pair(3, 1)),
@@ -263,6 +265,16 @@ fn expect_told(tab: BrowserTab, arrow: Str, turn: Size, from: Show, to: Show) {
   for due in words_due(from, to) { expect message.contains(due) }
 }
 
+// A field that's given the value it has already sends no change, so there's nothing to undo.
+fn is_retyped(show: Show, step: Step) -> Bool {
+  match step {
+    :change(:set_sewing_time(minutes)) => minutes == show.limits.sewing_minutes
+    :change(:set_tailors(count)) => count == show.limits.tailors
+    :change(:reserve(id, model)) => show.looks.any(it => it.id == id and it.reserved_for == model)
+    else => false
+  }
+}
+
 test "Undo and Redo say what they changed, whatever the step and the screen" {
   set_time_limit(400s)
   start = small_show(4, 3)
@@ -274,13 +286,15 @@ test "Undo and Redo say what they changed, whatever the step and the screen" {
 
   tab = open_show(start)
   var shows: List<Show> = [start]
-  for index, step in steps {
-    perform(tab, shows[index], step)
-    shows.push(after_step(shows[index], step))
+  for step in steps {
+    show = copy shows[shows.size - 1]
+    perform(tab, show, step)
+    if not is_retyped(show, step) { shows.push(after_step(show, step)) }
   }
 
-  for turn in reverse 0..steps.size { expect_told(tab, "Undo", turn, shows[turn + 1], shows[turn]) }
-  for turn in 0..steps.size {
+  turns = shows.size - 1
+  for turn in reverse 0..turns { expect_told(tab, "Undo", turn, shows[turn + 1], shows[turn]) }
+  for turn in 0..turns {
     expect_told(tab, "Redo", turn + 1, shows[turn], shows[turn + 1])
   }
 }

@@ -1,7 +1,7 @@
 // What Undo and Redo say of each step.
 import ./rules/edits { Edit }
 import ./rules/show { Show, Verdict }
-import ./rules/wardrobe { LookId, Pairing }
+import ./rules/wardrobe { LookId, Pairing, Whereabouts }
 import ./views/words
 
 pub data Recap { undone: Text, redone: Text }
@@ -20,12 +20,23 @@ pub fn of_verdicts(before: Show, after: Show) -> Recap {
 
 // An edit may let yeses lapse. It takes back no noes, though it may move them to a new id.
 pub fn of_edit(before: Show, what: Edit, after: Show) -> Recap {
+  if what is :set_whereabouts(id, now) and before.model(id) is some(model) {
+    return Recap {
+      undone: moving(model.name, now, model.whereabouts),
+      redone: moving(model.name, model.whereabouts, now),
+    }
+  }
+
   Recap { undone, redone } =
     of_doing(doing(before, what, after) else return of_verdicts(before, after))
   Recap {
     undone: ([undone] + changes(after, before)).join(" "),
     redone: ([redone] + changes(before, after)).join(" "),
   }
+}
+
+fn moving(name: Str, from: Whereabouts, to: Whereabouts) -> Text {
+  "{name} {words.is_no_longer(from)}, and {words.is_now(to)}."
 }
 
 // A sentence for each verdict that goes or comes, and for each tick.
@@ -58,7 +69,7 @@ fn tick(show: Show, pairing: Pairing, is_sewn: Bool) -> Text {
   "{look} {state} as sewn for {words.name_of(show, pairing.model)}."
 }
 
-// This is none for a tick, which has a sentence of its own.
+// This is none for a tick or a change of whereabouts, which have sentences of their own.
 fn doing(before: Show, what: Edit, after: Show) -> Text? {
   match what {
     :set_timing(..) => "the change to the title and timing"
@@ -68,8 +79,6 @@ fn doing(before: Show, what: Edit, after: Show) -> Text? {
     :paste_models(_) => "pasting in models"
     :describe_model(id, name, _, _) =>
       describing(words.name_of(before, id), name, is_replaced: after.model(id) is none)
-    :set_away(id, is_away) =>
-      "marking {words.name_of(before, id)} as {if is_away { "away" } else { "here" }}"
     :remove_model(id) => "removing {words.name_of(before, id)}"
     :add_look(design) => "adding {design.name}"
     :paste_looks(_) => "pasting in looks"
@@ -81,7 +90,7 @@ fn doing(before: Show, what: Edit, after: Show) -> Text? {
     :move_look(move) => "moving {look_name(before, move.id)}"
     :cut_look(id) => "cutting {look_name(before, id)}"
     :revise(pairing, _, _) => "the change to the alteration for {words.pairing(before, pairing)}"
-    :set_sewn(..) => none
+    :set_sewn(..) | :set_whereabouts(..) => none
   }
 }
 

@@ -34,3 +34,17 @@ test "a verdict is named after its model has left, and her return doesn't take i
   after.undo_verdict(pair(0, 0))
   expect of_verdicts(show, after).undone.ends_with(" for look 1 on M0 (removed) has been put back.")
 }
+
+test "a change of whereabouts names her, where she was and where she is" {
+  var show = small_show(1, 1)
+  expect told(show, :set_whereabouts(ModelId(0), :gone_home)) == Recap {
+    undone: "M0 has no longer gone home, and is here.",
+    redone: "M0 is no longer here, and has gone home.",
+  }
+
+  show.set_whereabouts(ModelId(0), :expected)
+  expect told(show, :set_whereabouts(ModelId(0), :here)) == Recap {
+    undone: "M0 is no longer here, and is expected.",
+    redone: "M0 is no longer expected, and is here.",
+  }
+}

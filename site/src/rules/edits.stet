@@ -8,7 +8,7 @@ import ./promises {
 }
 import ./sheet { Row }
 import ./show { JobMinutes, Show }
-import ./wardrobe { Design, LookId, Measurements, ModelId, Pairing }
+import ./wardrobe { Design, LookId, Measurements, ModelId, Pairing, Whereabouts }
 
 // What the stylist has said of a new name. A correction is the same model or look as before.
 pub type Renaming = unasked | correction | replacement
@@ -20,7 +20,7 @@ pub type Edit =
   | add_model(name: Text, body: Measurements)
   | paste_models(List<Row>)
   | describe_model(id: ModelId, name: Text, body: Measurements, renaming: Renaming)
-  | set_away(id: ModelId, is_away: Bool)
+  | set_whereabouts(id: ModelId, whereabouts: Whereabouts)
   | remove_model(ModelId)
   | add_look(Design)
   | paste_looks(List<Row>)
@@ -63,7 +63,7 @@ pub fn edited(before: Show, change: Edit) -> Show {
     :add_model(name, body) => show.add_model(name, body)
     :paste_models(rows) => sheet.add_models(edit show, rows)
     :describe_model(id, name, body, renaming) => describe_model(edit show, id, name, body, renaming)
-    :set_away(id, is_away) => show.set_away(id, is_away)
+    :set_whereabouts(id, whereabouts) => show.set_whereabouts(id, whereabouts)
     :remove_model(id) => show.remove_model(id)
     :add_look(design) => show.add_look(design)
     :paste_looks(rows) => sheet.add_looks(edit show, rows)

@@ -8,6 +8,7 @@ import ./plan { Plan }
 import ./planner { replan }
 import ./queue { fitting_queue }
 import ./steps { Step, after_step, random_steps }
+import ./wardrobe { Whereabouts }
 
 // Calls `check` after every step of an evening.
 fn play(seed: u32, check: fn(Plan, Ledger)) {
@@ -28,6 +29,11 @@ test "a show has the same looks, models and verdicts as a plain ledger" (seed: u
     expect show.looks.map(look => (look.id, look.reserved_for))
       == ledger.garments.map(it => (it.id, it.reserved_for))
     expect show.models.all(model => model.name == ledger.model_names[model.id])
+    for model in show.models {
+      expect (model.whereabouts is :expected) == ledger.expected.has(model.id)
+      expect (model.whereabouts is :gone_home) == ledger.gone_home.has(model.id)
+    }
+
     expect show.looks.all(look => look.name == ledger.look_names[look.id])
     expect ledger.fittings == show.verdicts.map((pairing, verdict) => Fitting {
       pairing,
@@ -61,7 +67,7 @@ test "the ledger allows every wearer, and every fitting that's proposed" (seed: 
 
     for next in fitting_queue(plan) {
       expect ledger.fitting(next.pairing.look, next.pairing.model) is none
-      expect not ledger.away.has(next.pairing.model)
+      expect ledger.is_here(next.pairing.model)
       expect ledger.may_wear_next(List.filled_by(next.position, _ => none), next.pairing.model)
     }
   })
@@ -81,6 +87,17 @@ test "after any edit, the plan is as full as any could be" (seed: u32) {
   })
 }
 
+test "wherever a model goes, the verdicts stay and no fewer looks are cast" (seed: u32) {
+  play(seed, (plan, _) => {
+    for model in plan.show.models {
+      for place in Whereabouts.all {
+        after = replan(plan, after_step(plan.show, :change(:set_whereabouts(model.id, place))))
+        expect after.show.verdicts == plan.show.verdicts and after.cast_count() >= plan.cast_count()
+      }
+    }
+  })
+}
+
 // From wherever the evening has got to, the stylist does all that the queue proposes.
 fn empty_the_queue(edit plan: Plan, edit ledger: Ledger, edit rng: random.Rng) {
   while fitting_queue(plan).first() is some(next) {
@@ -90,13 +107,13 @@ fn empty_the_queue(edit plan: Plan, edit ledger: Ledger, edit rng: random.Rng) {
   }
 }
 
-test "with everyone here, the queue only runs out when no answers could cast another look" (
+test "with nobody expected, the queue only runs out when no answers could cast another look" (
   seed: u32,
 ) {
   play(seed, (now, noted) => {
     var plan = copy now, ledger = copy noted, rng = random.new(seed)
-    for model in noted.away {
-      step = Step.change(:set_away(model, false))
+    for model in noted.expected {
+      step = Step.change(:set_whereabouts(model, :here))
       plan = replan(plan, after_step(plan.show, step))
       ledger.note(step)
     }

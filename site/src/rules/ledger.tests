@@ -23,7 +23,8 @@ pub data Ledger {
   models: List<ModelId>,
   look_names: Map<LookId, Text>,
   model_names: Map<ModelId, Text>,
-  away: List<ModelId> = [],
+  expected: List<ModelId> = [],
+  gone_home: List<ModelId> = [],
   fittings: List<Fitting> = [],
   ids_given: Int,
 }
@@ -42,6 +43,10 @@ pub fn Ledger.new(show: Show) -> Ledger {
 
 pub fn Ledger.fitting(self, look: LookId, model: ModelId) -> Fitting? {
   @fittings.first_where(it => it.pairing.look == look and it.pairing.model == model)
+}
+
+pub fn Ledger.is_here(self, model: ModelId) -> Bool {
+  @models.has(model) and not @expected.has(model) and not @gone_home.has(model)
 }
 
 fn Ledger.sewn_for(self, look: LookId) -> ModelId? {
@@ -160,8 +165,12 @@ pub fn Ledger.note(edit self, step: Step) {
 
       @models.retain(it => it != model)
     }
-    :change(:set_away(model, true)) => @away.push(model)
-    :change(:set_away(model, false)) => @away.retain(it => it != model)
+    :change(:set_whereabouts(model, place)) => {
+      @expected.retain(it => it != model)
+      @gone_home.retain(it => it != model)
+      if place is :expected { @expected.push(model) }
+      if place is :gone_home { @gone_home.push(model) }
+    }
     :change(:set_tailors(count)) => @limits.tailors = count
     :change(:set_sewing_time(minutes)) => @limits.sewing_minutes = minutes
     :change(:set_timing(_, limits)) => @limits = limits
@@ -174,6 +183,7 @@ pub fn Ledger.may_wear_next(self, wearers: [ModelId?], model: ModelId) -> Bool {
   garment = @garments[wearers.size]
   is_hers = (garment.sewn_for else garment.reserved_for else model) == model
   is_rejected = @fitting(garment.id, model) is some(fitting) and not fitting.is_yes
+  is_missed = @gone_home.has(model) and @fitting(garment.id, model) is none
   is_dressed = if wearers.find_last_where(it => it == model) is some(last) {
     last * @limits.pace + @limits.walk + @limits.change + garment.extra_seconds
       <= wearers.size * @limits.pace
@@ -181,7 +191,7 @@ pub fn Ledger.may_wear_next(self, wearers: [ModelId?], model: ModelId) -> Bool {
     true
   }
 
-  @models.has(model) and is_hers and not is_rejected and is_dressed
+  @models.has(model) and is_hers and not is_rejected and not is_missed and is_dressed
 }
 
 // Whether she's here, hasn't tried the look, and could wear it as well as those she's cast in.
@@ -189,7 +199,7 @@ pub fn Ledger.is_idle_for(self, position: Size, model: ModelId, cast: [ModelId?]
   var wearers: List<ModelId?> = copy cast
   wearers[position] = model
   @fitting(@garments[position].id, model) is none
-    and not @away.has(model)
+    and @is_here(model)
     and every at in 0..wearers.size { wearers[at] != model or @may_wear_next(wearers[..at], model) }
 }
 
@@ -202,11 +212,11 @@ pub fn Ledger.minutes_to_sew(self, position: Size, model: ModelId) -> Int {
 // every model in every look and every tailor for every job.
 pub fn Ledger.best_possible(self) -> (Int, Int) { @best_after([], List.filled(@limits.tailors, 0)) }
 
-// The most looks that could be cast, if every pairing that's left were tried and fitted.
+// The most looks that could be cast, if those who haven't gone home fitted all that's left.
 pub fn Ledger.most_if_the_rest_fit(self) -> Int {
   var lucky = copy self
   for garment in @garments {
-    for model in @models {
+    for model in @models.filter(it => not @gone_home.has(it)) {
       lucky.note(:answer(Pairing { look: garment.id, model }, :fits))
     }
   }

@@ -35,6 +35,12 @@ pub type Plan { pub readonly show: Show, pub readonly roles: List<Role> }
   claim every role in @roles {
     any model in @show.models { model.id == role.model }
   }
+  // No look is penciled in for a model who has gone home.
+  claim every role in @roles {
+    role.is_cast or every model in @show.models {
+      model.id != role.model or model.whereabouts is not :gone_home
+    }
+  }
   // Once a look is sewn for a model, nobody else is given it.
   claim every role in @roles {
     not takes_a_sewn_look(@show, @show.looks[role.position].id, role.model)
@@ -109,8 +115,11 @@ fn role_for(show: Show, proposal: Proposal) -> Role? {
   if show.model(model) is none { return none }
   if show.keepers(show.looks[position]).any(keeper => keeper != model) { return none }
 
-  verdict = show.verdict(look, model)
-    else return Role { position, model, is_cast: false, booking: none }
+  verdict = show.verdict(look, model) else {
+    if show.has_gone_home(model) { return none }
+    return Role { position, model, is_cast: false, booking: none }
+  }
+
   if verdict is :no { return none }
   if verdict.minutes_to_sew() == 0 {
     return Role { position, model, is_cast: true, booking: none }

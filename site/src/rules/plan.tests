@@ -44,3 +44,10 @@ test "a look isn't given to a stranger, to two models, or away from its keeper" 
   plan = Plan(show, [ask(9, 0), ask(0, 9), ask(0, 0), ask(0, 1), ask(1, 1), ask(1, 2)])
   expect plan.roles.map(role => plan.pairing_of(role)) == [pair(0, 0), pair(1, 2)]
 }
+
+test "a model who has gone home keeps the look that she's cast in, but no pencil" {
+  var show = small_show(4, 1)
+  show.record(pair(0, 0), :fits)
+  show.set_whereabouts(ModelId(0), :gone_home)
+  expect positions(Plan(show, [ask(3, 0), ask(0, 0)])) == [0]
+}

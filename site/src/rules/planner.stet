@@ -77,7 +77,7 @@ fn choices_at(
   worth_of_untried: fn(Size, Model) -> Int,
 ) -> List<Choice> {
   look = show.looks[position]
-  show.candidates(look).filter_map(model => {
+  show.possible_wearers(look).filter_map(model => {
     pairing = Pairing { look: look.id, model: model.id }
     verdict = show.verdicts.get(pairing)
       else return Choice { model: model.id, worth: worth_of_untried(position, model) }

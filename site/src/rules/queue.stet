@@ -7,7 +7,7 @@ import ./wardrobe { Model, Pairing }
 // - `penciled`: a yes casts the look. `understudies` other free models have a fair chance in it.
 // - `nobody_free`: everyone who's left is cast too close to it, and she has least to give up.
 // - `makes_room`: this look is cast, but moving it could make room for those at the positions.
-// - `stands_in`: it's penciled in for a model who's away, and there's nothing else to try.
+// - `stands_in`: it's penciled in for a model who's expected, and there's nothing else to try.
 pub type Reason =
   | penciled(understudies: Size)
   | nobody_free
@@ -30,7 +30,7 @@ spec fn is_open(plan: Plan, fitting: Suggestion) -> Bool {
     and not plan.show.verdicts.has(fitting.pairing)
     and not takes_a_sewn_look(plan.show, look.id, wearer)
     and keeps_reservation(plan.show, look, wearer)
-    and any model in plan.show.models { model.id == wearer and not model.is_away }
+    and any model in plan.show.models { model.id == wearer and model.whereabouts is :here }
 }
 
 // The fittings that are worth doing, with the most useful first.
@@ -54,11 +54,11 @@ pub fn fitting_queue(plan: Plan) -> List<Suggestion> {
   queue.sorted_by(suggestion => -suggestion.usefulness)
 }
 
-// The model who's penciled in for a look, if she's away.
+// The model who's penciled in for a look, if she's expected.
 pub fn absentee(plan: Plan, position: Size) -> Model? {
   role = try plan.role_at(position)
   model = try plan.show.model(role.model)
-  if model.is_away and not role.is_cast { model } else { none }
+  if model.whereabouts is :expected and not role.is_cast { model } else { none }
 }
 
 // Those who could take over an absentee's look and give up nothing, with the likeliest fit first.
@@ -160,7 +160,7 @@ fn easiest(plan: Plan, fittings: [Suggestion]) -> Suggestion? {
 
 fn untried(plan: Plan, position: Size) -> List<Model> {
   look = plan.show.looks[position]
-  plan.show.candidates(look).filter(model => plan.show.verdict(look.id, model.id) is none)
+  plan.show.possible_wearers(look).filter(model => plan.show.verdict(look.id, model.id) is none)
 }
 
 // Every fitting of this look that could be done now.
@@ -168,7 +168,7 @@ fn fittings_of(plan: Plan, position: Size, reason: Reason) -> List<Suggestion> {
   claim every fitting in result { is_open(plan, fitting) }
 
   look = plan.show.looks[position]
-  untried(plan, position).filter(model => not model.is_away).map(model => {
+  untried(plan, position).filter(model => model.whereabouts is :here).map(model => {
     pairing = Pairing { look: look.id, model: model.id }
     Suggestion { pairing, position, chance: tape.chance(look, model), reason }
   })

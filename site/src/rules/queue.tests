@@ -21,7 +21,7 @@ test "a cast look leaves the queue, and its model is no understudy for the looks
 
 test "a model's fittings wait while she's away" {
   var show = small_show(2, 2)
-  show.set_away(show.models[0].id, true)
+  show.set_whereabouts(show.models[0].id, :expected)
   expect queued(show) == [(pair(1, 1), :penciled(1))]
 }
 
@@ -32,7 +32,7 @@ fn waiting_for_one() -> Show {
   remeasure(edit show, 4, it => it.waist = 64)
   show.record(pair(1, 1), :fits)
   show.record(pair(0, 2), :no)
-  show.set_away(ModelId(0), true)
+  show.set_whereabouts(ModelId(0), :expected)
   show
 }
 
@@ -110,4 +110,10 @@ test "a fitting that could fill a look comes before one that couldn't" {
   for look in [6, 7] { show.reserve(show.looks[look].id, show.models[0].id) }
   show.record(pair(6, 0), :fits)
   expect queued(show).map(it => it.0) == [pair(0, 2), pair(7, 0)]
+}
+
+test "a model who has gone home is no understudy" {
+  var show = small_show(1, 3)
+  show.set_whereabouts(ModelId(0), :gone_home)
+  expect queued(show) == [(pair(0, 1), :penciled(1))]
 }

@@ -7,7 +7,9 @@ import ./promises {
   rejects_the_same_names, has_yes, is_sewn_on, keeps_designs, keeps_models, keeps_rejections,
   keeps_reservations, makes_up_no_verdict,
 }
-import ./wardrobe { Design, Look, LookId, Measurements, Model, ModelId, Pairing, is_same_name }
+import ./wardrobe {
+  Design, Look, LookId, Measurements, Model, ModelId, Pairing, Whereabouts, is_same_name,
+}
 
 pub type JobMinutes = Int where 1 <= it <= 6000, "Give whole minutes, from 1 to 6000."
 pub data Alteration { work: Text, minutes: JobMinutes, is_sewn: Bool = false }
@@ -113,6 +115,10 @@ pub Show is Json
 pub fn Show.new(title: Str) -> Show { Show { title } }
 
 pub fn Show.model(self, id: ModelId) -> Model? { @models.first_where(model => model.id == id) }
+
+pub fn Show.has_gone_home(self, id: ModelId) -> Bool {
+  @models.any(model => model.id == id and model.whereabouts is :gone_home)
+}
 
 pub fn Show.positions(self) -> List<Size> {
   List.filled_by(@looks.size, position => Size(position))
@@ -237,13 +243,23 @@ pub fn Show.candidates(self, look: Look) -> List<Model> {
   })
 }
 
+// The same, without those who have gone home and never tried it.
+pub fn Show.possible_wearers(self, look: Look) -> List<Model> {
+  @candidates(look).filter(model => {
+    model.whereabouts is not :gone_home or @verdict(look.id, model.id) is not none
+  })
+}
+
 // Whether a fitting could be done now, and would tell us something.
 pub fn Show.can_try(self, pairing: Pairing) -> Bool {
   claim if result { not @verdicts.has(pairing) }
+  claim if result {
+    any model in @models { model.id == pairing.model and model.whereabouts is :here }
+  }
 
   position = @position_of(pairing.look) else return false
-  is_at_hand =
-    @candidates(@looks[position]).any(model => model.id == pairing.model and not model.is_away)
+  is_at_hand = @candidates(@looks[position])
+    .any(model => model.id == pairing.model and model.whereabouts is :here)
   is_at_hand and not @verdicts.has(pairing)
 }
 
@@ -399,9 +415,13 @@ pub fn Show.describe_model(edit self, id: ModelId, name: Str, body: Measurements
   @models[index] = Model { ..@models[index], name, body }
 }
 
-pub fn Show.set_away(edit self, id: ModelId, is_away: Bool) {
+pub fn Show.set_whereabouts(edit self, id: ModelId, whereabouts: Whereabouts) {
+  claim @models == (old @models).map(model => {
+    if model.id == id { Model { ..model, whereabouts } } else { model }
+  })
+
   index = @models.find_where(model => model.id == id) else return
-  @models[index].is_away = is_away
+  @models[index].whereabouts = whereabouts
 }
 
 // Her verdicts stay, since those fittings have been used up. But a look that has been sewn to her

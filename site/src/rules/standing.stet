@@ -2,11 +2,13 @@
 import ./plan { Plan }
 import ./wardrobe { ModelId }
 
-// A model who's `free` could wear the look, but it has gone to someone else.
+// A model who's `free` could wear the look, but it has gone to someone else. One who has
+// `gone_home` left without trying it.
 pub type Standing =
   | cast
   | penciled
   | rejected
+  | gone_home
   | kept_for(ModelId)
   | too_close(List<Size>)
   | no_time_to_sew
@@ -20,6 +22,7 @@ pub fn standing_of(plan: Plan, position: Size, model: ModelId) -> Standing {
     return if role.is_cast { :cast } else { :penciled }
   }
 
+  if verdict is none and plan.show.has_gone_home(model) { return :gone_home }
   if plan.show.keepers(look).first_where(it => it != model) is some(keeper) {
     return :kept_for(keeper)
   }

@@ -6,7 +6,7 @@ import ./fixtures { hem, sample_size }
 import ./limits { Limits }
 import ./sheet { Row }
 import ./show { Show, Verdict }
-import ./wardrobe { Design, Look, LookId, Pairing }
+import ./wardrobe { Design, Look, LookId, Pairing, Whereabouts }
 
 pub type Step = answer(Pairing, Verdict) | undo(Pairing) | change(Edit)
 
@@ -60,13 +60,14 @@ fn draw(edit rng: random.Rng, show: Show) -> Step? {
   sewn = alterations.filter(it => show.is_sewn_for(it))
   verdicts: List<Verdict> = [:fits, :fits, :no, :no, hem(10), hem(25), hem(35), hem(45), hem(70)]
   renaming = try one_of(edit rng, Renaming.all)
+  elsewhere = Whereabouts.all.filter(it => it != model.whereabouts)
 
   // The forms refuse a name that's in use, and pasting doesn't.
   (look_name, model_name) = (draw_name(edit rng, "L", 7), draw_name(edit rng, "M", 5))
   is_new_look = not show.looks.any(it => it.name.equals_no_case_ascii(look_name))
   is_new_model = not show.models.any(it => it.name.equals_no_case_ascii(model_name))
 
-  match rng.below(57) {
+  match rng.below(60) {
     0..=21 => :answer(pairing, try one_of(edit rng, verdicts))
     22 | 23 => :undo(try one_of(edit rng, show.verdicts.keys()))
     24 => :undo(try one_of(edit rng, sewn))
@@ -100,7 +101,7 @@ fn draw(edit rng: random.Rng, show: Show) -> Step? {
       :change(:describe_look(look.id, Design { ..look.design(), name: look_name }, renaming))
     52 if show.looks.size < 6 => :change(:paste_looks(row_for(look_name)))
     53 if show.models.size < 4 => :change(:paste_models(row_for(model_name)))
-    54..=56 => :change(:set_away(model.id, not model.is_away))
+    54..=59 => :change(:set_whereabouts(model.id, try one_of(edit rng, elsewhere)))
     else => none
   }
 }

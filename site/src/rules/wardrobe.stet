@@ -28,8 +28,17 @@ pub fn Measurements.at(self, measure: Measure) -> Cm {
   }
 }
 
-// A model who `is_away` has stepped out of the fitting room, and still walks in the show.
-pub data Model { key id: ModelId, name: Text, body: Measurements, is_away: Bool = false }
+// Where a model is tonight. Wherever that is, she walks in the show.
+pub table Whereabouts | label: Str {
+  expected            | "Expected"
+  here                | "Here"
+  gone_home           | "Gone home"
+}
+
+pub data Model { key id: ModelId, name: Text, body: Measurements, whereabouts: Whereabouts = :here }
+
+// A model as older pages saved her.
+data ModelV1 { id: ModelId, name: Text, body: Measurements, is_away: Bool = false }
 
 pub table Shape | label: Str {
   column        | "Column"
@@ -96,7 +105,16 @@ pub fn Design.as_look(self, id: LookId, reserved_for: ModelId?) -> Look {
 
 pub data Pairing { look: LookId, model: ModelId }
 
-pub Model is Json, fields.Fields
+pub Model is Json {
+  version = 2
+  fn upgrade(take old: ModelV1) -> Model {
+    whereabouts: Whereabouts = if old.is_away { :expected } else { :here }
+    Model { id: old.id, name: old.name, body: old.body, whereabouts }
+  }
+}
+
+pub Model is fields.Fields
+pub ModelV1 is Json
 pub Look is Json
 pub Pairing is Json
 

@@ -19,7 +19,8 @@ table rank(place: Standing) -> Int {
   :cast or :penciled            => 0
   :free or :no_time_to_sew      => 1
   :too_close(_) or :kept_for(_) => 2
-  :rejected                     => 3
+  :gone_home                    => 3
+  :rejected                     => 4
 }
 
 fn candidates_at(plan: Plan, position: Size) -> List<Candidate> {

@@ -46,7 +46,7 @@ pub view FittingCard(pairing: Pairing) {
         </dl>
         <OutlookBadge chance={tape.chance(look, model)}/>
         <p class="why">"{absence(plan, position)}{why(reason)}{drawback(plan, position, model)}"</p>
-        <button class="link" on.click={evening.change(:set_away(model.id, true))}>
+        <button class="link" on.click={evening.change(:set_whereabouts(model.id, :expected))}>
           "She's not here"
         </button>
       </div>
@@ -142,7 +142,7 @@ fn why(reason: Reason?) -> Text {
 
 fn absence(plan: Plan, position: Size) -> Text {
   model = absentee(plan, position) else return ""
-  "{model.name} is away, and this look is penciled in for her. "
+  "{model.name} is expected, and this look is penciled in for her. "
 }
 
 fn drawback(plan: Plan, position: Size, model: Model) -> Text {

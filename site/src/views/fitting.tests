@@ -128,6 +128,6 @@ test "a fitting isn't kept until the card has shown it, or once it has been call
   paste(tab, "Running order", ["Red gown", "Blue suit"])
   for name in ["Ann", "Bea", "Cleo"] { paste(tab, "Models", [name]) }
   click_through(tab, ["Fitting room", "Try now: look 1 on Ann"])
-  click_through(tab, ["Models", "Ann is here", "Ann is here", "Fitting room"])
+  click_through(tab, ["Models", "Ann is expected", "Ann is here", "Fitting room"])
   expect card(tab) == ["Bea tries look 2"]
 }

@@ -53,7 +53,7 @@ fn forms() -> List<(List<Text>, List<Text>)> {
   entry: List<Text> = ["Name", "Height, cm", "Bust, cm", "Waist, cm", "Hips, cm"]
   [
     (["Timing"], ["Title", "Seconds to change", "Fittings there's time for, in all"]),
-    (["Models", css("tbody button")], entry),
+    (["Models", css("tbody td:last-child button")], entry),
     (["Running order", css(".look button")], entry + ["Color", "Extra seconds to put on"]),
     (["Sewing list", css(".benches button")], ["What to sew", "Minutes of work"]),
   ]
@@ -75,7 +75,7 @@ test "a form starts over if another tab changes what it shows, and otherwise kee
     :set_timing("Paris", Limits { ..show.limits, change: 90 }),
     :set_timing("Paris", Limits { ..show.limits, change: 90, fittings: 9 }),
     :set_sewing_time(0),
-    :set_away(model.id, true),
+    :set_whereabouts(model.id, :expected),
     :describe_model(model.id, model.name, taller, :unasked),
     :describe_model(model.id, "Zoe", taller, :correction),
     :reserve(look.id, model.id),
@@ -115,7 +115,8 @@ test "a new alteration's form lasts as long as its fitting does, and doesn't com
       :describe_model(model.id, model.name, Measurements { ..sample_size, waist: 75 }, :unasked),
       true,
     ),
-    (:set_away(model.id, true), false),
+    (:set_whereabouts(model.id, :expected), false),
+    (:set_whereabouts(model.id, :gone_home), false),
     (:describe_model(model.id, "Zoe", sample_size, :unasked), false),
     (:describe_look(look.id, Design { ..look.design(), name: "Cape" }, :unasked), false),
   ]

@@ -3,8 +3,9 @@ import extra/data_table
 import widgets/toasts
 import ../evening
 import ../rules/plan { Plan }
-import ../rules/wardrobe { Measure, Model, ModelId }
+import ../rules/wardrobe { Measure, Model, ModelId, Whereabouts }
 import ./entry { Entry, EntryDialog, PasteButton }
+import ./words
 
 pub view Models(plan: Plan) {
   var is_adding = false
@@ -15,7 +16,7 @@ pub view Models(plan: Plan) {
       <hgroup>
         <h2>{plan.show.models.size.with_noun("model", "models")}</h2>
         <p>
-          "A model who isn't here keeps her looks. If there's nothing else to try, those that are only penciled in are offered to the others."
+          "A model who's expected keeps her penciled looks. Once she has gone home they go to others, and she still walks in those that she's cast in."
         </p>
       </hgroup>
       <div class="row screen-only">
@@ -47,7 +48,7 @@ fn columns() -> List<data_table.Column> {
   var all: List<data_table.Column> = [data_table.column("name", "Model")]
   all += Measure.all.map(measure => data_table.column("body.{measure.name}", measure.label))
   all.push(data_table.column("looks", "Looks", has_data: false))
-  all.push(data_table.column("is_away", "Here"))
+  all.push(data_table.column("whereabouts", "Where", width: 270))
   all.push(data_table.actions_column("Actions", width: 80))
   all
 }
@@ -64,13 +65,7 @@ view Roster(plan: Plan, on.edit: ModelId) {
     view cell(model, field) {
       match field {
         "looks" => "{looks_of(plan, model)}"
-        "is_away" => <input
-          type="checkbox"
-          role="switch"
-          aria-label="{model.name} is here"
-          checked={not model.is_away}
-          on.change={evening.change(:set_away(model.id, not checked))}
-        />
+        "whereabouts" => <WhereaboutsPicker model={model}/>
         "actions" => <button
           class="small"
           aria-label="Edit {model.name}"
@@ -83,6 +78,23 @@ view Roster(plan: Plan, on.edit: ModelId) {
     }
   </data_table.Table>
   if @roster.page_count > 1 { <data_table.Footer table={@roster}/> }
+}
+
+view WhereaboutsPicker(model: Model) {
+  <div class="segmented" role="group" aria-label="Where {model.name} is">
+    for place in Whereabouts.all {
+      <button
+        class="small"
+        aria-label="{model.name} {words.is_now(place)}"
+        aria-pressed={model.whereabouts == place}
+        on.click={
+          if model.whereabouts != place { evening.change(:set_whereabouts(model.id, place)) }
+        }
+      >
+        {place.label}
+      </button>
+    }
+  </div>
 }
 
 // As in the lineup, a question mark means that she's only penciled in.

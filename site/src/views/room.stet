@@ -61,7 +61,7 @@ view NothingToTry(plan: Plan) {
       <h2>"The cast is complete."</h2>
       <p>"Every look has been tried on its model, and every model has time to change."</p>
       <button class="primary" on.click={screens.open(:board)}>"See the dressing board"</button>
-    } else if plan.show.models.any(model => model.is_away) {
+    } else if plan.show.models.any(model => model.whereabouts is :expected) {
       <h2>"Nothing to try for now."</h2>
       <p>"No fitting is worth doing with the models who are here. Say when the others are back."</p>
     } else {
@@ -89,8 +89,8 @@ view Warnings(plan: Plan) {
     </p>
   }
   <div class="row">
-    for model in plan.show.models if model.is_away {
-      <button class="small" on.click={evening.change(:set_away(model.id, false))}>
+    for model in plan.show.models if model.whereabouts is :expected {
+      <button class="small" on.click={evening.change(:set_whereabouts(model.id, :here))}>
         "{model.name} is back"
       </button>
     }

@@ -112,7 +112,7 @@ test "a look that's penciled in for a model who's away goes to one who's idle, u
     tab.click("Close")
   }
 
-  click_through(tab, ["Models", "Ann is here", "Fitting room"])
+  click_through(tab, ["Models", "Ann is expected", "Fitting room"])
   expect tab.texts(css(".fitting h2")) == ["Bea tries look 2"]
   say_that(tab, "Fits")
   if is_reserved {
@@ -120,7 +120,7 @@ test "a look that's penciled in for a model who's away goes to one who's idle, u
   } else {
     expect tab.texts(css(".fitting h2")) == ["Cleo tries look 1"]
     expect tab.texts(css(".why")) == [
-      "Ann is away, and this look is penciled in for her. There's nothing else to try meanwhile.",
+      "Ann is expected, and this look is penciled in for her. There's nothing else to try meanwhile.",
     ]
     say_that(tab, "Fits")
     expect tab.is_visible("The cast is complete.")

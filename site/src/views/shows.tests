@@ -83,6 +83,40 @@ test "a show that an older page stored with a stranger's reservation opens witho
   expect saved.show.looks == show.looks
 }
 
+// The page wrote this when a model was either here or away.
+const with_ann_away = [
+  `{"show":{"title":"Tomorrow's show","limits":{"pace":20,"walk":50,"change":180,`,
+  `"sewing_minutes":300,"tailors":2,"fittings":60},"models":[{"id":1,"name":"Ann","body":`,
+  `{"height":178,"bust":83,"waist":61,"hips":90},"is_away":true},{"id":2,"name":"Bea","body":`,
+  `{"height":180,"bust":85,"waist":63,"hips":92},"is_away":false}],"looks":[{"id":3,`,
+  `"name":"Red gown","cut_for":{"height":178,"bust":83,"waist":61,"hips":90},"shape":"gown",`,
+  `"color":"red","extra_seconds":0}],"verdicts":[],"former_models":[],"former_looks":[],`,
+  `"last_id":3},"proposals":[{"pairing":{"look":3,"model":1}}],"is_sample":false,"opening":1}`,
+].join("")
+
+test "a model who was away in an older save or file is expected" {
+  tab = open_tab("/")
+  if each(false, true) {
+    open_file(tab, with_ann_away)
+  } else {
+    tab.store(:unsent, "evening", with_ann_away)
+  }
+
+  tab.reload()
+  expect tab.texts(css(".wearer")) == ["Ann?"]
+  tab.click("Models")
+  expect tab.texts(css("tbody [aria-pressed=true]")) == ["Expected", "Here"]
+}
+
+test "a file that pencils a look in for a model who has gone home opens without that pencil" {
+  var show = small_show(2, 2)
+  show.set_whereabouts(show.models[0].id, :gone_home)
+  proposals = [pair(0, 0), pair(1, 1)].map(pairing => Proposal { pairing })
+  tab = open_tab("/")
+  open_file(tab, json.encode(Saved { show, proposals }))
+  expect tab.texts(css(".wearer")) == ["Nobody", "M1?"]
+}
+
 // Ids are only unique within a show, so the form's id may now be someone else's.
 test "a form that's open when another tab opens a file doesn't rename that show's model or look" {
   (screen, button, name) = each(("Models", "Edit M0", "Zoe"), ("Running order", "Edit L0", "Cape"))

@@ -1,7 +1,7 @@
 // How the page names things.
 import ../rules/show { Show, Verdict }
 import ../rules/standing { Standing }
-import ../rules/wardrobe { LookId, ModelId, Pairing }
+import ../rules/wardrobe { LookId, ModelId, Pairing, Whereabouts }
 
 // An older version's save may have lost the name of one who was removed.
 pub fn name_of(show: Show, id: ModelId) -> Text {
@@ -54,11 +54,27 @@ pub fn stands(show: Show, place: Standing) -> Text {
     :cast => "cast"
     :penciled => "penciled in"
     :rejected => "ruled out"
+    :gone_home => "has gone home"
+    :kept_for(model) if show.has_gone_home(model) =>
+      "kept for {name_of(show, model)}, who has gone home"
     :kept_for(model) => "kept for {name_of(show, model)}"
     :too_close(positions) => "too close to her {looks(positions)}"
     :no_time_to_sew => "no time to sew it"
     :free => "free to wear it"
   }
+}
+
+// These follow her name.
+pub table is_now(whereabouts: Whereabouts) -> Str {
+  :expected  => "is expected"
+  :here      => "is here"
+  :gone_home => "has gone home"
+}
+
+pub table is_no_longer(whereabouts: Whereabouts) -> Str {
+  :expected  => "is no longer expected"
+  :here      => "is no longer here"
+  :gone_home => "has no longer gone home"
 }
 
 pub fn clock(seconds: Int) -> Text { "{seconds / 60}:{(seconds % 60).zero_pad(2)}" }
