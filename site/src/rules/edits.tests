@@ -98,6 +98,13 @@ test "wherever a model goes, the verdicts stay and no fewer looks are cast" (see
   })
 }
 
+test "once anyone has gone home, every fitting that's proposed could help without her" (seed: u32) {
+  play(seed, (plan, ledger) => {
+    if not ledger.gone_home.any(it => ledger.models.has(it)) { return }
+    for next in fitting_queue(plan) { expect ledger.most_with(next.pairing) > plan.cast_count() }
+  })
+}
+
 // From wherever the evening has got to, the stylist does all that the queue proposes.
 fn empty_the_queue(edit plan: Plan, edit ledger: Ledger, edit rng: random.Rng) {
   while fitting_queue(plan).first() is some(next) {

@@ -184,14 +184,13 @@ pub fn Ledger.may_wear_next(self, wearers: [ModelId?], model: ModelId) -> Bool {
   is_hers = (garment.sewn_for else garment.reserved_for else model) == model
   is_rejected = @fitting(garment.id, model) is some(fitting) and not fitting.is_yes
   is_missed = @gone_home.has(model) and @fitting(garment.id, model) is none
-  is_dressed = if wearers.find_last_where(it => it == model) is some(last) {
-    last * @limits.pace + @limits.walk + @limits.change + garment.extra_seconds
-      <= wearers.size * @limits.pace
-  } else {
-    true
-  }
+  @models.has(model) and is_hers and not is_rejected and not is_missed and @has_time(wearers, model)
+}
 
-  @models.has(model) and is_hers and not is_rejected and not is_missed and is_dressed
+fn Ledger.has_time(self, wearers: [ModelId?], model: ModelId) -> Bool {
+  last = wearers.find_last_where(it => it == model) else return true
+  last * @limits.pace + @limits.walk + @limits.change + @garments[wearers.size].extra_seconds
+    <= wearers.size * @limits.pace
 }
 
 // Whether she's here, hasn't tried the look, and could wear it as well as those she's cast in.
@@ -222,6 +221,26 @@ pub fn Ledger.most_if_the_rest_fit(self) -> Int {
   }
 
   lucky.best_possible().0
+}
+
+// The same, if this pairing fitted and had to be in the cast.
+pub fn Ledger.most_with(self, pairing: Pairing) -> Int {
+  var bound = copy self
+  bound.change_garment(pairing.look, it => it.reserved_for = pairing.model)
+
+  // Leaving the look out mustn't count, so those that are too close to it are closed to her.
+  position = @garments.find_where(it => it.id == pairing.look) else panic("it's in the show")
+  for at, garment in @garments {
+    (early, late) = (min(at, position), max(at, position))
+    wearers = List.filled_by<ModelId?>(late, it => if it == early { pairing.model } else { none })
+    if at != position and not @has_time(wearers, pairing.model) {
+      closed = Pairing { look: garment.id, model: pairing.model }
+      bound.fittings.retain(it => it.pairing != closed)
+      bound.fittings.push(Fitting { pairing: closed, is_yes: false, minutes: 0 })
+    }
+  }
+
+  bound.most_if_the_rest_fit()
 }
 
 fn Ledger.best_after(self, wearers: [ModelId?], loads: [Int]) -> (Int, Int) {

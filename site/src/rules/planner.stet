@@ -44,6 +44,43 @@ fn worth_of_hope(plan: Plan, position: Size, model: Model) -> Int {
   worth_of_cast - 7_000 - 1_000 * doubt - 100 * plan.in_the_way(position, model.id).size
 }
 
+// The cast as it stands, without the pencils, for asking what a fitting could lead to. Every
+// choice is worth the same, so a chain of moves only gains by casting one more look.
+pub type Prospects { show: Show, slots: List<Slot> }
+
+pub fn Prospects.new(plan: Plan) -> Prospects {
+  earlier = plan.proposals()
+  slots = plan.show.positions().map(position => {
+    slot = slot_at(plan, position, earlier, (at, model) => tape.chance(plan.show.looks[at], model))
+    Slot {
+      ..slot,
+      choices: slot.choices.map(choice => Choice { ..choice, worth: 1 }),
+      pick: if plan.is_cast(position) {
+        slot.pick.map(it => Choice { ..it, worth: 1 })
+      } else {
+        none
+      },
+    }
+  })
+
+  Prospects { show: plan.show, slots }
+}
+
+// Whether a yes for this model in the look at `tried` could add the look at `wanted` to the cast,
+// if the other fittings that can still be done went well. If those are two looks, the fitting is
+// to make room for someone who has had a yes in the wanted one.
+pub fn Prospects.could_add(self, wanted: Size, tried: Size, model: ModelId) -> Bool {
+  var slots = copy @slots
+  slots[tried].choices.retain(choice => choice.model == model)
+  if tried != wanted {
+    look = @show.looks[wanted].id
+    slots[wanted].choices.retain(choice => @show.verdict(look, choice.model) is not none)
+  }
+
+  var search = Search(slots, @show.limits)
+  search.improve(if tried == wanted { [wanted] } else { [wanted, tried] })
+}
+
 fn search_from(before: Plan, show: Show, worth_of_untried: fn(Size, Model) -> Int) -> Search {
   earlier = before.proposals()
   kept = Plan(show, earlier)

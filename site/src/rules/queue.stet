@@ -1,6 +1,6 @@
 // Chooses which model tries which look next.
 import ./plan { Plan, Role, keeps_reservation, takes_a_sewn_look }
-import ./planner { hoped_for_wearers }
+import ./planner { Prospects, hoped_for_wearers }
 import ./tape { Chance }
 import ./wardrobe { Model, Pairing }
 
@@ -39,9 +39,12 @@ pub fn fitting_queue(plan: Plan) -> List<Suggestion> {
   // couldn't be worn.
   claim every suggestion in result { is_open(plan, suggestion) }
 
+  has_anyone_gone = plan.show.models.any(model => model.whereabouts is :gone_home)
+  prospects = if has_anyone_gone { some(Prospects(plan)) } else { none }
+
   var queue = List<Suggestion>()
   for position in plan.show.positions() {
-    suggestion = suggestion_for(plan, position) else continue
+    suggestion = suggestion_for(plan, prospects, position) else continue
     if queue.all(other => other.pairing != suggestion.pairing) { queue.push(suggestion) }
   }
 
@@ -97,18 +100,20 @@ fn way_round(plan: Plan) -> Suggestion? {
   needed.min_by(fitting => fitting.chance)
 }
 
-fn suggestion_for(plan: Plan, position: Size) -> Suggestion? {
+fn suggestion_for(plan: Plan, prospects: Prospects?, position: Size) -> Suggestion? {
   claim if result is some(fitting) { is_open(plan, fitting) }
 
   role = plan.role_at(position) else return easiest(
     plan,
+    prospects,
+    position,
     ways_to_make_room(plan, position) + fittings_of(plan, position, :nobody_free),
   )
   if role.is_cast { return none }
 
   penciled = try penciled_fitting(plan, role)
   if tape.outlook(penciled.chance) != :long_shot { return penciled }
-  easiest(plan, [penciled] + ways_to_make_room(plan, position))
+  easiest(plan, prospects, position, [penciled] + ways_to_make_room(plan, position))
 }
 
 // A fitting's usefulness is the share of its look's hopes that rest on this model. So the looks
@@ -153,9 +158,12 @@ fn blockers(plan: Plan, position: Size, model: Model) -> List<Size> {
   plan.roles.filter(role => role.booking is not none).map(role => role.position)
 }
 
-// The fitting whose model has the fewest looks to give up, and then the best chance.
-fn easiest(plan: Plan, fittings: [Suggestion]) -> Suggestion? {
-  fittings.min_by(it => (plan.in_the_way(it.position, it.pairing.model).size, -it.chance))
+// The fitting whose model has the fewest looks to give up, and then the best chance. Once anyone
+// has gone home there are `prospects`, and it has to be able to cast the wanted look without her.
+fn easiest(plan: Plan, prospects: Prospects?, wanted: Size, fittings: [Suggestion]) -> Suggestion? {
+  fittings
+    .sorted_by(it => (plan.in_the_way(it.position, it.pairing.model).size, -it.chance))
+    .first_where(it => prospects?.could_add(wanted, it.position, it.pairing.model) else true)
 }
 
 fn untried(plan: Plan, position: Size) -> List<Model> {

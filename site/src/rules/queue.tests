@@ -117,3 +117,32 @@ test "a model who has gone home is no understudy" {
   show.set_whereabouts(ModelId(0), :gone_home)
   expect queued(show) == [(pair(0, 1), :penciled(1))]
 }
+
+test "a model isn't asked to give up a look that only one who has gone home could take over" {
+  var show = small_show(2, 2)
+  show.record(pair(0, 0), :fits)
+  show.record(pair(1, 1), :no)
+  show.set_whereabouts(ModelId(1), :expected)
+  expect queued(show) == [(pair(1, 0), :nobody_free)]
+  show.set_whereabouts(ModelId(1), :gone_home)
+  expect queued(show) == []
+
+  // Her yes still counts.
+  show.record(pair(0, 1), :fits)
+  show.undo_verdict(pair(1, 1))
+  expect queued(show) == [(pair(1, 0), :penciled(0))]
+}
+
+test "room isn't made for a look if the rest of the way needs one who has gone home" {
+  // Only M0 can wear look 3, between her looks 1 and 5. Look 5 could only go to M2.
+  var show = small_show(5, 3)
+  for look in [1, 3] {
+    for model in 0..3 { show.record(pair(look, model), :no) }
+  }
+
+  for look in [0, 4, 2] { show.record(pair(look, 0), :fits) }
+  for (look, model) in [(2, 1), (2, 2), (4, 1)] { show.record(pair(look, model), :no) }
+  expect queued(show)[0] == (pair(0, 1), :makes_room([2]))
+  show.set_whereabouts(ModelId(2), :gone_home)
+  expect queued(show) == []
+}
