@@ -5,6 +5,7 @@ import storage
 import extra/undo
 import widgets/toasts
 import ./recap { Recap }
+import ./rules/calls { CallTime }
 import ./rules/edits { Edit, edited }
 import ./rules/plan { Plan, Proposal }
 import ./rules/planner { replan }
@@ -143,9 +144,9 @@ fn reshuffle(changed: Show, step: Recap) {
   add_step(Saved { ..saved, opening: @store.value.opening }, step)
 }
 
-fn entries_of(show: Show) -> List<(Text, Measurements)> {
-  show.looks.map(look => (look.name, look.cut_for))
-    + show.models.map(model => (model.name, model.body))
+fn entries_of(show: Show) -> List<(Text, Measurements, CallTime?)> {
+  show.looks.map(look => (look.name, look.cut_for, none))
+    + show.models.map(model => (model.name, model.body, model.call))
 }
 
 pub fn replace_with(saved: Saved) {

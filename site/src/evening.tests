@@ -2,9 +2,11 @@
 // says that a control names the right look or model, or that the page draws the plan that it has.
 import json
 import test_tabs { BrowserTab, css, open_tab, wait }
+import ./rules/calls { call_text, read_call }
 import ./rules/edits { Renaming }
 import ./rules/fixtures { hem, pair, planned, sample_size, small_show }
 import ./rules/limits { Limits }
+import ./rules/sheet { Row }
 import ./rules/steps { Step, after_step, move_earlier, random_steps }
 import ./rules/wardrobe { Design, LookId, ModelId }
 import ./screens { Screen }
@@ -63,9 +65,9 @@ fn is_offered(show: Show, step: Step) -> Bool {
     :change(:set_sewn(pairing, is_sewn)) =>
       is_pinned(show, pairing, not is_sewn) and show.can_judge(pairing)
     :change(:revise(pairing, _, _)) => is_pinned(show, pairing, false) and is_listed(show, pairing)
-    :change(:describe_model(_, name, _, :correction)) if show.model_left_noes(name) => false
+    :change(:describe_model(_, name, _, _, :correction)) if show.model_left_noes(name) => false
     :change(:describe_look(_, design, :correction)) if show.look_left_noes(design.name) => false
-    :change(:describe_model(id, name, _, renaming)) => (renaming != :unasked)
+    :change(:describe_model(id, name, _, _, renaming)) => (renaming != :unasked)
       == (name != words.name_of(show, id) and show.verdicts.any((it, _) => it.model == id))
     :change(:describe_look(id, design, renaming)) => (renaming != :unasked)
       == (design.name != look_name(show, id) and show.verdicts.any((it, _) => it.look == id))
@@ -119,13 +121,15 @@ fn make_edit(tab: BrowserTab, show: Show, what: Edit) {
       tab.click("Sewing list")
       enter(tab, "Tailors", "{count}")
     }
-    :add_model(name, _) => {
+    :add_model(name, _, call) => {
       click_through(tab, ["Models", "Add a model"])
+      tab.type("Call time", call.map(call_text) else "")
       fill_in(tab, name, [178, 82, 61, 89])
       tab.click("Save")
     }
-    :describe_model(id, name, _, renaming) => {
+    :describe_model(id, name, _, call, renaming) => {
       click_through(tab, ["Models", "Edit {words.name_of(show, id)}"])
+      tab.type("Call time", call.map(call_text) else "")
       save_as(tab, name, renaming)
     }
     :set_whereabouts(id, place) =>
@@ -159,8 +163,17 @@ fn make_edit(tab: BrowserTab, show: Show, what: Edit) {
     }
     :set_sewn(pairing, _) =>
       click_through(tab, ["Sewing list", "Sewn: {words.pairing(show, pairing)}"])
-    :paste_models(rows) => paste_rows(tab, "Models", "{rows[0].name},178,82,61,89")
+    :paste_models(rows) => paste_rows(tab, "Models", sheet_of(rows[0]))
     :paste_looks(rows) => paste_rows(tab, "Running order", "{rows[0].name},178,82,61,89")
+  }
+}
+
+fn sheet_of(row: Row) -> Text {
+  (headings, cells) = ("Name,Height,Bust,Waist,Hips,Call", "{row.name},178,82,61,89")
+  match row.call {
+    :no_column => cells
+    :blank => "{headings}\n{cells},"
+    :at(time) => "{headings}\n{cells},{call_text(time)}"
   }
 }
 
@@ -211,15 +224,15 @@ fn each_control(start: Show) -> List<Step> {
     ),
     :change(:set_whereabouts(ModelId(1), :expected)),
     :change(:set_whereabouts(ModelId(0), :gone_home)),
-    :change(:describe_model(ModelId(1), "Bea", sample_size, :correction)),
+    :change(:describe_model(ModelId(1), "Bea", sample_size, read_call("0:15"), :correction)),
     :change(:move_look(move_earlier(start.looks, 3) else panic("it isn't first"))),
     :undo(pair(3, 1)),
     :change(:remove_model(ModelId(1))),
-    :change(:add_model("Bea", sample_size)),
+    :change(:add_model("Bea", sample_size, read_call("19h"))),
     :change(:cut_look(LookId(2))),
     :change(:add_look(Design { name: "L2", cut_for: sample_size })),
     :change(:describe_look(LookId(1), Design { name: "Cape", cut_for: sample_size }, :replacement)),
-    :change(:describe_model(ModelId(0), "Cleo", sample_size, :replacement)),
+    :change(:describe_model(ModelId(0), "Cleo", sample_size, none, :replacement)),
   ]
 }
 

@@ -75,9 +75,9 @@ fn doing(before: Show, what: Edit, after: Show) -> Text? {
     :set_timing(..) => "the change to the title and timing"
     :set_sewing_time(_) => "the change to the hours left"
     :set_tailors(_) => "the change to the number of tailors"
-    :add_model(name, _) => "adding {name}"
+    :add_model(name, _, _) => "adding {name}"
     :paste_models(_) => "pasting in models"
-    :describe_model(id, name, _, _) =>
+    :describe_model(id, name, _, _, _) =>
       describing(words.name_of(before, id), name, is_replaced: after.model(id) is none)
     :remove_model(id) => "removing {words.name_of(before, id)}"
     :add_look(design) => "adding {design.name}"

@@ -10,7 +10,8 @@ test "a correction and a replacement are told apart" {
     (edits.Renaming.correction, "Undid renaming M0 to Zoe."),
     (edits.Renaming.replacement, "Undid replacing M0 with Zoe."),
   ] {
-    expect told(show, :describe_model(ModelId(0), "Zoe", sample_size, renaming)).undone == undone
+    expect told(show, :describe_model(ModelId(0), "Zoe", sample_size, none, renaming)).undone
+      == undone
   }
 }
 
@@ -28,7 +29,7 @@ test "a verdict is named after its model has left, and her return doesn't take i
   var show = small_show(1, 2)
   show.record(pair(0, 0), each(:no, :fits))
   show.remove_model(ModelId(0))
-  expect told(show, :add_model("M0", sample_size)).undone == "Undid adding M0."
+  expect told(show, :add_model("M0", sample_size, none)).undone == "Undid adding M0."
 
   var after = copy show
   after.undo_verdict(pair(0, 0))

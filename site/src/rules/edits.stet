@@ -1,6 +1,7 @@
 // Everything that the stylist can do to a show, apart from giving a verdict or undoing one. The
 // views describe an edit and never hold the show, so the claims here cover every form and button.
 import extra/sortable/moves { Move }
+import ./calls { CallTime }
 import ./limits { Limits, Minutes, Tailors }
 import ./promises {
   has_handed_back_noes, has_no_namesakes, keeps_names_on_verdicts, keeps_rejections,
@@ -17,9 +18,9 @@ pub type Edit =
   | set_timing(title: Text, limits: Limits)
   | set_sewing_time(Minutes)
   | set_tailors(Tailors)
-  | add_model(name: Text, body: Measurements)
+  | add_model(name: Text, body: Measurements, call: CallTime?)
   | paste_models(List<Row>)
-  | describe_model(id: ModelId, name: Text, body: Measurements, renaming: Renaming)
+  | describe_model(id: ModelId, name: Text, body: Measurements, call: CallTime?, renaming: Renaming)
   | set_whereabouts(id: ModelId, whereabouts: Whereabouts)
   | remove_model(ModelId)
   | add_look(Design)
@@ -33,7 +34,7 @@ pub type Edit =
 
 pub fn edited(before: Show, change: Edit) -> Show {
   spec is_correction =
-    change is :describe_model(_, _, _, :correction) | :describe_look(_, _, :correction)
+    change is :describe_model(_, _, _, _, :correction) | :describe_look(_, _, :correction)
 
   // An edit can't make up a yes, or take back a no.
   claim makes_up_no_verdict(before.verdicts, result.verdicts, before.last_id)
@@ -60,9 +61,10 @@ pub fn edited(before: Show, change: Edit) -> Show {
     :set_timing(title, limits) => (show.title, show.limits) = (title, limits)
     :set_sewing_time(minutes) => show.limits.sewing_minutes = minutes
     :set_tailors(count) => show.limits.tailors = count
-    :add_model(name, body) => show.add_model(name, body)
+    :add_model(name, body, call) => show.add_model(name, body, call)
     :paste_models(rows) => sheet.add_models(edit show, rows)
-    :describe_model(id, name, body, renaming) => describe_model(edit show, id, name, body, renaming)
+    :describe_model(id, name, body, call, renaming) =>
+      describe_model(edit show, id, name, body, call, renaming)
     :set_whereabouts(id, whereabouts) => show.set_whereabouts(id, whereabouts)
     :remove_model(id) => show.remove_model(id)
     :add_look(design) => show.add_look(design)
@@ -86,14 +88,21 @@ table is_replaced(renaming: Renaming, is_new_name: Bool, is_at_stake: Bool) -> B
   _            | _    | _    => false
 }
 
-fn describe_model(edit show: Show, id: ModelId, name: Str, body: Measurements, renaming: Renaming) {
+fn describe_model(
+  edit show: Show,
+  id: ModelId,
+  name: Str,
+  body: Measurements,
+  call: CallTime?,
+  renaming: Renaming,
+) {
   known = show.model(id) else return
   is_at_stake = show.model_has_verdicts(id) or show.model_left_noes(name)
   if is_replaced(renaming, name != known.name, is_at_stake) {
     show.remove_model(id)
-    show.add_model(name, body)
+    show.add_model(name, body, call)
   } else {
-    show.describe_model(id, name, body)
+    show.describe_model(id, name, body, call)
   }
 }
 

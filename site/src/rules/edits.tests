@@ -32,6 +32,7 @@ test "a show has the same looks, models and verdicts as a plain ledger" (seed: u
     for model in show.models {
       expect (model.whereabouts is :expected) == ledger.expected.has(model.id)
       expect (model.whereabouts is :gone_home) == ledger.gone_home.has(model.id)
+      expect model.call == (ledger.calls.get(model.id) else none)
     }
 
     expect show.looks.all(look => look.name == ledger.look_names[look.id])

@@ -35,7 +35,7 @@ pub fn redesign(edit show: Show, look: Size, change: fn(edit Design)) {
 pub fn remeasure(edit show: Show, model: Size, change: fn(edit Measurements)) {
   var body = copy show.models[model].body
   change(edit body)
-  show.describe_model(ModelId(model), "M{model}", body)
+  show.describe_model(ModelId(model), "M{model}", body, show.models[model].call)
 }
 
 pub fn pair(look: Int, model: Int) -> Pairing {

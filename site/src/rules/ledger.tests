@@ -1,4 +1,5 @@
 // A plain model of an evening, written from README.md. It calls none of the rules' code.
+import ./calls { CallTime }
 import ./edits { Renaming }
 import ./limits { Limits }
 import ./show { Show }
@@ -25,6 +26,7 @@ pub data Ledger {
   model_names: Map<ModelId, Text>,
   expected: List<ModelId> = [],
   gone_home: List<ModelId> = [],
+  calls: Map<ModelId, CallTime?> = Map(),
   fittings: List<Fitting> = [],
   ids_given: Int,
 }
@@ -85,11 +87,13 @@ fn Ledger.add_look(edit self, position: Size, name: Str, extra_seconds: Int) {
   }
 }
 
-fn Ledger.add_model(edit self, name: Str) {
+fn Ledger.add_model(edit self, name: Str, call: CallTime?) {
   @ids_given += 1
   (id, noes) = (ModelId(@ids_given), @noes_of_model(name))
   @models.push(id)
   @model_names[id] = name
+  @calls[id] = call
+  if call is not none { @expected.push(id) }
   for edit fitting in @fittings {
     if noes.has(fitting.pairing) { fitting.pairing.model = id }
   }
@@ -108,14 +112,21 @@ fn Ledger.describe_look(edit self, look: LookId, design: Design, renaming: Renam
   }
 }
 
-fn Ledger.describe_model(edit self, model: ModelId, name: Str, renaming: Renaming) {
+fn Ledger.describe_model(
+  edit self,
+  model: ModelId,
+  name: Str,
+  call: CallTime?,
+  renaming: Renaming,
+) {
   is_anothers = @noes_of_model(name).any(it => it.model != model)
   is_in_doubt = @model_names[model] != name and @fittings.any(it => it.pairing.model == model)
   if renaming == :replacement or (renaming == :unasked and (is_in_doubt or is_anothers)) {
     @note(:change(:remove_model(model)))
-    @add_model(name)
+    @add_model(name, call)
   } else if not is_anothers {
     @model_names[model] = name
+    @calls[model] = call
   }
 }
 
@@ -142,18 +153,22 @@ pub fn Ledger.note(edit self, step: Step) {
     }
     :change(:reserve(look, model)) => @change_garment(look, it => it.reserved_for = model)
     :change(:describe_look(look, design, renaming)) => @describe_look(look, design, renaming)
-    :change(:describe_model(model, name, _, renaming)) => @describe_model(model, name, renaming)
+    :change(:describe_model(model, name, _, call, renaming)) =>
+      @describe_model(model, name, call, renaming)
     :change(:move_look(move)) => @garments.swap(move.from.index, move.to.index)
     :change(:cut_look(look)) => @garments.retain(it => it.id != look)
     :change(:add_look(design)) => @add_look(@garments.size, design.name, design.extra_seconds)
-    :change(:add_model(name, _)) => @add_model(name)
+    :change(:add_model(name, _, call)) => @add_model(name, call)
     :change(:paste_looks(rows)) => for row in rows {
       is_known = @garments.any(it => @look_names[it.id].equals_no_case_ascii(row.name))
       if not is_known { @add_look(@garments.size, row.name, 0) }
     }
     :change(:paste_models(rows)) => for row in rows {
-      is_known = @models.any(it => @model_names[it].equals_no_case_ascii(row.name))
-      if not is_known { @add_model(row.name) }
+      call = if row.call is :at(time) { some(time) } else { none }
+      match @models.first_where(it => @model_names[it].equals_no_case_ascii(row.name)) {
+        some(known) => if row.call is not :no_column { @calls[known] = call }
+        none => @add_model(row.name, call)
+      }
     }
     :change(:remove_model(model)) => {
       for garment in copy @garments {

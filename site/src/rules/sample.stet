@@ -8,24 +8,25 @@ import ./tape
 import ./wardrobe { Design }
 
 const models = """
-  Awa Diallo,181,81,60,89
-  Inès Moreau,176,83,61,88
-  Mei Tanaka,173,78,57,85
-  Freja Lund,183,84,63,92
-  Zuri Okafor,179,86,64,94
-  Lucía Vega,175,88,66,95
-  Noor Haddad,177,82,60,90
-  Katya Orlova,180,79,58,86
-  Priya Nair,174,84,62,91
-  Maud Lefèvre,178,92,72,101
-  Sun-hee Park,177,79,59,87
-  Bianca Rossi,176,86,63,90
-  Nyla Deng,185,80,60,88
-  Saskia Visser,182,87,66,95
-  Camille Roy,172,81,61,87
-  Thandi Moyo,177,98,78,108
-  Olga Novak,179,83,62,91
-  Yara Costa,175,90,69,99
+  Name,Height,Bust,Waist,Hips,Call
+  Awa Diallo,181,81,60,89,18:00
+  Inès Moreau,176,83,61,88,18:00
+  Mei Tanaka,173,78,57,85,18:00
+  Freja Lund,183,84,63,92,18:30
+  Zuri Okafor,179,86,64,94,18:30
+  Lucía Vega,175,88,66,95,18:30
+  Noor Haddad,177,82,60,90,19:00
+  Katya Orlova,180,79,58,86,19:00
+  Priya Nair,174,84,62,91,19:00
+  Maud Lefèvre,178,92,72,101,19:30
+  Sun-hee Park,177,79,59,87,19:30
+  Bianca Rossi,176,86,63,90,19:30
+  Nyla Deng,185,80,60,88,20:00
+  Saskia Visser,182,87,66,95,20:00
+  Camille Roy,172,81,61,87,20:00
+  Thandi Moyo,177,98,78,108,20:30
+  Olga Novak,179,83,62,91,20:30
+  Yara Costa,175,90,69,99,20:30
   """
 
 const looks = """
@@ -71,10 +72,11 @@ const looks = """
   Ivory bridal gown,183,81,59,89
   """
 
-// The show before any fitting. Its last two gowns have to be laced.
+// The show before any fitting, once everyone has come. Its last two gowns have to be laced.
 pub fn sample_show() -> Show {
   var show = Show("Maison Aubépine, Autumn–Winter")
   sheet.add_models(edit show, rows_of(models))
+  for id in show.models.map(model => model.id) { show.set_whereabouts(id, :here) }
   sheet.add_looks(edit show, rows_of(looks))
   for look in copy show.looks[show.looks.size - 2..] {
     show.describe_look(look.id, Design { ..look.design(), extra_seconds: 120 })
@@ -84,7 +86,7 @@ pub fn sample_show() -> Show {
 }
 
 fn rows_of(text: Str) -> List<sheet.Row> {
-  sheet.read_rows(text) catch _ { panic("the sample's rows are well formed") }
+  sheet.read_rows(text, with_calls: true) catch _ { panic("the sample's rows are well formed") }
 }
 
 // The same show with its first fittings done, so that every part of the page has something on it.

@@ -1,17 +1,29 @@
 // Reads models or looks from rows that were copied out of a spreadsheet.
 import csv
 import unicode
+import ./calls { CallTime, call_hint, read_call }
 import ./promises { only_hands_back_noes }
 import ./show { Show }
 import ./wardrobe { Cm, Color, Design, Measure, Measurements, Shape, is_same_name }
 
+// What a row says of its model's call time.
+pub type CallCell = no_column | blank | at(CallTime)
+
+fn CallCell.instead_of(self, known: CallTime?) -> CallTime? {
+  match self {
+    :no_column => known
+    :blank => none
+    :at(time) => time
+  }
+}
+
 // `words` has all the words of the row, in lower case.
-pub data Row { name: Text, size: Measurements, words: List<Text> }
+pub data Row { name: Text, size: Measurements, words: List<Text>, call: CallCell = :no_column }
 pub data Problem { message: Text }
 
 // The first column has the names. The measurements follow in their usual order, unless the first
-// row has their headings.
-pub fn read_rows(text: Str) -> List<Row> {
+// row has their headings. Only models have call times, so a sheet of looks is read without them.
+pub fn read_rows(text: Str, with_calls: Bool = false) -> List<Row> {
   separator = csv.guess_separator(text)
   repaired = csv.repair(text, separator, csv.Leniency { quotes: :allow_bare })
   lines = csv.rows(repaired, separator) catch e {
@@ -19,10 +31,11 @@ pub fn read_rows(text: Str) -> List<Row> {
   }
 
   headed = columns_of(lines.first() else [])
+  calls = if with_calls and headed is not none { call_column(lines[0]) } else { none }
   var rows = List<Row>()
   for index, cells in lines {
     if (index == 0 and headed is not none) or cells.all(cell => cell.is_blank()) { continue }
-    row = read_row(cells, headed else [1, 2, 3, 4], index + 1)
+    row = read_row(cells, headed else [1, 2, 3, 4], calls, index + 1)
     if rows.any(other => is_same_name(other.name, row.name)) {
       fail Problem { message: "{row.name} comes twice. Give each row its own name." }
     }
@@ -60,7 +73,19 @@ fn column_of(measure: Measure, headings: [Text]) -> Size {
   only
 }
 
-fn read_row(cells: [Text], columns: [Size], number: Int) -> Row {
+fn call_column(headings: [Text]) -> Size? {
+  if headings.count(is_call_heading) > 1 {
+    fail Problem {
+      message: "Several columns could be the call time. Head just one of them “Call”.",
+    }
+  }
+
+  headings.find_where(is_call_heading)
+}
+
+fn is_call_heading(heading: Text) -> Bool { unicode.trim(heading).equals_no_case_ascii("call") }
+
+fn read_row(cells: [Text], columns: [Size], calls: Size?, number: Int) -> Row {
   name = unicode.trim(cells[0])
   if name.is_empty() { fail Problem { message: "Row {number} has no name." } }
 
@@ -74,7 +99,17 @@ fn read_row(cells: [Text], columns: [Size], number: Int) -> Row {
   var words = List<Text>()
   all_text = cells.join(" ").lower_ascii()
   for word in all_text.split(' ') { words.push(word) }
-  Row { name, size, words }
+  call = read_call_cell(cells, calls)
+    else fail Problem { message: "Row {number}, {name}: give the call time {call_hint}." }
+
+  Row { name, size, words, call }
+}
+
+// A row that stops short of the column has a blank there.
+fn read_call_cell(cells: [Text], calls: Size?) -> CallCell? {
+  column = calls else return :no_column
+  cell = unicode.trim(cells.get(column) else "")
+  if cell.is_empty() { :blank } else { :at(try read_call(cell)) }
 }
 
 // Reads "61", "60.5" or "60,5 cm", to the nearest centimeter.
@@ -83,7 +118,7 @@ fn read_cm(cell: Str) -> Cm? {
   Cm.of(try number.round().to_int())
 }
 
-// A name that's there already gets the new measurements, and keeps its verdicts.
+// A name that's there already gets the new measurements, and keeps its verdicts and whereabouts.
 pub fn add_models(edit show: Show, rows: [Row]) {
   claim only_hands_back_noes(old show, show)
 
@@ -91,9 +126,9 @@ pub fn add_models(edit show: Show, rows: [Row]) {
     invariant only_hands_back_noes(old show, show)
 
     if show.models.first_where(model => is_same_name(model.name, row.name)) is some(known) {
-      show.describe_model(known.id, known.name, row.size)
+      show.describe_model(known.id, known.name, row.size, row.call.instead_of(known.call))
     } else {
-      show.add_model(row.name, row.size)
+      show.add_model(row.name, row.size, row.call.instead_of(none))
     }
   }
 }

@@ -1,4 +1,5 @@
 import random
+import ./calls { read_call }
 import ./fixtures { pair, sample_size, small_show }
 
 test "rows are read whatever their separators, headings and decimal marks" {
@@ -11,7 +12,7 @@ test "rows are read whatever their separators, headings and decimal marks" {
 }
 
 fn problem_in(text: Str) -> Text {
-  _ = read_rows(text) catch problem { return problem.message }
+  _ = read_rows(text, with_calls: true) catch problem { return problem.message }
   ""
 }
 
@@ -72,4 +73,23 @@ test "each measurement comes from its own column, whatever others a sheet has" (
   } else {
     expect problem_in(text).starts_with("Several columns could be the ")
   }
+}
+
+test "call times come from the column that's headed Call, and from no other" {
+  text = each(
+    "Name,Callback,Height,Bust,Waist,Hips,Call\nAna,9h,178,82,61,89,19h30\nBo,9h,178,82,61,89",
+    "Name\t CALL \tHeight\tBust\tWaist\tHips\nAna\t 19:30 \t178\t82\t61\t89\nBo\t \t178\t82\t61\t89",
+  )
+  expect read_rows(text, with_calls: true).map(row => row.call)
+    == [:at(read_call("19:30") else panic("it's a time")), :blank]
+  expect read_rows("Ana,178,82,61,89,19:30", with_calls: true)[0].call is :no_column
+}
+
+test "a bad call time is refused with its row, unless the sheet is of looks" {
+  text = "Name,Height,Bust,Waist,Hips,Call\nAna,178,82,61,89,19h\nBo,178,82,61,89,soon"
+  expect problem_in(text)
+    == "Row 3, Bo: give the call time as 19:30, 19h30 or 19h, from 0:00 to 23:59."
+  expect read_rows(text).size == 2
+  expect problem_in(text.replace("Call", "Call,call"))
+    .starts_with("Several columns could be the call")
 }

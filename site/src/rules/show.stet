@@ -1,6 +1,7 @@
 // All that the stylist has told the page: the models, the running order and the verdicts.
 import json { Json }
 import extra/sortable/moves { Move }
+import ./calls { CallTime }
 import ./limits { Limits }
 import ./promises {
   gains_nothing, only_hands_back_noes, has_handed_back_noes, has_no_namesakes,
@@ -379,26 +380,30 @@ pub fn Show.cut_look(edit self, id: LookId) {
   @looks.retain(look => look.id != id)
 }
 
-// A model who comes back under her name gets her noes back, and nothing else.
-pub fn Show.add_model(edit self, name: Str, body: Measurements) {
-  claim @models == old @models + [Model { id: ModelId(@last_id), name, body }]
+// A newcomer is here, unless she comes with a call time. One who comes back under her name gets her
+// noes back, and nothing else.
+pub fn Show.add_model(edit self, name: Str, body: Measurements, call: CallTime?) {
+  spec place = if call is not none { Whereabouts.expected } else { Whereabouts.here }
+  claim @models
+    == old @models + [Model { id: ModelId(@last_id), name, body, whereabouts: place, call }]
   claim every pairing, verdict in @verdicts { pairing.model != ModelId(@last_id) or verdict is :no }
   claim only_hands_back_noes(old self, self)
 
   @last_id += 1
   id = ModelId(@last_id)
-  @models.push(Model { id, name, body })
+  whereabouts: Whereabouts = if call is none { :here } else { :expected }
+  @models.push(Model { id, name, body, whereabouts, call })
   @verdicts = with_noes_moved(@verdicts, it => {
     if was_named(@former_models, it.model, name) { Pairing { ..it, model: id } } else { it }
   })
 }
 
 // She can't take the name of a model who left with noes.
-pub fn Show.describe_model(edit self, id: ModelId, name: Str, body: Measurements) {
+pub fn Show.describe_model(edit self, id: ModelId, name: Str, body: Measurements, call: CallTime?) {
   spec is_free = not (old self).model_left_noes(name)
   claim @models == (old @models).map(model => {
     if model.id == id and (model.name == name or is_free) {
-      Model { ..model, name, body }
+      Model { ..model, name, body, call }
     } else {
       model
     }
@@ -412,7 +417,7 @@ pub fn Show.describe_model(edit self, id: ModelId, name: Str, body: Measurements
 
   index = @models.find_where(model => model.id == id) else return
   if name != @models[index].name and @model_left_noes(name) { return }
-  @models[index] = Model { ..@models[index], name, body }
+  @models[index] = Model { ..@models[index], name, body, call }
 }
 
 pub fn Show.set_whereabouts(edit self, id: ModelId, whereabouts: Whereabouts) {

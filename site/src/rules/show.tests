@@ -93,7 +93,7 @@ test "a model and a look that are removed and added again start with no yeses" {
   var show = Show("Test")
   for _ in 0..2 {
     show.add_look(Design { name: "Gown", cut_for: sample_size })
-    show.add_model("Ann", sample_size)
+    show.add_model("Ann", sample_size, none)
     pairing = Pairing { look: show.looks[0].id, model: show.models[0].id }
     expect show.can_try(pairing)
     show.record(pairing, :fits)
@@ -143,6 +143,6 @@ test "an older save opens, and a name that it has lost stays lost" {
     \{"title":"Old","last_id":2,"models":[],"verdicts":[[\{"look":2,"model":1},"no"]],
     "looks":[\{"id":2,"name":"Gown","cut_for":\{"height":178,"bust":83,"waist":61,"hips":90}}]}
     """)
-  show.add_model("Ann", sample_size)
+  show.add_model("Ann", sample_size, none)
   expect show.can_try(pair(2, 3)) and show.fittings_left() == 59
 }

@@ -1,10 +1,11 @@
 // Random things for a stylist to do to a small show.
 import random
 import extra/sortable/moves { Move, Place }
+import ./calls { read_call }
 import ./edits { Edit, Renaming, edited }
 import ./fixtures { hem, sample_size }
 import ./limits { Limits }
-import ./sheet { Row }
+import ./sheet { CallCell, Row }
 import ./show { Show, Verdict }
 import ./wardrobe { Design, Look, LookId, Pairing, Whereabouts }
 
@@ -49,7 +50,9 @@ fn draw_name(edit rng: random.Rng, initial: Str, count: Int) -> Text {
   if rng.below(2) == 0 { name } else { name.lower_ascii() }
 }
 
-fn row_for(name: Str) -> List<Row> { [Row { name, size: sample_size, words: [] }] }
+fn row_for(name: Str, call: CallCell = :no_column) -> List<Row> {
+  [Row { name, size: sample_size, words: [], call }]
+}
 
 // The show keeps from 1 to 6 looks and from 1 to 4 models, so every assignment can be tried.
 fn draw(edit rng: random.Rng, show: Show) -> Step? {
@@ -60,6 +63,15 @@ fn draw(edit rng: random.Rng, show: Show) -> Step? {
   sewn = alterations.filter(it => show.is_sewn_for(it))
   verdicts: List<Verdict> = [:fits, :fits, :no, :no, hem(10), hem(25), hem(35), hem(45), hem(70)]
   renaming = try one_of(edit rng, Renaming.all)
+  call = if rng.below(3) == 0 { read_call("{rng.below(24)}h") } else { none }
+  cell: CallCell = if call is some(time) {
+    :at(time)
+  } else if rng.below(2) == 0 {
+    :blank
+  } else {
+    :no_column
+  }
+
   elsewhere = Whereabouts.all.filter(it => it != model.whereabouts)
 
   // The forms refuse a name that's in use, and pasting doesn't.
@@ -67,7 +79,7 @@ fn draw(edit rng: random.Rng, show: Show) -> Step? {
   is_new_look = not show.looks.any(it => it.name.equals_no_case_ascii(look_name))
   is_new_model = not show.models.any(it => it.name.equals_no_case_ascii(model_name))
 
-  match rng.below(60) {
+  match rng.below(62) {
     0..=21 => :answer(pairing, try one_of(edit rng, verdicts))
     22 | 23 => :undo(try one_of(edit rng, show.verdicts.keys()))
     24 => :undo(try one_of(edit rng, sewn))
@@ -84,7 +96,7 @@ fn draw(edit rng: random.Rng, show: Show) -> Step? {
       )
     )
     35 | 44 | 47 if is_new_model =>
-      :change(:describe_model(model.id, model_name, model.body, renaming))
+      :change(:describe_model(model.id, model_name, model.body, call, renaming))
     36 => :change(:set_tailors(1 + rng.below(3)))
     37 => :change(:set_sewing_time(30 * rng.below(4)))
     38 => :change(:set_timing(look_name, Limits {
@@ -96,12 +108,14 @@ fn draw(edit rng: random.Rng, show: Show) -> Step? {
     41 | 50 if show.looks.size < 6 and is_new_look =>
       :change(:add_look(Design { name: look_name, cut_for: sample_size }))
     42 | 49 if show.models.size > 1 => :change(:remove_model(model.id))
-    43 | 51 if show.models.size < 4 and is_new_model => :change(:add_model(model_name, sample_size))
+    43 | 51 if show.models.size < 4 and is_new_model =>
+      :change(:add_model(model_name, sample_size, call))
     45 | 46 if is_new_look =>
       :change(:describe_look(look.id, Design { ..look.design(), name: look_name }, renaming))
     52 if show.looks.size < 6 => :change(:paste_looks(row_for(look_name)))
-    53 if show.models.size < 4 => :change(:paste_models(row_for(model_name)))
+    53 if show.models.size < 4 => :change(:paste_models(row_for(model_name, call: cell)))
     54..=59 => :change(:set_whereabouts(model.id, try one_of(edit rng, elsewhere)))
+    60 | 61 => :change(:describe_model(model.id, model.name, model.body, call, :unasked))
     else => none
   }
 }

@@ -2,6 +2,7 @@
 import fields
 import json { Json }
 import unicode
+import ./calls { CallTime }
 
 // The lower limit catches a measurement that was taken in inches.
 pub type Cm = Int where 45 <= it <= 250, "Give whole centimeters, from 45 to 250."
@@ -35,7 +36,13 @@ pub table Whereabouts | label: Str {
   gone_home           | "Gone home"
 }
 
-pub data Model { key id: ModelId, name: Text, body: Measurements, whereabouts: Whereabouts = :here }
+pub data Model {
+  key id: ModelId,
+  name: Text,
+  body: Measurements,
+  whereabouts: Whereabouts = :here,
+  call: CallTime? = none,
+}
 
 // A model as older pages saved her.
 data ModelV1 { id: ModelId, name: Text, body: Measurements, is_away: Bool = false }

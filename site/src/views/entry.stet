@@ -109,13 +109,13 @@ view RenamingDialog(name: Str, new_name: Str, is_returning: Bool, on.answer: Ren
   </dialog.AlertDialog>
 }
 
-pub view PasteButton(example: Str, on.add: List<Row>) {
+pub view PasteButton(example: Str, with_calls: Bool = false, on.add: List<Row>) {
   var is_open = false
   var text = ""
   var problem: Text? = none
 
   fn add() {
-    rows = read_rows(@text) catch e {
+    rows = read_rows(@text, with_calls: with_calls) catch e {
       @problem = e.message
       return
     }
@@ -132,6 +132,9 @@ pub view PasteButton(example: Str, on.add: List<Row>) {
         <p>
           "Give each row a name, and then the height, bust, waist and hips in centimeters. A name that's here already gets the new measurements."
         </p>
+        if with_calls {
+          <p>"For call times, begin with the headings Name, Height, Bust, Waist, Hips and Call."</p>
+        }
         <textarea
           aria-label="Rows"
           required

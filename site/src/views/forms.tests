@@ -2,6 +2,7 @@
 import json
 import test_tabs { BrowserTab, css, open_tab }
 import ../evening { Saved }
+import ../rules/calls { read_call }
 import ../rules/edits { Edit, edited }
 import ../rules/fixtures { hem, pair, planned, sample_size, small_show }
 import ../rules/limits { Limits }
@@ -40,7 +41,7 @@ test "an alteration that's being typed outlasts another tab's change to the hour
 
 test "an alteration that's being typed can't give a yes to a model in another show" {
   var other = small_show(1, 1)
-  other.describe_model(other.models[0].id, "Zoe", sample_size)
+  other.describe_model(other.models[0].id, "Zoe", sample_size, none)
   tab = open_show(small_show(1, 1))
   tab.click("Fits with alteration")
   save_elsewhere(tab, other)
@@ -53,7 +54,7 @@ fn forms() -> List<(List<Text>, List<Text>)> {
   entry: List<Text> = ["Name", "Height, cm", "Bust, cm", "Waist, cm", "Hips, cm"]
   [
     (["Timing"], ["Title", "Seconds to change", "Fittings there's time for, in all"]),
-    (["Models", css("tbody td:last-child button")], entry),
+    (["Models", css("tbody td:last-child button")], entry + ["Call time"]),
     (["Running order", css(".look button")], entry + ["Color", "Extra seconds to put on"]),
     (["Sewing list", css(".benches button")], ["What to sew", "Minutes of work"]),
   ]
@@ -76,8 +77,9 @@ test "a form starts over if another tab changes what it shows, and otherwise kee
     :set_timing("Paris", Limits { ..show.limits, change: 90, fittings: 9 }),
     :set_sewing_time(0),
     :set_whereabouts(model.id, :expected),
-    :describe_model(model.id, model.name, taller, :unasked),
-    :describe_model(model.id, "Zoe", taller, :correction),
+    :describe_model(model.id, model.name, taller, none, :unasked),
+    :describe_model(model.id, model.name, taller, read_call("19h"), :unasked),
+    :describe_model(model.id, "Zoe", taller, none, :correction),
     :reserve(look.id, model.id),
     :describe_look(look.id, Design { ..look.design(), color: :red }, :unasked),
     :describe_look(
@@ -112,12 +114,18 @@ test "a new alteration's form lasts as long as its fitting does, and doesn't com
   changes: List<(Edit, Bool)> = [
     (:reserve(show.looks[1].id, model.id), true),
     (
-      :describe_model(model.id, model.name, Measurements { ..sample_size, waist: 75 }, :unasked),
+      :describe_model(
+        model.id,
+        model.name,
+        Measurements { ..sample_size, waist: 75 },
+        none,
+        :unasked,
+      ),
       true,
     ),
     (:set_whereabouts(model.id, :expected), false),
     (:set_whereabouts(model.id, :gone_home), false),
-    (:describe_model(model.id, "Zoe", sample_size, :unasked), false),
+    (:describe_model(model.id, "Zoe", sample_size, none, :unasked), false),
     (:describe_look(look.id, Design { ..look.design(), name: "Cape" }, :unasked), false),
   ]
   (change, lasts) = changes[each(0..changes.size)]

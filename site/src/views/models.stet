@@ -1,7 +1,9 @@
 // The models and their measurements.
+import unicode
 import extra/data_table
 import widgets/toasts
 import ../evening
+import ../rules/calls { CallTime, call_text, read_call }
 import ../rules/plan { Plan }
 import ../rules/wardrobe { Measure, Model, ModelId, Whereabouts }
 import ./entry { Entry, EntryDialog, PasteButton }
@@ -22,6 +24,7 @@ pub view Models(plan: Plan) {
       <div class="row screen-only">
         <PasteButton
           example="Awa Diallo, 181, 81, 60, 89"
+          with_calls={true}
           on.add={evening.change(:paste_models(value))}
         />
         <button class="primary" on.click={@is_adding = true}>"Add a model"</button>
@@ -29,13 +32,13 @@ pub view Models(plan: Plan) {
     </header>
     <Roster plan={plan} on.edit={@editing = value}/>
     if @is_adding {
-      <ModelDialog plan={plan} model={none} on.close={@is_adding = false}/>
+      <ModelDialog key="new" plan={plan} model={none} on.close={@is_adding = false}/>
     }
     if @editing is some(id) and plan.show.model(id) is some(model) {
       // Another tab may change her, or open a show in which the id is someone else's. Either starts
       // the form over.
       <ModelDialog
-        key={(id, model.name, model.body)}
+        key={(id, model.name, model.body, model.call)}
         plan={plan}
         model={model}
         on.close={@editing = none}
@@ -48,6 +51,7 @@ fn columns() -> List<data_table.Column> {
   var all: List<data_table.Column> = [data_table.column("name", "Model")]
   all += Measure.all.map(measure => data_table.column("body.{measure.name}", measure.label))
   all.push(data_table.column("looks", "Looks", has_data: false))
+  all.push(data_table.column("call", "Call"))
   all.push(data_table.column("whereabouts", "Where", width: 270))
   all.push(data_table.actions_column("Actions", width: 80))
   all
@@ -65,6 +69,7 @@ view Roster(plan: Plan, on.edit: ModelId) {
     view cell(model, field) {
       match field {
         "looks" => "{looks_of(plan, model)}"
+        "call" => "{model.call.map(call_text) else ""}"
         "whereabouts" => <WhereaboutsPicker model={model}/>
         "actions" => <button
           class="small"
@@ -106,23 +111,31 @@ fn looks_of(plan: Plan, model: Model) -> Text {
   numbers.join(", ")
 }
 
+type TypedCall = Text
+  where unicode.trim(it).is_empty() or read_call(unicode.trim(it)) is not none,
+    "Give the time as 19:30, 19h30 or 19h, from 0:00 to 23:59."
+
 view ModelDialog(plan: Plan, model: Model?, on.close) {
+  var call: TypedCall = model?.call.map(call_text) else ""
+
   <EntryDialog
     title={if model is none { "New model" } else { "Edit model" }}
     saved={model.map(it => Entry { name: it.name, size: it.body })}
     has_verdicts={model is some(known) and plan.show.model_has_verdicts(known.id)}
     taken={plan.show.models.filter(other => model?.id != other.id).map(other => other.name)}
     left_noes={name => plan.show.model_left_noes(name)}
-    on.save={save(model, value)}
+    on.save={save(model, value, read_call(unicode.trim(@call)))}
     on.remove={if model is some(leaving) { remove(leaving) }}
     on.close={on.close()}
-  />
+  >
+    <label>"Call time" <input placeholder="Optional, as in 19:30" value={edit @call}/></label>
+  </EntryDialog>
 }
 
-fn save(model: Model?, entry: Entry) {
+fn save(model: Model?, entry: Entry, call: CallTime?) {
   evening.change(match model {
-    some(known) => :describe_model(known.id, entry.name, entry.size, entry.renaming)
-    none => :add_model(entry.name, entry.size)
+    some(known) => :describe_model(known.id, entry.name, entry.size, call, entry.renaming)
+    none => :add_model(entry.name, entry.size, call)
   })
 }
 

@@ -1,6 +1,6 @@
-import test_tabs { css }
+import test_tabs { BrowserTab, css }
 import ../rules/fixtures { pair, small_show }
-import ./opening { fill_in, open_show }
+import ./opening { click_through, fill_in, open_show, paste, paste_with_calls }
 
 with test_tabs
 
@@ -49,4 +49,55 @@ test "pasted rows are added all together or not at all" {
   tab.type("Rows", "Ana\t180\t84\t62\t91\nBo\t175\t80\t60\t88")
   tab.click("Add rows")
   expect tab.is_visible("2 models")
+}
+
+// Each model's call time and where she is, by name.
+fn calls(tab: BrowserTab) -> List<(Text, Text)> {
+  places = tab.texts(css("tbody [aria-pressed=true]"))
+  times = tab.texts(css("tbody td:nth-child(7)"))
+  List.filled_by(places.size, row => (copy times[row], copy places[row]))
+}
+
+test "pasting sets, keeps and clears call times, and never moves a model who's known" {
+  set_time_limit(120s)
+  tab = open_show(small_show(0, 0))
+  paste_with_calls(tab, [("Ann", "0:15"), ("Bea", "19h30"), ("Cleo", ""), ("Dora", "19:30")])
+  expect calls(tab)
+    == [("0:15", "Expected"), ("19:30", "Expected"), ("", "Here"), ("19:30", "Expected")]
+
+  tab.click("Bea is here")
+  paste(tab, "Models", ["Ann", "Bea", "Cleo", "Dora"])
+  tab.reload()
+  paste_with_calls(tab, [("Ann", "1:00"), ("Bea", "19h30"), ("Cleo", ""), ("Dora", "24:00")])
+  expect tab.has_text(css("dialog [role=alert]"), "Row 5, Dora: give the call time")
+  tab.click("Cancel")
+  expect calls(tab)
+    == [("0:15", "Expected"), ("19:30", "Here"), ("", "Here"), ("19:30", "Expected")]
+
+  paste_with_calls(tab, [("Ann", ""), ("Cleo", "21h")])
+  expect calls(tab)
+    == [("", "Expected"), ("19:30", "Here"), ("21:00", "Here"), ("19:30", "Expected")]
+}
+
+test "her form takes a call time or none, and refuses anything else" {
+  set_time_limit(120s)
+  tab = open_show(small_show(0, 0))
+  click_through(tab, ["Models", "Add a model"])
+  fill_in(tab, "Ann", [178, 83, 61, 90])
+  for typed in ["24:00", " 19h "] {
+    expect tab.is_visible("0 models")
+    tab.type("Call time", typed)
+    tab.click("Save")
+  }
+
+  expect calls(tab) == [("19:00", "Expected")]
+  tab.click("Edit Ann")
+  expect tab.value("Call time") == "19:00"
+  for typed in ["soon", ""] {
+    expect tab.count(css("dialog")) == 1
+    tab.type("Call time", typed)
+    tab.click("Save")
+  }
+
+  expect calls(tab) == [("", "Expected")]
 }

@@ -15,11 +15,18 @@ pub fn open_show(show: Show) -> BrowserTab {
 table sizes_of(name: Str) -> Str {
   "Bea" or "Blue suit" => "180,85,63,92"
   "Cleo"               => "176,81,59,88"
+  "Dora"               => "186,95,74,102"
   else                 => "178,83,61,90"
 }
 
 pub fn paste(tab: BrowserTab, screen: Str, names: [Str]) {
   paste_rows(tab, screen, names.map(name => "{name},{sizes_of(name)}").join("\n"))
+}
+
+// Each model has a name, and what's in her cell of the Call column.
+pub fn paste_with_calls(tab: BrowserTab, models: [(Str, Str)]) {
+  rows = models.map(((name, call)) => "{name},{sizes_of(name)},{call}")
+  paste_rows(tab, "Models", "Name,Height,Bust,Waist,Hips,Call\n{rows.join("\n")}")
 }
 
 pub fn paste_rows(tab: BrowserTab, screen: Str, rows: Str) {

@@ -106,6 +106,7 @@ test "a model who was away in an older save or file is expected" {
   expect tab.texts(css(".wearer")) == ["Ann?"]
   tab.click("Models")
   expect tab.texts(css("tbody [aria-pressed=true]")) == ["Expected", "Here"]
+  expect tab.texts(css("tbody td:nth-child(7)")) == ["", ""]
 }
 
 test "a file that pencils a look in for a model who has gone home opens without that pencil" {
@@ -121,7 +122,7 @@ test "a file that pencils a look in for a model who has gone home opens without 
 test "a form that's open when another tab opens a file doesn't rename that show's model or look" {
   (screen, button, name) = each(("Models", "Edit M0", "Zoe"), ("Running order", "Edit L0", "Cape"))
   var other = small_show(1, 1)
-  other.describe_model(other.models[0].id, "Zoe", sample_size)
+  other.describe_model(other.models[0].id, "Zoe", sample_size, none)
   redesign(edit other, 0, it => it.name = "Cape")
   other.record(pair(0, 0), :fits)
 
