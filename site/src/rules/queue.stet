@@ -65,6 +65,7 @@ pub fn absentee(plan: Plan, position: Size) -> Model? {
 }
 
 // Those who could take over an absentee's look and give up nothing, with the likeliest fit first.
+// If she has a call time, she's a better hope than a long shot.
 fn stand_ins(plan: Plan) -> List<Suggestion> {
   claim every fitting in result { is_open(plan, fitting) }
 
@@ -72,6 +73,9 @@ fn stand_ins(plan: Plan) -> List<Suggestion> {
     .filter(position => absentee(plan, position) is not none)
     .flat_map(position => fittings_of(plan, position, :stands_in))
     .filter(it => plan.in_the_way(it.position, it.pairing.model).is_empty())
+    .filter(
+      it => absentee(plan, it.position)?.call is none or tape.outlook(it.chance) != :long_shot
+    )
     .sorted_by(it => -it.chance)
 }
 

@@ -1,4 +1,5 @@
-import ./fixtures { hem, pair, planned, redesign, remeasure, small_show }
+import ./calls { read_call }
+import ./fixtures { hem, pair, planned, redesign, remeasure, sample_size, small_show }
 import ./show { Show }
 import ./wardrobe { LookId, ModelId }
 
@@ -38,6 +39,12 @@ fn waiting_for_one() -> Show {
 
 test "with nothing else to try, her look is offered to those who are free, the likeliest first" {
   expect queued(waiting_for_one()) == [(pair(0, 4), :stands_in), (pair(0, 3), :stands_in)]
+}
+
+test "if she has a call time, it isn't offered to a long shot" {
+  var show = waiting_for_one()
+  show.describe_model(ModelId(0), "M0", sample_size, read_call("21h"))
+  expect queued(show) == [(pair(0, 4), :stands_in)]
 }
 
 test "a look that's reserved or sewn for her still waits" {

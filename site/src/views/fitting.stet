@@ -142,7 +142,7 @@ fn why(reason: Reason?) -> Text {
 
 fn absence(plan: Plan, position: Size) -> Text {
   model = absentee(plan, position) else return ""
-  "{model.name} is expected, and this look is penciled in for her. "
+  "{words.expected(model)}, and this look is penciled in for her. "
 }
 
 fn drawback(plan: Plan, position: Size, model: Model) -> Text {

@@ -8,3 +8,4 @@
 .idle button { align-self: center; justify-self: center }
 .idle .row { justify-content: center }
 .idle h2 { font-size: 2.1rem; line-height: 1.15 }
+.awaited { width: 100%; text-align: start }

@@ -1,5 +1,6 @@
 // The fitting room: who tries what now, beside the cast so far.
 import ../evening
+import ../rules/attendance { in_call_order }
 import ../rules/plan { Plan }
 import ../screens
 import ./fitting { FittingCard }
@@ -55,20 +56,37 @@ view Fittings(plan: Plan) {
 
 view NothingToTry(plan: Plan) {
   uncast = plan.show.positions().filter(position => not plan.is_cast(position))
+  expected = in_call_order(plan.show).filter(model => model.whereabouts is :expected)
 
   <section class="card stack idle">
     if uncast.is_empty() {
       <h2>"The cast is complete."</h2>
       <p>"Every look has been tried on its model, and every model has time to change."</p>
       <button class="primary" on.click={screens.open(:board)}>"See the dressing board"</button>
-    } else if plan.show.models.any(model => model.whereabouts is :expected) {
+    } else if not expected.is_empty() {
       <h2>"Nothing to try for now."</h2>
-      <p>"No fitting is worth doing with the models who are here. Say when the others are back."</p>
+      <p>"No fitting is worth doing with the models who are here. Say when the others come."</p>
     } else {
       <h2>"No fitting is left for {words.looks(uncast)}."</h2>
       <p>
         "You could add a model, change the running order, find more time to sew, lift a reservation or undo a verdict."
       </p>
+    }
+    if not expected.is_empty() {
+      <ul class="list awaited">
+        for model in expected {
+          <li>
+            <div>"{words.expected(model)}."</div>
+            <button
+              class="small"
+              aria-label="{model.name} has come"
+              on.click={evening.change(:set_whereabouts(model.id, :here))}
+            >
+              "She's here"
+            </button>
+          </li>
+        }
+      </ul>
     }
   </section>
 }

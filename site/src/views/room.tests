@@ -1,6 +1,6 @@
 import test_tabs { css, open_tab, wait }
 import ../rules/fixtures { hem, pair, small_show }
-import ./opening { click_through, give, open_show, say_that, start_show }
+import ./opening { click_through, give, open_show, paste, paste_with_calls, say_that, start_show }
 
 with test_tabs
 
@@ -142,4 +142,40 @@ test "on any screen, Undo and Redo say which verdict or tick they changed" {
   click_through(tab, ["Sewing list", "Sewn: look 1 on Bea"])
   tab.press("ctrl+z")
   expect tab.is_visible("Look 1 is no longer ticked off as sewn for Bea.")
+}
+
+test "a look waits for a model who has a call time, unless a stand-in has a fair chance" {
+  set_time_limit(120s)
+  tab = open_show(small_show(0, 0))
+  paste_with_calls(tab, [("Ann", "21:00"), ("Dora", "")])
+  paste(tab, "Running order", ["Red gown"])
+  tab.click("Fitting room")
+  expect tab.texts(css(".wearer")) == ["Ann?"] and tab.is_visible("Nothing to try for now.")
+  expect tab.texts(css(".awaited div")) == ["Ann is expected at 21:00."]
+
+  if each(false, true) {
+    click_through(tab, ["Models", "Edit Ann"])
+    tab.type("Call time", "")
+    click_through(tab, ["Save", "Fitting room"])
+    expect tab.texts(css(".fitting :is(h2, .outlook)")) == ["Dora tries look 1", "Long shot"]
+    expect tab.texts(css(".why"))[0].starts_with("Ann is expected, and")
+  } else {
+    paste(tab, "Models", ["Cleo"])
+    tab.click("Fitting room")
+    expect tab.texts(css(".fitting h2")) == ["Cleo tries look 1"]
+      and tab.count(css(".up-next")) == 0
+    expect tab.texts(css(".why"))[0].starts_with("Ann is expected at 21:00, and")
+  }
+}
+
+test "with nothing to try, the page says who's expected, soonest first" {
+  set_time_limit(120s)
+  tab = start_show(["Cleo"], ["Red gown"])
+  tab.click("She's not here")
+  paste_with_calls(tab, [("Ann", "0:15"), ("Bea", "23h")])
+  tab.click("Fitting room")
+  expect tab.texts(css(".awaited div"))
+    == ["Bea is expected at 23:00.", "Ann is expected at 0:15.", "Cleo is expected."]
+  tab.click("Ann has come")
+  expect tab.texts(css(".fitting h2")) == ["Ann tries look 1"]
 }

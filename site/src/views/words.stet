@@ -1,7 +1,8 @@
 // How the page names things.
+import ../rules/calls { call_text }
 import ../rules/show { Show, Verdict }
 import ../rules/standing { Standing }
-import ../rules/wardrobe { LookId, ModelId, Pairing, Whereabouts }
+import ../rules/wardrobe { LookId, Model, ModelId, Pairing, Whereabouts }
 
 // An older version's save may have lost the name of one who was removed.
 pub fn name_of(show: Show, id: ModelId) -> Text {
@@ -75,6 +76,12 @@ pub table is_no_longer(whereabouts: Whereabouts) -> Str {
   :expected  => "is no longer expected"
   :here      => "is no longer here"
   :gone_home => "has no longer gone home"
+}
+
+// Such as "Ann is expected at 21:00".
+pub fn expected(model: Model) -> Text {
+  time = model.call else return "{model.name} is expected"
+  "{model.name} is expected at {call_text(time)}"
 }
 
 pub fn clock(seconds: Int) -> Text { "{seconds / 60}:{(seconds % 60).zero_pad(2)}" }
