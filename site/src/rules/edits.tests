@@ -6,7 +6,7 @@ import ./fixtures { planned, small_show }
 import ./ledger { Fitting, Ledger }
 import ./plan { Plan }
 import ./planner { replan }
-import ./queue { fitting_queue }
+import ./queue { by_usefulness, fitting_queue }
 import ./steps { Step, after_step, random_steps }
 import ./wardrobe { Whereabouts }
 
@@ -103,6 +103,21 @@ test "once anyone has gone home, every fitting that's proposed could help withou
   play(seed, (plan, ledger) => {
     if not ledger.gone_home.any(it => ledger.models.has(it)) { return }
     for next in fitting_queue(plan) { expect ledger.most_with(next.pairing) > plan.cast_count() }
+  })
+}
+
+test "the queue begins with all that's penciled in for the last model fitted, if she's here" (
+  seed: u32,
+) {
+  play(seed, (plan, ledger) => {
+    last = ledger.fittings.last()?.pairing.model
+    hers = plan.roles
+      .filter(role => last == role.model and ledger.is_here(role.model) and not role.is_cast)
+      .map(role => plan.pairing_of(role))
+    queue = fitting_queue(plan).map(it => it.pairing)
+    expect hers.all(pairing => queue[..hers.size].has(pairing))
+    expect queue[hers.size..]
+      == by_usefulness(plan).map(it => it.pairing).filter(it => not hers.has(it))
   })
 }
 

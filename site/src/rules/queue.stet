@@ -33,10 +33,23 @@ spec fn is_open(plan: Plan, fitting: Suggestion) -> Bool {
     and any model in plan.show.models { model.id == wearer and model.whereabouts is :here }
 }
 
-// The fittings that are worth doing, with the most useful first.
+// The fittings that are worth doing. It stays with the model of the latest verdict while she's here
+// and has looks penciled in, so that she can go home the sooner.
 pub fn fitting_queue(plan: Plan) -> List<Suggestion> {
   // A pairing that has a verdict, such as a no, is never proposed again, and nor is one that
   // couldn't be worn.
+  claim every suggestion in result { is_open(plan, suggestion) }
+
+  usual = by_usefulness(plan)
+  latest = plan.show.verdicts.keys().last() else return usual
+  hers = plan.roles_of(latest.model)
+    .filter_map(role => penciled_fitting(plan, role))
+    .sorted_by(fitting => -fitting.usefulness)
+  hers + usual.filter(other => hers.all(fitting => fitting.pairing != other.pairing))
+}
+
+// The queue's usual order, which takes no account of who was fitted last.
+pub fn by_usefulness(plan: Plan) -> List<Suggestion> {
   claim every suggestion in result { is_open(plan, suggestion) }
 
   has_anyone_gone = plan.show.models.any(model => model.whereabouts is :gone_home)

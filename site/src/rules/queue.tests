@@ -153,3 +153,17 @@ test "room isn't made for a look if the rest of the way needs one who has gone h
   show.set_whereabouts(ModelId(2), :gone_home)
   expect queued(show) == []
 }
+
+test "the looks of the model who was fitted last go first, in their usual order, while she's here" {
+  var show = small_show(7, 4)
+  for (look, model) in [(1, 1), (2, 2), (0, 0)] { show.record(pair(look, model), :fits) }
+  for (look, model) in [(4, 1), (6, 0)] { show.reserve(LookId(look), ModelId(model)) }
+  usual = by_usefulness(planned(show)).map(it => it.pairing)
+  expect usual == [pair(4, 1), pair(6, 0), pair(3, 0), pair(5, 2)]
+  expect queued(show).map(it => it.0) == [pair(6, 0), pair(3, 0), pair(4, 1), pair(5, 2)]
+
+  show.undo_verdict(pair(0, 0))
+  expect queued(show)[0].0 == pair(5, 2)
+  show.set_whereabouts(ModelId(2), each(:expected, :gone_home))
+  expect fitting_queue(planned(show)) == by_usefulness(planned(show))
+}

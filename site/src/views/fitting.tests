@@ -14,7 +14,7 @@ test "a yes casts the look, a no reshuffles the rest, and both outlast a reload"
   say_that(tab, "No")
   tab.reload()
   expect tab.texts(css(".wearer")) == ["M0", "M2?", "M1?"]
-  expect tab.texts(css(".fitting h2")) == ["M2 tries look 2"]
+  expect tab.texts(css(".fitting h2")) == ["M1 tries look 3"]
 }
 
 test "the card says when a fit is a long shot, and the lineup marks its look" {

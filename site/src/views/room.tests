@@ -10,10 +10,10 @@ test "a no says who was reshuffled, and comes back only when it's undone" {
   expect tab.texts(css(".news")) == [
     "Look 1 on M0: ruled out. Look 1 is now penciled in for M1. Look 2 is now penciled in for M0.",
   ]
-  say_that(tab, "No")
   say_that(tab, "Fits")
+  say_that(tab, "No")
   expect tab.is_visible("No fitting is left for look 1.")
-  expect tab.texts(css(".verdicts .pairing")) == ["Look 2 on M0", "Look 1 on M1", "Look 1 on M0"]
+  expect tab.texts(css(".verdicts .pairing")) == ["Look 1 on M1", "Look 2 on M0", "Look 1 on M0"]
   expect tab.texts(css(".figures dd")) == ["1 of 2", "57 of 60", "0 min of 1 h"]
   tab.double_click("Undo look 1 on M1")
   expect tab.texts(css(".verdicts .badge")) == ["Fits", "No"]
