@@ -12,6 +12,7 @@ import ./screens { Screen }
 import ./views/alteration
 import ./views/board { DressingBoard }
 import ./views/fitting
+import ./views/leaving { LeavingDialog }
 import ./views/masthead { Masthead }
 import ./views/models { Models }
 import ./views/notebook
@@ -115,6 +116,7 @@ view Page() {
         }
       </tabs.Panel>
     </main>
+    <LeavingDialog plan={plan}/>
     <dialog.ConfirmDialog/>
     <toasts.ToastList/>
     <tooltips.Tooltips/>

@@ -132,8 +132,12 @@ fn make_edit(tab: BrowserTab, show: Show, what: Edit) {
       tab.type("Call time", call.map(call_text) else "")
       save_as(tab, name, renaming)
     }
-    :set_whereabouts(id, place) =>
-      click_through(tab, ["Models", "{words.name_of(show, id)} {words.is_now(place)}"])
+    :set_whereabouts(id, place) => {
+      name = words.name_of(show, id)
+      is_needed = tab.texts(css(".wearer")).has("{name}?") or on_card(tab, show)?.model == id
+      click_through(tab, ["Models", "{name} {words.is_now(place)}"])
+      if place is :gone_home and is_needed { tab.click("Send her home") }
+    }
     :remove_model(id) => click_through(tab, ["Models", "Edit {words.name_of(show, id)}", "Remove"])
     :add_look(design) => {
       click_through(tab, ["Running order", "Add a look"])

@@ -158,6 +158,10 @@ pub fn Plan.roles_of(self, model: ModelId) -> List<Role> {
   @roles.filter(role => role.model == model).sorted_by(role => role.position)
 }
 
+pub fn Plan.penciled_for(self, model: ModelId) -> List<Size> {
+  @roles_of(model).filter(role => not role.is_cast).map(role => role.position)
+}
+
 pub fn Plan.pairing_of(self, role: Role) -> Pairing {
   Pairing { look: @show.looks[role.position].id, model: role.model }
 }

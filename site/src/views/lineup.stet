@@ -18,7 +18,7 @@ pub view Lineup(plan: Plan) {
     <header class="section-head">
       <hgroup>
         <h2>"The lineup"</h2>
-        <p>"A model tries her looks together, the hardest first. Pick one to see more."</p>
+        <p>"Each model's looks are tried together. Pick one to see more."</p>
       </hgroup>
       <ul class="legend">
         for finish in Finish.all {

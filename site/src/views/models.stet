@@ -7,6 +7,7 @@ import ../rules/calls { CallTime, call_text, read_call }
 import ../rules/plan { Plan }
 import ../rules/wardrobe { Measure, Model, ModelId, Whereabouts }
 import ./entry { Entry, EntryDialog, PasteButton }
+import ./leaving { move_to }
 import ./words
 
 pub view Models(plan: Plan) {
@@ -52,7 +53,7 @@ fn columns() -> List<data_table.Column> {
   all += Measure.all.map(measure => data_table.column("body.{measure.name}", measure.label))
   all.push(data_table.column("looks", "Looks", has_data: false))
   all.push(data_table.column("call", "Call"))
-  all.push(data_table.column("whereabouts", "Where", width: 270))
+  all.push(data_table.column("whereabouts", "Where", width: 300))
   all.push(data_table.actions_column("Actions", width: 80))
   all
 }
@@ -92,9 +93,7 @@ view WhereaboutsPicker(model: Model) {
         class="small"
         aria-label="{model.name} {words.is_now(place)}"
         aria-pressed={model.whereabouts == place}
-        on.click={
-          if model.whereabouts != place { evening.change(:set_whereabouts(model.id, place)) }
-        }
+        on.click={move_to(model, place)}
       >
         {place.label}
       </button>

@@ -3,6 +3,7 @@ import json
 import test_tabs { BrowserTab, css, open_tab, wait }
 import ../evening { Saved }
 import ../rules/fixtures { planned }
+import ../rules/limits { Limits }
 import ../rules/show { Show, Verdict }
 
 pub fn open_show(show: Show) -> BrowserTab {
@@ -39,6 +40,17 @@ pub fn paste_rows(tab: BrowserTab, screen: Str, rows: Str) {
 pub fn start_show(models: [Str], looks: [Str]) -> BrowserTab {
   tab = open_tab("/")
   tab.click("Start your own show")
+  paste(tab, "Models", models)
+  paste(tab, "Running order", looks)
+  tab.click("Fitting room")
+  tab
+}
+
+// The same, with a minute between looks, so that a model can wear every other one.
+pub fn start_slow_show(models: [Str], looks: [Str]) -> BrowserTab {
+  var show = Show("Test")
+  show.limits = Limits { pace: 60, walk: 40, change: 80 }
+  tab = open_show(show)
   paste(tab, "Models", models)
   paste(tab, "Running order", looks)
   tab.click("Fitting room")

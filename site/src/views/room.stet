@@ -6,6 +6,7 @@ import ../screens
 import ./fitting { FittingCard }
 import ./lineup { Lineup }
 import ./notebook { Reshuffle, UpNext, Verdicts }
+import ./rollcall { RollCall }
 import ./shows { Welcome }
 import ./words
 
@@ -49,6 +50,7 @@ view Fittings(plan: Plan) {
       <Warnings plan={plan}/>
     </div>
     <Lineup plan={plan}/>
+    <RollCall plan={plan}/>
     <UpNext plan={plan}/>
     <Verdicts plan={plan}/>
   </div>
@@ -106,11 +108,4 @@ view Warnings(plan: Plan) {
       "There's time for {left.with_noun("more fitting", "more fittings")}, with {to_cast.with_noun("look", "looks")} still to cast."
     </p>
   }
-  <div class="row">
-    for model in plan.show.models if model.whereabouts is :expected {
-      <button class="small" on.click={evening.change(:set_whereabouts(model.id, :here))}>
-        "{model.name} is back"
-      </button>
-    }
-  </div>
 }

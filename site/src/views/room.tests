@@ -48,7 +48,7 @@ test "a model who's not here is skipped, with no verdict, until she's back" {
   tab.click("She's not here")
   say_that(tab, "Fits")
   expect tab.is_visible("Nothing to try for now.")
-  tab.click("M0 is back")
+  tab.click("She's here: M0")
   expect tab.texts(css(".fitting h2")) == ["M0 tries look 1"]
 }
 
@@ -75,7 +75,7 @@ test "two tabs share their verdicts, and Undo in one can't erase the other's" {
 test "a model who comes back doesn't push in on the fitting that's under way" {
   tab = open_show(small_show(2, 2))
   tab.click("She's not here")
-  tab.click("M0 is back")
+  tab.click("She's here: M0")
   expect tab.texts(css(".fitting h2")) == ["M1 tries look 2"]
 }
 

@@ -1,0 +1,1 @@
+.list { --sketch-height: 3rem; margin-block: 0.75rem }

@@ -1,0 +1,76 @@
+// Who's here and whether she can go, who's expected, and who has gone home.
+import ../evening
+import ../rules/attendance { in_call_order, looks_to_try }
+import ../rules/calls { call_text }
+import ../rules/plan { Plan }
+import ../rules/wardrobe { Model, Whereabouts }
+import ./leaving { move_to }
+import ./words
+
+table heading(place: Whereabouts) -> Str {
+  :here      => "Who's here"
+  :expected  => "Expected"
+  :gone_home => "Gone home"
+}
+
+// The button that moves a model from one place to another.
+table move_label(from: Whereabouts, to: Whereabouts) -> Str {
+  _          | :here      => "She's here"
+  _          | :gone_home => "Send home"
+  :gone_home | :expected  => "Call back"
+  _          | :expected  => "Not here"
+}
+
+pub view RollCall(plan: Plan) {
+  models = in_call_order(plan.show)
+
+  <div class="stack roll-call">
+    for place in [Whereabouts.here, Whereabouts.expected, Whereabouts.gone_home] {
+      there = models.filter(model => model.whereabouts == place)
+      if there.is_empty() { continue }
+      <section class="{place.name}">
+        <h2>{heading(place)}</h2>
+        <ul>
+          for model in there { <Attendee plan={plan} model={model}/> }
+        </ul>
+      </section>
+    }
+  </div>
+}
+
+view Attendee(plan: Plan, model: Model) {
+  is_free = model.whereabouts is :here and looks_to_try(plan, model.id, evening.fitting).is_empty()
+
+  <li>
+    <div>
+      <span>{model.name}</span>
+      if is_free {
+        <small class="status success">"Free to go"</small>
+      } else {
+        <small class="muted">{notes_on(plan, model).join(" · ")}</small>
+      }
+    </div>
+    for place in Whereabouts.all if place != model.whereabouts {
+      <button
+        class="small"
+        class.ghost={not (place is :here or (is_free and place is :gone_home))}
+        aria-label="{move_label(model.whereabouts, place)}: {model.name}"
+        on.click={move_to(model, place)}
+      >
+        {move_label(model.whereabouts, place)}
+      </button>
+    }
+  </li>
+}
+
+fn notes_on(plan: Plan, model: Model) -> List<Text> {
+  var notes = List<Text>()
+  if model.whereabouts is :expected and model.call is some(time) {
+    notes.push("At {call_text(time)}")
+  }
+
+  if evening.fitting?.model == model.id { notes.push("On the card") }
+  penciled = plan.penciled_for(model.id)
+  if not penciled.is_empty() { notes.push(words.capitalized(words.looks(penciled))) }
+  notes
+}
