@@ -1,8 +1,9 @@
 // Who's coming, who can go, and who's needed back.
 import extra/text_order
-import ./plan { Plan }
+import ./plan { Plan, keeps_reservation, takes_a_sewn_look }
 import ./show { Show }
-import ./wardrobe { Model, ModelId, Pairing }
+import ./tape
+import ./wardrobe { Look, Model, ModelId, Pairing }
 
 // By call time and then by name, with those who have no time last.
 pub fn in_call_order(show: Show) -> List<Model> {
@@ -38,4 +39,46 @@ pub fn looks_to_try(plan: Plan, model: ModelId, on_card: Pairing?) -> List<Size>
     pairing = Pairing { look: plan.show.looks[position].id, model }
     penciled.has(position) or (on_card is some(shown) and shown == pairing)
   })
+}
+
+// She has gone home, may wear the look, hasn't tried it, and has no cast look too close to it.
+spec fn could_be_called_back(plan: Plan, position: Size, model: Model) -> Bool {
+  look = plan.show.looks[position]
+  model.whereabouts is :gone_home
+    and not takes_a_sewn_look(plan.show, look.id, model.id)
+    and keeps_reservation(plan.show, look, model.id)
+    and not plan.show.verdicts.has(Pairing { look: look.id, model: model.id })
+    and every role in plan.roles {
+      if role.is_cast and role.model == model.id and role.position != position {
+        plan.show.can_wear_both(role.position, position)
+      }
+    }
+}
+
+// The likeliest fit wins, and then the first by name.
+pub fn model_to_call_back(plan: Plan, position: Size) -> Model? {
+  require position < plan.show.looks.size
+  spec wanted = plan.show.looks[position]
+  claim if result is some(model) {
+    plan.show.models.has(model) and could_be_called_back(plan, position, model)
+  }
+
+  claim every other in plan.show.models {
+    if could_be_called_back(plan, position, other) {
+      result is some(model) and tape.chance(wanted, model) >= tape.chance(wanted, other)
+    }
+  }
+
+  look = plan.show.looks[position]
+  plan.show.candidates(look)
+    .filter(
+      model => model.whereabouts is :gone_home and plan.show.verdict(look.id, model.id) is none
+    )
+    .filter(model => plan.in_the_way(position, model.id).is_empty())
+    .min_by(model => (-tape.chance(look, model), text_order.sort_key(model.name)))
+}
+
+// The model whom a look is reserved for, if she went home without trying it.
+pub fn missed_keeper(show: Show, look: Look) -> ModelId? {
+  show.keepers(look).first_where(it => show.has_gone_home(it) and show.verdict(look.id, it) is none)
 }

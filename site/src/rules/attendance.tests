@@ -1,5 +1,5 @@
 import ./calls { read_call }
-import ./fixtures { sample_size }
+import ./fixtures { pair, planned, remeasure, sample_size, small_show }
 
 test "models are in order of call time and then name, with those who have no time last" {
   var show = Show("Test")
@@ -12,4 +12,22 @@ test "models are in order of call time and then name, with those who have no tim
 
   expect in_call_order(show).map(model => model.name)
     == ["Yara", "élise", "Fay", "Ann", "Cleo", "Zoe"]
+}
+
+fn named(show: Show) -> Text? { model_to_call_back(planned(show), 0)?.name }
+
+test "the likeliest fit is called back, then the first by name, and nobody who couldn't wear it" {
+  var show = small_show(2, 4)
+  remeasure(edit show, 0, it => it.waist = 70)
+  show.describe_model(ModelId(1), "Zoe", sample_size, none)
+  for model in 0..4 { show.set_whereabouts(ModelId(model), :gone_home) }
+  expect named(show) == "M2"
+  show.record(pair(0, 2), :no)
+  expect named(show) == "M3"
+  show.record(pair(1, 3), :fits)
+  expect named(show) == "Zoe"
+  show.reserve(show.looks[0].id, ModelId(0))
+  expect named(show) == "M0"
+  show.reserve(show.looks[0].id, ModelId(3))
+  expect named(show) is none and missed_keeper(show, show.looks[0]) == ModelId(3)
 }

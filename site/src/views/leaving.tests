@@ -66,7 +66,7 @@ test "one who's expected is asked about too, but can't try anything" {
   tab = open_show(small_show(2, 2))
   click_through(tab, ["Not here: M1", "Send home: M1"])
   expect tab.is_disabled("Try look 2 on M1")
-  click_through(tab, ["Send her home", "Call back: M1"])
+  click_through(tab, ["Send her home", "Expect her: M1"])
   expect tab.texts(css(".expected li div > *")) == ["M1", "Look 2"]
 }
 

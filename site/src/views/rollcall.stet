@@ -1,6 +1,6 @@
-// Who's here and whether she can go, who's expected, and who has gone home.
+// Who's here and whether she can go, who's expected, who has gone home, and who's needed back.
 import ../evening
-import ../rules/attendance { in_call_order, looks_to_try }
+import ../rules/attendance { in_call_order, looks_to_try, missed_keeper, model_to_call_back }
 import ../rules/calls { call_text }
 import ../rules/plan { Plan }
 import ../rules/wardrobe { Model, Whereabouts }
@@ -17,7 +17,7 @@ table heading(place: Whereabouts) -> Str {
 table move_label(from: Whereabouts, to: Whereabouts) -> Str {
   _          | :here      => "She's here"
   _          | :gone_home => "Send home"
-  :gone_home | :expected  => "Call back"
+  :gone_home | :expected  => "Expect her"
   _          | :expected  => "Not here"
 }
 
@@ -73,4 +73,28 @@ fn notes_on(plan: Plan, model: Model) -> List<Text> {
   penciled = plan.penciled_for(model.id)
   if not penciled.is_empty() { notes.push(words.capitalized(words.looks(penciled))) }
   notes
+}
+
+// The looks that have no wearer for want of someone who has gone home.
+pub view CallBacks(plan: Plan) {
+  for position, look in plan.show.looks if plan.role_at(position) is none {
+    keeper = missed_keeper(plan.show, look)
+    needed = model_to_call_back(plan, position)
+    if keeper is none and needed is none { continue }
+    <div class="alert warning call-back">
+      <p>
+        "Look {position + 1} has no wearer."
+        if keeper is some(id) { " It's {words.stands(plan.show, :kept_for(id))}." }
+      </p>
+      if needed is some(model) {
+        <button
+          class="small"
+          aria-label="Call back {model.name} for look {position + 1}"
+          on.click={move_to(model, :expected)}
+        >
+          "Call back {model.name}"
+        </button>
+      }
+    </div>
+  }
 }

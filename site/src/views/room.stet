@@ -6,7 +6,7 @@ import ../screens
 import ./fitting { FittingCard }
 import ./lineup { Lineup }
 import ./notebook { Reshuffle, UpNext, Verdicts }
-import ./rollcall { RollCall }
+import ./rollcall { CallBacks, RollCall }
 import ./shows { Welcome }
 import ./words
 
@@ -48,6 +48,7 @@ view Fittings(plan: Plan) {
         if evening.news is some(news) { <Reshuffle plan={plan} news={news}/> }
       </div>
       <Warnings plan={plan}/>
+      <CallBacks plan={plan}/>
     </div>
     <Lineup plan={plan}/>
     <RollCall plan={plan}/>
@@ -59,6 +60,7 @@ view Fittings(plan: Plan) {
 view NothingToTry(plan: Plan) {
   uncast = plan.show.positions().filter(position => not plan.is_cast(position))
   expected = in_call_order(plan.show).filter(model => model.whereabouts is :expected)
+  has_anyone_gone = plan.show.models.any(model => model.whereabouts is :gone_home)
 
   <section class="card stack idle">
     if uncast.is_empty() {
@@ -71,7 +73,7 @@ view NothingToTry(plan: Plan) {
     } else {
       <h2>"No fitting is left for {words.looks(uncast)}."</h2>
       <p>
-        "You could add a model, change the running order, find more time to sew, lift a reservation or undo a verdict."
+        "You could {if has_anyone_gone { "call back or add" } else { "add" }} a model, change the running order, find more time to sew, lift a reservation or undo a verdict."
       </p>
     }
     if not expected.is_empty() {
