@@ -19,6 +19,11 @@ h2 { font-size: 1.5rem }
 .fields { display: grid; grid-template-columns: repeat(auto-fit, minmax(5rem, 1fr)); align-items: end; gap: 0.75rem }
 .eyebrow { color: var(--primary-text); font-size: 0.72rem; font-weight: 600; letter-spacing: 0.12em; text-transform: uppercase }
 
+/* On a phone the tabs take two rows, so that none is out of sight. */
+@media screen and (max-width: 42rem) {
+  .page > [role=tablist] { display: grid; grid-template-columns: repeat(3, auto); gap: 0 0.5rem }
+}
+
 @media print {
   :root { --background: white; --card: white }
   .page { display: block; padding: 0 }

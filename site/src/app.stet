@@ -11,6 +11,7 @@ import ./rules/show { Show }
 import ./screens { Screen }
 import ./views/alteration
 import ./views/board { DressingBoard }
+import ./views/callsheet { CallSheet }
 import ./views/fitting
 import ./views/leaving { LeavingDialog }
 import ./views/masthead { Masthead }
@@ -109,6 +110,7 @@ view Page() {
       <tabs.Panel id="screens">
         match screens.showing {
           :room => <FittingRoom plan={plan}/>
+          :calls => <CallSheet plan={plan}/>
           :board => <DressingBoard plan={plan}/>
           :sewing => <SewingList plan={plan}/>
           :order => <RunningOrder plan={plan}/>

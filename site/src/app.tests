@@ -52,6 +52,31 @@ test "every screen fits a phone" {
   }
 }
 
+test "on a phone, every tab can be read whole" {
+  set_time_limit(120s)
+  tab = open_tab("/")
+  width = each(360, 390, 680)
+  tab.resize(width, 800)
+  expect not tab.overflows_horizontally(css("[role=tablist]"))
+  for screen in Screen.all {
+    target = css("[role=tab]", text: screen.label)
+    box = tab.bounding_box(target)
+    expect box.x >= 0.0
+      and box.x + box.width <= F64(width)
+      and not tab.overflows_horizontally(target)
+  }
+}
+
+test "on a laptop, the card and the lineup are in view" {
+  set_time_limit(120s)
+  tab = open_tab("/")
+  tab.resize(1440, 900)
+  for target in [css("#fitting"), css(".lineup")] {
+    box = tab.bounding_box(target)
+    expect box.y + box.height <= 900.0
+  }
+}
+
 test "clicking and typing at random breaks nothing" {
   set_time_limit(180s)
   open_tab("/").run_random_steps(80)
