@@ -2,7 +2,7 @@
 
 pub table Screen | label: Str {
   room           | "Fitting room"
-  calls | "Call sheet"
+  calls          | "Call sheet"
   board          | "Dressing board"
   sewing         | "Sewing list"
   order          | "Running order"

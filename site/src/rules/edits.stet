@@ -4,8 +4,8 @@ import extra/sortable/moves { Move }
 import ./calls { CallTime }
 import ./limits { Limits, Minutes, Tailors }
 import ./promises {
-  has_handed_back_noes, has_no_namesakes, keeps_names_on_verdicts, keeps_rejections,
-  makes_up_no_verdict, rejects_the_same_names,
+  casts_alike, keeps_whereabouts, has_handed_back_noes, has_no_namesakes, keeps_names_on_verdicts,
+  keeps_rejections, makes_up_no_verdict, rejects_the_same_names,
 }
 import ./sheet { Row }
 import ./show { JobMinutes, Show }
@@ -32,6 +32,16 @@ pub type Edit =
   | revise(pairing: Pairing, work: Text, minutes: JobMinutes)
   | set_sewn(pairing: Pairing, is_sewn: Bool)
 
+spec fn keeps_the_same_models(show: Show, change: Edit) -> Bool {
+  match change {
+    :set_whereabouts(..) => true
+    :describe_model(id, name, _, _, renaming) => renaming is not :replacement
+      and any model in show.models { model.id == id and model.name == name }
+    :paste_models(rows) => sheet.are_all_known(show, rows)
+    else => false
+  }
+}
+
 pub fn edited(before: Show, change: Edit) -> Show {
   spec is_correction =
     change is :describe_model(_, _, _, _, :correction) | :describe_look(_, _, :correction)
@@ -55,6 +65,11 @@ pub fn edited(before: Show, change: Edit) -> Show {
   claim if has_handed_back_noes(before) and has_no_namesakes(before) {
     has_handed_back_noes(result)
   }
+
+  // A model only comes or goes when the stylist says so. Neither that nor a new call time, typed or
+  // pasted, changes anything that the cast rests on.
+  claim change is :set_whereabouts(..) or keeps_whereabouts(before.models, result.models)
+  claim if keeps_the_same_models(before, change) { casts_alike(before, result) }
 
   var show = copy before
   match change {

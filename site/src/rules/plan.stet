@@ -2,7 +2,7 @@
 // that breaks the claims here, whatever the search proposes and whatever was saved.
 import json { Json }
 import ./limits { Minutes }
-import ./promises { is_sewn_on }
+import ./promises { casts_alike, is_sewn_on }
 import ./show { Show }
 import ./wardrobe { Look, LookId, ModelId, Pairing }
 
@@ -96,12 +96,34 @@ spec fn are_separate(a: Role, b: Role) -> Bool {
   one.tailor != other.tailor or one.end <= other.start or other.end <= one.start
 }
 
+spec fn is_carried_over(earlier: Plan, show: Show, proposals: [Proposal]) -> Bool {
+  casts_alike(earlier.show, show)
+    and proposals.size == earlier.roles.size
+    and every i, role in earlier.roles {
+      proposals[i] == Proposal { pairing: earlier.pairing_of(role), booking: role.booking }
+    }
+}
+
 // Takes each proposal in turn, and leaves out those that would break a rule.
 pub fn Plan.new(take show: Show, proposals: [Proposal]) -> Plan {
   claim identical(result.show, show)
 
+  // Wherever the models are, an earlier plan's cast still stands.
+  claim every earlier: Plan {
+    if is_carried_over(earlier, show, proposals) { result.cast_count() == earlier.cast_count() }
+  }
+
   var plan = Plan { show, roles: [] }
-  for proposal in proposals {
+  for at, proposal in proposals {
+    invariant every earlier: Plan {
+      if is_carried_over(earlier, plan.show, proposals) {
+        plan.cast_count() == earlier.roles[..at].count(it => it.is_cast)
+          and every kept in plan.roles {
+            any i in 0..at { earlier.roles[i] == kept }
+          }
+      }
+    }
+
     role = role_for(plan.show, proposal) else continue
     if plan.roles.all(other => not clash(plan.show, role, other)) { plan.roles.push(role) }
   }
@@ -153,12 +175,20 @@ pub fn Plan.role_at(self, position: Size) -> Role? {
 // A model's looks, in the order in which she wears them.
 pub fn Plan.roles_of(self, model: ModelId) -> List<Role> {
   claim is_permutation(result, @roles.filter(role => role.model == model))
+  claim every role in result { @roles.has(role) and role.model == model }
+  claim every role in @roles { role.model != model or result.has(role) }
   claim every i in 1..result.size { result[i - 1].position <= result[i].position }
 
   @roles.filter(role => role.model == model).sorted_by(role => role.position)
 }
 
 pub fn Plan.penciled_for(self, model: ModelId) -> List<Size> {
+  claim every position: Size {
+    result.has(position) == any role in @roles {
+      role.position == position and role.model == model and not role.is_cast
+    }
+  }
+
   @roles_of(model).filter(role => not role.is_cast).map(role => role.position)
 }
 
@@ -183,8 +213,19 @@ pub fn Plan.moved_since(self, before: Plan) -> List<Size> {
 
 // The other looks that a model is cast in, and would have to give up to wear this one.
 pub fn Plan.in_the_way(self, position: Size, model: ModelId) -> List<Size> {
-  cast = @roles_of(model).filter(role => role.is_cast).map(role => role.position)
-  cast.filter(other => other != position and not @show.can_wear_both(other, position))
+  claim result.is_empty() == every role in @roles {
+    if role.is_cast and role.model == model and role.position != position {
+      @show.can_wear_both(role.position, position)
+    }
+  }
+
+  @roles_of(model)
+    .filter(
+      role => role.is_cast
+        and role.position != position
+        and not @show.can_wear_both(role.position, position)
+    )
+    .map(role => role.position)
 }
 
 pub fn Plan.minutes_booked(self) -> Int {

@@ -1,6 +1,7 @@
 // Reshuffles the plan after a change. It starts from the plan before, so that people are only
 // moved for a reason.
 import ./plan { Plan, Proposal }
+import ./promises { casts_alike }
 import ./search { Choice, Search, Slot }
 import ./show { Show }
 import ./tape
@@ -15,6 +16,9 @@ const worth_of_penciled = 20_000
 pub fn replan(before: Plan, show: Show) -> Plan {
   claim identical(result.show, show)
 
+  // Changing where a model is, or her call time, never lowers the number of looks cast.
+  claim if casts_alike(before.show, show) { result.cast_count() >= before.cast_count() }
+
   search = search_from(before, show, (position, model) => {
     worth_of_penciled + tape.chance(show.looks[position], model)
   })
@@ -28,7 +32,9 @@ pub fn replan(before: Plan, show: Show) -> Plan {
     }
   })
 
-  Plan(show, proposals)
+  // The search only proposes. No number of pencils makes up for a look that was cast.
+  (found, kept) = (Plan(show, proposals), Plan(show, before.proposals()))
+  if found.cast_count() >= kept.cast_count() { found } else { kept }
 }
 
 // Who would wear each look if every fitting that's left ended in a yes.

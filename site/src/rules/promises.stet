@@ -12,6 +12,24 @@ pub spec fn keeps_models(before: [Model], after: [Model]) -> Bool {
   }
 }
 
+pub spec fn keeps_whereabouts(before: [Model], after: [Model]) -> Bool {
+  every was in before {
+    every now in after {
+      if now.id == was.id { now.whereabouts == was.whereabouts }
+    }
+  }
+}
+
+// The same models, with the same verdicts in the same looks, though they may be elsewhere or have
+// other call times.
+pub spec fn casts_alike(before: Show, after: Show) -> Bool {
+  identical(after.verdicts, before.verdicts)
+    and after.looks == before.looks
+    and after.limits == before.limits
+    and after.models.size == before.models.size
+    and every i in 0..before.models.size { after.models[i].id == before.models[i].id }
+}
+
 pub spec fn keeps_designs(before: [Look], after: [Look]) -> Bool {
   every was in before {
     every now in after {

@@ -33,6 +33,15 @@ spec fn is_open(plan: Plan, fitting: Suggestion) -> Bool {
     and any model in plan.show.models { model.id == wearer and model.whereabouts is :here }
 }
 
+// It's a long shot, in a look that's penciled in for a model who's expected at a call time.
+spec fn is_hasty(plan: Plan, fitting: Suggestion) -> Bool {
+  tape.outlook(fitting.chance) is :long_shot and any role in plan.roles {
+    role.position == fitting.position and not role.is_cast and any model in plan.show.models {
+      model.id == role.model and model.whereabouts is :expected and model.call is not none
+    }
+  }
+}
+
 // The fittings that are worth doing. It stays with the model of the latest verdict while she's here
 // and has looks penciled in, so that she can go home the sooner.
 pub fn fitting_queue(plan: Plan) -> List<Suggestion> {
@@ -81,6 +90,7 @@ pub fn absentee(plan: Plan, position: Size) -> Model? {
 // If she has a call time, she's a better hope than a long shot.
 fn stand_ins(plan: Plan) -> List<Suggestion> {
   claim every fitting in result { is_open(plan, fitting) }
+  claim every fitting in result { not is_hasty(plan, fitting) }
 
   plan.show.positions()
     .filter(position => absentee(plan, position) is not none)

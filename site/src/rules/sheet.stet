@@ -2,7 +2,7 @@
 import csv
 import unicode
 import ./calls { CallTime, call_hint, read_call }
-import ./promises { only_hands_back_noes }
+import ./promises { casts_alike, keeps_whereabouts, only_hands_back_noes }
 import ./show { Show }
 import ./wardrobe { Cm, Color, Design, Measure, Measurements, Shape, is_same_name }
 
@@ -118,12 +118,28 @@ fn read_cm(cell: Str) -> Cm? {
   Cm.of(try number.round().to_int())
 }
 
+pub spec fn are_all_known(show: Show, rows: [Row]) -> Bool {
+  every row in rows {
+    any model in show.models { unicode.name_key(model.name) == unicode.name_key(row.name) }
+  }
+}
+
 // A name that's there already gets the new measurements, and keeps its verdicts and whereabouts.
 pub fn add_models(edit show: Show, rows: [Row]) {
   claim only_hands_back_noes(old show, show)
+  claim keeps_whereabouts(old show.models, show.models)
+  claim if are_all_known(old show, rows) { casts_alike(old show, show) }
 
   for row in rows {
     invariant only_hands_back_noes(old show, show)
+    invariant show.models.size >= (old show).models.size
+    invariant every i, was in (old show).models {
+      show.models[i].id == was.id
+        and show.models[i].name == was.name
+        and show.models[i].whereabouts == was.whereabouts
+    }
+
+    invariant if are_all_known(old show, rows) { casts_alike(old show, show) }
 
     if show.models.first_where(model => is_same_name(model.name, row.name)) is some(known) {
       show.describe_model(known.id, known.name, row.size, row.call.instead_of(known.call))
@@ -136,9 +152,10 @@ pub fn add_models(edit show: Show, rows: [Row]) {
 // The same goes for looks. A new one is sketched from its words, as "Red silk gown" would be.
 pub fn add_looks(edit show: Show, rows: [Row]) {
   claim only_hands_back_noes(old show, show)
+  claim show.models == old show.models
 
   for row in rows {
-    invariant only_hands_back_noes(old show, show)
+    invariant only_hands_back_noes(old show, show) and show.models == old show.models
 
     if show.looks.first_where(look => is_same_name(look.name, row.name)) is some(known) {
       show.describe_look(known.id, Design { ..known.design(), cut_for: row.size })
