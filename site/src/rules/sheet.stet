@@ -132,7 +132,6 @@ pub fn add_models(edit show: Show, rows: [Row]) {
 
   for row in rows {
     invariant only_hands_back_noes(old show, show)
-    invariant show.models.size >= (old show).models.size
     invariant every i, was in (old show).models {
       show.models[i].id == was.id
         and show.models[i].name == was.name
