@@ -1,8 +1,9 @@
 // Whole evenings at the real size, with a stylist whose answers follow the tape's odds.
 import random
+import ./attendance { in_call_order, looks_to_try, model_to_call_back }
 import ./fixtures { planned }
 import ./queue { Suggestion, by_usefulness }
-import ./wardrobe { Look, Model }
+import ./wardrobe { Look, Model, ModelId, Whereabouts }
 
 // On any one evening, a pairing always gets the same answer.
 fn answer(evening: Int, look: Look, model: Model) -> Verdict {
@@ -63,6 +64,59 @@ test "staying with a model costs the fittings and saves the changes that README.
   set_time_limit(120s)
   expect totals(fitting_queue) == (477, 606, 288)
   expect totals(by_usefulness) == (477, 605, 583)
+}
+
+fn move(edit plan: Plan, id: ModelId, place: Whereabouts) {
+  var show = copy plan.show
+  show.set_whereabouts(id, place)
+  cast_before = plan.cast_count()
+  plan = replan(plan, show)
+  expect plan.cast_count() >= cast_before
+  expect plan.roles.all(role => role.is_cast or not show.has_gone_home(role.model))
+}
+
+// The stylist does all that the queue proposes, and then sends home whoever is here.
+fn fit_and_send_home(edit plan: Plan, evening: Int) {
+  while fitting_queue(plan).first() is some(next) {
+    var show = copy plan.show
+    model = show.model(next.pairing.model) else panic("the queue only has the show's models")
+    expect model.whereabouts is :here
+    show.record(next.pairing, answer(evening, show.looks[next.position], model))
+    plan = replan(plan, show)
+  }
+
+  for model in copy plan.show.models {
+    if model.whereabouts is not :here { continue }
+    expect looks_to_try(plan, model.id, none).is_empty()
+    move(edit plan, model.id, :gone_home)
+  }
+}
+
+fn first_call_back(plan: Plan) -> Model? {
+  unworn = plan.show.positions().filter(position => plan.role_at(position) is none)
+  unworn.filter_map(position => model_to_call_back(plan, position)).first()
+}
+
+test "with models coming in threes, each leaves free to go, and no look is left in pencil" {
+  set_time_limit(120s)
+  evening = each(0..6)
+  var plan = planned(sample_show())
+  ids = in_call_order(plan.show).map(model => model.id)
+  for id in ids { move(edit plan, id, :expected) }
+  for three in ids.chunks(3) {
+    for id in three { move(edit plan, id, :here) }
+    fit_and_send_home(edit plan, evening)
+  }
+
+  // Nobody is called back for nothing.
+  while first_call_back(plan) is some(model) {
+    fittings = plan.show.verdicts.size
+    for place in [Whereabouts.expected, Whereabouts.here] { move(edit plan, model.id, place) }
+    fit_and_send_home(edit plan, evening)
+    expect plan.show.verdicts.size > fittings
+  }
+
+  expect plan.roles.all(role => role.is_cast)
 }
 
 test "the sample evening has someone in every look" {
