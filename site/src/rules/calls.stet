@@ -7,8 +7,7 @@ const dawn = 6 * 60
 // follows, so call times sort as numbers do.
 pub type CallTime = Int where dawn <= it < dawn + minutes_a_day
 
-pub const call_hint = "as 19:30, 19h30 or 19h, from 0:00 to 23:59"
-
+// Reads "19:30", "19h30" or "19h".
 pub fn read_call(text: Str) -> CallTime? {
   (hours, rest) = text.cut(if text.has('h') { 'h' } else { ':' })
   minutes = if text.ends_with("h") and rest == "" { "00" } else { try rest }

@@ -1,7 +1,7 @@
 // Reads models or looks from rows that were copied out of a spreadsheet.
 import csv
 import unicode
-import ./calls { CallTime, call_hint, read_call }
+import ./calls { CallTime, read_call }
 import ./promises { casts_alike, keeps_whereabouts, only_hands_back_noes }
 import ./show { Show }
 import ./wardrobe { Cm, Color, Design, Measure, Measurements, Shape, is_same_name }
@@ -99,8 +99,9 @@ fn read_row(cells: [Text], columns: [Size], calls: Size?, number: Int) -> Row {
   var words = List<Text>()
   all_text = cells.join(" ").lower_ascii()
   for word in all_text.split(' ') { words.push(word) }
-  call = read_call_cell(cells, calls)
-    else fail Problem { message: "Row {number}, {name}: give the call time {call_hint}." }
+  call = read_call_cell(cells, calls) else fail Problem {
+    message: "Row {number}, {name}: give the call time as 19:30, 19h30 or 19h, from 0:00 to 23:59.",
+  }
 
   Row { name, size, words, call }
 }

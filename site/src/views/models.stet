@@ -110,9 +110,7 @@ fn looks_of(plan: Plan, model: Model) -> Text {
   numbers.join(", ")
 }
 
-type TypedCall = Text
-  where unicode.trim(it).is_empty() or read_call(unicode.trim(it)) is not none,
-    "Give the time as 19:30, 19h30 or 19h, from 0:00 to 23:59."
+type TypedCall = Text where unicode.trim(it).is_empty() or read_call(unicode.trim(it)) is not none
 
 view ModelDialog(plan: Plan, model: Model?, on.close) {
   var call: TypedCall = model?.call.map(call_text) else ""
@@ -127,7 +125,10 @@ view ModelDialog(plan: Plan, model: Model?, on.close) {
     on.remove={if model is some(leaving) { remove(leaving) }}
     on.close={on.close()}
   >
-    <label>"Call time" <input placeholder="Optional, as in 19:30" value={edit @call}/></label>
+    <label>"Call time" <input aria-describedby="call-hint" value={edit @call}/></label>
+    <small id="call-hint">
+      "If she has one, give it as 19:30, 19h30 or 19h, from 0:00 to 23:59."
+    </small>
   </EntryDialog>
 }
 
