@@ -12,13 +12,13 @@ It's written in Stet, whose pages are experimental. It has only been tried in Ch
 
 It opens on a sample show, part way through its fittings. For your own, press **Start your own show**, type or paste the models and the looks, and set the **Timing**.
 
-- **Fitting room.** Answer *Fits*, *Fits with alteration* or *No*, or press F, A or N. The lineup is drawn in pencil, and each look gets its color when it's cast. Pick a look to try it on someone else, or to reserve it for her. Any verdict can be undone.
+- **Fitting room.** Answer *Fits*, *Fits with alteration* or *No*, or press F, A or N. The lineup is drawn in pencil, and each look gets its color when it's cast. Pick a look to try it on someone else, or to reserve it for her. Any verdict can be undone. Below the lineup is who's here, and whether she's free to go.
 - **Call sheet.** Each model has a line to print, by call time and then by name: where she is, the looks to have on the rail, and those that she's cast in.
 - **Dressing board.** Each model has a card to print, with her looks and the time for each change.
 - **Sewing list.** Each tailor has her jobs, within the hours left. Tick them off as they're sewn.
 - **File** saves the show for another device. If the browser's own copy can't be read, it's offered as a download, exactly as it was stored: beside the warning, and under File for as long as the browser keeps it.
 
-The page pencils in a model for every look that it can. It then proposes the fitting on which most of a look's hopes rest, so that the hard looks are settled while there's still room to reshuffle. If a look is stuck, it works out which yeses would make room for it, and asks for the least likely of them first.
+The page pencils in a model for every look that it can. It then proposes the fitting on which most of a look's hopes rest, so that the hard looks are settled while there's still room to reshuffle, and stays with that model for her other looks. If a look is stuck, it works out which yeses would make room for it, and asks for the least likely of them first.
 
 ## Who's here, and who can go
 
@@ -40,21 +40,30 @@ The page takes every assignment from a `Plan` (site/src/rules/plan.stet). These 
 - **A model is never given two looks closer together than the changing time allows,** whether they're cast or only penciled in. The time runs from when she leaves the runway until her next look goes out.
 - **A rejected pairing is neither cast nor penciled in.**
 - **A look is cast only on a model who has a yes on record in it.**
+- **No look is penciled in for a model who has gone home.**
 - A wearer is one of the show's models, and no look has two.
 - A look that's ticked off as sewn for one of the show's models goes to nobody else.
 - A reserved look goes to nobody else, unless it has been sewn for her.
 - Each alteration that the cast needs is booked with one tailor, and ends within the hours left. No tailor has two jobs at once.
 
-The queue never proposes a pairing that has a verdict, a model who's away, or a look that's kept for someone else.
+These are proved of what's worked out from a plan, in rules/queue.stet and rules/attendance.stet:
+
+- **The queue only proposes a model who's Here,** and only such a model's fitting can be tried. It never proposes a pairing that has a verdict, or a look that's kept for someone else.
+- No stand-in is a long shot, if the look is penciled in for a model who's expected at a call time.
+- The looks that keep a model from being free to go are exactly those that are penciled in for her, and hers on the card.
+- A model who's named to call back has gone home, may wear the look, hasn't tried it and has no cast look too close. One is named if there is one, and none of the others is a likelier fit.
+- The call sheet's order has every model once, by call time, with those who have none last. Ordering by name, here and in calling back, is only tested.
 
 ### Of every change to a show
 
-These are proved in rules/show.stet and rules/edits.stet:
+These are proved in rules/show.stet, rules/edits.stet and rules/planner.stet:
 
 - **No edit makes up a yes or takes back a no.** An edit is any change but giving a verdict, undoing one, or replacing the whole show.
 - **No edit passes a verdict to another name, unless you call it a correction.** A correction keeps every verdict.
 - **Apart from a correction, no edit changes which pairs of names have been rejected,** counting the models and looks that have been removed.
 - **A model or a look that returns under its name gets its noes back,** by any edit. This supposes that no two in the show share a name, and that no verdict of no was already waiting for one who's in it. That the forms and pasting keep names apart is only tested.
+- **Changing where a model is changes no verdict, and never lowers the number of looks cast.** Nor does a new call time, from her form under the same name or from a paste of known models. The count is checked on every reshuffle: if the search came back with fewer, the earlier cast would be kept, and it's proved that it still stands.
+- No other edit, such as a paste, changes where a known model is.
 - Giving a verdict changes no other, and can't overwrite one. Undoing one takes back no other no.
 - **No two models share an id, nor do two looks, and a show never gives one out twice,** so a newcomer has no yeses. Only editing a model or a look changes the name and measurements that go with its id.
 - **While a look is sewn for a model, nobody else gets a yes in it or has it ticked off.** If she's removed or her verdict is undone, no other model is left with a yes in it.
@@ -76,7 +85,7 @@ These rest on Stet's model of a page, which is experimental.
 - The arrows, a file and another tab's save each replace the whole show, verdicts and ids and all, so the rules about changes don't cover them. They're only tested.
 - A file's verdicts are taken on trust. It's refused if its models or its looks share an id, if a model, a look or a verdict has one that was never given out, or if it reserves a look for anyone outside its models.
 - The claims about controls name views and functions, and not events. A new button inside one of those views could give or undo a verdict.
-- That the form asks about a new name, that the card keeps its fitting, and what Undo and Redo say are only tested.
+- That the page asks about a new name and before sending a model home, that the card keeps its fitting and drops it when she goes, how call times are read, and what Undo and Redo say are only tested.
 - No claim says what a view draws, that a button's label matches what it sends, or that a change starts from the show that's open.
 - The proofs are about the Stet code, and not the JavaScript that's made from it.
 
@@ -84,10 +93,10 @@ These rest on Stet's model of a page, which is experimental.
 
 An empty plan and an empty queue would keep those rules, so that they're good ones is only tested.
 
-- Random evenings of up to six looks, four models and three tailors are played beside a plain ledger (rules/edits.tests). They have extra changing time, reservations, sewn looks, undone verdicts, moved looks, new names, and models and looks that leave and return. After each step, the search fills as many looks as trying every assignment does. With everyone here, the queue only runs out when no answers could cast another look. Whoever is away, it doesn't run out while an idle model could try an uncast look. The search's steps are limited, so at 40 looks it now and then misses a fuller cast, or the fittings that would lead to one.
-- Over twelve simulated evenings of the sample, the queue's order takes fewer fittings in all than going down the running order does.
+- Random evenings of up to six looks, four models and three tailors are played beside a plain ledger (rules/edits.tests). They have extra changing time, reservations, sewn looks, undone verdicts, moved looks, new names, call times, models who come and go home, and models and looks that are removed and return. After each step, the search fills as many looks as trying every assignment does. With nobody expected, the queue only runs out when no answers from those who are here could cast another look. Whoever is away, it doesn't run out while an idle model could try an uncast look, though these evenings have no long shots to hold back. It begins with the last model's penciled looks, and once anyone has gone home, every fitting in it could help without her. The search's steps are limited, so at 40 looks it now and then misses a fuller cast, or the fittings that would lead to one.
+- Over twelve simulated evenings of the sample, the queue's order takes fewer fittings in all than going down the running order does. Six more have the models come in threes and go home, and end with no look left in pencil.
 - All the rules' tests run natively, and again as JavaScript (site/test/rules-as-javascript.sh).
-- Page tests take each kind of step by its controls, and compare what's saved and the lineup with the natively run rules (evening.tests). They also check the card after each step, through reloads and in a second tab, and what Undo and Redo say of it. Others read back the figures, the board and the sewing list, and try renaming, pasting, the keys, files, saves that can't be read, and a second tab that saves while a form is open.
+- Page tests take each kind of step by its controls, and compare what's saved and the lineup with the natively run rules (evening.tests). They also check the card after each step, through reloads and in a second tab, and what Undo and Redo say of it. Others read back the figures, the board, the call sheet and the sewing list, and try sending home, calling back, printing, a phone's tabs, renaming, pasting, the keys, files, saves that can't be read, and a second tab that saves while a form is open.
 
 How likely a fit is, and how long an alteration takes, are rules of thumb (rules/tape.stet). They haven't been checked against real fittings.
 
@@ -105,7 +114,13 @@ How likely a fit is, and how long an alteration takes, are rules of thumb (rules
 - A correction can't take the name of one who was removed with noes. Giving that name to one who has no verdicts asks nothing, and is a replacement.
 - Once the card has shown a fitting, it stays through every edit, a reload and another tab's save. It goes when it's answered, you pick another, it can't be tried any more, or the cast is completed. Undoing, redoing and opening a show ask the queue afresh.
 - Each tab keeps its own card, and a new tab starts with the one that was shown last. Another tab's Undo counts as a save, and a show that it opens calls the fitting off.
-- A look that's penciled in for a model who's away waits for her while there's anything else to try. Then it's offered to those who are here, may wear it, haven't tried it and have no cast look too close to it, with the likeliest fit first. One that's reserved or sewn for her still waits.
+- A look that's penciled in for a model who's expected waits for her while there's anything else to try. Then it's offered to those who are here, may wear it, haven't tried it and have no cast look too close to it, with the likeliest fit first. One that's reserved or sewn for her still waits.
+- The latest verdict is the last that's still on record, so undoing it goes back to the model before. The queue stays with her even for a penciled look that's a long shot.
+- Once anyone has gone home, a fitting for a stuck look is only proposed if the search finds a way for it to add to the cast. So those that couldn't help at all are left out too. You can still pick one from the lineup.
+- Sending home a model who's Expected also asks, if she has penciled looks, but she can't try them until she's Here. The question goes if another tab changes her.
+- A model who's called back keeps her call time. Giving a known model a time, or clearing it, doesn't move her. A replacement is a newcomer, so she's Expected if the form has a time.
+- Only a column headed just "Call", in capitals or not, has call times. Two such columns are refused, and a sheet of looks ignores it.
+- The sample's models have call times and have all come, so that its evening can be played to the end.
 - Undo and Redo say what they changed, in a message that shows on every screen. It names the look and the model of each verdict or tick.
 - If an older version stored a show with a look reserved for someone outside it, that show opens with the reservation lifted.
 - An open form starts over if another tab changes what it shows.
