@@ -20,6 +20,16 @@ It opens on a sample show, part way through its fittings. For your own, press **
 
 The page pencils in a model for every look that it can. It then proposes the fitting on which most of a look's hopes rest, so that the hard looks are settled while there's still room to reshuffle, and stays with that model for her other looks. If a look is stuck, it works out which yeses would make room for it, and asks for the least likely of them first.
 
+## Looks that go out together
+
+- **Tick "Goes out with the look before" in a look's form to join it.** It goes out at the same moment as the look before it, and the next look that isn't joined follows after the usual seconds between looks. Several in a row make one group. Each look keeps its own number and its own fittings.
+- **The Running order** gives every look's time, and links the cards of a group. It and the dressing board say "Out at 1:00, with look 3".
+- **The mark belongs to the look.** After a move or a removal, it goes out with whichever look is now before it. On the first look it's kept, and does nothing.
+- A new look isn't joined unless its form says so, even one that returns under its name. A replacement is joined if the form was ticked. Pasting never joins or parts a look, and none is joined in the sample or in an older save.
+- **Changing time goes by these times.** Each look of a group needs its own model, even if the walk and the change take no time. Joining also brings the later looks forward, so a model may no longer have time for a change that spans the group. The cast is then reshuffled without a question, as after a move. She keeps her yes, which counts again if the looks are parted.
+- Under **Timing**, the look that an opening model can be back for allows for the groups. If that's past the end of the show, it's counted as if more looks followed one by one.
+- Joining or parting looks changes no verdict, and no look's number. Undo takes it back, and names the look.
+
 ## Who's here, and who can go
 
 - **A model is Expected, Here or Gone home.** Change that under Models or in the Fitting room. A newcomer is Here, or Expected if she comes with a call time. "She's not here" makes her Expected, as is one who was away in an older save. The clock changes nothing.
