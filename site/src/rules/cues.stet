@@ -29,11 +29,11 @@ pub fn cues_for(plan: Plan, model: ModelId) -> List<Cue> {
     prove plan.roles.has(role)
     prove if previous is some(it) { plan.roles.has(it) and leaves_time_to_change(show, it, role) }
     change = previous.map(it => Change {
-      available: show.limits.time_backstage(it.position, role.position),
+      available: show.time_backstage(it.position, role.position),
       needed: show.time_to_change(show.looks[role.position]),
     })
 
-    cues.push(Cue { role, goes_out: role.position * show.limits.pace, change })
+    cues.push(Cue { role, goes_out: show.goes_out(role.position), change })
   }
 
   cues

@@ -28,6 +28,11 @@ test "a show has the same looks, models and verdicts as a plain ledger" (seed: u
     expect show.models.map(model => model.id) == ledger.models
     expect show.looks.map(look => (look.id, look.reserved_for))
       == ledger.garments.map(it => (it.id, it.reserved_for))
+    for position, look in show.looks {
+      expect look.is_joined == ledger.garments[position].is_joined
+      expect show.goes_out(position) == ledger.time_of(position)
+    }
+
     expect show.models.all(model => model.name == ledger.model_names[model.id])
     for model in show.models {
       expect (model.whereabouts is :expected) == ledger.expected.has(model.id)

@@ -32,6 +32,10 @@ pub fn redesign(edit show: Show, look: Size, change: fn(edit Design)) {
   show.describe_look(LookId(look), design)
 }
 
+pub fn join(edit show: Show, looks: [Size]) {
+  for look in looks { redesign(edit show, look, it => it.is_joined = true) }
+}
+
 pub fn remeasure(edit show: Show, model: Size, change: fn(edit Measurements)) {
   var body = copy show.models[model].body
   change(edit body)

@@ -10,6 +10,7 @@ import ./wardrobe { Design, LookId, ModelId, Pairing }
 pub data Garment {
   id: LookId,
   extra_seconds: Int = 0,
+  is_joined: Bool = false,
   reserved_for: ModelId? = none,
   sewn_for: ModelId? = none,
 }
@@ -77,10 +78,10 @@ fn Ledger.noes_of_model(self, name: Str) -> List<Pairing> {
   noes.filter(it => @model_names[it.model].equals_no_case_ascii(name))
 }
 
-fn Ledger.add_look(edit self, position: Size, name: Str, extra_seconds: Int) {
+fn Ledger.add_look(edit self, position: Size, name: Str, extra_seconds: Int, is_joined: Bool) {
   @ids_given += 1
   (id, noes) = (LookId(@ids_given), @noes_of_look(name))
-  @garments.insert(position, Garment { id, extra_seconds })
+  @garments.insert(position, Garment { id, extra_seconds, is_joined })
   @look_names[id] = name
   for edit fitting in @fittings {
     if noes.has(fitting.pairing) { fitting.pairing.look = id }
@@ -105,10 +106,11 @@ fn Ledger.describe_look(edit self, look: LookId, design: Design, renaming: Renam
   is_in_doubt = @look_names[look] != design.name and @fittings.any(it => it.pairing.look == look)
   if renaming == :replacement or (renaming == :unasked and (is_in_doubt or is_anothers)) {
     @garments.remove(position)
-    @add_look(position, design.name, design.extra_seconds)
+    @add_look(position, design.name, design.extra_seconds, design.is_joined)
   } else if not is_anothers {
     @look_names[look] = design.name
     @garments[position].extra_seconds = design.extra_seconds
+    @garments[position].is_joined = design.is_joined
   }
 }
 
@@ -157,11 +159,12 @@ pub fn Ledger.note(edit self, step: Step) {
       @describe_model(model, name, call, renaming)
     :change(:move_look(move)) => @garments.swap(move.from.index, move.to.index)
     :change(:cut_look(look)) => @garments.retain(it => it.id != look)
-    :change(:add_look(design)) => @add_look(@garments.size, design.name, design.extra_seconds)
+    :change(:add_look(design)) =>
+      @add_look(@garments.size, design.name, design.extra_seconds, design.is_joined)
     :change(:add_model(name, _, call)) => @add_model(name, call)
     :change(:paste_looks(rows)) => for row in rows {
       is_known = @garments.any(it => @look_names[it.id].equals_no_case_ascii(row.name))
-      if not is_known { @add_look(@garments.size, row.name, 0) }
+      if not is_known { @add_look(@garments.size, row.name, 0, false) }
     }
     :change(:paste_models(rows)) => for row in rows {
       call = if row.call is :at(time) { some(time) } else { none }
@@ -204,8 +207,15 @@ pub fn Ledger.may_wear_next(self, wearers: [ModelId?], model: ModelId) -> Bool {
 
 fn Ledger.has_time(self, wearers: [ModelId?], model: ModelId) -> Bool {
   last = wearers.find_last_where(it => it == model) else return true
-  last * @limits.pace + @limits.walk + @limits.change + @garments[wearers.size].extra_seconds
-    <= wearers.size * @limits.pace
+  (was_out, is_out) = (@time_of(last), @time_of(wearers.size))
+  was_out != is_out
+    and was_out + @limits.walk + @limits.change + @garments[wearers.size].extra_seconds <= is_out
+}
+
+pub fn Ledger.time_of(self, position: Size) -> Int {
+  if position == 0 { return 0 }
+  before = @time_of(position - 1)
+  if @garments[position].is_joined { before } else { before + @limits.pace }
 }
 
 // Whether she's here, hasn't tried the look, and could wear it as well as those she's cast in.

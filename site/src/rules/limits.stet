@@ -7,8 +7,8 @@ pub type Minutes = Int where 0 <= it <= 6000, "Give at most 100 hours."
 pub type Tailors = Int where 1 <= it <= 20, "Give from 1 to 20 tailors."
 pub type Fittings = Int where 0 <= it <= 9999, "Give from 0 to 9999 fittings."
 
-// A look goes out every `pace` seconds, and is on the runway for `walk`. Its model then needs
-// `change` seconds backstage before she can go out in another.
+// A look or a group goes out every `pace` seconds, and is on the runway for `walk`. A model then
+// needs `change` seconds backstage before she can go out in another.
 pub data Limits {
   pace: Pace = 20,
   walk: Seconds = 50,
@@ -20,10 +20,5 @@ pub data Limits {
 
 pub Limits is Json
 
-// The seconds that a model has backstage between two positions in the running order.
-pub fn Limits.time_backstage(self, earlier: Size, later: Size) -> Int {
-  (later - earlier) * @pace - @walk
-}
-
-// How many places apart a model's looks have to be, if neither takes extra time.
+// How many places apart a model's looks have to be, if none is joined or takes extra time.
 pub fn Limits.least_gap(self) -> Int { max(1, (@walk + @change).ceil_div(@pace)) }

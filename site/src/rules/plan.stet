@@ -2,7 +2,7 @@
 // that breaks the claims here, whatever the search proposes and whatever was saved.
 import json { Json }
 import ./limits { Minutes }
-import ./promises { casts_alike, is_sewn_on }
+import ./promises { casts_alike, is_sewn_on, time_out }
 import ./show { Show }
 import ./wardrobe { Look, LookId, ModelId, Pairing }
 
@@ -58,9 +58,9 @@ pub type Plan { pub readonly show: Show, pub readonly roles: List<Role> }
 
 pub spec fn leaves_time_to_change(show: Show, first: Role, second: Role) -> Bool {
   if first.model == second.model and first.position < second.position {
-    comes_off = first.position * show.limits.pace + show.limits.walk
+    comes_off = time_out(show.looks, show.limits.pace, first.position) + show.limits.walk
     is_dressed = comes_off + show.limits.change + show.looks[second.position].extra_seconds
-    is_dressed <= second.position * show.limits.pace
+    is_dressed <= time_out(show.looks, show.limits.pace, second.position)
   } else {
     true
   }

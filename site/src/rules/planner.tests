@@ -1,5 +1,5 @@
 import random
-import ./fixtures { hem, pair, planned, redesign, remeasure, small_show }
+import ./fixtures { hem, join, pair, planned, redesign, remeasure, small_show }
 import ./show { Verdict }
 
 // Each look's model, with a question mark if she's only penciled in.
@@ -46,6 +46,15 @@ test "one long alteration gives way to two short ones" {
   var plan = after(planned(small_show(3, 3)), pair(0, 0), hem(50))
   plan = after(after(plan, pair(1, 1), hem(30)), pair(2, 2), hem(30))
   expect wearers(plan) == "- 1 2"
+}
+
+test "a look that a group brings too close loses its model, and gets her back when it's parted" {
+  plan = after(after(planned(small_show(4, 1)), pair(0, 0), :fits), pair(3, 0), :fits)
+  var show = copy plan.show
+  join(edit show, [2])
+  joined = replan(plan, show)
+  expect wearers(joined) == "0 - - -"
+  expect wearers(replan(joined, plan.show)) == "0 - - 0"
 }
 
 // The most looks that can be cast, and then the most that can be penciled in beside them, by trying

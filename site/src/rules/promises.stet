@@ -30,6 +30,13 @@ pub spec fn casts_alike(before: Show, after: Show) -> Bool {
     and every i in 0..before.models.size { after.models[i].id == before.models[i].id }
 }
 
+// The first look goes out at once. Each of the others goes out with the look before it if it's
+// joined, and otherwise `pace` seconds after it.
+pub spec fn time_out(looks: [Look], pace: Int, position: Int) -> Int {
+  if position <= 0 or position >= looks.size { return 0 }
+  time_out(looks, pace, position - 1) + if looks[position].is_joined { 0 } else { pace }
+}
+
 pub spec fn keeps_designs(before: [Look], after: [Look]) -> Bool {
   every was in before {
     every now in after {

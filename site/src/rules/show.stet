@@ -453,13 +453,28 @@ pub fn Show.remove_model(edit self, id: ModelId) {
   }
 }
 
+// When the look at a position goes out, in seconds from the start of the show.
+pub fn Show.goes_out(self, position: Size) -> Int { @time_between(0, position) }
+
+// The seconds from one look's going out until a later one's.
+fn Show.time_between(self, earlier: Size, later: Size) -> Int {
+  @looks[earlier + 1..later + 1].count(look => not look.is_joined) * @limits.pace
+}
+
+// The seconds that a model has backstage between two positions in the running order.
+pub fn Show.time_backstage(self, earlier: Size, later: Size) -> Int {
+  @time_between(earlier, later) - @limits.walk
+}
+
 // The seconds that it takes to change into a look.
 pub fn Show.time_to_change(self, look: Look) -> Int { @limits.change + look.extra_seconds }
 
 // Whether one model has time to wear the looks at both positions, which may come in either order.
+// However quick she is, she can't wear two that go out together.
 pub fn Show.can_wear_both(self, a: Size, b: Size) -> Bool {
   (earlier, later) = (min(a, b), max(a, b))
-  @limits.time_backstage(earlier, later) >= @time_to_change(@looks[later])
+  apart = @time_between(earlier, later)
+  apart > 0 and apart - @limits.walk >= @time_to_change(@looks[later])
 }
 
 // The longest run of looks in which no two can share a model.

@@ -73,7 +73,8 @@ pub table Color | label: Str | css: Literal {
   green         | "Green"    | "#33725a"
 }
 
-// `extra_seconds` is added to the changing time, as for a corset that has to be laced.
+// `extra_seconds` is added to the changing time, as for a corset that has to be laced. A look that
+// `is_joined` goes out with whichever look is before it.
 pub data Look {
   key id: LookId,
   name: Text,
@@ -81,6 +82,7 @@ pub data Look {
   shape: Shape = :dress,
   color: Color = :black,
   extra_seconds: Seconds = 0,
+  is_joined: Bool = false,
   reserved_for: ModelId? = none,
 }
 
@@ -91,6 +93,7 @@ pub data Design {
   shape: Shape = :dress,
   color: Color = :black,
   extra_seconds: Seconds = 0,
+  is_joined: Bool = false,
 }
 
 pub fn Look.design(self) -> Design {
@@ -100,14 +103,15 @@ pub fn Look.design(self) -> Design {
     shape: @shape,
     color: @color,
     extra_seconds: @extra_seconds,
+    is_joined: @is_joined,
   }
 }
 
 pub fn Design.as_look(self, id: LookId, reserved_for: ModelId?) -> Look {
   claim result.id == id and result.reserved_for == reserved_for and result.design() == self
 
-  Design { name, cut_for, shape, color, extra_seconds } = self
-  Look { id, name, cut_for, shape, color, extra_seconds, reserved_for }
+  Design { name, cut_for, shape, color, extra_seconds, is_joined } = self
+  Look { id, name, cut_for, shape, color, extra_seconds, is_joined, reserved_for }
 }
 
 pub data Pairing { look: LookId, model: ModelId }
