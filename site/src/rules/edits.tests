@@ -31,6 +31,8 @@ test "a show has the same looks, models and verdicts as a plain ledger" (seed: u
     for position, look in show.looks {
       expect look.is_joined == ledger.garments[position].is_joined
       expect show.goes_out(position) == ledger.time_of(position)
+      expect show.companions(position) == show.positions()
+        .filter(it => it != position and ledger.time_of(it) == ledger.time_of(position))
     }
 
     expect show.models.all(model => model.name == ledger.model_names[model.id])

@@ -456,6 +456,13 @@ pub fn Show.remove_model(edit self, id: ModelId) {
 // When the look at a position goes out, in seconds from the start of the show.
 pub fn Show.goes_out(self, position: Size) -> Int { @time_between(0, position) }
 
+// The other looks that go out at the same moment, in running order.
+pub fn Show.companions(self, position: Size) -> List<Size> {
+  @positions().filter(
+    other => other != position and @time_between(min(other, position), max(other, position)) == 0
+  )
+}
+
 // The seconds from one look's going out until a later one's.
 fn Show.time_between(self, earlier: Size, later: Size) -> Int {
   @looks[earlier + 1..later + 1].count(look => not look.is_joined) * @limits.pace

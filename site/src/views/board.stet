@@ -59,7 +59,7 @@ view Rail(plan: Plan, model: Model) {
 
 // The whole show from left to right, in seconds, with her walks and the changes between them.
 view Timeline(show: Show, hers: [Cue]) {
-  length = max(1, (show.looks.size - 1) * show.limits.pace + show.limits.walk)
+  length = max(1, show.goes_out(show.looks.size - 1) + show.limits.walk)
 
   <svg class="timeline" viewBox="0 0 {length} 10" preserveAspectRatio="none" aria-hidden="true">
     <rect class="waiting" y="4.5" width={length} height="1"/>
@@ -96,7 +96,7 @@ view Hanger(show: Show, cue: Cue) {
     />
     <div>
       <b>"{cue.role.position + 1}. {look.name}"</b>
-      <small>"Out at {words.clock(cue.goes_out)}"</small>
+      <small>{words.going_out(show, cue.role.position)}</small>
       if not cue.role.is_cast { <span class="badge">"Not tried on yet"</span> }
       if show.verdict(look.id, cue.role.model) is some(:alter(alteration)) {
         <small class="work">

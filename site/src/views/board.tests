@@ -1,5 +1,5 @@
 import test_tabs { css }
-import ../rules/fixtures { hem, pair, redesign, small_show }
+import ../rules/fixtures { hem, join, pair, redesign, small_show }
 import ./opening { open_show }
 
 with test_tabs
@@ -23,6 +23,31 @@ test "a model's card has her looks in order, with the time for each change" {
   expect tab.attribute(css(".changing.quick"), "x") == "15"
   expect tab.attribute(css(".changing.quick"), "width") == "60"
   expect tab.attribute(css(".walking.untried"), "x") == "240"
+}
+
+test "a card names the rest of each look's group, and its changes and timeline allow for groups" {
+  var show = small_show(8, 1)
+  join(edit show, [0, 2, 3, 7])
+  for look in [2, 6] { show.record(pair(look, 0), :fits) }
+  tab = open_show(show)
+  tab.click("Dressing board")
+  expect tab.texts(css(".hanger b")) == ["3. L2", "7. L6"]
+  expect tab.texts(css(".hanger small"))
+    == ["Out at 0:30, with looks 2 and 4", "Out at 2:00, with look 8"]
+  expect tab.texts(css(".change")) == ["Quick change: has 1:00, needs 1:00"]
+  expect tab.attribute(css(".timeline"), "viewBox") == "0 0 150 10"
+  expect tab.attribute(css(".changing"), "x") == "60"
+  expect tab.attribute(css(".walking:last-child"), "x") == "120"
+}
+
+test "a change that spans a group has that much less time" {
+  var show = small_show(6, 1)
+  join(edit show, [2])
+  for look in [0, 5] { show.record(pair(look, 0), :fits) }
+  tab = open_show(show)
+  tab.click("Dressing board")
+  expect tab.texts(css(".hanger small")) == ["Out at 0:00", "Out at 2:00"]
+  expect tab.texts(css(".change")) == ["Change: has 1:30, needs 1:00"]
 }
 
 test "a model with no look is named, and the verdict keys do nothing here" {

@@ -38,6 +38,13 @@ pub fn looks(positions: [Size]) -> Text {
   if numbers.size == 1 { "look {numbers[0]}" } else { "looks {listed(numbers)}" }
 }
 
+// Such as "Out at 1:00", or "Out at 1:00, with looks 2 and 4".
+pub fn going_out(show: Show, position: Size) -> Text {
+  time = "Out at {clock(show.goes_out(position))}"
+  others = show.companions(position)
+  if others.is_empty() { time } else { "{time}, with {looks(others)}" }
+}
+
 pub fn verdict(given: Verdict) -> Text {
   match given {
     :fits => "Fits"
