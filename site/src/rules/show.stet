@@ -484,6 +484,17 @@ pub fn Show.can_wear_both(self, a: Size, b: Size) -> Bool {
   apart > 0 and apart - @limits.walk >= @time_to_change(@looks[later])
 }
 
+// The first position that a model who opens the show could be back for, if its look took no extra
+// time. Past the end of the running order, looks are taken to follow one by one.
+pub fn Show.first_return(self) -> Int {
+  var position = @limits.least_gap()
+  for at, look in @looks {
+    if 0 < at <= position and look.is_joined { position += 1 }
+  }
+
+  position
+}
+
 // The longest run of looks in which no two can share a model.
 pub fn Show.fewest_models(self) -> Int {
   var start = 0, longest = 0

@@ -48,6 +48,19 @@ test "each look of a group needs its own model, even if walking and changing tak
   expect show.fewest_models() == 3
 }
 
+test "an opening model is back for the first look that leaves her time, were the show to go on" (
+  marks: List<Bool>,
+  change: u8,
+) {
+  var show = small_show(marks.size, 1), longer = small_show(marks.size + 11, 1)
+  joined = show.positions().filter(position => marks[position])
+  join(edit show, joined)
+  join(edit longer, joined)
+  (show.limits.change, longer.limits.change) = (change, change)
+  expect longer.positions().first_where(it => longer.can_wear_both(0, it)).map(it => Int(it))
+    == show.first_return()
+}
+
 test "a look is kept for the model it was sewn for, or else the one it's reserved for" {
   var show = small_show(1, 2)
   show.reserve(show.looks[0].id, ModelId(0))

@@ -37,7 +37,7 @@ pub view SettingsDialog(show: Show, on.close) {
       </div>
       if @draft is some(timed) {
         <p class="alert" role="status">
-          "A model who opens the show can't be back before look {timed.limits.least_gap() + 1}. This running order needs at least {timed.fewest_models().with_noun("model", "models")}."
+          "A model who opens the show can't be back before look {timed.first_return() + 1}. This running order needs at least {timed.fewest_models().with_noun("model", "models")}."
         </p>
       }
       <label>
