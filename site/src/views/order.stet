@@ -3,6 +3,7 @@ import extra/sortable { Sortable }
 import widgets/toasts
 import ../evening
 import ../rules/plan { Plan }
+import ../rules/show { Show }
 import ../rules/wardrobe { Color, Design, Look, LookId, Seconds, Shape }
 import ./entry { Entry, EntryDialog, PasteButton }
 import ./sketch { Sketch }
@@ -42,7 +43,7 @@ pub view RunningOrder(plan: Plan) {
     >
       view row(look) {
         if plan.show.position_of(look.id) is some(position) {
-          <LookCard look={look} position={position} on.edit={@editing = look.id}/>
+          <LookCard show={plan.show} look={look} position={position} on.edit={@editing = look.id}/>
         }
       }
     </Sortable>
@@ -58,13 +59,19 @@ pub view RunningOrder(plan: Plan) {
   </div>
 }
 
-view LookCard(look: Look, position: Size, on.edit) {
+view LookCard(show: Show, look: Look, position: Size, on.edit) {
   size = look.cut_for
+  others = show.companions(position)
 
-  <div class="look">
+  <div
+    class="look"
+    class.with-previous={others.any(other => other < position)}
+    class.with-next={others.any(other => other > position)}
+  >
     <Sketch shape={look.shape} color={look.color}/>
     <div>
       <b>"{position + 1}. {look.name}"</b>
+      <span class="going-out">{words.going_out(show, position)}</span>
       <small>"{size.height} cm, {size.bust}–{size.waist}–{size.hips}"</small>
       if look.extra_seconds > 0 {
         <small>"{words.clock(look.extra_seconds)} longer to put on"</small>

@@ -1,5 +1,5 @@
 import test_tabs { css }
-import ../rules/fixtures { pair, small_show }
+import ../rules/fixtures { join, pair, small_show }
 import ./opening { fill_in, open_show }
 
 with test_tabs
@@ -42,4 +42,22 @@ test "a look can be added, edited and cut" {
   expect tab.texts(css(".look :is(b, small)"))
     == ["1. Odile", "180 cm, 84–62–91", "1:30 longer to put on"]
   expect tab.count(css(".look .dyed-red")) == 1
+}
+
+test "each look has its time, and is linked to the neighbors that it goes out with" {
+  var show = small_show(7, 1)
+  join(edit show, [0, 2, 3, 5])
+  tab = open_show(show)
+  tab.click("Running order")
+  expect tab.texts(css(".going-out")) == [
+    "Out at 0:00",
+    "Out at 0:30, with looks 3 and 4",
+    "Out at 0:30, with looks 2 and 4",
+    "Out at 0:30, with looks 2 and 3",
+    "Out at 1:00, with look 6",
+    "Out at 1:00, with look 5",
+    "Out at 1:30",
+  ]
+  expect tab.texts(css(".with-next b")) == ["2. L1", "3. L2", "5. L4"]
+  expect tab.texts(css(".with-previous b")) == ["3. L2", "4. L3", "6. L5"]
 }
