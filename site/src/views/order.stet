@@ -87,6 +87,7 @@ view LookDialog(plan: Plan, look: Look?, on.close) {
   var shape = look?.shape else Shape.dress
   var color = look?.color else Color.black
   var extra_seconds: Seconds? = look?.extra_seconds else 0
+  var is_joined = look?.is_joined else false
 
   fn save(entry: Entry) {
     design = Design {
@@ -95,6 +96,7 @@ view LookDialog(plan: Plan, look: Look?, on.close) {
       shape: @shape,
       color: @color,
       extra_seconds: @extra_seconds else 0,
+      is_joined: @is_joined,
     }
 
     evening.change(match look {
@@ -134,6 +136,10 @@ view LookDialog(plan: Plan, look: Look?, on.close) {
       </label>
       <div class="preview"><Sketch shape={@shape} color={@color}/></div>
     </div>
+    <label><input type="checkbox" checked={edit @is_joined}/>"Goes out with the look before"</label>
+    <small>
+      "This brings later looks forward. If a model then has no time to change, the cast is reshuffled."
+    </small>
   </EntryDialog>
 }
 
