@@ -80,6 +80,11 @@ fn save_as(tab: BrowserTab, name: Str, renaming: Renaming) {
   if renaming != :unasked { tab.click(words.capitalized(renaming.name)) }
 }
 
+fn set_joined(tab: BrowserTab, is_joined: Bool) {
+  checkbox = "Goes out with the look before"
+  if tab.is_checked(checkbox) != is_joined { tab.click(checkbox) }
+}
+
 fn is_listed(show: Show, pairing: Pairing) -> Bool {
   show.position_of(pairing.look) is not none and show.model(pairing.model) is not none
 }
@@ -111,6 +116,7 @@ fn make_edit(tab: BrowserTab, show: Show, what: Edit) {
     :set_timing(title, limits) => {
       tab.click("Timing")
       tab.type("Title", title)
+      tab.type("Seconds on the runway", "{limits.walk}")
       enter(tab, "Seconds to change", "{limits.change}")
     }
     :set_sewing_time(minutes) => {
@@ -142,11 +148,13 @@ fn make_edit(tab: BrowserTab, show: Show, what: Edit) {
     :add_look(design) => {
       click_through(tab, ["Running order", "Add a look"])
       fill_in(tab, design.name, [178, 82, 61, 89])
+      set_joined(tab, design.is_joined)
       tab.click("Save")
     }
     :describe_look(id, design, renaming) => {
       click_through(tab, ["Running order", "Edit {look_name(show, id)}"])
       tab.type("Extra seconds to put on", "{design.extra_seconds}")
+      set_joined(tab, design.is_joined)
       save_as(tab, design.name, renaming)
     }
     :reserve(id, model) => {
@@ -226,6 +234,9 @@ fn each_control(start: Show) -> List<Step> {
     :change(
       :describe_look(LookId(1), Design { ..start.looks[1].design(), extra_seconds: 31 }, :unasked)
     ),
+    :change(
+      :describe_look(LookId(3), Design { ..start.looks[3].design(), is_joined: true }, :unasked)
+    ),
     :change(:set_whereabouts(ModelId(1), :expected)),
     :change(:set_whereabouts(ModelId(0), :gone_home)),
     :change(:describe_model(ModelId(1), "Bea", sample_size, read_call("0:15"), :correction)),
@@ -235,7 +246,13 @@ fn each_control(start: Show) -> List<Step> {
     :change(:add_model("Bea", sample_size, read_call("19h"))),
     :change(:cut_look(LookId(2))),
     :change(:add_look(Design { name: "L2", cut_for: sample_size })),
-    :change(:describe_look(LookId(1), Design { name: "Cape", cut_for: sample_size }, :replacement)),
+    :change(
+      :describe_look(
+        LookId(1),
+        Design { name: "Cape", cut_for: sample_size, is_joined: true },
+        :replacement,
+      )
+    ),
     :change(:describe_model(ModelId(0), "Cleo", sample_size, none, :replacement)),
   ]
 }

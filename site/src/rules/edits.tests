@@ -8,7 +8,7 @@ import ./plan { Plan }
 import ./planner { replan }
 import ./queue { by_usefulness, fitting_queue }
 import ./steps { Step, after_step, random_steps }
-import ./wardrobe { Whereabouts }
+import ./wardrobe { Design, Whereabouts }
 
 // Calls `check` after every step of an evening.
 fn play(seed: u32, check: fn(Plan, Ledger)) {
@@ -102,6 +102,17 @@ test "wherever a model goes, the verdicts stay and no fewer looks are cast" (see
         after = replan(plan, after_step(plan.show, :change(:set_whereabouts(model.id, place))))
         expect after.show.verdicts == plan.show.verdicts and after.cast_count() >= plan.cast_count()
       }
+    }
+  })
+}
+
+test "joining or parting any look changes no verdict, and no look's number" (seed: u32) {
+  play(seed, (plan, _) => {
+    for look in plan.show.looks {
+      design = Design { ..look.design(), is_joined: not look.is_joined }
+      after = after_step(plan.show, :change(:describe_look(look.id, design, :unasked)))
+      expect after.verdicts == plan.show.verdicts
+      expect after.looks.map(it => it.id) == plan.show.looks.map(it => it.id)
     }
   })
 }

@@ -193,3 +193,12 @@ test "a model keeps both yeses, but only one look, while a group leaves her no t
   tab.click("Fitting room")
   expect tab.texts(css(".wearer")) == ["Ann", "Nobody", "Ann"]
 }
+
+test "a form that's open doesn't part a look that another tab has joined" {
+  set_time_limit(120s)
+  tab = start_slow_show(["Ann"], ["Red gown", "Blue suit"])
+  click_through(tab, ["Running order", "Edit Blue suit"])
+  toggle(open_tab("/"), "Blue suit")
+  tab.click("Save")
+  expect times(tab) == "0:00 0:00"
+}
