@@ -454,23 +454,21 @@ pub fn Show.remove_model(edit self, id: ModelId) {
 }
 
 // When the look at a position goes out, in seconds from the start of the show.
-pub fn Show.goes_out(self, position: Size) -> Int { @time_between(0, position) }
+pub fn Show.goes_out(self, position: Size) -> Int {
+  @looks[1..=position].count(look => not look.is_joined) * @limits.pace
+}
 
 // The other looks that go out at the same moment, in running order.
 pub fn Show.companions(self, position: Size) -> List<Size> {
-  @positions().filter(
-    other => other != position and @time_between(min(other, position), max(other, position)) == 0
-  )
-}
-
-// The seconds from one look's going out until a later one's.
-fn Show.time_between(self, earlier: Size, later: Size) -> Int {
-  @looks[earlier + 1..later + 1].count(look => not look.is_joined) * @limits.pace
+  var first = position, last = position
+  while first > 0 and @looks[first].is_joined { first -= 1 }
+  while last + 1 < @looks.size and @looks[last + 1].is_joined { last += 1 }
+  @positions().filter(other => first <= other <= last and other != position)
 }
 
 // The seconds that a model has backstage between two positions in the running order.
 pub fn Show.time_backstage(self, earlier: Size, later: Size) -> Int {
-  @time_between(earlier, later) - @limits.walk
+  @goes_out(later) - @goes_out(earlier) - @limits.walk
 }
 
 // The seconds that it takes to change into a look.
@@ -480,8 +478,17 @@ pub fn Show.time_to_change(self, look: Look) -> Int { @limits.change + look.extr
 // However quick she is, she can't wear two that go out together.
 pub fn Show.can_wear_both(self, a: Size, b: Size) -> Bool {
   (earlier, later) = (min(a, b), max(a, b))
-  apart = @time_between(earlier, later)
-  apart > 0 and apart - @limits.walk >= @time_to_change(@looks[later])
+  needed = @limits.walk + @time_to_change(@looks[later])
+
+  // Planning asks this of every two looks, so it stops as soon as she has had long enough.
+  var passed = 0
+  for position in earlier + 1..=later {
+    if @looks[position].is_joined { continue }
+    passed += @limits.pace
+    if passed >= needed { return true }
+  }
+
+  false
 }
 
 // The first position that a model who opens the show could be back for, if its look took no extra

@@ -106,8 +106,11 @@ fn draw(edit rng: random.Rng, show: Show) -> Step? {
     }))
     39 => :change(:move_look(try move_earlier(show.looks, rng.below(show.looks.size))))
     40 | 48 if show.looks.size > 1 => :change(:cut_look(look.id))
-    41 | 50 if show.looks.size < 6 and is_new_look =>
-      :change(:add_look(Design { name: look_name, cut_for: sample_size, is_joined: rng.below(3) == 0 }))
+    41 | 50 if show.looks.size < 6 and is_new_look => :change(:add_look(Design {
+      name: look_name,
+      cut_for: sample_size,
+      is_joined: rng.below(3) == 0,
+    }))
     42 | 49 if show.models.size > 1 => :change(:remove_model(model.id))
     43 | 51 if show.models.size < 4 and is_new_model =>
       :change(:add_model(model_name, sample_size, call))
@@ -117,7 +120,9 @@ fn draw(edit rng: random.Rng, show: Show) -> Step? {
     53 if show.models.size < 4 => :change(:paste_models(row_for(model_name, call: cell)))
     54..=59 => :change(:set_whereabouts(model.id, try one_of(edit rng, elsewhere)))
     60 | 61 => :change(:describe_model(model.id, model.name, model.body, call, :unasked))
-    62..=67 => :change(:describe_look(look.id, Design { ..look.design(), is_joined: not look.is_joined }, :unasked))
+    62..=67 => :change(
+      :describe_look(look.id, Design { ..look.design(), is_joined: not look.is_joined }, :unasked)
+    )
     else => none
   }
 }
