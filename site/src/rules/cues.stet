@@ -19,6 +19,8 @@ pub fn cues_for(plan: Plan, model: ModelId) -> List<Cue> {
     if cue.change is some(change) { change.needed <= change.available }
   }
 
+  claim every cue in result { cue.goes_out == plan.show.time_of(cue.role.position) }
+
   show = plan.show
   roles = plan.roles_of(model)
   var cues = List<Cue>()

@@ -5,7 +5,7 @@ import ./calls { CallTime }
 import ./limits { Limits, Minutes, Tailors }
 import ./promises {
   casts_alike, keeps_whereabouts, has_handed_back_noes, has_no_namesakes, keeps_names_on_verdicts,
-  keeps_rejections, makes_up_no_verdict, rejects_the_same_names,
+  keeps_joins, keeps_numbers, keeps_rejections, makes_up_no_verdict, rejects_the_same_names,
 }
 import ./sheet { Row }
 import ./show { JobMinutes, Show }
@@ -42,6 +42,13 @@ spec fn keeps_the_same_models(show: Show, change: Edit) -> Bool {
   }
 }
 
+// A look's form was saved under the name that it had, as when it's joined or parted.
+spec fn keeps_the_same_looks(show: Show, change: Edit) -> Bool {
+  change is :describe_look(id, design, renaming)
+    and renaming is not :replacement
+    and any look in show.looks { look.id == id and look.name == design.name }
+}
+
 pub fn edited(before: Show, change: Edit) -> Show {
   spec is_correction =
     change is :describe_model(_, _, _, _, :correction) | :describe_look(_, _, :correction)
@@ -70,6 +77,12 @@ pub fn edited(before: Show, change: Edit) -> Show {
   // pasted, changes anything that the cast rests on.
   claim change is :set_whereabouts(..) or keeps_whereabouts(before.models, result.models)
   claim if keeps_the_same_models(before, change) { casts_alike(before, result) }
+
+  // Only a look's form joins or parts it, and that changes no verdict and no look's number.
+  claim change is :add_look(_) | :describe_look(..) or keeps_joins(before.looks, result.looks)
+  claim if keeps_the_same_looks(before, change) {
+    identical(result.verdicts, before.verdicts) and keeps_numbers(before.looks, result.looks)
+  }
 
   var show = copy before
   match change {

@@ -2,7 +2,7 @@
 // that breaks the claims here, whatever the search proposes and whatever was saved.
 import json { Json }
 import ./limits { Minutes }
-import ./promises { casts_alike, is_sewn_on, time_out }
+import ./promises { casts_alike, is_sewn_on }
 import ./show { Show }
 import ./wardrobe { Look, LookId, ModelId, Pairing }
 
@@ -21,6 +21,14 @@ pub type Plan { pub readonly show: Show, pub readonly roles: List<Role> }
   // A model is never given two looks closer together than the changing time allows.
   claim every first in @roles {
     every second in @roles { leaves_time_to_change(@show, first, second) }
+  }
+  // Nor is she sent out in two looks at the same moment, even if changing takes no time.
+  claim every first in @roles {
+    every second in @roles {
+      if first.model == second.model and first.position != second.position {
+        @show.time_of(first.position) != @show.time_of(second.position)
+      }
+    }
   }
   // A rejected pairing is neither cast nor penciled in.
   claim every role in @roles {
@@ -58,9 +66,9 @@ pub type Plan { pub readonly show: Show, pub readonly roles: List<Role> }
 
 pub spec fn leaves_time_to_change(show: Show, first: Role, second: Role) -> Bool {
   if first.model == second.model and first.position < second.position {
-    comes_off = time_out(show.looks, show.limits.pace, first.position) + show.limits.walk
+    comes_off = show.time_of(first.position) + show.limits.walk
     is_dressed = comes_off + show.limits.change + show.looks[second.position].extra_seconds
-    is_dressed <= time_out(show.looks, show.limits.pace, second.position)
+    is_dressed <= show.time_of(second.position)
   } else {
     true
   }

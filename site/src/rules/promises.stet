@@ -1,6 +1,7 @@
 // The words in which the claims about a show are written. None of this runs, and the code that it
 // judges shares none of it.
 import unicode { name_key }
+import ./limits { Pace }
 import ./show { Show, Verdict }
 import ./wardrobe { Look, LookId, Model, ModelId, Pairing }
 
@@ -32,7 +33,11 @@ pub spec fn casts_alike(before: Show, after: Show) -> Bool {
 
 // The first look goes out at once. Each of the others goes out with the look before it if it's
 // joined, and otherwise `pace` seconds after it.
-pub spec fn time_out(looks: [Look], pace: Int, position: Int) -> Int {
+pub spec fn time_out(looks: [Look], pace: Pace, position: Int) -> Int {
+  claim every earlier in 0..position {
+    position >= looks.size or time_out(looks, pace, earlier) <= result
+  }
+
   if position <= 0 or position >= looks.size { return 0 }
   time_out(looks, pace, position - 1) + if looks[position].is_joined { 0 } else { pace }
 }
@@ -43,6 +48,17 @@ pub spec fn keeps_designs(before: [Look], after: [Look]) -> Bool {
       if now.id == was.id { now.design() == was.design() }
     }
   }
+}
+
+// Each look has the mark that it had, and a newcomer has none.
+pub spec fn keeps_joins(before: [Look], after: [Look]) -> Bool {
+  every now in after {
+    now.is_joined == any was in before { was.id == now.id and was.is_joined }
+  }
+}
+
+pub spec fn keeps_numbers(before: [Look], after: [Look]) -> Bool {
+  after.size == before.size and every i in 0..before.size { after[i].id == before[i].id }
 }
 
 pub spec fn keeps_reservations(before: [Look], after: [Look]) -> Bool {

@@ -2,7 +2,7 @@
 import csv
 import unicode
 import ./calls { CallTime, read_call }
-import ./promises { casts_alike, keeps_whereabouts, only_hands_back_noes }
+import ./promises { casts_alike, keeps_joins, keeps_whereabouts, only_hands_back_noes }
 import ./show { Show }
 import ./wardrobe { Cm, Color, Design, Measure, Measurements, Shape, is_same_name }
 
@@ -153,9 +153,11 @@ pub fn add_models(edit show: Show, rows: [Row]) {
 pub fn add_looks(edit show: Show, rows: [Row]) {
   claim only_hands_back_noes(old show, show)
   claim show.models == old show.models
+  claim keeps_joins(old show.looks, show.looks)
 
   for row in rows {
     invariant only_hands_back_noes(old show, show) and show.models == old show.models
+    invariant keeps_joins(old show.looks, show.looks)
 
     if show.looks.first_where(look => is_same_name(look.name, row.name)) is some(known) {
       show.describe_look(known.id, Design { ..known.design(), cut_for: row.size })

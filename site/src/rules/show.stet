@@ -6,7 +6,7 @@ import ./limits { Limits }
 import ./promises {
   gains_nothing, only_hands_back_noes, has_handed_back_noes, has_no_namesakes,
   rejects_the_same_names, has_yes, is_sewn_on, keeps_designs, keeps_models, keeps_rejections,
-  keeps_reservations, makes_up_no_verdict,
+  keeps_reservations, makes_up_no_verdict, time_out,
 }
 import ./wardrobe {
   Design, Look, LookId, Measurements, Model, ModelId, Pairing, Whereabouts, is_same_name,
@@ -453,16 +453,37 @@ pub fn Show.remove_model(edit self, id: ModelId) {
   }
 }
 
+pub spec fn Show.time_of(self, position: Int) -> Int { time_out(@looks, @limits.pace, position) }
+
 // When the look at a position goes out, in seconds from the start of the show.
 pub fn Show.goes_out(self, position: Size) -> Int {
+  require position < @looks.size
+  claim result == @time_of(position)
+
   @looks[1..=position].count(look => not look.is_joined) * @limits.pace
 }
 
 // The other looks that go out at the same moment, in running order.
 pub fn Show.companions(self, position: Size) -> List<Size> {
+  require position < @looks.size
+  claim every other: Size {
+    result.has(other)
+      == (other < @looks.size and other != position and @time_of(other) == @time_of(position))
+  }
+
   var first = position, last = position
-  while first > 0 and @looks[first].is_joined { first -= 1 }
-  while last + 1 < @looks.size and @looks[last + 1].is_joined { last += 1 }
+  while first > 0 and @looks[first].is_joined {
+    invariant first <= position and @time_of(first) == @time_of(position)
+
+    first -= 1
+  }
+
+  while last + 1 < @looks.size and @looks[last + 1].is_joined {
+    invariant position <= last < @looks.size and @time_of(last) == @time_of(position)
+
+    last += 1
+  }
+
   @positions().filter(other => first <= other <= last and other != position)
 }
 
@@ -477,12 +498,20 @@ pub fn Show.time_to_change(self, look: Look) -> Int { @limits.change + look.extr
 // Whether one model has time to wear the looks at both positions, which may come in either order.
 // However quick she is, she can't wear two that go out together.
 pub fn Show.can_wear_both(self, a: Size, b: Size) -> Bool {
+  require a < @looks.size and b < @looks.size
+  spec apart = @time_of(max(a, b)) - @time_of(min(a, b))
+  claim result
+    == (apart > 0 and apart >= @limits.walk + @limits.change + @looks[max(a, b)].extra_seconds)
+
   (earlier, later) = (min(a, b), max(a, b))
   needed = @limits.walk + @time_to_change(@looks[later])
 
   // Planning asks this of every two looks, so it stops as soon as she has had long enough.
   var passed = 0
   for position in earlier + 1..=later {
+    invariant passed == @time_of(position - 1) - @time_of(earlier)
+      and (passed == 0 or passed < needed)
+
     if @looks[position].is_joined { continue }
     passed += @limits.pace
     if passed >= needed { return true }
