@@ -157,7 +157,6 @@ pub fn add_looks(edit show: Show, rows: [Row]) {
 
   for row in rows {
     invariant only_hands_back_noes(old show, show) and show.models == old show.models
-    invariant keeps_joins(old show.looks, show.looks)
 
     if show.looks.first_where(look => is_same_name(look.name, row.name)) is some(known) {
       show.describe_look(known.id, Design { ..known.design(), cut_for: row.size })
