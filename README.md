@@ -47,7 +47,8 @@ The page pencils in a model for every look that it can. It then proposes the fit
 
 The page takes every assignment from a `Plan` (site/src/rules/plan.stet). These are proved of every Plan, including one that's read from a file:
 
-- **A model is never given two looks closer together than the changing time allows,** whether they're cast or only penciled in. The time runs from when she leaves the runway until her next look goes out.
+- **A model is never given two looks closer together than the changing time allows,** whether they're cast or only penciled in. The time runs from when she leaves the runway until her next look goes out, allowing for groups.
+- **No model is given two looks that go out together,** even if changing takes no time.
 - **A rejected pairing is neither cast nor penciled in.**
 - **A look is cast only on a model who has a yes on record in it.**
 - **No look is penciled in for a model who has gone home.**
@@ -64,6 +65,11 @@ These are proved of what's worked out from a plan, in rules/queue.stet and rules
 - A model who's named to call back has gone home, may wear the look, hasn't tried it and has no cast look too close. One is named if there is one, and none of the others is a likelier fit.
 - The call sheet's order has every model once, by call time, with those who have none last. Ordering by name, here and in calling back, is only tested.
 
+These are proved of the looks' times, in rules/show.stet and rules/cues.stet:
+
+- **The first look goes out at 0:00, a joined look with the one before it, and any other the usual seconds after that one.** So the looks of a group have the same time. The Running order and the dressing board take their times from one function, and that they print the same is only tested.
+- The looks that one is said to go out with are exactly the others that have its time.
+
 ### Of every change to a show
 
 These are proved in rules/show.stet, rules/edits.stet and rules/planner.stet:
@@ -74,6 +80,8 @@ These are proved in rules/show.stet, rules/edits.stet and rules/planner.stet:
 - **A model or a look that returns under its name gets its noes back,** by any edit. This supposes that no two in the show share a name, and that no verdict of no was already waiting for one who's in it. That the forms and pasting keep names apart is only tested.
 - **Changing where a model is changes no verdict, and never lowers the number of looks cast.** Nor does a new call time, from her form under the same name or from a paste of known models. The count is checked on every reshuffle: if the search came back with fewer, the earlier cast would be kept, and it's proved that it still stands.
 - No other edit, such as a paste, changes where a known model is.
+- **Joining or parting a look changes no verdict, and no look's number.** That's proved of saving its form under the same name. A new name is a correction or a replacement, as usual.
+- No edit but a look's own form joins or parts it. So a paste, a move or a removal leaves the marks as they were, and a pasted newcomer has none.
 - Giving a verdict changes no other, and can't overwrite one. Undoing one takes back no other no.
 - **No two models share an id, nor do two looks, and a show never gives one out twice,** so a newcomer has no yeses. Only editing a model or a look changes the name and measurements that go with its id.
 - **While a look is sewn for a model, nobody else gets a yes in it or has it ticked off.** If she's removed or her verdict is undone, no other model is left with a yes in it.
@@ -103,10 +111,11 @@ These rest on Stet's model of a page, which is experimental.
 
 An empty plan and an empty queue would keep those rules, so that they're good ones is only tested.
 
-- Random evenings of up to six looks, four models and three tailors are played beside a plain ledger (rules/edits.tests). They have extra changing time, reservations, sewn looks, undone verdicts, moved looks, new names, call times, models who come and go home, and models and looks that are removed and return. After each step, the search fills as many looks as trying every assignment does. With nobody expected, the queue only runs out when no answers from those who are here could cast another look. Whoever is away, it doesn't run out while an idle model could try an uncast look, though these evenings have no long shots to hold back. It begins with the last model's penciled looks, and once anyone has gone home, every fitting in it could help without her. The search's steps are limited, so at 40 looks it now and then misses a fuller cast, or the fittings that would lead to one.
+- Random evenings of up to six looks, four models and three tailors are played beside a plain ledger (rules/edits.tests). They have extra changing time, looks that are joined and parted, reservations, sewn looks, undone verdicts, moved looks, new names, call times, models who come and go home, and models and looks that are removed and return. After each step, the search fills as many looks as trying every assignment does. With nobody expected, the queue only runs out when no answers from those who are here could cast another look. Whoever is away, it doesn't run out while an idle model could try an uncast look, though these evenings have no long shots to hold back. It begins with the last model's penciled looks, and once anyone has gone home, every fitting in it could help without her. The search's steps are limited, so at 40 looks it now and then misses a fuller cast, or the fittings that would lead to one.
 - Over twelve simulated evenings of the sample, the queue's order takes fewer fittings in all than going down the running order does. Six more have the models come in threes and go home, and end with no look left in pencil.
 - All the rules' tests run natively, and again as JavaScript (site/test/rules-as-javascript.sh).
-- Page tests take each kind of step by its controls, and compare what's saved and the lineup with the natively run rules (evening.tests). They also check the card after each step, through reloads and in a second tab, and what Undo and Redo say of it. Others read back the figures, the board, the call sheet and the sewing list, and try sending home, calling back, printing, a phone's tabs, renaming, pasting, the keys, files, saves that can't be read, and a second tab that saves while a form is open.
+- Page tests take each kind of step by its controls, and compare what's saved and the lineup with the natively run rules (evening.tests). They also check the card after each step, through reloads and in a second tab, and what Undo and Redo say of it. Others read back the figures, the Running order's times, the board, the call sheet and the sewing list, and try joining looks, sending home, calling back, printing, a phone's tabs, renaming, pasting, the keys, files, saves that can't be read, and a second tab that saves while a form is open.
+- The two figures under Timing, for when an opening model can be back and how many models are needed, are only tested. The second is a least number, and a show may need more.
 
 How likely a fit is, and how long an alteration takes, are rules of thumb (rules/tape.stet). They haven't been checked against real fittings.
 
