@@ -43,75 +43,78 @@ The page pencils in a model for every look that it can. It then proposes the fit
 
 ## The rules, and what's proved
 
-### Of every plan
+Each rule in the next four lists is proved, except where it says otherwise. [Where the proofs stop](#where-the-proofs-stop) has the gaps that they share.
 
-The page takes every assignment from a `Plan` (site/src/rules/plan.stet). These are proved of every Plan, including one that's read from a file:
+### Who wears what
+
+These hold of every cast that the page works out, including one from a file (site/src/rules/plan.stet).
 
 - **A model is never given two looks closer together than the changing time allows,** whether they're cast or only penciled in. The time runs from when she leaves the runway until her next look goes out, allowing for groups.
 - **No model is given two looks that go out together,** even if changing takes no time.
 - **A rejected pairing is neither cast nor penciled in.**
-- **A look is cast only on a model who has a yes on record in it.**
+- **A look is cast only on a model who has a yes on record in it.** That yes may be from before the measurements were changed.
 - **No look is penciled in for a model who has gone home.**
 - A wearer is one of the show's models, and no look has two.
 - A look that's ticked off as sewn for one of the show's models goes to nobody else.
-- A reserved look goes to nobody else, unless it has been sewn for her.
+- A reserved look goes to no other model, unless it has been sewn for that other model.
 - Each alteration that the cast needs is booked with one tailor, and ends within the hours left. No tailor has two jobs at once.
 
-These are proved of what's worked out from a plan, in rules/queue.stet and rules/attendance.stet:
+### Fittings and times
 
-- **The queue only proposes a model who's Here,** and only such a model's fitting can be tried. It never proposes a pairing that has a verdict, or a look that's kept for someone else.
-- No stand-in is a long shot, if the look is penciled in for a model who's expected at a call time.
-- The looks that keep a model from being free to go are exactly those that are penciled in for her, and hers on the card.
-- A model who's named to call back has gone home, may wear the look, hasn't tried it and has no cast look too close. One is named if there is one, and none of the others is a likelier fit.
-- The call sheet's order has every model once, by call time, with those who have none last. Ordering by name, here and in calling back, is only tested.
+The claims are in rules/queue.stet, attendance.stet, show.stet and cues.stet.
 
-These are proved of the looks' times, in rules/show.stet and rules/cues.stet:
+- **The queue only proposes a model who's Here.** It never proposes a pairing that has a verdict, or a look that's reserved or sewn for someone else. The card keeps to the same rules when you pick a fitting yourself or it stays up through an edit, but that's only tested.
+- If a look is penciled in for a model who's expected at a call time, no stand-in for her is a long shot.
+- A model who's Here is free to go exactly when she has no penciled look and isn't on the card. A look that has no wearer may still need her.
+- A model who's named to call back has gone home, may wear the look, hasn't tried it and has no cast look too close. If there are such models, the likeliest fit is named.
+- The call sheet has every model once, by call time, with those who have none last. Breaking ties by name, here and in calling back, is only tested.
+- **The first look goes out at 0:00, a joined look with the one before it, and any other the usual seconds after that one.** So the looks of a group have the same time.
+- "Out at 1:00, with look 3" names exactly the other looks that have that time.
 
-- **The first look goes out at 0:00, a joined look with the one before it, and any other the usual seconds after that one.** So the looks of a group have the same time. The Running order and the dressing board take their times from one function, and that they print the same is only tested.
-- The looks that one is said to go out with are exactly the others that have its time.
+### Changing a show
 
-### Of every change to a show
+An edit is any change but giving a verdict, undoing one, or replacing the whole show. The claims are in rules/show.stet, edits.stet and planner.stet.
 
-These are proved in rules/show.stet, rules/edits.stet and rules/planner.stet:
-
-- **No edit makes up a yes or takes back a no.** An edit is any change but giving a verdict, undoing one, or replacing the whole show.
+- **No edit makes up a yes or takes back a no.**
 - **No edit passes a verdict to another name, unless you call it a correction.** A correction keeps every verdict.
-- **Apart from a correction, no edit changes which pairs of names have been rejected,** counting the models and looks that have been removed.
-- **A model or a look that returns under its name gets its noes back,** by any edit. This supposes that no two in the show share a name, and that no verdict of no was already waiting for one who's in it. That the forms and pasting keep names apart is only tested.
-- **Changing where a model is changes no verdict, and never lowers the number of looks cast.** Nor does a new call time, from her form under the same name or from a paste of known models. The count is checked on every reshuffle: if the search came back with fewer, the earlier cast would be kept, and it's proved that it still stands.
+- **A no stays on record under its two names,** even when its model or its look is removed. Only a correction changes those names.
+- **A model or a look that returns under its name gets its noes back.** The proof takes for granted that no two share a name, and that everyone in the show has her noes already. That the forms and pasting keep names apart is only tested.
+- **Changing where a model is changes no verdict, and never lowers the number of looks cast.** Nor does a new call time, saved under the same name or pasted for known models. The count is checked on every reshuffle, and the earlier cast is kept if the new one is smaller.
 - No other edit, such as a paste, changes where a known model is.
-- **Joining or parting a look changes no verdict, and no look's number.** That's proved of saving its form under the same name. A new name is a correction or a replacement, as usual.
-- No edit but a look's own form joins or parts it. So a paste, a move or a removal leaves the marks as they were, and a pasted newcomer has none.
+- **Joining or parting a look changes no verdict, and no look's number,** if its form is saved under the same name. A new name is a correction or a replacement, as usual.
+- A paste, a move or a removal never joins or parts a look, and a pasted newcomer isn't joined. Only a look's form can do that.
 - Giving a verdict changes no other, and can't overwrite one. Undoing one takes back no other no.
-- **No two models share an id, nor do two looks, and a show never gives one out twice,** so a newcomer has no yeses. Only editing a model or a look changes the name and measurements that go with its id.
-- **While a look is sewn for a model, nobody else gets a yes in it or has it ticked off.** If she's removed or her verdict is undone, no other model is left with a yes in it.
+- **A newcomer never inherits a yes,** since each model and each look has an id that's never given to another. Its name and measurements only change when it's edited or pasted again.
+- **While a look is sewn for a model, nobody else gets a new yes in it or has it ticked off.** If she's removed or her verdict is undone, the others lose their yeses in it.
 - A look is only reserved for one of the show's models. The reservation lasts until it's changed, or its model or its look is removed.
 
-### Of the page's controls
+### The page's controls
 
-app.stet lists which views and functions may call what, and the compiler holds the rest of the page to that, including code that's added later. With the claims in evening.stet:
+app.stet lists which parts of the page may do what, and that binds code that's added later too. These claims, and those in evening.stet, rest on Stet's model of a page, which is experimental.
 
-- **Only the stylist's answer puts a verdict on record:** the buttons and the alteration form on the fitting's card, or the F and N keys. What's recorded is the pairing and the verdict that were sent, and the Fits and No buttons and keys send the pairing that's on the card. The sample comes with verdicts of its own.
+- **Only the stylist's answer puts a verdict on record:** the buttons and the alteration form on the fitting's card, or the F and N keys. Fits and No go to the pairing that's on the card. The sample comes with verdicts of its own.
 - **Only these can take back a no:** that verdict's own Undo button, the Undo and Redo arrows and their keys, and starting or opening another show.
-- The keys' `run` is only called for the shortcut whose key was pressed, so no button can borrow it.
-- Apart from those, the page saves nothing but the result of an edit, and which fitting is on the card.
-
-These rest on Stet's model of a page, which is experimental.
+- A keyboard shortcut only acts when its own key is pressed.
+- Apart from those, only an edit changes the saved show.
 
 ### Where the proofs stop
 
-- The arrows, a file and another tab's save each replace the whole show, verdicts and ids and all, so the rules about changes don't cover them. They're only tested.
-- A file's verdicts are taken on trust. It's refused if its models or its looks share an id, if a model, a look or a verdict has one that was never given out, or if it reserves a look for anyone outside its models.
-- The claims about controls name views and functions, and not events. A new button inside one of those views could give or undo a verdict.
-- That the page asks about a new name and before sending a model home, that the card keeps its fitting and drops it when she goes, how call times are read, and what Undo and Redo say are only tested.
-- No claim says what a view draws, that a button's label matches what it sends, or that a change starts from the show that's open.
+- **The rules are about the models and looks as they were entered.** Names match whatever their capitals and the spaces around them, but any other difference makes a second model or look, with none of the first one's verdicts. That includes a double or a no-break space inside the name, which can't be seen on the page (REVIEWS.md).
+- **It isn't proved that every look that could be cast is.** The search is limited, so "No fitting is left" means that it found none.
+- That an edit does what you asked is only tested. So is that it keeps the yeses on record, where no rule above says so.
+- The Undo and Redo arrows, a file and another tab's save each replace the whole show, so the rules under "Changing a show" don't cover them. They're only tested.
+- A file's verdicts are taken on trust. It's refused if its ids clash or were never given out, or if it reserves a look for anyone outside its models.
+- No claim says what's drawn on a screen, or that a button does what its label says. So it's only tested that the Running order and the dressing board print the same times.
+- No claim says that a change starts from the show that's open, or that the reshuffled cast is the one that's saved.
+- The claims about controls name parts of the page, and not single buttons. A new button inside one of those parts could give or undo a verdict.
+- These are only tested too: the questions about a new name and before sending a model home, how pasted rows and call times are read, and what Undo and Redo say.
 - The proofs are about the Stet code, and not the JavaScript that's made from it.
 
 ## What's only tested
 
 An empty plan and an empty queue would keep those rules, so that they're good ones is only tested.
 
-- Random evenings of up to six looks, four models and three tailors are played beside a plain ledger (rules/edits.tests). They have extra changing time, looks that are joined and parted, reservations, sewn looks, undone verdicts, moved looks, new names, call times, models who come and go home, and models and looks that are removed and return. After each step, the search fills as many looks as trying every assignment does. With nobody expected, the queue only runs out when no answers from those who are here could cast another look. Whoever is away, it doesn't run out while an idle model could try an uncast look, though these evenings have no long shots to hold back. It begins with the last model's penciled looks, and once anyone has gone home, every fitting in it could help without her. The search's steps are limited, so at 40 looks it now and then misses a fuller cast, or the fittings that would lead to one.
+- Random evenings of up to six looks, four models and three tailors are played beside a plain ledger (rules/edits.tests). They have extra changing time, looks that are joined and parted, reservations, sewn looks, undone verdicts, moved looks, new names, call times, models who come and go home, and models and looks that are removed and return. After each step, the search fills as many looks as trying every assignment does. With nobody expected, the queue only runs out when no answers from those who are here could cast another look. Whoever is away, it doesn't run out while an idle model could try an uncast look, though these evenings have no long shots to hold back. It begins with the last model's penciled looks, and once anyone has gone home, every fitting in it could help without her. In a larger show, even one of eight looks, the search can miss a fuller cast, or the fittings that would lead to one.
 - Over twelve simulated evenings of the sample, the queue's order takes fewer fittings in all than going down the running order does. Six more have the models come in threes and go home, and end with no look left in pencil.
 - All the rules' tests run natively, and again as JavaScript (site/test/rules-as-javascript.sh).
 - Page tests take each kind of step by its controls, and compare what's saved and the lineup with the natively run rules (evening.tests). They also check the card after each step, through reloads and in a second tab, and what Undo and Redo say of it. Others read back the figures, the Running order's times, the board, the call sheet and the sewing list, and try joining looks, sending home, calling back, printing, a phone's tabs, renaming, pasting, the keys, files, saves that can't be read, and a second tab that saves while a form is open.
