@@ -15,7 +15,7 @@ fn play(seed: u32, check: fn(Plan, Ledger)) {
   var start = small_show(4 + seed % 3, 2 + seed % 2)
   start.limits.tailors = 1 + seed / 6 % 3
   var plan = planned(start), ledger = Ledger(start)
-  for step in random_steps(start, seed, 36, (_, _) => true) {
+  for step in random_steps(start, seed, 36, (_, _) => true, disguises: true) {
     plan = replan(plan, after_step(plan.show, step))
     ledger.note(step)
     check(plan, ledger)

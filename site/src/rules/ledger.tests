@@ -3,7 +3,7 @@ import ./calls { CallTime }
 import ./edits { Renaming }
 import ./limits { Limits }
 import ./show { Show }
-import ./steps { Step }
+import ./steps { Step, read_alike }
 import ./wardrobe { Design, LookId, ModelId, Pairing }
 
 // `sewn_for` is the model whose shape it has now.
@@ -70,12 +70,12 @@ fn Ledger.release(edit self, look: LookId, model: ModelId) {
 // The pairings that were rejected under this name, by whoever had it.
 fn Ledger.noes_of_look(self, name: Str) -> List<Pairing> {
   noes = @fittings.filter(it => not it.is_yes).map(it => it.pairing)
-  noes.filter(it => @look_names[it.look].equals_no_case_ascii(name))
+  noes.filter(it => read_alike(@look_names[it.look], name))
 }
 
 fn Ledger.noes_of_model(self, name: Str) -> List<Pairing> {
   noes = @fittings.filter(it => not it.is_yes).map(it => it.pairing)
-  noes.filter(it => @model_names[it.model].equals_no_case_ascii(name))
+  noes.filter(it => read_alike(@model_names[it.model], name))
 }
 
 fn Ledger.add_look(edit self, position: Size, name: Str, extra_seconds: Int, is_joined: Bool) {
@@ -163,12 +163,12 @@ pub fn Ledger.note(edit self, step: Step) {
       @add_look(@garments.size, design.name, design.extra_seconds, design.is_joined)
     :change(:add_model(name, _, call)) => @add_model(name, call)
     :change(:paste_looks(rows)) => for row in rows {
-      is_known = @garments.any(it => @look_names[it.id].equals_no_case_ascii(row.name))
+      is_known = @garments.any(it => read_alike(@look_names[it.id], row.name))
       if not is_known { @add_look(@garments.size, row.name, 0, false) }
     }
     :change(:paste_models(rows)) => for row in rows {
       call = if row.call is :at(time) { some(time) } else { none }
-      match @models.first_where(it => @model_names[it].equals_no_case_ascii(row.name)) {
+      match @models.first_where(it => read_alike(@model_names[it], row.name)) {
         some(known) => if row.call is not :no_column { @calls[known] = call }
         none => @add_model(row.name, call)
       }

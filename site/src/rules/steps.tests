@@ -22,16 +22,18 @@ pub fn after_step(take show: Show, step: Step) -> Show {
 }
 
 // Each step is drawn for the show that the steps before it leave, so that most of them do
-// something. Those that aren't wanted are drawn again.
+// something. Those that aren't wanted are drawn again. With `disguises`, names also differ in what
+// can't be seen.
 pub fn random_steps(
   start: Show,
   seed: u32,
   count: Size,
   is_wanted: fn(Show, Step) -> Bool,
+  disguises: Bool = false,
 ) -> List<Step> {
   var rng = random.new(seed), show = copy start, steps = List<Step>()
   while steps.size < count {
-    step = draw(edit rng, show) else continue
+    step = draw(edit rng, show, disguises) else continue
     if not is_wanted(show, step) { continue }
     show = after_step(show, step)
     steps.push(step)
@@ -45,9 +47,24 @@ fn one_of<T: Copy>(edit rng: random.Rng, items: [T]) -> T? {
 }
 
 // There are few names, in either case, so that those who leave often come back.
-fn draw_name(edit rng: random.Rng, initial: Str, count: Int) -> Text {
-  name = "{initial}{rng.below(count)}"
+fn draw_name(edit rng: random.Rng, initial: Str, count: Int, disguises: Bool) -> Text {
+  number = rng.below(count)
+  gaps: List<Str> = if number < 2 {
+    ["", "\u{ad}", "\u{200b}"]
+  } else {
+    ["", " ", "  ", "\u{a0}", " \u{200b} "]
+  }
+
+  name = "{initial}{if disguises { gaps[rng.below(gaps.size)] } else { "" }}{number}"
   if rng.below(2) == 0 { name } else { name.lower_ascii() }
+}
+
+// It only knows the characters that `draw_name` uses.
+pub fn read_alike(a: Str, b: Str) -> Bool { as_seen(a) == as_seen(b) }
+
+fn as_seen(name: Str) -> Text {
+  shown = name.replace("\u{ad}", "").replace("\u{200b}", "").replace("\u{a0}", " ")
+  shown.replace("  ", " ").lower_ascii()
 }
 
 fn row_for(name: Str, call: CallCell = :no_column) -> List<Row> {
@@ -55,7 +72,7 @@ fn row_for(name: Str, call: CallCell = :no_column) -> List<Row> {
 }
 
 // The show keeps from 1 to 6 looks and from 1 to 4 models, so every assignment can be tried.
-fn draw(edit rng: random.Rng, show: Show) -> Step? {
+fn draw(edit rng: random.Rng, show: Show, disguises: Bool) -> Step? {
   look = try one_of(edit rng, show.looks)
   model = try one_of(edit rng, show.models)
   pairing = Pairing { look: look.id, model: model.id }
@@ -75,9 +92,10 @@ fn draw(edit rng: random.Rng, show: Show) -> Step? {
   elsewhere = Whereabouts.all.filter(it => it != model.whereabouts)
 
   // The forms refuse a name that's in use, and pasting doesn't.
-  (look_name, model_name) = (draw_name(edit rng, "L", 7), draw_name(edit rng, "M", 5))
-  is_new_look = not show.looks.any(it => it.name.equals_no_case_ascii(look_name))
-  is_new_model = not show.models.any(it => it.name.equals_no_case_ascii(model_name))
+  look_name = draw_name(edit rng, "L", 7, disguises)
+  model_name = draw_name(edit rng, "M", 5, disguises)
+  is_new_look = not show.looks.any(it => read_alike(it.name, look_name))
+  is_new_model = not show.models.any(it => read_alike(it.name, model_name))
 
   match rng.below(68) {
     0..=21 => :answer(pairing, try one_of(edit rng, verdicts))
