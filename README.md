@@ -20,6 +20,10 @@ It opens on a sample show, part way through its fittings. For your own, press **
 
 The page pencils in a model for every look that it can. It then proposes the fitting on which most of a look's hopes rest, so that the hard looks are settled while there's still room to reshuffle, and stays with that model for her other looks. If a look is stuck, it works out which yeses would make room for it, and asks for the least likely of them first.
 
+## Names
+
+- **A model or a look is known by how its name reads.** Capitals don't count, any run of spaces of any kind is one space, and characters that show nothing, such as a zero-width space or a soft hyphen, are left out. So "Awa Diallo" is one model however she's spaced, and "AwaDiallo" is another. The name is kept as it was first given.
+
 ## Looks that go out together
 
 - **Tick "Goes out with the look before" in a look's form to join it.** It goes out at the same moment as the look before it, and the next look that isn't joined follows after the usual seconds between looks. Several in a row make one group. Each look keeps its own number and its own fittings.
@@ -99,7 +103,7 @@ app.stet lists which parts of the page may do what, and that binds code that's a
 
 ### Where the proofs stop
 
-- **The rules are about the models and looks as they were entered.** Names match whatever their capitals and the spaces around them, but any other difference makes a second model or look, with none of the first one's verdicts. That includes a double or a no-break space inside the name, which can't be seen on the page (REVIEWS.md).
+- **The rules are about the models and looks as they were entered.** The claims compare names by the same key as the code does, and it's only tested that the key leaves out what can't be seen. Any other difference makes a second model or look, with none of the first one's verdicts. That includes a letter of another script that looks the same.
 - **It isn't proved that every look that could be cast is.** The search is limited, so "No fitting is left" means that it found none.
 - That an edit does what you asked is only tested. So is that it keeps the yeses on record, where no rule above says so.
 - The Undo and Redo arrows, a file and another tab's save each replace the whole show, so the rules under "Changing a show" don't cover them. They're only tested.

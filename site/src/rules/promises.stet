@@ -1,7 +1,7 @@
 // The words in which the claims about a show are written. None of this runs, and the code that it
-// judges shares none of it.
-import unicode { name_key }
+// judges shares none of it but `name_key`.
 import ./limits { Pace }
+import ./names { name_key }
 import ./show { Show, Verdict }
 import ./wardrobe { Look, LookId, Model, ModelId, Pairing }
 

@@ -2,9 +2,10 @@
 import csv
 import unicode
 import ./calls { CallTime, read_call }
+import ./names { is_same_name, name_key }
 import ./promises { casts_alike, keeps_joins, keeps_whereabouts, only_hands_back_noes }
 import ./show { Show }
-import ./wardrobe { Cm, Color, Design, Measure, Measurements, Shape, is_same_name }
+import ./wardrobe { Cm, Color, Design, Measure, Measurements, Shape }
 
 // What a row says of its model's call time.
 pub type CallCell = no_column | blank | at(CallTime)
@@ -87,7 +88,7 @@ fn is_call_heading(heading: Text) -> Bool { unicode.trim(heading).equals_no_case
 
 fn read_row(cells: [Text], columns: [Size], calls: Size?, number: Int) -> Row {
   name = unicode.trim(cells[0])
-  if name.is_empty() { fail Problem { message: "Row {number} has no name." } }
+  if name_key(name).is_empty() { fail Problem { message: "Row {number} has no name." } }
 
   sizes = Measure.all.map(measure => {
     read_cm(cells.get(columns[Int(measure)]) else "") else fail Problem {
@@ -121,7 +122,7 @@ fn read_cm(cell: Str) -> Cm? {
 
 pub spec fn are_all_known(show: Show, rows: [Row]) -> Bool {
   every row in rows {
-    any model in show.models { unicode.name_key(model.name) == unicode.name_key(row.name) }
+    any model in show.models { name_key(model.name) == name_key(row.name) }
   }
 }
 

@@ -3,14 +3,13 @@ import json { Json }
 import extra/sortable/moves { Move }
 import ./calls { CallTime }
 import ./limits { Limits }
+import ./names { is_same_name }
 import ./promises {
   gains_nothing, only_hands_back_noes, has_handed_back_noes, has_no_namesakes,
   rejects_the_same_names, has_yes, is_sewn_on, keeps_designs, keeps_models, keeps_rejections,
   keeps_reservations, makes_up_no_verdict, time_out,
 }
-import ./wardrobe {
-  Design, Look, LookId, Measurements, Model, ModelId, Pairing, Whereabouts, is_same_name,
-}
+import ./wardrobe { Design, Look, LookId, Measurements, Model, ModelId, Pairing, Whereabouts }
 
 pub type JobMinutes = Int where 1 <= it <= 6000, "Give whole minutes, from 1 to 6000."
 pub data Alteration { work: Text, minutes: JobMinutes, is_sewn: Bool = false }

@@ -1,7 +1,6 @@
 // The people and the clothes.
 import fields
 import json { Json }
-import unicode
 import ./calls { CallTime }
 
 // The lower limit catches a measurement that was taken in inches.
@@ -128,5 +127,3 @@ pub Model is fields.Fields
 pub ModelV1 is Json
 pub Look is Json
 pub Pairing is Json
-
-pub fn is_same_name(a: Str, b: Str) -> Bool { unicode.name_key(a) == unicode.name_key(b) }

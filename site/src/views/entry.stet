@@ -2,8 +2,9 @@
 import unicode
 import widgets/dialog
 import ../rules/edits { Renaming }
+import ../rules/names { is_same_name, name_key }
 import ../rules/sheet { Row, read_rows }
-import ../rules/wardrobe { Cm, Measurements, is_same_name }
+import ../rules/wardrobe { Cm, Measurements }
 
 pub data Entry { name: Text, size: Measurements, renaming: Renaming = :unasked }
 
@@ -69,9 +70,7 @@ pub view EntryDialog(
           </button>
         }
         <button type="button" on.click={on.close()}>"Cancel"</button>
-        <button class="primary" disabled={@is_taken or unicode.trim(@name).is_empty()}>
-          "Save"
-        </button>
+        <button class="primary" disabled={@is_taken or name_key(@name).is_empty()}>"Save"</button>
       </footer>
     </form>
   </dialog.AlertDialog>

@@ -4,9 +4,10 @@ import ./opening { click_through, fill_in, open_file, paste, paste_rows, say_tha
 
 with test_tabs
 
+// A name is kept as it was given, so this leaves out what doesn't show.
 fn wearers(tab: BrowserTab) -> List<Text> {
   tab.click("Fitting room")
-  tab.texts(css(".wearer"))
+  tab.texts(css(".wearer")).map(it => it.replace("\u{ad}", "").replace("\u{200b}", ""))
 }
 
 fn verdicts(tab: BrowserTab) -> List<Text> { tab.texts(css(".verdicts :is(.pairing, .badge)")) }
@@ -56,7 +57,7 @@ test "a paste that has both spellings is refused, and the form takes neither a t
 
 test "the lineup gives whole names to two whose first names read alike" {
   tab = start_show(["Awa\u{ad} Diallo", "Awa Diop"], ["Red gown", "Green dress"])
-  expect wearers(tab).map(it => it.replace("\u{ad}", "")) == ["Awa Diallo?", "Awa Diop?"]
+  expect wearers(tab) == ["Awa Diallo?", "Awa Diop?"]
 }
 
 // The page wrote this when two spaces made another name. The first of her is ruled out of look 1,

@@ -1,5 +1,6 @@
 // How the page names things.
 import ../rules/calls { call_text }
+import ../rules/names { first_name, is_same_name }
 import ../rules/show { Show, Verdict }
 import ../rules/standing { Standing }
 import ../rules/wardrobe { LookId, Model, ModelId, Pairing, Whereabouts }
@@ -13,8 +14,12 @@ pub fn name_of(show: Show, id: ModelId) -> Text {
 // Her first name, unless another model has it too.
 pub fn short_name(show: Show, id: ModelId) -> Text {
   name = name_of(show, id)
-  first = name.cut(' ').0
-  if show.models.count(model => model.name.cut(' ').0 == first) == 1 { first } else { name }
+  first = first_name(name)
+  if show.models.count(model => is_same_name(first_name(model.name), first)) == 1 {
+    first
+  } else {
+    name
+  }
 }
 
 // Such as "look 4 on Awa Diallo". A no that's waiting for its look keeps that look's name.
