@@ -23,6 +23,7 @@ The page pencils in a model for every look that it can. It then proposes the fit
 ## Names
 
 - **A model or a look is known by how its name reads.** Capitals don't count, any run of spaces of any kind is one space, and characters that show nothing, such as a zero-width space or a soft hyphen, are left out. So "Awa Diallo" is one model however she's spaced, and "AwaDiallo" is another. The name is kept as it was first given.
+- **An older save may have twins,** whose names read alike. It opens with both and all their verdicts, and every screen warns of them by name until one is renamed or removed. Until then they're cast as two, a paste goes to the first, and neither's form can be saved under that name.
 
 ## Looks that go out together
 

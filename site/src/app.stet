@@ -20,6 +20,7 @@ import ./views/notebook
 import ./views/order { RunningOrder }
 import ./views/room { FittingRoom }
 import ./views/shows
+import ./views/twins { TwinWarnings }
 import ./views/workbench { SewingList }
 
 const config = site.Config { base: "./" }
@@ -106,6 +107,7 @@ view Page() {
     >
       view label(screen) { {screen.label} }
     </tabs.Tabs>
+    <TwinWarnings show={plan.show}/>
     <main>
       <tabs.Panel id="screens">
         match screens.showing {

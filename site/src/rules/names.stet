@@ -20,6 +20,13 @@ pub fn name_key(name: Str) -> Text {
 
 pub fn is_same_name(a: Str, b: Str) -> Bool { name_key(a) == name_key(b) }
 
+// Each name that comes more than once, as it's first spelled, and how often it comes.
+pub fn shared_names(names: [Text]) -> List<(Text, Int)> {
+  var tally = Map<Text, (Text, Int)>()
+  for name in names { tally.get_or_insert(name_key(name), (name, 0)).1 += 1 }
+  tally.values().filter(((_, count)) => count > 1)
+}
+
 pub fn first_name(name: Str) -> Text {
   unicode.split_where(name, is_space).first_where(word => not name_key(word).is_empty()) else name
 }

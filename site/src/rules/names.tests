@@ -27,3 +27,6 @@ test "names that read differently stay apart" {
   other = each("AwaDiallo", "Awa\u{200b}Diallo", "Awa-Diallo", "Awa Dia llo", "Awà Diallo")
   expect not is_same_name("Awa Diallo", other)
 }
+
+expect shared_names(["A  b", "Ab", "C", "a b", "D", "c\u{ad}", "A\u{a0}B"])
+  == [("A  b", 3), ("C", 2)]
