@@ -110,3 +110,37 @@ test "twin looks are warned of too" {
   expect tab.texts(css(".twins")).size == 1
   expect tab.has_text(css(".twins"), "2 looks are named Red gown.")
 }
+
+test "a no on one twin rules the other out too, and still does once the first is removed" {
+  set_time_limit(120s)
+  tab = open_save(with_twins, is_file: each(false, true))
+  expect wearers(tab) == ["Nobody", "Awa Diallo"] and tab.count(css(".fitting")) == 0
+  edit_row(tab, 1)
+  tab.click("Remove")
+  expect wearers(tab) == ["Nobody", "Awa?"]
+  tab.click(css(".lineup li:first-child .figure"))
+  expect tab.texts(css(".candidate small")) == ["Ruled out"]
+  expect tab.is_disabled("Try look 1 on Awa Diallo")
+  click_through(tab, [
+    "Close",
+    "Undo look 1 on Awa Diallo (removed)",
+    css(".lineup li:first-child .figure"),
+  ])
+  expect not tab.is_disabled("Try look 1 on Awa Diallo")
+}
+
+test "a twin's own yes counts until the one with the no is removed, and she can be respelled" {
+  set_time_limit(120s)
+  tab = open_save(with_twins.replace(`"fits"]`, `"fits"],[{"look":2,"model":4},"fits"]`))
+  expect wearers(tab) == ["Awa Diallo", "Awa Diallo"]
+  edit_row(tab, 1)
+  tab.click("Remove")
+  expect wearers(tab) == ["Nobody", "Awa?"]
+
+  edit_row(tab, 1)
+  tab.type("Name", "Awa DIALLO")
+  click_through(tab, ["Save", "Correction"])
+  expect tab.is_visible("Edit Awa DIALLO") and wearers(tab) == ["Nobody", "Awa?"]
+  tab.click("Undo look 1 on Awa Diallo (removed)")
+  expect wearers(tab) == ["Awa", "Nobody"]
+}
