@@ -2,18 +2,23 @@
 // tested, so they check the proved rules again.
 import json
 import random
-import ./fixtures { planned, small_show }
+import ./fixtures { planned, redesign, sample_size, small_show }
 import ./ledger { Fitting, Ledger }
 import ./plan { Plan }
 import ./planner { replan }
 import ./queue { by_usefulness, fitting_queue }
 import ./steps { Step, after_step, random_steps }
-import ./wardrobe { Design, Whereabouts }
+import ./wardrobe { Design, ModelId, Whereabouts }
 
-// Calls `check` after every step of an evening.
+// Calls `check` after every step of an evening. Some begin with twins, as an older save may.
 fn play(seed: u32, check: fn(Plan, Ledger)) {
   var start = small_show(4 + seed % 3, 2 + seed % 2)
   start.limits.tailors = 1 + seed / 6 % 3
+  if seed % 5 < 2 {
+    start.describe_model(ModelId(1), "M\u{200b}0", sample_size, none)
+  }
+
+  if seed % 7 < 2 { redesign(edit start, 3, it => it.name = "L\u{ad}0") }
   var plan = planned(start), ledger = Ledger(start)
   for step in random_steps(start, seed, 36, (_, _) => true, disguises: true) {
     plan = replan(plan, after_step(plan.show, step))

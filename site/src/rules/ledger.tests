@@ -18,7 +18,7 @@ pub data Garment {
 // A plain "Fits" is a yes with no minutes.
 pub data Fitting { pairing: Pairing, is_yes: Bool, minutes: Int }
 
-// It never forgets a name.
+// It never forgets a name. `closed` has pairings that a question about the cast leaves out.
 pub data Ledger {
   limits: Limits,
   garments: List<Garment>,
@@ -29,6 +29,7 @@ pub data Ledger {
   gone_home: List<ModelId> = [],
   calls: Map<ModelId, CallTime?> = Map(),
   fittings: List<Fitting> = [],
+  closed: List<Pairing> = [],
   ids_given: Int,
 }
 
@@ -78,6 +79,29 @@ fn Ledger.noes_of_model(self, name: Str) -> List<Pairing> {
   noes.filter(it => read_alike(@model_names[it.model], name))
 }
 
+// A no holds for whoever has its two names. Only a twin's own yes outweighs it, while the no's look
+// and model are both in the show.
+pub fn Ledger.is_rejected(self, look: LookId, model: ModelId) -> Bool {
+  has_yes = @fitting(look, model)?.is_yes else false
+  @fittings.any(it => {
+    no = it.pairing
+    not it.is_yes
+      and (no.model == model or read_alike(@model_names[no.model], @model_names[model]))
+      and (no.look == look or read_alike(@look_names[no.look], @look_names[look]))
+      and not (has_yes and @models.has(no.model) and @garments.any(other => other.id == no.look))
+  })
+}
+
+// Twins who both had a no come back with one.
+fn Ledger.drop_repeats(edit self) {
+  var kept = List<Fitting>()
+  for fitting in @fittings {
+    if not kept.has(fitting) { kept.push(fitting) }
+  }
+
+  @fittings = kept
+}
+
 fn Ledger.add_look(edit self, position: Size, name: Str, extra_seconds: Int, is_joined: Bool) {
   @ids_given += 1
   (id, noes) = (LookId(@ids_given), @noes_of_look(name))
@@ -86,6 +110,8 @@ fn Ledger.add_look(edit self, position: Size, name: Str, extra_seconds: Int, is_
   for edit fitting in @fittings {
     if noes.has(fitting.pairing) { fitting.pairing.look = id }
   }
+
+  @drop_repeats()
 }
 
 fn Ledger.add_model(edit self, name: Str, call: CallTime?) {
@@ -98,11 +124,13 @@ fn Ledger.add_model(edit self, name: Str, call: CallTime?) {
   for edit fitting in @fittings {
     if noes.has(fitting.pairing) { fitting.pairing.model = id }
   }
+
+  @drop_repeats()
 }
 
 fn Ledger.describe_look(edit self, look: LookId, design: Design, renaming: Renaming) {
   position = @garments.find_where(it => it.id == look) else panic("it's in the show")
-  is_anothers = @noes_of_look(design.name).any(it => it.look != look)
+  is_anothers = @look_names[look] != design.name and @noes_of_look(design.name).any(it => it.look != look)
   is_in_doubt = @look_names[look] != design.name and @fittings.any(it => it.pairing.look == look)
   if renaming == :replacement or (renaming == :unasked and (is_in_doubt or is_anothers)) {
     @garments.remove(position)
@@ -121,7 +149,7 @@ fn Ledger.describe_model(
   call: CallTime?,
   renaming: Renaming,
 ) {
-  is_anothers = @noes_of_model(name).any(it => it.model != model)
+  is_anothers = @model_names[model] != name and @noes_of_model(name).any(it => it.model != model)
   is_in_doubt = @model_names[model] != name and @fittings.any(it => it.pairing.model == model)
   if renaming == :replacement or (renaming == :unasked and (is_in_doubt or is_anothers)) {
     @note(:change(:remove_model(model)))
@@ -200,7 +228,7 @@ pub fn Ledger.note(edit self, step: Step) {
 pub fn Ledger.may_wear_next(self, wearers: [ModelId?], model: ModelId) -> Bool {
   garment = @garments[wearers.size]
   is_hers = (garment.sewn_for else garment.reserved_for else model) == model
-  is_rejected = @fitting(garment.id, model) is some(fitting) and not fitting.is_yes
+  is_rejected = @is_rejected(garment.id, model) or @closed.has(Pairing { look: garment.id, model })
   is_missed = @gone_home.has(model) and @fitting(garment.id, model) is none
   @models.has(model) and is_hers and not is_rejected and not is_missed and @has_time(wearers, model)
 }
@@ -241,6 +269,7 @@ pub fn Ledger.most_if_the_rest_fit(self) -> Int {
   var lucky = copy self
   for garment in @garments {
     for model in @models.filter(it => not @gone_home.has(it)) {
+      if @is_rejected(garment.id, model) { continue }
       lucky.note(:answer(Pairing { look: garment.id, model }, :fits))
     }
   }
@@ -259,9 +288,7 @@ pub fn Ledger.most_with(self, pairing: Pairing) -> Int {
     (early, late) = (min(at, position), max(at, position))
     wearers = List.filled_by<ModelId?>(late, it => if it == early { pairing.model } else { none })
     if at != position and not @has_time(wearers, pairing.model) {
-      closed = Pairing { look: garment.id, model: pairing.model }
-      bound.fittings.retain(it => it.pairing != closed)
-      bound.fittings.push(Fitting { pairing: closed, is_yes: false, minutes: 0 })
+      bound.closed.push(Pairing { look: garment.id, model: pairing.model })
     }
   }
 
