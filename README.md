@@ -24,6 +24,7 @@ The page pencils in a model for every look that it can. It then proposes the fit
 
 - **A model or a look is known by how its name reads.** Capitals don't count, any run of spaces of any kind is one space, and characters that show nothing, such as a zero-width space or a soft hyphen, are left out. So "Awa Diallo" is one model however she's spaced, and "AwaDiallo" is another. The name is kept as it was first given.
 - **An older save may have twins,** whose names read alike. It opens with both and all their verdicts, and every screen warns of them by name until one is renamed or removed. Until then they're cast as two, a paste goes to the first, and neither's form can be saved under that name.
+- **A No on one twin holds for the other,** who isn't asked to try that look. If she already has a yes in it, that counts until the twin with the No is removed. The No then stays listed under the removed name, and holds for that name until it's undone. The same goes for twin looks.
 
 ## Looks that go out together
 
@@ -56,7 +57,7 @@ These hold of every cast that the page works out, including one from a file (sit
 
 - **A model is never given two looks closer together than the changing time allows,** whether they're cast or only penciled in. The time runs from when she leaves the runway until her next look goes out, allowing for groups.
 - **No model is given two looks that go out together,** even if changing takes no time.
-- **A rejected pairing is neither cast nor penciled in.**
+- **A rejected pairing is neither cast nor penciled in,** under any names that match its own. The one exception is a twin's own yes, as [Names](#names) says.
 - **A look is cast only on a model who has a yes on record in it.** That yes may be from before the measurements were changed.
 - **No look is penciled in for a model who has gone home.**
 - A wearer is one of the show's models, and no look has two.
@@ -138,7 +139,7 @@ How likely a fit is, and how long an alteration takes, are rules of thumb (rules
 - Running out of fittings brings a warning, and doesn't stop you.
 - Verdicts outlast new measurements. If a model or a look has any verdict, a change to its name, even of a capital letter, asks whether that's a correction or a replacement. A correction keeps everything. A replacement removes the old one and adds the new in one step of Undo, and a look keeps its place in the running order.
 - A model or a look that returns under its name, matched as pasting matches names, gets its noes back. Meanwhile they're listed by name, and can be undone. Yeses and reservations don't return, and the fittings that gave those yeses stay used. Names that an older version's save has lost stay lost.
-- A correction can't take the name of one who was removed with noes. Giving that name to one who has no verdicts asks nothing, and is a replacement.
+- A correction can't take the name of one who was removed with noes, unless it only respells the name that it had. Giving that name to one who has no verdicts asks nothing, and is a replacement.
 - Once the card has shown a fitting, it stays through every edit, a reload and another tab's save. It goes when it's answered, you pick another, it can't be tried any more, or the cast is completed. Undoing, redoing and opening a show ask the queue afresh.
 - Each tab keeps its own card, and a new tab starts with the one that was shown last. Another tab's Undo counts as a save, and a show that it opens calls the fitting off.
 - A look that's penciled in for a model who's expected waits for her while there's anything else to try. Then it's offered to those who are here, may wear it, haven't tried it and have no cast look too close to it, with the likeliest fit first. One that's reserved or sewn for her still waits.

@@ -92,7 +92,7 @@ pub live can_redo = @history.can_redo()
 live held: Pairing? = {
   card = try (@own_card.found else @latest_card.value)
   is_completed = @current.is_complete() and not card.was_complete
-  is_wanted = @current.show.can_try(card.pairing) and not is_completed
+  is_wanted = @current.can_try(card.pairing) and not is_completed
   if is_wanted and card.opening == @store.value.opening { card.pairing } else { none }
 }
 
@@ -113,15 +113,16 @@ pub fn hold(pairing: Pairing?) {
 }
 
 // This is none if the pairing can't be tried.
-fn as_altering(show: Show, pairing: Pairing) -> Altering? {
-  if not show.can_try(pairing) { return none }
+fn as_altering(planned: Plan, pairing: Pairing) -> Altering? {
+  if not planned.can_try(pairing) { return none }
+  show = planned.show
   look = show.looks[try show.position_of(pairing.look)]
   Altering { pairing, names: (look.name, (try show.model(pairing.model)).name) }
 }
 
 pub fn start_altering(pairing: Pairing) {
   if answer.running { return }
-  @altering = as_altering(@current.show, pairing)
+  @altering = as_altering(@current, pairing)
 }
 
 pub fn stop_altering() { @altering = none }
@@ -235,7 +236,7 @@ fn follow_other_tab() {
   // A fitting that it has called off mustn't come back, and nor must that fitting's form.
   hold(@held)
   if @altering is some(it)
-      and (@held != it.pairing or as_altering(@current.show, it.pairing) != it) {
+      and (@held != it.pairing or as_altering(@current, it.pairing) != it) {
     @altering = none
   }
 }

@@ -33,7 +33,7 @@ fn pick(tab: BrowserTab, show: Show, pairing: Pairing) {
 fn untried(show: Show) -> List<Pairing> {
   show.looks
     .flat_map(look => show.models.map(model => Pairing { look: look.id, model: model.id }))
-    .filter(pairing => show.can_try(pairing))
+    .filter(pairing => Plan(show, []).can_try(pairing))
 }
 
 fn on_card(tab: BrowserTab, show: Show) -> Pairing? {
@@ -49,7 +49,7 @@ fn on_card(tab: BrowserTab, show: Show) -> Pairing? {
 // The card keeps the fitting that it had, for as long as that's wanted. Then it asks the queue.
 fn due_on_card(shown: Pairing?, before: Plan, after: Plan) -> Pairing? {
   completes = after.is_complete() and not before.is_complete()
-  if shown is some(pairing) and after.show.can_try(pairing) and not completes { return pairing }
+  if shown is some(pairing) and after.can_try(pairing) and not completes { return pairing }
   fitting_queue(after).first()?.pairing
 }
 
@@ -60,7 +60,7 @@ fn look_name(show: Show, id: LookId) -> Text {
 // Whether the page has a control of its own for the step.
 fn is_offered(show: Show, step: Step) -> Bool {
   match step {
-    :answer(pairing, _) => show.can_try(pairing)
+    :answer(pairing, _) => Plan(show, []).can_try(pairing)
     :undo(pairing) => show.verdicts.has(pairing) and is_listed(show, pairing)
     :change(:set_sewn(pairing, is_sewn)) =>
       is_pinned(show, pairing, not is_sewn) and show.can_judge(pairing)

@@ -1,6 +1,7 @@
 // Who's coming, who can go, and who's needed back.
 import extra/text_order
 import ./plan { Plan, keeps_reservation, takes_a_sewn_look }
+import ./promises { is_ruled_out }
 import ./show { Show }
 import ./tape
 import ./wardrobe { Look, Model, ModelId, Pairing }
@@ -48,6 +49,7 @@ spec fn could_be_called_back(plan: Plan, position: Size, model: Model) -> Bool {
     and not takes_a_sewn_look(plan.show, look.id, model.id)
     and keeps_reservation(plan.show, look, model.id)
     and not plan.show.verdicts.has(Pairing { look: look.id, model: model.id })
+    and not is_ruled_out(plan.show, look, model)
     and every role in plan.roles {
       if role.is_cast and role.model == model.id and role.position != position {
         plan.show.can_wear_both(role.position, position)
@@ -70,7 +72,7 @@ pub fn model_to_call_back(plan: Plan, position: Size) -> Model? {
   }
 
   look = plan.show.looks[position]
-  plan.show.candidates(look)
+  plan.candidates(look)
     .filter(
       model => model.whereabouts is :gone_home and plan.show.verdict(look.id, model.id) is none
     )

@@ -130,7 +130,8 @@ fn Ledger.add_model(edit self, name: Str, call: CallTime?) {
 
 fn Ledger.describe_look(edit self, look: LookId, design: Design, renaming: Renaming) {
   position = @garments.find_where(it => it.id == look) else panic("it's in the show")
-  is_anothers = @look_names[look] != design.name and @noes_of_look(design.name).any(it => it.look != look)
+  is_anothers =
+    @look_names[look] != design.name and @noes_of_look(design.name).any(it => it.look != look)
   is_in_doubt = @look_names[look] != design.name and @fittings.any(it => it.pairing.look == look)
   if renaming == :replacement or (renaming == :unasked and (is_in_doubt or is_anothers)) {
     @garments.remove(position)

@@ -2,9 +2,9 @@
 // that breaks the claims here, whatever the search proposes and whatever was saved.
 import json { Json }
 import ./limits { Minutes }
-import ./promises { casts_alike, is_sewn_on }
+import ./promises { casts_alike, is_ruled_out, is_sewn_on }
 import ./show { Show }
-import ./wardrobe { Look, LookId, ModelId, Pairing }
+import ./wardrobe { Look, LookId, Model, ModelId, Pairing }
 
 // A stretch of one tailor's time, in minutes from now.
 pub data Booking { tailor: Size, start: Minutes, end: Minutes }
@@ -16,7 +16,13 @@ pub data Role { position: Size, model: ModelId, is_cast: Bool, booking: Booking?
 pub data Proposal { pairing: Pairing, booking: Booking? = none }
 pub Proposal is Json
 
-pub type Plan { pub readonly show: Show, pub readonly roles: List<Role> }
+// `ruled_out` is kept here, since comparing names is too slow to do for every question.
+pub type Plan { pub readonly show: Show, pub readonly roles: List<Role>, ruled_out: Set<Pairing> }
+  claim every look in @show.looks {
+    every model in @show.models {
+      @ruled_out.has(Pairing { look: look.id, model: model.id }) == is_ruled_out(@show, look, model)
+    }
+  }
   claim every role in @roles { role.position < @show.looks.size }
   // A model is never given two looks closer together than the changing time allows.
   claim every first in @roles {
@@ -33,6 +39,12 @@ pub type Plan { pub readonly show: Show, pub readonly roles: List<Role> }
   // A rejected pairing is neither cast nor penciled in.
   claim every role in @roles {
     @show.verdict(@show.looks[role.position].id, role.model) != some(:no)
+  }
+  // Nor does it return under names that read the same.
+  claim every role in @roles {
+    every model in @show.models {
+      model.id != role.model or not is_ruled_out(@show, @show.looks[role.position], model)
+    }
   }
   // A look counts as cast only after it has been tried on that model.
   claim every role in @roles {
@@ -121,7 +133,7 @@ pub fn Plan.new(take show: Show, proposals: [Proposal]) -> Plan {
     if is_carried_over(earlier, show, proposals) { result.cast_count() == earlier.cast_count() }
   }
 
-  var plan = Plan { show, roles: [] }
+  var plan = Plan { ruled_out: show.ruled_out(), show, roles: [] }
   for at, proposal in proposals {
     invariant every earlier: Plan {
       if is_carried_over(earlier, plan.show, proposals) {
@@ -132,6 +144,7 @@ pub fn Plan.new(take show: Show, proposals: [Proposal]) -> Plan {
       }
     }
 
+    if plan.rules_out(proposal.pairing) { continue }
     role = role_for(plan.show, proposal) else continue
     if plan.roles.all(other => not clash(plan.show, role, other)) { plan.roles.push(role) }
   }
@@ -169,6 +182,37 @@ fn clash(show: Show, a: Role, b: Role) -> Bool {
   if a.model == b.model and not show.can_wear_both(a.position, b.position) { return true }
   (some(one), some(other)) = (a.booking, b.booking) else return false
   one.tailor == other.tailor and one.start < other.end and other.start < one.end
+}
+
+pub fn Plan.rules_out(self, pairing: Pairing) -> Bool { @ruled_out.has(pairing) }
+
+// The models who haven't been ruled out for a look.
+pub fn Plan.candidates(self, look: Look) -> List<Model> {
+  keepers = @show.keepers(look)
+  @show.models.filter(model => {
+    keepers.all(keeper => keeper == model.id)
+      and not @rules_out(Pairing { look: look.id, model: model.id })
+  })
+}
+
+// The same, without those who have gone home and never tried it.
+pub fn Plan.possible_wearers(self, look: Look) -> List<Model> {
+  @candidates(look).filter(model => {
+    model.whereabouts is not :gone_home or @show.verdict(look.id, model.id) is not none
+  })
+}
+
+// Whether a fitting could be done now, and would tell us something.
+pub fn Plan.can_try(self, pairing: Pairing) -> Bool {
+  claim if result { not @show.verdicts.has(pairing) }
+  claim if result {
+    any model in @show.models { model.id == pairing.model and model.whereabouts is :here }
+  }
+
+  position = @show.position_of(pairing.look) else return false
+  is_at_hand = @candidates(@show.looks[position])
+    .any(model => model.id == pairing.model and model.whereabouts is :here)
+  is_at_hand and not @show.verdicts.has(pairing)
 }
 
 pub fn Plan.role_at(self, position: Size) -> Role? {

@@ -103,7 +103,7 @@ fn slot_at(
   worth_of_untried: fn(Size, Model) -> Int,
 ) -> Slot {
   show = plan.show
-  choices = choices_at(show, position, earlier, worth_of_untried).sorted_by(choice => -choice.worth)
+  choices = choices_at(plan, position, earlier, worth_of_untried).sorted_by(choice => -choice.worth)
   wearer = plan.role_at(position)?.model
   Slot {
     pick: choices.first_where(choice => wearer == choice.model),
@@ -114,13 +114,14 @@ fn slot_at(
 }
 
 fn choices_at(
-  show: Show,
+  plan: Plan,
   position: Size,
   earlier: [Proposal],
   worth_of_untried: fn(Size, Model) -> Int,
 ) -> List<Choice> {
+  show = plan.show
   look = show.looks[position]
-  show.possible_wearers(look).filter_map(model => {
+  plan.possible_wearers(look).filter_map(model => {
     pairing = Pairing { look: look.id, model: model.id }
     verdict = show.verdicts.get(pairing)
       else return Choice { model: model.id, worth: worth_of_untried(position, model) }

@@ -28,7 +28,11 @@ pub spec fn casts_alike(before: Show, after: Show) -> Bool {
     and after.looks == before.looks
     and after.limits == before.limits
     and after.models.size == before.models.size
-    and every i in 0..before.models.size { after.models[i].id == before.models[i].id }
+    and identical(after.former_looks, before.former_looks)
+    and identical(after.former_models, before.former_models)
+    and every i in 0..before.models.size {
+      after.models[i].id == before.models[i].id and after.models[i].name == before.models[i].name
+    }
 }
 
 // The first look goes out at once. Each of the others goes out with the look before it if it's
@@ -172,6 +176,19 @@ pub spec fn only_hands_back_noes(before: Show, after: Show) -> Bool {
     and keeps_names_on_verdicts(before, after)
     and rejects_the_same_names(before, after)
     and (has_handed_back_noes(after) or not has_handed_back_noes(before))
+}
+
+// There's a no under their two names. If that's a twin's and they have a yes of their own, it only
+// counts once its look or its model has been removed.
+pub spec fn is_ruled_out(show: Show, look: Look, model: Model) -> Bool {
+  any no, verdict in show.verdicts {
+    verdict is :no
+      and look_goes_by(show, no.look, name_key(look.name))
+      and model_goes_by(show, no.model, name_key(model.name))
+      and (not has_yes(show.verdicts, look.id, model.id)
+        or show.former_looks.has(no.look)
+        or show.former_models.has(no.model))
+  }
 }
 
 spec fn rejects(show: Show, look_key: Text, model_key: Text) -> Bool {

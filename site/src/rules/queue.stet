@@ -1,6 +1,7 @@
 // Chooses which model tries which look next.
 import ./plan { Plan, Role, keeps_reservation, takes_a_sewn_look }
 import ./planner { Prospects, hoped_for_wearers }
+import ./promises { is_ruled_out }
 import ./tape { Chance }
 import ./wardrobe { Model, Pairing }
 
@@ -22,7 +23,8 @@ pub data Suggestion {
   usefulness: Int = 0,
 }
 
-// The pairing has no verdict, its model is here, and its look isn't kept for someone else.
+// The pairing has no verdict, nor a no under its names. Its model is here, and its look isn't kept
+// for someone else.
 spec fn is_open(plan: Plan, fitting: Suggestion) -> Bool {
   look = plan.show.looks.get(fitting.position) else return false
   wearer = fitting.pairing.model
@@ -30,7 +32,9 @@ spec fn is_open(plan: Plan, fitting: Suggestion) -> Bool {
     and not plan.show.verdicts.has(fitting.pairing)
     and not takes_a_sewn_look(plan.show, look.id, wearer)
     and keeps_reservation(plan.show, look, wearer)
-    and any model in plan.show.models { model.id == wearer and model.whereabouts is :here }
+    and any model in plan.show.models {
+      model.id == wearer and model.whereabouts is :here and not is_ruled_out(plan.show, look, model)
+    }
 }
 
 // It's a long shot, in a look that's penciled in for a model who's expected at a call time.
@@ -166,7 +170,7 @@ fn ways_to_make_room(plan: Plan, position: Size) -> List<Suggestion> {
 
   look = plan.show.looks[position]
   var ways = List<Suggestion>()
-  for model in plan.show.candidates(look) {
+  for model in plan.candidates(look) {
     verdict = plan.show.verdict(look.id, model.id) else continue
     if verdict.minutes_to_sew() > plan.show.limits.sewing_minutes { continue }
     for other in blockers(plan, position, model) {
@@ -195,7 +199,7 @@ fn easiest(plan: Plan, prospects: Prospects?, wanted: Size, fittings: [Suggestio
 
 fn untried(plan: Plan, position: Size) -> List<Model> {
   look = plan.show.looks[position]
-  plan.show.possible_wearers(look).filter(model => plan.show.verdict(look.id, model.id) is none)
+  plan.possible_wearers(look).filter(model => plan.show.verdict(look.id, model.id) is none)
 }
 
 // Every fitting of this look that could be done now.

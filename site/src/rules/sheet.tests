@@ -1,6 +1,6 @@
 import random
 import ./calls { read_call }
-import ./fixtures { pair, sample_size, small_show }
+import ./fixtures { pair, planned, sample_size, small_show }
 
 test "rows are read whatever their separators, headings and decimal marks" {
   text = each(
@@ -34,7 +34,7 @@ test "pasting a sheet again doesn't bring back a rejected pairing" {
   add_looks(edit show, read_rows("l0,181,82,61,89"))
   expect show.models.map(model => model.body.height) == [180]
   expect show.looks.map(look => look.cut_for.height) == [181]
-  expect show.candidates(show.looks[0]).is_empty()
+  expect planned(show).candidates(show.looks[0]).is_empty()
 }
 
 test "a look is sketched from its words" {

@@ -3,11 +3,11 @@ import json { Json }
 import extra/sortable/moves { Move }
 import ./calls { CallTime }
 import ./limits { Limits }
-import ./names { is_same_name }
+import ./names { is_same_name, name_key }
 import ./promises {
   gains_nothing, only_hands_back_noes, has_handed_back_noes, has_no_namesakes,
-  rejects_the_same_names, has_yes, is_sewn_on, keeps_designs, keeps_models, keeps_rejections,
-  keeps_reservations, makes_up_no_verdict, time_out,
+  rejects_the_same_names, has_yes, is_ruled_out, is_sewn_on, keeps_designs, keeps_models,
+  keeps_rejections, keeps_reservations, makes_up_no_verdict, time_out,
 }
 import ./wardrobe { Design, Look, LookId, Measurements, Model, ModelId, Pairing, Whereabouts }
 
@@ -234,33 +234,38 @@ pub fn Show.keepers(self, look: Look) -> List<ModelId> {
   if sewn.is_empty() and look.reserved_for is some(model) { [model] } else { sewn }
 }
 
-// The models who haven't been ruled out for a look. The verdict is tested with a pattern, since in
-// Stet 56 a page gets `!= some(:no)` wrong here.
-pub fn Show.candidates(self, look: Look) -> List<Model> {
-  keepers = @keepers(look)
-  @models.filter(model => {
-    keepers.all(keeper => keeper == model.id) and @verdict(look.id, model.id) is not some(:no)
-  })
-}
-
-// The same, without those who have gone home and never tried it.
-pub fn Show.possible_wearers(self, look: Look) -> List<Model> {
-  @candidates(look).filter(model => {
-    model.whereabouts is not :gone_home or @verdict(look.id, model.id) is not none
-  })
-}
-
-// Whether a fitting could be done now, and would tell us something.
-pub fn Show.can_try(self, pairing: Pairing) -> Bool {
-  claim if result { not @verdicts.has(pairing) }
-  claim if result {
-    any model in @models { model.id == pairing.model and model.whereabouts is :here }
+// The pairings that have a no under their two names. In an older save, that may be a twin's. Only
+// a pairing's own yes outweighs that, while the no's look and model are both in the show.
+pub fn Show.ruled_out(self) -> Set<Pairing> {
+  claim every look in @looks {
+    every model in @models {
+      result.has(Pairing { look: look.id, model: model.id }) == is_ruled_out(self, look, model)
+    }
   }
 
-  position = @position_of(pairing.look) else return false
-  is_at_hand = @candidates(@looks[position])
-    .any(model => model.id == pairing.model and model.whereabouts is :here)
-  is_at_hand and not @verdicts.has(pairing)
+  looks = @looks.map(look => (look.id, name_key(look.name)))
+  models = @models.map(model => (model.id, name_key(model.name)))
+  var pairings = Set<Pairing>()
+  for no, verdict in @verdicts {
+    if verdict is not :no { continue }
+    is_left_behind = @former_looks.has(no.look) or @former_models.has(no.model)
+    for look in namesakes(looks, @former_looks, no.look) {
+      for model in namesakes(models, @former_models, no.model) {
+        if is_left_behind or @verdict(look, model) is none | some(:no) {
+          pairings.add(Pairing { look, model })
+        }
+      }
+    }
+  }
+
+  pairings
+}
+
+// Those in the show who go by the name that `id` has or had. `keys` has each one's name key.
+fn namesakes<Id: Key + Copy>(keys: [(Id, Text)], former: Map<Id, Text>, id: Id) -> List<Id> {
+  key = former.get(id).map(name => name_key(name))
+    else (keys.first_where(it => it.0 == id)?.1 else return [])
+  keys.filter(it => it.1 == key).map(it => it.0)
 }
 
 pub fn Show.model_has_verdicts(self, id: ModelId) -> Bool {
@@ -331,7 +336,7 @@ pub fn Show.insert_look(edit self, position: Size, design: Design) {
 pub fn Show.describe_look(edit self, id: LookId, design: Design) {
   spec is_free = not (old self).look_left_noes(design.name)
   claim @looks == (old @looks).map(look => {
-    if look.id == id and (look.name == design.name or is_free) {
+    if look.id == id and (is_same_name(look.name, design.name) or is_free) {
       design.as_look(id, look.reserved_for)
     } else {
       look
@@ -345,7 +350,10 @@ pub fn Show.describe_look(edit self, id: LookId, design: Design) {
   claim if has_handed_back_noes(old self) { has_handed_back_noes(self) }
 
   position = @position_of(id) else return
-  if design.name != @looks[position].name and @look_left_noes(design.name) { return }
+  if not is_same_name(@looks[position].name, design.name) and @look_left_noes(design.name) {
+    return
+  }
+
   @looks[position] = design.as_look(id, @looks[position].reserved_for)
 }
 
@@ -401,7 +409,7 @@ pub fn Show.add_model(edit self, name: Str, body: Measurements, call: CallTime?)
 pub fn Show.describe_model(edit self, id: ModelId, name: Str, body: Measurements, call: CallTime?) {
   spec is_free = not (old self).model_left_noes(name)
   claim @models == (old @models).map(model => {
-    if model.id == id and (model.name == name or is_free) {
+    if model.id == id and (is_same_name(model.name, name) or is_free) {
       Model { ..model, name, body, call }
     } else {
       model
@@ -415,7 +423,7 @@ pub fn Show.describe_model(edit self, id: ModelId, name: Str, body: Measurements
   claim if has_handed_back_noes(old self) { has_handed_back_noes(self) }
 
   index = @models.find_where(model => model.id == id) else return
-  if name != @models[index].name and @model_left_noes(name) { return }
+  if not is_same_name(@models[index].name, name) and @model_left_noes(name) { return }
   @models[index] = Model { ..@models[index], name, body, call }
 }
 

@@ -1,5 +1,5 @@
 import json
-import ./fixtures { hem, join, pair, redesign, sample_size, small_show }
+import ./fixtures { planned, hem, join, pair, redesign, sample_size, small_show }
 
 test "a verdict stands until it's undone" {
   var show = small_show(1, 1)
@@ -130,7 +130,7 @@ test "a model and a look that are removed and added again start with no yeses" {
     show.add_look(Design { name: "Gown", cut_for: sample_size })
     show.add_model("Ann", sample_size, none)
     pairing = Pairing { look: show.looks[0].id, model: show.models[0].id }
-    expect show.can_try(pairing)
+    expect planned(show).can_try(pairing)
     show.record(pairing, :fits)
     show.cut_look(pairing.look)
     show.remove_model(pairing.model)
@@ -179,5 +179,5 @@ test "an older save opens, and a name that it has lost stays lost" {
     "looks":[\{"id":2,"name":"Gown","cut_for":\{"height":178,"bust":83,"waist":61,"hips":90}}]}
     """)
   show.add_model("Ann", sample_size, none)
-  expect show.can_try(pair(2, 3)) and show.fittings_left() == 59
+  expect planned(show).can_try(pair(2, 3)) and show.fittings_left() == 59
 }

@@ -1,6 +1,6 @@
 // Where a pairing stands in the plan, and if it isn't in it, why not.
 import ./plan { Plan }
-import ./wardrobe { ModelId }
+import ./wardrobe { ModelId, Pairing }
 
 // A model who's `free` could wear the look, but it has gone to someone else. One who has
 // `gone_home` left without trying it.
@@ -17,7 +17,7 @@ pub type Standing =
 pub fn standing_of(plan: Plan, position: Size, model: ModelId) -> Standing {
   look = plan.show.looks[position]
   verdict = plan.show.verdict(look.id, model)
-  if verdict is some(:no) { return :rejected }
+  if plan.rules_out(Pairing { look: look.id, model }) { return :rejected }
   if plan.role_at(position) is some(role) and role.model == model {
     return if role.is_cast { :cast } else { :penciled }
   }

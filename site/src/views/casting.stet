@@ -106,7 +106,7 @@ view Candidates(plan: Plan, position: Size, on.choose: Pairing) {
         (_, none) => <button
           class="small"
           aria-label="Try {name}"
-          disabled={not plan.show.can_try(pairing)}
+          disabled={not plan.can_try(pairing)}
           on.click={on.choose(pairing)}
         >
           "Try now"

@@ -78,7 +78,7 @@ pub view EntryDialog(
     <RenamingDialog
       name={known.name}
       new_name={entry.name}
-      is_returning={left_noes(entry.name)}
+      is_returning={left_noes(entry.name) and not is_same_name(known.name, entry.name)}
       on.answer={save(Entry { ..entry, renaming: value })}
       on.close={@in_question = none}
     />

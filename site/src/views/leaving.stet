@@ -65,7 +65,7 @@ pub view LeavingDialog(plan: Plan) {
           <button
             class="small"
             aria-label="Try {words.pairing(plan.show, pairing)}"
-            disabled={not plan.show.can_try(pairing)}
+            disabled={not plan.can_try(pairing)}
             on.click={try_now(pairing)}
           >
             "Try now"
