@@ -93,3 +93,41 @@ test "a bad call time is refused with its row, unless the sheet is of looks" {
   expect problem_in(text.replace("Call", "Call,call"))
     .starts_with("Several columns could be the call")
 }
+
+test "names come from the column that's headed Name, or else from the first" {
+  text = each(
+    "No,NAME,Height,Bust,Waist,Hips\n1,Bea,180,85,63,92",
+    "Model,Height,Bust,Waist,Hips\nBea,180,85,63,92",
+    "Model,Agency name,Height,Bust,Waist,Hips\nBea,Viva,180,85,63,92",
+  )
+  expect read_rows(text).map(row => (row.name, row.size.waist)) == [("Bea", 63)]
+  expect problem_in("Name,Height,Bust,Waist,Hips,name\nBea,180,85,63,92,Viva")
+    == "Several columns could be the name. Head just one of them “Name”."
+}
+
+test "a name needs a letter, of any script" {
+  for name in ["3", "#3", "3\u{3164}"] {
+    expect problem_in("Look,Height,Bust,Waist,Hips\n{name},178,83,61,90")
+      == "Row 2, {name}: a name needs a letter. If the names are in another column, head it “Name”."
+  }
+
+  for name in ["3b", "秋", "Ωμέγα", "نور"] { expect problem_in("{name},178,83,61,90") == "" }
+}
+
+test "the waist is read under a plain heading, or else under Waist size, and under no other" {
+  row = "Red gown,178,83,112,61,90"
+  for waist in ["Waist", "Waist size"] {
+    text = "Name,Height (cm),Bust,Waist to floor,{waist},Hips\n{row}"
+    expect read_rows(text)[0].size.waist == 61
+  }
+
+  for headings in ["Waist to floor,Natural waist", "Length,Natural waist", "Length,Middle"] {
+    expect problem_in("Name,Height,Bust,{headings},Hips\n{row}")
+      == "No column is sure to be the waist. Head a column “Waist”."
+  }
+}
+
+test "a first row isn't taken for headings just because it mentions a measurement" {
+  text = "High waist gown,178,82,61,89,Height is fine,Bust dart,Hips lined"
+  expect read_rows(text).map(row => (row.name, row.size)) == [("High waist gown", sample_size)]
+}
