@@ -52,26 +52,43 @@ test "a column isn't taken for a measurement just because its heading begins the
   expect read_rows(text).map(row => row.size) == [sample_size]
 }
 
-test "each measurement comes from its own column, whatever others a sheet has" (seed: u32) {
-  var rng = random.new(seed), columns = List<(Text, Int)>(), is_clear = true
+test "each name and measurement comes from its own column, or else the sheet is refused" (
+  seed: u32,
+) {
+  var rng = random.new(seed), columns = List<(Text, Text)>(), unclear = List<Text>()
   for measure in Measure.all {
-    (ending, is_plain) =
-      [("", true), (" (cm)", true), (" in cm", true), (" size", false)][rng.below(4)]
-    columns.push(("{measure.label}{ending}", sample_size.at(measure)))
-    for other in [" (in)", " to floor"] {
-      if rng.below(3) > 0 { continue }
-      columns.push(("{measure.label}{other}", 70))
-      is_clear = is_clear and is_plain
+    (label, size) = (measure.label, "{sample_size.at(measure)}")
+    plain = [0, 0, 1, 1, 1, 1, 1, 1, 1, 1, 1, 2][rng.below(12)]
+    sized = [0, 0, 1, 1, 1, 2][rng.below(6)]
+    for _ in 0..plain {
+      ending = ["", " cm", ", cm", " (cm)", " in cm", "\u{a0}(CM) "][rng.below(6)]
+      columns.push(("{label}{ending}", size))
     }
+
+    for _ in 0..sized {
+      columns.push(("{label} size", if plain == 0 { size } else { "70" }))
+    }
+
+    for other in ["{label} (in)", "{label} to floor", "Full {label}", "{label} size (in)"] {
+      if rng.below(3) == 0 { columns.push((other, "70")) }
+    }
+
+    if plain == 2 or (plain == 0 and sized != 1) { unclear.push(label) }
+  }
+
+  columns += [("No.", "1"), ("Name of agency", "Viva")]
+  is_headed = rng.below(2) == 0
+  if is_headed {
+    columns.push((["Name", " NAME", "name\u{200b}"][rng.below(3)], "Inès"))
   }
 
   rng.shuffle(edit columns)
-  headings = columns.map(it => it.0).join("\t")
-  text = "Name\t{headings}\nInès\t{columns.map(it => "{it.1}").join("\t")}"
-  if is_clear {
-    expect read_rows(text).map(row => row.size) == [sample_size]
-  } else {
-    expect problem_in(text).starts_with("Several columns could be the ")
+  if not is_headed { columns.insert(0, ("Model", "Inès")) }
+
+  text = "{columns.map(it => it.0).join("\t")}\n{columns.map(it => it.1).join("\t")}"
+  match unclear.first() {
+    none => expect read_rows(text).map(row => (row.name, row.size)) == [("Inès", sample_size)]
+    some(label) => expect problem_in(text).ends_with(" “{label}”.")
   }
 }
 
