@@ -26,6 +26,13 @@ The page pencils in a model for every look that it can. It then proposes the fit
 - **An older save may have twins,** whose names read alike. It opens with both and all their verdicts, and every screen warns of them by name until one is renamed or removed. Until then they're cast as two, a paste goes to the first, and neither's form can be saved under that name.
 - **A No on one twin holds for the other,** who isn't asked to try that look. If she already has a yes in it, that counts until the twin with the No is removed. The No then stays listed under the removed name, and holds for that name until it's undone. The same goes for twin looks.
 
+## Pasting a sheet
+
+- **With no headings,** each row has a name, and then the height, bust, waist and hips in centimeters.
+- **Names come from the column headed just "Name",** in capitals or not, or else from the first column. Two such columns are refused. So is a name with no letter of any script, such as "3", and a name that comes twice.
+- **A measurement is read only under a plain heading:** "Waist", "Waist cm", "Waist, cm", "Waist (cm)" or "Waist in cm", and likewise for Height, Bust and Hips. Failing those, it's read under "Waist size". With none of them, or two that are as good, the paste is refused, and the message says what to head the column. So "Waist to floor", "Natural waist" and "Waist size (cm)" are never read.
+- A refused paste changes nothing.
+
 ## Looks that go out together
 
 - **Tick "Goes out with the look before" in a look's form to join it.** It goes out at the same moment as the look before it, and the next look that isn't joined follows after the usual seconds between looks. Several in a row make one group. Each look keeps its own number and its own fittings.
@@ -152,7 +159,7 @@ How likely a fit is, and how long an alteration takes, are rules of thumb (rules
 - Undo and Redo say what they changed, in a message that shows on every screen. It names the look and the model of each verdict or tick.
 - If an older version stored a show with a look reserved for someone outside it, that show opens with the reservation lifted.
 - An open form starts over if another tab changes what it shows.
-- A pasted sheet's first column has the names. If several headings begin with "Waist", the plain one is used, and with no plain one the paste is refused.
+- A pasted sheet's first row is taken for headings if it has one that begins with each measurement, or has words and no figures in its second to fifth cells. Headings are matched as names are.
 - A second answer within 0.6 seconds is ignored, so that a double click can't pass a look untried.
 
 ## The code

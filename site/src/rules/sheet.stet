@@ -22,8 +22,11 @@ fn CallCell.instead_of(self, known: CallTime?) -> CallTime? {
 pub data Row { name: Text, size: Measurements, words: List<Text>, call: CallCell = :no_column }
 pub data Problem { message: Text }
 
-// The first column has the names. The measurements follow in their usual order, unless the first
-// row has their headings. Only models have call times, so a sheet of looks is read without them.
+// Where a row has its name, its measurements in their usual order, and any call time.
+data Columns { name: Size = 0, sizes: List<Size> = [1, 2, 3, 4], call: Size? = none }
+
+// Each row has a name and then the measurements, unless the first row has headings. Only models
+// have call times, so a sheet of looks is read without them.
 pub fn read_rows(text: Str, with_calls: Bool = false) -> List<Row> {
   separator = csv.guess_separator(text)
   repaired = csv.repair(text, separator, csv.Leniency { quotes: :allow_bare })
@@ -31,13 +34,15 @@ pub fn read_rows(text: Str, with_calls: Bool = false) -> List<Row> {
     fail Problem { message: "Row {e.line} can't be read. Check its quotation marks." }
   }
 
-  headed = columns_of(lines.first() else [])
-  calls = if with_calls and headed is not none { call_column(lines[0]) } else { none }
-  var rows = List<Row>()
+  // Headings are matched as names are, by how they read.
+  top = (lines.first() else []).map(cell => name_key(cell))
+  is_headed = are_headings(top)
+  columns = if is_headed { columns_under(top, with_calls) } else { Columns {} }
+  var rows = List<Row>(), keys = Set<Text>()
   for index, cells in lines {
-    if (index == 0 and headed is not none) or cells.all(cell => cell.is_blank()) { continue }
-    row = read_row(cells, headed else [1, 2, 3, 4], calls, index + 1)
-    if rows.any(other => is_same_name(other.name, row.name)) {
+    if (index == 0 and is_headed) or cells.all(cell => cell.is_blank()) { continue }
+    row = read_row(cells, columns, index + 1)
+    if not keys.add(name_key(row.name)) {
       fail Problem { message: "{row.name} comes twice. Give each row its own name." }
     }
 
@@ -47,51 +52,61 @@ pub fn read_rows(text: Str, with_calls: Bool = false) -> List<Row> {
   rows
 }
 
-// Returns none if the cells aren't a row of headings.
-fn columns_of(cells: [Text]) -> List<Size>? {
-  headings = cells.map(cell => cell.trim().lower_ascii())
-  if not Measure.all.all(measure => headings.any(it => it.starts_with(measure.name))) {
-    return none
-  }
-
-  Measure.all.map(measure => column_of(measure, headings))
+// A row has headings if it names every measurement, or has only words where they'd usually be.
+fn are_headings(cells: [Text]) -> Bool {
+  usual = Columns {}.sizes.filter_map(column => cells.get(column)).join("")
+  Measure.all.all(measure => cells.any(it => it.starts_with(measure.name)))
+    or (not usual.is_empty() and not usual.bytes.any(it => it.is_digit()))
 }
 
-// "Waist size" will do by itself, but beside "Waist to floor" only a plain heading is sure.
+fn columns_under(headings: [Text], with_calls: Bool) -> Columns {
+  Columns {
+    name: only_column(headings, "name", "Name", it => it == "name") else 0,
+    sizes: Measure.all.map(measure => column_of(measure, headings)),
+    call: if with_calls {
+      only_column(headings, "call time", "Call", it => it == "call")
+    } else {
+      none
+    },
+  }
+}
+
+// Other words may make it another measurement, as in "Waist to floor", so they're never guessed at.
 fn column_of(measure: Measure, headings: [Text]) -> Size {
-  var columns = List<Size>(), plain = List<Size>()
-  for column, heading in headings {
-    rest = heading.strip_prefix(measure.name) else continue
-    columns.push(column)
-    if rest.trim() is "" | "cm" | ", cm" | "(cm)" | "in cm" { plain.push(column) }
-  }
+  (word, label) = (measure.name, measure.label)
+  plain = only_column(headings, word, label, it => {
+    it.strip_prefix(word)?.trim() is some("" | "cm" | ", cm" | "(cm)" | "in cm")
+  })
 
-  best = if plain.is_empty() { columns } else { plain }
-  [only] = best else fail Problem {
-    message: "Several columns could be the {measure.name}. Head just one of them “{measure.label}”.",
-  }
-
-  only
+  if plain is some(column) { return column }
+  only_column(headings, word, label, it => it.strip_prefix(word)?.trim() is some("size"))
+    else fail Problem { message: "No column is sure to be the {word}. Head a column “{label}”." }
 }
 
-fn call_column(headings: [Text]) -> Size? {
-  if headings.count(is_call_heading) > 1 {
+fn only_column(headings: [Text], what: Str, label: Str, is_wanted: fn(Text) -> Bool) -> Size? {
+  if headings.count(is_wanted) > 1 {
     fail Problem {
-      message: "Several columns could be the call time. Head just one of them “Call”.",
+      message: "Several columns could be the {what}. Head just one of them “{label}”.",
     }
   }
 
-  headings.find_where(is_call_heading)
+  headings.find_where(is_wanted)
 }
 
-fn is_call_heading(heading: Text) -> Bool { unicode.trim(heading).equals_no_case_ascii("call") }
+fn read_row(cells: [Text], columns: Columns, number: Int) -> Row {
+  name = unicode.trim(cells.get(columns.name) else "")
+  key = name_key(name)
+  if key.is_empty() { fail Problem { message: "Row {number} has no name." } }
 
-fn read_row(cells: [Text], columns: [Size], calls: Size?, number: Int) -> Row {
-  name = unicode.trim(cells[0])
-  if name_key(name).is_empty() { fail Problem { message: "Row {number} has no name." } }
+  // A bare number is a place in some order, and may be another's in the next sheet.
+  if not key.chars.any(c => unicode.is_letter(c)) {
+    fail Problem {
+      message: "Row {number}, {name}: a name needs a letter. If the names are in another column, head it “Name”.",
+    }
+  }
 
   sizes = Measure.all.map(measure => {
-    read_cm(cells.get(columns[Int(measure)]) else "") else fail Problem {
+    read_cm(cells.get(columns.sizes[Int(measure)]) else "") else fail Problem {
       message: "Row {number}, {name}: give the {measure.name} in centimeters, from 45 to 250.",
     }
   })
@@ -100,7 +115,7 @@ fn read_row(cells: [Text], columns: [Size], calls: Size?, number: Int) -> Row {
   var words = List<Text>()
   all_text = cells.join(" ").lower_ascii()
   for word in all_text.split(' ') { words.push(word) }
-  call = read_call_cell(cells, calls) else fail Problem {
+  call = read_call_cell(cells, columns.call) else fail Problem {
     message: "Row {number}, {name}: give the call time as 19:30, 19h30 or 19h, from 0:00 to 23:59.",
   }
 
