@@ -66,6 +66,20 @@ test "staying with a model costs the fittings and saves the changes that README.
   expect totals(by_usefulness) == (477, 605, 583)
 }
 
+test "with too few models, the queue runs out soon after the cast stops growing" {
+  set_time_limit(120s)
+  var show = sample_show()
+  for model in copy show.models[11..] { show.remove_model(model.id) }
+  var plan = planned(show)
+  while fitting_queue(plan).first() is some(next) {
+    expect show.verdicts.size < 45
+    show.record(next.pairing, :fits)
+    plan = replan(plan, show)
+  }
+
+  expect plan.cast_count() >= 37
+}
+
 fn move(edit plan: Plan, id: ModelId, place: Whereabouts) {
   var show = copy plan.show
   show.set_whereabouts(id, place)

@@ -179,3 +179,21 @@ test "with nothing to try, the page says who's expected, soonest first" {
   tab.click("Ann has come")
   expect tab.texts(css(".fitting h2")) == ["Ann tries look 1"]
 }
+
+test "once the cast is as full as it can be, no more fittings are asked for" {
+  set_time_limit(120s)
+  tab = start_show(["Ann", "Fay", "Gia", "Ida"], ["One", "Two", "Three", "Four", "Five"])
+  for _ in 0..4 { say_that(tab, "Fits") }
+  expect tab.count(css(".fitting")) == 0 and tab.is_visible("No fitting is left for look 5.")
+  expect tab.texts(css(".figures dd"))[..2] == ["4 of 5", "56 of 60"]
+
+  click_through(tab, [css(".lineup li:last-child .figure"), "Try look 5 on Ann"])
+  expect tab.texts(css(".fitting h2")) == ["Ann tries look 5"]
+  click_through(tab, [css(".tools [aria-label=Undo]"), "Redo"])
+
+  paste(tab, "Models", ["Eve"])
+  tab.click("Fitting room")
+  expect tab.texts(css(".fitting h2")) == ["Eve tries look 5"]
+  say_that(tab, "Fits")
+  expect tab.is_visible("The cast is complete.")
+}
