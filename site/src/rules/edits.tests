@@ -122,9 +122,10 @@ test "joining or parting any look changes no verdict, and no look's number" (see
   })
 }
 
-test "once anyone has gone home, every fitting that's proposed could help without her" (seed: u32) {
+test "every fitting that's proposed could add to the cast, without those who have gone home" (
+  seed: u32,
+) {
   play(seed, (plan, ledger) => {
-    if not ledger.gone_home.any(it => ledger.models.has(it)) { return }
     for next in fitting_queue(plan) { expect ledger.most_with(next.pairing) > plan.cast_count() }
   })
 }
