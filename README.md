@@ -18,7 +18,7 @@ It opens on a sample show, part way through its fittings. For your own, press **
 - **Sewing list.** Each tailor has her jobs, within the hours left. Tick them off as they're sewn.
 - **File** saves the show for another device. If the browser's own copy can't be read, it's offered as a download, exactly as it was stored: beside the warning, and under File for as long as the browser keeps it.
 
-The page pencils in a model for every look that it can. It then proposes the fitting on which most of a look's hopes rest, so that the hard looks are settled while there's still room to reshuffle, and stays with that model for her other looks. If a look is stuck, it works out which yeses would make room for it, and asks for the least likely of them first.
+The page pencils in a model for every look that it can. It then proposes the fitting on which most of a look's hopes rest, so that the hard looks are settled while there's still room to reshuffle, and stays with that model for her other looks. If a look is stuck, it works out which yeses would make room for it, and asks for the least likely of them first. A fitting for a stuck look, or to make room for one, is only proposed if the search finds a way for it to add to the cast. You can still pick any other from the lineup.
 
 ## Names
 
@@ -127,7 +127,7 @@ app.stet lists which parts of the page may do what, and that binds code that's a
 
 An empty plan and an empty queue would keep those rules, so that they're good ones is only tested.
 
-- Random evenings of up to six looks, four models and three tailors are played beside a plain ledger (rules/edits.tests). They have extra changing time, looks that are joined and parted, reservations, sewn looks, undone verdicts, moved looks, new names, call times, models who come and go home, and models and looks that are removed and return. After each step, the search fills as many looks as trying every assignment does. With nobody expected, the queue only runs out when no answers from those who are here could cast another look. Whoever is away, it doesn't run out while an idle model could try an uncast look, though these evenings have no long shots to hold back. It begins with the last model's penciled looks, and once anyone has gone home, every fitting in it could help without her. In a larger show, even one of eight looks, the search can miss a fuller cast, or the fittings that would lead to one.
+- Random evenings of up to six looks, four models and three tailors are played beside a plain ledger (rules/edits.tests). They have extra changing time, looks that are joined and parted, reservations, sewn looks, undone verdicts, moved looks, new names, call times, models who come and go home, and models and looks that are removed and return. After each step, the search fills as many looks as trying every assignment does. With nobody expected, the queue only runs out when no answers from those who are here could cast another look. Whoever is away, it doesn't run out while an idle model could try an uncast look, though these evenings have no long shots to hold back. It begins with the last model's penciled looks, and every fitting in it could add to the cast, without those who have gone home. In a larger show, even one of eight looks, the search can miss a fuller cast, or the fittings that would lead to one.
 - Over twelve simulated evenings of the sample, the queue's order takes fewer fittings in all than going down the running order does. Six more have the models come in threes and go home, and end with no look left in pencil.
 - All the rules' tests run natively, and again as JavaScript (site/test/rules-as-javascript.sh).
 - Page tests take each kind of step by its controls, and compare what's saved and the lineup with the natively run rules (evening.tests). They also check the card after each step, through reloads and in a second tab, and what Undo and Redo say of it. Others read back the figures, the Running order's times, the board, the call sheet and the sewing list, and try joining looks, sending home, calling back, printing, a phone's tabs, renaming, pasting, the keys, files, saves that can't be read, and a second tab that saves while a form is open.
@@ -151,7 +151,6 @@ How likely a fit is, and how long an alteration takes, are rules of thumb (rules
 - Each tab keeps its own card, and a new tab starts with the one that was shown last. Another tab's Undo counts as a save, and a show that it opens calls the fitting off.
 - A look that's penciled in for a model who's expected waits for her while there's anything else to try. Then it's offered to those who are here, may wear it, haven't tried it and have no cast look too close to it, with the likeliest fit first. One that's reserved or sewn for her still waits.
 - The latest verdict is the last that's still on record, so undoing it goes back to the model before. The queue stays with her even for a penciled look that's a long shot.
-- Once anyone has gone home, a fitting for a stuck look is only proposed if the search finds a way for it to add to the cast. So those that couldn't help at all are left out too. You can still pick one from the lineup.
 - Sending home a model who's Expected also asks, if she has penciled looks, but she can't try them until she's Here. The question goes if another tab changes her.
 - A model who's called back keeps her call time. Giving a known model a time, or clearing it, doesn't move her. A replacement is a newcomer, so she's Expected if the form has a time.
 - Only a column headed just "Call", in capitals or not, has call times. Two such columns are refused, and a sheet of looks ignores it.

@@ -65,9 +65,7 @@ pub fn fitting_queue(plan: Plan) -> List<Suggestion> {
 pub fn by_usefulness(plan: Plan) -> List<Suggestion> {
   claim every suggestion in result { is_open(plan, suggestion) }
 
-  has_anyone_gone = plan.show.models.any(model => model.whereabouts is :gone_home)
-  prospects = if has_anyone_gone { some(Prospects(plan)) } else { none }
-
+  prospects = Prospects(plan)
   var queue = List<Suggestion>()
   for position in plan.show.positions() {
     suggestion = suggestion_for(plan, prospects, position) else continue
@@ -131,7 +129,7 @@ fn way_round(plan: Plan) -> Suggestion? {
   needed.min_by(fitting => fitting.chance)
 }
 
-fn suggestion_for(plan: Plan, prospects: Prospects?, position: Size) -> Suggestion? {
+fn suggestion_for(plan: Plan, prospects: Prospects, position: Size) -> Suggestion? {
   claim if result is some(fitting) { is_open(plan, fitting) }
 
   role = plan.role_at(position) else return easiest(
@@ -189,12 +187,12 @@ fn blockers(plan: Plan, position: Size, model: Model) -> List<Size> {
   plan.roles.filter(role => role.booking is not none).map(role => role.position)
 }
 
-// The fitting whose model has the fewest looks to give up, and then the best chance. Once anyone
-// has gone home there are `prospects`, and it has to be able to cast the wanted look without her.
-fn easiest(plan: Plan, prospects: Prospects?, wanted: Size, fittings: [Suggestion]) -> Suggestion? {
+// The fitting whose model has the fewest looks to give up, and then the best chance, of those that
+// could add the wanted look to the cast.
+fn easiest(plan: Plan, prospects: Prospects, wanted: Size, fittings: [Suggestion]) -> Suggestion? {
   fittings
     .sorted_by(it => (plan.in_the_way(it.position, it.pairing.model).size, -it.chance))
-    .first_where(it => prospects?.could_add(wanted, it.position, it.pairing.model) else true)
+    .first_where(it => prospects.could_add(wanted, it.position, it.pairing.model))
 }
 
 fn untried(plan: Plan, position: Size) -> List<Model> {

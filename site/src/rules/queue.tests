@@ -107,7 +107,7 @@ test "a look isn't given up while fittings further off could make room for it" {
   expect planned(show).cast_count() == 4
 }
 
-test "a fitting that could fill a look comes before one that couldn't" {
+test "a fitting that could fill a look is proposed, and one that couldn't isn't" {
   var show = two_moves_from_complete(8)
   for look in [4, 5] {
     for model in 0..3 { show.record(pair(look, model), :no) }
@@ -116,7 +116,7 @@ test "a fitting that could fill a look comes before one that couldn't" {
   // These two can't both be worn, whatever is tried.
   for look in [6, 7] { show.reserve(show.looks[look].id, show.models[0].id) }
   show.record(pair(6, 0), :fits)
-  expect queued(show).map(it => it.0) == [pair(0, 2), pair(7, 0)]
+  expect queued(show).map(it => it.0) == [pair(0, 2)]
 }
 
 test "a model who has gone home is no understudy" {

@@ -66,9 +66,21 @@ test "staying with a model costs the fittings and saves the changes that README.
   expect totals(by_usefulness) == (477, 605, 583)
 }
 
+fn pasted_show() -> Show {
+  var show = sample_show()
+  for look in copy show.looks {
+    show.describe_look(look.id, Design { ..look.design(), extra_seconds: 0 })
+  }
+
+  show
+}
+
 test "with too few models, the queue runs out soon after the cast stops growing" {
   set_time_limit(120s)
-  var show = sample_show()
+
+  // Pasted looks take no extra time. The sample's last two do, so two models have one look fewer.
+  (start, most) = each((pasted_show(), 37), (sample_show(), 35))
+  var show = copy start
   for model in copy show.models[11..] { show.remove_model(model.id) }
   var plan = planned(show)
   while fitting_queue(plan).first() is some(next) {
@@ -77,7 +89,7 @@ test "with too few models, the queue runs out soon after the cast stops growing"
     plan = replan(plan, show)
   }
 
-  expect plan.cast_count() >= 37
+  expect plan.cast_count() == most
 }
 
 fn move(edit plan: Plan, id: ModelId, place: Whereabouts) {
