@@ -1,6 +1,6 @@
 import test_tabs { BrowserTab, css, open_tab }
 import ../rules/fixtures { small_show }
-import ./opening { click_through, open_file, open_show, say_that, start_slow_show }
+import ./opening { click_through, open_file, open_show, say_that, start_show, start_slow_show }
 
 with test_tabs
 
@@ -90,4 +90,20 @@ test "when another tab sends her home, the card and the question about her go fo
   expect first.texts(css(".wearer")) == ["Bea"]
   second.click("She's here: Ann")
   expect first.count(css("dialog")) == 0
+}
+
+test "a model isn't free to go while the queue has her down for a look with no wearer" {
+  set_time_limit(120s)
+  tab = start_show(["Ann", "Bea"], ["Red gown", "Blue suit"])
+  for answer in ["Fits", "No"] { say_that(tab, answer) }
+  expect card(tab) == ["Bea tries look 1"]
+  expect here(tab) == ["Ann", "Look 2", "Bea", "On the card · Look 1"]
+  tab.click("Send home: Ann")
+  expect tab.texts(css(".leaving li div")) == ["2. Blue suit"]
+  expect not tab.is_disabled("Try look 2 on Ann")
+
+  tab.click("Cancel")
+  say_that(tab, css(".answers .no"))
+  expect tab.is_visible("No fitting is left for look 2.")
+  expect here(tab) == ["Ann", "Free to go", "Bea", "Free to go"]
 }

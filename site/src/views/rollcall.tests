@@ -1,6 +1,6 @@
 import test_tabs { BrowserTab, css }
 import ../rules/fixtures { hem }
-import ./opening { click_through, give, say_that, start_slow_show }
+import ./opening { click_through, give, say_that, start_show, start_slow_show }
 
 with test_tabs
 
@@ -57,4 +57,19 @@ test "a look that's reserved for a model who left it untried says so, and goes t
   tab.click(css(".figure"))
   expect tab.texts(css(".candidate small")) == ["Kept for Ann, who has gone home", "Has gone home"]
   expect tab.is_disabled("Try look 1 on Bea")
+}
+
+test "a model who's cast too close is called back once another can take that look over" {
+  set_time_limit(120s)
+  tab = start_show(["Ann", "Bea"], ["Red gown", "Blue suit"])
+  for answer in ["Fits", "No"] { say_that(tab, answer) }
+  click_through(tab, ["Send home: Ann", "Send her home"])
+  expect call_backs(tab).is_empty() and tab.texts(css(".fitting h2")) == ["Bea tries look 1"]
+  give(tab, :fits)
+  expect call_backs(tab) == ["Look 2 has no wearer.", "Call back Ann"]
+
+  click_through(tab, ["Call back Ann for look 2", "She's here: Ann"])
+  expect tab.texts(css(".fitting h2")) == ["Ann tries look 2"]
+  give(tab, :fits)
+  expect tab.is_visible("The cast is complete.") and tab.texts(css(".wearer")) == ["Bea", "Ann"]
 }
