@@ -2,13 +2,14 @@
 // tested, so they check the proved rules again.
 import json
 import random
+import ./attendance { looks_to_try, model_to_call_back }
 import ./fixtures { planned, redesign, sample_size, small_show }
 import ./ledger { Fitting, Ledger }
 import ./plan { Plan }
 import ./planner { replan }
 import ./queue { by_usefulness, fitting_queue }
 import ./steps { Step, after_step, random_steps }
-import ./wardrobe { Design, ModelId, Whereabouts }
+import ./wardrobe { Design, ModelId, Pairing, Whereabouts }
 
 // Calls `check` after every step of an evening. Some begin with twins, as an older save may.
 fn play(seed: u32, check: fn(Plan, Ledger)) {
@@ -181,6 +182,32 @@ test "whoever is away, the queue doesn't run out while an idle model could try a
     for position, wearer in cast {
       expect wearer is not none
         or not ledger.models.any(it => ledger.is_idle_for(position, it, cast))
+    }
+  })
+}
+
+test "with nobody expected, they're only all free to go when no answers could cast another look" (
+  seed: u32,
+) {
+  play(seed, (plan, ledger) => {
+    if ledger.expected.any(it => ledger.models.has(it)) { return }
+    are_free = ledger.models.all(model => looks_to_try(plan, model, none).is_empty())
+    expect are_free == (plan.cast_count() == ledger.most_if_the_rest_fit())
+  })
+}
+
+test "a model is named to call back exactly when one's Fits alone would add the look" (seed: u32) {
+  play(seed, (plan, ledger) => {
+    for position, look in plan.show.looks {
+      if plan.role_at(position) is not none { continue }
+      hopes = ledger.gone_home.filter(model => {
+        ledger.most_after_fits(Pairing { look: look.id, model }) > plan.cast_count()
+      })
+
+      match model_to_call_back(plan, position) {
+        some(model) => expect hopes.has(model.id)
+        none => expect hopes.is_empty()
+      }
     }
   })
 }

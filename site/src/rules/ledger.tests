@@ -265,6 +265,13 @@ pub fn Ledger.minutes_to_sew(self, position: Size, model: ModelId) -> Int {
 // every model in every look and every tailor for every job.
 pub fn Ledger.best_possible(self) -> (Int, Int) { @best_after([], List.filled(@limits.tailors, 0)) }
 
+// The most looks that could be cast, if this pairing were tried and fitted.
+pub fn Ledger.most_after_fits(self, pairing: Pairing) -> Int {
+  var lucky = copy self
+  if not @is_rejected(pairing.look, pairing.model) { lucky.note(:answer(pairing, :fits)) }
+  lucky.best_possible().0
+}
+
 // The most looks that could be cast, if those who haven't gone home fitted all that's left.
 pub fn Ledger.most_if_the_rest_fit(self) -> Int {
   var lucky = copy self
