@@ -49,7 +49,7 @@ The page pencils in a model for every look that it can. It then proposes the fit
 - **Call times** are optional. Type one in her form, or paste a column headed "Call", as 19:30, 19h30 or 19h, from 0:00 to 23:59. A blank cell clears the time, and a paste without the column keeps it. Pasting never changes where a known model is. Times before 6:00 sort after midnight.
 - **The queue stays with her.** While the model of the latest verdict is Here, the looks that are penciled in for her go first, in the usual order. Over twelve simulated evenings of the sample, with everyone here, that takes 606 fittings with 288 changes of model. Without it, they take 605 fittings with 583 changes. So an evening has about 50 fittings either way, and 24 changes in place of 49, and as many looks are cast.
 - **It waits for her.** A look that's penciled in for an Expected model with a call time isn't offered to a stand-in who's a long shot. With nothing to try, the page says who's expected, soonest first.
-- **She's free to go** if she has no penciled looks and isn't on the card. Otherwise, sending her home asks first, and lists those looks to try now.
+- **She's free to go** if she has no penciled looks, isn't on the card, and the queue has no fitting for her in a look with no wearer, or to make room for one. Otherwise, Who's here lists those looks, and sending her home asks first, and offers them to try now.
 - **Once she has gone home,** she still walks, and her yeses count as before. Nothing is penciled in for her, she's asked to try nothing, and no fitting is proposed that only helps if she tries something. A look that's reserved for her and untried has no wearer.
 - **For a look with no wearer, the page names a model to call back:** one who has gone home, may wear it, hasn't tried it and has no cast look too close. The likeliest fit wins, and then the first by name.
 - Changing where a model is, or her call time, changes no verdict, and never lowers the number of looks cast.
@@ -78,7 +78,7 @@ The claims are in rules/queue.stet, attendance.stet, show.stet and cues.stet.
 
 - **The queue only proposes a model who's Here.** It never proposes a pairing that has a verdict, or a look that's reserved or sewn for someone else. The card keeps to the same rules when you pick a fitting yourself or it stays up through an edit, but that's only tested.
 - If a look is penciled in for a model who's expected at a call time, no stand-in for her is a long shot.
-- A model who's Here is free to go exactly when she has no penciled look and isn't on the card. A look that has no wearer may still need her.
+- A model who's Here is free to go exactly when she has no penciled look, isn't on the card, and has no fitting in the queue that's in a look with no wearer, or to make room for one. The queue has about one fitting for each such look, so it may need her after another's No.
 - A model who's named to call back has gone home, may wear the look, hasn't tried it and has no cast look too close. If there are such models, the likeliest fit is named.
 - The call sheet has every model once, by call time, with those who have none last. Breaking ties by name, here and in calling back, is only tested.
 - **The first look goes out at 0:00, a joined look with the one before it, and any other the usual seconds after that one.** So the looks of a group have the same time.

@@ -2,6 +2,7 @@
 import extra/text_order
 import ./plan { Plan, keeps_reservation, takes_a_sewn_look }
 import ./promises { is_ruled_out }
+import ./queue { Suggestion }
 import ./show { Show }
 import ./tape
 import ./wardrobe { Look, Model, ModelId, Pairing }
@@ -22,9 +23,18 @@ pub fn in_call_order(show: Show) -> List<Model> {
   )
 }
 
-// The looks that are penciled in for her, and the one that she's trying on the card. With none,
-// she's free to go.
-pub fn looks_to_try(plan: Plan, model: ModelId, on_card: Pairing?) -> List<Size> {
+spec fn has_no_wearer(plan: Plan, position: Size) -> Bool {
+  every role in plan.roles { role.position != position }
+}
+
+// The looks that are penciled in for her, those that the queue has her try for the sake of a look
+// with no wearer, and the one that she's trying on the card. With none, she's free to go.
+pub fn looks_to_try(
+  plan: Plan,
+  queue: [Suggestion],
+  model: ModelId,
+  on_card: Pairing?,
+) -> List<Size> {
   claim every position: Size {
     is_penciled = any role in plan.roles {
       role.position == position and role.model == model and not role.is_cast
@@ -32,13 +42,23 @@ pub fn looks_to_try(plan: Plan, model: ModelId, on_card: Pairing?) -> List<Size>
 
     is_on_card = plan.show.looks.get(position) is some(look)
       and on_card == Pairing { look: look.id, model }
-    result.has(position) == (is_penciled or is_on_card)
+    is_needed = position < plan.show.looks.size and any fitting in queue {
+      fitting.position == position and fitting.pairing.model == model and match fitting.reason {
+        :makes_room(wanted) => any other in wanted { has_no_wearer(plan, other) }
+        else => has_no_wearer(plan, position)
+      }
+    }
+
+    result.has(position) == (is_penciled or is_needed or is_on_card)
   }
 
   penciled = plan.penciled_for(model)
+  needed = queue.filter(it => it.pairing.model == model and it.is_for_a_stuck_look(plan))
   plan.show.positions().filter(position => {
     pairing = Pairing { look: plan.show.looks[position].id, model }
-    penciled.has(position) or (on_card is some(shown) and shown == pairing)
+    penciled.has(position)
+      or needed.any(it => it.position == position)
+      or (on_card is some(shown) and shown == pairing)
   })
 }
 

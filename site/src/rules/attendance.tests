@@ -1,5 +1,6 @@
 import ./calls { read_call }
-import ./fixtures { pair, planned, remeasure, sample_size, small_show }
+import ./fixtures { pair, planned, redesign, remeasure, sample_size, small_show }
+import ./queue { fitting_queue }
 
 test "models are in order of call time and then name, with those who have no time last" {
   var show = Show("Test")
@@ -30,4 +31,19 @@ test "the likeliest fit is called back, then the first by name, and nobody who c
   expect named(show) == "M0"
   show.reserve(show.looks[0].id, ModelId(3))
   expect named(show) is none and missed_keeper(show, show.looks[0]) == ModelId(3)
+}
+
+test "a model who's to make room is needed, but only if that's for a look with no wearer" {
+  // M0's looks 1 and 4 keep her out of the two between, and look 2 is a long shot for the others.
+  var show = small_show(4, 4)
+  redesign(edit show, 1, it => it.cut_for.waist = 50)
+  for look in [0, 3, 1, 2] { show.record(pair(look, 0), :fits) }
+  for model in [1, 2] { show.record(pair(2, model), :no) }
+  is_stuck = each(false, true)
+  show.record(pair(2, 3), if is_stuck { :no } else { :fits })
+
+  plan = planned(show)
+  queue = fitting_queue(plan)
+  expect queue.map(it => it.pairing) == [pair(0, 1)]
+  expect looks_to_try(plan, queue, ModelId(1), none).has(0) == is_stuck
 }

@@ -191,7 +191,8 @@ test "with nobody expected, they're only all free to go when no answers could ca
 ) {
   play(seed, (plan, ledger) => {
     if ledger.expected.any(it => ledger.models.has(it)) { return }
-    are_free = ledger.models.all(model => looks_to_try(plan, model, none).is_empty())
+    queue = fitting_queue(plan)
+    are_free = ledger.models.all(model => looks_to_try(plan, queue, model, none).is_empty())
     expect are_free == (plan.cast_count() == ledger.most_if_the_rest_fit())
   })
 }

@@ -23,6 +23,12 @@ pub data Suggestion {
   usefulness: Int = 0,
 }
 
+// Whether it's in a look that has no wearer, or would make room for one.
+pub fn Suggestion.is_for_a_stuck_look(self, plan: Plan) -> Bool {
+  wanted: List<Size> = if @reason is :makes_room(positions) { positions } else { [@position] }
+  wanted.any(position => plan.role_at(position) is none)
+}
+
 // The pairing has no verdict, nor a no under its names. Its model is here, and its look isn't kept
 // for someone else.
 spec fn is_open(plan: Plan, fitting: Suggestion) -> Bool {
@@ -69,7 +75,15 @@ pub fn by_usefulness(plan: Plan) -> List<Suggestion> {
   var queue = List<Suggestion>()
   for position in plan.show.positions() {
     suggestion = suggestion_for(plan, prospects, position) else continue
-    if queue.all(other => other.pairing != suggestion.pairing) { queue.push(suggestion) }
+
+    // A fitting may make room for several looks, and a stuck one is what keeps its model here.
+    match queue.find_where(other => other.pairing == suggestion.pairing) {
+      some(at) => if suggestion.is_for_a_stuck_look(plan)
+          and not queue[at].is_for_a_stuck_look(plan) {
+        queue[at] = suggestion
+      }
+      none => queue.push(suggestion)
+    }
   }
 
   // The penciled looks are settled first, since each yes to one of those adds to the cast.

@@ -113,7 +113,7 @@ fn fit_and_send_home(edit plan: Plan, evening: Int) {
 
   for model in copy plan.show.models {
     if model.whereabouts is not :here { continue }
-    expect looks_to_try(plan, model.id, none).is_empty()
+    expect looks_to_try(plan, fitting_queue(plan), model.id, none).is_empty()
     move(edit plan, model.id, :gone_home)
   }
 }

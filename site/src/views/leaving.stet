@@ -22,7 +22,7 @@ task drop_outdated {
 
 pub fn move_to(model: Model, place: Whereabouts) {
   if model.whereabouts == place { return }
-  is_free = looks_to_try(evening.current, model.id, evening.fitting).is_empty()
+  is_free = looks_to_try(evening.current, evening.suggestions, model.id, evening.fitting).is_empty()
   if place is :gone_home and not is_free {
     @leaving = model
   } else {
@@ -44,7 +44,7 @@ fn try_now(pairing: Pairing) {
 // Cancel has the focus, so that a second Enter can't answer.
 pub view LeavingDialog(plan: Plan) {
   model = @leaving else return
-  untried = looks_to_try(plan, model.id, evening.fitting)
+  untried = looks_to_try(plan, evening.suggestions, model.id, evening.fitting)
 
   <dialog.AlertDialog class="leaving" aria-label="Send home" on.close={@leaving = none}>
     <h2>"Send {model.name} home?"</h2>

@@ -39,7 +39,7 @@ pub view RollCall(plan: Plan) {
 }
 
 view Attendee(plan: Plan, model: Model) {
-  is_free = model.whereabouts is :here and looks_to_try(plan, model.id, evening.fitting).is_empty()
+  is_free = model.whereabouts is :here and looks_to_try(plan, evening.suggestions, model.id, evening.fitting).is_empty()
 
   <li>
     <div>
@@ -70,8 +70,8 @@ fn notes_on(plan: Plan, model: Model) -> List<Text> {
   }
 
   if evening.fitting?.model == model.id { notes.push("On the card") }
-  penciled = plan.penciled_for(model.id)
-  if not penciled.is_empty() { notes.push(words.capitalized(words.looks(penciled))) }
+  looks = looks_to_try(plan, evening.suggestions, model.id, none)
+  if not looks.is_empty() { notes.push(words.capitalized(words.looks(looks))) }
   notes
 }
 
