@@ -51,7 +51,7 @@ The page pencils in a model for every look that it can. It then proposes the fit
 - **It waits for her.** A look that's penciled in for an Expected model with a call time isn't offered to a stand-in who's a long shot. With nothing to try, the page says who's expected, soonest first.
 - **She's free to go** if she has no penciled looks, isn't on the card, and the queue has no fitting for her in a look with no wearer, or to make room for one. Otherwise, Who's here lists those looks, and sending her home asks first, and offers them to try now.
 - **Once she has gone home,** she still walks, and her yeses count as before. Nothing is penciled in for her, she's asked to try nothing, and no fitting is proposed that only helps if she tries something. A look that's reserved for her and untried has no wearer.
-- **For a look with no wearer, the page names a model to call back:** one who has gone home, may wear it, hasn't tried it and has no cast look too close. The likeliest fit wins, and then the first by name.
+- **For a look with no wearer, the page names a model to call back:** one who has gone home, may wear it, hasn't tried it and has no cast look too close. Failing that, it's one whose Fits alone would add the look to the cast, as far as the search can tell, as when another has a yes in the look that's in her way. The likeliest fit wins, and then the first by name.
 - Changing where a model is, or her call time, changes no verdict, and never lowers the number of looks cast.
 
 ## The rules, and what's proved
@@ -79,7 +79,7 @@ The claims are in rules/queue.stet, attendance.stet, show.stet and cues.stet.
 - **The queue only proposes a model who's Here.** It never proposes a pairing that has a verdict, or a look that's reserved or sewn for someone else. The card keeps to the same rules when you pick a fitting yourself or it stays up through an edit, but that's only tested.
 - If a look is penciled in for a model who's expected at a call time, no stand-in for her is a long shot.
 - A model who's Here is free to go exactly when she has no penciled look, isn't on the card, and has no fitting in the queue that's in a look with no wearer, or to make room for one. The queue has about one fitting for each such look, so it may need her after another's No.
-- A model who's named to call back has gone home, may wear the look, hasn't tried it and has no cast look too close. If there are such models, the likeliest fit is named.
+- A model who's named to call back has gone home, may wear the look and hasn't tried it. If any such model has no cast look too close, the likeliest fit of those is named. Who's named otherwise is only tested.
 - The call sheet has every model once, by call time, with those who have none last. Breaking ties by name, here and in calling back, is only tested.
 - **The first look goes out at 0:00, a joined look with the one before it, and any other the usual seconds after that one.** So the looks of a group have the same time.
 - "Out at 1:00, with look 3" names exactly the other looks that have that time.

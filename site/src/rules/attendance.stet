@@ -1,6 +1,7 @@
 // Who's coming, who can go, and who's needed back.
 import extra/text_order
 import ./plan { Plan, keeps_reservation, takes_a_sewn_look }
+import ./planner { Prospects }
 import ./promises { is_ruled_out }
 import ./queue { Suggestion }
 import ./show { Show }
@@ -62,7 +63,7 @@ pub fn looks_to_try(
   })
 }
 
-// She has gone home, may wear the look, hasn't tried it, and has no cast look too close to it.
+// She has gone home, may wear the look, and hasn't tried it.
 spec fn could_be_called_back(plan: Plan, position: Size, model: Model) -> Bool {
   look = plan.show.looks[position]
   model.whereabouts is :gone_home
@@ -70,15 +71,19 @@ spec fn could_be_called_back(plan: Plan, position: Size, model: Model) -> Bool {
     and keeps_reservation(plan.show, look, model.id)
     and not plan.show.verdicts.has(Pairing { look: look.id, model: model.id })
     and not is_ruled_out(plan.show, look, model)
-    and every role in plan.roles {
-      if role.is_cast and role.model == model.id and role.position != position {
-        plan.show.can_wear_both(role.position, position)
-      }
-    }
 }
 
-// The likeliest fit wins, and then the first by name.
-pub fn model_to_call_back(plan: Plan, position: Size) -> Model? {
+spec fn has_none_too_close(plan: Plan, position: Size, model: Model) -> Bool {
+  every role in plan.roles {
+    if role.is_cast and role.model == model.id and role.position != position {
+      plan.show.can_wear_both(role.position, position)
+    }
+  }
+}
+
+// One who has no cast look too close, or else one whose Fits alone would add the look to the cast.
+// The likeliest fit wins, and then the first by name. `prospects` are this plan's.
+pub fn model_to_call_back(plan: Plan, prospects: Prospects, position: Size) -> Model? {
   require position < plan.show.looks.size
   spec wanted = plan.show.looks[position]
   claim if result is some(model) {
@@ -86,18 +91,23 @@ pub fn model_to_call_back(plan: Plan, position: Size) -> Model? {
   }
 
   claim every other in plan.show.models {
-    if could_be_called_back(plan, position, other) {
-      result is some(model) and tape.chance(wanted, model) >= tape.chance(wanted, other)
+    if could_be_called_back(plan, position, other) and has_none_too_close(plan, position, other) {
+      result is some(model)
+        and has_none_too_close(plan, position, model)
+        and tape.chance(wanted, model) >= tape.chance(wanted, other)
     }
   }
 
   look = plan.show.looks[position]
-  plan.candidates(look)
-    .filter(
-      model => model.whereabouts is :gone_home and plan.show.verdict(look.id, model.id) is none
-    )
-    .filter(model => plan.in_the_way(position, model.id).is_empty())
-    .min_by(model => (-tape.chance(look, model), text_order.sort_key(model.name)))
+  gone = plan.candidates(look).filter(
+    model => model.whereabouts is :gone_home and plan.show.verdict(look.id, model.id) is none
+  )
+  var hopes = gone.filter(model => plan.in_the_way(position, model.id).is_empty())
+  if hopes.is_empty() {
+    hopes = gone.filter(model => prospects.would_add(position, model.id))
+  }
+
+  hopes.min_by(model => (-tape.chance(look, model), text_order.sort_key(model.name)))
 }
 
 // The model whom a look is reserved for, if she went home without trying it.

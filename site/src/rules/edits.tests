@@ -6,7 +6,7 @@ import ./attendance { looks_to_try, model_to_call_back }
 import ./fixtures { planned, redesign, sample_size, small_show }
 import ./ledger { Fitting, Ledger }
 import ./plan { Plan }
-import ./planner { replan }
+import ./planner { Prospects, replan }
 import ./queue { by_usefulness, fitting_queue }
 import ./steps { Step, after_step, random_steps }
 import ./wardrobe { Design, ModelId, Pairing, Whereabouts }
@@ -205,7 +205,7 @@ test "a model is named to call back exactly when one's Fits alone would add the 
         ledger.most_after_fits(Pairing { look: look.id, model }) > plan.cast_count()
       })
 
-      match model_to_call_back(plan, position) {
+      match model_to_call_back(plan, Prospects(plan), position) {
         some(model) => expect hopes.has(model.id)
         none => expect hopes.is_empty()
       }

@@ -87,6 +87,26 @@ pub fn Prospects.could_add(self, wanted: Size, tried: Size, model: ModelId) -> B
   search.improve(if tried == wanted { [wanted] } else { [wanted, tried] })
 }
 
+// Whether a Fits for this model would add the look at `wanted` to the cast, with no other fitting.
+pub fn Prospects.would_add(self, wanted: Size, model: ModelId) -> Bool {
+  var slots = copy @slots
+  for position in 0..slots.size {
+    look = @show.looks[position].id
+    slots[position].choices.retain(choice => @show.verdict(look, choice.model) is not none)
+  }
+
+  slots[wanted].choices = [Choice { model, worth: 1 }]
+  var search = Search(slots, @show.limits)
+  if search.improve([wanted]) { return true }
+
+  // Giving up a look for it may still pay, if that makes room for a second.
+  for other in short_by(search, 1) {
+    if other != wanted and search.improve([wanted, other]) { return search.slots[wanted].pick is not none }
+  }
+
+  false
+}
+
 fn search_from(before: Plan, show: Show, worth_of_untried: fn(Size, Model) -> Int) -> Search {
   earlier = before.proposals()
   kept = Plan(show, earlier)

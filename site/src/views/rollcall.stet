@@ -3,6 +3,7 @@ import ../evening
 import ../rules/attendance { in_call_order, looks_to_try, missed_keeper, model_to_call_back }
 import ../rules/calls { call_text }
 import ../rules/plan { Plan }
+import ../rules/planner { Prospects }
 import ../rules/wardrobe { Model, Whereabouts }
 import ./leaving { move_to }
 import ./words
@@ -39,7 +40,8 @@ pub view RollCall(plan: Plan) {
 }
 
 view Attendee(plan: Plan, model: Model) {
-  is_free = model.whereabouts is :here and looks_to_try(plan, evening.suggestions, model.id, evening.fitting).is_empty()
+  is_free = model.whereabouts is :here
+    and looks_to_try(plan, evening.suggestions, model.id, evening.fitting).is_empty()
 
   <li>
     <div>
@@ -77,9 +79,13 @@ fn notes_on(plan: Plan, model: Model) -> List<Text> {
 
 // The looks that have no wearer for want of someone who has gone home.
 pub view CallBacks(plan: Plan) {
+  if plan.show.models.all(model => model.whereabouts is not :gone_home) { return }
+
+  prospects = Prospects(plan)
+
   for position, look in plan.show.looks if plan.role_at(position) is none {
     keeper = missed_keeper(plan.show, look)
-    needed = model_to_call_back(plan, position)
+    needed = model_to_call_back(plan, prospects, position)
     if keeper is none and needed is none { continue }
     <div class="alert warning call-back">
       <p>
