@@ -183,3 +183,31 @@ fn offered_under_file(tab: BrowserTab) -> List<Text> {
   tab.click("Close")
   texts
 }
+
+test "a file that has been edited is reshuffled, so that its lineup agrees with the card" {
+  set_time_limit(120s)
+  tab = start_show(["Ann", "Bea"], ["Red gown"])
+  expect tab.texts(css(".wearer")) == ["Ann?"]
+  tab.click("File")
+  text = download(tab, "Save to a file")
+  tab.click("Close")
+  (was, now) = each(
+    (`"name":"Red gown"`, `"name":"Red gown","reserved_for":2`),
+    (`90},"whereabouts":"here"`, `90},"whereabouts":"gone_home"`),
+  )
+  open_file(tab, text.replace(was, now))
+  tab.click("Replace")
+  expect tab.texts(css(".fitting h2")) == ["Bea tries look 1"]
+  expect tab.texts(css(".wearer")) == ["Bea?"] and tab.count(css(".call-back")) == 0
+}
+
+test "the sample, saved and opened untouched, has the same cast and the same pencils" {
+  set_time_limit(120s)
+  tab = open_tab("/")
+  wearers = tab.texts(css(".wearer"))
+  tab.click("File")
+  text = download(tab, "Save to a file")
+  tab.click("Start an empty show")
+  open_file(tab, text)
+  expect tab.texts(css(".wearer")) == wearers
+}
