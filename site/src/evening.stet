@@ -235,8 +235,7 @@ fn follow_other_tab() {
 
   // A fitting that it has called off mustn't come back, and nor must that fitting's form.
   hold(@held)
-  if @altering is some(it)
-      and (@held != it.pairing or as_altering(@current, it.pairing) != it) {
+  if @altering is some(it) and (@held != it.pairing or as_altering(@current, it.pairing) != it) {
     @altering = none
   }
 }

@@ -10,7 +10,7 @@ import ./rules/sheet { Row }
 import ./rules/steps { Step, after_step, move_earlier, random_steps }
 import ./rules/wardrobe { Design, LookId, ModelId }
 import ./screens { Screen }
-import ./views/opening { click_through, fill_in, give, open_show, paste_rows }
+import ./views/opening { click_through, fill_in, give, open_file, open_show, paste_rows }
 import ./views/words
 
 with test_tabs
@@ -209,11 +209,15 @@ fn play(start: Show, steps: [Step]) {
 
     saved = Saved.read(tab.stored(:unsent, "evening") else "") else panic("it can't be read")
     expect json.encode(saved) == json.encode(Saved.of(plan))
-    expect tab.texts(css(".lineup .wearer")) == plan.show.positions().map(position => {
-      role = plan.role_at(position) else return "Nobody"
-      "{words.short_name(plan.show, role.model)}{if role.is_cast { "" } else { "?" }}"
-    })
+    expect tab.texts(css(".lineup .wearer")) == lineup_of(plan)
   }
+}
+
+fn lineup_of(plan: Plan) -> List<Text> {
+  plan.show.positions().map(position => {
+    role = plan.role_at(position) else return "Nobody"
+    "{words.short_name(plan.show, role.model)}{if role.is_cast { "" } else { "?" }}"
+  })
 }
 
 // A step of every kind, for a `small_show(4, 3)`.
@@ -267,6 +271,21 @@ test "over a random evening, the page saves and shows what the rules come to" {
   set_time_limit(300s)
   start = small_show(4, 2)
   play(start, random_steps(start, each(1, 2), 24, is_offered))
+}
+
+test "whatever is changed in a file, it opens as if that had been done on the page" {
+  set_time_limit(300s)
+  start = small_show(4, 3)
+  tab = open_show(start)
+  var plan = planned(start)
+  for step in random_steps(start, 5, 24, is_offered) {
+    show = after_step(plan.show, step)
+    open_file(tab, json.encode(Saved { ..Saved.of(plan), show }))
+    tab.click("Replace")
+    plan = replan(plan, show)
+    expect tab.texts(css(".lineup .wearer")) == lineup_of(plan)
+    expect on_card(tab, show) == fitting_queue(plan).first()?.pairing
+  }
 }
 
 // What has to be said of each verdict or tick that differs, where its look and its model are in
