@@ -16,7 +16,7 @@ It opens on a sample show, part way through its fittings. For your own, press **
 - **Call sheet.** Each model has a line to print, by call time and then by name: where she is, the looks to have on the rail, and those that she's cast in.
 - **Dressing board.** Each model has a card to print, with her looks and the time for each change.
 - **Sewing list.** Each tailor has her jobs, within the hours left. Tick them off as they're sewn.
-- **File** saves the show for another device. If the browser's own copy can't be read, it's offered as a download, exactly as it was stored: beside the warning, and under File for as long as the browser keeps it.
+- **File** saves the show for another device. A file that has been edited is reshuffled when it's opened, as after any edit, and one that hasn't keeps its cast and its pencils. If the browser's own copy can't be read, it's offered as a download, exactly as it was stored: beside the warning, and under File for as long as the browser keeps it.
 
 The page pencils in a model for every look that it can. It then proposes the fitting on which most of a look's hopes rest, so that the hard looks are settled while there's still room to reshuffle, and stays with that model for her other looks. If a look is stuck, it works out which yeses would make room for it, and asks for the least likely of them first. A fitting for a stuck look, or to make room for one, is only proposed if the search finds a way for it to add to the cast. You can still pick any other from the lineup.
 
@@ -156,7 +156,8 @@ How likely a fit is, and how long an alteration takes, are rules of thumb (rules
 - Only a column headed just "Call", in capitals or not, has call times. Two such columns are refused, and a sheet of looks ignores it.
 - The sample's models have call times and have all come, so that its evening can be played to the end.
 - Undo and Redo say what they changed, in a message that shows on every screen. It names the look and the model of each verdict or tick.
-- If an older version stored a show with a look reserved for someone outside it, that show opens with the reservation lifted.
+- If an older version stored a show with a look reserved for someone outside it, that show opens with the reservation lifted. It's then reshuffled, and so is one that was stored with a wearer whom the rules don't allow.
+- A file has a checksum, by which the page knows that it's untouched. One from an older version has none, so it's always reshuffled. That never casts fewer looks, but where the search had run out of steps, it may move a few.
 - An open form starts over if another tab changes what it shows.
 - A pasted sheet's first row is taken for headings if it has one that begins with each measurement, or has words and no figures in its second to fifth cells. Headings are matched as names are.
 - A second answer within 0.6 seconds is ignored, so that a double click can't pass a look untried.

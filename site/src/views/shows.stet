@@ -43,7 +43,7 @@ pub view ShowsDialog(on.close) {
     skip if running
 
     text = await Files.read_text(file) else ""
-    if Saved.read(text) is some(saved) {
+    if Saved.read_file(text) is some(saved) {
       start(saved)
     } else {
       @problem = "That file isn't a show that was saved here."

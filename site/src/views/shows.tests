@@ -48,12 +48,13 @@ test "a file's plan is held to the rules" {
   proposals = [pair(0, 0), pair(1, 0), pair(2, 1)].map(pairing => Proposal { pairing })
   tab = open_show(small_show(0, 0))
   open_file(tab, json.encode(Saved { show, proposals }))
-  expect tab.texts(css(".wearer")) == ["M0?", "Nobody", "Nobody"]
+  expect tab.texts(css(".wearer")) == ["M0?", "M1?", "Nobody"]
 }
 
 test "a file may only reserve a look for one of its own models" {
   set_time_limit(120s)
   tab = start_show(["Ann", "Bea"], ["Red gown"])
+  stored = tab.stored(:unsent, "evening")
   tab.click("File")
   text = download(tab, "Save to a file")
   tab.click("Close")
@@ -61,7 +62,7 @@ test "a file may only reserve a look for one of its own models" {
   stranger = each("4", "3", "0")
   open_file(tab, text.replace(`"name":"Red gown"`, reserving.replace("ID", stranger)))
   expect tab.is_visible("That file isn't a show that was saved here.")
-  expect tab.stored(:unsent, "evening") == text
+  expect tab.stored(:unsent, "evening") == stored
 
   tab.click("Close")
   open_file(tab, text.replace(`"name":"Red gown"`, reserving.replace("ID", "2")))
@@ -210,4 +211,24 @@ test "the sample, saved and opened untouched, has the same cast and the same pen
   tab.click("Start an empty show")
   open_file(tab, text)
   expect tab.texts(css(".wearer")) == wearers
+}
+
+test "an untouched file keeps its plan, even where a second search would change it" {
+  whole = Saved.sample()
+  unfinished = Saved { ..whole, proposals: whole.proposals[1..] }
+  expect Saved.read_file(unfinished.as_file()) == unfinished
+  expect Saved.read_file(json.encode(unfinished))?.proposals.size == 40
+}
+
+test "a show that an older page stored with a wearer who's no longer allowed is reshuffled" {
+  var show = small_show(1, 2)
+  show.reserve(show.looks[0].id, show.models[1].id)
+  tab = open_tab("/")
+  tab.store(:unsent, "evening", json.encode(Saved {
+    show,
+    proposals: [Proposal { pairing: pair(0, 0) }],
+  }))
+
+  tab.reload()
+  expect tab.texts(css(".wearer")) == ["M1?"]
 }
