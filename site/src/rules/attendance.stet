@@ -70,7 +70,7 @@ spec fn could_be_called_back(plan: Plan, position: Size, model: Model) -> Bool {
     and not takes_a_sewn_look(plan.show, look.id, model.id)
     and keeps_reservation(plan.show, look, model.id)
     and not plan.show.verdicts.has(Pairing { look: look.id, model: model.id })
-    and not is_ruled_out(plan.show, look, model)
+    and not is_ruled_out(plan.show, Pairing { look: look.id, model: model.id })
 }
 
 spec fn has_none_too_close(plan: Plan, position: Size, model: Model) -> Bool {
@@ -102,12 +102,27 @@ pub fn model_to_call_back(plan: Plan, prospects: Prospects, position: Size) -> M
   gone = plan.candidates(look).filter(
     model => model.whereabouts is :gone_home and plan.show.verdict(look.id, model.id) is none
   )
-  var hopes = gone.filter(model => plan.in_the_way(position, model.id).is_empty())
-  if hopes.is_empty() {
-    hopes = gone.filter(model => prospects.would_add(position, model.id))
+  idle = gone.filter(model => plan.in_the_way(position, model.id).is_empty())
+  prove every model in gone {
+    plan.show.models.has(model) and could_be_called_back(plan, position, model)
   }
 
-  hopes.min_by(model => (-tape.chance(look, model), text_order.sort_key(model.name)))
+  prove every other in plan.show.models {
+    if could_be_called_back(plan, position, other) { gone.has(other) }
+  }
+
+  prove every other in gone { idle.has(other) == has_none_too_close(plan, position, other) }
+  if not idle.is_empty() { return likeliest(look, idle) }
+  likeliest(look, gone.filter(model => prospects.would_add(position, model.id)))
+}
+
+fn likeliest(look: Look, models: [Model]) -> Model? {
+  claim if result is some(model) { models.has(model) }
+  claim every other in models {
+    result is some(model) and tape.chance(look, model) >= tape.chance(look, other)
+  }
+
+  models.min_by(model => (-tape.chance(look, model), text_order.sort_key(model.name)))
 }
 
 // The model whom a look is reserved for, if she went home without trying it.

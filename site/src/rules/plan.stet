@@ -18,11 +18,7 @@ pub Proposal is Json
 
 // `ruled_out` is kept here, since comparing names is too slow to do for every question.
 pub type Plan { pub readonly show: Show, pub readonly roles: List<Role>, ruled_out: Set<Pairing> }
-  claim every look in @show.looks {
-    every model in @show.models {
-      @ruled_out.has(Pairing { look: look.id, model: model.id }) == is_ruled_out(@show, look, model)
-    }
-  }
+  claim every pairing: Pairing { @ruled_out.has(pairing) == is_ruled_out(@show, pairing) }
   claim every role in @roles { role.position < @show.looks.size }
   // A model is never given two looks closer together than the changing time allows.
   claim every first in @roles {
@@ -42,9 +38,7 @@ pub type Plan { pub readonly show: Show, pub readonly roles: List<Role>, ruled_o
   }
   // Nor does it return under names that read the same.
   claim every role in @roles {
-    every model in @show.models {
-      model.id != role.model or not is_ruled_out(@show, @show.looks[role.position], model)
-    }
+    not is_ruled_out(@show, Pairing { look: @show.looks[role.position].id, model: role.model })
   }
   // A look counts as cast only after it has been tried on that model.
   claim every role in @roles {
@@ -144,8 +138,24 @@ pub fn Plan.new(take show: Show, proposals: [Proposal]) -> Plan {
       }
     }
 
+    prove every earlier: Plan {
+      if is_carried_over(earlier, plan.show, proposals) {
+        not is_ruled_out(plan.show, proposal.pairing)
+      }
+    }
+
     if plan.rules_out(proposal.pairing) { continue }
     role = role_for(plan.show, proposal) else continue
+    prove every earlier: Plan {
+      if is_carried_over(earlier, plan.show, proposals) { role == earlier.roles[at] }
+    }
+
+    prove every earlier: Plan {
+      if is_carried_over(earlier, plan.show, proposals) {
+        every other in plan.roles { not clash(plan.show, role, other) }
+      }
+    }
+
     if plan.roles.all(other => not clash(plan.show, role, other)) { plan.roles.push(role) }
   }
 
@@ -188,6 +198,10 @@ pub fn Plan.rules_out(self, pairing: Pairing) -> Bool { @ruled_out.has(pairing) 
 
 // The models who haven't been ruled out for a look.
 pub fn Plan.candidates(self, look: Look) -> List<Model> {
+  claim every model in result {
+    @show.models.has(model) and not is_ruled_out(@show, Pairing { look: look.id, model: model.id })
+  }
+
   keepers = @show.keepers(look)
   @show.models.filter(model => {
     keepers.all(keeper => keeper == model.id)

@@ -101,7 +101,9 @@ pub fn Prospects.would_add(self, wanted: Size, model: ModelId) -> Bool {
 
   // Giving up a look for it may still pay, if that makes room for a second.
   for other in short_by(search, 1) {
-    if other != wanted and search.improve([wanted, other]) { return search.slots[wanted].pick is not none }
+    if other != wanted and search.improve([wanted, other]) {
+      return search.slots[wanted].pick is not none
+    }
   }
 
   false

@@ -24,6 +24,12 @@ pub spec fn keeps_whereabouts(before: [Model], after: [Model]) -> Bool {
 // The same models, with the same verdicts in the same looks, though they may be elsewhere or have
 // other call times.
 pub spec fn casts_alike(before: Show, after: Show) -> Bool {
+  claim if result {
+    every pairing: Pairing {
+      is_ruled_out(after, pairing) == is_ruled_out(before, pairing)
+    }
+  }
+
   identical(after.verdicts, before.verdicts)
     and after.looks == before.looks
     and after.limits == before.limits
@@ -178,16 +184,38 @@ pub spec fn only_hands_back_noes(before: Show, after: Show) -> Bool {
     and (has_handed_back_noes(after) or not has_handed_back_noes(before))
 }
 
-// There's a no under their two names. If that's a twin's and they have a yes of their own, it only
-// counts once its look or its model has been removed.
-pub spec fn is_ruled_out(show: Show, look: Look, model: Model) -> Bool {
-  any no, verdict in show.verdicts {
-    verdict is :no
-      and look_goes_by(show, no.look, name_key(look.name))
-      and model_goes_by(show, no.model, name_key(model.name))
-      and (not has_yes(show.verdicts, look.id, model.id)
-        or show.former_looks.has(no.look)
-        or show.former_models.has(no.model))
+pub spec fn is_ruled_out(show: Show, pairing: Pairing) -> Bool {
+  opaque
+
+  any no, verdict in show.verdicts { verdict is :no and reaches(show, no, pairing) }
+}
+
+// A no holds for any pairing that has its two names. If that's a twin's and has a yes of its own,
+// the no only holds once its look or its model has been removed.
+pub spec fn reaches(show: Show, no: Pairing, pairing: Pairing) -> Bool {
+  opaque
+
+  has_name_of_look(show, pairing.look, no.look)
+    and has_name_of_model(show, pairing.model, no.model)
+    and (not has_yes(show.verdicts, pairing.look, pairing.model)
+      or show.former_looks.has(no.look)
+      or show.former_models.has(no.model))
+}
+
+// The first is in the show, and the second may have been removed.
+pub spec fn has_name_of_look(show: Show, id: LookId, other: LookId) -> Bool {
+  opaque
+
+  any look in show.looks {
+    look.id == id and look_goes_by(show, other, name_key(look.name))
+  }
+}
+
+pub spec fn has_name_of_model(show: Show, id: ModelId, other: ModelId) -> Bool {
+  opaque
+
+  any model in show.models {
+    model.id == id and model_goes_by(show, other, name_key(model.name))
   }
 }
 

@@ -38,9 +38,8 @@ spec fn is_open(plan: Plan, fitting: Suggestion) -> Bool {
     and not plan.show.verdicts.has(fitting.pairing)
     and not takes_a_sewn_look(plan.show, look.id, wearer)
     and keeps_reservation(plan.show, look, wearer)
-    and any model in plan.show.models {
-      model.id == wearer and model.whereabouts is :here and not is_ruled_out(plan.show, look, model)
-    }
+    and not is_ruled_out(plan.show, fitting.pairing)
+    and any model in plan.show.models { model.id == wearer and model.whereabouts is :here }
 }
 
 // It's a long shot, in a look that's penciled in for a model who's expected at a call time.

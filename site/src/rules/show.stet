@@ -6,8 +6,9 @@ import ./limits { Limits }
 import ./names { is_same_name, name_key }
 import ./promises {
   gains_nothing, only_hands_back_noes, has_handed_back_noes, has_no_namesakes,
-  rejects_the_same_names, has_yes, is_ruled_out, is_sewn_on, keeps_designs, keeps_models,
-  keeps_rejections, keeps_reservations, makes_up_no_verdict, time_out,
+  rejects_the_same_names, has_yes, has_name_of_look, has_name_of_model, reaches, is_ruled_out,
+  is_sewn_on, keeps_designs, keeps_models, keeps_rejections, keeps_reservations,
+  makes_up_no_verdict, time_out,
 }
 import ./wardrobe { Design, Look, LookId, Measurements, Model, ModelId, Pairing, Whereabouts }
 
@@ -237,31 +238,49 @@ pub fn Show.keepers(self, look: Look) -> List<ModelId> {
 // The pairings that have a no under their two names. In an older save, that may be a twin's. Only
 // a pairing's own yes outweighs that, while the no's look and model are both in the show.
 pub fn Show.ruled_out(self) -> Set<Pairing> {
-  claim every look in @looks {
-    every model in @models {
-      result.has(Pairing { look: look.id, model: model.id }) == is_ruled_out(self, look, model)
-    }
-  }
+  claim every pairing: Pairing { result.has(pairing) == is_ruled_out(self, pairing) }
 
   looks = @looks.map(look => (look.id, name_key(look.name)))
   models = @models.map(model => (model.id, name_key(model.name)))
+  noes = @verdicts.keys().filter(pairing => @verdicts.get(pairing) is some(:no))
+  prove every no: Pairing { noes.has(no) == (@verdicts.get(no) is some(:no)) }
   var pairings = Set<Pairing>()
-  for no, verdict in @verdicts {
-    if verdict is not :no { continue }
-    is_left_behind = @former_looks.has(no.look) or @former_models.has(no.model)
-    for look in namesakes(looks, @former_looks, no.look) {
-      for model in namesakes(models, @former_models, no.model) {
-        if is_left_behind or @verdict(look, model) is none | some(:no) {
-          pairings.add(Pairing { look, model })
-        }
-      }
+  for at, no in noes {
+    invariant every pairing: Pairing {
+      pairings.has(pairing) == any i in 0..at { reaches(self, noes[i], pairing) }
     }
+
+    pairings.extend(@reach_of(no, looks, models))
   }
 
   pairings
 }
 
-// Those in the show who go by the name that `id` has or had. `keys` has each one's name key.
+// The pairings that one no rules out. `looks` and `models` have the key of each one's name.
+fn Show.reach_of(
+  self,
+  no: Pairing,
+  looks: [(LookId, Text)],
+  models: [(ModelId, Text)],
+) -> List<Pairing> {
+  proved require looks == @looks.map(look => (look.id, name_key(look.name)))
+  proved require models == @models.map(model => (model.id, name_key(model.name)))
+  claim every pairing: Pairing { result.has(pairing) == reaches(self, no, pairing) }
+
+  same_looks = namesakes(looks, @former_looks, no.look)
+  same_models = namesakes(models, @former_models, no.model)
+  prove every id: LookId { same_looks.has(id) == has_name_of_look(self, id, no.look) }
+  prove every id: ModelId { same_models.has(id) == has_name_of_model(self, id, no.model) }
+  is_left_behind = @former_looks.has(no.look) or @former_models.has(no.model)
+  named = same_looks.flat_map(look => same_models.map(model => Pairing { look, model }))
+  prove every pairing: Pairing {
+    named.has(pairing) == (same_looks.has(pairing.look) and same_models.has(pairing.model))
+  }
+
+  named.filter(pairing => is_left_behind or @verdicts.get(pairing) is none | some(:no))
+}
+
+// Those in the show who go by the name that `id` has or had.
 fn namesakes<Id: Key + Copy>(keys: [(Id, Text)], former: Map<Id, Text>, id: Id) -> List<Id> {
   key = former.get(id).map(name => name_key(name))
     else (keys.first_where(it => it.0 == id)?.1 else return [])
