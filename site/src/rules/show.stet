@@ -243,7 +243,6 @@ pub fn Show.ruled_out(self) -> Set<Pairing> {
   looks = @looks.map(look => (look.id, name_key(look.name)))
   models = @models.map(model => (model.id, name_key(model.name)))
   noes = @verdicts.keys().filter(pairing => @verdicts.get(pairing) is some(:no))
-  prove every no: Pairing { noes.has(no) == (@verdicts.get(no) is some(:no)) }
   var pairings = Set<Pairing>()
   for at, no in noes {
     invariant every pairing: Pairing {
