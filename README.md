@@ -76,7 +76,7 @@ These hold of every cast that the page works out, including one from a file (sit
 
 The claims are in rules/queue.stet, attendance.stet, show.stet and cues.stet.
 
-- **The queue only proposes a model who's Here.** It never proposes a pairing that has a verdict, or a look that's reserved or sewn for someone else. The card keeps to the same rules when you pick a fitting yourself or it stays up through an edit, but that's only tested.
+- **The queue only proposes a model who's Here.** It never proposes a pairing that has a verdict or a No under its names, or a look that's reserved or sewn for someone else. The card keeps to the same rules when you pick a fitting yourself or it stays up through an edit, but that's only tested.
 - If a look is penciled in for a model who's expected at a call time, no stand-in for her is a long shot.
 - A model who's Here is free to go exactly when she has no penciled look, isn't on the card, and has no fitting in the queue that's in a look with no wearer, or to make room for one. The queue has about one fitting for each such look, so it may need her after another's No.
 - A model who's named to call back has gone home, may wear the look and hasn't tried it. If any such model has no cast look too close, the likeliest fit of those is named. Who's named otherwise is only tested.
@@ -91,7 +91,7 @@ An edit is any change but giving a verdict, undoing one, or replacing the whole 
 - **No edit makes up a yes or takes back a no.**
 - **No edit passes a verdict to another name, unless you call it a correction.** A correction keeps every verdict.
 - **A no stays on record under its two names,** even when its model or its look is removed. Only a correction changes those names.
-- **A model or a look that returns under its name gets its noes back.** The proof takes for granted that no two share a name, and that everyone in the show has her noes already. That the forms and pasting keep names apart is only tested.
+- **A model or a look that returns under its name gets its noes back.** The proof takes for granted that no two share a name, and that everyone in the show has her noes already. Where an older save breaks that, a No still holds by its names. That the forms and pasting keep names apart is only tested.
 - **Changing where a model is changes no verdict, and never lowers the number of looks cast.** Nor does a new call time, saved under the same name or pasted for known models. The count is checked on every reshuffle, and the earlier cast is kept if the new one is smaller.
 - No other edit, such as a paste, changes where a known model is.
 - **Joining or parting a look changes no verdict, and no look's number,** if its form is saved under the same name. A new name is a correction or a replacement, as usual.
@@ -120,15 +120,16 @@ app.stet lists which parts of the page may do what, and that binds code that's a
 - No claim says what's drawn on a screen, or that a button does what its label says. So it's only tested that the Running order and the dressing board print the same times.
 - No claim says that a change starts from the show that's open, or that the reshuffled cast is the one that's saved.
 - The claims about controls name parts of the page, and not single buttons. A new button inside one of those parts could give or undo a verdict.
-- These are only tested too: the questions about a new name and before sending a model home, how pasted rows and call times are read, and what Undo and Redo say.
+- These are only tested too: the questions about a new name and before sending a model home, the warning about twins, how pasted rows, headings and call times are read, that an opened file is reshuffled, and what Undo and Redo say.
 - The proofs are about the Stet code, and not the JavaScript that's made from it.
 
 ## What's only tested
 
 An empty plan and an empty queue would keep those rules, so that they're good ones is only tested.
 
-- Random evenings of up to six looks, four models and three tailors are played beside a plain ledger (rules/edits.tests). They have extra changing time, looks that are joined and parted, reservations, sewn looks, undone verdicts, moved looks, new names, call times, models who come and go home, and models and looks that are removed and return. After each step, the search fills as many looks as trying every assignment does. With nobody expected, the queue only runs out when no answers from those who are here could cast another look. Whoever is away, it doesn't run out while an idle model could try an uncast look, though these evenings have no long shots to hold back. It begins with the last model's penciled looks, and every fitting in it could add to the cast, without those who have gone home. In a larger show, even one of eight looks, the search can miss a fuller cast, or the fittings that would lead to one.
-- Over twelve simulated evenings of the sample, the queue's order takes fewer fittings in all than going down the running order does. Six more have the models come in threes and go home, and end with no look left in pencil.
+- Random evenings of up to six looks, four models and three tailors are played beside a plain ledger (rules/edits.tests). They have extra changing time, looks that are joined and parted, reservations, sewn looks, undone verdicts, moved looks, new names, names that differ in what can't be seen, twins, call times, models who come and go home, and models and looks that are removed and return. After each step, the search fills as many looks as trying every assignment does. With nobody expected, the queue only runs out when no answers from those who are here could cast another look. Whoever is away, it doesn't run out while an idle model could try an uncast look, though these evenings have no long shots to hold back. It begins with the last model's penciled looks, and every fitting in it could add to the cast, without those who have gone home. With nobody expected, everyone is free to go exactly when no answers could cast another look. A model is named to call back exactly when the Fits of one who has gone home would add that look by itself. In a larger show, even one of eight looks, the search can miss a fuller cast, the fittings that would lead to one, or a model to call back.
+- Over twelve simulated evenings of the sample, the queue's order takes fewer fittings in all than going down the running order does. Six more have the models come in threes and go home, and end with no look left in pencil. With just 11 of its models, the queue runs out within 45 fittings.
+- Drawn sheets, with their columns in any order, are read from the right ones or refused. Each step of a random evening is also made in a file, which has to open as the page would have left it.
 - All the rules' tests run natively, and again as JavaScript (site/test/rules-as-javascript.sh).
 - Page tests take each kind of step by its controls, and compare what's saved and the lineup with the natively run rules (evening.tests). They also check the card after each step, through reloads and in a second tab, and what Undo and Redo say of it. Others read back the figures, the Running order's times, the board, the call sheet and the sewing list, and try joining looks, sending home, calling back, printing, a phone's tabs, renaming, pasting, the keys, files, saves that can't be read, and a second tab that saves while a form is open.
 - The two figures under Timing, for when an opening model can be back and how many models are needed, are only tested. The second is a least number, and a show may need more.
