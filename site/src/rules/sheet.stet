@@ -101,7 +101,7 @@ fn read_row(cells: [Text], columns: Columns, number: Int) -> Row {
   // A bare number is a place in some order, and may be another's in the next sheet.
   if not key.chars.any(c => unicode.is_letter(c)) {
     fail Problem {
-      message: "Row {number}, {name}: a name needs a letter. If the names are in another column, head it “Name”.",
+      message: "Row {number}: the name “{name}” has no letter. If the names are in another column, head it “Name”.",
     }
   }
 

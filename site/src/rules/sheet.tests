@@ -125,7 +125,7 @@ test "names come from the column that's headed Name, or else from the first" {
 test "a name needs a letter, of any script" {
   for name in ["3", "#3", "3\u{3164}"] {
     expect problem_in("Look,Height,Bust,Waist,Hips\n{name},178,83,61,90")
-      == "Row 2, {name}: a name needs a letter. If the names are in another column, head it “Name”."
+      == "Row 2: the name “{name}” has no letter. If the names are in another column, head it “Name”."
   }
 
   for name in ["3b", "秋", "Ωμέγα", "نور"] { expect problem_in("{name},178,83,61,90") == "" }

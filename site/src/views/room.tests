@@ -189,6 +189,8 @@ test "once the cast is as full as it can be, no more fittings are asked for" {
 
   click_through(tab, [css(".lineup li:last-child .figure"), "Try look 5 on Ann"])
   expect tab.texts(css(".fitting h2")) == ["Ann tries look 5"]
+
+  // Undoing and redoing ask the queue afresh, which takes that fitting off the card.
   click_through(tab, [css(".tools [aria-label=Undo]"), "Redo"])
 
   paste(tab, "Models", ["Eve"])
