@@ -163,6 +163,16 @@ How likely a fit is, and how long an alteration takes, are rules of thumb (rules
 - A pasted sheet's first row is taken for headings if it has one that begins with each measurement, or has words and no figures in its second to fifth cells. Headings are matched as names are.
 - A second answer within 0.6 seconds is ignored, so that a double click can't pass a look untried.
 
+## Known limits
+
+- A job can't be marked as begun, so lowering the hours may unbook it. Cutting its minutes brings it back.
+- Joining looks doesn't say which ones it took out of the cast.
+- A removed model's yeses only return by Undo, which a reload or another tab's save ends.
+- Pasting never reorders the looks that are there.
+- A column headed "Call time" is ignored, with no message.
+- The search may miss a cast that needs many looks moved, even if every yes is on record.
+- A removed twin's No stays under the old name if the other is then renamed.
+
 ## The code
 
 In site/src, rules/ has the types, the search and the queue, with no vars or views. evening.stet has the saved state, and views/ draws it. To give the stylist a new way to change a show, add a case to `Edit`.
