@@ -4,7 +4,7 @@ import ./rules/planner { replan }
 import ./rules/queue { fitting_queue }
 import ./rules/sample { sample_evening }
 import ./rules/show { Verdict }
-import ./views/opening { give }
+import ./views/helpers { give }
 
 with test_tabs
 

@@ -10,15 +10,12 @@ import ./rules/sheet { Row }
 import ./rules/steps { Step, after_step, move_earlier, random_steps }
 import ./rules/wardrobe { Design, LookId, ModelId }
 import ./screens { Screen }
-import ./views/opening { click_through, fill_in, give, open_file, open_show, paste_rows }
+import ./views/helpers {
+  card, click_through, enter, fill_in, give, open_file, open_show, paste_rows,
+}
 import ./views/words
 
 with test_tabs
-
-fn enter(tab: BrowserTab, field: Str, text: Str) {
-  tab.type(field, text)
-  tab.press("enter")
-}
 
 fn open_look(tab: BrowserTab, show: Show, id: LookId) {
   position = show.position_of(id) else panic("it's in the show")
@@ -37,7 +34,7 @@ fn untried(show: Show) -> List<Pairing> {
 }
 
 fn on_card(tab: BrowserTab, show: Show) -> Pairing? {
-  heading = try tab.texts(css(".fitting h2")).first()
+  heading = try card(tab).first()
   shown = untried(show).first_where(pairing => {
     position = show.position_of(pairing.look) else panic("it's in the show")
     heading == "{words.name_of(show, pairing.model)} tries look {position + 1}"

@@ -1,6 +1,6 @@
 import test_tabs { BrowserTab, css, open_tab }
 import ../rules/fixtures { pair, small_show }
-import ./opening { open_show, paste, paste_with_calls }
+import ./helpers { open_show, paste, paste_with_calls }
 
 with test_tabs
 

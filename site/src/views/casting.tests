@@ -1,6 +1,6 @@
 import test_tabs { css }
 import ../rules/fixtures { pair, small_show }
-import ./opening { open_show, say_that }
+import ./helpers { open_show, say_that }
 
 with test_tabs
 

@@ -1,5 +1,7 @@
 import test_tabs { BrowserTab, css }
-import ./opening { click_through, fill_in, open_file, paste, say_that, start_show }
+import ./helpers {
+  card, click_through, fill_in, open_file, paste, save_to_file, say_that, start_show, wearers,
+}
 
 with test_tabs
 
@@ -7,11 +9,6 @@ fn rename(tab: BrowserTab, screen: Str, name: Str, new_name: Str) {
   click_through(tab, [screen, "Edit {name}"])
   tab.type("Name", new_name)
   tab.click("Save")
-}
-
-fn wearers(tab: BrowserTab) -> List<Text> {
-  tab.click("Fitting room")
-  tab.texts(css(".wearer"))
 }
 
 test "a model keeps her look through a correction, and her replacement has to try it" {
@@ -32,7 +29,7 @@ test "a model keeps her look through a correction, and her replacement has to tr
   click_through(tab, ["Save", "Replacement"])
   expect tab.texts(css("tbody td:first-child")) == ["Bea", "Zoe"]
   expect tab.texts(css(".figures dd"))[0] == "0 of 1" and wearers(tab) == ["Bea?"]
-  expect tab.texts(css(".fitting h2")) == ["Bea tries look 1"]
+  expect card(tab) == ["Bea tries look 1"]
   tab.click(css(".tools [aria-label=Undo]"))
   expect wearers(tab) == ["Anne"]
 }
@@ -77,11 +74,11 @@ test "a model and a look that are pasted in again get their no back, until it's 
   tab = after_both_left("No")
   paste(tab, "Models", ["Ann"])
   paste(tab, "Running order", ["Red gown"])
-  expect wearers(tab) == ["Bea?"] and tab.texts(css(".fitting h2")) == ["Bea tries look 1"]
+  expect wearers(tab) == ["Bea?"] and card(tab) == ["Bea tries look 1"]
   expect tab.texts(css(".verdicts :is(.pairing, .badge)")) == ["Look 1 on Ann", "No"]
   expect tab.texts(css(".figures dd"))[1] == "59 of 60"
   click_through(tab, ["Undo look 1 on Ann", css(".figure"), "Try look 1 on Ann"])
-  expect tab.texts(css(".fitting h2")) == ["Ann tries look 1"]
+  expect card(tab) == ["Ann tries look 1"]
   expect tab.texts(css(".figures dd"))[1] == "60 of 60"
 }
 
@@ -94,8 +91,9 @@ test "a yes doesn't come back with them, and its fitting stays used" {
 
 test "a no waits in a file, and comes back to names that are typed another way" {
   tab = after_both_left("No")
-  click_through(tab, ["File", "Save to a file", "Start an empty show", "Replace"])
-  open_file(tab, tab.downloads()[0].text())
+  text = save_to_file(tab)
+  click_through(tab, ["Start an empty show", "Replace"])
+  open_file(tab, text)
   for (screen, button, name) in [
     ("Running order", "Add a look", " RED gown"),
     ("Models", "Add a model", "ann"),

@@ -1,12 +1,14 @@
 import test_tabs { BrowserTab, css, open_tab, wait }
 import ../rules/fixtures { remeasure, small_show }
-import ./opening { click_through, open_file, open_show, paste, say_that, start_show }
+import ./helpers {
+  card, click_through, open_file, open_show, paste, save_to_file, say_that, start_show,
+}
 
 with test_tabs
 
 test "a yes casts the look, a no reshuffles the rest, and both outlast a reload" {
   tab = open_show(small_show(3, 3))
-  expect tab.texts(css(".fitting h2")) == ["M0 tries look 1"]
+  expect card(tab) == ["M0 tries look 1"]
   expect tab.texts(css(".why"))
     == ["She has time to change into it. After her, it has a fair chance on 2 other free models."]
   say_that(tab, "Fits")
@@ -14,7 +16,7 @@ test "a yes casts the look, a no reshuffles the rest, and both outlast a reload"
   say_that(tab, "No")
   tab.reload()
   expect tab.texts(css(".wearer")) == ["M0", "M2?", "M1?"]
-  expect tab.texts(css(".fitting h2")) == ["M1 tries look 3"]
+  expect card(tab) == ["M1 tries look 3"]
 }
 
 test "the card says when a fit is a long shot, and the lineup marks its look" {
@@ -72,8 +74,6 @@ test "an alteration that takes too long gets a warning, and doesn't cast its loo
   expect tab.texts(css(".wearer")) == ["M1?"]
 }
 
-fn card(tab: BrowserTab) -> List<Text> { tab.texts(css(".fitting h2")) }
-
 // Once Cleo has come, the queue would rather have Bea try look 2.
 fn with_ann_dressing() -> BrowserTab {
   tab = start_show(["Ann", "Bea"], ["Red gown", "Blue suit"])
@@ -114,9 +114,10 @@ test "undoing, redoing and opening a show ask the queue afresh" {
   tab.click("Redo")
   expect card(tab) == ["Bea tries look 2"]
 
-  click_through(tab, ["Try now: look 1 on Ann", "File", "Save to a file"])
+  tab.click("Try now: look 1 on Ann")
+  text = save_to_file(tab)
   other = open_tab("/")
-  open_file(other, tab.downloads()[0].text())
+  open_file(other, text)
   other.click("Replace")
   expect card(tab) == ["Bea tries look 2"] and card(other) == ["Bea tries look 2"]
 }

@@ -8,7 +8,7 @@ import ../rules/fixtures { hem, pair, planned, sample_size, small_show }
 import ../rules/limits { Limits }
 import ../rules/show { Show }
 import ../rules/wardrobe { Design, Measurements }
-import ./opening { open_show }
+import ./helpers { click_through, enter, open_show }
 
 with test_tabs
 
@@ -33,8 +33,7 @@ test "an alteration that's being typed outlasts another tab's change to the hour
   first.click("Fits with alteration")
   first.type("What to sew", "Lift the straps")
   second.click("Sewing list")
-  second.type("Hours left", "0.5")
-  second.press("enter")
+  enter(second, "Hours left", "0.5")
   expect first.texts(css("dialog h2")) == ["Alter look 2 on M1"]
   expect first.value("What to sew") == "Lift the straps"
 }
@@ -91,7 +90,7 @@ test "a form starts over if another tab changes what it shows, and otherwise kee
   ]
 
   (tab, fresh) = (open_show(show), open_tab("/"))
-  for target in way { tab.click(target) }
+  click_through(tab, way)
   var was = contents(tab, fields)
   for change in changes {
     tab.type(fields[0], "Half typed")
@@ -100,7 +99,7 @@ test "a form starts over if another tab changes what it shows, and otherwise kee
     save_elsewhere(tab, show)
 
     fresh.reload()
-    for target in way { fresh.click(target) }
+    click_through(fresh, way)
     now = contents(fresh, fields)
     expect contents(tab, fields) == if now == was { typed } else { now }
     was = now

@@ -1,7 +1,9 @@
 // Looks that go out together, as a stylist would join and part them.
-import test_tabs { BrowserTab, becomes_true, css, open_tab }
+import test_tabs { BrowserTab, css, open_tab }
 import ../rules/sample { sample_show }
-import ./opening { click_through, fill_in, open_file, paste_rows, say_that, start_slow_show }
+import ./helpers {
+  click_through, fill_in, open_file, open_save, paste_rows, save_to_file, say_that, start_slow_show,
+}
 
 with test_tabs
 
@@ -114,9 +116,9 @@ test "the mark outlasts a reload, a file and a paste, and shows on a phone" {
   tab.reload()
   expect times(tab) == "0:00 1:00 1:00 2:00"
 
-  click_through(tab, ["File", "Save to a file", "Start an empty show", "Replace"])
-  expect becomes_true(10s, () => tab.downloads().size == 1)
-  open_file(tab, tab.downloads()[0].text())
+  text = save_to_file(tab)
+  click_through(tab, ["Start an empty show", "Replace"])
+  open_file(tab, text)
   expect times(tab) == "0:00 1:00 1:00 2:00"
 
   paste_rows(tab, "Running order", looks.replace("dress,176", "dress,177"))
@@ -152,14 +154,7 @@ const older_save = [
 ].join("")
 
 test "nor in an older save or file" {
-  tab = open_tab("/")
-  if each(false, true) {
-    open_file(tab, older_save)
-  } else {
-    tab.store(:unsent, "evening", older_save)
-  }
-
-  tab.reload()
+  tab = open_save(older_save, is_file: each(false, true))
   expect tab.texts(css(".wearer")) == ["Ann", "Bea?", "Ann?"]
   expect times(tab) == "0:00 1:00 2:00"
   tab.click("Edit Red gown")

@@ -2,7 +2,7 @@
 import test_tabs { BrowserTab, css }
 import ../rules/fixtures { small_show }
 import ../rules/show { Show }
-import ./opening { open_show, paste, paste_rows, say_that }
+import ./helpers { open_show, paste, paste_rows, say_that }
 
 with test_tabs
 

@@ -1,12 +1,12 @@
 import test_tabs { BrowserTab, css, open_tab }
 import ../rules/fixtures { small_show }
-import ./opening { click_through, open_file, open_show, say_that, start_show, start_slow_show }
+import ./helpers {
+  card, click_through, open_file, open_show, save_to_file, say_that, start_show, start_slow_show,
+}
 
 with test_tabs
 
 const three_looks: List<Str> = ["Red gown", "Blue suit", "Green dress"]
-
-fn card(tab: BrowserTab) -> List<Text> { tab.texts(css(".fitting h2")) }
 
 fn here(tab: BrowserTab) -> List<Text> { tab.texts(css(".here li div > *")) }
 
@@ -50,8 +50,9 @@ test "sending a model home too soon asks first, and then gives her penciled look
 
   tab.reload()
   expect tab.texts(css(".wearer")) == ["Ann", "Bea?", "Cleo?"]
-  click_through(tab, ["File", "Save to a file", "Start an empty show", "Replace"])
-  open_file(tab, tab.downloads()[0].text())
+  text = save_to_file(tab)
+  click_through(tab, ["Start an empty show", "Replace"])
+  open_file(tab, text)
   expect tab.texts(css(".wearer")) == ["Ann", "Bea?", "Cleo?"]
   expect tab.texts(css(".gone_home span")) == ["Ann"]
 }

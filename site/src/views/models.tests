@@ -1,6 +1,6 @@
 import test_tabs { BrowserTab, css }
 import ../rules/fixtures { pair, small_show }
-import ./opening { click_through, fill_in, open_show, paste, paste_with_calls }
+import ./helpers { click_through, fill_in, open_show, paste, paste_with_calls }
 
 with test_tabs
 
@@ -25,7 +25,7 @@ test "editing a model doesn't bring back a look that she failed" {
   tab.click("Models")
   tab.click("Edit M0")
   fill_in(tab, "Mia", [179, 82, 61, 89])
-  for target in ["Save", "Correction"] { tab.click(target) }
+  click_through(tab, ["Save", "Correction"])
   expect tab.texts(css("tbody td"))[..6] == ["Mia", "179", "82", "61", "89", ""]
 }
 
@@ -33,7 +33,7 @@ test "a model who leaves takes her looks out of the cast, until that's undone" {
   var show = small_show(1, 2)
   show.record(pair(0, 0), :fits)
   tab = open_show(show)
-  for target in ["Models", "Edit M0", "Remove", "Fitting room"] { tab.click(target) }
+  click_through(tab, ["Models", "Edit M0", "Remove", "Fitting room"])
   expect tab.texts(css(".wearer")) == ["M1?"]
   tab.click(css(".tools [aria-label=Undo]"))
   expect tab.texts(css(".wearer")) == ["M0"]

@@ -1,6 +1,6 @@
 import test_tabs { css }
 import ../rules/fixtures { join, pair, small_show }
-import ./opening { fill_in, open_show }
+import ./helpers { click_through, fill_in, open_show }
 
 with test_tabs
 
@@ -23,7 +23,7 @@ test "editing a look keeps it reserved" {
   var show = small_show(1, 2)
   show.reserve(show.looks[0].id, show.models[1].id)
   tab = open_show(show)
-  for target in ["Running order", "Edit L0", "Save", "Fitting room", "No"] { tab.click(target) }
+  click_through(tab, ["Running order", "Edit L0", "Save", "Fitting room", "No"])
   expect tab.texts(css(".wearer")) == ["Nobody"]
 }
 

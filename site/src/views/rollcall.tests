@@ -1,6 +1,6 @@
 import test_tabs { BrowserTab, css }
 import ../rules/fixtures { hem }
-import ./opening { click_through, give, say_that, start_show, start_slow_show }
+import ./helpers { card, click_through, give, say_that, start_show, start_slow_show }
 
 with test_tabs
 
@@ -25,7 +25,7 @@ test "a look with no wearer names the likeliest model to call back, and never on
   expect tab.texts(css(".wearer")) == ["Ann?"] and tab.is_visible("Nothing to try for now.")
   expect tab.texts(css(".awaited div")) == ["Ann is expected."]
   tab.click("She's here: Ann")
-  expect tab.texts(css(".fitting h2")) == ["Ann tries look 1"]
+  expect card(tab) == ["Ann tries look 1"]
   give(tab, :no)
   expect call_backs(tab) == ["Look 1 has no wearer.", "Call back Cleo"]
   tab.click("Send home: Ann")
@@ -64,12 +64,12 @@ test "a model who's cast too close is called back once another can take that loo
   tab = start_show(["Ann", "Bea"], ["Red gown", "Blue suit"])
   for answer in ["Fits", "No"] { say_that(tab, answer) }
   click_through(tab, ["Send home: Ann", "Send her home"])
-  expect call_backs(tab).is_empty() and tab.texts(css(".fitting h2")) == ["Bea tries look 1"]
+  expect call_backs(tab).is_empty() and card(tab) == ["Bea tries look 1"]
   give(tab, :fits)
   expect call_backs(tab) == ["Look 2 has no wearer.", "Call back Ann"]
 
   click_through(tab, ["Call back Ann for look 2", "She's here: Ann"])
-  expect tab.texts(css(".fitting h2")) == ["Ann tries look 2"]
+  expect card(tab) == ["Ann tries look 2"]
   give(tab, :fits)
   expect tab.is_visible("The cast is complete.") and tab.texts(css(".wearer")) == ["Bea", "Ann"]
 }

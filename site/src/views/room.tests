@@ -1,6 +1,8 @@
 import test_tabs { css, open_tab, wait }
 import ../rules/fixtures { hem, pair, small_show }
-import ./opening { click_through, give, open_show, paste, paste_with_calls, say_that, start_show }
+import ./helpers {
+  card, click_through, give, open_show, paste, paste_with_calls, say_that, start_show,
+}
 
 with test_tabs
 
@@ -17,7 +19,7 @@ test "a no says who was reshuffled, and comes back only when it's undone" {
   expect tab.texts(css(".figures dd")) == ["1 of 2", "57 of 60", "0 min of 1 h"]
   tab.double_click("Undo look 1 on M1")
   expect tab.texts(css(".verdicts .badge")) == ["Fits", "No"]
-  expect tab.texts(css(".fitting h2")) == ["M1 tries look 1"]
+  expect card(tab) == ["M1 tries look 1"]
 }
 
 test "the keys answer, undo and redo, and a held key answers once" {
@@ -49,7 +51,7 @@ test "a model who's not here is skipped, with no verdict, until she's back" {
   say_that(tab, "Fits")
   expect tab.is_visible("Nothing to try for now.")
   tab.click("She's here: M0")
-  expect tab.texts(css(".fitting h2")) == ["M0 tries look 1"]
+  expect card(tab) == ["M0 tries look 1"]
 }
 
 test "it warns once there are more looks to cast than fittings left" {
@@ -76,14 +78,14 @@ test "a model who comes back doesn't push in on the fitting that's under way" {
   tab = open_show(small_show(2, 2))
   tab.click("She's not here")
   tab.click("She's here: M0")
-  expect tab.texts(css(".fitting h2")) == ["M1 tries look 2"]
+  expect card(tab) == ["M1 tries look 2"]
 }
 
 test "lowering the hours doesn't send an answer to a look that nobody has on" {
   var show = small_show(3, 3)
   show.record(pair(0, 0), hem(50))
   tab = open_show(show)
-  expect tab.texts(css(".fitting h2")) == ["M1 tries look 2"]
+  expect card(tab) == ["M1 tries look 2"]
   tab.click("Sewing list")
   tab.type("Hours left", "0.5")
   tab.click("Fitting room")
@@ -113,12 +115,12 @@ test "a look that's penciled in for a model who's away goes to one who's idle, u
   }
 
   click_through(tab, ["Models", "Ann is expected", "Fitting room"])
-  expect tab.texts(css(".fitting h2")) == ["Bea tries look 2"]
+  expect card(tab) == ["Bea tries look 2"]
   say_that(tab, "Fits")
   if is_reserved {
     expect tab.is_visible("Nothing to try for now.")
   } else {
-    expect tab.texts(css(".fitting h2")) == ["Cleo tries look 1"]
+    expect card(tab) == ["Cleo tries look 1"]
     expect tab.texts(css(".why")) == [
       "Ann is expected, and this look is penciled in for her. There's nothing else to try meanwhile.",
     ]
@@ -162,8 +164,7 @@ test "a look waits for a model who has a call time, unless a stand-in has a fair
   } else {
     paste(tab, "Models", ["Cleo"])
     tab.click("Fitting room")
-    expect tab.texts(css(".fitting h2")) == ["Cleo tries look 1"]
-      and tab.count(css(".up-next")) == 0
+    expect card(tab) == ["Cleo tries look 1"] and tab.count(css(".up-next")) == 0
     expect tab.texts(css(".why"))[0].starts_with("Ann is expected at 21:00, and")
   }
 }
@@ -177,7 +178,7 @@ test "with nothing to try, the page says who's expected, soonest first" {
   expect tab.texts(css(".awaited div"))
     == ["Bea is expected at 23:00.", "Ann is expected at 0:15.", "Cleo is expected."]
   tab.click("Ann has come")
-  expect tab.texts(css(".fitting h2")) == ["Ann tries look 1"]
+  expect card(tab) == ["Ann tries look 1"]
 }
 
 test "once the cast is as full as it can be, no more fittings are asked for" {
@@ -188,14 +189,14 @@ test "once the cast is as full as it can be, no more fittings are asked for" {
   expect tab.texts(css(".figures dd"))[..2] == ["4 of 5", "56 of 60"]
 
   click_through(tab, [css(".lineup li:last-child .figure"), "Try look 5 on Ann"])
-  expect tab.texts(css(".fitting h2")) == ["Ann tries look 5"]
+  expect card(tab) == ["Ann tries look 5"]
 
   // Undoing and redoing ask the queue afresh, which takes that fitting off the card.
   click_through(tab, [css(".tools [aria-label=Undo]"), "Redo"])
 
   paste(tab, "Models", ["Eve"])
   tab.click("Fitting room")
-  expect tab.texts(css(".fitting h2")) == ["Eve tries look 5"]
+  expect card(tab) == ["Eve tries look 5"]
   say_that(tab, "Fits")
   expect tab.is_visible("The cast is complete.")
 }

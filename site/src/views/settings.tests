@@ -1,6 +1,6 @@
 import test_tabs { css }
 import ../rules/fixtures { join, pair, small_show }
-import ./opening { open_show }
+import ./helpers { open_show }
 
 with test_tabs
 

@@ -1,8 +1,11 @@
 import json
-import test_tabs { BrowserTab, becomes_true, css, open_tab }
+import test_tabs { BrowserTab, css, open_tab }
 import ../rules/fixtures { pair, redesign, sample_size, small_show }
 import ../rules/plan { Proposal }
-import ./opening { open_file, open_show, paste, say_that, start_show }
+import ./helpers {
+  card, click_through, download, open_file, open_save, open_show, paste, save_to_file, say_that,
+  start_show,
+}
 
 with test_tabs
 
@@ -20,17 +23,18 @@ test "a stylist starts her own show, pastes it in, and gets a first fitting" {
     tab.click("Fitting room")
   }
 
-  expect tab.texts(css(".fitting h2")) == ["Ana tries look 1"]
+  expect card(tab) == ["Ana tries look 1"]
 }
 
 test "a show is only replaced if she agrees, and comes back from its file" {
   tab = open_show(small_show(2, 2))
   say_that(tab, "Fits")
-  for target in ["File", "Save to a file", "Start an empty show", "Cancel"] { tab.click(target) }
+  text = save_to_file(tab)
+  click_through(tab, ["Start an empty show", "Cancel"])
   expect tab.texts(css(".wearer")) == ["M0", "M1?"]
-  for target in ["Start an empty show", "Replace"] { tab.click(target) }
+  click_through(tab, ["Start an empty show", "Replace"])
   expect tab.is_visible("Add the models")
-  open_file(tab, tab.downloads()[0].text())
+  open_file(tab, text)
   expect tab.texts(css(".wearer")) == ["M0", "M1?"]
 }
 
@@ -55,8 +59,7 @@ test "a file may only reserve a look for one of its own models" {
   set_time_limit(120s)
   tab = start_show(["Ann", "Bea"], ["Red gown"])
   stored = tab.stored(:unsent, "evening")
-  tab.click("File")
-  text = download(tab, "Save to a file")
+  text = save_to_file(tab)
   tab.click("Close")
   reserving = `"name":"Red gown","reserved_for":ID`
   stranger = each("4", "3", "0")
@@ -69,16 +72,14 @@ test "a file may only reserve a look for one of its own models" {
   tab.click("Replace")
   tab.click(css(".lineup .figure"))
   expect tab.value("Reserved for") == "2"
-  expect tab.texts(css(".fitting h2")) == ["Bea tries look 1"]
+  expect card(tab) == ["Bea tries look 1"]
 }
 
 test "a show that an older page stored with a stranger's reservation opens without it" {
   var show = small_show(2, 2)
   show.reserve(show.looks[0].id, show.models[1].id)
   text = json.encode(Saved { show, proposals: [] })
-  tab = open_tab("/")
-  tab.store(:unsent, "evening", text.replace(`"name":"L1"`, `"name":"L1","reserved_for":3`))
-  tab.reload()
+  tab = open_save(text.replace(`"name":"L1"`, `"name":"L1","reserved_for":3`))
   paste(tab, "Models", ["Cleo"])
   saved = Saved.read(tab.stored(:unsent, "evening") else "") else panic("it can't be read")
   expect saved.show.looks == show.looks
@@ -96,14 +97,7 @@ const with_ann_away = [
 ].join("")
 
 test "a model who was away in an older save or file is expected" {
-  tab = open_tab("/")
-  if each(false, true) {
-    open_file(tab, with_ann_away)
-  } else {
-    tab.store(:unsent, "evening", with_ann_away)
-  }
-
-  tab.reload()
+  tab = open_save(with_ann_away, is_file: each(false, true))
   expect tab.texts(css(".wearer")) == ["Ann?"]
   tab.click("Models")
   expect tab.texts(css("tbody [aria-pressed=true]")) == ["Expected", "Here"]
@@ -128,7 +122,7 @@ test "a form that's open when another tab opens a file doesn't rename that show'
   other.record(pair(0, 0), :fits)
 
   first = open_show(small_show(1, 1))
-  for target in [screen, button] { first.click(target) }
+  click_through(first, [screen, button])
   second = open_tab("/")
   open_file(second, json.encode(Saved { show: other, proposals: [] }))
   second.click("Replace")
@@ -170,13 +164,6 @@ test "every text that couldn't be read stays on offer, exactly as it was stored"
   }
 }
 
-fn download(tab: BrowserTab, target: Str) -> Text {
-  earlier = tab.downloads().size
-  tab.click(target)
-  expect becomes_true(10s, () => tab.downloads().size == earlier + 1)
-  tab.downloads()[earlier].text()
-}
-
 fn offered_under_file(tab: BrowserTab) -> List<Text> {
   tab.click("File")
   labels = tab.texts(css("dialog button", showing: "unreadable"))
@@ -189,8 +176,7 @@ test "a file that has been edited is reshuffled, so that its lineup agrees with 
   set_time_limit(120s)
   tab = start_show(["Ann", "Bea"], ["Red gown"])
   expect tab.texts(css(".wearer")) == ["Ann?"]
-  tab.click("File")
-  text = download(tab, "Save to a file")
+  text = save_to_file(tab)
   tab.click("Close")
   (was, now) = each(
     (`"name":"Red gown"`, `"name":"Red gown","reserved_for":2`),
@@ -198,19 +184,18 @@ test "a file that has been edited is reshuffled, so that its lineup agrees with 
   )
   open_file(tab, text.replace(was, now))
   tab.click("Replace")
-  expect tab.texts(css(".fitting h2")) == ["Bea tries look 1"]
+  expect card(tab) == ["Bea tries look 1"]
   expect tab.texts(css(".wearer")) == ["Bea?"] and tab.count(css(".call-back")) == 0
 }
 
 test "the sample, saved and opened untouched, has the same cast and the same pencils" {
   set_time_limit(120s)
   tab = open_tab("/")
-  wearers = tab.texts(css(".wearer"))
-  tab.click("File")
-  text = download(tab, "Save to a file")
+  before = tab.texts(css(".wearer"))
+  text = save_to_file(tab)
   tab.click("Start an empty show")
   open_file(tab, text)
-  expect tab.texts(css(".wearer")) == wearers
+  expect tab.texts(css(".wearer")) == before
 }
 
 test "an untouched file keeps its plan, even where a second search would change it" {
@@ -223,12 +208,6 @@ test "an untouched file keeps its plan, even where a second search would change 
 test "a show that an older page stored with a wearer who's no longer allowed is reshuffled" {
   var show = small_show(1, 2)
   show.reserve(show.looks[0].id, show.models[1].id)
-  tab = open_tab("/")
-  tab.store(:unsent, "evening", json.encode(Saved {
-    show,
-    proposals: [Proposal { pairing: pair(0, 0) }],
-  }))
-
-  tab.reload()
+  tab = open_save(json.encode(Saved { show, proposals: [Proposal { pairing: pair(0, 0) }] }))
   expect tab.texts(css(".wearer")) == ["M1?"]
 }

@@ -1,13 +1,14 @@
 // Names that differ only in what can't be seen.
-import test_tabs { BrowserTab, css, open_tab }
-import ./opening { click_through, fill_in, open_file, paste, paste_rows, say_that, start_show }
+import test_tabs { BrowserTab, css }
+import ./helpers {
+  click_through, fill_in, open_save, paste, paste_rows, say_that, start_show, wearers,
+}
 
 with test_tabs
 
 // A name is kept as it was given, so this leaves out what doesn't show.
-fn wearers(tab: BrowserTab) -> List<Text> {
-  tab.click("Fitting room")
-  tab.texts(css(".wearer")).map(it => it.replace("\u{ad}", "").replace("\u{200b}", ""))
+fn as_seen(names: [Text]) -> List<Text> {
+  names.map(it => it.replace("\u{ad}", "").replace("\u{200b}", ""))
 }
 
 fn verdicts(tab: BrowserTab) -> List<Text> { tab.texts(css(".verdicts :is(.pairing, .badge)")) }
@@ -26,7 +27,8 @@ test "a model or a look that's pasted again with other spaces is the same one" {
   expect tab.is_visible("1 model") and tab.texts(css("tbody td"))[1] == "179"
   paste_rows(tab, "Running order", "Red  gown,179,83,61,90")
   expect tab.is_visible("2 looks")
-  expect wearers(tab) == ["Nobody", "Awa"] and tab.is_visible("No fitting is left for look 1.")
+  expect as_seen(wearers(tab)) == ["Nobody", "Awa"]
+  expect tab.is_visible("No fitting is left for look 1.")
   expect tab.texts(css(".verdicts .badge")) == ["Fits", "No"]
 
   paste(tab, "Models", ["AwaDiallo"])
@@ -57,7 +59,7 @@ test "a paste that has both spellings is refused, and the form takes neither a t
 
 test "the lineup gives whole names to two whose first names read alike" {
   tab = start_show(["Awa\u{ad} Diallo", "Awa Diop"], ["Red gown", "Green dress"])
-  expect wearers(tab) == ["Awa Diallo?", "Awa Diop?"]
+  expect as_seen(wearers(tab)) == ["Awa Diallo?", "Awa Diop?"]
 }
 
 // The page wrote this when two spaces made another name. The first of her is ruled out of look 1,
@@ -75,13 +77,6 @@ const with_twins = [
   `"former_models":[],"former_looks":[],"last_id":4},"proposals":[{"pairing":{"look":2,`,
   `"model":4}},{"pairing":{"look":3,"model":1}}],"is_sample":false,"opening":1}`,
 ].join("")
-
-fn open_save(text: Str, is_file: Bool = false) -> BrowserTab {
-  tab = open_tab("/")
-  if is_file { open_file(tab, text) } else { tab.store(:unsent, "evening", text) }
-  tab.reload()
-  tab
-}
 
 fn edit_row(tab: BrowserTab, row: Int) {
   click_through(tab, ["Models", css("tbody tr:nth-child({row}) [aria-label^=Edit]")])

@@ -2,7 +2,7 @@ import json
 import test_tabs { BrowserTab, css, wait }
 import ../rules/fixtures { hem, pair, small_show }
 import ../rules/show { Show, Verdict }
-import ./opening { open_show }
+import ./helpers { enter, open_show, wearers }
 
 with test_tabs
 
@@ -15,11 +15,6 @@ fn open_sewing() -> BrowserTab {
   tab = open_show(show)
   tab.click("Sewing list")
   tab
-}
-
-fn enter(tab: BrowserTab, field: Str, text: Str) {
-  tab.type(field, text)
-  tab.press("enter")
 }
 
 test "the list has what fits into the hours left, in the order it was pinned" {
@@ -83,25 +78,20 @@ fn tick(tab: BrowserTab, model: Str) {
   wait(1s)
 }
 
-fn wearer(tab: BrowserTab) -> Text {
-  tab.click("Fitting room")
-  tab.texts(css(".wearer"))[0]
-}
-
 test "a gown can't be ticked off for a second model until the first tick is taken back" {
   tab = open_show(shared_gown(hem(30)))
   tick(tab, "M0")
   expect tab.is_disabled("Sewn: look 1 on M1")
-  expect wearer(tab) == "M0"
+  expect wearers(tab) == ["M0"]
   for model in ["M0", "M1"] { tick(tab, model) }
   expect tab.is_disabled("Sewn: look 1 on M0")
-  expect wearer(tab) == "M1"
+  expect wearers(tab) == ["M1"]
 }
 
 test "undoing a sewn alteration doesn't cast the gown on a model who tried it before" {
   tab = open_show(shared_gown(:fits))
   tick(tab, "M0")
-  expect wearer(tab) == "M0"
+  expect wearers(tab) == ["M0"]
   tab.click("Undo look 1 on M0")
   expect tab.texts(css(".legend li")) == ["Cast: 0", "Penciled in: 1", "No wearer: 0"]
   expect tab.is_visible("Look 1 has been altered, so M1 has to try it again.")
@@ -110,9 +100,9 @@ test "undoing a sewn alteration doesn't cast the gown on a model who tried it be
 test "a gown that an older page ticked off for two goes to neither, until a tick is taken back" {
   text = json.encode(shared_gown(hem(30))).replace(`"is_sewn":false`, `"is_sewn":true`)
   tab = open_show(json.decode<Show>(text))
-  expect wearer(tab) == "Nobody"
+  expect wearers(tab) == ["Nobody"]
   tab.click("Sewing list")
   expect tab.texts(css(".sewn small")) == ["20 min, kept for M1", "30 min, kept for M0"]
   tick(tab, "M0")
-  expect wearer(tab) == "M1"
+  expect wearers(tab) == ["M1"]
 }
