@@ -130,3 +130,15 @@ test "a removed name that has a no can replace another, but can't be a correctio
   expect tab.texts(css(".verdicts .pairing")).last() == "Look 1 on Ann"
   expect tab.texts(css(".figures dd"))[0].starts_with("0 of")
 }
+
+test "after a reload, neither Undo nor a paste brings back a removed model's yes" {
+  tab = start_show(["Ann", "Bea"], ["Red gown"])
+  say_that(tab, "Fits")
+  click_through(tab, ["Models", "Edit Ann", "Remove"])
+  tab.reload()
+  expect tab.is_disabled(css(".tools [aria-label=Undo]"))
+  paste(tab, "Models", ["Ann"])
+  tab.click("Fitting room")
+  expect tab.texts(css(".figures dd"))[..2] == ["0 of 1", "59 of 60"]
+  expect tab.texts(css(".verdicts :is(.pairing, .badge)")) == ["Look 1 on Ann (removed)", "Fits"]
+}

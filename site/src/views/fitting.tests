@@ -132,3 +132,17 @@ test "a fitting isn't kept until the card has shown it, or once it has been call
   click_through(tab, ["Models", "Ann is expected", "Ann is here", "Fitting room"])
   expect card(tab) == ["Bea tries look 2"]
 }
+
+test "the card says why a fitting is for a look with no wearer, and what its model would give up" {
+  tab = start_show(["Ann", "Bea"], ["Red gown", "Blue suit"])
+  for answer in ["Fits", "No"] { say_that(tab, answer) }
+  expect card(tab) == ["Bea tries look 1"]
+  expect tab.texts(css(".why"))
+    == ["This look is cast, but a second wearer could make room for look 2."]
+  tab.click("Try now: look 2 on Ann")
+  expect tab.texts(css(".why"))
+    == ["Nobody who's free is left to try this look. To wear it, she'd have to give up look 1."]
+  say_that(tab, "Fits")
+  expect tab.texts(css(".news"))
+    == ["Look 2 on Ann: cast. Look 1 is now penciled in for Bea. Look 2 is now cast on Ann."]
+}

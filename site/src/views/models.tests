@@ -1,6 +1,6 @@
 import test_tabs { BrowserTab, css }
 import ../rules/fixtures { pair, small_show }
-import ./helpers { click_through, fill_in, open_show, paste, paste_with_calls }
+import ./helpers { click_through, fill_in, open_show, paste, paste_rows, paste_with_calls }
 
 with test_tabs
 
@@ -100,4 +100,13 @@ test "her form takes a call time or none, and refuses anything else" {
   }
 
   expect calls(tab) == [("", "Expected")]
+}
+
+test "a column headed Call time is ignored without a word, and Waist size (cm) is refused" {
+  tab = open_show(small_show(0, 0))
+  paste_rows(tab, "Models", "Name,Height,Bust,Waist,Hips,Call time\nBea,180,85,63,92,19:30")
+  expect calls(tab) == [("", "Here")] and tab.count(css("dialog, [data-kind]")) == 0
+  paste_rows(tab, "Models", "Name,Height,Bust,Waist size (cm),Hips\nDora,186,95,74,102")
+  expect tab.texts(css("dialog [role=alert]"))
+    == ["No column is sure to be the waist. Head a column “Waist”."]
 }

@@ -1,6 +1,6 @@
 import test_tabs { css }
 import ../rules/fixtures { join, pair, small_show }
-import ./helpers { click_through, fill_in, open_show }
+import ./helpers { click_through, fill_in, open_show, paste_rows, start_show }
 
 with test_tabs
 
@@ -60,4 +60,12 @@ test "each look has its time, and is linked to the neighbors that it goes out wi
   ]
   expect tab.texts(css(".with-next b")) == ["2. L1", "3. L2", "5. L4"]
   expect tab.texts(css(".with-previous b")) == ["3. L2", "4. L3", "6. L5"]
+}
+
+test "pasting adds new looks at the end, and never reorders those that are there" {
+  tab = start_show(["Ann"], ["Red gown", "Blue suit"])
+  rows = "Blue suit,181,85,63,92\nNew cape,178,83,61,90\nRed gown,178,83,61,90"
+  paste_rows(tab, "Running order", rows)
+  expect tab.texts(css(".look b")) == ["1. Red gown", "2. Blue suit", "3. New cape"]
+  expect tab.texts(css(".look small"))[1] == "181 cm, 85–63–92"
 }

@@ -1,7 +1,7 @@
 import test_tabs { css, open_tab, wait }
 import ../rules/fixtures { hem, pair, small_show }
 import ./helpers {
-  card, click_through, give, open_show, paste, paste_with_calls, say_that, start_show,
+  card, click_through, enter, give, open_show, paste, paste_with_calls, say_that, start_show,
 }
 
 with test_tabs
@@ -199,4 +199,30 @@ test "once the cast is as full as it can be, no more fittings are asked for" {
   expect card(tab) == ["Eve tries look 5"]
   say_that(tab, "Fits")
   expect tab.is_visible("The cast is complete.")
+}
+
+test "Undo names each step in turn, and Redo names them in the opposite order" {
+  set_time_limit(120s)
+  tab = start_show(["Ann", "Bea"], ["Red gown"])
+  tab.click(css(".figure"))
+  for choice in ["Bea", "Whoever it fits"] { tab.type("Reserved for", choice) }
+  click_through(tab, ["Close", "Sewing list"])
+  enter(tab, "Hours left", "4")
+  enter(tab, "Tailors", "3")
+  click_through(tab, ["File", "Open the sample", "Replace"])
+
+  steps: List<Str> = [
+    "switching to another show",
+    "the change to the number of tailors",
+    "the change to the hours left",
+    "lifting the reservation of look 1",
+    "reserving look 1 for Bea",
+  ]
+  for (arrow, verb, in_turn) in [("Undo", "Undid", steps), ("Redo", "Redid", steps.reversed())] {
+    for step in in_turn {
+      wait(6s)
+      tab.click(css(".tools [aria-label={arrow}]"))
+      expect tab.is_visible("{verb} {step}.") and tab.count(css("[data-kind=info]")) == 1
+    }
+  }
 }

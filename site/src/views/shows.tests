@@ -2,9 +2,10 @@ import json
 import test_tabs { BrowserTab, css, open_tab }
 import ../rules/fixtures { pair, redesign, sample_size, small_show }
 import ../rules/plan { Proposal }
+import ../rules/show { Alteration }
 import ./helpers {
-  card, click_through, download, open_file, open_save, open_show, paste, save_to_file, say_that,
-  start_show,
+  card, click_through, download, give, open_file, open_save, open_show, paste, save_to_file,
+  say_that, start_show,
 }
 
 with test_tabs
@@ -210,4 +211,10 @@ test "a show that an older page stored with a wearer who's no longer allowed is 
   show.reserve(show.looks[0].id, show.models[1].id)
   tab = open_save(json.encode(Saved { show, proposals: [Proposal { pairing: pair(0, 0) }] }))
   expect tab.texts(css(".wearer")) == ["M1?"]
+}
+
+test "a file has the checksum that earlier pages gave it, so theirs still count as untouched" {
+  tab = start_show(["Ann", "Bea"], ["Red gown"])
+  give(tab, :alter(Alteration { work: "", minutes: 30 }))
+  expect Saved.read(save_to_file(tab))?.checksum == 721774081
 }

@@ -1,7 +1,7 @@
 // Names that differ only in what can't be seen.
 import test_tabs { BrowserTab, css }
 import ./helpers {
-  click_through, fill_in, open_save, paste, paste_rows, say_that, start_show, wearers,
+  card, click_through, enter, fill_in, open_save, paste, paste_rows, say_that, start_show, wearers,
 }
 
 with test_tabs
@@ -138,4 +138,27 @@ test "a twin's own yes counts until the one with the no is removed, and she can 
   expect tab.is_visible("Edit Awa DIALLO") and wearers(tab) == ["Nobody", "Awa?"]
   tab.click("Undo look 1 on Awa Diallo (removed)")
   expect wearers(tab) == ["Awa", "Nobody"]
+}
+
+// It has only the red gown, and only the first twin has a verdict, which is a no.
+const with_one_look = [
+  `{"show":{"title":"Tomorrow's show","models":[{"stet_version":2,"id":1,"name":"Awa  Diallo",`,
+  `"body":{"height":178,"bust":83,"waist":61,"hips":90}},{"stet_version":2,"id":3,`,
+  `"name":"Awa Diallo","body":{"height":178,"bust":83,"waist":61,"hips":90}}],"looks":[{"id":2,`,
+  `"name":"Red gown","cut_for":{"height":178,"bust":83,"waist":61,"hips":90}}],`,
+  `"verdicts":[[{"look":2,"model":1},"no"]],"last_id":3},`,
+  `"proposals":[{"pairing":{"look":2,"model":3}}]}`,
+].join("")
+
+test "a removed twin's no stays under the old name if the other is then renamed" {
+  tab = open_save(with_one_look)
+  edit_row(tab, 1)
+  tab.click("Remove")
+  expect wearers(tab) == ["Nobody"]
+  edit_row(tab, 1)
+  enter(tab, "Name", "Awa Diop")
+  expect tab.count(css("dialog")) == 0
+  tab.click("Fitting room")
+  expect card(tab) == ["Awa Diop tries look 1"]
+  expect verdicts(tab) == ["Look 1 on Awa Diallo (removed)", "No"]
 }

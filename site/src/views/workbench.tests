@@ -2,7 +2,7 @@ import json
 import test_tabs { BrowserTab, css, wait }
 import ../rules/fixtures { hem, pair, small_show }
 import ../rules/show { Show, Verdict }
-import ./helpers { enter, open_show, wearers }
+import ./helpers { card, click_through, enter, give, open_show, start_show, wearers }
 
 with test_tabs
 
@@ -105,4 +105,21 @@ test "a gown that an older page ticked off for two goes to neither, until a tick
   expect tab.texts(css(".sewn small")) == ["20 min, kept for M1", "30 min, kept for M0"]
   tick(tab, "M0")
   expect wearers(tab) == ["M1"]
+}
+
+test "lowering the hours unbooks a job, and cutting its minutes brings it back" {
+  set_time_limit(120s)
+  tab = start_show(["Ann", "Bea"], ["Red gown"])
+  give(tab, hem(240))
+  expect tab.is_visible("The cast is complete.")
+  tab.click("Sewing list")
+  enter(tab, "Hours left", "3")
+  expect tab.texts(css(".unbooked :is(h3, small)")) == ["Not booked", "4 h, no time to sew it"]
+  tab.click("Fitting room")
+  expect card(tab) == ["Bea tries look 1"]
+
+  click_through(tab, ["Sewing list", "Edit look 1 on Ann"])
+  enter(tab, "Minutes of work", "120")
+  expect tab.texts(css(".bench :is(h3, small)")) == ["Tailor 1", "2 h, ready in 2 h", "Tailor 2"]
+  expect wearers(tab) == ["Ann"] and tab.is_visible("The cast is complete.")
 }
