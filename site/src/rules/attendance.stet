@@ -4,6 +4,7 @@ import ./plan { Plan, keeps_reservation, takes_a_sewn_look }
 import ./planner { Prospects }
 import ./promises { is_ruled_out }
 import ./queue { Suggestion }
+import ./runway
 import ./show { Show }
 import ./tape
 import ./wardrobe { Look, Model, ModelId, Pairing }
@@ -76,7 +77,7 @@ spec fn could_be_called_back(plan: Plan, position: Size, model: Model) -> Bool {
 spec fn has_none_too_close(plan: Plan, position: Size, model: Model) -> Bool {
   every role in plan.roles {
     if role.is_cast and role.model == model.id and role.position != position {
-      plan.show.can_wear_both(role.position, position)
+      runway.can_wear_both(plan.show, role.position, position)
     }
   }
 }

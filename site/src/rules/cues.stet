@@ -1,5 +1,6 @@
 // What a model's dresser needs to know.
 import ./plan { Plan, Role, leaves_time_to_change }
+import ./runway
 import ./wardrobe { ModelId }
 
 // A change is quick if it has fewer than this many seconds to spare.
@@ -19,7 +20,7 @@ pub fn cues_for(plan: Plan, model: ModelId) -> List<Cue> {
     if cue.change is some(change) { change.needed <= change.available }
   }
 
-  claim every cue in result { cue.goes_out == plan.show.time_of(cue.role.position) }
+  claim every cue in result { cue.goes_out == runway.time_of(plan.show, cue.role.position) }
 
   show = plan.show
   roles = plan.roles_of(model)
@@ -31,11 +32,11 @@ pub fn cues_for(plan: Plan, model: ModelId) -> List<Cue> {
     prove plan.roles.has(role)
     prove if previous is some(it) { plan.roles.has(it) and leaves_time_to_change(show, it, role) }
     change = previous.map(it => Change {
-      available: show.time_backstage(it.position, role.position),
-      needed: show.time_to_change(show.looks[role.position]),
+      available: runway.time_backstage(show, it.position, role.position),
+      needed: runway.time_to_change(show, show.looks[role.position]),
     })
 
-    cues.push(Cue { role, goes_out: show.goes_out(role.position), change })
+    cues.push(Cue { role, goes_out: runway.goes_out(show, role.position), change })
   }
 
   cues

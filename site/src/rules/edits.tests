@@ -8,6 +8,7 @@ import ./ledger { Fitting, Ledger }
 import ./plan { Plan }
 import ./planner { Prospects, replan }
 import ./queue { by_usefulness, fitting_queue }
+import ./runway
 import ./steps { Step, after_step, random_steps }
 import ./wardrobe { Design, ModelId, Pairing, Whereabouts }
 
@@ -36,8 +37,8 @@ test "a show has the same looks, models and verdicts as a plain ledger" (seed: u
       == ledger.garments.map(it => (it.id, it.reserved_for))
     for position, look in show.looks {
       expect look.is_joined == ledger.garments[position].is_joined
-      expect show.goes_out(position) == ledger.time_of(position)
-      expect show.companions(position) == show.positions()
+      expect runway.goes_out(show, position) == ledger.time_of(position)
+      expect runway.companions(show, position) == show.positions()
         .filter(it => it != position and ledger.time_of(it) == ledger.time_of(position))
     }
 

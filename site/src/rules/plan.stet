@@ -3,6 +3,7 @@
 import json { Json }
 import ./limits { Minutes }
 import ./promises { casts_alike, is_ruled_out, is_sewn_on }
+import ./runway
 import ./show { Show }
 import ./wardrobe { Look, LookId, Model, ModelId, Pairing }
 
@@ -28,7 +29,7 @@ pub type Plan { pub readonly show: Show, pub readonly roles: List<Role>, ruled_o
   claim every first in @roles {
     every second in @roles {
       if first.model == second.model and first.position != second.position {
-        @show.time_of(first.position) != @show.time_of(second.position)
+        runway.time_of(@show, first.position) != runway.time_of(@show, second.position)
       }
     }
   }
@@ -72,9 +73,9 @@ pub type Plan { pub readonly show: Show, pub readonly roles: List<Role>, ruled_o
 
 pub spec fn leaves_time_to_change(show: Show, first: Role, second: Role) -> Bool {
   if first.model == second.model and first.position < second.position {
-    comes_off = show.time_of(first.position) + show.limits.walk
+    comes_off = runway.time_of(show, first.position) + show.limits.walk
     is_dressed = comes_off + show.limits.change + show.looks[second.position].extra_seconds
-    is_dressed <= show.time_of(second.position)
+    is_dressed <= runway.time_of(show, second.position)
   } else {
     true
   }
@@ -189,7 +190,7 @@ fn role_for(show: Show, proposal: Proposal) -> Role? {
 
 fn clash(show: Show, a: Role, b: Role) -> Bool {
   if a.position == b.position { return true }
-  if a.model == b.model and not show.can_wear_both(a.position, b.position) { return true }
+  if a.model == b.model and not runway.can_wear_both(show, a.position, b.position) { return true }
   (some(one), some(other)) = (a.booking, b.booking) else return false
   one.tailor == other.tailor and one.start < other.end and other.start < one.end
 }
@@ -281,7 +282,7 @@ pub fn Plan.moved_since(self, before: Plan) -> List<Size> {
 pub fn Plan.in_the_way(self, position: Size, model: ModelId) -> List<Size> {
   claim result.is_empty() == every role in @roles {
     if role.is_cast and role.model == model and role.position != position {
-      @show.can_wear_both(role.position, position)
+      runway.can_wear_both(@show, role.position, position)
     }
   }
 
@@ -289,7 +290,7 @@ pub fn Plan.in_the_way(self, position: Size, model: ModelId) -> List<Size> {
     .filter(
       role => role.is_cast
         and role.position != position
-        and not @show.can_wear_both(role.position, position)
+        and not runway.can_wear_both(@show, role.position, position)
     )
     .map(role => role.position)
 }

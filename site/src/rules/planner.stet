@@ -2,6 +2,7 @@
 // moved for a reason.
 import ./plan { Plan, Proposal }
 import ./promises { casts_alike }
+import ./runway
 import ./search { Choice, Search, Slot }
 import ./show { Show }
 import ./tape
@@ -130,7 +131,7 @@ fn slot_at(
   Slot {
     pick: choices.first_where(choice => wearer == choice.model),
     neighbors: show.positions()
-      .filter(other => other != position and not show.can_wear_both(other, position)),
+      .filter(other => other != position and not runway.can_wear_both(show, other, position)),
     choices,
   }
 }

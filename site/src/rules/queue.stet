@@ -2,6 +2,7 @@
 import ./plan { Plan, Role, keeps_reservation, takes_a_sewn_look }
 import ./planner { Prospects, hoped_for_wearers }
 import ./promises { is_ruled_out }
+import ./runway
 import ./tape { Chance }
 import ./wardrobe { Model, Pairing }
 
@@ -185,7 +186,7 @@ fn ways_to_make_room(plan: Plan, position: Size) -> List<Suggestion> {
     verdict = plan.show.verdict(look.id, model.id) else continue
     if verdict.minutes_to_sew() > plan.show.limits.sewing_minutes { continue }
     for other in blockers(plan, position, model) {
-      is_near = not plan.show.can_wear_both(other, position)
+      is_near = not runway.can_wear_both(plan.show, other, position)
       fittings = fittings_of(plan, other, :makes_room([position]))
       ways += fittings.filter(fitting => not (is_near and fitting.pairing.model == model.id))
     }

@@ -8,7 +8,7 @@ import ./promises {
   gains_nothing, only_hands_back_noes, has_handed_back_noes, has_no_namesakes,
   rejects_the_same_names, has_yes, has_name_of_look, has_name_of_model, reaches, is_ruled_out,
   is_sewn_on, keeps_designs, keeps_models, keeps_rejections, keeps_reservations,
-  makes_up_no_verdict, time_out,
+  makes_up_no_verdict,
 }
 import ./wardrobe { Design, Look, LookId, Measurements, Model, ModelId, Pairing, Whereabouts }
 
@@ -476,96 +476,4 @@ pub fn Show.remove_model(edit self, id: ModelId) {
   for edit look in @looks {
     if look.reserved_for == id { look.reserved_for = none }
   }
-}
-
-pub spec fn Show.time_of(self, position: Int) -> Int { time_out(@looks, @limits.pace, position) }
-
-// When the look at a position goes out, in seconds from the start of the show.
-pub fn Show.goes_out(self, position: Size) -> Int {
-  require position < @looks.size
-  claim result == @time_of(position)
-
-  @looks[1..=position].count(look => not look.is_joined) * @limits.pace
-}
-
-// The other looks that go out at the same moment, in running order.
-pub fn Show.companions(self, position: Size) -> List<Size> {
-  require position < @looks.size
-  claim every other: Size {
-    result.has(other)
-      == (other < @looks.size and other != position and @time_of(other) == @time_of(position))
-  }
-
-  var first = position, last = position
-  while first > 0 and @looks[first].is_joined {
-    invariant first <= position and @time_of(first) == @time_of(position)
-
-    first -= 1
-  }
-
-  while last + 1 < @looks.size and @looks[last + 1].is_joined {
-    invariant position <= last < @looks.size and @time_of(last) == @time_of(position)
-
-    last += 1
-  }
-
-  @positions().filter(other => first <= other <= last and other != position)
-}
-
-// The seconds that a model has backstage between two positions in the running order.
-pub fn Show.time_backstage(self, earlier: Size, later: Size) -> Int {
-  @goes_out(later) - @goes_out(earlier) - @limits.walk
-}
-
-// The seconds that it takes to change into a look.
-pub fn Show.time_to_change(self, look: Look) -> Int { @limits.change + look.extra_seconds }
-
-// Whether one model has time to wear the looks at both positions, which may come in either order.
-// However quick she is, she can't wear two that go out together.
-pub fn Show.can_wear_both(self, a: Size, b: Size) -> Bool {
-  require a < @looks.size and b < @looks.size
-  spec apart = @time_of(max(a, b)) - @time_of(min(a, b))
-  claim result
-    == (apart > 0 and apart >= @limits.walk + @limits.change + @looks[max(a, b)].extra_seconds)
-
-  (earlier, later) = (min(a, b), max(a, b))
-  needed = @limits.walk + @time_to_change(@looks[later])
-
-  // Planning asks this of every two looks, so it stops as soon as she has had long enough.
-  var passed = 0
-  for position in earlier + 1..=later {
-    invariant passed == @time_of(position - 1) - @time_of(earlier)
-      and (passed == 0 or passed < needed)
-
-    if @looks[position].is_joined { continue }
-    passed += @limits.pace
-    if passed >= needed { return true }
-  }
-
-  false
-}
-
-// The first position that a model who opens the show could be back for, if its look took no extra
-// time. Past the end of the running order, looks are taken to follow one by one.
-pub fn Show.first_return(self) -> Int {
-  var position = @limits.least_gap()
-  for at, look in @looks {
-    if 0 < at <= position and look.is_joined { position += 1 }
-  }
-
-  position
-}
-
-// The longest run of looks in which no two can share a model.
-pub fn Show.fewest_models(self) -> Int {
-  var start = 0, longest = 0
-  for last in 0..@looks.size {
-    for earlier in 0..last {
-      if @can_wear_both(earlier, last) { start = max(start, earlier + 1) }
-    }
-
-    longest = max(longest, last + 1 - start)
-  }
-
-  longest
 }

@@ -1,5 +1,5 @@
 import json
-import ./fixtures { planned, hem, join, pair, redesign, sample_size, small_show }
+import ./fixtures { hem, pair, planned, sample_size, small_show }
 
 test "a verdict stands until it's undone" {
   var show = small_show(1, 1)
@@ -11,54 +11,6 @@ test "a verdict stands until it's undone" {
   show.undo_verdict(pair(0, 0))
   show.record(pair(0, 0), :fits)
   expect show.verdicts.values() == [:fits]
-}
-
-test "a change may take all the time backstage, and not a second more" {
-  var show = small_show(5, 1)
-  expect show.can_wear_both(0, 3) and show.can_wear_both(3, 0) and not show.can_wear_both(0, 2)
-  show.limits.change = 61
-  expect not show.can_wear_both(0, 3)
-}
-
-test "a look's extra time counts when changing into it" {
-  var show = small_show(7, 1)
-  redesign(edit show, 3, it => it.extra_seconds = 1)
-  expect not show.can_wear_both(3, 0) and show.can_wear_both(3, 6)
-}
-
-test "a joined look goes out with the one before it, unless it's the first" {
-  var show = small_show(7, 1)
-  join(edit show, [0, 2, 3, 6])
-  expect show.positions().map(position => show.goes_out(position)) == [0, 30, 30, 30, 60, 90, 90]
-}
-
-test "a group leaves less time for a change that spans it, and no less for any other" {
-  var show = small_show(7, 1)
-  join(edit show, [2])
-  expect not show.can_wear_both(0, 3) and not show.can_wear_both(4, 1)
-  expect show.can_wear_both(0, 4) and show.can_wear_both(2, 5) and show.can_wear_both(3, 6)
-}
-
-test "each look of a group needs its own model, even if walking and changing take no time" {
-  var show = small_show(4, 1)
-  (show.limits.walk, show.limits.change) = (0, 0)
-  expect show.fewest_models() == 1
-  join(edit show, [2, 3])
-  expect show.can_wear_both(0, 1) and not show.can_wear_both(1, 2) and not show.can_wear_both(3, 1)
-  expect show.fewest_models() == 3
-}
-
-test "an opening model is back for the first look that leaves her time, were the show to go on" (
-  marks: List<Bool>,
-  change: u8,
-) {
-  var show = small_show(marks.size, 1), longer = small_show(marks.size + 11, 1)
-  joined = show.positions().filter(position => marks[position])
-  join(edit show, joined)
-  join(edit longer, joined)
-  (show.limits.change, longer.limits.change) = (change, change)
-  expect longer.positions().first_where(it => longer.can_wear_both(0, it)).map(it => Int(it))
-    == show.first_return()
 }
 
 test "a look is kept for the model it was sewn for, or else the one it's reserved for" {

@@ -2,6 +2,7 @@
 import icons { Icon }
 import ../rules/cues { Cue, cues_for, quick_margin }
 import ../rules/plan { Plan }
+import ../rules/runway
 import ../rules/show { Show }
 import ../rules/wardrobe { Model }
 import ./sketch { Sketch }
@@ -59,7 +60,7 @@ view Rail(plan: Plan, model: Model) {
 
 // The whole show from left to right, in seconds, with her walks and the changes between them.
 view Timeline(show: Show, hers: [Cue]) {
-  length = max(1, show.goes_out(show.looks.size - 1) + show.limits.walk)
+  length = max(1, runway.goes_out(show, show.looks.size - 1) + show.limits.walk)
 
   <svg class="timeline" viewBox="0 0 {length} 10" preserveAspectRatio="none" aria-hidden="true">
     <rect class="waiting" y="4.5" width={length} height="1"/>

@@ -3,6 +3,7 @@ import extra/sortable { Sortable }
 import widgets/toasts
 import ../evening
 import ../rules/plan { Plan }
+import ../rules/runway
 import ../rules/show { Show }
 import ../rules/wardrobe { Color, Design, Look, LookId, Seconds, Shape }
 import ./entry { Entry, EntryDialog, PasteButton }
@@ -61,7 +62,7 @@ pub view RunningOrder(plan: Plan) {
 
 view LookCard(show: Show, look: Look, position: Size, on.edit) {
   size = look.cut_for
-  others = show.companions(position)
+  others = runway.companions(show, position)
 
   <div
     class="look"

@@ -2,6 +2,7 @@
 import ../evening
 import ../rules/attendance { in_call_order }
 import ../rules/plan { Plan }
+import ../rules/runway
 import ../screens
 import ./fitting { FittingCard }
 import ./lineup { Lineup }
@@ -98,7 +99,7 @@ view NothingToTry(plan: Plan) {
 view Warnings(plan: Plan) {
   to_cast = plan.show.looks.size - plan.cast_count()
   left = plan.show.fittings_left()
-  needed = plan.show.fewest_models()
+  needed = runway.fewest_models(plan.show)
 
   if needed > plan.show.models.size {
     <p class="alert danger">

@@ -2,6 +2,7 @@
 import widgets/dialog
 import ../evening
 import ../rules/limits { Fittings, Limits, Pace }
+import ../rules/runway
 import ../rules/show { Show }
 import ../rules/wardrobe { Seconds }
 
@@ -37,7 +38,7 @@ pub view SettingsDialog(show: Show, on.close) {
       </div>
       if @draft is some(timed) {
         <p class="alert" role="status">
-          "A model who opens the show can't be back before look {timed.first_return() + 1}. This running order needs at least {timed.fewest_models().with_noun("model", "models")}."
+          "A model who opens the show can't be back before look {runway.first_return(timed) + 1}. This running order needs at least {runway.fewest_models(timed).with_noun("model", "models")}."
         </p>
       }
       <label>

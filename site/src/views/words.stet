@@ -1,6 +1,7 @@
 // How the page names things.
 import ../rules/calls { call_text }
 import ../rules/names { first_name, is_same_name }
+import ../rules/runway
 import ../rules/show { Show, Verdict }
 import ../rules/standing { Standing }
 import ../rules/wardrobe { LookId, Model, ModelId, Pairing, Whereabouts }
@@ -45,8 +46,8 @@ pub fn looks(positions: [Size]) -> Text {
 
 // Such as "Out at 1:00", or "Out at 1:00, with looks 2 and 4".
 pub fn going_out(show: Show, position: Size) -> Text {
-  time = "Out at {clock(show.goes_out(position))}"
-  others = show.companions(position)
+  time = "Out at {clock(runway.goes_out(show, position))}"
+  others = runway.companions(show, position)
   if others.is_empty() { time } else { "{time}, with {looks(others)}" }
 }
 
