@@ -6,6 +6,7 @@ import ./rules/calls { call_text, read_call }
 import ./rules/edits { Renaming }
 import ./rules/fixtures { hem, pair, planned, sample_size, small_show }
 import ./rules/limits { Limits }
+import ./rules/noes
 import ./rules/sheet { Row }
 import ./rules/steps { Step, after_step, move_earlier, random_steps }
 import ./rules/wardrobe { Design, LookId, ModelId }
@@ -62,8 +63,10 @@ fn is_offered(show: Show, step: Step) -> Bool {
     :change(:set_sewn(pairing, is_sewn)) =>
       is_pinned(show, pairing, not is_sewn) and show.can_judge(pairing)
     :change(:revise(pairing, _, _)) => is_pinned(show, pairing, false) and is_listed(show, pairing)
-    :change(:describe_model(_, name, _, _, :correction)) if show.model_left_noes(name) => false
-    :change(:describe_look(_, design, :correction)) if show.look_left_noes(design.name) => false
+    :change(:describe_model(_, name, _, _, :correction))
+      if noes.are_waiting_for_model(show, name) => false
+    :change(:describe_look(_, design, :correction))
+      if noes.are_waiting_for_look(show, design.name) => false
     :change(:describe_model(id, name, _, _, renaming)) => (renaming != :unasked)
       == (name != words.name_of(show, id) and show.verdicts.any((it, _) => it.model == id))
     :change(:describe_look(id, design, renaming)) => (renaming != :unasked)

@@ -3,6 +3,7 @@
 import extra/sortable/moves { Move }
 import ./calls { CallTime }
 import ./limits { Limits, Minutes, Tailors }
+import ./noes
 import ./promises {
   casts_alike, keeps_whereabouts, has_handed_back_noes, has_no_namesakes, keeps_names_on_verdicts,
   keeps_joins, keeps_numbers, keeps_rejections, makes_up_no_verdict, rejects_the_same_names,
@@ -125,7 +126,7 @@ fn describe_model(
   renaming: Renaming,
 ) {
   known = show.model(id) else return
-  is_at_stake = show.model_has_verdicts(id) or show.model_left_noes(name)
+  is_at_stake = show.model_has_verdicts(id) or noes.are_waiting_for_model(show, name)
   if is_replaced(renaming, name != known.name, is_at_stake) {
     show.remove_model(id)
     show.add_model(name, body, call)
@@ -136,7 +137,7 @@ fn describe_model(
 
 fn describe_look(edit show: Show, id: LookId, design: Design, renaming: Renaming) {
   position = show.position_of(id) else return
-  is_at_stake = show.look_has_verdicts(id) or show.look_left_noes(design.name)
+  is_at_stake = show.look_has_verdicts(id) or noes.are_waiting_for_look(show, design.name)
   if is_replaced(renaming, design.name != show.looks[position].name, is_at_stake) {
     show.cut_look(id)
     show.insert_look(position, design)

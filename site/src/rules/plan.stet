@@ -2,6 +2,7 @@
 // that breaks the claims here, whatever the search proposes and whatever was saved.
 import json { Json }
 import ./limits { Minutes }
+import ./noes
 import ./promises { casts_alike, is_ruled_out, is_sewn_on }
 import ./runway
 import ./show { Show }
@@ -128,7 +129,7 @@ pub fn Plan.new(take show: Show, proposals: [Proposal]) -> Plan {
     if is_carried_over(earlier, show, proposals) { result.cast_count() == earlier.cast_count() }
   }
 
-  var plan = Plan { ruled_out: show.ruled_out(), show, roles: [] }
+  var plan = Plan { ruled_out: noes.ruled_out(show), show, roles: [] }
   for at, proposal in proposals {
     invariant every earlier: Plan {
       if is_carried_over(earlier, plan.show, proposals) {

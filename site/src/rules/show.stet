@@ -3,12 +3,12 @@ import json { Json }
 import extra/sortable/moves { Move }
 import ./calls { CallTime }
 import ./limits { Limits }
-import ./names { is_same_name, name_key }
+import ./names { is_same_name }
+import ./noes
 import ./promises {
-  gains_nothing, only_hands_back_noes, has_handed_back_noes, has_no_namesakes,
-  rejects_the_same_names, has_yes, has_name_of_look, has_name_of_model, reaches, is_ruled_out,
-  is_sewn_on, keeps_designs, keeps_models, keeps_rejections, keeps_reservations,
-  makes_up_no_verdict,
+  gains_nothing, has_handed_back_noes, has_no_namesakes, has_yes, is_sewn_on, keeps_designs,
+  keeps_models, keeps_rejections, keeps_reservations, makes_up_no_verdict, only_hands_back_noes,
+  rejects_the_same_names,
 }
 import ./wardrobe { Design, Look, LookId, Measurements, Model, ModelId, Pairing, Whereabouts }
 
@@ -235,92 +235,12 @@ pub fn Show.keepers(self, look: Look) -> List<ModelId> {
   if sewn.is_empty() and look.reserved_for is some(model) { [model] } else { sewn }
 }
 
-// The pairings that have a no under their two names. In an older save, that may be a twin's. Only
-// a pairing's own yes outweighs that, while the no's look and model are both in the show.
-pub fn Show.ruled_out(self) -> Set<Pairing> {
-  claim every pairing: Pairing { result.has(pairing) == is_ruled_out(self, pairing) }
-
-  looks = @looks.map(look => (look.id, name_key(look.name)))
-  models = @models.map(model => (model.id, name_key(model.name)))
-  noes = @verdicts.keys().filter(pairing => @verdicts.get(pairing) is some(:no))
-  var pairings = Set<Pairing>()
-  for at, no in noes {
-    invariant every pairing: Pairing {
-      pairings.has(pairing) == any i in 0..at { reaches(self, noes[i], pairing) }
-    }
-
-    pairings.extend(@reach_of(no, looks, models))
-  }
-
-  pairings
-}
-
-// The pairings that one no rules out. `looks` and `models` have the key of each one's name.
-fn Show.reach_of(
-  self,
-  no: Pairing,
-  looks: [(LookId, Text)],
-  models: [(ModelId, Text)],
-) -> List<Pairing> {
-  proved require looks == @looks.map(look => (look.id, name_key(look.name)))
-  proved require models == @models.map(model => (model.id, name_key(model.name)))
-  claim every pairing: Pairing { result.has(pairing) == reaches(self, no, pairing) }
-
-  same_looks = namesakes(looks, @former_looks, no.look)
-  same_models = namesakes(models, @former_models, no.model)
-  prove every id: LookId { same_looks.has(id) == has_name_of_look(self, id, no.look) }
-  prove every id: ModelId { same_models.has(id) == has_name_of_model(self, id, no.model) }
-  is_left_behind = @former_looks.has(no.look) or @former_models.has(no.model)
-  named = same_looks.flat_map(look => same_models.map(model => Pairing { look, model }))
-  prove every pairing: Pairing {
-    named.has(pairing) == (same_looks.has(pairing.look) and same_models.has(pairing.model))
-  }
-
-  named.filter(pairing => is_left_behind or @verdicts.get(pairing) is none | some(:no))
-}
-
-// Those in the show who go by the name that `id` has or had.
-fn namesakes<Id: Key + Copy>(keys: [(Id, Text)], former: Map<Id, Text>, id: Id) -> List<Id> {
-  key = former.get(id).map(name => name_key(name))
-    else (keys.first_where(it => it.0 == id)?.1 else return [])
-  keys.filter(it => it.1 == key).map(it => it.0)
-}
-
 pub fn Show.model_has_verdicts(self, id: ModelId) -> Bool {
   @verdicts.any((pairing, _) => pairing.model == id)
 }
 
 pub fn Show.look_has_verdicts(self, id: LookId) -> Bool {
   @verdicts.any((pairing, _) => pairing.look == id)
-}
-
-// Whether a model of this name was removed, and has noes to come back to.
-pub fn Show.model_left_noes(self, name: Str) -> Bool {
-  @verdicts.any(
-    (pairing, verdict) => verdict is :no and was_named(@former_models, pairing.model, name)
-  )
-}
-
-pub fn Show.look_left_noes(self, name: Str) -> Bool {
-  @verdicts.any(
-    (pairing, verdict) => verdict is :no and was_named(@former_looks, pairing.look, name)
-  )
-}
-
-fn was_named<Id: Key>(former: Map<Id, Text>, id: Id, name: Str) -> Bool {
-  former.get(id) is some(was) and is_same_name(was, name)
-}
-
-// Each no keeps its place in the order of the fittings.
-fn with_noes_moved(
-  verdicts: Map<Pairing, Verdict>,
-  heir: fn(Pairing) -> Pairing,
-) -> Map<Pairing, Verdict> {
-  Map.of_pairs(
-    verdicts.map(
-      (pairing, verdict) => (if verdict is :no { heir(pairing) } else { pairing }, verdict)
-    )
-  )
 }
 
 pub fn Show.fittings_left(self) -> Int { max(0, @limits.fittings - @verdicts.size) }
@@ -345,14 +265,12 @@ pub fn Show.insert_look(edit self, position: Size, design: Design) {
   @last_id += 1
   id = LookId(@last_id)
   @looks.insert(position, design.as_look(id, none))
-  @verdicts = with_noes_moved(@verdicts, it => {
-    if was_named(@former_looks, it.look, design.name) { Pairing { ..it, look: id } } else { it }
-  })
+  @verdicts = noes.handed_to_look(@verdicts, @former_looks, id, design.name)
 }
 
 // It can't take the name of a look that was cut with noes.
 pub fn Show.describe_look(edit self, id: LookId, design: Design) {
-  spec is_free = not (old self).look_left_noes(design.name)
+  spec is_free = not noes.are_waiting_for_look(old self, design.name)
   claim @looks == (old @looks).map(look => {
     if look.id == id and (is_same_name(look.name, design.name) or is_free) {
       design.as_look(id, look.reserved_for)
@@ -368,7 +286,8 @@ pub fn Show.describe_look(edit self, id: LookId, design: Design) {
   claim if has_handed_back_noes(old self) { has_handed_back_noes(self) }
 
   position = @position_of(id) else return
-  if not is_same_name(@looks[position].name, design.name) and @look_left_noes(design.name) {
+  if not is_same_name(@looks[position].name, design.name)
+      and noes.are_waiting_for_look(self, design.name) {
     return
   }
 
@@ -418,14 +337,12 @@ pub fn Show.add_model(edit self, name: Str, body: Measurements, call: CallTime?)
   id = ModelId(@last_id)
   whereabouts: Whereabouts = if call is none { :here } else { :expected }
   @models.push(Model { id, name, body, whereabouts, call })
-  @verdicts = with_noes_moved(@verdicts, it => {
-    if was_named(@former_models, it.model, name) { Pairing { ..it, model: id } } else { it }
-  })
+  @verdicts = noes.handed_to_model(@verdicts, @former_models, id, name)
 }
 
 // She can't take the name of a model who left with noes.
 pub fn Show.describe_model(edit self, id: ModelId, name: Str, body: Measurements, call: CallTime?) {
-  spec is_free = not (old self).model_left_noes(name)
+  spec is_free = not noes.are_waiting_for_model(old self, name)
   claim @models == (old @models).map(model => {
     if model.id == id and (is_same_name(model.name, name) or is_free) {
       Model { ..model, name, body, call }
@@ -441,7 +358,10 @@ pub fn Show.describe_model(edit self, id: ModelId, name: Str, body: Measurements
   claim if has_handed_back_noes(old self) { has_handed_back_noes(self) }
 
   index = @models.find_where(model => model.id == id) else return
-  if not is_same_name(@models[index].name, name) and @model_left_noes(name) { return }
+  if not is_same_name(@models[index].name, name) and noes.are_waiting_for_model(self, name) {
+    return
+  }
+
   @models[index] = Model { ..@models[index], name, body, call }
 }
 

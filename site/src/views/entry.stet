@@ -9,13 +9,13 @@ import ../rules/wardrobe { Cm, Measurements }
 pub data Entry { name: Text, size: Measurements, renaming: Renaming = :unasked }
 
 // `saved` is none for a newcomer. `taken` has the others' names, and `children` any further fields.
-// `left_noes` says whether a name is that of one who was removed with noes.
+// `has_noes_waiting` says whether a name is that of one who was removed with noes.
 pub view EntryDialog(
   title: Str,
   saved: Entry?,
   has_verdicts: Bool,
   taken: [Text],
-  left_noes: fn(Str) -> Bool,
+  has_noes_waiting: fn(Str) -> Bool,
   children: view(),
   on.save: Entry,
   on.remove,
@@ -78,7 +78,7 @@ pub view EntryDialog(
     <RenamingDialog
       name={known.name}
       new_name={entry.name}
-      is_returning={left_noes(entry.name) and not is_same_name(known.name, entry.name)}
+      is_returning={has_noes_waiting(entry.name) and not is_same_name(known.name, entry.name)}
       on.answer={save(Entry { ..entry, renaming: value })}
       on.close={@in_question = none}
     />

@@ -4,6 +4,7 @@ import extra/data_table
 import widgets/toasts
 import ../evening
 import ../rules/calls { CallTime, call_text, read_call }
+import ../rules/noes
 import ../rules/plan { Plan }
 import ../rules/wardrobe { Measure, Model, ModelId, Whereabouts }
 import ./entry { Entry, EntryDialog, PasteButton }
@@ -120,7 +121,7 @@ view ModelDialog(plan: Plan, model: Model?, on.close) {
     saved={model.map(it => Entry { name: it.name, size: it.body })}
     has_verdicts={model is some(known) and plan.show.model_has_verdicts(known.id)}
     taken={plan.show.models.filter(other => model?.id != other.id).map(other => other.name)}
-    left_noes={name => plan.show.model_left_noes(name)}
+    has_noes_waiting={name => noes.are_waiting_for_model(plan.show, name)}
     on.save={save(model, value, read_call(unicode.trim(@call)))}
     on.remove={if model is some(leaving) { remove(leaving) }}
     on.close={on.close()}

@@ -2,6 +2,7 @@
 import extra/sortable { Sortable }
 import widgets/toasts
 import ../evening
+import ../rules/noes
 import ../rules/plan { Plan }
 import ../rules/runway
 import ../rules/show { Show }
@@ -111,7 +112,7 @@ view LookDialog(plan: Plan, look: Look?, on.close) {
     saved={look.map(it => Entry { name: it.name, size: it.cut_for })}
     has_verdicts={look is some(known) and plan.show.look_has_verdicts(known.id)}
     taken={plan.show.looks.filter(other => look?.id != other.id).map(other => other.name)}
-    left_noes={name => plan.show.look_left_noes(name)}
+    has_noes_waiting={name => noes.are_waiting_for_look(plan.show, name)}
     on.save={save(value)}
     on.remove={if look is some(leaving) { remove(leaving) }}
     on.close={on.close()}
