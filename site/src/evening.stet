@@ -1,6 +1,5 @@
 // The show that's being fitted, which is saved in the browser. Views read it from here, and change
 // it only through these functions.
-import crc
 import json { Json }
 import storage
 import extra/undo
@@ -8,76 +7,14 @@ import widgets/toasts
 import ./recap { Recap }
 import ./rules/calls { CallTime }
 import ./rules/edits { Edit, edited }
-import ./rules/plan { Plan, Proposal }
+import ./rules/plan { Plan }
 import ./rules/planner { replan }
 import ./rules/queue { fitting_queue }
-import ./rules/sample { sample_evening }
 import ./rules/show { Show, Verdict }
 import ./rules/wardrobe { Measurements, Pairing }
+import ./saves { Saved, read_stored }
 
 const double_click_time = 600ms
-
-// The plan is saved as proposals, so it's held to the rules again whenever it's read. `opening`
-// counts the shows that this browser has started or opened, since ids are only unique within one.
-// Only a file has a `checksum`.
-pub data Saved {
-  show: Show,
-  proposals: List<Proposal>,
-  is_sample: Bool = false,
-  opening: Int = 0,
-  checksum: u32? = none,
-}
-
-pub Saved is Json { is_saved = true }
-
-pub fn Saved.of(planned: Plan, is_sample: Bool = false) -> Saved {
-  Saved { show: planned.show, proposals: planned.proposals(), is_sample }
-}
-
-pub fn Saved.sample() -> Saved { Saved.of(sample_evening(), is_sample: true) }
-
-pub fn Saved.empty() -> Saved { Saved { show: Show("Tomorrow's show"), proposals: [] } }
-
-pub fn Saved.read(text: Str) -> Saved? { json.try_decode<Saved>(text) }
-
-fn Saved.reshuffled(self) -> Saved {
-  Saved { ..self, proposals: replan(Plan(@show, @proposals), @show).proposals() }
-}
-
-fn Saved.sum_up(self) -> u32 { crc.crc32(0, json.encode(@show) + json.encode(@proposals)) }
-
-pub fn Saved.as_file(self) -> Text { json.encode(Saved { ..self, checksum: @sum_up() }) }
-
-// A file is reshuffled as after an edit, unless it's just as it was saved. The search is limited,
-// so a second one could move people for no reason that the stylist gave.
-pub fn Saved.read_file(text: Str) -> Saved? {
-  file = try Saved.read(text)
-  saved = Saved { ..file, checksum: none }
-  if file.checksum is some(sum) and sum == saved.sum_up() { saved } else { saved.reshuffled() }
-}
-
-// An older page stored wearers that the rules don't allow, and reservations for someone outside the
-// show. What it stored still opens, without those, and reshuffled.
-fn read_stored(text: Str) -> Saved? {
-  if Saved.read(text) is some(saved) {
-    is_whole = Plan(saved.show, saved.proposals).roles.size == saved.proposals.size
-    return if is_whole { saved } else { saved.reshuffled() }
-  }
-
-  var tree = try json.Tree.read_json(text)
-  ids = (try tree.get("show")?.list_at("models")).map(model => model.get("id")?.as_int())
-  _ = tree.edit_at(["show", "looks"], looks => {
-    if edit looks is :list(items) {
-      for edit look in items {
-        if look.get("reserved_for")?.as_int() is some(id) and not ids.has(id) {
-          _ = look.remove("reserved_for")
-        }
-      }
-    }
-  })
-
-  Saved.read(tree.json())?.reshuffled()
-}
 
 // The latest verdict, and the positions of the looks whose models changed because of it.
 pub data News { pairing: Pairing, moved: List<Size> }
@@ -192,7 +129,7 @@ fn add_step(saved: Saved, step: Recap) {
   save(saved)
 }
 
-pub fn as_text() -> Text { @store.value.as_file() }
+pub fn as_file() -> Text { @store.value.as_file() }
 
 // The stored texts that couldn't be read, with the latest last. When the slot saves over one, it
 // moves it to "evening.unread", and those that follow to "evening.unread.2" and so on.

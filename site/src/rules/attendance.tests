@@ -23,7 +23,7 @@ fn named(show: Show) -> Text? {
 test "the likeliest fit is called back, then the first by name, and nobody who couldn't wear it" {
   var show = small_show(2, 4)
   remeasure(edit show, 0, it => it.waist = 70)
-  show.describe_model(ModelId(1), "Zoe", sample_size, none)
+  show.update_model(ModelId(1), "Zoe", sample_size, none)
   for model in 0..4 { show.set_whereabouts(ModelId(model), :gone_home) }
   expect named(show) == "M2"
   show.record(pair(0, 2), :no)

@@ -5,7 +5,7 @@ import ./calls { CallTime }
 import ./limits { Limits, Minutes, Tailors }
 import ./noes
 import ./promises {
-  casts_alike, keeps_whereabouts, has_handed_back_noes, has_no_namesakes, keeps_names_on_verdicts,
+  casts_alike, keeps_whereabouts, has_handed_back_noes, has_no_twins, keeps_names_on_verdicts,
   keeps_joins, keeps_numbers, keeps_rejections, makes_up_no_verdict, rejects_the_same_names,
 }
 import ./sheet { Row }
@@ -70,9 +70,7 @@ pub fn edited(before: Show, change: Edit) -> Show {
   claim is_correction or rejects_the_same_names(before, result)
 
   // Whoever comes back gets her noes, by any edit. The forms don't let two share a name.
-  claim if has_handed_back_noes(before) and has_no_namesakes(before) {
-    has_handed_back_noes(result)
-  }
+  claim if has_handed_back_noes(before) and has_no_twins(before) { has_handed_back_noes(result) }
 
   // A model only comes or goes when the stylist says so. Neither that nor a new call time, typed or
   // pasted, changes anything that the cast rests on.
@@ -93,12 +91,12 @@ pub fn edited(before: Show, change: Edit) -> Show {
     :add_model(name, body, call) => show.add_model(name, body, call)
     :paste_models(rows) => sheet.add_models(edit show, rows)
     :describe_model(id, name, body, call, renaming) =>
-      describe_model(edit show, id, name, body, call, renaming)
+      update_or_replace_model(edit show, id, name, body, call, renaming)
     :set_whereabouts(id, whereabouts) => show.set_whereabouts(id, whereabouts)
     :remove_model(id) => show.remove_model(id)
     :add_look(design) => show.add_look(design)
     :paste_looks(rows) => sheet.add_looks(edit show, rows)
-    :describe_look(id, design, renaming) => describe_look(edit show, id, design, renaming)
+    :describe_look(id, design, renaming) => update_or_replace_look(edit show, id, design, renaming)
     :reserve(id, model) => show.reserve(id, model)
     :move_look(move) => show.move_look(move)
     :cut_look(id) => show.cut_look(id)
@@ -117,7 +115,7 @@ table is_replaced(renaming: Renaming, is_new_name: Bool, is_at_stake: Bool) -> B
   _            | _    | _    => false
 }
 
-fn describe_model(
+fn update_or_replace_model(
   edit show: Show,
   id: ModelId,
   name: Str,
@@ -131,17 +129,17 @@ fn describe_model(
     show.remove_model(id)
     show.add_model(name, body, call)
   } else {
-    show.describe_model(id, name, body, call)
+    show.update_model(id, name, body, call)
   }
 }
 
-fn describe_look(edit show: Show, id: LookId, design: Design, renaming: Renaming) {
+fn update_or_replace_look(edit show: Show, id: LookId, design: Design, renaming: Renaming) {
   position = show.position_of(id) else return
   is_at_stake = show.look_has_verdicts(id) or noes.are_waiting_for_look(show, design.name)
   if is_replaced(renaming, design.name != show.looks[position].name, is_at_stake) {
     show.cut_look(id)
     show.insert_look(position, design)
   } else {
-    show.describe_look(id, design)
+    show.update_look(id, design)
   }
 }

@@ -17,7 +17,7 @@ fn play(seed: u32, check: fn(Plan, Ledger)) {
   var start = small_show(4 + seed % 3, 2 + seed % 2)
   start.limits.tailors = 1 + seed / 6 % 3
   if seed % 5 < 2 {
-    start.describe_model(ModelId(1), "M\u{200b}0", sample_size, none)
+    start.update_model(ModelId(1), "M\u{200b}0", sample_size, none)
   }
 
   if seed % 7 < 2 { redesign(edit start, 3, it => it.name = "L\u{ad}0") }

@@ -29,7 +29,7 @@ Outline is Json
 pub fn redesign(edit show: Show, look: Size, change: fn(edit Design)) {
   var design = show.looks[look].design()
   change(edit design)
-  show.describe_look(LookId(look), design)
+  show.update_look(LookId(look), design)
 }
 
 pub fn join(edit show: Show, looks: [Size]) {
@@ -39,7 +39,7 @@ pub fn join(edit show: Show, looks: [Size]) {
 pub fn remeasure(edit show: Show, model: Size, change: fn(edit Measurements)) {
   var body = copy show.models[model].body
   change(edit body)
-  show.describe_model(ModelId(model), "M{model}", body, show.models[model].call)
+  show.update_model(ModelId(model), "M{model}", body, show.models[model].call)
 }
 
 pub fn pair(look: Int, model: Int) -> Pairing {

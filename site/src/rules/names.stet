@@ -20,8 +20,9 @@ pub fn name_key(name: Str) -> Text {
 
 pub fn is_same_name(a: Str, b: Str) -> Bool { name_key(a) == name_key(b) }
 
-// Each name that comes more than once, as it's first spelled, and how often it comes.
-pub fn shared_names(names: [Text]) -> List<(Text, Int)> {
+// Twins have names that match. This gives each such name as it's first spelled, and how often it
+// comes.
+pub fn twins_among(names: [Text]) -> List<(Text, Int)> {
   var tally = Map<Text, (Text, Int)>()
   for name in names { tally.get_or_insert(name_key(name), (name, 0)).1 += 1 }
   tally.values().filter(((_, count)) => count > 1)

@@ -28,5 +28,5 @@ test "names that read differently stay apart" {
   expect not is_same_name("Awa Diallo", other)
 }
 
-expect shared_names(["A  b", "Ab", "C", "a b", "D", "c\u{ad}", "A\u{a0}B"])
+expect twins_among(["A  b", "Ab", "C", "a b", "D", "c\u{ad}", "A\u{a0}B"])
   == [("A  b", 3), ("C", 2)]

@@ -165,7 +165,7 @@ pub spec fn has_handed_back_noes(show: Show) -> Bool {
   }
 }
 
-pub spec fn has_no_namesakes(show: Show) -> Bool {
+pub spec fn has_no_twins(show: Show) -> Bool {
   (every a in show.looks {
     every b in show.looks { a.id == b.id or name_key(a.name) != name_key(b.name) }
   })

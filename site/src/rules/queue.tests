@@ -43,7 +43,7 @@ test "with nothing else to try, her look is offered to those who are free, the l
 
 test "if she has a call time, it isn't offered to a long shot" {
   var show = waiting_for_one()
-  show.describe_model(ModelId(0), "M0", sample_size, read_call("21h"))
+  show.update_model(ModelId(0), "M0", sample_size, read_call("21h"))
   expect queued(show) == [(pair(0, 4), :stands_in)]
 }
 

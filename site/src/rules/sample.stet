@@ -79,7 +79,7 @@ pub fn sample_show() -> Show {
   for id in show.models.map(model => model.id) { show.set_whereabouts(id, :here) }
   sheet.add_looks(edit show, rows_of(looks))
   for look in copy show.looks[show.looks.size - 2..] {
-    show.describe_look(look.id, Design { ..look.design(), extra_seconds: 120 })
+    show.update_look(look.id, Design { ..look.design(), extra_seconds: 120 })
   }
 
   show

@@ -70,7 +70,7 @@ test "staying with a model costs the fittings and saves the changes that README.
 fn pasted_show() -> Show {
   var show = sample_show()
   for look in copy show.looks {
-    show.describe_look(look.id, Design { ..look.design(), extra_seconds: 0 })
+    show.update_look(look.id, Design { ..look.design(), extra_seconds: 0 })
   }
 
   show

@@ -158,7 +158,7 @@ pub fn add_models(edit show: Show, rows: [Row]) {
     invariant if are_all_known(old show, rows) { casts_alike(old show, show) }
 
     if show.models.first_where(model => is_same_name(model.name, row.name)) is some(known) {
-      show.describe_model(known.id, known.name, row.size, row.call.instead_of(known.call))
+      show.update_model(known.id, known.name, row.size, row.call.instead_of(known.call))
     } else {
       show.add_model(row.name, row.size, row.call.instead_of(none))
     }
@@ -175,7 +175,7 @@ pub fn add_looks(edit show: Show, rows: [Row]) {
     invariant only_hands_back_noes(old show, show) and show.models == old show.models
 
     if show.looks.first_where(look => is_same_name(look.name, row.name)) is some(known) {
-      show.describe_look(known.id, Design { ..known.design(), cut_for: row.size })
+      show.update_look(known.id, Design { ..known.design(), cut_for: row.size })
     } else {
       shape = row.words.filter_map(word => Shape.from_name(word)).last() else :dress
       color = row.words.filter_map(word => Color.from_name(word)).first() else :black

@@ -1,4 +1,5 @@
-// All that the stylist has told the page: the models, the running order and the verdicts.
+// All that the stylist has told the page: the models, the running order and the verdicts. A model
+// who's removed is out of the show, while one who has gone home is still in it.
 import json { Json }
 import extra/sortable/moves { Move }
 import ./calls { CallTime }
@@ -6,7 +7,7 @@ import ./limits { Limits }
 import ./names { is_same_name }
 import ./noes
 import ./promises {
-  gains_nothing, has_handed_back_noes, has_no_namesakes, has_yes, is_sewn_on, keeps_designs,
+  gains_nothing, has_handed_back_noes, has_no_twins, has_yes, is_sewn_on, keeps_designs,
   keeps_models, keeps_rejections, keeps_reservations, makes_up_no_verdict, only_hands_back_noes,
   rejects_the_same_names,
 }
@@ -73,9 +74,9 @@ pub type Show {
     }
   }
   // An id stays with its model or its look. Only editing that one changes what it stands for.
-  claim every method except [describe_model] { keeps_models(old @models, @models) }
-  claim every method except [describe_look] { keeps_designs(old @looks, @looks) }
-  // A reservation lasts until it's changed, or its model leaves.
+  claim every method except [update_model] { keeps_models(old @models, @models) }
+  claim every method except [update_look] { keeps_designs(old @looks, @looks) }
+  // A reservation lasts until it's changed, or its model is removed.
   claim every method except [reserve, remove_model] { keeps_reservations(old @looks, @looks) }
   // Nothing but undoing it takes back a no, though one who comes back takes hers to a new id.
   claim every method except [undo_verdict] {
@@ -207,7 +208,7 @@ pub fn Show.set_sewn(edit self, pairing: Pairing, is_sewn: Bool) {
   }
 }
 
-// A model who has left the show has no hold on a look, and nobody has on one that's been cut.
+// A model who has been removed has no hold on a look, and nobody has on one that's been cut.
 pub fn Show.is_sewn_for(self, pairing: Pairing) -> Bool {
   spec has_look = any look in @looks { look.id == pairing.look }
   spec has_model = any model in @models { model.id == pairing.model }
@@ -268,8 +269,8 @@ pub fn Show.insert_look(edit self, position: Size, design: Design) {
   @verdicts = noes.handed_to_look(@verdicts, @former_looks, id, design.name)
 }
 
-// It can't take the name of a look that was cut with noes.
-pub fn Show.describe_look(edit self, id: LookId, design: Design) {
+// It stays the same look, with all its verdicts. So it can't take a name that noes are waiting for.
+pub fn Show.update_look(edit self, id: LookId, design: Design) {
   spec is_free = not noes.are_waiting_for_look(old self, design.name)
   claim @looks == (old @looks).map(look => {
     if look.id == id and (is_same_name(look.name, design.name) or is_free) {
@@ -315,9 +316,7 @@ pub fn Show.move_look(edit self, move: Move<LookId>) {
 pub fn Show.cut_look(edit self, id: LookId) {
   claim @looks == (old @looks).filter(look => look.id != id)
   claim rejects_the_same_names(old self, self)
-  claim if has_handed_back_noes(old self) and has_no_namesakes(old self) {
-    has_handed_back_noes(self)
-  }
+  claim if has_handed_back_noes(old self) and has_no_twins(old self) { has_handed_back_noes(self) }
 
   position = @position_of(id) else return
   if @look_has_verdicts(id) { @former_looks[id] = @looks[position].name }
@@ -340,8 +339,9 @@ pub fn Show.add_model(edit self, name: Str, body: Measurements, call: CallTime?)
   @verdicts = noes.handed_to_model(@verdicts, @former_models, id, name)
 }
 
-// She can't take the name of a model who left with noes.
-pub fn Show.describe_model(edit self, id: ModelId, name: Str, body: Measurements, call: CallTime?) {
+// She stays the same model, with all her verdicts. So she can't take a name that noes are waiting
+// for.
+pub fn Show.update_model(edit self, id: ModelId, name: Str, body: Measurements, call: CallTime?) {
   spec is_free = not noes.are_waiting_for_model(old self, name)
   claim @models == (old @models).map(model => {
     if model.id == id and (is_same_name(model.name, name) or is_free) {
@@ -379,9 +379,7 @@ pub fn Show.set_whereabouts(edit self, id: ModelId, whereabouts: Whereabouts) {
 pub fn Show.remove_model(edit self, id: ModelId) {
   claim @models == (old @models).filter(model => model.id != id)
   claim rejects_the_same_names(old self, self)
-  claim if has_handed_back_noes(old self) and has_no_namesakes(old self) {
-    has_handed_back_noes(self)
-  }
+  claim if has_handed_back_noes(old self) and has_no_twins(old self) { has_handed_back_noes(self) }
 
   claim @looks == (old @looks).map(look => {
     if look.reserved_for == id { Look { ..look, reserved_for: none } } else { look }

@@ -3,7 +3,7 @@ import ./plan { Plan }
 import ./wardrobe { ModelId, Pairing }
 
 // A model who's `free` could wear the look, but it has gone to someone else. One who has
-// `gone_home` left without trying it.
+// `gone_home` never tried it.
 pub type Standing =
   | cast
   | penciled

@@ -46,7 +46,7 @@ fn one_of<T: Copy>(edit rng: random.Rng, items: [T]) -> T? {
   if items.is_empty() { none } else { items[rng.below(items.size)] }
 }
 
-// There are few names, in either case, so that those who leave often come back.
+// There are few names, in either case, so that those who are removed often come back.
 fn draw_name(edit rng: random.Rng, initial: Str, count: Int, disguises: Bool) -> Text {
   number = rng.below(count)
   gaps: List<Str> = if number < 2 {

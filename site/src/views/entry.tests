@@ -62,7 +62,7 @@ test "a removed model's yes is listed under her name, unless the save has lost i
 }
 
 // Ann gives this answer in the red gown, and then both are removed.
-fn after_both_left(answer: Str) -> BrowserTab {
+fn after_both_are_removed(answer: Str) -> BrowserTab {
   tab = start_show(["Ann", "Bea"], ["Red gown"])
   say_that(tab, answer)
   click_through(tab, ["Models", "Edit Ann", "Remove", "Running order", "Edit Red gown", "Remove"])
@@ -71,7 +71,7 @@ fn after_both_left(answer: Str) -> BrowserTab {
 }
 
 test "a model and a look that are pasted in again get their no back, until it's undone" {
-  tab = after_both_left("No")
+  tab = after_both_are_removed("No")
   paste(tab, "Models", ["Ann"])
   paste(tab, "Running order", ["Red gown"])
   expect wearers(tab) == ["Bea?"] and card(tab) == ["Bea tries look 1"]
@@ -83,14 +83,14 @@ test "a model and a look that are pasted in again get their no back, until it's 
 }
 
 test "a yes doesn't come back with them, and its fitting stays used" {
-  tab = after_both_left("Fits")
+  tab = after_both_are_removed("Fits")
   paste(tab, "Models", ["Ann"])
   paste(tab, "Running order", ["Red gown"])
   expect wearers(tab) == ["Ann?"] and tab.texts(css(".figures dd"))[..2] == ["0 of 1", "59 of 60"]
 }
 
 test "a no waits in a file, and comes back to names that are typed another way" {
-  tab = after_both_left("No")
+  tab = after_both_are_removed("No")
   text = save_to_file(tab)
   click_through(tab, ["Start an empty show", "Replace"])
   open_file(tab, text)

@@ -1,13 +1,13 @@
 // A form that's open in one tab while another tab saves.
 import json
 import test_tabs { BrowserTab, css, open_tab }
-import ../evening { Saved }
 import ../rules/calls { read_call }
 import ../rules/edits { Edit, edited }
 import ../rules/fixtures { hem, pair, planned, sample_size, small_show }
 import ../rules/limits { Limits }
 import ../rules/show { Show }
 import ../rules/wardrobe { Design, Measurements }
+import ../saves { Saved }
 import ./helpers { click_through, enter, open_show }
 
 with test_tabs
@@ -40,7 +40,7 @@ test "an alteration that's being typed outlasts another tab's change to the hour
 
 test "an alteration that's being typed can't give a yes to a model in another show" {
   var other = small_show(1, 1)
-  other.describe_model(other.models[0].id, "Zoe", sample_size, none)
+  other.update_model(other.models[0].id, "Zoe", sample_size, none)
   tab = open_show(small_show(1, 1))
   tab.click("Fits with alteration")
   save_elsewhere(tab, other)

@@ -1,10 +1,10 @@
 // What the page tests share: ways to open the page, to work its controls, and to read it back.
 import json
 import test_tabs { BrowserTab, becomes_true, css, open_tab, wait }
-import ../evening { Saved }
 import ../rules/fixtures { planned }
 import ../rules/limits { Limits }
 import ../rules/show { Show, Verdict }
+import ../saves { Saved }
 
 // Opens the page on a text that the browser has stored, or that comes in a file.
 pub fn open_save(text: Str, is_file: Bool = false) -> BrowserTab {

@@ -123,7 +123,7 @@ view ModelDialog(plan: Plan, model: Model?, on.close) {
     taken={plan.show.models.filter(other => model?.id != other.id).map(other => other.name)}
     has_noes_waiting={name => noes.are_waiting_for_model(plan.show, name)}
     on.save={save(model, value, read_call(unicode.trim(@call)))}
-    on.remove={if model is some(leaving) { remove(leaving) }}
+    on.remove={if model is some(known) { remove(known) }}
     on.close={on.close()}
   >
     <label>"Call time" <input aria-describedby="call-hint" value={edit @call}/></label>

@@ -114,7 +114,7 @@ view LookDialog(plan: Plan, look: Look?, on.close) {
     taken={plan.show.looks.filter(other => look?.id != other.id).map(other => other.name)}
     has_noes_waiting={name => noes.are_waiting_for_look(plan.show, name)}
     on.save={save(value)}
-    on.remove={if look is some(leaving) { remove(leaving) }}
+    on.remove={if look is some(known) { remove(known) }}
     on.close={on.close()}
   >
     <small>"Give the measurements of the body that it was cut for."</small>

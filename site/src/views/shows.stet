@@ -3,7 +3,8 @@ import browser
 import icons { Icon }
 import uploads
 import widgets/dialog
-import ../evening { Saved }
+import ../evening
+import ../saves { Saved }
 import ../screens
 
 // Returns false if the stylist would rather keep the show that's open.
@@ -56,7 +57,7 @@ pub view ShowsDialog(on.close) {
       <p>
         "This browser keeps your show as you work. To take it to another device, save it to a file."
       </p>
-      <button on.click={Files.download(File([evening.as_text()], "fittings.json"))}>
+      <button on.click={Files.download(File([evening.as_file()], "fittings.json"))}>
         <Icon name={icons.download}/>"Save to a file"
       </button>
       for index, text in @unreadable key index {

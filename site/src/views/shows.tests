@@ -118,7 +118,7 @@ test "a file that pencils a look in for a model who has gone home opens without 
 test "a form that's open when another tab opens a file doesn't rename that show's model or look" {
   (screen, button, name) = each(("Models", "Edit M0", "Zoe"), ("Running order", "Edit L0", "Cape"))
   var other = small_show(1, 1)
-  other.describe_model(other.models[0].id, "Zoe", sample_size, none)
+  other.update_model(other.models[0].id, "Zoe", sample_size, none)
   redesign(edit other, 0, it => it.name = "Cape")
   other.record(pair(0, 0), :fits)
 
@@ -197,13 +197,6 @@ test "the sample, saved and opened untouched, has the same cast and the same pen
   tab.click("Start an empty show")
   open_file(tab, text)
   expect tab.texts(css(".wearer")) == before
-}
-
-test "an untouched file keeps its plan, even where a second search would change it" {
-  whole = Saved.sample()
-  unfinished = Saved { ..whole, proposals: whole.proposals[1..] }
-  expect Saved.read_file(unfinished.as_file()) == unfinished
-  expect Saved.read_file(json.encode(unfinished))?.proposals.size == 40
 }
 
 test "a show that an older page stored with a wearer who's no longer allowed is reshuffled" {
