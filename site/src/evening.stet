@@ -2,8 +2,8 @@
 // it only through these functions.
 import json { Json }
 import storage
-import extra/undo
 import widgets/toasts
+import ./history { Direction, History }
 import ./recap { Recap }
 import ./rules/calls { CallTime }
 import ./rules/edits { Edit, edited }
@@ -26,9 +26,6 @@ Card is Json
 // The fitting whose alteration is being written down, with its look's and its model's names.
 data Altering { pairing: Pairing, names: (Text, Text) }
 
-// The show at one point in its history, and the step that led to it.
-data Version { saved: Saved, reached_by: Recap? }
-
 live store = storage.slot(
   "evening",
   Saved.sample(),
@@ -41,8 +38,7 @@ live store = storage.slot(
 live own_card = storage.slot<Card?>("card", none, area: :session, shows_notice: false)
 live latest_card = storage.slot<Card?>("card", none, shows_notice: false)
 
-var history = undo.History<Version>.new(max_steps: 200)
-var last_step: Recap? = none
+var history = History()
 var altering: Altering? = none
 pub var news: News? = none
 
@@ -97,18 +93,17 @@ pub fn change(what: Edit) {
   claim before save(saved) { last edited returned made and identical(saved.show, made) }
 
   show = edited(@current.show, what)
-  reshuffle(show, recap.of_edit(@current.show, what, show))
+  reshuffle_and_save(show, recap.of_edit(@current.show, what, show))
 
   // A fitting that this has called off mustn't come back.
   hold(@held)
 }
 
-// Saves a changed show, with a plan to suit it.
-fn reshuffle(changed: Show, step: Recap) {
+fn reshuffle_and_save(changed: Show, step: Recap) {
   // Once its models or looks have been edited, the sample is the stylist's own show.
   is_untouched = entries_of(changed) == entries_of(@current.show)
   saved = Saved.of(replan(@current, changed), @is_sample and is_untouched)
-  add_step(Saved { ..saved, opening: @store.value.opening }, step)
+  save_as_step(Saved { ..saved, opening: @store.value.opening }, step)
 }
 
 fn entries_of(show: Show) -> List<(Text, Measurements, CallTime?)> {
@@ -117,15 +112,13 @@ fn entries_of(show: Show) -> List<(Text, Measurements, CallTime?)> {
 }
 
 pub fn replace_with(saved: Saved) {
-  add_step(Saved { ..saved, opening: @store.value.opening + 1 }, recap.of_switch())
+  save_as_step(Saved { ..saved, opening: @store.value.opening + 1 }, recap.of_switch())
   hold(none)
 }
 
-fn this_version() -> Version { Version { saved: @store.value, reached_by: @last_step } }
-
-fn add_step(saved: Saved, step: Recap) {
-  @history.record(this_version())
-  @last_step = step
+// Undo can take this back.
+fn save_as_step(saved: Saved, step: Recap) {
+  @history.record(@store.value, step)
   save(saved)
 }
 
@@ -158,7 +151,7 @@ pub action answer(pairing: Pairing, verdict: Verdict) {
   before = copy @current
   var show = copy before.show
   show.record(pairing, verdict)
-  reshuffle(show, recap.of_verdicts(@current.show, show))
+  reshuffle_and_save(show, recap.of_verdicts(@current.show, show))
   hold(none)
   @news = News { pairing, moved: @current.moved_since(before) }
   await sleep(double_click_time)
@@ -172,25 +165,18 @@ pub fn undo_verdict(pairing: Pairing) {
 
   var show = copy @current.show
   show.undo_verdict(pairing)
-  reshuffle(show, recap.of_verdicts(@current.show, show))
+  reshuffle_and_save(show, recap.of_verdicts(@current.show, show))
   hold(none)
 }
 
-pub fn step_back() {
-  var version = this_version()
-  if not @history.undo(edit version) { return }
-  toasts.show(@last_step?.undone else panic("a step led here"))
-  @last_step = version.reached_by
-  save(version.saved)
-  hold(none)
-}
+pub fn step_back() { step_through_history(:back) }
 
-pub fn step_forward() {
-  var version = this_version()
-  if not @history.redo(edit version) { return }
-  @last_step = version.reached_by
-  toasts.show(@last_step?.redone else panic("a step led here"))
-  save(version.saved)
+pub fn step_forward() { step_through_history(:forward) }
+
+fn step_through_history(direction: Direction) {
+  (saved, message) = @history.step(direction, @store.value) else return
+  toasts.show(message)
+  save(saved)
   hold(none)
 }
 
