@@ -5,6 +5,8 @@ import widgets/shortcuts { Command }
 import widgets/tabs
 import widgets/toasts
 import widgets/tooltips
+import ./altering
+import ./card
 import ./evening
 import ./rules/sample { sample_evening }
 import ./rules/show { Show }
@@ -45,7 +47,7 @@ claim before run(shortcut) {
 }
 
 // Nothing else is saved, but for which fitting is on the card.
-claim never uses Storage.set except [evening.save, evening.hold]
+claim never uses Storage.set except [evening.save, card.hold]
 
 claim never uses evening.save except [
   evening.change,
@@ -70,17 +72,17 @@ var listener = shortcuts.Listener()
 
 fn run(shortcut: Shortcut) {
   // A key answers the fitting that's on the card, and only while the card is in view.
-  claim before evening.answer(judged, _) { screens.showing == :room and evening.fitting == judged }
+  claim before evening.answer(judged, _) { screens.showing == :room and card.fitting == judged }
   claim before evening.answer(_, verdict) { (shortcut, verdict) is (:fits, :fits) | (:no, :no) }
   claim before evening.step_back() { shortcut is :undo }
   claim before evening.step_forward() { shortcut is :redo }
 
-  in_view = if screens.showing == :room { evening.fitting } else { none }
+  in_view = if screens.showing == :room { card.fitting } else { none }
   match (shortcut, in_view) {
     (:undo, _) => evening.step_back()
     (:redo, _) => evening.step_forward()
     (:fits, some(pairing)) => evening.answer(pairing, :fits)
-    (:alter, some(pairing)) => evening.start_altering(pairing)
+    (:alter, some(pairing)) => altering.start(pairing)
     (:no, some(pairing)) => evening.answer(pairing, :no)
     (_, none) => {}
   }

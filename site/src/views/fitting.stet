@@ -1,5 +1,7 @@
 // The card for the fitting that's waiting for its verdict.
 import icons { Icon }
+import ../altering
+import ../card
 import ../evening
 import ../rules/plan { Plan }
 import ../rules/queue { Reason, absentee }
@@ -17,9 +19,9 @@ fn answer_with_alteration(pairing: Pairing, alteration: Alteration) {
 pub view FittingCard(pairing: Pairing) {
   // Once a fitting has been shown, its model may be dressing.
   task keep_up {
-    restart on pairing, evening.is_held
+    restart on pairing, card.is_held
 
-    evening.hold(evening.fitting)
+    card.hold(card.fitting)
   }
 
   plan = evening.current
@@ -52,12 +54,12 @@ pub view FittingCard(pairing: Pairing) {
       </div>
     </div>
     <AnswerButtons pairing={pairing}/>
-    if evening.is_altering {
+    if altering.is_open {
       <AlterationDialog
         pairing={pairing}
         draft={tape.guess_alteration(look, model)}
         on.save={answer_with_alteration(pairing, value)}
-        on.close={evening.stop_altering()}
+        on.close={altering.stop()}
       />
     }
   </section>
@@ -76,12 +78,7 @@ view AnswerButtons(pairing: Pairing) {
     >
       <Icon name={icons.check}/>"Fits"
     </button>
-    <button
-      class="maybe"
-      data-tip="Or press"
-      data-tip-keys="A"
-      on.click={evening.start_altering(pairing)}
-    >
+    <button class="maybe" data-tip="Or press" data-tip-keys="A" on.click={altering.start(pairing)}>
       <Icon name={icons.scissors}/>"Fits with alteration"
     </button>
     <button
@@ -123,7 +120,7 @@ pub view OutlookBadge(chance: Chance) {
 }
 
 pub fn call_up(pairing: Pairing) {
-  evening.hold(pairing)
+  card.hold(pairing)
   Window.scroll_into_view("fitting")
 }
 

@@ -1,5 +1,6 @@
 // Changing where a model is, and the question that comes before she's sent home too soon.
 import widgets/dialog
+import ../card
 import ../evening
 import ../rules/attendance { looks_to_try }
 import ../rules/plan { Plan }
@@ -22,7 +23,7 @@ task drop_outdated {
 
 pub fn move_to(model: Model, place: Whereabouts) {
   if model.whereabouts == place { return }
-  is_free = looks_to_try(evening.current, evening.suggestions, model.id, evening.fitting).is_empty()
+  is_free = looks_to_try(evening.current, evening.suggestions, model.id, card.fitting).is_empty()
   if place is :gone_home and not is_free {
     @leaving = model
   } else {
@@ -44,7 +45,7 @@ fn try_now(pairing: Pairing) {
 // Cancel has the focus, so that a second Enter can't answer.
 pub view LeavingDialog(plan: Plan) {
   model = @leaving else return
-  untried = looks_to_try(plan, evening.suggestions, model.id, evening.fitting)
+  untried = looks_to_try(plan, evening.suggestions, model.id, card.fitting)
 
   <dialog.AlertDialog class="leaving" aria-label="Send home" on.close={@leaving = none}>
     <h2>"Send {model.name} home?"</h2>

@@ -1,4 +1,5 @@
 // The whole collection in running order, which fills with color as it's cast.
+import ../card
 import ../evening
 import ../rules/plan { Plan }
 import ../rules/wardrobe { LookId }
@@ -36,7 +37,7 @@ pub view Lineup(plan: Plan) {
             data-tip={look.name}
             on.click={@opened = look.id}
             class="plain figure {finish.name}"
-            class.on-now={evening.fitting?.look == look.id}
+            class.on-now={card.fitting?.look == look.id}
             class.moved={evening.news?.moved.has(position) else false}
           >
             <Sketch shape={look.shape} color={look.color} finish={finish}/>

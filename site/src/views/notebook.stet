@@ -1,5 +1,6 @@
 // The fittings to come, and the verdicts so far.
 import widgets/toasts
+import ../card
 import ../evening { News }
 import ../rules/plan { Plan }
 import ../rules/show { Show, Verdict }
@@ -27,7 +28,7 @@ fn fate(plan: Plan, position: Size) -> Text {
 const rows_shown = 5
 
 pub view UpNext(plan: Plan) {
-  later = evening.suggestions.filter(it => evening.fitting != it.pairing)
+  later = evening.suggestions.filter(it => card.fitting != it.pairing)
 
   if later.is_empty() { return }
 

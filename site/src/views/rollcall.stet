@@ -1,4 +1,5 @@
 // Who's here and whether she can go, who's expected, who has gone home, and who's needed back.
+import ../card
 import ../evening
 import ../rules/attendance { in_call_order, looks_to_try, missed_keeper, model_to_call_back }
 import ../rules/calls { call_text }
@@ -41,7 +42,7 @@ pub view RollCall(plan: Plan) {
 
 view Attendee(plan: Plan, model: Model) {
   is_free = model.whereabouts is :here
-    and looks_to_try(plan, evening.suggestions, model.id, evening.fitting).is_empty()
+    and looks_to_try(plan, evening.suggestions, model.id, card.fitting).is_empty()
 
   <li>
     <div>
@@ -71,7 +72,7 @@ fn notes_on(plan: Plan, model: Model) -> List<Text> {
     notes.push("At {call_text(time)}")
   }
 
-  if evening.fitting?.model == model.id { notes.push("On the card") }
+  if card.fitting?.model == model.id { notes.push("On the card") }
   looks = looks_to_try(plan, evening.suggestions, model.id, none)
   if not looks.is_empty() { notes.push(words.capitalized(words.looks(looks))) }
   notes

@@ -1,4 +1,5 @@
 // The fitting room: who tries what now, beside the cast so far.
+import ../card
 import ../evening
 import ../rules/attendance { in_call_order }
 import ../rules/plan { Plan }
@@ -40,7 +41,7 @@ view FirstSteps(plan: Plan) {
 view Fittings(plan: Plan) {
   <div class="room">
     <div class="stack">
-      if evening.fitting is some(pairing) {
+      if card.fitting is some(pairing) {
         <FittingCard pairing={pairing}/>
       } else {
         <NothingToTry plan={plan}/>
