@@ -1,8 +1,8 @@
 // Who's coming, who can go, and who's needed back.
 import extra/text_order
 import ./plan { Plan, keeps_reservation, takes_a_sewn_look }
-import ./planner { Prospects }
 import ./promises { is_ruled_out }
+import ./prospects { Prospects }
 import ./queue { Suggestion }
 import ./runway
 import ./show { Show }
@@ -83,22 +83,24 @@ spec fn has_none_too_close(plan: Plan, position: Size, model: Model) -> Bool {
 }
 
 // One who has no cast look too close, or else one whose Fits alone would add the look to the cast.
-// The likeliest fit wins, and then the first by name. `prospects` are this plan's.
-pub fn model_to_call_back(plan: Plan, prospects: Prospects, position: Size) -> Model? {
-  require position < plan.show.looks.size
-  spec wanted = plan.show.looks[position]
+// The likeliest fit wins, and then the first by name.
+pub fn model_to_call_back(prospects: Prospects, position: Size) -> Model? {
+  require position < prospects.plan.show.looks.size
+  spec wanted = prospects.plan.show.looks[position]
   claim if result is some(model) {
-    plan.show.models.has(model) and could_be_called_back(plan, position, model)
+    prospects.plan.show.models.has(model) and could_be_called_back(prospects.plan, position, model)
   }
 
-  claim every other in plan.show.models {
-    if could_be_called_back(plan, position, other) and has_none_too_close(plan, position, other) {
+  claim every other in prospects.plan.show.models {
+    if could_be_called_back(prospects.plan, position, other)
+        and has_none_too_close(prospects.plan, position, other) {
       result is some(model)
-        and has_none_too_close(plan, position, model)
+        and has_none_too_close(prospects.plan, position, model)
         and tape.chance(wanted, model) >= tape.chance(wanted, other)
     }
   }
 
+  plan = prospects.plan
   look = plan.show.looks[position]
   gone = plan.candidates(look).filter(
     model => model.whereabouts is :gone_home and plan.show.verdict(look.id, model.id) is none
@@ -114,7 +116,7 @@ pub fn model_to_call_back(plan: Plan, prospects: Prospects, position: Size) -> M
 
   prove every other in gone { idle.has(other) == has_none_too_close(plan, position, other) }
   if not idle.is_empty() { return likeliest(look, idle) }
-  likeliest(look, gone.filter(model => prospects.would_add(position, model.id)))
+  likeliest(look, gone.filter(model => prospects.adds_by_her_fits_alone(position, model.id)))
 }
 
 fn likeliest(look: Look, models: [Model]) -> Model? {

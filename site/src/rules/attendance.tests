@@ -17,7 +17,7 @@ test "models are in order of call time and then name, with those who have no tim
 
 fn named(show: Show) -> Text? {
   plan = planned(show)
-  model_to_call_back(plan, Prospects(plan), 0)?.name
+  model_to_call_back(Prospects(plan), 0)?.name
 }
 
 test "the likeliest fit is called back, then the first by name, and nobody who couldn't wear it" {

@@ -6,7 +6,8 @@ import ./attendance { looks_to_try, model_to_call_back }
 import ./fixtures { planned, redesign, sample_size, small_show }
 import ./ledger { Fitting, Ledger }
 import ./plan { Plan }
-import ./planner { Prospects, replan }
+import ./planner { replan }
+import ./prospects { Prospects }
 import ./queue { by_usefulness, fitting_queue }
 import ./runway
 import ./steps { Step, after_step, random_steps }
@@ -206,7 +207,7 @@ test "a model is named to call back exactly when one's Fits alone would add the 
         ledger.most_after_fits(Pairing { look: look.id, model }) > plan.cast_count()
       })
 
-      match model_to_call_back(plan, Prospects(plan), position) {
+      match model_to_call_back(Prospects(plan), position) {
         some(model) => expect hopes.has(model.id)
         none => expect hopes.is_empty()
       }

@@ -6,12 +6,12 @@ import ./runway
 import ./search { Choice, Search, Slot }
 import ./show { Show }
 import ./tape
-import ./wardrobe { Model, ModelId, Pairing }
+import ./wardrobe { Model, Pairing }
 import ./workroom { Job }
 
 // Casting a look matters most, and then having someone to try it on. Less sewing and likelier
 // fits only settle what's left.
-const worth_of_cast = 2_000_000
+pub const worth_of_cast = 2_000_000
 const worth_of_penciled = 20_000
 
 pub fn replan(before: Plan, show: Show) -> Plan {
@@ -38,79 +38,8 @@ pub fn replan(before: Plan, show: Show) -> Plan {
   if found.cast_count() >= kept.cast_count() { found } else { kept }
 }
 
-// Who would wear each look if every fitting that's left ended in a yes.
-pub fn hoped_for_wearers(plan: Plan) -> List<ModelId?> {
-  search = search_from(plan, plan.show, (position, model) => worth_of_hope(plan, position, model))
-  search.slots.map(slot => slot.pick?.model)
-}
-
-// A yes that's only hoped for is worth less than the longest alteration that has been pinned. Few
-// and likely fittings are best, and then those on models who have nothing to give up.
-fn worth_of_hope(plan: Plan, position: Size, model: Model) -> Int {
-  doubt = 100 - tape.chance(plan.show.looks[position], model)
-  worth_of_cast - 7_000 - 1_000 * doubt - 100 * plan.in_the_way(position, model.id).size
-}
-
-// The cast as it stands, without the pencils, for asking what a fitting could lead to. Every
-// choice is worth the same, so a chain of moves only gains by casting one more look.
-pub type Prospects { show: Show, slots: List<Slot> }
-
-pub fn Prospects.new(plan: Plan) -> Prospects {
-  earlier = plan.proposals()
-  slots = plan.show.positions().map(position => {
-    slot = slot_at(plan, position, earlier, (at, model) => tape.chance(plan.show.looks[at], model))
-    Slot {
-      ..slot,
-      choices: slot.choices.map(choice => Choice { ..choice, worth: 1 }),
-      pick: if plan.is_cast(position) {
-        slot.pick.map(it => Choice { ..it, worth: 1 })
-      } else {
-        none
-      },
-    }
-  })
-
-  Prospects { show: plan.show, slots }
-}
-
-// Whether a yes for this model in the look at `tried` could add the look at `wanted` to the cast,
-// if the other fittings that can still be done went well. If those are two looks, the fitting is
-// to make room for someone who has had a yes in the wanted one.
-pub fn Prospects.could_add(self, wanted: Size, tried: Size, model: ModelId) -> Bool {
-  var slots = copy @slots
-  slots[tried].choices.retain(choice => choice.model == model)
-  if tried != wanted {
-    look = @show.looks[wanted].id
-    slots[wanted].choices.retain(choice => @show.verdict(look, choice.model) is not none)
-  }
-
-  var search = Search(slots, @show.limits)
-  search.improve(if tried == wanted { [wanted] } else { [wanted, tried] })
-}
-
-// Whether a Fits for this model would add the look at `wanted` to the cast, with no other fitting.
-pub fn Prospects.would_add(self, wanted: Size, model: ModelId) -> Bool {
-  var slots = copy @slots
-  for position in 0..slots.size {
-    look = @show.looks[position].id
-    slots[position].choices.retain(choice => @show.verdict(look, choice.model) is not none)
-  }
-
-  slots[wanted].choices = [Choice { model, worth: 1 }]
-  var search = Search(slots, @show.limits)
-  if search.improve([wanted]) { return true }
-
-  // Giving up a look for it may still pay, if that makes room for a second.
-  for other in short_by(search, 1) {
-    if other != wanted and search.improve([wanted, other]) {
-      return search.slots[wanted].pick is not none
-    }
-  }
-
-  false
-}
-
-fn search_from(before: Plan, show: Show, worth_of_untried: fn(Size, Model) -> Int) -> Search {
+// The best cast that the search finds for a show, starting from an earlier plan.
+pub fn search_from(before: Plan, show: Show, worth_of_untried: fn(Size, Model) -> Int) -> Search {
   earlier = before.proposals()
   kept = Plan(show, earlier)
   slots = show.positions().map(position => slot_at(kept, position, earlier, worth_of_untried))
@@ -119,7 +48,9 @@ fn search_from(before: Plan, show: Show, worth_of_untried: fn(Size, Model) -> In
   search
 }
 
-fn slot_at(
+// A look's choices, with the best first. A model who has a yes in it is worth a cast look, less the
+// minutes of sewing.
+pub fn slot_at(
   plan: Plan,
   position: Size,
   earlier: [Proposal],
@@ -169,7 +100,7 @@ fn polish(edit search: Search) {
 
 fn improve_each(edit search: Search) -> Bool {
   var has_improved = false
-  for look in short_by(search, 1) {
+  for look in search.short_by(1) {
     if search.improve([look]) { has_improved = true }
   }
 
@@ -179,7 +110,7 @@ fn improve_each(edit search: Search) -> Bool {
 // Bumping one look may only pay if it makes room for several, so these are tried in pairs, and
 // then all together.
 fn improve_stranded(edit search: Search) -> Bool {
-  stranded = short_by(search, worth_of_penciled)
+  stranded = search.short_by(worth_of_penciled)
   for index, second in stranded {
     for first in stranded[..index] {
       if search.improve([first, second]) { return true }
@@ -187,12 +118,4 @@ fn improve_stranded(edit search: Search) -> Bool {
   }
 
   stranded.size > 2 and search.improve(stranded)
-}
-
-// The looks that could gain at least this much, with those that could gain most first.
-fn short_by(search: Search, least: Int) -> List<Size> {
-  looks = List.filled_by(search.slots.size, look => Size(look))
-  looks
-    .filter(look => search.slots[look].shortfall() >= least)
-    .sorted_by(look => -search.slots[look].shortfall())
 }

@@ -1,7 +1,7 @@
 // Chooses which model tries which look next.
 import ./plan { Plan, Role, keeps_reservation, takes_a_sewn_look }
-import ./planner { Prospects, hoped_for_wearers }
 import ./promises { is_ruled_out }
+import ./prospects { Prospects, hoped_for_wearers }
 import ./runway
 import ./tape { Chance }
 import ./wardrobe { Model, Pairing }
@@ -74,7 +74,7 @@ pub fn by_usefulness(plan: Plan) -> List<Suggestion> {
   prospects = Prospects(plan)
   var queue = List<Suggestion>()
   for position in plan.show.positions() {
-    suggestion = suggestion_for(plan, prospects, position) else continue
+    suggestion = suggestion_for(prospects, position) else continue
 
     // A fitting may make room for several looks, and a stuck one is what keeps its model here.
     match queue.find_where(other => other.pairing == suggestion.pairing) {
@@ -143,11 +143,11 @@ fn way_round(plan: Plan) -> Suggestion? {
   needed.min_by(fitting => fitting.chance)
 }
 
-fn suggestion_for(plan: Plan, prospects: Prospects, position: Size) -> Suggestion? {
-  claim if result is some(fitting) { is_open(plan, fitting) }
+fn suggestion_for(prospects: Prospects, position: Size) -> Suggestion? {
+  claim if result is some(fitting) { is_open(prospects.plan, fitting) }
 
+  plan = prospects.plan
   role = plan.role_at(position) else return easiest(
-    plan,
     prospects,
     position,
     ways_to_make_room(plan, position) + fittings_of(plan, position, :nobody_free),
@@ -156,7 +156,7 @@ fn suggestion_for(plan: Plan, prospects: Prospects, position: Size) -> Suggestio
 
   penciled = try penciled_fitting(plan, role)
   if tape.outlook(penciled.chance) != :long_shot { return penciled }
-  easiest(plan, prospects, position, [penciled] + ways_to_make_room(plan, position))
+  easiest(prospects, position, [penciled] + ways_to_make_room(plan, position))
 }
 
 // A fitting's usefulness is the share of its look's hopes that rest on this model. So the looks
@@ -203,10 +203,10 @@ fn blockers(plan: Plan, position: Size, model: Model) -> List<Size> {
 
 // The fitting whose model has the fewest looks to give up, and then the best chance, of those that
 // could add the wanted look to the cast.
-fn easiest(plan: Plan, prospects: Prospects, wanted: Size, fittings: [Suggestion]) -> Suggestion? {
+fn easiest(prospects: Prospects, wanted: Size, fittings: [Suggestion]) -> Suggestion? {
   fittings
-    .sorted_by(it => (plan.in_the_way(it.position, it.pairing.model).size, -it.chance))
-    .first_where(it => prospects.could_add(wanted, it.position, it.pairing.model))
+    .sorted_by(it => (prospects.plan.in_the_way(it.position, it.pairing.model).size, -it.chance))
+    .first_where(it => prospects.adds_if_others_fit(wanted, it.position, it.pairing.model))
 }
 
 fn untried(plan: Plan, position: Size) -> List<Model> {

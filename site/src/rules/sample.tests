@@ -2,7 +2,7 @@
 import random
 import ./attendance { in_call_order, looks_to_try, model_to_call_back }
 import ./fixtures { planned }
-import ./planner { Prospects }
+import ./prospects { Prospects }
 import ./queue { Suggestion, by_usefulness }
 import ./wardrobe { Look, Model, ModelId, Whereabouts }
 
@@ -121,7 +121,7 @@ fn fit_and_send_home(edit plan: Plan, evening: Int) {
 
 fn first_call_back(plan: Plan) -> Model? {
   unworn = plan.show.positions().filter(position => plan.role_at(position) is none)
-  unworn.filter_map(position => model_to_call_back(plan, Prospects(plan), position)).first()
+  unworn.filter_map(position => model_to_call_back(Prospects(plan), position)).first()
 }
 
 test "with models coming in threes, each leaves free to go, and no look is left in pencil" {

@@ -18,7 +18,7 @@ fn Slot.worth(self) -> Int { @pick?.worth else 0 }
 fn Slot.best_worth(self) -> Int { @choices.first()?.worth else 0 }
 
 // How much more the look would be worth if nothing were in its way.
-pub fn Slot.shortfall(self) -> Int { @best_worth() - @worth() }
+fn Slot.shortfall(self) -> Int { @best_worth() - @worth() }
 
 // The best cast can take exponential time to find, so these keep the page quick.
 const most_bumps = 6
@@ -36,6 +36,14 @@ pub type Search {
 
 // The slots' picks have to be possible together.
 pub fn Search.new(take slots: List<Slot>, limits: Limits) -> Search { Search { slots, limits } }
+
+// The looks that could gain at least this much, with those that could gain most first.
+pub fn Search.short_by(self, least: Int) -> List<Size> {
+  looks = List.filled_by(@slots.size, look => Size(look))
+  looks
+    .filter(look => @slots[look].shortfall() >= least)
+    .sorted_by(look => -@slots[look].shortfall())
+}
 
 // Tries to place these looks better, by the shortest chain that it can. If it returns false,
 // nothing has changed.

@@ -4,7 +4,7 @@ import ../evening
 import ../rules/attendance { in_call_order, looks_to_try, missed_keeper, model_to_call_back }
 import ../rules/calls { call_text }
 import ../rules/plan { Plan }
-import ../rules/planner { Prospects }
+import ../rules/prospects { Prospects }
 import ../rules/wardrobe { Model, Whereabouts }
 import ./leaving { move_to }
 import ./words
@@ -86,7 +86,7 @@ pub view CallBacks(plan: Plan) {
 
   for position, look in plan.show.looks if plan.role_at(position) is none {
     keeper = missed_keeper(plan.show, look)
-    needed = model_to_call_back(plan, prospects, position)
+    needed = model_to_call_back(prospects, position)
     if keeper is none and needed is none { continue }
     <div class="alert warning call-back">
       <p>
