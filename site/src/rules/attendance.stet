@@ -55,7 +55,7 @@ pub fn looks_to_try(
   }
 
   penciled = plan.penciled_for(model)
-  needed = queue.filter(it => it.pairing.model == model and it.is_for_a_stuck_look(plan))
+  needed = queue.filter(it => it.pairing.model == model and it.is_for_a_look_with_no_wearer(plan))
   plan.show.positions().filter(position => {
     pairing = Pairing { look: plan.show.looks[position].id, model }
     penciled.has(position)

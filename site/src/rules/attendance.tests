@@ -42,13 +42,13 @@ test "a model who's to make room is needed, but only if that's for a look with n
   redesign(edit show, 1, it => it.cut_for.waist = 50)
   for look in [0, 3, 1, 2] { show.record(pair(look, 0), :fits) }
   for model in [1, 2] { show.record(pair(2, model), :no) }
-  is_stuck = each(false, true)
-  show.record(pair(2, 3), if is_stuck { :no } else { :fits })
+  has_wearer = each(true, false)
+  show.record(pair(2, 3), if has_wearer { :fits } else { :no })
 
   plan = planned(show)
   queue = fitting_queue(plan)
   expect queue.filter(it => it.reason is :makes_room(_)).map(it => it.pairing) == [pair(0, 1)]
-  expect looks_to_try(plan, queue, ModelId(1), none).has(0) == is_stuck
+  expect looks_to_try(plan, queue, ModelId(1), none).has(0) != has_wearer
 }
 
 test "one who'd have to pass a look on is only called back if nobody is idle, and it has a taker" {

@@ -202,7 +202,7 @@ test "with nobody expected, they're only all free to go when no answers could ca
 test "a model is named to call back exactly when one's Fits alone would add the look" (seed: u32) {
   play(seed, (plan, ledger) => {
     for position, look in plan.show.looks {
-      if plan.role_at(position) is not none { continue }
+      if plan.has_wearer(position) { continue }
       hopes = ledger.gone_home.filter(model => {
         ledger.most_after_fits(Pairing { look: look.id, model }) > plan.cast_count()
       })

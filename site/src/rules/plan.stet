@@ -270,6 +270,13 @@ pub fn Plan.proposals(self) -> List<Proposal> {
 
 pub fn Plan.is_cast(self, position: Size) -> Bool { @role_at(position)?.is_cast else false }
 
+// A look has a wearer if it's cast or penciled in.
+pub fn Plan.has_wearer(self, position: Size) -> Bool { @role_at(position) is not none }
+
+pub fn Plan.looks_with_no_wearer(self) -> List<Size> {
+  @show.positions().filter(position => not @has_wearer(position))
+}
+
 pub fn Plan.cast_count(self) -> Size { @roles.count(role => role.is_cast) }
 
 pub fn Plan.is_complete(self) -> Bool { @cast_count() == @show.looks.size }

@@ -24,10 +24,10 @@ pub data Suggestion {
   usefulness: Int = 0,
 }
 
-// Whether it's in a look that has no wearer, or would make room for one.
-pub fn Suggestion.is_for_a_stuck_look(self, plan: Plan) -> Bool {
+// It's either in such a look, or would make room for one.
+pub fn Suggestion.is_for_a_look_with_no_wearer(self, plan: Plan) -> Bool {
   wanted: List<Size> = if @reason is :makes_room(positions) { positions } else { [@position] }
-  wanted.any(position => plan.role_at(position) is none)
+  wanted.any(position => not plan.has_wearer(position))
 }
 
 // The pairing has no verdict, nor a no under its names. Its model is here, and its look isn't kept
@@ -76,10 +76,11 @@ pub fn by_usefulness(plan: Plan) -> List<Suggestion> {
   for position in plan.show.positions() {
     suggestion = suggestion_for(prospects, position) else continue
 
-    // A fitting may make room for several looks, and a stuck one is what keeps its model here.
+    // A fitting may make room for several looks, and one with no wearer is what keeps its model
+    // here.
     match queue.find_where(other => other.pairing == suggestion.pairing) {
-      some(at) => if suggestion.is_for_a_stuck_look(plan)
-          and not queue[at].is_for_a_stuck_look(plan) {
+      some(at) => if suggestion.is_for_a_look_with_no_wearer(plan)
+          and not queue[at].is_for_a_look_with_no_wearer(plan) {
         queue[at] = suggestion
       }
       none => queue.push(suggestion)
@@ -118,15 +119,15 @@ fn stand_ins(plan: Plan) -> List<Suggestion> {
     .sorted_by(it => -it.chance)
 }
 
-// A stuck look may need a yes in several fittings, some of them far off in the running order. This
-// is the least likely of them, so that few are wasted if it comes to nothing.
+// A look with no wearer may need a yes in several fittings, some of them far off in the running
+// order. This is the least likely of them, so that few are wasted if it comes to nothing.
 fn way_round(plan: Plan) -> Suggestion? {
   claim if result is some(fitting) { is_open(plan, fitting) }
 
-  stuck = plan.show.positions().filter(position => plan.role_at(position) is none)
-  if stuck.is_empty() { return none }
+  without_wearer = plan.looks_with_no_wearer()
+  if without_wearer.is_empty() { return none }
   wearers = hoped_for_wearers(plan)
-  freed = stuck.filter(position => wearers[position] is not none)
+  freed = without_wearer.filter(position => wearers[position] is not none)
   if freed.is_empty() { return none }
 
   var needed = List<Suggestion>()

@@ -120,8 +120,9 @@ fn fit_and_send_home(edit plan: Plan, evening: Int) {
 }
 
 fn first_call_back(plan: Plan) -> Model? {
-  unworn = plan.show.positions().filter(position => plan.role_at(position) is none)
-  unworn.filter_map(position => model_to_call_back(Prospects(plan), position)).first()
+  plan.looks_with_no_wearer()
+    .filter_map(position => model_to_call_back(Prospects(plan), position))
+    .first()
 }
 
 test "with models coming in threes, each leaves free to go, and no look is left in pencil" {

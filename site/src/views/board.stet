@@ -9,7 +9,7 @@ import ./sketch { Sketch }
 import ./words
 
 pub view DressingBoard(plan: Plan) {
-  unworn = plan.show.positions().filter(position => plan.role_at(position) is none)
+  without_wearer = plan.looks_with_no_wearer()
   resting = plan.show.models.filter(model => plan.roles_of(model.id).is_empty())
 
   <div class="stack">
@@ -24,8 +24,8 @@ pub view DressingBoard(plan: Plan) {
         <Icon name={icons.printer}/>"Print"
       </button>
     </header>
-    if not unworn.is_empty() {
-      <p class="alert danger">"Nobody wears {words.looks(unworn)}."</p>
+    if not without_wearer.is_empty() {
+      <p class="alert danger">"Nobody wears {words.looks(without_wearer)}."</p>
     }
     if plan.show.models.is_empty() {
       <p class="empty">"Add your models, and each will get a card here."</p>

@@ -84,7 +84,7 @@ pub view CallBacks(plan: Plan) {
 
   prospects = Prospects(plan)
 
-  for position, look in plan.show.looks if plan.role_at(position) is none {
+  for position, look in plan.show.looks if not plan.has_wearer(position) {
     keeper = missed_keeper(plan.show, look)
     needed = model_to_call_back(prospects, position)
     if keeper is none and needed is none { continue }
