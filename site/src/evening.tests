@@ -2,6 +2,7 @@
 // says that a control names the right look or model, or that the page draws the plan that it has.
 import json
 import test_tabs { BrowserTab, css, open_tab, wait }
+import ./rules/attendance { Agenda }
 import ./rules/calls { call_text, read_call }
 import ./rules/edits { Renaming }
 import ./rules/fixtures { hem, pair, planned, sample_size, small_show }
@@ -93,7 +94,8 @@ fn is_pinned(show: Show, pairing: Pairing, is_sewn: Bool) -> Bool {
   show.verdicts.get(pairing) is some(:alter(alteration)) and alteration.is_sewn == is_sewn
 }
 
-fn perform(tab: BrowserTab, show: Show, step: Step) {
+fn perform(tab: BrowserTab, plan: Plan, step: Step) {
+  show = plan.show
   match step {
     :answer(pairing, verdict) => {
       pick(tab, show, pairing)
@@ -104,14 +106,15 @@ fn perform(tab: BrowserTab, show: Show, step: Step) {
       tab.click(css(".casting [aria-label='Undo {words.pairing(show, pairing)}']"))
       tab.click("Close")
     }
-    :change(what) => make_edit(tab, show, what)
+    :change(what) => make_edit(tab, plan, what)
   }
 
   wait(1s)
   tab.click("Fitting room")
 }
 
-fn make_edit(tab: BrowserTab, show: Show, what: Edit) {
+fn make_edit(tab: BrowserTab, plan: Plan, what: Edit) {
+  show = plan.show
   match what {
     :set_timing(title, limits) => {
       tab.click("Timing")
@@ -140,9 +143,11 @@ fn make_edit(tab: BrowserTab, show: Show, what: Edit) {
     }
     :set_whereabouts(id, place) => {
       name = words.name_of(show, id)
-      is_needed = tab.texts(css(".wearer")).has("{name}?") or on_card(tab, show)?.model == id
+      is_free = Agenda(plan, fitting_queue(plan), id, on_card(tab, show)).is_free_to_go()
       click_through(tab, ["Models", "{name} {words.is_now(place)}"])
-      if place is :gone_home and is_needed { tab.click("Send her home") }
+      asks = place is :gone_home and not is_free
+      expect tab.is_visible("Send her home") == asks
+      if asks { tab.click("Send her home") }
     }
     :remove_model(id) => click_through(tab, ["Models", "Edit {words.name_of(show, id)}", "Remove"])
     :add_look(design) => {
@@ -199,7 +204,7 @@ fn play(start: Show, steps: [Step]) {
     under_way = if step is :change(_) { on_card(tab, plan.show) } else { none }
     elsewhere = on_card(other, plan.show)
     before = copy plan
-    perform(tab, plan.show, step)
+    perform(tab, plan, step)
     plan = replan(plan, after_step(plan.show, step))
 
     if index % 4 == 0 { tab.reload() }
@@ -265,6 +270,17 @@ test "each control does to the show what the rules do" {
   set_time_limit(300s)
   start = small_show(4, 3)
   play(start, each_control(start))
+}
+
+test "sending home a model who's only needed for a look with no wearer asks first" {
+  set_time_limit(120s)
+
+  // Before a third step, `play` puts the last untried pairing on the card, which here is M1's.
+  play(small_show(2, 2), [
+    :answer(pair(1, 0), :fits),
+    :answer(pair(0, 1), :no),
+    :change(:set_whereabouts(ModelId(0), :gone_home)),
+  ])
 }
 
 test "over a random evening, the page saves and shows what the rules come to" {
@@ -338,11 +354,12 @@ test "Undo and Redo say what they changed, whatever the step and the screen" {
   }
 
   tab = open_show(start)
-  var shows: List<Show> = [start]
+  var plan = planned(start), shows: List<Show> = [start]
   for step in steps {
-    show = copy shows[shows.size - 1]
-    perform(tab, show, step)
-    if not is_retyped(show, step) { shows.push(after_step(show, step)) }
+    perform(tab, plan, step)
+    if is_retyped(plan.show, step) { continue }
+    plan = replan(plan, after_step(plan.show, step))
+    shows.push(plan.show)
   }
 
   turns = shows.size - 1

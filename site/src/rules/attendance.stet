@@ -29,14 +29,18 @@ spec fn has_no_wearer(plan: Plan, position: Size) -> Bool {
   every role in plan.roles { role.position != position }
 }
 
-// The looks that are penciled in for her, those that the queue has her try for the sake of a look
-// with no wearer, and the one that she's trying on the card. With none, she's free to go.
-pub fn looks_to_try(
-  plan: Plan,
-  queue: [Suggestion],
-  model: ModelId,
-  on_card: Pairing?,
-) -> List<Size> {
+// What keeps a model from going home. `due` has the looks that are penciled in for her, and those
+// that the queue has her try for the sake of a look with no wearer. `to_try` has those, and the one
+// that she's trying on the card.
+pub type Agenda { pub readonly due: List<Size>, pub readonly to_try: List<Size> }
+
+pub fn Agenda.is_free_to_go(self) -> Bool {
+  claim result == every position: Size { not @to_try.has(position) }
+
+  @to_try.is_empty()
+}
+
+pub fn Agenda.new(plan: Plan, queue: [Suggestion], model: ModelId, on_card: Pairing?) -> Agenda {
   claim every position: Size {
     is_penciled = any role in plan.roles {
       role.position == position and role.model == model and not role.is_cast
@@ -51,17 +55,20 @@ pub fn looks_to_try(
       }
     }
 
-    result.has(position) == (is_penciled or is_needed or is_on_card)
+    result.due.has(position) == (is_penciled or is_needed)
+      and result.to_try.has(position) == (is_penciled or is_needed or is_on_card)
   }
 
   penciled = plan.penciled_for(model)
   needed = queue.filter(it => it.pairing.model == model and it.is_for_a_look_with_no_wearer(plan))
-  plan.show.positions().filter(position => {
-    pairing = Pairing { look: plan.show.looks[position].id, model }
-    penciled.has(position)
-      or needed.any(it => it.position == position)
-      or (on_card is some(shown) and shown == pairing)
+  positions = plan.show.positions()
+  due = positions.filter(at => penciled.has(at) or needed.any(it => it.position == at))
+  to_try = positions.filter(at => {
+    pairing = Pairing { look: plan.show.looks[at].id, model }
+    due.has(at) or (on_card is some(shown) and shown == pairing)
   })
+
+  Agenda { due, to_try }
 }
 
 // She has gone home, may wear the look, and hasn't tried it.

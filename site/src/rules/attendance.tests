@@ -48,7 +48,7 @@ test "a model who's to make room is needed, but only if that's for a look with n
   plan = planned(show)
   queue = fitting_queue(plan)
   expect queue.filter(it => it.reason is :makes_room(_)).map(it => it.pairing) == [pair(0, 1)]
-  expect looks_to_try(plan, queue, ModelId(1), none).has(0) != has_wearer
+  expect Agenda(plan, queue, ModelId(1), none).to_try.has(0) != has_wearer
 }
 
 test "one who'd have to pass a look on is only called back if nobody is idle, and it has a taker" {

@@ -2,7 +2,7 @@
 // tested, so they check the proved rules again.
 import json
 import random
-import ./attendance { looks_to_try, model_to_call_back }
+import ./attendance { Agenda, model_to_call_back }
 import ./fixtures { planned, redesign, sample_size, small_show }
 import ./ledger { Fitting, Ledger }
 import ./plan { Plan }
@@ -194,7 +194,7 @@ test "with nobody expected, they're only all free to go when no answers could ca
   play(seed, (plan, ledger) => {
     if ledger.expected.any(it => ledger.models.has(it)) { return }
     queue = fitting_queue(plan)
-    are_free = ledger.models.all(model => looks_to_try(plan, queue, model, none).is_empty())
+    are_free = ledger.models.all(model => Agenda(plan, queue, model, none).is_free_to_go())
     expect are_free == (plan.cast_count() == ledger.most_if_the_rest_fit())
   })
 }

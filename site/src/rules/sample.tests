@@ -1,6 +1,6 @@
 // Whole evenings at the real size, with a stylist whose answers follow the tape's odds.
 import random
-import ./attendance { in_call_order, looks_to_try, model_to_call_back }
+import ./attendance { Agenda, in_call_order, model_to_call_back }
 import ./fixtures { planned }
 import ./prospects { Prospects }
 import ./queue { Suggestion, by_usefulness }
@@ -114,7 +114,7 @@ fn fit_and_send_home(edit plan: Plan, evening: Int) {
 
   for model in copy plan.show.models {
     if model.whereabouts is not :here { continue }
-    expect looks_to_try(plan, fitting_queue(plan), model.id, none).is_empty()
+    expect Agenda(plan, fitting_queue(plan), model.id, none).is_free_to_go()
     move(edit plan, model.id, :gone_home)
   }
 }

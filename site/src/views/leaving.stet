@@ -2,7 +2,7 @@
 import widgets/dialog
 import ../card
 import ../evening
-import ../rules/attendance { looks_to_try }
+import ../rules/attendance { Agenda }
 import ../rules/plan { Plan }
 import ../rules/wardrobe { Model, Pairing, Whereabouts }
 import ../screens
@@ -21,10 +21,13 @@ task drop_outdated {
   @leaving = none
 }
 
+pub fn agenda_of(model: Model) -> Agenda {
+  Agenda(evening.current, evening.suggestions, model.id, card.fitting)
+}
+
 pub fn move_to(model: Model, place: Whereabouts) {
   if model.whereabouts == place { return }
-  is_free = looks_to_try(evening.current, evening.suggestions, model.id, card.fitting).is_empty()
-  if place is :gone_home and not is_free {
+  if place is :gone_home and not agenda_of(model).is_free_to_go() {
     @leaving = model
   } else {
     evening.change(:set_whereabouts(model.id, place))
@@ -45,19 +48,19 @@ fn try_now(pairing: Pairing) {
 // Cancel has the focus, so that a second Enter can't answer.
 pub view LeavingDialog(plan: Plan) {
   model = @leaving else return
-  untried = looks_to_try(plan, evening.suggestions, model.id, card.fitting)
+  agenda = agenda_of(model)
 
   <dialog.AlertDialog class="leaving" aria-label="Send home" on.close={@leaving = none}>
     <h2>"Send {model.name} home?"</h2>
-    if untried.is_empty() {
+    if agenda.is_free_to_go() {
       <p>"She's now free to go."</p>
     } else {
       <p>
-        "She has yet to try {words.looks(untried)}. What she leaves untried goes to others, where it can."
+        "She has yet to try {words.looks(agenda.to_try)}. What she leaves untried goes to others, where it can."
       </p>
     }
     <ul class="list">
-      for position in untried {
+      for position in agenda.to_try {
         look = plan.show.looks[position]
         pairing = Pairing { look: look.id, model: model.id }
         <li>

@@ -1,12 +1,11 @@
 // Who's here and whether she can go, who's expected, who has gone home, and who's needed back.
 import ../card
-import ../evening
-import ../rules/attendance { in_call_order, looks_to_try, missed_keeper, model_to_call_back }
+import ../rules/attendance { Agenda, in_call_order, missed_keeper, model_to_call_back }
 import ../rules/calls { call_text }
 import ../rules/plan { Plan }
 import ../rules/prospects { Prospects }
 import ../rules/wardrobe { Model, Whereabouts }
-import ./leaving { move_to }
+import ./leaving { agenda_of, move_to }
 import ./words
 
 table heading(place: Whereabouts) -> Str {
@@ -33,16 +32,16 @@ pub view RollCall(plan: Plan) {
       <section class="{place.name}">
         <h2>{heading(place)}</h2>
         <ul>
-          for model in there { <Attendee plan={plan} model={model}/> }
+          for model in there { <Attendee model={model}/> }
         </ul>
       </section>
     }
   </div>
 }
 
-view Attendee(plan: Plan, model: Model) {
-  is_free = model.whereabouts is :here
-    and looks_to_try(plan, evening.suggestions, model.id, card.fitting).is_empty()
+view Attendee(model: Model) {
+  agenda = agenda_of(model)
+  is_free = model.whereabouts is :here and agenda.is_free_to_go()
 
   <li>
     <div>
@@ -50,7 +49,7 @@ view Attendee(plan: Plan, model: Model) {
       if is_free {
         <small class="status success">"Free to go"</small>
       } else {
-        <small class="muted">{notes_on(plan, model).join(" · ")}</small>
+        <small class="muted">{notes_on(model, agenda).join(" · ")}</small>
       }
     </div>
     for place in Whereabouts.all if place != model.whereabouts {
@@ -66,15 +65,14 @@ view Attendee(plan: Plan, model: Model) {
   </li>
 }
 
-fn notes_on(plan: Plan, model: Model) -> List<Text> {
+fn notes_on(model: Model, agenda: Agenda) -> List<Text> {
   var notes = List<Text>()
   if model.whereabouts is :expected and model.call is some(time) {
     notes.push("At {call_text(time)}")
   }
 
   if card.fitting?.model == model.id { notes.push("On the card") }
-  looks = looks_to_try(plan, evening.suggestions, model.id, none)
-  if not looks.is_empty() { notes.push(words.capitalized(words.looks(looks))) }
+  if not agenda.due.is_empty() { notes.push(words.capitalized(words.looks(agenda.due))) }
   notes
 }
 
