@@ -9,7 +9,7 @@ import ./rules/fixtures { hem, pair, planned, sample_size, small_show }
 import ./rules/limits { Limits }
 import ./rules/noes
 import ./rules/sheet { Row }
-import ./rules/steps { Step, after_step, move_earlier, random_steps }
+import ./rules/steps { Step, after_step, move_earlier, random_steps, row_for }
 import ./rules/wardrobe { Design, LookId, ModelId }
 import ./screens { Screen }
 import ./views/helpers {
@@ -263,6 +263,8 @@ fn each_control(start: Show) -> List<Step> {
       )
     ),
     :change(:describe_model(ModelId(0), "Cleo", sample_size, none, :replacement)),
+    :change(:paste_looks(row_for("L4"))),
+    :change(:paste_models(row_for("Dora"))),
   ]
 }
 
@@ -292,9 +294,15 @@ test "over a random evening, the page saves and shows what the rules come to" {
 test "whatever is changed in a file, it opens as if that had been done on the page" {
   set_time_limit(300s)
   start = small_show(4, 3)
+  steps = if each(true, false) {
+    each_control(start)
+  } else {
+    random_steps(start, 5, 24, is_offered)
+  }
+
   tab = open_show(start)
   var plan = planned(start)
-  for step in random_steps(start, 5, 24, is_offered) {
+  for step in steps {
     show = after_step(plan.show, step)
     open_file(tab, json.encode(Saved { ..Saved.of(plan), show }))
     tab.click("Replace")

@@ -221,7 +221,6 @@ pub fn Ledger.note(edit self, step: Step) {
     :change(:set_tailors(count)) => @limits.tailors = count
     :change(:set_sewing_time(minutes)) => @limits.sewing_minutes = minutes
     :change(:set_timing(_, limits)) => @limits = limits
-    :change(_) => {}
   }
 }
 

@@ -67,11 +67,58 @@ fn as_seen(name: Str) -> Text {
   shown.replace("  ", " ").lower_ascii()
 }
 
-fn row_for(name: Str, call: CallCell = :no_column) -> List<Row> {
+pub fn row_for(name: Str, call: CallCell = :no_column) -> List<Row> {
   [Row { name, size: sample_size, words: [], call }]
 }
 
-// The show keeps from 1 to 6 looks and from 1 to 4 models, so every assignment can be tried.
+// Each kind of step is drawn in proportion to its weight, and drawn again if it can't be taken.
+table Kind          | weight: Size {
+  answer            | 22
+  undo              | 2
+  undo_sewn         | 1
+  tick              | 4
+  untick            | 1
+  revise            | 1
+  reserve           | 1
+  lift_reservation  | 1
+  set_tailors       | 1
+  set_sewing_time   | 1
+  set_timing        | 1
+  add_look          | 2
+  paste_look        | 1
+  rename_look       | 2
+  set_extra_seconds | 2
+  join_or_part      | 6
+  move_look         | 1
+  cut_look          | 2
+  add_model         | 2
+  paste_model       | 1
+  rename_model      | 3
+  set_call          | 2
+  set_whereabouts   | 6
+  remove_model      | 2
+}
+
+const lots = Kind.all.flat_map(kind => List.filled(kind.weight, kind))
+
+// The show keeps from 1 to 6 looks and from 1 to 4 models, so every assignment can be tried. The
+// forms refuse a name that's in use, and pasting doesn't.
+fn is_allowed(kind: Kind, show: Show, look_name: Str, model_name: Str) -> Bool {
+  is_new_look = not show.looks.any(it => read_alike(it.name, look_name))
+  is_new_model = not show.models.any(it => read_alike(it.name, model_name))
+  match kind {
+    :add_look => show.looks.size < 6 and is_new_look
+    :paste_look => show.looks.size < 6
+    :rename_look => is_new_look
+    :cut_look => show.looks.size > 1
+    :add_model => show.models.size < 4 and is_new_model
+    :paste_model => show.models.size < 4
+    :rename_model => is_new_model
+    :remove_model => show.models.size > 1
+    else => true
+  }
+}
+
 fn draw(edit rng: random.Rng, show: Show, disguises: Bool) -> Step? {
   look = try one_of(edit rng, show.looks)
   model = try one_of(edit rng, show.models)
@@ -90,58 +137,53 @@ fn draw(edit rng: random.Rng, show: Show, disguises: Bool) -> Step? {
   }
 
   elsewhere = Whereabouts.all.filter(it => it != model.whereabouts)
-
-  // The forms refuse a name that's in use, and pasting doesn't.
   look_name = draw_name(edit rng, "L", 7, disguises)
   model_name = draw_name(edit rng, "M", 5, disguises)
-  is_new_look = not show.looks.any(it => read_alike(it.name, look_name))
-  is_new_model = not show.models.any(it => read_alike(it.name, model_name))
+  kind = try one_of(edit rng, lots)
+  if not is_allowed(kind, show, look_name, model_name) { return none }
 
-  match rng.below(68) {
-    0..=21 => :answer(pairing, try one_of(edit rng, verdicts))
-    22 | 23 => :undo(try one_of(edit rng, show.verdicts.keys()))
-    24 => :undo(try one_of(edit rng, sewn))
-    25..=28 => :change(:set_sewn(try one_of(edit rng, alterations), true))
-    29 => :change(:set_sewn(try one_of(edit rng, sewn), false))
-    30 => :change(:revise(try one_of(edit rng, alterations), "Hem", 5 + 5 * rng.below(12)))
-    31 => :change(:reserve(look.id, model.id))
-    32 => :change(:reserve(look.id, none))
-    33 | 34 => :change(
+  match kind {
+    :answer => :answer(pairing, try one_of(edit rng, verdicts))
+    :undo => :undo(try one_of(edit rng, show.verdicts.keys()))
+    :undo_sewn => :undo(try one_of(edit rng, sewn))
+    :tick => :change(:set_sewn(try one_of(edit rng, alterations), true))
+    :untick => :change(:set_sewn(try one_of(edit rng, sewn), false))
+    :revise => :change(:revise(try one_of(edit rng, alterations), "Hem", 5 + 5 * rng.below(12)))
+    :reserve => :change(:reserve(look.id, model.id))
+    :lift_reservation => :change(:reserve(look.id, none))
+    :set_tailors => :change(:set_tailors(1 + rng.below(3)))
+    :set_sewing_time => :change(:set_sewing_time(30 * rng.below(4)))
+    :set_timing => :change(:set_timing(look_name, Limits {
+      ..show.limits,
+      walk: try one_of(edit rng, [0, 30, 30]),
+      change: try one_of(edit rng, [0, 30, 60, 61]),
+    }))
+    :add_look => :change(:add_look(Design {
+      name: look_name,
+      cut_for: sample_size,
+      is_joined: rng.below(3) == 0,
+    }))
+    :paste_look => :change(:paste_looks(row_for(look_name)))
+    :rename_look =>
+      :change(:describe_look(look.id, Design { ..look.design(), name: look_name }, renaming))
+    :set_extra_seconds => :change(
       :describe_look(
         look.id,
         Design { ..look.design(), extra_seconds: try one_of(edit rng, [0, 1, 30, 31]) },
         :unasked,
       )
     )
-    35 | 44 | 47 if is_new_model =>
-      :change(:describe_model(model.id, model_name, model.body, call, renaming))
-    36 => :change(:set_tailors(1 + rng.below(3)))
-    37 => :change(:set_sewing_time(30 * rng.below(4)))
-    38 => :change(:set_timing(look_name, Limits {
-      ..show.limits,
-      walk: try one_of(edit rng, [0, 30, 30]),
-      change: try one_of(edit rng, [0, 30, 60, 61]),
-    }))
-    39 => :change(:move_look(try move_earlier(show.looks, rng.below(show.looks.size))))
-    40 | 48 if show.looks.size > 1 => :change(:cut_look(look.id))
-    41 | 50 if show.looks.size < 6 and is_new_look => :change(:add_look(Design {
-      name: look_name,
-      cut_for: sample_size,
-      is_joined: rng.below(3) == 0,
-    }))
-    42 | 49 if show.models.size > 1 => :change(:remove_model(model.id))
-    43 | 51 if show.models.size < 4 and is_new_model =>
-      :change(:add_model(model_name, sample_size, call))
-    45 | 46 if is_new_look =>
-      :change(:describe_look(look.id, Design { ..look.design(), name: look_name }, renaming))
-    52 if show.looks.size < 6 => :change(:paste_looks(row_for(look_name)))
-    53 if show.models.size < 4 => :change(:paste_models(row_for(model_name, call: cell)))
-    54..=59 => :change(:set_whereabouts(model.id, try one_of(edit rng, elsewhere)))
-    60 | 61 => :change(:describe_model(model.id, model.name, model.body, call, :unasked))
-    62..=67 => :change(
+    :join_or_part => :change(
       :describe_look(look.id, Design { ..look.design(), is_joined: not look.is_joined }, :unasked)
     )
-    else => none
+    :move_look => :change(:move_look(try move_earlier(show.looks, rng.below(show.looks.size))))
+    :cut_look => :change(:cut_look(look.id))
+    :add_model => :change(:add_model(model_name, sample_size, call))
+    :paste_model => :change(:paste_models(row_for(model_name, call: cell)))
+    :rename_model => :change(:describe_model(model.id, model_name, model.body, call, renaming))
+    :set_call => :change(:describe_model(model.id, model.name, model.body, call, :unasked))
+    :set_whereabouts => :change(:set_whereabouts(model.id, try one_of(edit rng, elsewhere)))
+    :remove_model => :change(:remove_model(model.id))
   }
 }
 
