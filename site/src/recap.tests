@@ -25,7 +25,7 @@ test "a yes that lapses with an edit is named" {
   }
 }
 
-test "a verdict is named after its model has left, and her return doesn't take it back" {
+test "a removed model's verdict still names her, and her return doesn't take it back" {
   var show = small_show(1, 2)
   show.record(pair(0, 0), each(:no, :fits))
   show.remove_model(ModelId(0))

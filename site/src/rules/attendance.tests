@@ -70,7 +70,7 @@ test "one who'd have to pass a look on is only called back if nobody is idle, an
   expect named(show) is none
 }
 
-test "she's called back if giving up one look would cast both this one and another" {
+test "a model is called back if giving up one look would cast both the wanted one and another" {
   var show = small_show(4, 1)
   for look in [1, 3] { show.record(pair(look, 0), :fits) }
   show.set_whereabouts(ModelId(0), :gone_home)

@@ -173,7 +173,7 @@ test "with nobody expected, the queue only runs out when no answers could cast a
   })
 }
 
-test "whoever is away, the queue doesn't run out while an idle model could try an uncast look" (
+test "whoever is expected, the queue doesn't run out while an idle model could try an uncast look" (
   seed: u32,
 ) {
   play(seed, (now, noted) => {
@@ -188,7 +188,7 @@ test "whoever is away, the queue doesn't run out while an idle model could try a
   })
 }
 
-test "with nobody expected, they're only all free to go when no answers could cast another look" (
+test "with nobody expected, all are free to go exactly when no answers could cast another look" (
   seed: u32,
 ) {
   play(seed, (plan, ledger) => {

@@ -20,13 +20,13 @@ test "a cast look leaves the queue, and its model is no understudy for the looks
   expect queued(show) == [(pair(1, 1), :penciled(1))]
 }
 
-test "a model's fittings wait while she's away" {
+test "a model's fittings wait while she's expected" {
   var show = small_show(2, 2)
   show.set_whereabouts(show.models[0].id, :expected)
   expect queued(show) == [(pair(1, 1), :penciled(1))]
 }
 
-// Look 1 is penciled in for M0, who's away. M1 is cast next to it, and M2 has failed it.
+// Look 1 is penciled in for M0, who's expected. M1 is cast next to it, and M2 has failed it.
 fn waiting_for_one() -> Show {
   var show = small_show(2, 5)
   remeasure(edit show, 3, it => it.waist = 68)
@@ -37,17 +37,17 @@ fn waiting_for_one() -> Show {
   show
 }
 
-test "with nothing else to try, her look is offered to those who are free, the likeliest first" {
+test "with nothing else to try, an expected model's look is offered to the idle, likeliest first" {
   expect queued(waiting_for_one()) == [(pair(0, 4), :stands_in), (pair(0, 3), :stands_in)]
 }
 
-test "if she has a call time, it isn't offered to a long shot" {
+test "a look that waits for a model with a call time isn't offered to a long shot" {
   var show = waiting_for_one()
   show.update_model(ModelId(0), "M0", sample_size, read_call("21h"))
   expect queued(show) == [(pair(0, 4), :stands_in)]
 }
 
-test "a look that's reserved or sewn for her still waits" {
+test "a look that's reserved or sewn for an expected model is offered to nobody else" {
   var show = waiting_for_one()
   if each(false, true) {
     show.reserve(LookId(0), ModelId(0))

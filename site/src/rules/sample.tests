@@ -31,7 +31,7 @@ fn play(evening: Int, choose: fn(Plan) -> Suggestion?) -> Plan {
   plan
 }
 
-test "the queue only gives up on a look once everyone has tried it" {
+test "in four evenings of the sample, every look ends up cast or tried on every model" {
   plan = play(each(0..4), it => fitting_queue(it).first())
   for position, look in plan.show.looks {
     expect plan.is_cast(position)

@@ -25,7 +25,7 @@ test "a bad row is named" {
     == "ANA comes twice. Give each row its own name."
 }
 
-test "no text makes it panic" (text: Text) { _ = problem_in(text) }
+test "no text makes reading a sheet panic" (text: Text) { _ = problem_in(text) }
 
 test "pasting a sheet again doesn't bring back a rejected pairing" {
   var show = small_show(1, 1)

@@ -25,7 +25,7 @@ test "a look is kept for the model it was sewn for, or else the one it's reserve
   expect show.keepers(show.looks[0]).is_empty()
 }
 
-test "once a model leaves, a look that was sewn for her has to be tried again" {
+test "once a model is removed, a look that was sewn for her has to be tried again" {
   var show = small_show(2, 3)
   show.record(pair(0, 0), :fits)
   show.record(pair(0, 1), :no)
@@ -58,7 +58,7 @@ test "once a sewn alteration is undone, the others who had a yes have to try the
   expect show.verdicts.keys() == [pair(0, 0), pair(0, 1), pair(1, 0)][if is_sewn { 1 } else { 0 }..]
 }
 
-test "a yes that's given after the look's model has left outlasts the undoing of her verdict" {
+test "a yes that's given after the look's model is removed outlasts the undoing of her verdict" {
   var show = small_show(1, 2)
   show.record(pair(0, 0), hem(20, is_sewn: true))
   show.remove_model(ModelId(0))
@@ -97,7 +97,7 @@ test "a verdict on a stranger isn't kept for whoever gets that id" {
   expect show.verdicts.is_empty()
 }
 
-test "nor is a reservation" {
+test "a look can't be reserved for a stranger" {
   var show = small_show(1, 1)
   show.reserve(LookId(0), ModelId(2))
   expect show.looks[0].reserved_for is none

@@ -22,7 +22,7 @@ test "the call sheet runs by time and then name, with those who have no time las
   expect column(tab, 4) == ["–", "–", "1. Red gown", "–"]
 }
 
-test "a line has her penciled looks apart from her cast ones" {
+test "a model's line has her penciled looks apart from her cast ones" {
   var show = small_show(7, 2)
   for (look, model) in [(3, 0), (1, 1)] { show.record(pair(look, model), :fits) }
   show.set_whereabouts(show.models[1].id, :gone_home)

@@ -82,7 +82,7 @@ test "a model and a look that are pasted in again get their no back, until it's 
   expect tab.texts(css(".figures dd"))[1] == "60 of 60"
 }
 
-test "a yes doesn't come back with them, and its fitting stays used" {
+test "a model and a look that are pasted in again don't get their yes back, nor its fitting" {
   tab = after_both_are_removed("Fits")
   paste(tab, "Models", ["Ann"])
   paste(tab, "Running order", ["Red gown"])

@@ -60,7 +60,7 @@ test "a joined look goes out with the one before, until Undo takes that back" {
   expect times(tab) == "0:00 1:00 2:00 3:00"
 }
 
-test "several in a row make one group, which can be parted in the middle" {
+test "several joined looks in a row make one group, which can be parted in the middle" {
   set_time_limit(120s)
   tab = start()
   for look in ["Green dress", "Black coat"] { toggle(tab, look) }
@@ -70,7 +70,7 @@ test "several in a row make one group, which can be parted in the middle" {
   expect times(tab) == "0:00 1:00 2:00 2:00"
 }
 
-test "the first look's mark does nothing, until that look is moved" {
+test "joining the first look does nothing, until that look is moved" {
   set_time_limit(120s)
   tab = start()
   toggle(tab, "Red gown")
@@ -109,7 +109,7 @@ test "joining asks nothing and keeps the verdicts, and the times follow the pace
   expect times(tab) == "0:00 0:00 0:30 1:00"
 }
 
-test "the mark outlasts a reload, a file and a paste, and shows on a phone" {
+test "a look stays joined through a reload, a file and a paste, and says so on a phone" {
   set_time_limit(120s)
   tab = start()
   toggle(tab, "Green dress")
@@ -153,7 +153,7 @@ const older_save = [
   `"opening":0}`,
 ].join("")
 
-test "nor in an older save or file" {
+test "no look is joined in an older save or file" {
   tab = open_save(older_save, is_file: each(false, true))
   expect tab.texts(css(".wearer")) == ["Ann", "Bea?", "Ann?"]
   expect times(tab) == "0:00 1:00 2:00"

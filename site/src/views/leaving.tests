@@ -57,13 +57,13 @@ test "sending a model home too soon asks first, and then gives her penciled look
   expect tab.texts(css(".gone_home span")) == ["Ann"]
 }
 
-test "the question is asked under Models too, and Try now puts the look on the card" {
+test "sending a model home under Models asks first, and Try now puts the look on the card" {
   tab = open_show(small_show(2, 2))
   click_through(tab, ["Models", "M1 has gone home", "Try look 2 on M1"])
   expect card(tab) == ["M1 tries look 2"] and tab.count(css("dialog")) == 0
 }
 
-test "one who's expected is asked about too, but can't try anything" {
+test "sending home a model who's expected asks first, but she can't try anything" {
   tab = open_show(small_show(2, 2))
   click_through(tab, ["Not here: M1", "Send home: M1"])
   expect tab.is_disabled("Try look 2 on M1")
@@ -79,7 +79,7 @@ test "a stand-in who's on the card isn't free to go" {
   expect tab.texts(css(".leaving li div")) == ["1. L0"]
 }
 
-test "when another tab sends her home, the card and the question about her go for good" {
+test "when another tab sends a model home, the card and the question about her go for good" {
   set_time_limit(120s)
   first = start_slow_show(["Ann", "Bea"], ["Red gown"])
   expect card(first) == ["Ann tries look 1"]

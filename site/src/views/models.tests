@@ -29,7 +29,7 @@ test "editing a model doesn't bring back a look that she failed" {
   expect tab.texts(css("tbody td"))[..6] == ["Mia", "179", "82", "61", "89", ""]
 }
 
-test "a model who leaves takes her looks out of the cast, until that's undone" {
+test "removing a model takes her looks out of the cast, until that's undone" {
   var show = small_show(1, 2)
   show.record(pair(0, 0), :fits)
   tab = open_show(show)
@@ -79,7 +79,7 @@ test "pasting sets, keeps and clears call times, and never moves a model who's k
     == [("", "Expected"), ("19:30", "Here"), ("21:00", "Here"), ("19:30", "Expected")]
 }
 
-test "her form takes a call time or none, and refuses anything else" {
+test "a model's form takes a call time or none, and refuses anything else" {
   set_time_limit(120s)
   tab = open_show(small_show(0, 0))
   click_through(tab, ["Models", "Add a model"])

@@ -104,7 +104,7 @@ test "once the sewing list completes the cast, no fitting is asked for" {
   expect tab.is_visible("The cast is complete.")
 }
 
-test "a look that's penciled in for a model who's away goes to one who's idle, unless it's reserved" {
+test "an expected model's penciled look goes to one who's idle, unless it's reserved" {
   set_time_limit(120s)
   is_reserved = each(false, true)
   tab = start_show(["Ann", "Bea", "Cleo"], ["Red gown", "Blue suit"])

@@ -100,7 +100,7 @@ test "a save with twins opens with both and their verdicts, and warns until one 
   expect tab.count(css(".twins")) == 0
 }
 
-test "twin looks are warned of too" {
+test "a save with twin looks warns of them by name" {
   tab = open_save(with_twins.replace("Awa  Diallo", "Ann").replace("Blue suit", "Red\u{a0}gown"))
   expect tab.texts(css(".twins")).size == 1
   expect tab.has_text(css(".twins"), "2 looks are named Red gown.")
