@@ -337,6 +337,9 @@ pub fn Show.add_model(edit self, name: Str, body: Measurements, call: CallTime?)
   whereabouts: Whereabouts = if call is none { :here } else { :expected }
   @models.push(Model { id, name, body, whereabouts, call })
   @verdicts = noes.handed_to_model(@verdicts, @former_models, id, name)
+
+  // Without this step, the proof needs a far longer search.
+  prove rejects_the_same_names(old self, self)
 }
 
 // She stays the same model, with all her verdicts. So she can't take a name that noes are waiting
